@@ -1,0 +1,78 @@
+// Wildcards within one name, such as `*.js` or `page?.md`.
+
+pub type Token =
+  | byte(u8)
+  | any_char  // `?`
+  | any_run   // `*`
+
+pub data Glob { tokens: List<Token> }
+
+// Returns none if the text ends in a backslash that escapes nothing.
+pub fn parse(text: [u8]) -> Glob? {
+  var tokens = List<Token>(), is_escaped = false
+  for byte in text {
+    if is_escaped {
+      tokens.push(:byte(byte))
+      is_escaped = false
+      continue
+    }
+
+    match byte {
+      '\\' => is_escaped = true
+      '?' => tokens.push(:any_char)
+      '*' => if tokens.last() is not some(:any_run) { tokens.push(:any_run) }
+      else => tokens.push(:byte(byte))
+    }
+  }
+
+  if is_escaped { none } else { Glob { tokens } }
+}
+
+// The bytes before the first wildcard, which every matching name starts with.
+pub fn Glob.prefix(self) -> List<u8> {
+  var bytes = List<u8>()
+  for token in @tokens {
+    :byte(byte) = token else break
+    bytes.push(byte)
+  }
+
+  bytes
+}
+
+// The one name that matches, if there are no wildcards.
+pub fn Glob.literal(self) -> List<u8>? {
+  prefix = @prefix()
+  if prefix.size == @tokens.size { prefix } else { none }
+}
+
+// Whether this is a lone `*`.
+pub fn Glob.is_any_name(self) -> Bool { @tokens is [:any_run] }
+
+// After a mismatch, only the latest `*` takes another byte. It can take whatever an earlier one
+// could have, so the time is never exponential.
+pub fn Glob.matches(self, name: [u8]) -> Bool {
+  var token_at = 0, at = 0, star_at = -1, star_end = 0
+  while at < name.size {
+    match @tokens.get(token_at) {
+      some(:any_run) => (star_at, star_end) = (token_at, at)
+      some(:any_char) => at = end_of_char(name, at)
+      some(:byte(byte)) if byte == name[at] => at += 1
+      some(:byte(_)) | none => {
+        if star_at < 0 { return false }
+        star_end += 1
+        (token_at, at) = (star_at, star_end)
+      }
+    }
+
+    token_at += 1
+  }
+
+  @tokens[token_at..].all(token => token is :any_run)
+}
+
+// A character is a byte and the UTF-8 continuation bytes after it, so any bytes are a valid name.
+fn end_of_char(name: [u8], start: Int) -> Int {
+  var end = start + 1
+  while end < name.size and name[end] is 0x80..=0xbf { end += 1 }
+  end
+}

@@ -10,6 +10,38 @@ pub fn name_matches(glob: [Char], name: [Char]) -> Bool {
   not name.is_empty() and (first == '?' or first == name[0]) and name_matches(glob[1..], name[1..])
 }
 
+// Whether the segments spell out exactly these names.
+fn spells(segments: [Str], names: [Str]) -> Bool {
+  [first, ..] = segments else return names.is_empty()
+  if names.is_empty() { return false }
+  if first == "**" {
+    if segments.size == 1 { return true }
+    return spells(segments[1..], names) or spells(segments, names[1..])
+  }
+
+  name_matches(first.char_list(), names[0].char_list()) and spells(segments[1..], names[1..])
+}
+
+// A pattern matches a file if it names that file, or one of the directories that the file is in.
+pub fn path_matches(pattern: Str, path: Str) -> Bool {
+  body = pattern.trim_suffix("/")
+  segments = body.trim_prefix("/").split('/').list()
+  names = path.split('/').list()
+  for end in 1..=names.size {
+    is_directory = end < names.size
+    if pattern.ends_with("/") and not is_directory { continue }
+    if pattern.ends_with("/*") and is_directory { continue }
+
+    start = if body.has('/') { 0 } else { end - 1 }
+    if spells(segments, names[start..end]) { return true }
+  }
+
+  false
+}
+
+// Each way to write the pattern with and without a slash at either end.
+pub fn with_slashes(body: Str) -> List<Text> { ["{body}", "/{body}", "{body}/", "/{body}/"] }
+
 // Every text of up to `max_parts` of the parts, with the separator between them.
 pub fn combinations(parts: [Str], max_parts: Int, separator: Str = "") -> List<Text> {
   var all = List<Text>(), longest: List<Text> = parts.map(part => "{part}")

@@ -1,0 +1,97 @@
+// The pattern of one rule, and the plain way to try it on one path.
+import ./glob { Glob }
+
+// One segment of a pattern.
+pub type Step =
+  | literal(List<u8>)
+  | wildcard(Glob)
+  | any_depth  // `**`, which takes any number of names, even none
+
+// Which paths a pattern matches, once its steps have led to a name.
+pub type Reach =
+  | file     // only a file of that name
+  | beneath  // only what's beneath a directory of that name
+  | file_or_beneath
+
+// The steps start at the root. A pattern that isn't anchored has `:any_depth` as its first.
+pub data Pattern { steps: List<Step>, reach: Reach }
+
+pub table Problem | message: LogLine {
+  negated         | "a pattern can't be negated with !"
+  empty_segment   | "the pattern has two slashes in a row"
+  dot_segment     | "a pattern can't have . or .. as a segment"
+  dangling_escape | "a backslash in the pattern escapes nothing"
+}
+
+pub fn parse(text: [u8]) -> Pattern {
+  if text.starts_with("!") { fail Problem.negated }
+  if text == "/".bytes { return Pattern { steps: [], reach: :beneath } }
+
+  is_directory_only = text.ends_with("/")
+  body = text.strip_suffix("/") else text
+  is_anchored = body.has('/')
+  var steps: List<Step> = if is_anchored { [] } else { [:any_depth] }
+  for segment in (body.strip_prefix("/") else body).split('/') {
+    step = parse_step(segment)
+    if step is :any_depth and steps.last() is some(:any_depth) { continue }
+    steps.push(step)
+  }
+
+  // A final `**` stands for at least one name, so `docs/**` is `docs/` and `docs/**/` is `docs/*/`.
+  if steps.last() is some(:any_depth) {
+    _ = steps.pop()
+    if is_directory_only { steps.push(parse_step("*")) }
+    return Pattern { steps, reach: :beneath }
+  }
+
+  if is_directory_only { return Pattern { steps, reach: :beneath } }
+  ends_in_star = steps.last() is some(:wildcard(last)) and last.is_any_name()
+  Pattern { steps, reach: if ends_in_star { :file } else { :file_or_beneath } }
+}
+
+fn parse_step(segment: [u8]) -> Step {
+  if segment.is_empty() { fail Problem.empty_segment }
+  if segment == "**".bytes { return :any_depth }
+
+  wildcard = glob.parse(segment) else fail Problem.dangling_escape
+  name = wildcard.literal() else return :wildcard(wildcard)
+  if name == ".".bytes or name == "..".bytes { fail Problem.dot_segment }
+  :literal(name)
+}
+
+// Whether the step takes exactly this one name.
+fn Step.takes(self, name: [u8]) -> Bool {
+  match self {
+    :literal(literal) => literal == name
+    :wildcard(wildcard) => wildcard.matches(name)
+    :any_depth => false
+  }
+}
+
+fn Reach.allows(self, names_left: Int) -> Bool {
+  match self {
+    :file => names_left == 0
+    :beneath => names_left > 0
+    :file_or_beneath => true
+  }
+}
+
+// `names` are the segments of a file's path. As in a glob, only the latest `**` is ever retried.
+pub fn Pattern.matches(self, names: [[u8]]) -> Bool {
+  var step_at = 0, at = 0, star_at = -1, star_end = 0
+  loop {
+    if step_at == @steps.size and @reach.allows(names.size - at) { return true }
+
+    if step_at < @steps.size and @steps[step_at] is :any_depth {
+      (star_at, star_end) = (step_at, at)
+    } else if step_at < @steps.size and at < names.size and @steps[step_at].takes(names[at]) {
+      at += 1
+    } else {
+      if star_at < 0 or star_end == names.size { return false }
+      star_end += 1
+      (step_at, at) = (star_at, star_end)
+    }
+
+    step_at += 1
+  }
+}

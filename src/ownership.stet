@@ -1,0 +1,54 @@
+// The rules of an ownership file.
+import ./pattern { Pattern }
+
+// A rule with no owners leaves the paths that it wins without any.
+pub data Rule { line_number: Int, pattern: Pattern, owners: List<List<u8>> }
+
+pub data InvalidRule { line_number: Int, problem: pattern.Problem }
+
+const byte_order_mark: [u8] = [0xef, 0xbb, 0xbf]
+
+// One bad rule refuses the whole file, since skipping it would hand its paths to the wrong owners.
+pub fn parse(file: [u8]) -> List<Rule> {
+  var rules = List<Rule>()
+  for index, whole_line in (file.strip_prefix(byte_order_mark) else file).lines() {
+    line = whole_line.trim_start()
+    if line.is_empty() or line.starts_with("#") { continue }
+
+    line_number = index + 1
+    end = end_of_pattern(line)
+    parsed = pattern.parse(line[..end]) catch problem { fail InvalidRule { line_number, problem } }
+    rules.push(Rule { line_number, pattern: parsed, owners: parse_owners(line[end..]) })
+  }
+
+  rules
+}
+
+// A pattern runs up to the first space that isn't escaped.
+fn end_of_pattern(line: [u8]) -> Int {
+  var is_escaped = false
+  for at, byte in line {
+    if byte.is_space() and not is_escaped { return at }
+    is_escaped = byte == '\\' and not is_escaped
+  }
+
+  line.size
+}
+
+fn parse_owners(text: [u8]) -> List<List<u8>> {
+  var owners = List<List<u8>>()
+  for word in text.words() {
+    if word.starts_with("#") { break }
+    owners.push(word)
+  }
+
+  owners
+}
+
+// The owners of a path, given the position of the rule that won it.
+pub fn owners_of(rules: [Rule], winner: Int?) -> [List<u8>] {
+  // A path that no rule matches has no owners.
+  claim if winner is some(at) { result == rules[at].owners } else { result.is_empty() }
+
+  if winner is some(at) { rules[at].owners } else { [] }
+}

@@ -1,0 +1,71 @@
+// The lines of a path list, as `git ls-files`, `git diff --name-only` or `find . -type f` print it.
+
+pub table Problem | message: LogLine {
+  bad_quoting     | "the path isn't quoted as git would quote it"
+  absolute        | "the path has to be relative to the repository's root"
+  directory       | "the path has to name a file, so it can't end in a slash"
+  odd_segment     | "the path has a segment that's empty, . or .."
+}
+
+// Returns the path of a file from the root. Another spelling, such as `a/../b`, is refused, because
+// it would slip past the rules that are meant for it.
+pub fn parse_line(line: [u8]) -> List<u8> {
+  written = if line.starts_with("\"") {
+    unquoted(line) else fail Problem.bad_quoting
+  } else {
+    copy line
+  }
+
+  if written.starts_with("/") { fail Problem.absolute }
+  if written.ends_with("/") { fail Problem.directory }
+
+  path = written.strip_prefix("./") else written
+  for name in path.split('/') {
+    if name is [] | ['.'] | ['.', '.'] { fail Problem.odd_segment }
+  }
+
+  path
+}
+
+// A backslash and one of the letters stands for the byte at the same position.
+const escape_letters: [u8] = `abtnvfr"\`
+const escaped_bytes: [u8] = [7, 8, 9, 10, 11, 12, 13, '"', '\\']
+
+fn unquoted(line: [u8]) -> List<u8>? {
+  var rest = try (try line.strip_prefix("\"")).strip_suffix("\""), path = List<u8>()
+  while rest is [byte, ..] {
+    if byte == '"' { return none }
+    if byte != '\\' {
+      path.push(byte)
+      rest = rest[1..]
+    } else if escape_letters.find(try rest.get(1)) is some(at) {
+      path.push(escaped_bytes[at])
+      rest = rest[2..]
+    } else {
+      path.push(try u8.of(try (try rest.slice(1, 4)).parse_digits(8)))
+      rest = rest[4..]
+    }
+  }
+
+  path
+}
+
+fn is_control(byte: u8) -> Bool { byte < ' ' or byte == 0x7f }
+
+// Quotes a name that would otherwise break a line of output, or be misread as a quoted one.
+pub fn add_name(edit out: List<u8>, name: [u8]) {
+  if not name.starts_with("\"") and not name.any(is_control) { return out.extend(name) }
+
+  out.push('"')
+  for byte in name {
+    if escaped_bytes.find(byte) is some(at) {
+      out.extend(['\\', escape_letters[at]])
+    } else if is_control(byte) {
+      out.extend("\\{Int(byte).to_radix(8, 3)}")
+    } else {
+      out.push(byte)
+    }
+  }
+
+  out.push('"')
+}

@@ -1,0 +1,27 @@
+expect parse_line(each("a/b c", "./a/b c", `"a/b c"`)) == "a/b c".bytes
+expect parse_line(`"caf\303\251/\t\"\\"`) == "café/\t\"\\".bytes
+expect parse_line(`.github/a\b...`) == `.github/a\b...`.bytes
+
+test "a path that isn't plainly a file below the root is refused" {
+  expect parse_line(each("/a", "/", `"\057a"`)) fails Problem.absolute
+  expect parse_line(each("a/", "./")) fails Problem.directory
+  expect parse_line(each("a//b", "a/../b", "..", ".", "a/./b", `""`)) fails Problem.odd_segment
+}
+
+test "broken quoting is refused" {
+  expect parse_line(
+    each(`"`, `"a`, `"a"b"`, `"a\"`, `"\q"`, `"\400"`, `"\12"`)
+  ) fails Problem.bad_quoting
+}
+
+test "a printed name is one field of one line, and reads back the same" (name: List<u8>) {
+  var printed = List<u8>()
+  add_name(edit printed, name)
+  expect printed.all(byte => byte >= ' ')
+  expect (if printed.starts_with("\"") { unquoted(printed) } else { printed }) == name
+}
+
+test "any bytes are either parsed or refused" (line: List<u8>) {
+  path = parse_line(line) catch _ { return }
+  expect not path.is_empty()
+}

@@ -1,6 +1,7 @@
 // The command line: reads the two inputs, and prints what the other modules work out.
 import cli
 import io
+import ./matcher
 import ./ownership { Rule }
 import ./path_list
 import ./report
@@ -8,7 +9,11 @@ import ./sequential
 
 // Finds who owns each path. PATHS has one on each line, and is standard input if it's left out.
 type Command =
-  | who(rules: cli.File, paths: cli.File?)  // print the owners of each path
+  | who(rules: cli.File, paths: cli.File?, Who)  // print the owners of each path
+
+data Who {
+  scan: Bool,  // use the sequential scan, and not the compiled matcher
+}
 
 Command is cli.Cli
 
@@ -46,14 +51,20 @@ fn read_paths(file: cli.File?) -> List<List<u8>> {
   paths
 }
 
-fn who(rules: [Rule], paths: [List<u8>]) -> u8 {
-  io.write_stdout(report.owners(rules, paths, sequential.winners(rules, paths)))
+fn who(rules: [Rule], paths: [List<u8>], options: Who) -> u8 {
+  winners = if options.scan {
+    sequential.winners(rules, paths)
+  } else {
+    matcher.compile_and_match(rules, paths)
+  }
+
+  io.write_stdout(report.owners(rules, paths, winners))
   0
 }
 
 fn run(command: Command) -> u8 {
   match command {
-    :who(rules, paths) => who(read_rules(rules), read_paths(paths))
+    :who(rules, paths, options) => who(read_rules(rules), read_paths(paths), options)
   }
 }
 

@@ -36,6 +36,7 @@ test "who prints each path's owners, in the list's order" with scenarios {
   with_tool(() => {
     expect run_command("who rules paths") == CommandResult { stdout: expected_owners }
     expect run_command("who rules", input: paths_file) == CommandResult { stdout: expected_owners }
+    expect run_command("who --scan rules paths") == CommandResult { stdout: expected_owners }
     expect run_command("who rules empty") == CommandResult {}
     expect run_command("who empty", input: "a") == CommandResult { stdout: "a\t\n" }
   })

@@ -13,8 +13,12 @@ pub type Reach =
   | beneath  // only what's beneath a directory of that name
   | file_or_beneath
 
-// The steps start at the root. A pattern that isn't anchored has `:any_depth` as its first.
+// The steps start at the root. A pattern that isn't anchored has `:any_depth` as its first, and
+// every `:any_depth` is followed by a step that takes a name.
 pub data Pattern { steps: List<Step>, reach: Reach }
+  where every at, step in steps {
+    if step is :any_depth { at + 1 < steps.size and steps[at + 1] is not :any_depth }
+  }
 
 pub table Problem | message: LogLine {
   negated         | "a pattern can't be negated with !"

@@ -1,0 +1,97 @@
+// The rules, compiled into a tree with an edge for each segment of a pattern. Patterns that start
+// alike share their nodes.
+import ./glob { Glob }
+import ./name_table { Name, NameTable }
+import ./ownership { Rule }
+
+// A rule is known by its position in the file, so the last of several is their maximum.
+pub const no_rule = -1
+
+pub type NodeId = index of Index.nodes
+
+pub type Node {
+  pub readonly file_rule: Int = no_rule,  // The last rule for a file that leads here.
+  // The last for all beneath a directory that leads here.
+  pub readonly beneath_rule: Int = no_rule,
+  pub readonly deeper_rule: Int = no_rule,  // The last whose pattern goes on from here.
+  pub readonly any_depth: NodeId? = none,   // Where `**` leads.
+  has_literals: Bool = false,
+  wildcards: List<WildcardEdge> = [],
+}
+
+type WildcardEdge { glob: Glob, child: NodeId }
+
+pub type Index {
+  pub readonly nodes: List<Node>,
+  literals: NameTable<NodeId>,  // Grouped by the parent node.
+}
+
+pub fn Index.root(self) -> NodeId { NodeId.at(@nodes, 0) }
+
+pub fn compile(rules: [Rule]) -> Index {
+  var index = Index { nodes: [Node {}], literals: NameTable() }
+  var wildcard_children = Map<(NodeId, Glob), NodeId>()
+
+  // The rules come in order, so each simply overwrites the earlier ones.
+  for position, rule in rules {
+    var id = index.root()
+    for step in rule.pattern.steps {
+      index.nodes[id].deeper_rule = position
+      id = match step {
+        :literal(name) => index.literal_child(id, Name(name))
+        :any_depth => index.any_depth_child(id)
+        :wildcard(glob) =>
+          wildcard_children.get_or_insert_by((id, glob), () => index.add_wildcard_child(id, glob))
+      }
+    }
+
+    if rule.pattern.reach is not :beneath { index.nodes[id].file_rule = position }
+    if rule.pattern.reach is not :file { index.nodes[id].beneath_rule = position }
+  }
+
+  index
+}
+
+fn Index.add_node(edit self) -> NodeId {
+  @nodes.push(Node {})
+  NodeId.at(@nodes, @nodes.size - 1)
+}
+
+fn Index.literal_child(edit self, parent: NodeId, name: Name) -> NodeId {
+  if @literals.get(Int(parent), name) is some(known) { return known }
+
+  child = @add_node()
+  @literals.insert(Int(parent), name, child)
+  @nodes[parent].has_literals = true
+  child
+}
+
+fn Index.any_depth_child(edit self, parent: NodeId) -> NodeId {
+  if @nodes[parent].any_depth is some(known) { return known }
+
+  child = @add_node()
+  @nodes[parent].any_depth = child
+  child
+}
+
+fn Index.add_wildcard_child(edit self, parent: NodeId, glob: Glob) -> NodeId {
+  child = @add_node()
+  @nodes[parent].wildcards.push(WildcardEdge { glob, child })
+  child
+}
+
+fn Node.last_rule(self) -> Int { max(max(@file_rule, @beneath_rule), @deeper_rule) }
+
+// Visits each child that the name leads to, once. It may leave out those that have no rule later
+// than `to_beat`.
+pub inline fn Index.each_child(self, parent: NodeId, name: Name, to_beat: Int, visit: fn(NodeId)) {
+  node = @nodes[parent]
+  if node.deeper_rule <= to_beat { return }
+
+  if node.has_literals and @literals.get(Int(parent), name) is some(child) { visit(child) }
+  for edge in node.wildcards {
+    if @nodes[edge.child].last_rule() > to_beat and edge.glob.matches(name.bytes) {
+      visit(edge.child)
+    }
+  }
+}

@@ -1,0 +1,122 @@
+// The compiled matcher: follows a path down the index, along every edge that fits at once.
+import ./index { Index, NodeId, no_rule }
+import ./name_table { Name }
+import ./ownership { Rule }
+import ./sequential
+
+// Returns the position of the rule that wins each path.
+pub fn compile_and_match(rules: [Rule], paths: [List<u8>]) -> List<Int?> {
+  tested claim same as sequential.winners
+
+  winners(index.compile(rules), paths)
+}
+
+pub fn winners(tree: Index, paths: [List<u8>]) -> List<Int?> {
+  var walk = Walk(tree)
+  paths.map(path => walk.winner(tree, path))
+}
+
+// What's known about one directory on the way down a path.
+type Level {
+  winner: Int,        // The last rule that matches everything beneath it.
+  direct_start: Int,  // Its own nodes are this part of the walk's `direct`.
+  direct_end: Int,
+  floating_end: Int,  // It has this many of the walk's `floating`.
+}
+
+type Walk {
+  levels: List<Level> = [],   // The root comes first.
+  direct: List<NodeId> = [],  // Nodes whose edges apply to the next name alone.
+  // Nodes after a `**`, whose edges apply at every depth from then on.
+  floating: List<NodeId> = [],
+  is_floating: SideTable<NodeId, Bool>,
+}
+
+fn Walk.new(tree: Index) -> Walk {
+  var walk = Walk { is_floating: SideTable<NodeId, Bool>.filled(tree.nodes, false) }
+  walk.direct.push(tree.root())
+  walk.push_level(tree, no_rule, 0)
+  walk
+}
+
+fn Walk.winner(edit self, tree: Index, path: [u8]) -> Int? {
+  @keep_levels(1)
+  var rest = path
+  while rest.cut('/') is (directory, some(below)) {
+    @descend(tree, Name(directory))
+    rest = below
+  }
+
+  winner = @file_winner(tree, Name(rest))
+  if winner == no_rule { none } else { winner }
+}
+
+fn Walk.deepest(self) -> Level { @levels[@levels.size - 1] }
+
+fn Walk.keep_levels(edit self, count: Int) {
+  @levels.truncate(count)
+  level = @deepest()
+  for id in @floating[level.floating_end..] { @is_floating[id] = false }
+  @floating.truncate(level.floating_end)
+  @direct.truncate(level.direct_end)
+}
+
+fn Walk.descend(edit self, tree: Index, directory: Name) {
+  level = @deepest()
+  for at in level.direct_start..level.direct_end {
+    parent = @direct[at]
+    tree.each_child(parent, directory, level.winner, child => @direct.push(child))
+  }
+
+  for parent in @floating {
+    tree.each_child(parent, directory, level.winner, child => @direct.push(child))
+  }
+
+  @push_level(tree, level.winner, level.direct_end)
+}
+
+// Makes a level of the nodes in `direct` from `direct_start` on, which a directory has just led to.
+fn Walk.push_level(edit self, tree: Index, winner_above: Int, direct_start: Int) {
+  var winner = winner_above
+  for id in @direct[direct_start..] {
+    node = tree.nodes[id]
+    winner = max(winner, node.beneath_rule)
+
+    // `**/a/**/b` meets its second `**` at every `a`. Adding it each time would multiply the work.
+    if node.any_depth is some(child) and not @is_floating[child] {
+      @is_floating[child] = true
+      @floating.push(child)
+    }
+  }
+
+  @levels.push(Level {
+    winner,
+    direct_start,
+    direct_end: @direct.size,
+    floating_end: @floating.size,
+  })
+}
+
+fn Walk.file_winner(self, tree: Index, file: Name) -> Int {
+  level = @deepest()
+  var winner = level.winner
+  for parent in @direct[level.direct_start..] {
+    tree.each_child(
+      parent,
+      file,
+      winner,
+      child => winner = max(winner, tree.nodes[child].file_rule),
+    )
+  }
+
+  for parent in @floating {
+    tree.each_child(
+      parent,
+      file,
+      winner,
+      child => winner = max(winner, tree.nodes[child].file_rule),
+    )
+  }
+
+  winner
+}

@@ -1,0 +1,76 @@
+import sim
+import ./model
+
+// Checks the matcher and the scan against the model, which knows nothing of either.
+fn check(patterns: [Text], paths: [Text]) {
+  rules = ownership.parse(patterns.join("\n"))
+  path_bytes = paths.map(path => copy path.bytes)
+  compiled = compile_and_match(rules, path_bytes)
+  scanned = sequential.winners(rules, path_bytes)
+  for at, path in paths {
+    expected = patterns.find_last_where(pattern => model.path_matches(pattern, path))
+    expect (patterns, path, compiled[at], scanned[at]) == (patterns, path, expected, expected)
+  }
+}
+
+fn winner(file: Str, path: Str) -> Int? {
+  compile_and_match(ownership.parse(file), [copy path.bytes])[0]
+}
+
+test "the last rule wins, wherever the index keeps it" {
+  patterns = ["/a/b/c.js", "/a/", "b/", "*.js", "c.js", "/a/*/c.*", "/a/**/c.js", "*", "/"]
+  for first in patterns {
+    for second in patterns { expect winner("{first}\n{second}\n/other", "a/b/c.js") == 1 }
+  }
+}
+
+test "anchored and directory-only rules for one name stay apart" {
+  file = "build\nbuild/\n/build\n/build/"
+  expect winner(file, "src/build") == 0
+  expect winner(file, "src/build/a") == 1
+  expect winner(file, "build") == 2
+  expect winner(file, "build/a/build") == 3
+  expect winner(file, "src/builds") is none
+}
+
+test "many double stars don't multiply the work" {
+  file = "**/a/".repeat(40) + "b"
+  expect winner(file, "a/".repeat(200) + "b") == 0
+  expect winner(file, "a/".repeat(200) + "c/b") is none
+}
+
+test "every pair of short patterns agrees with the model" {
+  patterns = model.combinations(["a", "*", "**"], 2, "/").flat_map(model.with_slashes)
+  paths = model.combinations(["a", "b"], 3, "/")
+  for first in patterns {
+    for second in patterns { check([first, second], paths) }
+  }
+}
+
+// There are few letters, so that rules overlap and paths share directories.
+fn any_name() -> Text {
+  sim.one_of(["a", "b", "ab", "ba", "aa", "a.b", "é", "aéb", "a_longer_name", "a_longer_name.b"])
+}
+
+fn any_segment() -> Text {
+  match Sim.below(8) {
+    0 => "**"
+    1 => "*"
+    2 | 3 => sim.one_of(["", "a", "b", "ab", "?", "*a", "a_longer_"])
+      + sim.one_of(["*", "*", "?"])
+      + sim.one_of(["", "a", "b", ".b", "é", "b*", "longer_name"])
+    else => any_name()
+  }
+}
+
+fn any_pattern() -> Text {
+  body = List.filled_by(1 + Sim.below(4), _ => any_segment()).join("/")
+  sim.one_of(model.with_slashes(body))
+}
+
+test "generated files and lists agree with the model" (rule_count: u8, is_sorted: Bool) {
+  patterns = List.filled_by(rule_count % 32, _ => any_pattern())
+  var paths = List.filled_by(60, _ => List.filled_by(1 + Sim.below(5), _ => any_name()).join("/"))
+  if is_sorted { paths.sort() }
+  check(patterns, paths)
+}

@@ -1,6 +1,7 @@
 // The command line: reads the two inputs, and prints what the other modules work out.
 import cli
 import io
+import ./comparison
 import ./matcher
 import ./ownership { Rule }
 import ./path_list
@@ -10,6 +11,8 @@ import ./sequential
 // Finds who owns each path. PATHS has one on each line, and is standard input if it's left out.
 type Command =
   | who(rules: cli.File, paths: cli.File?, Who)  // print the owners of each path
+  // check the compiled matcher against the scan, and time both
+  | compare(rules: cli.File, paths: cli.File?)
 
 data Who {
   scan: Bool,  // use the sequential scan, and not the compiled matcher
@@ -17,6 +20,7 @@ data Who {
 
 Command is cli.Cli
 
+const exit_different: u8 = 1
 const exit_trouble: u8 = 2  // An input is invalid, or a read or a write failed.
 
 type InvalidLine { source: Text, line_number: Int, message: LogLine }
@@ -62,9 +66,25 @@ fn who(rules: [Rule], paths: [List<u8>], options: Who) -> u8 {
   0
 }
 
+fn compare(rules: [Rule], paths: [List<u8>]) -> u8 {
+  compiled = matcher.compile_and_match(rules, paths)
+  exit_code = print_agreement(rules, paths, sequential.winners(rules, paths), compiled)
+
+  // The verdict goes out first, since timing a slow scan takes several more passes.
+  if not paths.is_empty() { io.write_stdout("\n{comparison.timings(rules, paths)}") }
+  exit_code
+}
+
+fn print_agreement(rules: [Rule], paths: [List<u8>], scanned: [Int?], compiled: [Int?]) -> u8 {
+  differing = comparison.differences(scanned, compiled)
+  io.write_stdout(report.agreement(rules, paths, scanned, compiled, differing))
+  if differing.is_empty() { 0 } else { exit_different }
+}
+
 fn run(command: Command) -> u8 {
   match command {
     :who(rules, paths, options) => who(read_rules(rules), read_paths(paths), options)
+    :compare(rules, paths) => compare(read_rules(rules), read_paths(paths))
   }
 }
 

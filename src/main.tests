@@ -59,3 +59,34 @@ test "bad input is refused with its place, and nothing is printed" with scenario
     expect run_command("who").exit_code == 2
   })
 }
+
+test "compare gives its verdict, and then the times" with scenarios {
+  with_tool(() => {
+    result = run_command("compare rules paths")
+    expect result.exit_code == 0 and result.stderr == ""
+    expect result.stdout.starts_with("4 rules, 5 paths, 0 differences\n\n")
+    for name in ["scan", "compiled", "compiling"] { expect result.stdout.contains("\n{name} ") }
+
+    expect run_command("compare empty", input: "a").stdout.starts_with("0 rules, 1 path, 0 diff")
+    expect run_command("compare rules empty")
+      == CommandResult { stdout: "4 rules, 0 paths, 0 differences\n" }
+    expect run_command("compare bad paths").exit_code == 2
+  })
+}
+
+// No input makes the real matcher differ, so this stands in for a run with a broken one.
+fn compare_with_wrong_answers() -> u8 {
+  rules = ownership.parse("# Owners\na @ann @bo\nb\nc @ann @bo") catch _ { panic("it's valid") }
+  paths = ["a", "b", "c", "d"].map(path => copy path.bytes)
+  print_agreement(rules, paths, [0, 1, 2, none], [2, none, 2, 0]) catch _ { exit_trouble }
+}
+
+test "every path that differs is listed, and the run fails" with scenarios {
+  listing = "a\tscan: @ann @bo (line 2)\tcompiled: @ann @bo (line 4)\n"
+    + "b\tscan: no owners (line 3)\tcompiled: no rule\n"
+    + "d\tscan: no rule\tcompiled: @ann @bo (line 2)\n"
+    + "3 rules, 4 paths, 3 differences\n"
+  scenarios.run(compare_with_wrong_answers, autostart: false, () => {
+    expect run_command("") == CommandResult { exit_code: 1, stdout: listing }
+  })
+}

@@ -23,3 +23,32 @@ fn add_owners(edit out: List<u8>, names: [List<u8>]) {
     path_list.add_name(edit out, name)
   }
 }
+
+// Lists the paths at the positions in `differing`, each with both answers, and then gives a count.
+pub fn agreement(
+  rules: [Rule],
+  paths: [List<u8>],
+  scanned: [Int?],
+  compiled: [Int?],
+  differing: [Int],
+) -> List<u8> {
+  var out = List<u8>()
+  for at in differing {
+    path_list.add_name(edit out, paths[at])
+    out.extend("\tscan: ")
+    add_answer(edit out, rules, scanned[at])
+    out.extend("\tcompiled: ")
+    add_answer(edit out, rules, compiled[at])
+    out.push('\n')
+  }
+
+  out.extend("{rules.size.with_noun("rule", "rules")}, {paths.size.with_noun("path", "paths")}, ")
+  out.extend("{differing.size.with_noun("difference", "differences")}\n")
+  out
+}
+
+fn add_answer(edit out: List<u8>, rules: [Rule], winner: Int?) {
+  rule = rules[winner else return out.extend("no rule")]
+  if rule.owners.is_empty() { out.extend("no owners") } else { add_owners(edit out, rule.owners) }
+  out.extend(" (line {rule.line_number})")
+}

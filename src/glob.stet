@@ -39,6 +39,9 @@ pub fn Glob.prefix(self) -> List<u8> {
   bytes
 }
 
+// The bytes after the last wildcard, which every matching name ends with.
+pub fn Glob.suffix(self) -> List<u8> { Glob { tokens: @tokens.reversed() }.prefix().reversed() }
+
 // The one name that matches, if there are no wildcards.
 pub fn Glob.literal(self) -> List<u8>? {
   prefix = @prefix()

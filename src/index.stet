@@ -3,6 +3,7 @@
 import ./glob { Glob }
 import ./name_table { Name, NameTable }
 import ./ownership { Rule }
+import ./wildcards { AffixTable, GlobSet }
 
 // A rule is known by its position in the file, so the last of several is their maximum.
 pub const no_rule = -1
@@ -16,20 +17,19 @@ pub type Node {
   pub readonly deeper_rule: Int = no_rule,  // The last whose pattern goes on from here.
   pub readonly any_depth: NodeId? = none,   // Where `**` leads.
   has_literals: Bool = false,
-  wildcards: List<WildcardEdge> = [],
+  globs: GlobSet<NodeId> = GlobSet(),
 }
-
-type WildcardEdge { glob: Glob, child: NodeId }
 
 pub type Index {
   pub readonly nodes: List<Node>,
   literals: NameTable<NodeId>,  // Grouped by the parent node.
+  affixes: AffixTable<NodeId>,
 }
 
 pub fn Index.root(self) -> NodeId { NodeId.at(@nodes, 0) }
 
 pub fn compile(rules: [Rule]) -> Index {
-  var index = Index { nodes: [Node {}], literals: NameTable() }
+  var index = Index { nodes: [Node {}], literals: NameTable(), affixes: AffixTable() }
   var wildcard_children = Map<(NodeId, Glob), NodeId>()
 
   // The rules come in order, so each simply overwrites the earlier ones.
@@ -76,7 +76,7 @@ fn Index.any_depth_child(edit self, parent: NodeId) -> NodeId {
 
 fn Index.add_wildcard_child(edit self, parent: NodeId, glob: Glob) -> NodeId {
   child = @add_node()
-  @nodes[parent].wildcards.push(WildcardEdge { glob, child })
+  @nodes[parent].globs.add(edit @affixes, glob, child)
   child
 }
 
@@ -89,9 +89,5 @@ pub inline fn Index.each_child(self, parent: NodeId, name: Name, to_beat: Int, v
   if node.deeper_rule <= to_beat { return }
 
   if node.has_literals and @literals.get(Int(parent), name) is some(child) { visit(child) }
-  for edge in node.wildcards {
-    if @nodes[edge.child].last_rule() > to_beat and edge.glob.matches(name.bytes) {
-      visit(edge.child)
-    }
-  }
+  node.globs.each_match(@affixes, name.bytes, id => @nodes[id].last_rule() > to_beat, visit)
 }

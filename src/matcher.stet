@@ -11,13 +11,19 @@ pub fn compile_and_match(rules: [Rule], paths: [List<u8>]) -> List<Int?> {
   winners(index.compile(rules), paths)
 }
 
+// Each path starts from the deepest directory that it shares with the one before, so in a sorted
+// list most paths only cost a lookup of their file name.
 pub fn winners(tree: Index, paths: [List<u8>]) -> List<Int?> {
   var walk = Walk(tree)
-  paths.map(path => walk.winner(tree, path))
+  List.filled_by(paths.size, at => {
+    if at > 0 { walk.climb_to(paths[at].common_prefix(paths[at - 1]).size) }
+    walk.winner(tree, paths[at])
+  })
 }
 
 // What's known about one directory on the way down a path.
 type Level {
+  path_size: Int,     // The size of its path, with the final slash.
   winner: Int,        // The last rule that matches everything beneath it.
   direct_start: Int,  // Its own nodes are this part of the walk's `direct`.
   direct_end: Int,
@@ -35,13 +41,13 @@ type Walk {
 fn Walk.new(tree: Index) -> Walk {
   var walk = Walk { is_floating: SideTable<NodeId, Bool>.filled(tree.nodes, false) }
   walk.direct.push(tree.root())
-  walk.push_level(tree, no_rule, 0)
+  walk.push_level(tree, 0, no_rule, 0)
   walk
 }
 
+// The path has to be inside the walk's deepest directory.
 fn Walk.winner(edit self, tree: Index, path: [u8]) -> Int? {
-  @keep_levels(1)
-  var rest = path
+  var rest = path[@deepest().path_size..]
   while rest.cut('/') is (directory, some(below)) {
     @descend(tree, Name(directory))
     rest = below
@@ -53,8 +59,9 @@ fn Walk.winner(edit self, tree: Index, path: [u8]) -> Int? {
 
 fn Walk.deepest(self) -> Level { @levels[@levels.size - 1] }
 
-fn Walk.keep_levels(edit self, count: Int) {
-  @levels.truncate(count)
+// Leaves each directory whose path is longer than this.
+fn Walk.climb_to(edit self, path_size: Int) {
+  while @deepest().path_size > path_size { _ = @levels.pop() }
   level = @deepest()
   for id in @floating[level.floating_end..] { @is_floating[id] = false }
   @floating.truncate(level.floating_end)
@@ -72,11 +79,11 @@ fn Walk.descend(edit self, tree: Index, directory: Name) {
     tree.each_child(parent, directory, level.winner, child => @direct.push(child))
   }
 
-  @push_level(tree, level.winner, level.direct_end)
+  @push_level(tree, level.path_size + directory.bytes.size + 1, level.winner, level.direct_end)
 }
 
 // Makes a level of the nodes in `direct` from `direct_start` on, which a directory has just led to.
-fn Walk.push_level(edit self, tree: Index, winner_above: Int, direct_start: Int) {
+fn Walk.push_level(edit self, tree: Index, path_size: Int, winner_above: Int, direct_start: Int) {
   var winner = winner_above
   for id in @direct[direct_start..] {
     node = tree.nodes[id]
@@ -90,6 +97,7 @@ fn Walk.push_level(edit self, tree: Index, winner_above: Int, direct_start: Int)
   }
 
   @levels.push(Level {
+    path_size,
     winner,
     direct_start,
     direct_end: @direct.size,

@@ -47,6 +47,12 @@ test "every pair of short patterns agrees with the model" {
   }
 }
 
+test "a path's answer doesn't depend on the path before it" {
+  patterns: List<Text> = ["a/", "/ab/", "/a/**/b", "/a/b/a", "ab/*"]
+  paths = model.combinations(["a", "ab", "b"], 3, "/")
+  for first in paths { check(patterns, paths.flat_map(second => [first, second])) }
+}
+
 // There are few letters, so that rules overlap and paths share directories.
 fn any_name() -> Text {
   sim.one_of(["a", "b", "ab", "ba", "aa", "a.b", "é", "aéb", "a_longer_name", "a_longer_name.b"])

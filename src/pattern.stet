@@ -1,4 +1,6 @@
 // The pattern of one rule, and the plain way to try it on one path.
+part pattern_laws
+
 import ./glob { Glob }
 
 // One segment of a pattern.
@@ -28,6 +30,8 @@ pub table Problem | message: LogLine {
 }
 
 pub fn parse(text: [u8]) -> Pattern {
+  claim if succeeds and text.ends_with("/") { result.reach is :beneath }
+
   if text.starts_with("!") { fail Problem.negated }
   if text == "/".bytes { return Pattern { steps: [], reach: :beneath } }
 
@@ -82,11 +86,30 @@ fn Reach.allows(self, names_left: Int) -> Bool {
 
 // `names` are the segments of a file's path. As in a glob, only the latest `**` is ever retried.
 pub fn Pattern.matches(self, names: [[u8]]) -> Bool {
+  claim result == fits(@steps, @reach, names, 0, 0)
+
   var step_at = 0, at = 0, star_at = -1, star_end = 0
   loop {
+    invariant 0 <= step_at <= @steps.size and 0 <= star_end <= at <= names.size
+    invariant if star_at >= 0 {
+      has_no_any_depth(@steps, star_at + 1, step_at)
+        and @steps[star_at] is :any_depth
+        and at - star_end == step_at - star_at - 1
+    }
+
+    invariant fits(@steps, @reach, names, 0, 0)
+      == (fits(@steps, @reach, names, step_at, at)
+        or fits(@steps, @reach, names, star_at, star_end + 1))
+
     if step_at == @steps.size and @reach.allows(names.size - at) { return true }
 
     if step_at < @steps.size and @steps[step_at] is :any_depth {
+      prove if fits(@steps, @reach, names, star_at, star_end + 1) {
+        fits(@steps, @reach, names, step_at, at)
+      } by {
+        latest_is_enough(@steps, @reach, names, star_at, star_end + 1, step_at, at)
+      }
+
       (star_at, star_end) = (step_at, at)
     } else if step_at < @steps.size and at < names.size and @steps[step_at].takes(names[at]) {
       at += 1

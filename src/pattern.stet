@@ -31,6 +31,9 @@ pub table Problem | message: LogLine {
 
 pub fn parse(text: [u8]) -> Pattern {
   claim if succeeds and text.ends_with("/") { result.reach is :beneath }
+  claim if succeeds and text.starts_with("/") and not text.starts_with("/**") {
+    result.steps.first() is not some(:any_depth)
+  }
 
   if text.starts_with("!") { fail Problem.negated }
   if text == "/".bytes { return Pattern { steps: [], reach: :beneath } }
@@ -39,7 +42,14 @@ pub fn parse(text: [u8]) -> Pattern {
   body = text.strip_suffix("/") else text
   is_anchored = body.has('/')
   var steps: List<Step> = if is_anchored { [] } else { [:any_depth] }
-  for segment in (body.strip_prefix("/") else body).split('/') {
+  segments = (body.strip_prefix("/") else body).split('/').list()
+  spec is_rooted = text.starts_with("/") and not text.starts_with("/**")
+  prove if is_rooted { is_anchored and segments[0] != "**".bytes }
+  for at, segment in segments {
+    invariant if is_rooted {
+      if at == 0 { steps.is_empty() } else { steps.size > 0 and steps[0] is not :any_depth }
+    }
+
     step = parse_step(segment)
     if step is :any_depth and steps.last() is some(:any_depth) { continue }
     steps.push(step)
@@ -58,6 +68,8 @@ pub fn parse(text: [u8]) -> Pattern {
 }
 
 fn parse_step(segment: [u8]) -> Step {
+  claim if succeeds { (result is :any_depth) == (segment == "**".bytes) }
+
   if segment.is_empty() { fail Problem.empty_segment }
   if segment == "**".bytes { return :any_depth }
 

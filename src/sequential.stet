@@ -21,5 +21,8 @@ pub fn winner(rules: [Rule], names: [[u8]]) -> Int? {
 }
 
 pub fn winners(rules: [Rule], paths: [List<u8>]) -> List<Int?> {
+  claim result.size == paths.size
+  claim every at, path in paths { result[at] == winner(rules, path.split('/').list()) }
+
   paths.map(path => winner(rules, path.split('/').list()))
 }

@@ -44,7 +44,6 @@ pub fn parse(text: [u8]) -> Pattern {
   var steps: List<Step> = if is_anchored { [] } else { [:any_depth] }
   segments = (body.strip_prefix("/") else body).split('/').list()
   spec is_rooted = text.starts_with("/") and not text.starts_with("/**")
-  prove if is_rooted { is_anchored and segments[0] != "**".bytes }
   for at, segment in segments {
     invariant if is_rooted {
       if at == 0 { steps.is_empty() } else { steps.size > 0 and steps[0] is not :any_depth }

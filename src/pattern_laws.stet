@@ -72,6 +72,7 @@ proof fn latest_is_enough(
   claim fits(steps, reach, names, latest, at)
 
   if fits(steps, reach, names, earlier + 1, retry_at) {
+    // The retry reaches the latest `**` at `at` or later, so that one can take the names between.
     one_name_each(steps, reach, names, earlier + 1, latest, retry_at)
     starts_earlier(steps, reach, names, latest, at, retry_at + latest - earlier - 1)
   } else {
@@ -108,6 +109,7 @@ proof fn beneath_some_directory(steps: [Step], names: [[u8]], step_at: Int, at: 
     == any end in 0..names.size { fits(steps, :file, names[..end], step_at, at) }
 
   if step_at == steps.size {
+    // The directory is the names that the steps have taken.
     prove fits(steps, :file, names[..at], step_at, at)
   } else {
     beneath_some_directory(steps, names, step_at + 1, at)

@@ -55,6 +55,9 @@ fn read_paths(file: cli.File?) -> List<List<u8>> {
   paths
 }
 
+// A reader that stops early, as `head` does, ends the program quietly.
+fn print(bytes: [u8]) { io.with_stdout(add => add(bytes)) }
+
 fn who(rules: [Rule], paths: [List<u8>], options: Who) -> u8 {
   winners = if options.scan {
     sequential.winners(rules, paths)
@@ -62,7 +65,7 @@ fn who(rules: [Rule], paths: [List<u8>], options: Who) -> u8 {
     matcher.compile_and_match(rules, paths)
   }
 
-  io.write_stdout(report.owners(rules, paths, winners))
+  print(report.owners(rules, paths, winners))
   0
 }
 
@@ -71,13 +74,13 @@ fn compare(rules: [Rule], paths: [List<u8>]) -> u8 {
   exit_code = print_agreement(rules, paths, sequential.winners(rules, paths), compiled)
 
   // The verdict goes out first, since timing a slow scan takes several more passes.
-  if not paths.is_empty() { io.write_stdout("\n{comparison.timings(rules, paths)}") }
+  if not paths.is_empty() { print("\n{comparison.timings(rules, paths)}") }
   exit_code
 }
 
 fn print_agreement(rules: [Rule], paths: [List<u8>], scanned: [Int?], compiled: [Int?]) -> u8 {
   differing = comparison.differences(scanned, compiled)
-  io.write_stdout(report.agreement(rules, paths, scanned, compiled, differing))
+  print(report.agreement(rules, paths, scanned, compiled, differing))
   if differing.is_empty() { 0 } else { exit_different }
 }
 

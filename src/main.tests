@@ -1,5 +1,5 @@
 // These tests run the real main on a simulated machine.
-import server/scenarios { CommandResult, run_command }
+import server/scenarios { CommandResult, run_command, start_command }
 
 const rules_file = """
   # The last match wins.
@@ -57,6 +57,14 @@ test "bad input is refused with its place, and nothing is printed" with scenario
       == refusal(`"stdin", line 3: the path has a segment that's empty, . or ..`)
     expect run_command("who rules missing") == refusal(`"missing": no such file or folder`)
     expect run_command("who").exit_code == 2
+  })
+}
+
+test "a reader that goes away ends the tool with 141" with scenarios {
+  with_tool(() => {
+    process = start_command("who rules paths")
+    process.close_output()
+    expect process.wait_for_exit(1m) == 141
   })
 }
 

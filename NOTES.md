@@ -16,3 +16,20 @@ change who owns a path:
    the directory.
 5. A path that no rule matches has no owners.
 6. If the two ever differ, I'm told of every path where they do, and the run fails.
+
+## Other rules
+- A rule is refused, with its line number, if its pattern starts with `!`, has an empty, `.` or `..`
+  segment, or has a backslash that escapes nothing. Then no path is answered.
+- The pattern `/` is the root directory, so it matches every path.
+- An owner is any word. Owners are printed as the winning rule lists them, repeats included.
+- Names are compared byte for byte, so case matters, and they needn't be UTF-8.
+- Each line of a path list is a file's path from the root. The disk is never consulted, so a
+  submodule counts as a file.
+- A leading `./` is dropped. A path that starts or ends with a slash, or has another empty, `.` or
+  `..` segment, is refused with its line number. Then no path is answered.
+- Paths are answered in the list's order, repeats included. Empty lines are skipped.
+- Either file may have CR LF line ends and a byte-order mark.
+- A path that starts with `"` is read as git quotes it. A path or an owner is printed that way if it
+  has an ASCII control character or starts with `"`.
+- `compare` counts a difference whenever the winning rules differ, even if their owners are the same.
+  With no paths, it times nothing.

@@ -1,0 +1,22 @@
+#!/bin/sh
+# Times `who` on a large monorepo: 5,000 rules and 1,000,000 paths, sorted and shuffled.
+# Usage: slow/time.sh PROGRAM [REPEATS], where each list is repeated that many times.
+set -eu
+
+program=$(realpath "$1")
+generator=$(realpath "$(dirname "$0")/../test/monorepo.awk")
+folder=$(mktemp -d)
+trap 'rm -r "$folder"' EXIT
+cd "$folder"
+
+awk -v rule_count=5000 -v path_count=1000000 -f "$generator"
+LC_ALL=C sort grouped > sorted
+shuf grouped > shuffled
+
+for order in sorted shuffled; do
+  for _ in $(seq "${2:-1}"); do cat $order; done > list
+  for output in /dev/null owners; do
+    rm -f owners
+    /usr/bin/time -f "$order > $output: %e s, %M KB" "$program" who rules list > $output
+  done
+done

@@ -4,7 +4,7 @@ import io
 import ./comparison
 import ./matcher
 import ./ownership { Rule }
-import ./path_list
+import ./piece { Piece }
 import ./report
 import ./sequential
 
@@ -40,19 +40,17 @@ fn read_rules(file: cli.File) -> List<Rule> {
 }
 
 fn read_paths(file: cli.File?) -> List<List<u8>> {
-  var paths = List<List<u8>>(), line_number = 0
-  io.reader_or_stdin(file?.path()).each_line(line => {
-    line_number += 1
-    if line.is_empty() { return }
-
-    path = path_list.parse_line(line) catch problem {
-      fail InvalidLine { source: file?.text() else "stdin", line_number, message: problem.message }
+  var lines = Piece.of(io.reader_or_stdin(file?.path()).read_all())
+  lines.drop_byte_order_mark()
+  (paths, _) = lines.parse() catch invalid {
+    fail InvalidLine {
+      source: file?.text() else "stdin",
+      line_number: invalid.line + 1,
+      message: invalid.problem.message,
     }
+  }
 
-    paths.push(path)
-  })
-
-  paths
+  paths.paths()
 }
 
 // A reader that stops early, as `head` does, ends the program quietly.

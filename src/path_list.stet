@@ -52,9 +52,11 @@ fn unquoted(line: [u8]) -> List<u8>? {
 
 fn is_control(byte: u8) -> Bool { byte < ' ' or byte == 0x7f }
 
-// Quotes a name that would otherwise break a line of output, or be misread as a quoted one.
+// Whether a name would break a line of output, or be misread as a quoted one.
+pub fn needs_quotes(name: [u8]) -> Bool { name.starts_with("\"") or name.any(is_control) }
+
 pub fn add_name(edit out: List<u8>, name: [u8]) {
-  if not name.starts_with("\"") and not name.any(is_control) { return out.extend(name) }
+  if not needs_quotes(name) { return out.extend(name) }
 
   out.push('"')
   for byte in name {

@@ -2,9 +2,11 @@
 import cli
 import io
 import ./comparison
+import ./index
+import ./input { CheckedList }
 import ./matcher
 import ./ownership { Rule }
-import ./piece { Piece }
+import ./piece
 import ./report
 import ./sequential
 
@@ -39,31 +41,41 @@ fn read_rules(file: cli.File) -> List<Rule> {
   }
 }
 
-fn read_paths(file: cli.File?) -> List<List<u8>> {
-  var lines = Piece.of(io.reader_or_stdin(file?.path()).read_all())
-  lines.drop_byte_order_mark()
-  (paths, _) = lines.parse() catch invalid {
+fn check_paths(file: cli.File?) -> CheckedList {
+  input.check(file?.path()) catch piece.InvalidPath(invalid) {
     fail InvalidLine {
       source: file?.text() else "stdin",
       line_number: invalid.line + 1,
       message: invalid.problem.message,
     }
   }
+}
 
-  paths.paths()
+fn read_paths(file: cli.File?) -> List<List<u8>> {
+  check_paths(file)
+    .fold(List<List<u8>>(), paths => paths.paths(), (edit all, take more) => all.append(more))
 }
 
 // A reader that stops early, as `head` does, ends the program quietly.
 fn print(bytes: [u8]) { io.with_stdout(add => add(bytes)) }
 
-fn who(rules: [Rule], paths: [List<u8>], options: Who) -> u8 {
-  winners = if options.scan {
-    sequential.winners(rules, paths)
-  } else {
-    matcher.compile_and_match(rules, paths)
-  }
+fn who(rules: [Rule], take list: CheckedList, options: Who) -> u8 {
+  tree = index.compile(rules)
+  list.fold(
+    (),
+    batch => {
+      paths = batch.paths()
+      winners = if options.scan {
+        sequential.winners(rules, paths)
+      } else {
+        matcher.winners(tree, paths)
+      }
 
-  print(report.owners(rules, paths, winners))
+      report.owners(rules, paths, winners)
+    },
+    (edit _, take lines) => print(lines),
+  )
+
   0
 }
 
@@ -84,7 +96,7 @@ fn print_agreement(rules: [Rule], paths: [List<u8>], scanned: [Int?], compiled: 
 
 fn run(command: Command) -> u8 {
   match command {
-    :who(rules, paths, options) => who(read_rules(rules), read_paths(paths), options)
+    :who(rules, paths, options) => who(read_rules(rules), check_paths(paths), options)
     :compare(rules, paths) => compare(read_rules(rules), read_paths(paths))
   }
 }

@@ -6,7 +6,7 @@ import ./path_list
 
 // The lines are `bytes[start..end]`, with a margin on each side. If the last has no LF of its own,
 // the margin starts with one.
-pub type Piece { bytes: List<u8>, start: Size, end: Size }
+pub data Piece { bytes: List<u8>, start: Size, end: Size }
 
 // The line is counted from 0, at the start of its piece.
 pub data InvalidPath { line: Int, problem: path_list.Problem }

@@ -1,0 +1,149 @@
+// Reads a path list a piece at a time, on all cores. No path may be answered until every line has
+// been checked, so a file is read twice. That's quicker than holding it, as a pipe has to be held.
+import cores
+import io
+import ./batch { Batch, margin }
+import ./piece { InvalidPath, Piece }
+
+// A piece of this size, and the answers to it, stay in a core's own cache.
+const usual_piece_size = 128 * 1024
+
+// A path list whose lines are all valid.
+pub type CheckedList { source: Source }
+
+type Source = file(ListFile) | held(List<Piece>)
+
+// Reads standard input if there's no path. An invalid line is counted from the start of the list.
+pub fn check(path: Path?, piece_size: Size = usual_piece_size) -> CheckedList {
+  opened = if path is some(named) { io.open(named) } else { io.open_stdin() }
+  file = take opened else return hold(io.stdin(), piece_size)
+
+  // The size of a small file may be made up, as it is in /proc.
+  stat = file.stat()
+  if stat.kind is not :file or stat.size <= piece_size {
+    return hold(file.into_reader(), piece_size)
+  }
+
+  list = ListFile { file, size: stat.size, piece_size }
+  _ = list.fold(
+    0,
+    lines => Verdict.of(lines),
+    (edit count, take verdict) => verdict.add(edit count),
+  )
+  CheckedList { source: :file(list) }
+}
+
+// Calls `work` with each batch of paths, on any core, and passes the results to `add` in order.
+pub fn CheckedList.fold<S: Owned, R: Copy + Owned>(
+  take self,
+  take initial: S,
+  work: concurrent fn(Batch) -> R,
+  add: concurrent fn(edit S, take R) fails io.Error,
+) -> S {
+  match take @source {
+    :held(pieces) => cores.fold_stream(
+      Deque.of(pieces),
+      (edit waiting) => waiting.pop_front(),
+      :in_order,
+      initial,
+      (take lines) => work(lines.parse().0 catch _ { panic("its lines were checked") }),
+      add,
+    ).0
+    :file(list) => list.fold(
+      initial,
+      (take lines) => work(lines.parse().0 catch _ { fail list.file.error(:changed) }),
+      add,
+    )
+  }
+}
+
+// What checking one piece found.
+type Verdict = valid(line_count: Int) | invalid(InvalidPath)
+
+fn Verdict.of(lines: Piece) -> Verdict {
+  :valid(lines.check()) catch invalid { :invalid(invalid) }
+}
+
+// Adds the piece's lines to the count of those before it, or fails with the invalid one.
+fn Verdict.add(self, edit line_count: Int) {
+  match self {
+    :valid(count) => line_count += count
+    :invalid(invalid) => fail InvalidPath { ..invalid, line: line_count + invalid.line }
+  }
+}
+
+fn hold(take reader: io.Reader, piece_size: Size) -> CheckedList {
+  var pieces = List<Piece>(), line_count = 0
+  while next_piece(edit reader, piece_size) is some(lines) {
+    pieces.push(lines)
+    edit latest = pieces[pieces.size - 1]
+    if line_count == 0 { latest.drop_byte_order_mark() }
+    Verdict.of(latest).add(edit line_count)
+  }
+
+  CheckedList { source: :held(pieces) }
+}
+
+// Returns the lines that have ended once `size` bytes have come. It waits for a longer line's end.
+fn next_piece(edit reader: io.Reader, size: Size) -> Piece? {
+  available = reader.fill(size)
+  if available == 0 { return none }
+
+  end = if available < size {
+    available
+  } else {
+    1 + (reader.buffered().find_last('\n') else return next_piece(edit reader, available * 2))
+  }
+
+  lines = Piece.of(reader.buffered()[..end])
+  reader.skip(end)
+  lines
+}
+
+// If the file grows, the list still ends at the size that it had when it was opened.
+type ListFile { file: io.File, size: Int, piece_size: Size }
+
+fn ListFile.fold<S: Owned, R: Copy + Owned, E: Copy>(
+  self,
+  take initial: S,
+  work: concurrent fn(take Piece) -> R fails E | io.Error,
+  add: concurrent fn(edit S, take R) fails E | io.Error,
+) -> S {
+  cores.fold_stream(
+    0,
+    (edit at) => if at < @size { replace(edit at, at + @piece_size) } else { none },
+    :in_order,
+    initial,
+    at => work(@piece_at(at)),
+    add,
+  ).0
+}
+
+// Returns the lines that start in the `piece_size` bytes from `at`.
+fn ListFile.piece_at(self, at: Int) -> Piece {
+  // A line starts there if the LF before it is in the bytes from `first` to `last`.
+  first = max(at - 1, 0)
+  last = min(at + @piece_size, @size) - 1
+  var wanted = last - first + 1 + @piece_size / 64
+  loop {
+    size = min(wanted, @size - first)
+    var bytes = List.filled(size + 2 * margin, u8('\n'))
+    edit text = bytes[margin..margin + size]
+    if @file.read_at(first, edit text) < size { fail @file.error(:busy) }
+
+    start = if at == 0 {
+      0
+    } else {
+      1 + (text[..last - first].find('\n') else return Piece.of([]))
+    }
+
+    end = last - first + text[last - first..].find_or_end('\n') + 1
+    if end <= size or first + size == @size {
+      var lines = Piece { bytes, start: margin + start, end: margin + min(end, size) }
+      if at == 0 { lines.drop_byte_order_mark() }
+      return lines
+    }
+
+    wanted *= 2
+  }
+}

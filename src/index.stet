@@ -28,12 +28,14 @@ pub type Index {
 
 pub fn Index.root(self) -> NodeId { NodeId.at(@nodes, 0) }
 
-pub fn compile(rules: [Rule]) -> Index {
+// Compiles the rules at these positions, which have to be in order.
+pub fn compile(rules: [Rule], positions: [Int]) -> Index {
   var index = Index { nodes: [Node {}], literals: NameTable(), affixes: AffixTable() }
   var wildcard_children = Map<(NodeId, Glob), NodeId>()
 
   // The rules come in order, so each simply overwrites the earlier ones.
-  for position, rule in rules {
+  for position in positions {
+    rule = rules[position]
     var id = index.root()
     for step in rule.pattern.steps {
       index.nodes[id].deeper_rule = position

@@ -2,7 +2,6 @@
 import cli
 import io
 import ./comparison
-import ./index
 import ./input { CheckedList }
 import ./matcher
 import ./ownership { Rule }
@@ -60,7 +59,7 @@ fn read_paths(file: cli.File?) -> List<List<u8>> {
 fn print(bytes: [u8]) { io.with_stdout(add => add(bytes)) }
 
 fn who(rules: [Rule], take list: CheckedList, options: Who) -> u8 {
-  tree = index.compile(rules)
+  compiled = matcher.compile(rules)
   list.fold(
     (),
     batch => {
@@ -68,7 +67,7 @@ fn who(rules: [Rule], take list: CheckedList, options: Who) -> u8 {
       winners = if options.scan {
         sequential.winners(rules, paths)
       } else {
-        matcher.winners(tree, paths)
+        compiled.winners(batch).map(ownership.position_of)
       }
 
       report.owners(rules, paths, winners)

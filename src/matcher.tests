@@ -1,12 +1,23 @@
 import sim
 import ./model
 
+// The plain version of the matcher, which leaves every rule to the general index.
+fn walked_winners(rules: [Rule], paths: [List<u8>]) -> List<Int?> {
+  tree = index.compile(rules, List.filled_by(rules.size, position => position))
+  var walk = Walk(tree)
+  List.filled_by(
+    paths.size,
+    at => walk.winner(tree, paths[at], paths[max(at - 1, 0)], index.no_rule),
+  )
+}
+
 // Checks the matcher and the scan against the model, which knows nothing of either.
 fn check(patterns: [Text], paths: [Text]) {
   rules = ownership.parse(patterns.join("\n"))
   path_bytes = paths.map(path => copy path.bytes)
   compiled = compile_and_match(rules, path_bytes)
   scanned = sequential.winners(rules, path_bytes)
+  expect (patterns, walked_winners(rules, path_bytes)) == (patterns, scanned)
   for at, path in paths {
     expected = patterns.find_last_where(pattern => model.path_matches(pattern, path))
     expect (patterns, path, compiled[at], scanned[at]) == (patterns, path, expected, expected)
@@ -51,6 +62,17 @@ test "a path's answer doesn't depend on the path before it" {
   patterns: List<Text> = ["a/", "/ab/", "/a/**/b", "/a/b/a", "ab/*"]
   paths = model.combinations(["a", "ab", "b"], 3, "/")
   for first in paths { check(patterns, paths.flat_map(second => [first, second])) }
+}
+
+test "a rule that one directory overrules still counts in the next" {
+  check(["/?/**/c", "/a/b/"], ["a/b/c", "a/d/c", "a/b/c", "a/c"])
+}
+
+test "names and directories of every size are told apart" {
+  stem = "n".repeat(each(0..140))
+  names = ["{stem}a", "{stem}b", "{stem}ab"]
+  patterns: List<Text> = ["/{stem}a/*", "/{stem}b", "/{stem}ab/{stem}a", "/{stem}a/{stem}b/"]
+  check(patterns, model.combinations(names.map(name => name[..]), 3, "/"))
 }
 
 // There are few letters, so that rules overlap and paths share directories.

@@ -4,6 +4,17 @@ import ./pattern { Pattern }
 // A rule with no owners leaves the paths that it wins without any.
 pub data Rule { line_number: Int, pattern: Pattern, owners: List<List<u8>> }
 
+// A rule's position plus one, or 0 for no rule. So the last of several rules is their maximum.
+pub type Rank = u32
+
+pub fn rank_of(position: Int?) -> Rank {
+  if position is some(at) { u32(at + 1) } else { 0 }
+}
+
+pub fn position_of(rank: Rank) -> Int? {
+  if rank == 0 { none } else { Int(rank) - 1 }
+}
+
 pub data InvalidRule { line_number: Int, problem: pattern.Problem }
 
 const byte_order_mark: [u8] = [0xef, 0xbb, 0xbf]

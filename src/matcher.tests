@@ -18,6 +18,10 @@ fn check(patterns: [Text], paths: [Text]) {
   compiled = compile_and_match(rules, path_bytes)
   scanned = sequential.winners(rules, path_bytes)
   expect (patterns, walked_winners(rules, path_bytes)) == (patterns, scanned)
+
+  // Here only the first few substrings fit in the automaton.
+  crowded = compile(rules, state_limit: 8).winners(Batch.of(path_bytes))
+  expect (patterns, crowded.map(ownership.position_of)) == (patterns, scanned)
   for at, path in paths {
     expected = patterns.find_last_where(pattern => model.path_matches(pattern, path))
     expect (patterns, path, compiled[at], scanned[at]) == (patterns, path, expected, expected)
@@ -66,6 +70,14 @@ test "a path's answer doesn't depend on the path before it" {
 
 test "a rule that one directory overrules still counts in the next" {
   check(["/?/**/c", "/a/b/"], ["a/b/c", "a/d/c", "a/b/c", "a/c"])
+}
+
+test "unanchored patterns agree with the model, wherever their text falls" {
+  segments = ["ab", "*ab", "ab*", "*ab*", "*", "a*b"]
+  paths = model.combinations(["ab", "aab", "abb", "b"], 3, "/")
+  for body in model.combinations(segments, 2, "/") {
+    for pattern in ["**/{body}", "**/{body}/"] { check([pattern, "/ab/b/b", "/aab/b"], paths) }
+  }
 }
 
 test "names and directories of every size are told apart" {

@@ -24,6 +24,11 @@ pub fn NameTree.new<T>(take value: T) -> NameTree<T> {
   }
 }
 
+pub fn NameTree.name(self, id: NodeId) -> [u8] {
+  node = @nodes[id]
+  @names[node.name_start..][..node.name_size]
+}
+
 const low_bytes: [u64; 9] = [
   0, 0xff, 0xffff, 0xff_ffff, 0xffff_ffff, 0xff_ffff_ffff, 0xffff_ffff_ffff, 0xff_ffff_ffff_ffff,
   0xffff_ffff_ffff_ffff,

@@ -1,10 +1,13 @@
 // The compiled matcher. It takes a batch of paths through one stage at a time, so that the
 // processor can work on several at once, and has few branches to guess.
+part compiling
+
 import ./batch { Batch, Span }
+import ./endings { EndingId, Endings, RowStart, Rows }
 import ./index { Index }
 import ./name_tree { NameTree, NodeId, root }
 import ./ownership { Rank, Rule }
-import ./pattern { Reach }
+import ./pattern { Pattern, Reach }
 import ./sequential
 import ./shape { Shape, Substring }
 import ./substrings { Automaton, Marks, Scan, State }
@@ -18,80 +21,7 @@ pub fn compile_and_match(rules: [Rule], paths: [List<u8>]) -> List<Int?> {
   batch.split(paths).flat_map(part => matcher.winners(part).map(ownership.position_of))
 }
 
-// What the rules say of one path that an anchored pattern spells out. Each is the last rule that…
-type Place {
-  file: Rank = 0,          // matches a file at this path
-  beneath: Rank = 0,       // matches everything beneath it
-  direct_files: Rank = 0,  // matches every file directly in it
-  named_files: Rank = 0,   // is the `file` of one of its children
-  general: Rank = 0,       // is in the general index, and may match something beneath it
-  has_children: Bool = false,
-  state: State = substrings.initial,  // The automaton's, after this path and a slash.
-}
-
-pub type Matcher { places: NameTree<Place>, automaton: Automaton, general: Index }
-
-// Substrings that would take the automaton past its limit are left to the general index.
-pub fn compile(rules: [Rule], state_limit: Int = substrings.max_states) -> Matcher {
-  var places = NameTree(Place {}), builder = substrings.Builder(state_limit), general = List<Int>()
-
-  // The rules come in order, so each simply overwrites the earlier ones.
-  for position, rule in rules {
-    shape = Shape.of(rule.pattern)
-    var id = root
-    for name in shape.names { id = places.add(id, name, Place {}) }
-
-    rank = ownership.rank_of(position)
-    edit place = places.nodes[id].value
-    match shape.tail {
-      :nothing => {
-        if rule.pattern.reach is not :beneath { place.file = rank }
-        if rule.pattern.reach is not :file { place.beneath = rank }
-      }
-      :direct_files => place.direct_files = rank
-      :all_files => place.beneath = rank
-      :substring(substring) if builder.has_room(substring.text.size + 1) =>
-        add_substring(edit builder, substring, rule.pattern.reach, rank)
-      :substring(_) | :general => {
-        place.general = rank
-        general.push(position)
-      }
-    }
-  }
-
-  var matcher = Matcher {
-    places,
-    automaton: builder.finish(),
-    general: index.compile(rules, general),
-  }
-
-  matcher.places.nodes[root].value.state =
-    matcher.automaton.scan(Scan { state: substrings.initial }, "/").state
-  for id in 1..matcher.places.nodes.size { matcher.link_to_parent(u32(id)) }
-  matcher
-}
-
-fn add_substring(edit builder: substrings.Builder, substring: Substring, reach: Reach, rank: Rank) {
-  if not substring.ends_name { return builder.add(substring.text, Marks { anywhere: rank }) }
-  if reach is not :beneath { builder.add(substring.text, Marks { at_end: rank }) }
-  if reach is not :file {
-    builder.add(substring.text + "/".bytes, Marks { anywhere: rank })
-  }
-}
-
-// A place inherits from its parent, so the deepest one that a path reaches has all that applies.
-fn Matcher.link_to_parent(edit self, id: NodeId) {
-  parent_id = @places.nodes[id].parent
-  var place = @places.nodes[id].value, parent = @places.nodes[parent_id].value
-  scan = @automaton.scan(@automaton.scan(Scan { state: parent.state }, @places.name(id)), "/")
-  place.state = scan.state
-  place.beneath = max(max(place.beneath, parent.beneath), @automaton.marks[scan.highest].anywhere)
-  place.general = max(place.general, parent.general)
-  parent.named_files = max(parent.named_files, place.file)
-  parent.has_children = true
-  @places.nodes[id].value = place
-  @places.nodes[parent_id].value = parent
-}
+pub type Matcher { places: NameTree<Place>, automaton: Automaton, rows: Rows, general: Index }
 
 // A batch's paths, each cut at its last slash. Paths in a row that have the same directory share
 // one entry for it, so that it's matched once.
@@ -173,15 +103,28 @@ simd fn Matcher.decide(
   for number, scan in scans {
     directory = parts.directory_of[number]
     place = @places.nodes[ids[directory]].value
-    is_direct = parts.directories[directory].start == parts.directories[directory].end
+    rest = parts.directories[directory]
+    is_direct = rest.start == rest.end
+    (highest, last) = (@automaton.marks[scan.highest], @automaton.marks[scan.state])
     var winner = max(place.beneath, if is_direct { place.direct_files } else { 0 })
     winner =
-      max(winner, max(@automaton.marks[scan.highest].anywhere, @automaton.marks[scan.state].at_end))
+      max(max(winner, highest.anywhere), max(last.at_end, @rows.rule(place.row, last.ending)))
 
     if is_direct & (place.named_files > winner) {
       file = parts.files[number]
       child = @places.child(ids[directory], paths.bytes, file.start, file.end - file.start)
       if child != root { winner = max(winner, @places.nodes[child].value.file) }
+    }
+
+    if highest.is_past_ending {
+      winner = max(
+        winner,
+        @rescan(
+          place,
+          paths.bytes[rest.start..rest.end],
+          paths.bytes[parts.files[number].start..parts.files[number].end],
+        ),
+      )
     }
 
     if place.general > winner {
@@ -195,4 +138,25 @@ simd fn Matcher.decide(
   }
 
   winners
+}
+
+// A directory such as `next.js/` has an ending, which a plain scan can't account for. So this goes
+// through the directories beneath the place again, a name at a time, and then the file's name.
+fn Matcher.rescan(self, place: Place, directories: [u8], file: [u8]) -> Rank {
+  var state = place.state, winner: Rank = 0, rest = directories
+  while rest.cut('/') is (name, some(below)) {
+    (inside, matched) = @enter_directory(place.row, state, name)
+    (state, winner, rest) = (inside, max(winner, matched), below)
+  }
+
+  max(winner, @automaton.marks[@automaton.scan(Scan { state }, file).highest].anywhere)
+}
+
+// Returns the state after the name and a slash, and the last rule that those bytes matched.
+fn Matcher.enter_directory(self, row: RowStart, state: State, name: [u8]) -> (State, Rank) {
+  scan = @automaton.scan(Scan { state }, name)
+  inside = @automaton.scan(Scan { state: scan.state }, "/").state
+  marks = @automaton.marks
+  by_substring = max(marks[scan.highest].anywhere, marks[inside].anywhere)
+  (inside, max(by_substring, @rows.rule(row, marks[scan.state].ending)))
 }

@@ -80,6 +80,19 @@ test "unanchored patterns agree with the model, wherever their text falls" {
   }
 }
 
+test "an ending counts in any name beneath its directory, and nowhere else" {
+  patterns = ["/a/**/*b", "/a/**/*.b", "/a/**/b", "/a.b/**/*.b", "/a/b/**/*b", "/a/a.b/a", "*a*"]
+  paths = model.combinations(["a", "b", "a.b", "c"], 4, "/")
+  for first in patterns {
+    for second in patterns { check([first, second], paths) }
+  }
+}
+
+test "any number of endings is matched" {
+  patterns = List.filled_by(100, n => "/a/**/*.{n}")
+  check(patterns, List.filled_by(100, n => "a/x.{n}") + ["a/x.99/y.0", "a/x.0/y.99", "b/x.1"])
+}
+
 test "names and directories of every size are told apart" {
   stem = "n".repeat(each(0..140))
   names = ["{stem}a", "{stem}b", "{stem}ab"]
@@ -104,6 +117,10 @@ fn any_segment() -> Text {
 }
 
 fn any_pattern() -> Text {
+  if Sim.below(4) == 0 {
+    return "/{any_name()}/**/{sim.one_of(["", "*"])}{any_name()}"
+  }
+
   body = List.filled_by(1 + Sim.below(4), _ => any_segment()).join("/")
   sim.one_of(model.with_slashes(body))
 }

@@ -9,6 +9,7 @@ pub type Tail =
   | direct_files          // `/a/b/*`
   | all_files             // `/a/b/**/*`, `*`
   | substring(Substring)  // `name/`, `*_test.go`, `**/src/name*`, `*name*`
+  | ending(List<u8>)      // `/a/b/**/*.go`, `/a/b/**/BUILD`
   | general
 
 // The text that an unanchored pattern looks for in a path that's written with a slash in front.
@@ -34,6 +35,10 @@ pub fn Shape.of(pattern: Pattern) -> Shape {
       if names.is_empty()
         and substring_of(pattern.steps[1..]) is some(found)
         and (found.ends_name or pattern.reach is :file_or_beneath) => :substring(found)
+    [:any_depth, step]
+      if pattern.reach is :file_or_beneath
+        and substring_of([step]) is some(found)
+        and found.ends_name => :ending(found.text)
     else => :general
   }
 

@@ -1,6 +1,7 @@
 // Finds many substrings at once, at one table lookup for each byte (Aho-Corasick). A state is the
 // longest start of a substring that the bytes so far end with.
 import ./batch { Span }
+import ./endings { EndingId }
 import ./ownership { Rank }
 
 pub type State = u16
@@ -12,10 +13,17 @@ pub const max_states = 1 << 16
 pub data Marks {
   anywhere: Rank = 0,  // The last rule that matches a path which contains it.
   at_end: Rank = 0,    // The last that matches a path which ends with it.
+  ending: EndingId = 0,
+  is_past_ending: Bool = false,  // Whether it's an ending and then a slash.
 }
 
 fn Marks.with_shorter(self, shorter: Marks) -> Marks {
-  Marks { anywhere: max(@anywhere, shorter.anywhere), at_end: max(@at_end, shorter.at_end) }
+  Marks {
+    anywhere: max(@anywhere, shorter.anywhere),
+    at_end: max(@at_end, shorter.at_end),
+    ending: if @ending == 0 { shorter.ending } else { @ending },
+    is_past_ending: @is_past_ending or shorter.is_past_ending,
+  }
 }
 
 // One start of a substring: that of `parent`, and then `byte`.
@@ -46,7 +54,8 @@ pub fn Builder.add(edit self, text: [u8], marks: Marks) {
 }
 
 // The states are numbered in the order of their `anywhere` rules. So the highest one that a scan
-// passes through has the last rule of all that it met.
+// passes through has the last rule of all that it met. The exception is that those past an ending
+// come after all the others, so the highest also tells whether there was such a one.
 pub type Automaton {
   pub readonly marks: List<Marks>,
   next: List<State>,    // A column for each byte that's in a substring, and one for all the others.
@@ -69,7 +78,9 @@ pub fn Builder.finish(take self) -> Automaton {
   }
 
   // Most steps are among the short prefixes, which this stable sort keeps close together.
-  numbered = shortest_first.sorted_by(state => @prefixes[state].marks.anywhere)
+  numbered = shortest_first.sorted_by(
+    state => (@prefixes[state].marks.is_past_ending, @prefixes[state].marks.anywhere)
+  )
   var numbers = List.filled(count, initial)
   for number, state in numbered { numbers[state] = u16(number) }
 

@@ -7,6 +7,8 @@ pub const margin = 128
 
 pub data Span { start: Size, end: Size }
 
+pub fn Span.size(self) -> Int { @end - @start }
+
 pub data Batch {
   bytes: List<u8>,
   spans: List<Span>,

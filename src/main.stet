@@ -60,17 +60,17 @@ fn print(bytes: [u8]) { io.with_stdout(add => add(bytes)) }
 
 fn who(rules: [Rule], take list: CheckedList, options: Who) -> u8 {
   compiled = matcher.compile(rules)
+  column = report.OwnerColumn(rules)
   list.fold(
     (),
-    batch => {
-      paths = batch.paths()
+    paths => {
       winners = if options.scan {
-        sequential.winners(rules, paths)
+        sequential.winners(rules, paths.paths()).map(ownership.rank_of)
       } else {
-        compiled.winners(batch).map(ownership.position_of)
+        compiled.winners(paths)
       }
 
-      report.owners(rules, paths, winners)
+      column.lines(paths, winners)
     },
     (edit _, take lines) => print(lines),
   )

@@ -1,20 +1,67 @@
 // What the commands print.
-import ./ownership { Rule }
+import ./batch { Batch, Span, margin }
+import ./ownership { Rank, Rule }
 import ./path_list
 
-// A line for each path: the path, a tab, and its owners with spaces between them.
-pub fn owners(rules: [Rule], paths: [List<u8>], winners: [Int?]) -> List<u8> {
-  require winners.size == paths.size
+// What `who` prints after a path, for each rank: a tab, the owners with spaces between them, and an
+// LF. Those bytes run from `starts[rank]` to the next start, and a margin follows the last.
+pub type OwnerColumn { bytes: List<u8>, starts: List<Size> }
+
+pub fn OwnerColumn.new(rules: [Rule]) -> OwnerColumn {
+  var bytes = List<u8>(), starts: List<Size> = [0]
+  for rank in 0..=u32(rules.size) {
+    bytes.push('\t')
+    add_owners(edit bytes, ownership.owners_of(rules, ownership.position_of(rank)))
+    bytes.push('\n')
+    starts.push(bytes.size)
+  }
+
+  bytes.grow_by(margin, 0)
+  OwnerColumn { bytes, starts }
+}
+
+fn OwnerColumn.span(self, winner: Rank) -> Span {
+  Span { start: @starts[winner], end: @starts[Int(winner) + 1] }
+}
+
+// Returns a line for each path, with its owners.
+pub fn OwnerColumn.lines(self, paths: Batch, winners: [Rank]) -> List<u8> {
+  require winners.size == paths.spans.size
+
+  if not paths.needs_quotes { return @unquoted_lines(paths.bytes, paths.spans, winners) }
 
   var out = List<u8>()
-  for at, path in paths {
-    path_list.add_name(edit out, path)
-    out.push('\t')
-    add_owners(edit out, ownership.owners_of(rules, winners[at]))
-    out.push('\n')
+  for number, path in paths.spans {
+    path_list.add_name(edit out, paths.bytes[path.start..path.end])
+    owners = @span(winners[number])
+    out.extend(@bytes[owners.start..owners.end])
   }
 
   out
+}
+
+simd fn OwnerColumn.unquoted_lines(self, bytes: [u8], paths: [Span], winners: [Rank]) -> List<u8> {
+  require winners.size == paths.size
+
+  size = paths.sum(path => path.size()) + winners.sum(winner => @span(winner).size())
+  var out = List.filled(size + margin, u8(0)), at: Size = 0
+  for number, path in paths {
+    put<128>(edit out, edit at, bytes, path)
+    put<64>(edit out, edit at, @bytes, @span(winners[number]))
+  }
+
+  out.truncate(size)
+  out
+}
+
+// Copying a fixed number of bytes takes no branch, and the next copy overwrites the excess.
+inline fn put<usual_size>(edit out: [u8], edit at: Size, from: [u8], span: Span) {
+  out[at..at + usual_size].copy_from(from[span.start..span.start + usual_size])
+  if span.size() > usual_size {
+    out[at..at + span.size()].copy_from(from[span.start..span.end])
+  }
+
+  at += span.size()
 }
 
 fn add_owners(edit out: List<u8>, names: [List<u8>]) {

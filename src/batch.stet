@@ -9,6 +9,8 @@ pub data Span { start: Size, end: Size }
 
 pub fn Span.size(self) -> Int { @end - @start }
 
+pub fn Span.within(self, bytes: [u8]) -> [u8] { bytes[@start..@end] }
+
 pub data Batch {
   bytes: List<u8>,
   spans: List<Span>,
@@ -26,27 +28,19 @@ pub fn Batch.of(paths: [List<u8>]) -> Batch {
   Batch { bytes, spans, needs_quotes: true }
 }
 
-// Makes batches of about the size that a path list is read in.
-pub fn split(paths: [List<u8>]) -> List<Batch> { paths.chunks(2048).map(Batch.of) }
-
-pub fn Batch.paths(self) -> List<List<u8>> { @spans.map(span => copy @bytes[span.start..span.end]) }
+pub fn Batch.paths(self) -> List<List<u8>> { @spans.map(span => copy span.within(@bytes)) }
 
 // The functions below work on a buffer that has margins. Short names take them no branches.
 
-// Returns the size of the name at `at`, which a slash has to follow.
-pub inline fn directory_name_size(bytes: [u8], at: Size) -> Size {
+// Has a bit for each of the 64 bytes from `at` that's a slash.
+pub inline fn slashes_at(bytes: [u8], at: Size) -> u64 {
   block = bytes[at..at + 64]
-  slashes = masks.bitmask_x64(k => block[k] == '/')
-  if slashes != 0 { return masks.first_set_bit(slashes) }
-
-  hint.cold_path()
-  bytes[at..].find_or_end('/')
+  masks.bitmask_x64(k => block[k] == '/')
 }
 
 // Returns where the path's last name starts.
 pub inline fn file_name_start(bytes: [u8], path: Span) -> Size {
-  block = bytes[path.end - 64..path.end]
-  slashes = masks.bitmask_x64(k => block[k] == '/')
+  slashes = slashes_at(bytes, path.end - 64)
   if (slashes != 0) | (path.end - path.start <= 64) {
     return max(path.end - slashes.leading_zeros(), path.start)
   }

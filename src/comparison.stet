@@ -1,6 +1,6 @@
 // Sets the compiled matcher beside the sequential scan: their answers, and their speed.
 import extra/timing
-import ./batch
+import ./batch { Batch }
 import ./matcher
 import ./ownership { Rule }
 import ./sequential
@@ -27,12 +27,12 @@ pub fn differences(scanned: [Int?], compiled: [Int?]) -> List<Int> {
 // One call of either is a pass over the whole list, and starts with nothing from the last pass.
 pub fn timings(rules: [Rule], paths: [List<u8>]) -> Text {
   compiled = matcher.compile(rules)
-  batches = batch.split(paths)
+  packed = Batch.of(paths)
   path_lists = timing.inputs_with_size([paths], "paths", list => list.size)
   rule_lists = timing.inputs_with_size([rules], "rules", list => list.size)
   matching = timing.run(timing.Options { rounds: 20 }, (edit bench) => {
     bench.time("scan", path_lists, list => sequential.winners(rules, list))
-    bench.time("compiled", path_lists, _ => batches.map(part => compiled.winners(part)))
+    bench.time("compiled", path_lists, _ => compiled.winners(packed))
   })
 
   compiling = timing.run(timing.Options { time_per_case: 100ms, rounds: 20 }, (edit bench) => {

@@ -11,7 +11,6 @@ type Place {
   general: Rank = 0,       // It's in the general index, and may match something beneath.
   row: RowStart = endings.empty_row,
   state: State = substrings.initial,  // The automaton's, after this path and a slash.
-  has_children: Bool = false,
 }
 
 type Compiler {
@@ -42,9 +41,7 @@ pub fn compile(rules: [Rule], state_limit: Int = substrings.max_states) -> Match
 // The rules come in order, so each simply overwrites the earlier ones.
 fn Compiler.add(edit self, position: Int, pattern: Pattern) {
   shape = Shape.of(pattern)
-  var id = root
-  for name in shape.names { id = @places.add(id, name, Place {}) }
-
+  id = @places.add(shape.names, Place {})
   rank = ownership.rank_of(position)
   edit place = @places.nodes[id].value
   match shape.tail {
@@ -90,5 +87,4 @@ fn Matcher.complete(edit self, id: NodeId, ending_rules: [(EndingId, Rank)]) {
   if id == root { return }
 
   @places.nodes[parent_id].value.named_files = max(parent.named_files, place.file)
-  @places.nodes[parent_id].value.has_children = true
 }

@@ -17,8 +17,7 @@ import ./walk { Walk }
 pub fn compile_and_match(rules: [Rule], paths: [List<u8>]) -> List<Int?> {
   tested claim same as sequential.winners
 
-  matcher = compile(rules)
-  batch.split(paths).flat_map(part => matcher.winners(part).map(ownership.position_of))
+  compile(rules).winners(Batch.of(paths)).map(ownership.position_of)
 }
 
 pub type Matcher { places: NameTree<Place>, automaton: Automaton, rows: Rows, general: Index }
@@ -31,17 +30,19 @@ type Parts {
   directory_of: List<Size>,  // For each file.
 }
 
+// With this many paths at a time, what one stage passes to the next stays in a fast cache.
+const part_size = 512
+
 // Returns the rule that wins each path.
 pub fn Matcher.winners(self, paths: Batch) -> List<Rank> {
-  var parts = split_paths(paths.bytes, paths.spans)
-  ids = @find_places(paths.bytes, edit parts.directories)
+  paths.spans.chunks(part_size).list().flat_map(spans => @part_winners(paths.bytes, spans))
+}
 
-  var directory_scans = ids.map(id => Scan { state: @places.nodes[id].value.state })
-  @automaton.scan_all(paths.bytes, parts.directories, edit directory_scans)
-  var scans = parts.directory_of.map(number => directory_scans[number])
-  @automaton.scan_all(paths.bytes, parts.files, edit scans)
-
-  @decide(paths, parts, ids, scans)
+fn Matcher.part_winners(self, bytes: [u8], spans: [Span]) -> List<Rank> {
+  var parts = split_paths(bytes, spans)
+  ids = @places.descend(bytes, edit parts.directories)
+  scans = @scan_rest(bytes, parts, ids)
+  @decide(bytes, spans, parts, ids, scans)
 }
 
 simd fn split_paths(bytes: [u8], paths: [Span]) -> Parts {
@@ -63,37 +64,31 @@ simd fn split_paths(bytes: [u8], paths: [Span]) -> Parts {
   Parts { directories, files, directory_of }
 }
 
-// Returns the deepest place that each directory reaches, and drops the names that lead there from
-// its span. Each round takes every directory one name deeper, and keeps those that may go further.
-simd fn Matcher.find_places(self, bytes: [u8], edit directories: [Span]) -> List<NodeId> {
-  var ids = List.filled(directories.size, root)
-  var going = List.filled(directories.size, Size(0)), count: Size = 0
-  for number, directory in directories {
-    going[count] = number
-    count += Int(directory.start < directory.end)
-  }
+// Scans what each path has beyond its place.
+fn Matcher.scan_rest(self, bytes: [u8], parts: Parts, ids: [NodeId]) -> List<Scan> {
+  var directory_scans = ids.map(id => Scan { state: @places.nodes[id].value.state })
+  var spans = copy parts.files
 
-  while count > 0 {
-    for turn in 0..replace(edit count, 0) {
-      number = going[turn]
-      edit rest = directories[number]
-      size = batch.directory_name_size(bytes, rest.start)
-      child = @places.child(ids[number], bytes, rest.start, size)
-      rest.start += if child == root { 0 } else { size + 1 }
-      ids[number] = max(ids[number], child)
-      going[count] = number
-      count += Int(
-        (child != root) & @places.nodes[child].value.has_children & (rest.start < rest.end)
-      )
+  // Where few paths share a directory, one scan for each is less work than two.
+  if parts.directories.size * 3 < parts.files.size * 2 {
+    @automaton.scan_all(bytes, parts.directories, edit directory_scans)
+  } else {
+    for number, edit span in spans {
+      span.start -= parts.directories[parts.directory_of[number]].size()
     }
   }
 
-  ids
+  var scans = parts.directory_of.map(number => directory_scans[number])
+  @automaton.scan_all(bytes, spans, edit scans)
+  scans
 }
 
+// Takes the last of the rules that each path's place and its scan have found, and looks further
+// only where a later one is possible.
 simd fn Matcher.decide(
   self,
-  paths: Batch,
+  bytes: [u8],
+  spans: [Span],
   parts: Parts,
   ids: [NodeId],
   scans: [Scan],
@@ -112,23 +107,17 @@ simd fn Matcher.decide(
 
     if is_direct & (place.named_files > winner) {
       file = parts.files[number]
-      child = @places.child(ids[directory], paths.bytes, file.start, file.end - file.start)
+      child = @places.child(ids[directory], bytes, file.start, file.size())
       if child != root { winner = max(winner, @places.nodes[child].value.file) }
     }
 
     if highest.is_past_ending {
-      winner = max(
-        winner,
-        @rescan(
-          place,
-          paths.bytes[rest.start..rest.end],
-          paths.bytes[parts.files[number].start..parts.files[number].end],
-        ),
-      )
+      rescanned = @rescan(place, rest.within(bytes), parts.files[number].within(bytes))
+      winner = max(winner, rescanned)
     }
 
     if place.general > winner {
-      path = paths.bytes[paths.spans[number].start..paths.spans[number].end]
+      path = spans[number].within(bytes)
       to_beat = ownership.position_of(place.beneath) else index.no_rule
       winner = max(winner, ownership.rank_of(walk.winner(@general, path, last_walked, to_beat)))
       last_walked = path

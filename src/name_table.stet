@@ -1,7 +1,7 @@
 // A hash table whose keys are a group's number and a name. The whole index shares one, so a segment
 // is hashed once however many nodes look it up, and a miss usually reads one small slot.
 
-pub type Name { pub readonly bytes: [u8], hash: u64 }
+pub type Name { pub readonly bytes: [u8], pub readonly hash: u64 }
 
 // The full product of two words, folded into one.
 fn mix(a: u64, b: u64) -> u64 { (a *% b) ^ a.mul_high(b) }

@@ -1,88 +1,193 @@
-// A tree with an edge for each plain name, as in a file system. One hash table holds all the edges.
-// It's kept so sparse that a lookup seldom takes a branch, whether or not it finds anything.
+// A tree with an edge for each plain name, as in a file system. One hash table holds all the nodes,
+// each by the hash of its whole path, so the lookups for a path's names don't wait for each other.
+import arrays
 import hint
-import ./batch { margin }
+import masks
+import ./batch { Span, margin }
+import ./name_table { Name }
 
 pub type NodeId = u32
 
 // No edge leads to the root, so its id also stands for a name that wasn't found.
 pub const root: NodeId = 0
 
-pub type Node<T> { pub readonly parent: NodeId, name_start: u32, name_size: u32, pub value: T }
+// Its path, with a final slash, is in the tree's `paths`.
+pub type Node<T> {
+  hash: u64,
+  path_start: u32,
+  path_size: u32,
+  pub readonly parent: NodeId,
+  pub value: T,
+}
 
-const slots_for_each_node = 8
+// A node is in the first bucket from its hash's that had room. The tags of a bucket are compared
+// all at once, and they're few enough to stay in a fast cache.
+const bucket_size = 16
+const nodes_for_each_bucket = 8
 
-// A node comes after its parent. `names` ends in a margin, and the count of slots is a power of
-// two.
-pub type NameTree<T> { pub nodes: List<Node<T>>, names: List<u8>, slots: List<NodeId> }
+const no_tag: u16 = 0
+
+// A node comes after its parent, and `paths` ends in a margin.
+pub type NameTree<T> {
+  pub nodes: List<Node<T>>,
+  paths: List<u8>,
+  tags: List<[u16; bucket_size]>,  // Each bucket fills up from its start.
+  ids: List<NodeId>,               // One for each tag.
+}
 
 pub fn NameTree.new<T>(take value: T) -> NameTree<T> {
   NameTree {
-    nodes: [Node { parent: u32.max_value(), name_start: 0, name_size: 0, value }],
-    names: List.filled(margin, 0),
-    slots: List.filled(slots_for_each_node, root),
+    nodes: [Node { hash: 0, path_start: 0, path_size: 0, parent: root, value }],
+    paths: List.filled(margin, 0),
+    tags: [[no_tag; bucket_size]],
+    ids: List.filled(bucket_size, root),
   }
 }
 
 pub fn NameTree.name(self, id: NodeId) -> [u8] {
+  if id == root { return [] }
   node = @nodes[id]
-  @names[node.name_start..][..node.name_size]
+  @paths[node.path_start..][@nodes[node.parent].path_size..Int(node.path_size) - 1]
 }
 
-const low_bytes: [u64; 9] = [
-  0, 0xff, 0xffff, 0xff_ffff, 0xffff_ffff, 0xff_ffff_ffff, 0xffff_ffff_ffff, 0xff_ffff_ffff_ffff,
-  0xffff_ffff_ffff_ffff,
-]
+// A name of up to this size is hashed as three words, with the bytes after it masked off.
+const short_size = 24
 
-// The full product of two words, folded into one.
-fn mix(a: u64, b: u64) -> u64 { (a *% b) ^ a.mul_high(b) }
+const word_masks: [[u64; 3]; short_size + 1] =
+  arrays.filled_by(size => arrays.filled_by(word => low_bytes(size - 8 * word)))
 
-const multiplier: u64 = 0x9e37_79b9_7f4a_7c15
+fn low_bytes(count: Int) -> u64 {
+  if count >= 8 { u64.max_value() } else { (u64(1) << (8 * max(count, 0))) - 1 }
+}
 
-// Three words, which may overlap, cover a name of up to 24 bytes.
-inline fn hash(parent: NodeId, bytes: [u8], at: Size, size: Size) -> u64 {
-  mask = low_bytes[min(size, 8)]
-  last = max(size - 8, 0)
-  var sum = (u64(parent) +% (bytes.load_le64(at + last / 2) & mask)) *% multiplier
-  if size > 24 {
-    hint.cold_path()
-    for word in 8..last by 8 { sum = mix(sum ^ bytes.load_le64(at + word), multiplier) }
+// The name is the `size` bytes from `at`, which a margin has to follow.
+inline fn child_hash(parent_hash: u64, bytes: [u8], at: Size, size: Size) -> u64 {
+  seed = parent_hash.rotate_left(29) +% 1
+  if size > short_size {
+    return (seed ^ long_hash(bytes[at..at + size])) *% 0x9e37_79b9_7f4a_7c15
   }
 
-  sum = (sum.rotate_left(23) ^ (bytes.load_le64(at) & mask)) *% multiplier
-  ((sum.rotate_left(23) +% u64(size)) ^ (bytes.load_le64(at + last) & mask)) *% multiplier
+  (words, mask) = (bytes[at..at + short_size], word_masks[size])
+  ((seed ^ (words.load_le64(0) & mask[0])) *% 0x9e37_79b9_7f4a_7c15)
+    +% ((words.load_le64(8) & mask[1]) *% 0xbf58_476d_1ce4_e5b9)
+    +% ((words.load_le64(16) & mask[2]) *% 0x94d0_49bb_1331_11eb)
 }
 
-fn NameTree.first_slot(self, hash: u64) -> Size { Size(hash.mul_high(u64(@slots.size))) }
+fn long_hash(name: [u8]) -> u64 {
+  hint.no_inline()
+  Name(name).hash
+}
+
+inline fn NameTree.first_bucket(self, hash: u64) -> Size { Size(hash.mul_high(u64(@tags.size))) }
+inline fn tag_of(hash: u64) -> u16 { u16.wrap(hash >> 32) | 1 }
+
+// Returns the first slot that has the hash's tag and that `is_right` accepts.
+inline fn NameTree.search(self, hash: u64, is_right: fn(Size) -> Bool) -> Size? {
+  var bucket = @first_bucket(hash)
+  tag = tag_of(hash)
+  loop {
+    tags = @tags[bucket]
+    var found = u64(masks.bitmask_x16(k => tags[k] == tag))
+    while found != 0 {
+      slot = bucket * bucket_size + masks.first_set_bit(found)
+      if is_right(slot) { return slot }
+      found = masks.clear_first_set_bit(found)
+    }
+
+    if tags[bucket_size - 1] == no_tag { return none }
+    bucket = (bucket + 1) % @tags.size
+  }
+}
 
 // Returns the child whose name is the `size` bytes from `at`, which a margin has to follow.
 pub inline fn NameTree.child(self, parent: NodeId, bytes: [u8], at: Size, size: Size) -> NodeId {
-  var slot = @first_slot(hash(parent, bytes, at, size))
-  loop {
-    id = @slots[slot]
-    node = @nodes[id]
-    common = batch.common_size(bytes, at, @names, node.name_start, min(size, node.name_size))
-    is_match = (node.parent == parent) & (node.name_size == size) & (common == size)
-    if is_match | (id == root) { return id }
-    slot = (slot + 1) & (@slots.size - 1)
-  }
+  hash = child_hash(@nodes[parent].hash, bytes, at, size)
+  found = @search(
+    hash,
+    slot => @nodes[@ids[slot]].parent == parent and @name(@ids[slot]) == bytes[at..at + size],
+  )
+  if found is some(slot) { @ids[slot] } else { root }
 }
 
-// Returns the child with this name, which is added with the value if it's new.
-pub simd fn NameTree.add<T>(edit self, parent: NodeId, name: [u8], take value: T) -> NodeId {
-  start = @names.size - margin
-  @names.grow_by(name.size, 0)
-  @names[start..start + name.size].copy_from(name)
-  known = @child(parent, @names, start, name.size)
-  if known != root {
-    @names.truncate(start + margin)
-    return known
+// Returns the deepest node that each directory's names lead to, and drops those names from its
+// span. A directory's path ends in a slash, unless it's empty.
+pub simd fn NameTree.descend<T>(self, bytes: [u8], edit directories: [Span]) -> List<NodeId> {
+  // The first loop trusts the tags, and the second checks each whole path at once.
+  guesses = directories.map(directory => @guess(bytes, directory))
+  List.filled_by(guesses.size, number => {
+    edit directory = directories[number]
+    (slot, guessed_size) = guesses[number]
+    var id = if guessed_size == 0 { root } else { @ids[slot] }, size = guessed_size
+    node = @nodes[id]
+    common = batch.common_size(bytes, directory.start, @paths, node.path_start, node.path_size)
+    if node.path_size != size or common != size { (id, size) = @deepest_by_names(bytes, directory) }
+    directory.start += size
+    id
+  })
+}
+
+// Returns the slot of the deepest node that the tags lead to, and the size of the names on the way.
+inline fn NameTree.guess(self, bytes: [u8], directory: Span) -> (Size, Size) {
+  var slot: Size = 0, hash: u64 = 0, at = directory.start
+  var block_start = at, slashes = batch.slashes_at(bytes, at)
+  while at < directory.end {
+    while slashes == 0 {
+      block_start += 64
+      slashes = batch.slashes_at(bytes, block_start)
+    }
+
+    end = block_start + masks.first_set_bit(slashes)
+    hash = child_hash(hash, bytes, at, end - at)
+    slot = @search(hash, _ => true) else break
+    (at, slashes) = (end + 1, masks.clear_first_set_bit(slashes))
   }
 
-  @nodes.push(Node { parent, name_start: u32(start), name_size: u32(name.size), value })
-  id = u32(@nodes.size - 1)
-  if @nodes.size * slots_for_each_node > @slots.size {
-    @slots = List.filled(@slots.size * 2, root)
+  (slot, at - directory.start)
+}
+
+fn NameTree.deepest_by_names(self, bytes: [u8], directory: Span) -> (NodeId, Size) {
+  hint.no_inline()
+  var id = root, at = directory.start
+  while bytes[at..directory.end].find('/') is some(size) {
+    child = @child(id, bytes, at, size)
+    if child == root { break }
+    (id, at) = (child, at + size + 1)
+  }
+
+  (id, at - directory.start)
+}
+
+// Returns the node that the names lead to, and gives each new one on the way the value. No name may
+// have a slash.
+pub fn NameTree.add<T: Plain>(edit self, names: [List<u8>], value: T) -> NodeId {
+  start = @paths.size - margin
+  @paths.truncate(start)
+  for name in names {
+    @paths.extend(name)
+    @paths.push('/')
+  }
+
+  end = @paths.size
+  @paths.grow_by(margin, 0)
+  var (id, size) = @deepest_by_names(@paths, Span { start, end })
+  if start + size == end { @paths.truncate(start + margin) }
+
+  while start + size < end {
+    name_size = @paths[start + size..].find_or_end('/')
+    hash = child_hash(@nodes[id].hash, @paths, start + size, name_size)
+    size += name_size + 1
+    id = @push(Node { hash, path_start: u32(start), path_size: u32(size), parent: id, value })
+  }
+
+  id
+}
+
+fn NameTree.push<T>(edit self, take node: Node<T>) -> NodeId {
+  id = u32(@nodes.size)
+  @nodes.push(node)
+  if @nodes.size > @tags.size * nodes_for_each_bucket {
+    @tags = List.filled(@tags.size * 2, [no_tag; bucket_size])
+    @ids = List.filled(@tags.size * bucket_size, root)
     for earlier in 1..id { @place(earlier) }
   }
 
@@ -91,8 +196,10 @@ pub simd fn NameTree.add<T>(edit self, parent: NodeId, name: [u8], take value: T
 }
 
 fn NameTree.place(edit self, id: NodeId) {
-  node = @nodes[id]
-  var slot = @first_slot(hash(node.parent, @names, node.name_start, node.name_size))
-  while @slots[slot] != root { slot = (slot + 1) & (@slots.size - 1) }
-  @slots[slot] = id
+  hash = @nodes[id].hash
+  var bucket = @first_bucket(hash)
+  while @tags[bucket][bucket_size - 1] != no_tag { bucket = (bucket + 1) % @tags.size }
+  free = @tags[bucket].count(tag => tag != no_tag)
+  @tags[bucket][free] = tag_of(hash)
+  @ids[bucket * bucket_size + free] = id
 }

@@ -32,9 +32,8 @@ pub fn OwnerColumn.lines(self, paths: Batch, winners: [Rank]) -> List<u8> {
 
   var out = List<u8>()
   for number, path in paths.spans {
-    path_list.add_name(edit out, paths.bytes[path.start..path.end])
-    owners = @span(winners[number])
-    out.extend(@bytes[owners.start..owners.end])
+    path_list.add_name(edit out, path.within(paths.bytes))
+    out.extend(@span(winners[number]).within(@bytes))
   }
 
   out
@@ -43,25 +42,25 @@ pub fn OwnerColumn.lines(self, paths: Batch, winners: [Rank]) -> List<u8> {
 simd fn OwnerColumn.unquoted_lines(self, bytes: [u8], paths: [Span], winners: [Rank]) -> List<u8> {
   require winners.size == paths.size
 
-  size = paths.sum(path => path.size()) + winners.sum(winner => @span(winner).size())
-  var out = List.filled(size + margin, u8(0)), at: Size = 0
+  var out = List<u8>()
+  out.reserve_exact(
+    paths.sum(path => path.size()) + winners.sum(winner => @span(winner).size()) + margin
+  )
   for number, path in paths {
-    put<128>(edit out, edit at, bytes, path)
-    put<64>(edit out, edit at, @bytes, @span(winners[number]))
+    put<128>(edit out, bytes, path)
+    put<64>(edit out, @bytes, @span(winners[number]))
   }
 
-  out.truncate(size)
   out
 }
 
-// Copying a fixed number of bytes takes no branch, and the next copy overwrites the excess.
-inline fn put<usual_size>(edit out: [u8], edit at: Size, from: [u8], span: Span) {
-  out[at..at + usual_size].copy_from(from[span.start..span.start + usual_size])
-  if span.size() > usual_size {
-    out[at..at + span.size()].copy_from(from[span.start..span.end])
-  }
+// Copying a fixed number of bytes and dropping the excess takes no branch that depends on the size.
+inline fn put<usual_size>(edit out: List<u8>, from: [u8], span: Span) {
+  if span.size() > usual_size { return out.extend(span.within(from)) }
 
-  at += span.size()
+  end = out.size + span.size()
+  out.extend(from[span.start..span.start + usual_size])
+  out.truncate(end)
 }
 
 fn add_owners(edit out: List<u8>, names: [List<u8>]) {

@@ -24,6 +24,7 @@ pub fn Shape.of(pattern: Pattern) -> Shape {
   var names = List<List<u8>>()
   for step in pattern.steps {
     :literal(name) = step else break
+    if name.has('/') { break }
     names.push(name)
   }
 

@@ -1,5 +1,6 @@
 // Finds many substrings at once, at one table lookup for each byte (Aho-Corasick). A state is the
 // longest start of a substring that the bytes so far end with.
+import hint
 import ./batch { Span }
 import ./endings { EndingId }
 import ./ownership { Rank }
@@ -60,7 +61,7 @@ pub type Automaton {
   pub readonly marks: List<Marks>,
   next: List<State>,    // A column for each byte that's in a substring, and one for all the others.
   columns: [u32; 256],  // Where each byte's column starts.
-}
+} where every byte in 0..256 { columns[byte] + max_states <= next.size }
 
 pub fn Builder.finish(take self) -> Automaton {
   count = @prefixes.size
@@ -89,7 +90,8 @@ pub fn Builder.finish(take self) -> Automaton {
     if columns[prefix.byte] == 0 { (columns[prefix.byte], size) = (u32(size), size + count) }
   }
 
-  var next = List.filled(size, initial)
+  // The last column has room for any u16, which spares each step a bounds check.
+  var next = List.filled(size - count + max_states, initial)
   for (parent, byte), child in @children { next[columns[byte] + numbers[parent]] = numbers[child] }
   links = shortest_first.map(state => (numbers[state], numbers[fallbacks[state]]))
   for start in count..size by count {
@@ -114,61 +116,103 @@ fn Builder.follow(self, fallbacks: [State], from: State, byte: u8) -> State {
 // How far a scan has come, and the highest state that it has passed through.
 pub data Scan { state: State, highest: State = initial }
 
-inline fn Automaton.step(self, scan: Scan, byte: u8) -> Scan {
-  state = @next[Int(@columns[byte]) + scan.state]
-  Scan { state, highest: max(scan.highest, state) }
+inline fn Automaton.step(self, state: State, byte: u8) -> State {
+  @next[Int(@columns[byte]) + state]
 }
 
 pub fn Automaton.scan(self, from: Scan, text: [u8]) -> Scan {
-  var scan = from
-  for byte in text { scan = @step(scan, byte) }
-  scan
+  var state = from.state, highest = from.highest
+  for byte in text {
+    state = @step(state, byte)
+    highest = max(highest, state)
+  }
+
+  Scan { state, highest }
 }
 
-const lanes = 4
+const lanes = 16
+const block_size = 64
 
-// Continues each scan through its span. Each step has to wait for the last one's lookup, so spans
-// of about the same size are scanned side by side.
-pub fn Automaton.scan_all(self, bytes: [u8], spans: [Span], edit scans: [Scan]) {
+// The next bytes of several spans, and the states that they lead through.
+type Blocks {
+  texts: [[u8; block_size]; lanes] = [[0; block_size]; lanes],
+  trail: [[State; lanes]; block_size] = [[initial; lanes]; block_size],
+}
+
+// Continues each scan through its span, which a margin has to follow. Each step has to wait for the
+// last one's lookup, so spans of about the same size are scanned side by side.
+pub simd fn Automaton.scan_all(self, bytes: [u8], spans: [Span], edit scans: [Scan]) {
   if @marks.size == 1 { return }
 
-  for group in by_size(spans).chunks(lanes) {
-    shared = if group.size == lanes { @scan_together(bytes, spans, group, edit scans) } else { 0 }
-    for number in group {
-      span = spans[number]
-      if span.start + shared == span.end { continue }
-      scans[number] = @scan(scans[number], bytes[span.start + shared..span.end])
+  var blocks = Blocks {}
+  order = by_size(spans)
+  for first in 0..order.size by lanes {
+    group = order[first..first + lanes]
+    var done = 0
+    while @scan_blocks(edit blocks, bytes, spans, group, done, edit scans) { done += block_size }
+  }
+}
+
+// Scans a block of each span in the group, after the bytes that are done. Returns whether there
+// may be more.
+inline fn Automaton.scan_blocks(
+  self,
+  edit blocks: Blocks,
+  bytes: [u8],
+  spans: [Span],
+  group: [Size],
+  done: Int,
+  edit scans: [Scan],
+) -> Bool {
+  var sizes = [u16(0); lanes], states = [initial; lanes], steps: u16 = 0
+  for lane in 0..lanes {
+    span = spans[group[lane]]
+    start = min(span.start + done, span.end)
+    blocks.texts[lane].copy_from(bytes[start..start + block_size])
+    sizes[lane] = u16(min(span.end - start, block_size))
+    states[lane] = scans[group[lane]].state
+    steps = max(steps, sizes[lane])
+  }
+
+  // A shorter span runs on past its end, and those steps are then left out.
+  @fill_trail(edit blocks, states, steps)
+  var highest = [initial; lanes]
+  for at in 0..steps {
+    for lane in 0..lanes {
+      highest[lane] =
+        max(highest[lane], if at < sizes[lane] { blocks.trail[at][lane] } else { initial })
+    }
+  }
+
+  for lane in 0..lanes {
+    if sizes[lane] == 0 { continue }
+    edit scan = scans[group[lane]]
+    scan.state = blocks.trail[sizes[lane] - 1][lane]
+    scan.highest = max(scan.highest, highest[lane])
+  }
+
+  steps == block_size
+}
+
+fn Automaton.fill_trail(self, edit blocks: Blocks, from: [State; lanes], steps: Int) {
+  require 0 <= steps <= block_size
+
+  hint.no_inline()  // By itself, it has a register for each lane.
+  var states = from
+  for at in 0..steps {
+    for lane in 0..lanes {
+      states[lane] = @step(states[lane], blocks.texts[lane][at])
+      blocks.trail[at][lane] = states[lane]
     }
   }
 }
 
-// Takes all the group's scans as far as the first one's size class, and returns that.
-inline fn Automaton.scan_together(
-  self,
-  bytes: [u8],
-  spans: [Span],
-  group: [Size],
-  edit scans: [Scan],
-) -> Int {
-  size = size_class(spans[group[0]])
-  a = bytes[spans[group[0]].start..][..size]
-  b = bytes[spans[group[1]].start..][..size]
-  c = bytes[spans[group[2]].start..][..size]
-  d = bytes[spans[group[3]].start..][..size]
-  var w = scans[group[0]], x = scans[group[1]], y = scans[group[2]], z = scans[group[3]]
-  for at in 0..size {
-    (w, x, y, z) = (@step(w, a[at]), @step(x, b[at]), @step(y, c[at]), @step(z, d[at]))
-  }
+const size_classes = 128
 
-  (scans[group[0]], scans[group[1]], scans[group[2]], scans[group[3]]) = (w, x, y, z)
-  size
-}
+fn size_class(span: Span) -> Int { min(span.size(), size_classes - 1) }
 
-const size_classes = 256
-
-fn size_class(span: Span) -> Int { min(span.end - span.start, size_classes - 1) }
-
-// Returns the positions of the spans that aren't empty, in the order of their size classes.
+// Returns the positions of the spans that aren't empty, in the order of their size classes. The
+// last is repeated to fill its group.
 fn by_size(spans: [Span]) -> List<Size> {
   var places = [0; size_classes]
   for span in spans { places[size_class(span)] += 1 }
@@ -185,5 +229,6 @@ fn by_size(spans: [Span]) -> List<Size> {
   }
 
   order.remove_range(0, empty_count)
+  if order.last() is some(last) { order.grow_to(order.size.round_up(lanes), last) }
   order
 }

@@ -13,33 +13,31 @@ type Place {
   state: State = substrings.initial,  // The automaton's, after this path and a slash.
 }
 
-type Compiler {
+// Takes the rules one at a time, so that they needn't all be kept.
+pub type Compiler {
+  rule_count: Int = 0,
   places: NameTree<Place> = NameTree(Place {}),
   builder: substrings.Builder,
   endings: Endings = Endings(),
   ending_rules: Map<NodeId, List<(EndingId, Rank)>> = Map(),
-  general: List<Int> = [],  // Positions of rules.
+  general: List<(Int, Pattern)> = [],
 }
 
 // Rules that would take the automaton past its limit are left to the general index.
+pub fn Compiler.new(state_limit: Int = substrings.max_states) -> Compiler {
+  Compiler { builder: substrings.Builder(state_limit) }
+}
+
 pub fn compile(rules: [Rule], state_limit: Int = substrings.max_states) -> Matcher {
-  var compiler = Compiler { builder: substrings.Builder(state_limit) }
-  for position, rule in rules { compiler.add(position, rule.pattern) }
-
-  Compiler { places, builder, endings, ending_rules, general } = take compiler
-  var matcher = Matcher {
-    places,
-    automaton: builder.finish(),
-    rows: Rows(endings),
-    general: index.compile(rules, general),
-  }
-
-  for id in 0..u32(matcher.places.nodes.size) { matcher.complete(id, ending_rules.get(id) else []) }
-  matcher
+  var compiler = Compiler(state_limit)
+  for rule in rules { compiler.add(rule.pattern) }
+  compiler.finish()
 }
 
 // The rules come in order, so each simply overwrites the earlier ones.
-fn Compiler.add(edit self, position: Int, pattern: Pattern) {
+pub fn Compiler.add(edit self, pattern: Pattern) {
+  position = @rule_count
+  @rule_count += 1
   shape = Shape.of(pattern)
   id = @places.add(shape.names, Place {})
   rank = ownership.rank_of(position)
@@ -60,7 +58,7 @@ fn Compiler.add(edit self, position: Int, pattern: Pattern) {
     }
     :substring(_) | :ending(_) | :general => {
       place.general = rank
-      @general.push(position)
+      @general.push((position, pattern))
     }
   }
 }
@@ -71,6 +69,21 @@ fn add_substring(edit builder: substrings.Builder, substring: Substring, reach: 
   if reach is not :file {
     builder.add(substring.text + "/".bytes, Marks { anywhere: rank })
   }
+}
+
+pub fn Compiler.finish(take self) -> Matcher {
+  var matcher = Matcher {
+    places: take @places,
+    automaton: (take @builder).finish(),
+    rows: Rows(take @endings),
+    general: index.compile(@general),
+  }
+
+  for id in 0..u32(matcher.places.nodes.size) {
+    matcher.complete(id, @ending_rules.get(id) else [])
+  }
+
+  matcher
 }
 
 // A place inherits from its parent, so the deepest one that a path reaches has all that applies.

@@ -2,7 +2,7 @@
 // alike share their nodes.
 import ./glob { Glob }
 import ./name_table { Name, NameTable }
-import ./ownership { Rule }
+import ./pattern { Pattern }
 import ./wildcards { AffixTable, GlobSet }
 
 // A rule is known by its position in the file, so the last of several is their maximum.
@@ -28,16 +28,15 @@ pub type Index {
 
 pub fn Index.root(self) -> NodeId { NodeId.at(@nodes, 0) }
 
-// Compiles the rules at these positions, which have to be in order.
-pub fn compile(rules: [Rule], positions: [Int]) -> Index {
+// Each pattern comes with the position of its rule.
+pub fn compile(patterns: [(Int, Pattern)]) -> Index {
   var index = Index { nodes: [Node {}], literals: NameTable(), affixes: AffixTable() }
   var wildcard_children = Map<(NodeId, Glob), NodeId>()
 
   // The rules come in order, so each simply overwrites the earlier ones.
-  for position in positions {
-    rule = rules[position]
+  for (position, pattern) in patterns {
     var id = index.root()
-    for step in rule.pattern.steps {
+    for step in pattern.steps {
       index.nodes[id].deeper_rule = position
       id = match step {
         :literal(name) => index.literal_child(id, Name(name))
@@ -47,8 +46,8 @@ pub fn compile(rules: [Rule], positions: [Int]) -> Index {
       }
     }
 
-    if rule.pattern.reach is not :beneath { index.nodes[id].file_rule = position }
-    if rule.pattern.reach is not :file { index.nodes[id].beneath_rule = position }
+    if pattern.reach is not :beneath { index.nodes[id].file_rule = position }
+    if pattern.reach is not :file { index.nodes[id].beneath_rule = position }
   }
 
   index

@@ -41,12 +41,18 @@ pub fn CheckedList.fold<S: Owned, R: Copy + Owned>(
   add: concurrent fn(edit S, take R) fails io.Error,
 ) -> S {
   match take @source {
+    // Starting the other cores would take longer than answering a short list.
+    :held(pieces) if pieces.size <= 1 => {
+      var total = initial
+      for lines in take pieces { add(edit total, work(checked_paths(lines))) }
+      total
+    }
     :held(pieces) => cores.fold_stream(
       Deque.of(pieces),
       (edit waiting) => waiting.pop_front(),
       :in_order,
       initial,
-      (take lines) => work(lines.parse().0 catch _ { panic("its lines were checked") }),
+      (take lines) => work(checked_paths(lines)),
       add,
     ).0
     :file(list) => list.fold(
@@ -55,6 +61,10 @@ pub fn CheckedList.fold<S: Owned, R: Copy + Owned>(
       add,
     )
   }
+}
+
+fn checked_paths(take lines: Piece) -> Batch {
+  lines.parse().0 catch _ { panic("its lines were checked") }
 }
 
 // What checking one piece found.

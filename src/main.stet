@@ -1,6 +1,7 @@
 // The command line: reads the two inputs, and prints what the other modules work out.
 import cli
 import io
+import ./batch { Batch }
 import ./comparison
 import ./input { CheckedList }
 import ./matcher
@@ -30,14 +31,23 @@ InvalidLine is Shown {
   fn text(self) -> LogLine { "{@source}, line {@line_number}: {@message}" }
 }
 
-fn read_rules(file: cli.File) -> List<Rule> {
-  ownership.parse(io.reader(file.path()).read_all()) catch ownership.InvalidRule(invalid) {
+fn each_rule(file: cli.File, visit: fn(take Rule)) {
+  ownership.each_rule(
+    io.reader(file.path()).read_all(),
+    visit,
+  ) catch ownership.InvalidRule(invalid) {
     fail InvalidLine {
       source: file.text(),
       line_number: invalid.line_number,
       message: invalid.problem.message,
     }
   }
+}
+
+fn read_rules(file: cli.File) -> List<Rule> {
+  var rules = List<Rule>()
+  each_rule(file, (take rule) => rules.push(rule))
+  rules
 }
 
 fn check_paths(file: cli.File?) -> CheckedList {
@@ -58,23 +68,26 @@ fn read_paths(file: cli.File?) -> List<List<u8>> {
 // A reader that stops early, as `head` does, ends the program quietly.
 fn print(bytes: [u8]) { io.with_stdout(add => add(bytes)) }
 
-fn who(rules: [Rule], take list: CheckedList, options: Who) -> u8 {
-  compiled = matcher.compile(rules)
-  column = report.OwnerColumn(rules)
-  list.fold(
-    (),
-    paths => {
-      winners = if options.scan {
-        sequential.winners(rules, paths.paths()).map(ownership.rank_of)
-      } else {
-        compiled.winners(paths)
-      }
+fn who(rules: cli.File, paths: cli.File?) -> u8 {
+  var compiler = matcher.Compiler(), column = report.OwnerColumn()
+  each_rule(rules, (take rule) => {
+    compiler.add(rule.pattern)
+    column.add(rule.owners)
+  })
 
-      column.lines(paths, winners)
-    },
-    (edit _, take lines) => print(lines),
-  )
+  compiled = compiler.finish()
+  print_answers(check_paths(paths), batch => column.lines(batch, compiled.winners(batch)))
+}
 
+fn who_by_scan(rules: [Rule], take list: CheckedList) -> u8 {
+  print_answers(list, batch => {
+    paths = batch.paths()
+    report.owners(rules, paths, sequential.winners(rules, paths))
+  })
+}
+
+fn print_answers(take list: CheckedList, answer: concurrent fn(Batch) -> List<u8>) -> u8 {
+  list.fold((), answer, (edit _, take lines) => print(lines))
   0
 }
 
@@ -95,7 +108,9 @@ fn print_agreement(rules: [Rule], paths: [List<u8>], scanned: [Int?], compiled: 
 
 fn run(command: Command) -> u8 {
   match command {
-    :who(rules, paths, options) => who(read_rules(rules), check_paths(paths), options)
+    :who(rules, paths, options) if options.scan =>
+      who_by_scan(read_rules(rules), check_paths(paths))
+    :who(rules, paths, _) => who(rules, paths)
     :compare(rules, paths) => compare(read_rules(rules), read_paths(paths))
   }
 }

@@ -3,7 +3,7 @@ import ./model
 
 // The plain version of the matcher, which leaves every rule to the general index.
 fn walked_winners(rules: [Rule], paths: [List<u8>]) -> List<Int?> {
-  tree = index.compile(rules, List.filled_by(rules.size, position => position))
+  tree = index.compile(List.filled_by(rules.size, at => (at, rules[at].pattern)))
   var walk = Walk(tree)
   List.filled_by(
     paths.size,

@@ -19,9 +19,14 @@ pub data InvalidRule { line_number: Int, problem: pattern.Problem }
 
 const byte_order_mark: [u8] = [0xef, 0xbb, 0xbf]
 
-// One bad rule refuses the whole file, since skipping it would hand its paths to the wrong owners.
 pub fn parse(file: [u8]) -> List<Rule> {
   var rules = List<Rule>()
+  each_rule(file, (take rule) => rules.push(rule))
+  rules
+}
+
+// One bad rule refuses the whole file, since skipping it would hand its paths to the wrong owners.
+pub fn each_rule(file: [u8], visit: fn(take Rule)) {
   for index, whole_line in (file.strip_prefix(byte_order_mark) else file).lines() {
     line = whole_line.trim_start()
     if line.is_empty() or line.starts_with("#") { continue }
@@ -29,10 +34,8 @@ pub fn parse(file: [u8]) -> List<Rule> {
     line_number = index + 1
     end = end_of_pattern(line)
     parsed = pattern.parse(line[..end]) catch problem { fail InvalidRule { line_number, problem } }
-    rules.push(Rule { line_number, pattern: parsed, owners: parse_owners(line[end..]) })
+    visit(Rule { line_number, pattern: parsed, owners: parse_owners(line[end..]) })
   }
-
-  rules
 }
 
 // A pattern runs up to the first space that isn't escaped.

@@ -66,14 +66,22 @@ pub fn parse(text: [u8]) -> Pattern {
   Pattern { steps, reach: if ends_in_star { :file } else { :file_or_beneath } }
 }
 
+const special = ascii_set(`*?\`)
+
 fn parse_step(segment: [u8]) -> Step {
   claim if succeeds { (result is :any_depth) == (segment == "**".bytes) }
 
   if segment.is_empty() { fail Problem.empty_segment }
   if segment == "**".bytes { return :any_depth }
 
+  // Most segments have nothing to unescape.
+  if segment.find_in(special) is none { return literal_step(segment) }
+
   wildcard = glob.parse(segment) else fail Problem.dangling_escape
-  name = wildcard.literal() else return :wildcard(wildcard)
+  literal_step(wildcard.literal() else return :wildcard(wildcard))
+}
+
+inline fn literal_step(name: [u8]) -> Step {
   if name == ".".bytes or name == "..".bytes { fail Problem.dot_segment }
   :literal(name)
 }

@@ -3,21 +3,39 @@ import ./batch { Batch, Span, margin }
 import ./ownership { Rank, Rule }
 import ./path_list
 
-// What `who` prints after a path, for each rank: a tab, the owners with spaces between them, and an
-// LF. Those bytes run from `starts[rank]` to the next start, and a margin follows the last.
-pub type OwnerColumn { bytes: List<u8>, starts: List<Size> }
+// A line for each path: the path, a tab, and its owners with spaces between them.
+pub fn owners(rules: [Rule], paths: [List<u8>], winners: [Int?]) -> List<u8> {
+  require winners.size == paths.size
 
-pub fn OwnerColumn.new(rules: [Rule]) -> OwnerColumn {
-  var bytes = List<u8>(), starts: List<Size> = [0]
-  for rank in 0..=u32(rules.size) {
-    bytes.push('\t')
-    add_owners(edit bytes, ownership.owners_of(rules, ownership.position_of(rank)))
-    bytes.push('\n')
-    starts.push(bytes.size)
+  var out = List<u8>()
+  for at, path in paths {
+    path_list.add_name(edit out, path)
+    out.push('\t')
+    add_owners(edit out, ownership.owners_of(rules, winners[at]))
+    out.push('\n')
   }
 
-  bytes.grow_by(margin, 0)
-  OwnerColumn { bytes, starts }
+  out
+}
+
+// The quick way to make the same lines. It has the rest of the line after the path, for each rank.
+// That runs from `starts[rank]` to the next start, and a margin follows the last.
+pub type OwnerColumn { bytes: List<u8>, starts: List<Size> }
+
+pub fn OwnerColumn.new() -> OwnerColumn {
+  var column = OwnerColumn { bytes: List.filled(margin, 0), starts: [0] }
+  column.add([])  // A path that no rule matches has no owners.
+  column
+}
+
+// Adds the owners of the next rule.
+pub fn OwnerColumn.add(edit self, names: [List<u8>]) {
+  @bytes.truncate(@bytes.size - margin)
+  @bytes.push('\t')
+  add_owners(edit @bytes, names)
+  @bytes.push('\n')
+  @starts.push(@bytes.size)
+  @bytes.grow_by(margin, 0)
 }
 
 fn OwnerColumn.span(self, winner: Rank) -> Span {

@@ -4,6 +4,7 @@ import cores
 import io
 import ./batch { Batch, margin }
 import ./piece { InvalidPath, Piece }
+import ./spares { Spares }
 
 // A piece of this size, and the answers to it, stay in a core's own cache.
 const usual_piece_size = 128 * 1024
@@ -27,7 +28,7 @@ pub fn check(path: Path?, piece_size: Size = usual_piece_size) -> CheckedList {
   list = ListFile { file, size: stat.size, piece_size }
   _ = list.fold(
     0,
-    lines => Verdict.of(lines),
+    (take lines) => (Verdict.of(lines), take lines.bytes),
     (edit count, take verdict) => verdict.add(edit count),
   )
   CheckedList { source: :file(list) }
@@ -55,11 +56,10 @@ pub fn CheckedList.fold<S: Owned, R: Copy + Owned>(
       (take lines) => work(checked_paths(lines)),
       add,
     ).0
-    :file(list) => list.fold(
-      initial,
-      (take lines) => work(lines.parse().0 catch _ { fail list.file.error(:changed) }),
-      add,
-    )
+    :file(list) => list.fold(initial, (take lines) => {
+      (paths, _) = lines.parse() catch _ { fail list.file.error(:changed) }
+      (work(paths), take paths.bytes)
+    }, add)
   }
 }
 
@@ -113,38 +113,48 @@ fn next_piece(edit reader: io.Reader, size: Size) -> Piece? {
 // If the file grows, the list still ends at the size that it had when it was opened.
 type ListFile { file: io.File, size: Int, piece_size: Size }
 
+locked port Inputs = Spares
+
+// `work` returns its result, and the piece's buffer.
 fn ListFile.fold<S: Owned, R: Copy + Owned, E: Copy>(
   self,
   take initial: S,
-  work: concurrent fn(take Piece) -> R fails E | io.Error,
+  work: concurrent fn(take Piece) -> (R, List<u8>) fails E | io.Error,
   add: concurrent fn(edit S, take R) fails E | io.Error,
 ) -> S {
-  cores.fold_stream(
-    0,
-    (edit at) => if at < @size { replace(edit at, at + @piece_size) } else { none },
-    :in_order,
-    initial,
-    at => work(@piece_at(at)),
-    add,
-  ).0
+  with Inputs = Spares() {
+    cores.fold_stream(
+      0,
+      (edit at) => if at < @size { replace(edit at, at + @piece_size) } else { none },
+      :in_order,
+      initial,
+      at => {
+        (result, buffer) = work(@piece_at(at, Inputs.borrow()))
+        Inputs.give_back(buffer)
+        result
+      },
+      add,
+    ).0
+  }
 }
 
 // Returns the lines that start in the `piece_size` bytes from `at`.
-fn ListFile.piece_at(self, at: Int) -> Piece {
+fn ListFile.piece_at(self, at: Int, take buffer: List<u8>) -> Piece {
   // A line starts there if the LF before it is in the bytes from `first` to `last`.
   first = max(at - 1, 0)
   last = min(at + @piece_size, @size) - 1
-  var wanted = last - first + 1 + @piece_size / 64
+  var bytes = buffer, wanted = last - first + 1 + @piece_size / 64
   loop {
     size = min(wanted, @size - first)
-    var bytes = List.filled(size + 2 * margin, u8('\n'))
+    bytes.grow_to(size + 2 * margin, 0)
+    bytes[margin + size] = '\n'
     edit text = bytes[margin..margin + size]
     if @file.read_at(first, edit text) < size { fail @file.error(:busy) }
 
     start = if at == 0 {
       0
     } else {
-      1 + (text[..last - first].find('\n') else return Piece.of([]))
+      1 + (text[..last - first].find('\n') else return Piece { bytes, start: margin, end: margin })
     }
 
     end = last - first + text[last - first..].find_or_end('\n') + 1

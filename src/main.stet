@@ -1,7 +1,6 @@
 // The command line: reads the two inputs, and prints what the other modules work out.
 import cli
 import io
-import ./batch { Batch }
 import ./comparison
 import ./input { CheckedList }
 import ./matcher
@@ -9,6 +8,7 @@ import ./ownership { Rule }
 import ./piece
 import ./report
 import ./sequential
+import ./spares { Spares }
 
 // Finds who owns each path. PATHS has one on each line, and is standard input if it's left out.
 type Command =
@@ -68,6 +68,8 @@ fn read_paths(file: cli.File?) -> List<List<u8>> {
 // A reader that stops early, as `head` does, ends the program quietly.
 fn print(bytes: [u8]) { io.with_stdout(add => add(bytes)) }
 
+locked port Outputs = Spares
+
 fn who(rules: cli.File, paths: cli.File?) -> u8 {
   var compiler = matcher.Compiler(), column = report.OwnerColumn()
   each_rule(rules, (take rule) => {
@@ -76,18 +78,31 @@ fn who(rules: cli.File, paths: cli.File?) -> u8 {
   })
 
   compiled = compiler.finish()
-  print_answers(check_paths(paths), batch => column.lines(batch, compiled.winners(batch)))
+  list = check_paths(paths)
+  with Outputs = Spares() {
+    list.fold(
+      (),
+      batch => column.lines(batch, compiled.winners(batch), Outputs.borrow()),
+      (edit _, take lines) => {
+        print(lines)
+        Outputs.give_back(lines)
+      },
+    )
+  }
+
+  0
 }
 
 fn who_by_scan(rules: [Rule], take list: CheckedList) -> u8 {
-  print_answers(list, batch => {
-    paths = batch.paths()
-    report.owners(rules, paths, sequential.winners(rules, paths))
-  })
-}
+  list.fold(
+    (),
+    batch => {
+      paths = batch.paths()
+      report.owners(rules, paths, sequential.winners(rules, paths))
+    },
+    (edit _, take lines) => print(lines),
+  )
 
-fn print_answers(take list: CheckedList, answer: concurrent fn(Batch) -> List<u8>) -> u8 {
-  list.fold((), answer, (edit _, take lines) => print(lines))
   0
 }
 

@@ -42,13 +42,16 @@ fn OwnerColumn.span(self, winner: Rank) -> Span {
   Span { start: @starts[winner], end: @starts[Int(winner) + 1] }
 }
 
-// Returns a line for each path, with its owners.
-pub fn OwnerColumn.lines(self, paths: Batch, winners: [Rank]) -> List<u8> {
+// Returns the buffer, with a line for each path in place of what it had.
+pub fn OwnerColumn.lines(self, paths: Batch, winners: [Rank], take buffer: List<u8>) -> List<u8> {
   require winners.size == paths.spans.size
 
-  if not paths.needs_quotes { return @unquoted_lines(paths.bytes, paths.spans, winners) }
+  var out = buffer
+  out.clear()
+  if not paths.needs_quotes {
+    return @unquoted_lines(paths.bytes, paths.spans, winners, out)
+  }
 
-  var out = List<u8>()
   for number, path in paths.spans {
     path_list.add_name(edit out, path.within(paths.bytes))
     out.extend(@span(winners[number]).within(@bytes))
@@ -57,13 +60,19 @@ pub fn OwnerColumn.lines(self, paths: Batch, winners: [Rank]) -> List<u8> {
   out
 }
 
-simd fn OwnerColumn.unquoted_lines(self, bytes: [u8], paths: [Span], winners: [Rank]) -> List<u8> {
+simd fn OwnerColumn.unquoted_lines(
+  self,
+  bytes: [u8],
+  paths: [Span],
+  winners: [Rank],
+  take empty: List<u8>,
+) -> List<u8> {
   require winners.size == paths.size
 
-  var out = List<u8>()
-  out.reserve_exact(
-    paths.sum(path => path.size()) + winners.sum(winner => @span(winner).size()) + margin
-  )
+  // Rounding up lets the buffer fit the next batch too.
+  var out = empty
+  size = paths.sum(path => path.size()) + winners.sum(winner => @span(winner).size())
+  out.reserve_exact((size + margin).round_up(32 * 1024))
   for number, path in paths {
     put<128>(edit out, bytes, path)
     put<64>(edit out, @bytes, @span(winners[number]))

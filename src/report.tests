@@ -10,5 +10,6 @@ test "lines of every size are printed as they plainly would be" (odd_path: List<
   batch = Batch { ..Batch.of(paths), needs_quotes: paths.any(path_list.needs_quotes) }
   var column = OwnerColumn()
   for rule in rules { column.add(rule.owners) }
-  expect column.lines(batch, winners.map(ownership.rank_of)) == owners(rules, paths, winners)
+  expect column.lines(batch, winners.map(ownership.rank_of), copy "left over".bytes)
+    == owners(rules, paths, winners)
 }

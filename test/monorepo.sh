@@ -1,0 +1,34 @@
+#!/bin/sh
+# Runs `who` on a large monorepo: 5,000 rules and 1,000,000 paths, from files and from a pipe.
+set -eu
+export LC_ALL=C
+
+awk -v rule_count=5000 -v path_count=1000000 -f "$(dirname "$0")/monorepo.awk"
+sort grouped > sorted
+awk '{ print rand() "\t" $0 }' grouped | sort | cut -f 2 > shuffled
+
+for list in sorted shuffled; do "$PROGRAM" who rules $list > $list.owners; done
+cut -f 1 sorted.owners | cmp - sorted
+cut -f 1 shuffled.owners | cmp - shuffled
+sort shuffled.owners | cmp - sorted.owners
+
+# The scan would take minutes over the whole list, so it gets every fiftieth path.
+awk 'NR % 50 == 0' shuffled.owners > sample.owners
+cut -f 1 sample.owners | "$PROGRAM" who --scan rules | cmp - sample.owners
+test "$(cut -f 2 sample.owners | sort -u | wc -l)" -gt 500
+
+"$PROGRAM" who rules < shuffled | cmp - shuffled.owners
+awk '{ print "./" $0 "\r" }' shuffled | "$PROGRAM" who rules | cmp - shuffled.owners
+
+# Even on the last line, an invalid path leaves all the others unanswered.
+expect_refusal() {
+  code=0
+  "$PROGRAM" who rules "$@" > out 2> err || code=$?
+  test $code = 2
+  test ! -s out
+  grep -q 'line 1000001: the path has a segment' err
+}
+
+echo a/../b >> sorted
+expect_refusal sorted
+cat sorted | expect_refusal

@@ -1,5 +1,4 @@
 // Many paths in one buffer, so that none of them needs an allocation.
-import hint
 import masks
 
 // A buffer has this many spare bytes at each end, so that a whole vector can be read near any path.
@@ -45,7 +44,6 @@ pub inline fn file_name_start(bytes: [u8], path: Span) -> Size {
     return max(path.end - slashes.leading_zeros(), path.start)
   }
 
-  hint.cold_path()
   path.start + 1 + (bytes[path.start..path.end].find_last('/') else -1)
 }
 
@@ -55,6 +53,5 @@ pub inline fn common_size(a: [u8], a_at: Size, b: [u8], b_at: Size, size: Size) 
   common = masks.first_set_bit(~masks.bitmask_x64(k => a_block[k] == b_block[k]))
   if min(common + 1, size) <= 64 { return min(common, size) }
 
-  hint.cold_path()
   a[a_at..a_at + size].common_prefix(b[b_at..b_at + size]).size
 }

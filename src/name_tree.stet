@@ -1,7 +1,5 @@
 // A tree with an edge for each plain name, as in a file system. One hash table holds all the nodes,
 // each by the hash of its whole path, so the lookups for a path's names don't wait for each other.
-import arrays
-import hint
 import masks
 import ./batch { Span, margin }
 import ./name_table { Name }
@@ -53,8 +51,16 @@ pub fn NameTree.name(self, id: NodeId) -> [u8] {
 // A name of up to this size is hashed as three words, with the bytes after it masked off.
 const short_size = 24
 
-const word_masks: [[u64; 3]; short_size + 1] =
-  arrays.filled_by(size => arrays.filled_by(word => low_bytes(size - 8 * word)))
+const word_masks: [[u64; 3]; short_size + 1] = all_word_masks()
+
+fn all_word_masks() -> [[u64; 3]; short_size + 1] {
+  var all = [[u64(0); 3]; short_size + 1]
+  for size in 0..=short_size {
+    for word in 0..3 { all[size][word] = low_bytes(size - 8 * word) }
+  }
+
+  all
+}
 
 fn low_bytes(count: Int) -> u64 {
   if count >= 8 { u64.max_value() } else { (u64(1) << (8 * max(count, 0))) - 1 }
@@ -64,18 +70,13 @@ fn low_bytes(count: Int) -> u64 {
 inline fn child_hash(parent_hash: u64, bytes: [u8], at: Size, size: Size) -> u64 {
   seed = parent_hash.rotate_left(29) +% 1
   if size > short_size {
-    return (seed ^ long_hash(bytes[at..at + size])) *% 0x9e37_79b9_7f4a_7c15
+    return (seed ^ Name(bytes[at..at + size]).hash) *% 0x9e37_79b9_7f4a_7c15
   }
 
   (words, mask) = (bytes[at..at + short_size], word_masks[size])
   ((seed ^ (words.load_le64(0) & mask[0])) *% 0x9e37_79b9_7f4a_7c15)
     +% ((words.load_le64(8) & mask[1]) *% 0xbf58_476d_1ce4_e5b9)
     +% ((words.load_le64(16) & mask[2]) *% 0x94d0_49bb_1331_11eb)
-}
-
-fn long_hash(name: [u8]) -> u64 {
-  hint.no_inline()
-  Name(name).hash
 }
 
 inline fn NameTree.first_bucket(self, hash: u64) -> Size { Size(hash.mul_high(u64(@tags.size))) }
@@ -146,7 +147,6 @@ inline fn NameTree.guess(self, bytes: [u8], directory: Span) -> (Size, Size) {
 }
 
 fn NameTree.deepest_by_names(self, bytes: [u8], directory: Span) -> (NodeId, Size) {
-  hint.no_inline()
   var id = root, at = directory.start
   while bytes[at..directory.end].find('/') is some(size) {
     child = @child(id, bytes, at, size)

@@ -1,6 +1,5 @@
 // Finds many substrings at once, at one table lookup for each byte (Aho-Corasick). A state is the
 // longest start of a substring that the bytes so far end with.
-import hint
 import ./batch { Span }
 import ./endings { EndingId }
 import ./ownership { Rank }
@@ -197,7 +196,6 @@ inline fn Automaton.scan_blocks(
 fn Automaton.fill_trail(self, edit blocks: Blocks, from: [State; lanes], steps: Int) {
   require 0 <= steps <= block_size
 
-  hint.no_inline()  // By itself, it has a register for each lane.
   var states = from
   for at in 0..steps {
     for lane in 0..lanes {

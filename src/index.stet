@@ -1,5 +1,5 @@
-// The rules, compiled into a tree with an edge for each segment of a pattern. Patterns that start
-// alike share their nodes.
+// The general index, which takes any pattern: a tree with an edge for each segment. Patterns that
+// start alike share their nodes.
 import ./glob { Glob }
 import ./name_table { Name, NameTable }
 import ./pattern { Pattern }

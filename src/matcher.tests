@@ -100,6 +100,13 @@ test "names and directories of every size are told apart" {
   check(patterns, model.combinations(names.map(name => name[..]), 3, "/"))
 }
 
+test "a batch of several parts is answered in order" {
+  rules = ownership.parse(List.filled_by(1020, n => "/top/{n * n * 7919}/").join("\n"))
+  paths = List.filled_by(2 * part_size + 100, n => copy "top/{n * n * 7919}/file".bytes)
+  expect compile_and_match(rules, paths)
+    == List.filled_by(paths.size, n => if n < rules.size { some(n) } else { none })
+}
+
 // There are few letters, so that rules overlap and paths share directories.
 fn any_name() -> Text {
   sim.one_of(["a", "b", "ab", "ba", "aa", "a.b", "é", "aéb", "a_longer_name", "a_longer_name.b"])

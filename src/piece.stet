@@ -108,7 +108,8 @@ pub fn Piece.parse(take self) -> (Batch, Int) {
 // Narrows each line's span to its path, and drops the empty lines.
 simd fn settle_doubts(edit paths: Batch, end: Size) {
   for line, edit span in paths.spans {
-    if span.end < end and paths.bytes[span.end - 1] == '\r' {
+    // A CR only ends a line if the list has an LF after it.
+    if span.start < span.end < end and paths.bytes[span.end - 1] == '\r' {
       span.end -= 1
       paths.bytes[span.end] = '\n'
     }

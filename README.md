@@ -20,17 +20,17 @@ paths from standard input if no list is named.
 
     git ls-files | tmp/owners compare example/CODEOWNERS
 
-Here's its report for a real tree of 43,022 files, with 1,000 rules generated from their names. A
-"call" is one pass over the whole list. Timing takes at least seven passes of the scan.
+Here's its report for 20,000 paths of a generated monorepo. A "call" is one pass over the whole
+list, on one core. Timing takes at least seven passes of the scan.
 
-    1,000 rules, 43,022 paths, 0 differences
+    5,000 rules, 20,000 paths, 0 differences
 
-               a call     best  spread  rounds           rate  against scan
-    scan       981 ms   973 ms    0.9%       6  43.8 kpaths/s
-    compiled  4.39 ms  3.64 ms   14.5%      20  9.79 Mpaths/s  209.38x faster
+               a call    best  spread  rounds           rate  against scan
+    scan       2.02 s  1.81 s   13.3%       6  9.91 kpaths/s
+    compiled  1.01 ms  933 us   17.0%      20  19.9 Mpaths/s  1890.37x faster
 
-               a call     best  spread  rounds           rate
-    compiling  183 us  91.9 us   11.7%      20  5.45 Mrules/s
+                a call     best  spread  rounds           rate
+    compiling  2.44 ms  2.35 ms    2.0%      20  2.05 Mrules/s
 
 The exit code is 1 if the two differ, and 2 for bad input or a failed read or write.
 
@@ -48,11 +48,33 @@ A line has a pattern and then its owners, if any. A word that starts with `#` be
 | `my\ file`, `\#1` | a backslash makes the next character ordinary |
 
 ## How it's fast
-The patterns form a tree with an edge for each segment (src/index.stet). Plain names are found by
-hash, and wildcards by their plain prefix or suffix (src/wildcards.stet). A branch is skipped if it
-has no rule later than the best so far. Each path starts from the directory that it shares with the
-one before (src/matcher.stet), so a list that's grouped by directory is about three times as fast as
-a shuffled one. Segments with a wildcard at both ends, such as `*test*`, are still tried one by one.
+`slow/time.sh tmp/owners` times `who` on a generated monorepo of 5,000 rules and 1,000,000 paths,
+and a number after that repeats the lists. These times are from four cores of a noisy machine.
+
+| List | To /dev/null | To a file | Memory |
+|-|-|-|-|
+| sorted | 0.04 s | 0.05 s | 8 MB |
+| shuffled | 0.06 s | 0.07 s | 7 MB |
+| sorted, 50 times over | 1.5 s | 2.7 s | 12 MB |
+| shuffled, 50 times over | 2.6 s | 3.7 s | 9 MB |
+
+The list is answered in pieces, on all cores (src/input.stet). A file is read twice, first to check
+it, so it's never held in memory. A list from a pipe is held, and takes about twice as long. Vectors
+split and check the lines (src/piece.stet).
+
+Each rule is filed by its shape (src/shape.stet, src/compiling.stet), and paths go through the
+matcher's stages in batches (src/matcher.stet). Paths in a row that have the same directory share
+its work.
+
+| Patterns such as | Are found by |
+|-|-|
+| `/a/b/`, `/a/b/c.go`, `/a/b/*` | a tree with an edge for each segment (src/name_tree.stet) |
+| `name/`, `*_name.ts`, `**/src/name*`, `*name*` | one automaton for them all, which goes on from where the tree ends (src/substrings.stet) |
+| `/a/b/**/*.go` | a table of the tree's directories by the names' endings (src/endings.stet) |
+| any other, such as `/a/*/b` or `a?c` | a general tree of segments and wildcards (src/index.stet, src/walk.stet) |
+
+The general tree is much slower, and is only walked for a path that one of its rules could still
+win. It also takes any rules beyond the automaton's 65,536 states or the table's 63 endings.
 
 ## What's proved, and what's only tested
 These are proved of the **scan**, for every call that returns:
@@ -67,5 +89,6 @@ It's also proved that `compare` finds exactly the paths on which the two lists o
 
 **That the compiled matcher agrees with the scan is only tested:** against the scan and a separate
 model, on every pair from a set of short patterns and on generated files, and against the scan on
-2,000 rules and 50,000 paths. What each kind of pattern matches is also tested against git. `*` and
-`?` within a name, the rest of the parsing, the printing and the exit codes are only tested.
+2,000 rules and 50,000 paths, and on 20,000 of the monorepo's paths. What each kind of pattern
+matches is also tested against git. `*` and `?` within a name, the rest of the parsing, the reading
+of a list in pieces, the printing and the exit codes are only tested.

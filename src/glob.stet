@@ -1,4 +1,5 @@
 // Wildcards within one name, such as `*.js` or `page?.md`.
+part glob_laws
 
 pub type Token =
   | byte(u8)
@@ -54,8 +55,22 @@ pub fn Glob.is_any_name(self) -> Bool { @tokens is [:any_run] }
 // After a mismatch, only the latest `*` takes another byte. It can take whatever an earlier one
 // could have, so the time is never exponential.
 pub fn Glob.matches(self, name: [u8]) -> Bool {
+  claim result == @accepts(name)
+
   var token_at = 0, at = 0, star_at = -1, star_end = 0
   while at < name.size {
+    invariant 0 <= token_at <= @tokens.size and 0 <= star_end <= at <= name.size
+    invariant star_at < token_at and (star_at == -1 or @tokens.get(star_at) is some(:any_run))
+    invariant @accepts(name)
+      == (spells(@tokens, name, token_at, at) or spells(@tokens, name, star_at, star_end + 1))
+
+    // A retry could only get to this token later in the name.
+    invariant if spells(@tokens, name, star_at, star_end + 1) {
+      spells_later(@tokens, name, token_at, at)
+    }
+
+    proof one_token_later(@tokens, name, token_at, at)
+    proof one_token_later(@tokens, name, star_at, star_end + 2)
     match @tokens.get(token_at) {
       some(:any_run) => (star_at, star_end) = (token_at, at)
       some(:any_char) => at = end_of_char(name, at)
@@ -70,12 +85,21 @@ pub fn Glob.matches(self, name: [u8]) -> Bool {
     token_at += 1
   }
 
+  proof only_stars_are_empty(@tokens, name, token_at)
   @tokens[token_at..].all(token => token is :any_run)
 }
 
 // A character is a byte and the UTF-8 continuation bytes after it, so any bytes are a valid name.
 fn end_of_char(name: [u8], start: Int) -> Int {
+  proved require 0 <= start < name.size
+  claim result == char_end(name, start + 1)
+
   var end = start + 1
-  while end < name.size and name[end] is 0x80..=0xbf { end += 1 }
+  while end < name.size and name[end] is 0x80..=0xbf {
+    invariant start < end <= name.size and char_end(name, end) == char_end(name, start + 1)
+
+    end += 1
+  }
+
   end
 }

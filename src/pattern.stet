@@ -88,6 +88,8 @@ inline fn literal_step(name: [u8]) -> Step {
 
 // Whether the step takes exactly this one name.
 fn Step.takes(self, name: [u8]) -> Bool {
+  claim result == @accepts(name)
+
   match self {
     :literal(literal) => literal == name
     :wildcard(wildcard) => wildcard.matches(name)

@@ -1,8 +1,20 @@
 // What it means for a pattern to match, and what follows from that. None of this is compiled.
 part of pattern
 
+pub spec fn Pattern.accepts(self, path: [u8]) -> Bool {
+  fits(@steps, @reach, path.parts('/'), 0, 0)
+}
+
+pub spec fn Step.accepts(self, name: [u8]) -> Bool {
+  match self {
+    :literal(literal) => literal == name
+    :wildcard(wildcard) => wildcard.accepts(name)
+    :any_depth => false
+  }
+}
+
 // Whether the steps from `step_at` on match the names from `at` on.
-spec fn fits(steps: [Step], reach: Reach, names: [[u8]], step_at: Int, at: Int) -> Bool {
+pub spec fn fits(steps: [Step], reach: Reach, names: [[u8]], step_at: Int, at: Int) -> Bool {
   decreases steps.size - step_at + names.size - at
 
   if not (0 <= step_at <= steps.size and 0 <= at <= names.size) { return false }
@@ -16,7 +28,7 @@ spec fn fits(steps: [Step], reach: Reach, names: [[u8]], step_at: Int, at: Int) 
   }
 
   at < names.size
-    and steps[step_at].takes(names[at])
+    and steps[step_at].accepts(names[at])
     and fits(steps, reach, names, step_at + 1, at + 1)
 }
 
@@ -31,7 +43,7 @@ proof fn one_name_each(steps: [Step], reach: Reach, names: [[u8]], start: Int, e
 
   claim fits(steps, reach, names, end, at + end - start)
   claim 0 <= at and at + end - start <= names.size
-  claim every step_at in start..end { steps[step_at].takes(names[at + step_at - start]) }
+  claim every step_at in start..end { steps[step_at].accepts(names[at + step_at - start]) }
 
   if start < end { one_name_each(steps, reach, names, start + 1, end, at + 1) }
 }
@@ -85,7 +97,7 @@ proof fn latest_is_enough(
 pub proof fn anchored_starts_at_root(pattern: Pattern, names: [[u8]], count: Int) {
   require has_no_any_depth(pattern.steps, 0, count), pattern.matches(names)
 
-  claim count <= names.size and every at in 0..count { pattern.steps[at].takes(names[at]) }
+  claim count <= names.size and every at in 0..count { pattern.steps[at].accepts(names[at]) }
 
   one_name_each(pattern.steps, pattern.reach, names, 0, count, 0)
 }

@@ -1,19 +1,30 @@
 // The reference: a plain scan that tries every rule in order.
 import ./ownership { Rule }
 
-// Returns the position of the rule that wins the path with these segments.
-pub fn winner(rules: [Rule], names: [[u8]]) -> Int? {
-  // The winner matches the path, and no later rule does.
-  claim if result is some(won) {
-    0 <= won < rules.size
-      and rules[won].pattern.matches(names)
-      and every later in won + 1..rules.size { not rules[later].pattern.matches(names) }
-  }
+// The rule that both matchers keep: the winner matches the path, and no later rule does. There's no
+// winner only if no rule matches.
+pub spec fn is_winner(rules: [Rule], path: [u8], winner: Int?) -> Bool {
+  (if winner is some(won) { 0 <= won < rules.size and rules[won].pattern.accepts(path) })
+    and every at, rule in rules {
+      if rule.pattern.accepts(path) { winner is some(won) and at <= won }
+    }
+}
 
-  claim (result is none) == every rule in rules { not rule.pattern.matches(names) }
+pub proof fn winner_is_unique(rules: [Rule], path: [u8], one: Int?, other: Int?) {
+  require is_winner(rules, path, one), is_winner(rules, path, other)
 
+  claim one == other
+}
+
+// Returns the position of the rule that wins the path.
+pub fn winner(rules: [Rule], path: [u8]) -> Int? {
+  claim is_winner(rules, path, result)
+
+  names = path.split('/').list()
   var last: Int? = none
   for at, rule in rules {
+    invariant is_winner(rules[..at], path, last)
+
     if rule.pattern.matches(names) { last = at }
   }
 
@@ -22,7 +33,7 @@ pub fn winner(rules: [Rule], names: [[u8]]) -> Int? {
 
 pub fn winners(rules: [Rule], paths: [List<u8>]) -> List<Int?> {
   claim result.size == paths.size
-  claim every at, path in paths { result[at] == winner(rules, path.split('/').list()) }
+  claim every at, path in paths { is_winner(rules, path, result[at]) }
 
-  paths.map(path => winner(rules, path.split('/').list()))
+  paths.map(path => winner(rules, path))
 }

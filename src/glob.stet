@@ -10,8 +10,13 @@ pub data Glob { tokens: List<Token> }
 
 // Returns none if the text ends in a backslash that escapes nothing.
 pub fn parse(text: [u8]) -> Glob? {
+  claim (result is none) == ends_in_escape(text, text.size)
+  claim if result is some(glob) { glob.tokens == tokens_of(text, text.size) }
+
   var tokens = List<Token>(), is_escaped = false
-  for byte in text {
+  for at, byte in text {
+    invariant tokens == tokens_of(text, at) and is_escaped == ends_in_escape(text, at)
+
     if is_escaped {
       tokens.push(:byte(byte))
       is_escaped = false
@@ -31,8 +36,13 @@ pub fn parse(text: [u8]) -> Glob? {
 
 // The bytes before the first wildcard, which every matching name starts with.
 pub fn Glob.prefix(self) -> List<u8> {
+  claim has_bytes_at(@tokens, 0, result)
+  claim @tokens.get(result.size) is not some(:byte(_))
+
   var bytes = List<u8>()
-  for token in @tokens {
+  for at, token in @tokens {
+    invariant bytes.size == at and has_bytes_at(@tokens, 0, bytes)
+
     :byte(byte) = token else break
     bytes.push(byte)
   }
@@ -45,6 +55,9 @@ pub fn Glob.suffix(self) -> List<u8> { Glob { tokens: @tokens.reversed() }.prefi
 
 // The one name that matches, if there are no wildcards.
 pub fn Glob.literal(self) -> List<u8>? {
+  claim if result is some(name) { is_literal(@tokens, name) }
+  claim (result is none) == any token in @tokens { token is not :byte(_) }
+
   prefix = @prefix()
   if prefix.size == @tokens.size { prefix } else { none }
 }

@@ -80,3 +80,63 @@ proof fn only_stars_are_empty(tokens: [Token], name: [u8], token_at: Int) {
 
   if token_at < tokens.size { only_stars_are_empty(tokens, name, token_at + 1) }
 }
+
+// Whether the bytes before `end` finish with a backslash that escapes the next.
+pub spec fn ends_in_escape(text: [u8], end: Int) -> Bool {
+  0 < end <= text.size and text[end - 1] == '\\' and not ends_in_escape(text, end - 1)
+}
+
+// The tokens that are written in the bytes before `end`. Several `*` in a row are one.
+pub spec fn tokens_of(text: [u8], end: Int) -> [Token] {
+  if not (0 < end <= text.size) { return [] }
+
+  (before, byte) = (tokens_of(text, end - 1), text[end - 1])
+  if ends_in_escape(text, end - 1) or not is_special(byte) { return before + [Token.byte(byte)] }
+  if byte == '?' { return before + [Token.any_char] }
+  if byte == '*' and before.last() is not some(:any_run) {
+    before + [Token.any_run]
+  } else {
+    before
+  }
+}
+
+pub spec fn is_special(byte: u8) -> Bool { byte == '*' or byte == '?' or byte == '\\' }
+
+pub spec fn has_bytes_at(tokens: [Token], start: Int, bytes: [u8]) -> Bool {
+  0 <= start <= tokens.size - bytes.size
+    and every at in 0..bytes.size { tokens[start + at] == :byte(bytes[at]) }
+}
+
+pub spec fn is_literal(tokens: [Token], name: [u8]) -> Bool {
+  tokens.size == name.size and has_bytes_at(tokens, 0, name)
+}
+
+pub proof fn ordinary_bytes_stand_for_themselves(text: [u8], end: Int) {
+  require 0 <= end <= text.size, every byte in text { not is_special(byte) }
+
+  claim is_literal(tokens_of(text, end), text[..end]) and not ends_in_escape(text, end)
+
+  if end > 0 { ordinary_bytes_stand_for_themselves(text, end - 1) }
+}
+
+// A run of plain bytes in a glob takes just those bytes.
+pub proof fn bytes_take_themselves(tokens: [Token], start: Int, bytes: [u8], name: [u8], at: Int) {
+  require has_bytes_at(tokens, start, bytes), 0 <= at <= name.size
+  decreases bytes.size
+
+  claim spells(tokens, name, start, at)
+    == (appears_at(name, bytes, at) and spells(tokens, name, start + bytes.size, at + bytes.size))
+
+  if bytes.size > 0 {
+    bytes_take_themselves(tokens, start, bytes[..bytes.size - 1], name, at)
+  }
+}
+
+// A glob with no wildcards matches one name, and no other.
+pub proof fn literal_takes_one_name(tokens: [Token], literal: [u8], name: [u8]) {
+  require is_literal(tokens, literal)
+
+  claim spells(tokens, name, 0, 0) == (name == literal)
+
+  bytes_take_themselves(tokens, 0, literal, name, 0)
+}

@@ -1,5 +1,5 @@
 // The pattern of one rule, and the plain way to try it on one path.
-part pattern_laws
+part pattern_laws, pattern_syntax
 
 import ./glob { Glob }
 
@@ -30,10 +30,8 @@ pub table Problem | message: LogLine {
 }
 
 pub fn parse(text: [u8]) -> Pattern {
-  claim if succeeds and text.ends_with("/") { result.reach is :beneath }
-  claim if succeeds and text.starts_with("/") and not text.starts_with("/**") {
-    result.steps.first() is not some(:any_depth)
-  }
+  claim succeeds == is_valid(text)
+  claim if succeeds { result.is_written(text) }
 
   if text.starts_with("!") { fail Problem.negated }
   if text == "/".bytes { return Pattern { steps: [], reach: :beneath } }
@@ -43,11 +41,10 @@ pub fn parse(text: [u8]) -> Pattern {
   is_anchored = body.has('/')
   var steps: List<Step> = if is_anchored { [] } else { [:any_depth] }
   segments = (body.strip_prefix("/") else body).split('/').list()
-  spec is_rooted = text.starts_with("/") and not text.starts_with("/**")
+  prove segments == segments_of(text) and is_anchored == starts_at_root(text)
   for at, segment in segments {
-    invariant if is_rooted {
-      if at == 0 { steps.is_empty() } else { steps.size > 0 and steps[0] is not :any_depth }
-    }
+    invariant are_written(steps, merged(is_anchored, segments, at))
+    invariant every earlier in 0..at { is_valid_segment(segments[earlier]) }
 
     step = parse_step(segment)
     if step is :any_depth and steps.last() is some(:any_depth) { continue }
@@ -69,13 +66,17 @@ pub fn parse(text: [u8]) -> Pattern {
 const special = ascii_set(`*?\`)
 
 fn parse_step(segment: [u8]) -> Step {
-  claim if succeeds { (result is :any_depth) == (segment == "**".bytes) }
+  claim succeeds == is_valid_segment(segment)
+  claim if succeeds { result.is_written(segment) }
 
   if segment.is_empty() { fail Problem.empty_segment }
   if segment == "**".bytes { return :any_depth }
 
   // Most segments have nothing to unescape.
-  if segment.find_in(special) is none { return literal_step(segment) }
+  if segment.find_in(special) is none {
+    proof glob.ordinary_bytes_stand_for_themselves(segment, segment.size)
+    return literal_step(segment)
+  }
 
   wildcard = glob.parse(segment) else fail Problem.dangling_escape
   literal_step(wildcard.literal() else return :wildcard(wildcard))

@@ -3,7 +3,8 @@
 import cores
 import io
 import ./batch { Batch, margin }
-import ./piece { InvalidPath, Piece }
+import ./path_list { InvalidPath }
+import ./piece { Piece }
 import ./spares { Spares }
 
 // A piece of this size, and the answers to it, stay in a core's own cache.

@@ -5,7 +5,7 @@ import ./comparison
 import ./input { CheckedList }
 import ./matcher
 import ./ownership { Rule }
-import ./piece
+import ./path_list
 import ./report
 import ./sequential
 import ./spares { Spares }
@@ -51,7 +51,7 @@ fn read_rules(file: cli.File) -> List<Rule> {
 }
 
 fn check_paths(file: cli.File?) -> CheckedList {
-  input.check(file?.path()) catch piece.InvalidPath(invalid) {
+  input.check(file?.path()) catch path_list.InvalidPath(invalid) {
     fail InvalidLine {
       source: file?.text() else "stdin",
       line_number: invalid.line + 1,

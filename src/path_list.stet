@@ -1,5 +1,7 @@
 // The lines of a path list, as `git ls-files`, `git diff --name-only` or `find . -type f` print it.
 
+part path_list_laws
+
 pub table Problem | message: LogLine {
   bad_quoting     | "the path isn't quoted as git would quote it"
   absolute        | "the path has to be relative to the repository's root"
@@ -7,19 +9,45 @@ pub table Problem | message: LogLine {
   odd_segment     | "the path has a segment that's empty, . or .."
 }
 
+// The line is counted from 0.
+pub data InvalidPath { line: Int, problem: Problem }
+
+// The plain way to read a list, which parses every line.
+pub fn parse(text: [u8]) -> List<List<u8>> {
+  claim succeeds == are_valid(text.line_list())
+  claim if succeeds { result == paths_in(text.line_list()) }
+  claim if fails InvalidPath(invalid) { is_first_invalid(text.line_list(), invalid.line) }
+
+  var paths = List<List<u8>>()
+  lines = text.lines()
+  for line, content in lines {
+    invariant are_valid(lines[..line]) and paths == paths_in(lines[..line])
+
+    if content.is_empty() { continue }
+    paths.push(parse_line(content) catch problem { fail InvalidPath { line, problem } })
+  }
+
+  paths
+}
+
 // Returns the path of a file from the root. Another spelling, such as `a/../b`, is refused, because
 // it would slip past the rules that are meant for it.
 pub fn parse_line(line: [u8]) -> List<u8> {
+  claim succeeds == is_valid_line(line)
+  claim if succeeds { result == path_of(line) and result.size <= line.size }
+
   written = if line.starts_with("\"") {
     unquoted(line) else fail Problem.bad_quoting
   } else {
     copy line
   }
 
+  proof outer_slashes_leave_empty_names(path_of(line))
   if written.starts_with("/") { fail Problem.absolute }
   if written.ends_with("/") { fail Problem.directory }
 
   path = written.strip_prefix("./") else written
+  prove path == path_of(line)
   for name in path.split('/') {
     if name is [] | ['.'] | ['.', '.'] { fail Problem.odd_segment }
   }
@@ -32,8 +60,12 @@ const escape_letters: [u8] = `abtnvfr"\`
 const escaped_bytes: [u8] = [7, 8, 9, 10, 11, 12, 13, '"', '\\']
 
 fn unquoted(line: [u8]) -> List<u8>? {
+  claim result == between_quotes(line)
+
   var rest = try (try line.strip_prefix("\"")).strip_suffix("\""), path = List<u8>()
   while rest is [byte, ..] {
+    invariant between_quotes(line) == prefixed(path, unescaped(rest))
+
     if byte == '"' { return none }
     if byte != '\\' {
       path.push(byte)
@@ -53,7 +85,11 @@ fn unquoted(line: [u8]) -> List<u8>? {
 fn is_control(byte: u8) -> Bool { byte < ' ' or byte == 0x7f }
 
 // Whether a name would break a line of output, or be misread as a quoted one.
-pub fn needs_quotes(name: [u8]) -> Bool { name.starts_with("\"") or name.any(is_control) }
+pub fn needs_quotes(name: [u8]) -> Bool {
+  claim result == not is_printable(name)
+
+  name.starts_with("\"") or name.any(is_control)
+}
 
 pub fn add_name(edit out: List<u8>, name: [u8]) {
   if not needs_quotes(name) { return out.extend(name) }

@@ -25,3 +25,8 @@ test "any bytes are either parsed or refused" (line: List<u8>) {
   path = parse_line(line) catch _ { return }
   expect not path.is_empty()
 }
+
+test "a list is read line by line, up to its first invalid one" {
+  expect parse("./a\r\n\n\"b\\t\"\nc\r") == ["a", "b\t", "c\r"].map(path => copy path.bytes)
+  expect parse("a\n\n/b\nc/") fails InvalidPath { line: 2, problem: :absolute }
+}

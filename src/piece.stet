@@ -2,14 +2,11 @@
 // written, so vectors look for the few that may not be, and only those are parsed.
 import masks
 import ./batch { Batch, Span, margin }
-import ./path_list
+import ./path_list { InvalidPath }
 
 // The lines are `bytes[start..end]`, with a margin on each side. If the last has no LF of its own,
 // the margin starts with one.
 pub data Piece { bytes: List<u8>, start: Size, end: Size }
-
-// The line is counted from 0, at the start of its piece.
-pub data InvalidPath { line: Int, problem: path_list.Problem }
 
 pub fn Piece.of(lines: [u8]) -> Piece {
   var bytes = List.filled(lines.size + 2 * margin, u8('\n'))

@@ -1,5 +1,6 @@
 // Many paths in one buffer, so that none of them needs an allocation.
 import masks
+import ./path_list
 
 // A buffer has this many spare bytes at each end, so that a whole vector can be read near any path.
 pub const margin = 128
@@ -10,15 +11,34 @@ pub fn Span.size(self) -> Int { @end - @start }
 
 pub fn Span.within(self, bytes: [u8]) -> [u8] { bytes[@start..@end] }
 
+pub spec fn Span.is_in(self, bytes: [u8]) -> Bool { @start <= @end <= bytes.size }
+
+pub spec fn Span.text(self, bytes: [u8]) -> [u8] {
+  if @is_in(bytes) { bytes[@start..@end] } else { [] }
+}
+
 pub data Batch {
   bytes: List<u8>,
   spans: List<Span>,
   needs_quotes: Bool,  // False if every path can be printed as it is.
 }
 
+pub spec fn Batch.texts(self) -> [[u8]] { @spans.map(span => span.text(@bytes)) }
+
+pub spec fn Batch.is_valid(self) -> Bool {
+  every span in @spans {
+    span.is_in(@bytes) and (@needs_quotes or path_list.is_printable(span.text(@bytes)))
+  }
+}
+
 pub fn Batch.of(paths: [List<u8>]) -> Batch {
+  claim result.is_valid() and result.texts() == paths
+
   var bytes = List.filled(margin, u8(0)), spans = List<Span>()
-  for path in paths {
+  for count, path in paths {
+    invariant spans.size == count
+    invariant every at, span in spans { span.is_in(bytes) and span.text(bytes) == paths[at] }
+
     spans.push(Span { start: bytes.size, end: bytes.size + path.size })
     bytes.extend(path)
   }
@@ -27,7 +47,11 @@ pub fn Batch.of(paths: [List<u8>]) -> Batch {
   Batch { bytes, spans, needs_quotes: true }
 }
 
-pub fn Batch.paths(self) -> List<List<u8>> { @spans.map(span => copy span.within(@bytes)) }
+pub fn Batch.paths(self) -> List<List<u8>> {
+  claim result == @texts()
+
+  @spans.map(span => copy span.within(@bytes))
+}
 
 // The functions below work on a buffer that has margins. Short names take them no branches.
 

@@ -29,7 +29,7 @@ pub fn check(path: Path?, piece_size: Size = usual_piece_size) -> CheckedList {
   list = ListFile { file, size: stat.size, piece_size }
   _ = list.fold(
     0,
-    (take lines) => (Verdict.of(lines), take lines.bytes),
+    (take lines) => (Verdict.of(lines), lines.into_buffer()),
     (edit count, take verdict) => verdict.add(edit count),
   )
   CheckedList { source: :file(list) }
@@ -155,12 +155,12 @@ fn ListFile.piece_at(self, at: Int, take buffer: List<u8>) -> Piece {
     start = if at == 0 {
       0
     } else {
-      1 + (text[..last - first].find('\n') else return Piece { bytes, start: margin, end: margin })
+      1 + (text[..last - first].find('\n') else return Piece.within(bytes, margin, margin))
     }
 
     end = last - first + text[last - first..].find_or_end('\n') + 1
     if end <= size or first + size == @size {
-      var lines = Piece { bytes, start: margin + start, end: margin + min(end, size) }
+      var lines = Piece.within(bytes, margin + start, margin + min(end, size))
       if at == 0 { lines.drop_byte_order_mark() }
       return lines
     }

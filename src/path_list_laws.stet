@@ -65,3 +65,8 @@ proof fn outer_slashes_leave_empty_names(path: [u8]) {
 
   if path.last() == '/' { parts_join(path[..path.size - 1], '/', []) }
 }
+
+// A list's text without its byte-order mark.
+pub spec fn without_mark(text: [u8]) -> [u8] {
+  if appears_at(text, [0xef, 0xbb, 0xbf], 0) { text[3..] } else { text }
+}

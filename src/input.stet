@@ -1,7 +1,10 @@
 // Reads a path list a piece at a time, on all cores. No path may be answered until every line has
 // been checked, so a file is read twice. That's quicker than holding it, as a pipe has to be held.
+part input_laws
+
 import cores
 import io
+import system
 import ./batch { Batch, margin }
 import ./path_list { InvalidPath }
 import ./piece { Piece }
@@ -10,13 +13,15 @@ import ./spares { Spares }
 // A piece of this size, and the answers to it, stay in a core's own cache.
 const usual_piece_size = 128 * 1024
 
+type PieceSize = Size where it > 0
+
 // A path list whose lines are all valid.
 pub type CheckedList { source: Source }
 
 type Source = file(ListFile) | held(List<Piece>)
 
 // Reads standard input if there's no path. An invalid line is counted from the start of the list.
-pub fn check(path: Path?, piece_size: Size = usual_piece_size) -> CheckedList {
+pub fn check(path: Path?, piece_size: PieceSize = usual_piece_size) -> CheckedList {
   opened = if path is some(named) { io.open(named) } else { io.open_stdin() }
   file = take opened else return hold(io.stdin(), piece_size)
 
@@ -83,7 +88,7 @@ fn Verdict.add(self, edit line_count: Int) {
   }
 }
 
-fn hold(take reader: io.Reader, piece_size: Size) -> CheckedList {
+fn hold(take reader: io.Reader, piece_size: PieceSize) -> CheckedList {
   var pieces = List<Piece>(), line_count = 0
   while next_piece(edit reader, piece_size) is some(lines) {
     pieces.push(lines)
@@ -96,7 +101,19 @@ fn hold(take reader: io.Reader, piece_size: Size) -> CheckedList {
 }
 
 // Returns the lines that have ended once `size` bytes have come. It waits for a longer line's end.
-fn next_piece(edit reader: io.Reader, size: Size) -> Piece? {
+fn next_piece(edit reader: io.Reader, size: PieceSize) -> Piece? {
+  spec is_whole = old reader.end == system.no_limit
+  claim reader.name == old reader.name and reader.end == old reader.end
+  claim never uses files except [files.read]
+  claim every text: List<u8> {
+    if succeeds
+        and is_whole
+        and io.holds(reader.name, text)
+        and old reader.position() <= text.size {
+      is_next_piece(text, old reader.position(), reader.position(), result)
+    }
+  }
+
   available = reader.fill(size)
   if available == 0 { return none }
 
@@ -112,7 +129,7 @@ fn next_piece(edit reader: io.Reader, size: Size) -> Piece? {
 }
 
 // If the file grows, the list still ends at the size that it had when it was opened.
-type ListFile { file: io.File, size: Int, piece_size: Size }
+type ListFile { file: io.File, size: Int, piece_size: PieceSize }
 
 locked port Inputs = Spares
 
@@ -141,16 +158,30 @@ fn ListFile.fold<S: Owned, R: Copy + Owned, E: Copy>(
 
 // Returns the lines that start in the `piece_size` bytes from `at`.
 fn ListFile.piece_at(self, at: Int, take buffer: List<u8>) -> Piece {
+  require 0 <= at < @size
+  claim never uses files except [files.read]
+  claim every text: List<u8> {
+    if succeeds and io.holds(@file.name, text) and text.size == @size {
+      result.text() == piece_of(text, at, @piece_size)
+    }
+  }
+
   // A line starts there if the LF before it is in the bytes from `first` to `last`.
   first = max(at - 1, 0)
   last = min(at + @piece_size, @size) - 1
   var bytes = buffer, wanted = last - first + 1 + @piece_size / 64
   loop {
+    invariant wanted > last - first
+
     size = min(wanted, @size - first)
     bytes.grow_to(size + 2 * margin, 0)
     bytes[margin + size] = '\n'
     edit text = bytes[margin..margin + size]
     if @file.read_at(first, edit text) < size { fail @file.error(:busy) }
+
+    prove every whole: List<u8> {
+      if io.holds(@file.name, whole) and whole.size == @size { text == whole[first..first + size] }
+    }
 
     start = if at == 0 {
       0

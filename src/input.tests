@@ -11,7 +11,7 @@ fn paths_of(take list: CheckedList) -> List<Text> {
   )
 }
 
-fn check_text(text: [u8], is_file: Bool, piece_size: Size) -> CheckedList {
+fn check_text(text: [u8], is_file: Bool, piece_size: PieceSize) -> CheckedList {
   if is_file { Fs.files["list"] = text } else { Stdin.input = text }
   check(if is_file { "list" } else { none }, piece_size)
 }

@@ -74,7 +74,7 @@ fn who(rules: cli.File, paths: cli.File?) -> u8 {
   var compiler = matcher.Compiler(), column = report.OwnerColumn()
   each_rule(rules, (take rule) => {
     compiler.add(rule.pattern)
-    column.add(rule.owners)
+    column.add(rule)
   })
 
   compiled = compiler.finish()

@@ -15,6 +15,8 @@ pub fn position_of(rank: Rank) -> Int? {
   if rank == 0 { none } else { Int(rank) - 1 }
 }
 
+pub spec fn positions_of(ranks: [Rank]) -> [Int?] { ranks.map(rank => position_of(rank)) }
+
 pub data InvalidRule { line_number: Int, problem: pattern.Problem }
 
 const byte_order_mark: [u8] = [0xef, 0xbb, 0xbf]

@@ -92,14 +92,18 @@ pub fn needs_quotes(name: [u8]) -> Bool {
 }
 
 pub fn add_name(edit out: List<u8>, name: [u8]) {
+  claim out == old out + printed(name)
+
   if not needs_quotes(name) { return out.extend(name) }
 
   out.push('"')
-  for byte in name {
+  for done, byte in name {
+    invariant out == old out + ['"'] + escaped(name[..done])
+
     if escaped_bytes.find(byte) is some(at) {
       out.extend(['\\', escape_letters[at]])
     } else if is_control(byte) {
-      out.extend("\\{Int(byte).to_radix(8, 3)}")
+      out.extend(['\\', '0' + byte / 64, '0' + byte / 8 % 8, '0' + byte % 8])
     } else {
       out.push(byte)
     }

@@ -30,3 +30,9 @@ test "a list is read line by line, up to its first invalid one" {
   expect parse("./a\r\n\n\"b\\t\"\nc\r") == ["a", "b\t", "c\r"].map(path => copy path.bytes)
   expect parse("a\n\n/b\nc/") fails InvalidPath { line: 2, problem: :absolute }
 }
+
+test "a control character is printed as git prints it" {
+  var out = List<u8>()
+  add_name(edit out, [1, '\t', 0x1b, 0x7f, 'a'])
+  expect out == `"\001\t\033\177a"`.bytes
+}

@@ -70,3 +70,25 @@ proof fn outer_slashes_leave_empty_names(path: [u8]) {
 pub spec fn without_mark(text: [u8]) -> [u8] {
   if appears_at(text, [0xef, 0xbb, 0xbf], 0) { text[3..] } else { text }
 }
+
+pub spec fn printed(name: [u8]) -> [u8] {
+  if is_printable(name) { name } else { ['"'] + escaped(name) + ['"'] }
+}
+
+spec fn escaped(name: [u8]) -> [u8] {
+  claim every byte in result { byte >= ' ' }
+
+  last = name.last() else return []
+  escaped(name[..name.size - 1]) + escaped_byte(last)
+}
+
+spec fn escaped_byte(byte: u8) -> [u8] {
+  if escaped_bytes.find(byte) is some(at) { return ['\\', escape_letters[at]] }
+  if byte >= ' ' and byte != 0x7f { return [byte] }
+  ['\\', u8('0' + byte / 64), u8('0' + byte / 8 % 8), u8('0' + byte % 8)]
+}
+
+// No path or owner can pass for another line of output, or for another column.
+pub proof fn printed_name_is_one_field(name: [u8]) {
+  claim not printed(name).has('\n') and not printed(name).has('\t')
+}

@@ -3,12 +3,37 @@ import ./batch { Batch, Span, margin }
 import ./ownership { Rank, Rule }
 import ./path_list
 
-// A line for each path: the path, a tab, and its owners with spaces between them.
+// A line for each path: the path, a tab, and its winning rule's owners with spaces between them.
+pub spec fn listing(rules: [Rule], paths: [[u8]], winners: [Int?], count: Int) -> [u8] {
+  if not (0 < count <= min(paths.size, winners.size)) { return [] }
+
+  listing(rules, paths, winners, count - 1)
+    + path_list.printed(paths[count - 1])
+    + rest_of_line(rules, winners[count - 1])
+}
+
+// A path that no rule matches has no owners.
+spec fn rest_of_line(rules: [Rule], winner: Int?) -> [u8] {
+  if winner is some(at) and rules.get(at) is some(rule) { return tabbed(rule.owners) }
+  "\t\n"
+}
+
+spec fn tabbed(names: [[u8]]) -> [u8] { "\t".bytes + spaced(names) + "\n".bytes }
+
+spec fn spaced(names: [[u8]]) -> [u8] {
+  last = names.last() else return []
+  if names.size == 1 { return path_list.printed(last) }
+  spaced(names[..names.size - 1]) + " ".bytes + path_list.printed(last)
+}
+
 pub fn owners(rules: [Rule], paths: [List<u8>], winners: [Int?]) -> List<u8> {
   require winners.size == paths.size
+  claim result == listing(rules, paths, winners, paths.size)
 
   var out = List<u8>()
   for at, path in paths {
+    invariant out == listing(rules, paths, winners, at)
+
     path_list.add_name(edit out, path)
     out.push('\t')
     add_owners(edit out, ownership.owners_of(rules, winners[at]))
@@ -20,31 +45,53 @@ pub fn owners(rules: [Rule], paths: [List<u8>], winners: [Int?]) -> List<u8> {
 
 // The quick way to make the same lines. It has the rest of the line after the path, for each rank.
 // That runs from `starts[rank]` to the next start, and a margin follows the last.
-pub type OwnerColumn { bytes: List<u8>, starts: List<Size> }
+pub type OwnerColumn {
+  bytes: List<u8>,
+  starts: List<Size>,
+  pub readonly rules: ProofOnly<List<Rule>>,
+}
+  claim @starts.size == @rules.size + 2 and @starts.last() == @bytes.size - margin
+  claim every rank in 0..@rules.size + 1 {
+    @starts[rank] <= @starts[rank + 1] <= @bytes.size - margin
+      and @bytes[@starts[rank]..@starts[rank + 1]] == rest_of_line(@rules, rank - 1)
+  }
 
 pub fn OwnerColumn.new() -> OwnerColumn {
-  var column = OwnerColumn { bytes: List.filled(margin, 0), starts: [0] }
-  column.add([])  // A path that no rule matches has no owners.
-  column
+  claim result.rules.is_empty()
+
+  var bytes = copy "\t\n".bytes
+  starts: List<Size> = [0, bytes.size]
+  bytes.grow_by(margin, 0)
+  OwnerColumn { bytes, starts, rules: proof_only([]) }
 }
 
 // Adds the owners of the next rule.
-pub fn OwnerColumn.add(edit self, names: [List<u8>]) {
+pub fn OwnerColumn.add(edit self, rule: Rule) {
+  claim @rules == old @rules + [rule]
+
   @bytes.truncate(@bytes.size - margin)
+  spec earlier = @bytes
   @bytes.push('\t')
-  add_owners(edit @bytes, names)
+  add_owners(edit @bytes, rule.owners)
   @bytes.push('\n')
+  prove @bytes == earlier + tabbed(rule.owners)
   @starts.push(@bytes.size)
   @bytes.grow_by(margin, 0)
+  @rules = proof_only(@rules + [rule])
 }
 
 fn OwnerColumn.span(self, winner: Rank) -> Span {
+  claim result.is_in(@bytes)
+  claim result.text(@bytes) == rest_of_line(@rules, ownership.position_of(winner))
+
   Span { start: @starts[winner], end: @starts[Int(winner) + 1] }
 }
 
 // Returns the buffer, with a line for each path in place of what it had.
 pub fn OwnerColumn.lines(self, paths: Batch, winners: [Rank], take buffer: List<u8>) -> List<u8> {
   require winners.size == paths.spans.size
+  proved require paths.is_valid()
+  claim result == listing(@rules, paths.texts(), ownership.positions_of(winners), winners.size)
 
   var out = buffer
   out.clear()
@@ -53,6 +100,8 @@ pub fn OwnerColumn.lines(self, paths: Batch, winners: [Rank], take buffer: List<
   }
 
   for number, path in paths.spans {
+    invariant out == listing(@rules, paths.texts(), ownership.positions_of(winners), number)
+
     path_list.add_name(edit out, path.within(paths.bytes))
     out.extend(@span(winners[number]).within(@bytes))
   }
@@ -69,11 +118,22 @@ simd fn OwnerColumn.unquoted_lines(
 ) -> List<u8> {
   require winners.size == paths.size
 
+  spec texts = paths.map(path => path.text(bytes))
+  spec positions = ownership.positions_of(winners)
+  proved require empty.is_empty()
+  proved require every path in paths {
+    path.is_in(bytes) and path_list.is_printable(path.text(bytes))
+  }
+
+  claim result == listing(@rules, texts, positions, paths.size)
+
   // Rounding up lets the buffer fit the next batch too.
   var out = empty
   size = paths.sum(path => path.size()) + winners.sum(winner => @span(winner).size())
   out.reserve_exact((size + margin).round_up(32 * 1024))
   for number, path in paths {
+    invariant out == listing(@rules, texts, positions, number)
+
     put<128>(edit out, bytes, path)
     put<64>(edit out, @bytes, @span(winners[number]))
   }
@@ -83,6 +143,9 @@ simd fn OwnerColumn.unquoted_lines(
 
 // Copying a fixed number of bytes and dropping the excess takes no branch that depends on the size.
 inline fn put<usual_size>(edit out: List<u8>, from: [u8], span: Span) {
+  proved require span.is_in(from)
+  claim out == old out + span.text(from)
+
   if span.size() > usual_size { return out.extend(span.within(from)) }
 
   end = out.size + span.size()
@@ -91,7 +154,11 @@ inline fn put<usual_size>(edit out: List<u8>, from: [u8], span: Span) {
 }
 
 fn add_owners(edit out: List<u8>, names: [List<u8>]) {
+  claim out == old out + spaced(names)
+
   for at, name in names {
+    invariant out == old out + spaced(names[..at])
+
     if at > 0 { out.push(' ') }
     path_list.add_name(edit out, name)
   }

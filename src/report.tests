@@ -9,7 +9,7 @@ test "lines of every size are printed as they plainly would be" (odd_path: List<
   winners = paths.map(_ => ownership.position_of(u32(Sim.below(rules.size + 1))))
   batch = Batch { ..Batch.of(paths), needs_quotes: paths.any(path_list.needs_quotes) }
   var column = OwnerColumn()
-  for rule in rules { column.add(rule.owners) }
+  for rule in rules { column.add(rule) }
   expect column.lines(batch, winners.map(ownership.rank_of), copy "left over".bytes)
     == owners(rules, paths, winners)
 }

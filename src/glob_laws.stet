@@ -140,3 +140,57 @@ pub proof fn literal_takes_one_name(tokens: [Token], literal: [u8], name: [u8]) 
 
   bytes_take_themselves(tokens, 0, literal, name, 0)
 }
+
+// A `*` takes any run of bytes.
+pub proof fn star_takes_any_run(tokens: [Token], star: Int, name: [u8], at: Int) {
+  require tokens.get(star) is some(:any_run), 0 <= at <= name.size
+  decreases name.size - at
+
+  claim spells(tokens, name, star, at)
+    == any end in at..name.size + 1 { spells(tokens, name, star + 1, end) }
+  claim if star + 1 == tokens.size { spells(tokens, name, star, at) }
+
+  if at < name.size { star_takes_any_run(tokens, star, name, at + 1) }
+}
+
+// Whether the glob is these bytes, with a `*` before them and after them as the two flags say.
+pub spec fn Glob.is_around(self, core: [u8], is_open_start: Bool, is_open_end: Bool) -> Bool {
+  start = if is_open_start { 1 } else { 0 }
+  has_bytes_at(@tokens, start, core)
+    and @tokens.size == start + core.size + (if is_open_end { 1 } else { 0 })
+    and (not is_open_start or @tokens[0] is :any_run)
+    and (not is_open_end or @tokens[@tokens.size - 1] is :any_run)
+}
+
+pub spec fn has_core(name: [u8], core: [u8], is_open_start: Bool, is_open_end: Bool) -> Bool {
+  any at in 0..name.size + 1 {
+    appears_at(name, core, at)
+      and (is_open_start or at == 0)
+      and (is_open_end or at + core.size == name.size)
+  }
+}
+
+pub proof fn stars_around_bytes(
+  glob: Glob,
+  core: [u8],
+  is_open_start: Bool,
+  is_open_end: Bool,
+  name: [u8],
+) {
+  require glob.is_around(core, is_open_start, is_open_end)
+
+  claim glob.accepts(name) == has_core(name, core, is_open_start, is_open_end)
+
+  start = if is_open_start { 1 } else { 0 }
+  prove every at in 0..name.size + 1 {
+    spells(glob.tokens, name, start, at)
+      == (appears_at(name, core, at) and (is_open_end or at + core.size == name.size))
+  } by {
+    bytes_take_themselves(glob.tokens, start, core, name, at)
+    if is_open_end and at + core.size <= name.size {
+      star_takes_any_run(glob.tokens, start + core.size, name, at + core.size)
+    }
+  }
+
+  if is_open_start { star_takes_any_run(glob.tokens, 0, name, 0) }
+}

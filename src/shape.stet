@@ -1,7 +1,10 @@
 // Picks out the kinds of pattern that most ownership files are made of, which have quicker ways to
 // match than the general index.
-import ./glob { Glob, Token }
-import ./pattern { Pattern, Step }
+part shape_laws
+
+import ./affixes { directory_of, is_prefix, is_suffix }
+import ./glob { Glob }
+import ./pattern { Pattern, Reach, Step, bytes_fit_as_names_do, name_end, rooted }
 
 // What a pattern asks for, once the plain names at its start have led somewhere.
 pub type Tail =
@@ -21,8 +24,12 @@ pub data Substring {
 pub data Shape { names: List<List<u8>>, tail: Tail }
 
 pub fn Shape.of(pattern: Pattern) -> Shape {
+  claim result.describes(pattern)
+
   var names = List<List<u8>>()
-  for step in pattern.steps {
+  for at, step in pattern.steps {
+    invariant names.size == at and starts_with_names(pattern, names)
+
     :literal(name) = step else break
     if name.has('/') { break }
     names.push(name)
@@ -34,11 +41,11 @@ pub fn Shape.of(pattern: Pattern) -> Shape {
     [:any_depth, :wildcard(glob)] if glob.is_any_name() and pattern.reach is :file => :all_files
     [:any_depth, ..]
       if names.is_empty()
-        and substring_of(pattern.steps[1..]) is some(found)
+        and substring_of(pattern.steps, 1) is some(found)
         and (found.ends_name or pattern.reach is :file_or_beneath) => :substring(found)
-    [:any_depth, step]
+    [:any_depth, _]
       if pattern.reach is :file_or_beneath
-        and substring_of([step]) is some(found)
+        and substring_of(pattern.steps, names.size + 1) is some(found)
         and found.ends_name => :ending(found.text)
     else => :general
   }
@@ -46,24 +53,53 @@ pub fn Shape.of(pattern: Pattern) -> Shape {
   Shape { names, tail }
 }
 
-// The steps spell out a substring if they have no wildcard but a `*` at the very start or end. A
-// lone `*` won't do, since `**/*/a` needs a name before its `/a`.
-fn substring_of(steps: [Step]) -> Substring? {
-  var tokens = List<Token>()
-  for step in steps {
-    segment = match step {
-      :literal(name) => name.map(byte => Token.byte(byte))
-      :wildcard(glob) if not glob.is_any_name() => copy glob.tokens
-      :wildcard(_) | :any_depth => return none
-    }
+// The steps from `first` on spell out a substring if they have no wildcard but a `*` at the very
+// start or end.
+fn substring_of(steps: [Step], first: Size) -> Substring? {
+  require first < steps.size
+  claim if result is some(found) { found.is_spelled(steps, first) }
 
-    if segment.has(:byte('/')) { return none }
-    tokens.push(:byte('/'))
-    tokens.append(segment)
+  var text = List<u8>(), ends_name = true
+  for at in first..steps.size {
+    invariant text + text_from(steps, at) == text_from(steps, first)
+    invariant are_fragments(steps, first, at)
+    invariant ends_name == (at == first or not is_open_end(steps[at - 1]))
+
+    fragment = try Fragment.of(steps[at])
+    if not ends_name or (fragment.is_open_start and at > first) { return none }
+    if not fragment.is_open_start { text.push('/') }
+    text.extend(fragment.core)
+    ends_name = not fragment.is_open_end
   }
 
-  rest = tokens.strip_prefix([:byte('/'), :any_run]) else tokens
-  middle = rest.strip_suffix([:any_run]) else rest
-  text = try Glob { tokens: middle }.literal()
-  if text.is_empty() { none } else { Substring { text, ends_name: middle.size == rest.size } }
+  Substring { text, ends_name }
+}
+
+// A step that's plain bytes, with or without a `*` before them and after them.
+type Fragment { core: List<u8>, is_open_start: Bool = false, is_open_end: Bool = false }
+
+// A lone `*` won't do, since `**/*/a` needs a name before its `/a`.
+fn Fragment.of(step: Step) -> Fragment? {
+  claim if result is some(fragment) {
+    is_fragment(step)
+      and fragment.core == core_of(step)
+      and fragment.is_open_start == is_open_start(step)
+      and fragment.is_open_end == is_open_end(step)
+  }
+
+  fragment = match step {
+    :literal(name) => Fragment { core: name }
+    :wildcard(glob) => {
+      rest = glob.tokens.strip_prefix([:any_run]) else glob.tokens
+      middle = rest.strip_suffix([:any_run]) else rest
+      Fragment {
+        core: try Glob { tokens: middle }.literal(),
+        is_open_start: rest.size < glob.tokens.size,
+        is_open_end: middle.size < rest.size,
+      }
+    }
+    :any_depth => return none
+  }
+
+  if fragment.core.is_empty() or fragment.core.has('/') { none } else { fragment }
 }

@@ -1,0 +1,17 @@
+// Words for how one run of bytes starts or ends another, which the matcher's proofs share.
+
+pub spec fn is_prefix(start: [u8], text: [u8]) -> Bool {
+  start.size <= text.size and text[..start.size] == start
+}
+
+pub spec fn is_suffix(end: [u8], text: [u8]) -> Bool {
+  end.size <= text.size and text[text.size - end.size..] == end
+}
+
+// The first `count` names, each followed by a slash.
+pub spec fn directory_of(names: [[u8]], count: Int) -> [u8] {
+  claim result.is_empty() or result.last() == '/'
+
+  if not (0 < count <= names.size) { return [] }
+  directory_of(names, count - 1) + names[count - 1] + "/".bytes
+}

@@ -35,8 +35,10 @@ pub fn timings(rules: [Rule], paths: [List<u8>]) -> Text {
     bench.time("compiled", path_lists, _ => compiled.winners(packed))
   })
 
+  // A matcher can't be compared, as a timed result has to be, so each is asked about one path.
+  first_path = Batch.of(paths.first_items(1))
   compiling = timing.run(timing.Options { time_per_case: 100ms, rounds: 20 }, (edit bench) => {
-    bench.time("compiling", rule_lists, list => matcher.compile(list))
+    bench.time("compiling", rule_lists, list => matcher.compile(list).winners(first_path))
   })
 
   "{matching.comparison_text("scan")}\n\n{compiling.text()}\n"

@@ -2,6 +2,7 @@
 // each by the hash of its whole path, so the lookups for a path's names don't wait for each other.
 import masks
 import ./batch { Span, margin }
+import ./buckets { Buckets }
 import ./name_table { Name }
 
 pub type NodeId = u32
@@ -18,27 +19,14 @@ pub type Node<T> {
   pub value: T,
 }
 
-// A node is in the first bucket from its hash's that had room. The tags of a bucket are compared
-// all at once, and they're few enough to stay in a fast cache.
-const bucket_size = 16
-const nodes_for_each_bucket = 8
-
-const no_tag: u16 = 0
-
 // A node comes after its parent, and `paths` ends in a margin.
-pub type NameTree<T> {
-  pub nodes: List<Node<T>>,
-  paths: List<u8>,
-  tags: List<[u16; bucket_size]>,  // Each bucket fills up from its start.
-  ids: List<NodeId>,               // One for each tag.
-}
+pub type NameTree<T> { pub nodes: List<Node<T>>, paths: List<u8>, table: Buckets }
 
 pub fn NameTree.new<T>(take value: T) -> NameTree<T> {
   NameTree {
     nodes: [Node { hash: 0, path_start: 0, path_size: 0, parent: root, value }],
     paths: List.filled(margin, 0),
-    tags: [[no_tag; bucket_size]],
-    ids: List.filled(bucket_size, root),
+    table: Buckets(),
   }
 }
 
@@ -79,35 +67,15 @@ inline fn child_hash(parent_hash: u64, bytes: [u8], at: Size, size: Size) -> u64
     +% ((words.load_le64(16) & mask[2]) *% 0x94d0_49bb_1331_11eb)
 }
 
-inline fn NameTree.first_bucket(self, hash: u64) -> Size { Size(hash.mul_high(u64(@tags.size))) }
-inline fn tag_of(hash: u64) -> u16 { u16.wrap(hash >> 32) | 1 }
-
-// Returns the first slot that has the hash's tag and that `is_right` accepts.
-inline fn NameTree.search(self, hash: u64, is_right: fn(Size) -> Bool) -> Size? {
-  var bucket = @first_bucket(hash)
-  tag = tag_of(hash)
-  loop {
-    tags = @tags[bucket]
-    var found = u64(masks.bitmask_x16(k => tags[k] == tag))
-    while found != 0 {
-      slot = bucket * bucket_size + masks.first_set_bit(found)
-      if is_right(slot) { return slot }
-      found = masks.clear_first_set_bit(found)
-    }
-
-    if tags[bucket_size - 1] == no_tag { return none }
-    bucket = (bucket + 1) % @tags.size
-  }
-}
-
 // Returns the child whose name is the `size` bytes from `at`, which a margin has to follow.
 pub inline fn NameTree.child(self, parent: NodeId, bytes: [u8], at: Size, size: Size) -> NodeId {
   hash = child_hash(@nodes[parent].hash, bytes, at, size)
-  found = @search(
+  found = @table.search(
     hash,
-    slot => @nodes[@ids[slot]].parent == parent and @name(@ids[slot]) == bytes[at..at + size],
+    slot => @nodes[@table.ids[slot]].parent == parent
+      and @name(@table.ids[slot]) == bytes[at..at + size],
   )
-  if found is some(slot) { @ids[slot] } else { root }
+  if found is some(slot) { @table.ids[slot] } else { root }
 }
 
 // Returns the deepest node that each directory's names lead to, and drops those names from its
@@ -118,7 +86,7 @@ pub simd fn NameTree.descend<T>(self, bytes: [u8], edit directories: [Span]) -> 
   List.filled_by(guesses.size, number => {
     edit directory = directories[number]
     (slot, guessed_size) = guesses[number]
-    var id = if guessed_size == 0 { root } else { @ids[slot] }, size = guessed_size
+    var id = if guessed_size == 0 { root } else { @table.ids[slot] }, size = guessed_size
     node = @nodes[id]
     common = batch.common_size(bytes, directory.start, @paths, node.path_start, node.path_size)
     if node.path_size != size or common != size { (id, size) = @deepest_by_names(bytes, directory) }
@@ -139,7 +107,7 @@ inline fn NameTree.guess(self, bytes: [u8], directory: Span) -> (Size, Size) {
 
     end = block_start + masks.first_set_bit(slashes)
     hash = child_hash(hash, bytes, at, end - at)
-    slot = @search(hash, _ => true) else break
+    slot = @table.search(hash, _ => true) else break
     (at, slashes) = (end + 1, masks.clear_first_set_bit(slashes))
   }
 
@@ -185,21 +153,11 @@ pub fn NameTree.add<T: Plain>(edit self, names: [List<u8>], value: T) -> NodeId 
 fn NameTree.push<T>(edit self, take node: Node<T>) -> NodeId {
   id = u32(@nodes.size)
   @nodes.push(node)
-  if @nodes.size > @tags.size * nodes_for_each_bucket {
-    @tags = List.filled(@tags.size * 2, [no_tag; bucket_size])
-    @ids = List.filled(@tags.size * bucket_size, root)
-    for earlier in 1..id { @place(earlier) }
+  if not @table.has_room_for(@nodes.size) {
+    @table = @table.doubled()
+    for earlier in 1..id { @table.add(@nodes[earlier].hash, earlier) }
   }
 
-  @place(id)
+  @table.add(@nodes[id].hash, id)
   id
-}
-
-fn NameTree.place(edit self, id: NodeId) {
-  hash = @nodes[id].hash
-  var bucket = @first_bucket(hash)
-  while @tags[bucket][bucket_size - 1] != no_tag { bucket = (bucket + 1) % @tags.size }
-  free = @tags[bucket].count(tag => tag != no_tag)
-  @tags[bucket][free] = tag_of(hash)
-  @ids[bucket * bucket_size + free] = id
 }

@@ -35,7 +35,7 @@ test "full buckets and tags that match by chance don't mislead a descent" {
   var tree = NameTree(0)
   known = List.filled_by(4000, n => tree.add(names_of("top/{n * 7919}"), 0))
   top = tree.find(root, "top")
-  expect tree.tags.any(bucket => bucket[bucket_size - 1] != no_tag)
+  expect tree.table.ids.chunks(16).any(bucket => not bucket.has(root))
 
   paths = List.filled_by(40_000, n => copy "top/{n * 7919}/below/".bytes)
   var batch = Batch.of(paths)

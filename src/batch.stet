@@ -57,13 +57,25 @@ pub fn Batch.paths(self) -> List<List<u8>> {
 
 // Has a bit for each of the 64 bytes from `at` that's a slash.
 pub inline fn slashes_at(bytes: [u8], at: Size) -> u64 {
+  claim at + 64 <= bytes.size
+  claim every k in 0..64 { has_bit(result, k) == (bytes[at + k] == '/') }
+
   block = bytes[at..at + 64]
   masks.bitmask_x64(k => block[k] == '/')
 }
 
 // Returns where the path's last name starts.
 pub inline fn file_name_start(bytes: [u8], path: Span) -> Size {
+  proved require path.is_in(bytes)
+  claim path.start <= result <= path.end and (result == path.start or bytes[result - 1] == '/')
+  claim every at in result..path.end { bytes[at] != '/' }
+
   slashes = slashes_at(bytes, path.end - 64)
+  proof highest_bit(slashes)
+  prove every at in path.end - 64..path.end {
+    has_bit(slashes, at - path.end + 64) == (bytes[at] == '/')
+  }
+
   if (slashes != 0) | (path.end - path.start <= 64) {
     return max(path.end - slashes.leading_zeros(), path.start)
   }
@@ -71,8 +83,17 @@ pub inline fn file_name_start(bytes: [u8], path: Span) -> Size {
   path.start + 1 + (bytes[path.start..path.end].find_last('/') else -1)
 }
 
+proof fn highest_bit(mask: u64) {
+  claim (mask == 0) == (mask.leading_zeros() == 64)
+  claim mask == 0 or has_bit(mask, 63 - mask.leading_zeros())
+  claim every k in 0..64 { k < 64 - mask.leading_zeros() or not has_bit(mask, k) }
+}
+
 // Returns how many of the `size` bytes from `a_at` and from `b_at` are alike before one differs.
 pub inline fn common_size(a: [u8], a_at: Size, b: [u8], b_at: Size, size: Size) -> Size {
+  claim result <= size and a_at + result <= a.size and b_at + result <= b.size
+  claim a[a_at..a_at + result] == b[b_at..b_at + result]
+
   (a_block, b_block) = (a[a_at..a_at + 64], b[b_at..b_at + 64])
   common = masks.first_set_bit(~masks.bitmask_x64(k => a_block[k] == b_block[k]))
   if min(common + 1, size) <= 64 { return min(common, size) }

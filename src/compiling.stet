@@ -41,7 +41,7 @@ pub fn Compiler.add(edit self, pattern: Pattern) {
   shape = Shape.of(pattern)
   id = @places.add(shape.names, Place {})
   rank = ownership.rank_of(position)
-  edit place = @places.nodes[id].value
+  var place = copy @places.nodes[id].value
   match shape.tail {
     :nothing => {
       if pattern.reach is not :beneath { place.file = rank }
@@ -61,6 +61,8 @@ pub fn Compiler.add(edit self, pattern: Pattern) {
       @general.push((position, pattern))
     }
   }
+
+  @places.set(id, place)
 }
 
 fn add_substring(edit builder: substrings.Builder, substring: Substring, reach: Reach, rank: Rank) {
@@ -92,12 +94,13 @@ fn Matcher.complete(edit self, id: NodeId, ending_rules: [(EndingId, Rank)]) {
   parent = if id == root { Place {} } else { copy @places.nodes[parent_id].value }
   (state, matched) = @enter_directory(parent.row, parent.state, @places.name(id))
 
-  edit place = @places.nodes[id].value
+  var place = copy @places.nodes[id].value
   place.state = state
   place.beneath = max(max(place.beneath, parent.beneath), matched)
   place.general = max(place.general, parent.general)
   place.row = if ending_rules.is_empty() { parent.row } else { @rows.add(parent.row, ending_rules) }
+  @places.set(id, place)
   if id == root { return }
 
-  @places.nodes[parent_id].value.named_files = max(parent.named_files, place.file)
+  @places.set(parent_id, Place { ..parent, named_files: max(parent.named_files, place.file) })
 }

@@ -9,14 +9,45 @@ fn mix(a: u64, b: u64) -> u64 { (a *% b) ^ a.mul_high(b) }
 const multiplier: u64 = 0x9e37_79b9_7f4a_7c15
 
 pub inline fn Name.new(bytes: [u8]) -> Name {
+  claim result.bytes == bytes and result.hash == hash_of(bytes)
+
   var hash = u64(bytes.size) *% multiplier
   if bytes.size < 8 {
     return Name { bytes, hash: mix(hash ^ bytes.load_le64_padded(), multiplier) }
   }
 
   // The last word may overlap the one before it.
-  for at in 0..bytes.size - 8 by 8 { hash = mix(hash ^ bytes.load_le64(at), multiplier) }
+  for at in 0..bytes.size - 8 by 8 {
+    invariant hash_from(bytes, at, hash) == hash_of(bytes)
+
+    hash = mix(hash ^ bytes.load_le64(at), multiplier)
+  }
+
   Name { bytes, hash: mix(hash ^ bytes.load_le64(bytes.size - 8), multiplier) }
+}
+
+// What `Name.new` works out. The proofs only need it to depend on nothing but the bytes.
+pub spec fn hash_of(bytes: [u8]) -> u64 {
+  opaque
+
+  if bytes.size > 1 << 48 { return 0 }
+  seed = u64(bytes.size) *% multiplier
+  if bytes.size < 8 {
+    mix(seed ^ bytes.load_le64_padded(), multiplier)
+  } else {
+    hash_from(bytes, 0, seed)
+  }
+}
+
+spec fn hash_from(bytes: [u8], at: Int, hash: u64) -> u64 {
+  require at >= 0, 8 <= bytes.size <= 1 << 48
+  decreases bytes.size - at
+
+  if at >= bytes.size - 8 {
+    return mix(hash ^ bytes.load_le64(bytes.size - 8), multiplier)
+  }
+
+  hash_from(bytes, at + 8, mix(hash ^ bytes.load_le64(at), multiplier))
 }
 
 // The high half of a key's hash, and its entry's position plus one, which is 0 in an empty slot.

@@ -1,5 +1,7 @@
 // Finds many substrings at once, at one table lookup for each byte (Aho-Corasick). A state is the
 // longest start of a substring that the bytes so far end with.
+part substrings_laws
+
 import ./batch { Span }
 import ./endings { EndingId }
 import ./ownership { Rank }
@@ -17,7 +19,7 @@ pub data Marks {
   is_past_ending: Bool = false,  // Whether it's an ending and then a slash.
 }
 
-fn Marks.with_shorter(self, shorter: Marks) -> Marks {
+pub fn Marks.with_shorter(self, shorter: Marks) -> Marks {
   Marks {
     anywhere: max(@anywhere, shorter.anywhere),
     at_end: max(@at_end, shorter.at_end),
@@ -29,12 +31,45 @@ fn Marks.with_shorter(self, shorter: Marks) -> Marks {
 // One start of a substring: that of `parent`, and then `byte`.
 type Prefix { parent: State, byte: u8, size: Int, marks: Marks = Marks {} }
 
-pub type Builder { prefixes: List<Prefix>, children: Map<(State, u8), State>, state_limit: Int }
+pub type Builder {
+  prefixes: List<Prefix>,
+  children: Map<(State, u8), State>,
+  state_limit: Int,
+  pub readonly added: ProofOnly<Added>,
+  texts: ProofOnly<List<List<u8>>>,  // Each prefix in full.
+  states: ProofOnly<States>,
+}
+  claim @texts.size == @prefixes.size
+    and 0 < @texts.size <= max_states
+    and @texts[initial].is_empty()
+  claim are_states_of(@states, @texts) and has_states_for(@states, @added)
+  claim every state, prefix in @prefixes {
+    prefix.size == @texts[state].size
+      and prefix.size <= state
+      and prefix.marks == own_marks(@added, @texts[state])
+  }
+  claim every state, prefix in @prefixes {
+    state == initial
+      or (prefix.parent < state
+        and @texts[state] == @texts[prefix.parent] + [prefix.byte]
+        and @children.get((prefix.parent, prefix.byte)) == state)
+  }
+  claim every edge, child in @children {
+    0 < child < @prefixes.size and edge == (@prefixes[child].parent, @prefixes[child].byte)
+  }
 
 pub fn Builder.new(state_limit: Int) -> Builder {
   require state_limit <= max_states
+  claim result.added == Added()
 
-  Builder { prefixes: [Prefix { parent: initial, byte: 0, size: 0 }], children: Map(), state_limit }
+  Builder {
+    prefixes: [Prefix { parent: initial, byte: 0, size: 0 }],
+    children: Map(),
+    state_limit,
+    added: proof_only(Added()),
+    texts: proof_only([[]]),
+    states: proof_only(States().with_entry([], initial)),
+  }
 }
 
 pub fn Builder.has_room(self, byte_count: Int) -> Bool {
@@ -43,14 +78,36 @@ pub fn Builder.has_room(self, byte_count: Int) -> Bool {
 
 // There has to be room for the text.
 pub fn Builder.add(edit self, text: [u8], marks: Marks) {
+  require text.size > 0
+  claim @added == (old @added).with_entry(text, marks.with_shorter(own_marks(old @added, text)))
+
   var state = initial
   for at, byte in text {
-    parent = state
-    state = @children.get_or_insert_by((parent, byte), () => u16(@prefixes.size))
-    if state == @prefixes.size { @prefixes.push(Prefix { parent, byte, size: at + 1 }) }
+    invariant @added == old @added and @texts.get(state) == text[..at]
+
+    state = @child(state, byte)
   }
 
+  prove @texts[state] == text
   @prefixes[state].marks = marks.with_shorter(@prefixes[state].marks)
+  @added = proof_only(@added.with_entry(text, marks.with_shorter(own_marks(@added, text))))
+}
+
+// Adds the prefix if it's new.
+inline fn Builder.child(edit self, parent: State, byte: u8) -> State {
+  proved require parent < @texts.size
+  claim @added == old @added and @texts.get(result) == (old @texts)[parent] + [byte]
+
+  proof has_child(self, parent, byte)
+  spec text = @texts[parent] + [byte]
+  state = copy @children.get_or_insert_by((parent, byte), () => u16(@prefixes.size))
+  if state == @prefixes.size {
+    @prefixes.push(Prefix { parent, byte, size: @prefixes[parent].size + 1 })
+    @texts = proof_only(@texts + [text])
+    @states = proof_only(@states.with_entry(text, state))
+  }
+
+  state
 }
 
 // The states are numbered in the order of their `anywhere` rules. So the highest one that a scan
@@ -60,56 +117,212 @@ pub type Automaton {
   pub readonly marks: List<Marks>,
   next: List<State>,    // A column for each byte that's in a substring, and one for all the others.
   columns: [u32; 256],  // Where each byte's column starts.
+  pub readonly added: ProofOnly<Added>,
+  texts: ProofOnly<List<List<u8>>>,  // Each state's prefix.
+  states: ProofOnly<States>,
 } where every byte in 0..256 { columns[byte] + max_states <= next.size }
+  claim @texts.size == @marks.size and 0 < @marks.size <= max_states and @texts[initial].is_empty()
+  claim has_every_prefix(@states) and has_states_for(@states, @added)
+  claim every state, text in @texts { @marks[state] == marks_at_end(@added, text) }
+  claim every byte in 0..256 { is_column(@next, @columns[byte], u8(byte), @texts, @states) }
+  claim are_in_order(@marks)
 
 pub fn Builder.finish(take self) -> Automaton {
-  count = @prefixes.size
-  shortest_first =
-    List.filled_by(count, state => u16(state)).sorted_by(state => @prefixes[state].size)
+  claim result.added == @added
 
-  // A prefix falls back on the longest other one that it ends with.
-  var fallbacks = List.filled(count, initial)
-  for state in shortest_first {
-    prefix = copy @prefixes[state]
-    if prefix.parent == initial { continue }
-    fallback = @follow(fallbacks, fallbacks[prefix.parent], prefix.byte)
-    fallbacks[state] = fallback
-    @prefixes[state].marks = prefix.marks.with_shorter(@prefixes[fallback].marks)
+  count = @prefixes.size
+  shortest_first = @shortest_first()
+  fallbacks = @fallbacks(shortest_first)
+  marks = @all_marks(shortest_first, fallbacks)
+  numbered = @by_marks(shortest_first, marks)
+  var numbers = List.filled(count, initial)
+  for number, state in numbered {
+    invariant numbers.size == count
+    invariant every done in 0..number { numbered.get(numbers[numbered[done]]) == numbered[done] }
+
+    numbers[state] = u16(number)
   }
 
-  // Most steps are among the short prefixes, which this stable sort keeps close together.
-  numbered = shortest_first.sorted_by(
-    state => (@prefixes[state].marks.is_past_ending, @prefixes[state].marks.anywhere)
-  )
-  var numbers = List.filled(count, initial)
-  for number, state in numbered { numbers[state] = u16(number) }
+  spec texts = numbered.map(state => @texts[state])
+  prove every state in 0..count { texts.get(numbers[state]) == @texts[state] }
+  proof prefixes_have_states(self)
 
-  var columns = [u32(0); 256], size = count
-  for prefix in @prefixes[1..] {
-    if columns[prefix.byte] == 0 { (columns[prefix.byte], size) = (u32(size), size + count) }
+  var is_used = [false; 256]
+  for state in 1..count { is_used[@prefixes[state].byte] = true }
+  prove every state in 1..count { is_used[@prefixes[state].byte] }
+
+  // The first column is for the bytes that are in no substring.
+  var next = List.filled(count, initial), columns = [u32(0); 256]
+  next.reserve_exact(count * is_used.count(is_set => is_set) + max_states)
+  for byte in 0..256 {
+    invariant next.size >= count and every state in 0..count { next[state] == initial }
+    invariant every later in byte..256 { columns[later] == 0 }
+    invariant every done in 0..byte { is_column(next, columns[done], u8(done), texts, @states) }
+
+    if not is_used[byte] {
+      prove every text in texts { longest(@states, text + [u8(byte)]).is_empty() } by {
+        unused_byte_starts_again(self, text, u8(byte))
+      }
+
+      continue
+    }
+
+    column = @column(u8(byte), shortest_first, fallbacks)
+    columns[byte] = u32(next.size)
+    next.append(numbered.map(state => numbers[column[state]]))
+    prove is_column(next, columns[byte], u8(byte), texts, @states)
   }
 
   // The last column has room for any u16, which spares each step a bounds check.
-  var next = List.filled(size - count + max_states, initial)
-  for (parent, byte), child in @children { next[columns[byte] + numbers[parent]] = numbers[child] }
-  links = shortest_first.map(state => (numbers[state], numbers[fallbacks[state]]))
-  for start in count..size by count {
-    edit column = next[start..start + count]
-    for (state, fallback) in links {
-      column[state] = if column[state] == initial { column[fallback] } else { column[state] }
+  next.grow_by(max_states - count, initial)
+  Automaton {
+    marks: numbered.map(state => marks[state]),
+    next,
+    columns,
+    added: @added,
+    texts: proof_only(texts),
+    states: @states,
+  }
+}
+
+fn Builder.shortest_first(self) -> List<State> {
+  claim @is_shortest_first(result)
+
+  var order = List.filled_by(@prefixes.size, state => u16(state))
+  prove every state in 0..@prefixes.size { order[state] == state }
+  spec unsorted = order
+  order.sort_by(state => @prefixes[state].size)
+  proof sorting_keeps_every_state(unsorted, order)
+  order
+}
+
+// A prefix falls back on the longest other one that it ends with.
+fn Builder.fallbacks(self, shortest_first: [State]) -> List<State> {
+  proved require @is_shortest_first(shortest_first)
+  claim @are_fallbacks(result)
+
+  var fallbacks = List.filled(@prefixes.size, initial)
+  for at, state in shortest_first {
+    invariant fallbacks.size == @prefixes.size
+    invariant every done in 0..at { @has_fallback(fallbacks, shortest_first[done]) }
+
+    prefix = @prefixes[state]
+    prove every shorter, text in @texts {
+      text.size >= prefix.size or @has_fallback(fallbacks, shorter)
+    }
+
+    proof fallback_of_a_child(self, state)
+    fallbacks[state] = if state == initial or prefix.parent == initial {
+      initial
+    } else {
+      @follow(fallbacks, fallbacks[prefix.parent], prefix.byte)
     }
   }
 
-  Automaton { marks: numbered.map(state => @prefixes[state].marks), next, columns }
+  fallbacks
 }
 
 fn Builder.follow(self, fallbacks: [State], from: State, byte: u8) -> State {
+  proved require from < @texts.size
+  proved require every state, text in @texts {
+    text.size > @texts[from].size or @has_fallback(fallbacks, state)
+  }
+
+  claim @texts.get(result) == longest(@states, @texts[from] + [byte])
+
   var state = from
   loop {
+    invariant state < @texts.size and @texts[state].size <= @texts[from].size
+    invariant longest(@states, @texts[state] + [byte]) == longest(@states, @texts[from] + [byte])
+
+    proof has_child(self, state, byte)
+    proof one_step(self, state, byte)
     if @children.get((state, byte)) is some(child) { return child }
     if state == initial { return initial }
     state = fallbacks[state]
   }
+}
+
+// Gives each prefix the marks of all the substrings that it ends with.
+fn Builder.all_marks(self, shortest_first: [State], fallbacks: [State]) -> List<Marks> {
+  proved require @is_shortest_first(shortest_first) and @are_fallbacks(fallbacks)
+  claim result.size == @texts.size
+  claim every state, text in @texts { result[state] == marks_at_end(@added, text) }
+
+  var marks = List.filled(@prefixes.size, Marks {})
+  for at, state in shortest_first {
+    invariant marks.size == @texts.size and marks[initial] == Marks {}
+    invariant every done in 0..at {
+      marks[shortest_first[done]] == marks_at_end(@added, @texts[shortest_first[done]])
+    }
+
+    if state == initial { continue }
+    proof longest_has_the_marks(@states, @added, @texts[state][1..])
+    prove marks[fallbacks[state]] == marks_at_end(@added, @texts[fallbacks[state]])
+    marks[state] = @prefixes[state].marks.with_shorter(marks[fallbacks[state]])
+  }
+
+  marks
+}
+
+// Most steps are among the short prefixes, which this order keeps close together.
+fn Builder.by_marks(self, shortest_first: [State], marks: [Marks]) -> List<State> {
+  proved require @is_shortest_first(shortest_first)
+  proved require marks.size == @texts.size and marks[initial] == Marks {}
+  claim has_every_state(result, @texts.size) and result[0] == initial
+  claim are_in_order(result.map(state => marks[state]))
+
+  order = shortest_first.sorted_by(
+    state => (marks[state].is_past_ending, marks[state].anywhere, @prefixes[state].size)
+  )
+  proof sorting_keeps_every_state(shortest_first, order)
+  prove any at in 0..order.size { order[at] == initial }
+  prove @prefixes[order[0]].size == 0
+  order
+}
+
+// Returns the state that the byte leads to from each one.
+fn Builder.column(self, byte: u8, shortest_first: [State], fallbacks: [State]) -> List<State> {
+  proved require @is_shortest_first(shortest_first) and @are_fallbacks(fallbacks)
+  claim result.size == @texts.size
+  claim every state in 0..@texts.size { @leads_on(result, state, byte) }
+
+  var column = List.filled(@prefixes.size, initial)
+  for child in 1..@prefixes.size {
+    invariant column.size == @texts.size
+    invariant every state in 0..@texts.size {
+      column[state] == @child_before(u16.wrap(state), byte, child)
+    }
+
+    if @prefixes[child].byte == byte { column[@prefixes[child].parent] = u16(child) }
+  }
+
+  prove every state, text in @texts {
+    if @states.has(text + [byte]) {
+      @leads_on(column, state, byte)
+    } else {
+      column[state] == initial
+    }
+  } by {
+    has_child(self, u16(state), byte)
+  }
+
+  for at, state in shortest_first {
+    invariant column.size == @texts.size
+    invariant every other, text in @texts {
+      @leads_on(column, other, byte)
+        or (column[other] == initial and not @states.has(text + [byte]))
+    }
+
+    invariant every done in 0..at { @leads_on(column, shortest_first[done], byte) }
+
+    proof one_step(self, state, byte)
+    prove state == initial or @leads_on(column, fallbacks[state], byte)
+    column[state] = if column[state] == initial { column[fallbacks[state]] } else { column[state] }
+    prove @leads_on(column, state, byte)
+  }
+
+  column
 }
 
 // How far a scan has come, and the highest state that it has passed through.
@@ -120,8 +333,12 @@ inline fn Automaton.step(self, state: State, byte: u8) -> State {
 }
 
 pub fn Automaton.scan(self, from: Scan, text: [u8]) -> Scan {
+  claim result == @scanned(from, text)
+
   var state = from.state, highest = from.highest
-  for byte in text {
+  for at, byte in text {
+    invariant Scan { state, highest } == @scanned(from, text[..at])
+
     state = @step(state, byte)
     highest = max(highest, state)
   }

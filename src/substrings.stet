@@ -1,6 +1,6 @@
 // Finds many substrings at once, at one table lookup for each byte (Aho-Corasick). A state is the
 // longest start of a substring that the bytes so far end with.
-part substrings_laws
+part lanes, lanes_laws, substrings_laws
 
 import ./batch { Span }
 import ./endings { EndingId }
@@ -344,106 +344,4 @@ pub fn Automaton.scan(self, from: Scan, text: [u8]) -> Scan {
   }
 
   Scan { state, highest }
-}
-
-const lanes = 16
-const block_size = 64
-
-// The next bytes of several spans, and the states that they lead through.
-type Blocks {
-  texts: [[u8; block_size]; lanes] = [[0; block_size]; lanes],
-  trail: [[State; lanes]; block_size] = [[initial; lanes]; block_size],
-}
-
-// Continues each scan through its span, which a margin has to follow. Each step has to wait for the
-// last one's lookup, so spans of about the same size are scanned side by side.
-pub simd fn Automaton.scan_all(self, bytes: [u8], spans: [Span], edit scans: [Scan]) {
-  if @marks.size == 1 { return }
-
-  var blocks = Blocks {}
-  order = by_size(spans)
-  for first in 0..order.size by lanes {
-    group = order[first..first + lanes]
-    var done = 0
-    while @scan_blocks(edit blocks, bytes, spans, group, done, edit scans) { done += block_size }
-  }
-}
-
-// Scans a block of each span in the group, after the bytes that are done. Returns whether there
-// may be more.
-inline fn Automaton.scan_blocks(
-  self,
-  edit blocks: Blocks,
-  bytes: [u8],
-  spans: [Span],
-  group: [Size],
-  done: Int,
-  edit scans: [Scan],
-) -> Bool {
-  var sizes = [u16(0); lanes], states = [initial; lanes], steps: u16 = 0
-  for lane in 0..lanes {
-    span = spans[group[lane]]
-    start = min(span.start + done, span.end)
-    blocks.texts[lane].copy_from(bytes[start..start + block_size])
-    sizes[lane] = u16(min(span.end - start, block_size))
-    states[lane] = scans[group[lane]].state
-    steps = max(steps, sizes[lane])
-  }
-
-  // A shorter span runs on past its end, and those steps are then left out.
-  @fill_trail(edit blocks, states, steps)
-  var highest = [initial; lanes]
-  for at in 0..steps {
-    for lane in 0..lanes {
-      highest[lane] =
-        max(highest[lane], if at < sizes[lane] { blocks.trail[at][lane] } else { initial })
-    }
-  }
-
-  for lane in 0..lanes {
-    if sizes[lane] == 0 { continue }
-    edit scan = scans[group[lane]]
-    scan.state = blocks.trail[sizes[lane] - 1][lane]
-    scan.highest = max(scan.highest, highest[lane])
-  }
-
-  steps == block_size
-}
-
-fn Automaton.fill_trail(self, edit blocks: Blocks, from: [State; lanes], steps: Int) {
-  require 0 <= steps <= block_size
-
-  var states = from
-  for at in 0..steps {
-    for lane in 0..lanes {
-      states[lane] = @step(states[lane], blocks.texts[lane][at])
-      blocks.trail[at][lane] = states[lane]
-    }
-  }
-}
-
-const size_classes = 128
-
-fn size_class(span: Span) -> Int { min(span.size(), size_classes - 1) }
-
-// Returns the positions of the spans that aren't empty, in the order of their size classes. The
-// last is repeated to fill its group.
-fn by_size(spans: [Span]) -> List<Size> {
-  var places = [0; size_classes]
-  for span in spans { places[size_class(span)] += 1 }
-
-  empty_count = places[0]
-  var total = 0
-  for edit place in places { total += replace(edit place, total) }
-
-  var order = List.filled(spans.size, Size(0))
-  for number, span in spans {
-    edit place = places[size_class(span)]
-    order[place] = number
-    place += 1
-  }
-
-  order.remove_range(0, empty_count)
-  if order.last() is some(last) { order.grow_to(order.size.round_up(lanes), last) }
-  order
 }

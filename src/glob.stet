@@ -51,7 +51,11 @@ pub fn Glob.prefix(self) -> List<u8> {
 }
 
 // The bytes after the last wildcard, which every matching name ends with.
-pub fn Glob.suffix(self) -> List<u8> { Glob { tokens: @tokens.reversed() }.prefix().reversed() }
+pub fn Glob.suffix(self) -> List<u8> {
+  claim has_bytes_at(@tokens, @tokens.size - result.size, result)
+
+  Glob { tokens: @tokens.reversed() }.prefix().reversed()
+}
 
 // The one name that matches, if there are no wildcards.
 pub fn Glob.literal(self) -> List<u8>? {

@@ -194,3 +194,34 @@ pub proof fn stars_around_bytes(
 
   if is_open_start { star_takes_any_run(glob.tokens, 0, name, 0) }
 }
+
+pub proof fn name_starts_with_prefix(glob: Glob, prefix: [u8], name: [u8]) {
+  require has_bytes_at(glob.tokens, 0, prefix), glob.accepts(name)
+
+  claim appears_at(name, prefix, 0)
+
+  bytes_take_themselves(glob.tokens, 0, prefix, name, 0)
+}
+
+pub proof fn name_ends_with_suffix(glob: Glob, suffix: [u8], name: [u8], token_at: Int, at: Int) {
+  spec start = glob.tokens.size - suffix.size
+
+  require has_bytes_at(glob.tokens, start, suffix), token_at <= start
+  require spells(glob.tokens, name, token_at, at)
+  decreases glob.tokens.size - token_at + name.size - at
+
+  claim appears_at(name, suffix, name.size - suffix.size)
+
+  if token_at == start {
+    bytes_take_themselves(glob.tokens, start, suffix, name, at)
+  } else {
+    (next_token, next) = match glob.tokens[token_at] {
+      :byte(_) => (token_at + 1, at + 1)
+      :any_char => (token_at + 1, char_end(name, at + 1))
+      :any_run if spells(glob.tokens, name, token_at + 1, at) => (token_at + 1, at)
+      :any_run => (token_at, at + 1)
+    }
+
+    name_ends_with_suffix(glob, suffix, name, next_token, next)
+  }
+}

@@ -3,7 +3,7 @@
 import ./glob { Glob }
 import ./name_table { Name, NameTable }
 import ./pattern { Pattern }
-import ./wildcards { AffixTable, GlobSet }
+import ./wildcards { GlobSets }
 
 // A rule is known by its position in the file, so the last of several is their maximum.
 pub const no_rule = -1
@@ -17,20 +17,20 @@ pub type Node {
   pub readonly deeper_rule: Int = no_rule,  // The last whose pattern goes on from here.
   pub readonly any_depth: NodeId? = none,   // Where `**` leads.
   has_literals: Bool = false,
-  globs: GlobSet<NodeId> = GlobSet(),
 }
 
 pub type Index {
   pub readonly nodes: List<Node>,
   literals: NameTable<NodeId>,  // Grouped by the parent node.
-  affixes: AffixTable<NodeId>,
+  globs: GlobSets<NodeId>,      // A set for each node.
 }
 
 pub fn Index.root(self) -> NodeId { NodeId.at(@nodes, 0) }
 
 // Each pattern comes with the position of its rule.
 pub fn compile(patterns: [(Int, Pattern)]) -> Index {
-  var index = Index { nodes: [Node {}], literals: NameTable(), affixes: AffixTable() }
+  var index = Index { nodes: [], literals: NameTable(), globs: GlobSets() }
+  _ = index.add_node()
   var wildcard_children = Map<(NodeId, Glob), NodeId>()
 
   // The rules come in order, so each simply overwrites the earlier ones.
@@ -55,6 +55,7 @@ pub fn compile(patterns: [(Int, Pattern)]) -> Index {
 
 fn Index.add_node(edit self) -> NodeId {
   @nodes.push(Node {})
+  _ = @globs.add_set()
   NodeId.at(@nodes, @nodes.size - 1)
 }
 
@@ -77,18 +78,24 @@ fn Index.any_depth_child(edit self, parent: NodeId) -> NodeId {
 
 fn Index.add_wildcard_child(edit self, parent: NodeId, glob: Glob) -> NodeId {
   child = @add_node()
-  @nodes[parent].globs.add(edit @affixes, glob, child)
+  @globs.add(Int(parent), glob, child)
   child
 }
 
 fn Node.last_rule(self) -> Int { max(max(@file_rule, @beneath_rule), @deeper_rule) }
 
-// Visits each child that the name leads to, once. It may leave out those that have no rule later
-// than `to_beat`.
-pub inline fn Index.each_child(self, parent: NodeId, name: Name, to_beat: Int, visit: fn(NodeId)) {
+// Adds each child that the name leads to, once. It may leave out those that have no rule later than
+// `to_beat`.
+pub inline fn Index.add_children(
+  self,
+  parent: NodeId,
+  name: Name,
+  to_beat: Int,
+  edit found: List<NodeId>,
+) {
   node = @nodes[parent]
   if node.deeper_rule <= to_beat { return }
 
-  if node.has_literals and @literals.get(Int(parent), name) is some(child) { visit(child) }
-  node.globs.each_match(@affixes, name.bytes, id => @nodes[id].last_rule() > to_beat, visit)
+  if node.has_literals and @literals.get(Int(parent), name) is some(child) { found.push(child) }
+  @globs.add_matches(Int(parent), name.bytes, id => @nodes[id].last_rule() > to_beat, edit found)
 }

@@ -56,16 +56,7 @@ fn Walk.climb_to(edit self, path_size: Int, to_beat: Int) {
 
 fn Walk.descend(edit self, tree: Index, directory: Name, to_beat: Int) {
   level = @deepest()
-  best = max(level.winner, to_beat)
-  for at in level.direct_start..level.direct_end {
-    parent = @direct[at]
-    tree.each_child(parent, directory, best, child => @direct.push(child))
-  }
-
-  for parent in @floating {
-    tree.each_child(parent, directory, best, child => @direct.push(child))
-  }
-
+  @add_children(tree, directory, max(level.winner, to_beat))
   @push_level(
     tree,
     level.path_size + directory.bytes.size + 1,
@@ -73,6 +64,17 @@ fn Walk.descend(edit self, tree: Index, directory: Name, to_beat: Int) {
     to_beat,
     level.direct_end,
   )
+}
+
+// Adds the nodes that a name in the deepest directory leads to, at the end of `direct`.
+inline fn Walk.add_children(edit self, tree: Index, name: Name, to_beat: Int) {
+  level = @deepest()
+  for at in level.direct_start..level.direct_end {
+    parent = @direct[at]
+    tree.add_children(parent, name, to_beat, edit @direct)
+  }
+
+  for parent in @floating { tree.add_children(parent, name, to_beat, edit @direct) }
 }
 
 // Makes a level of the nodes in `direct` from `direct_start` on, which a directory has just led to.
@@ -106,26 +108,11 @@ fn Walk.push_level(
   })
 }
 
-fn Walk.file_winner(self, tree: Index, file: Name, to_beat: Int) -> Int {
+fn Walk.file_winner(edit self, tree: Index, file: Name, to_beat: Int) -> Int {
   level = @deepest()
   var winner = max(level.winner, to_beat)
-  for parent in @direct[level.direct_start..] {
-    tree.each_child(
-      parent,
-      file,
-      winner,
-      child => winner = max(winner, tree.nodes[child].file_rule),
-    )
-  }
-
-  for parent in @floating {
-    tree.each_child(
-      parent,
-      file,
-      winner,
-      child => winner = max(winner, tree.nodes[child].file_rule),
-    )
-  }
-
+  @add_children(tree, file, winner)
+  for child in @direct[level.direct_end..] { winner = max(winner, tree.nodes[child].file_rule) }
+  @direct.truncate(level.direct_end)
   winner
 }

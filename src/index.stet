@@ -1,9 +1,11 @@
 // The general index, which takes any pattern: a tree with an edge for each segment. Patterns that
 // start alike share their nodes.
+part index_laws
+
 import ./glob { Glob }
 import ./name_table { Name, NameTable }
-import ./pattern { Pattern }
-import ./wildcards { GlobSets }
+import ./pattern { Pattern, Step }
+import ./wildcards { GlobSets, has_grown }
 
 // A rule is known by its position in the file, so the last of several is their maximum.
 pub const no_rule = -1
@@ -17,72 +19,155 @@ pub type Node {
   pub readonly deeper_rule: Int = no_rule,  // The last whose pattern goes on from here.
   pub readonly any_depth: NodeId? = none,   // Where `**` leads.
   has_literals: Bool = false,
+  pub readonly parent: ProofOnly<Size>,
+  pub readonly steps: ProofOnly<List<Step>>,  // The steps that lead here from the root.
 }
 
 pub type Index {
   pub readonly nodes: List<Node>,
   literals: NameTable<NodeId>,  // Grouped by the parent node.
   globs: GlobSets<NodeId>,      // A set for each node.
+  pub readonly patterns: ProofOnly<List<(Int, Pattern)>>,
 }
+  claim @nodes.size > 0 and @nodes[0].steps.is_empty()
+  claim every id in 1..@nodes.size { is_under_its_parent(@nodes, id) }
+
+  // Each node is linked from its parent, by its last step.
+  claim every id, node in @nodes {
+    match node.steps.last() {
+      some(:literal(name)) => @nodes[node.parent].has_literals
+        and @literals.contents.get((node.parent, name)) is some(child)
+        and Int(child) == id
+      some(:any_depth) => @nodes[node.parent].any_depth is some(child) and Int(child) == id
+      some(:wildcard(glob)) => any member in @globs.members {
+        member.set == node.parent and member.glob == glob and Int(member.target) == id
+      }
+      none => true
+    }
+  }
+
+  // There are no other links.
+  claim every key, child in @literals.contents {
+    step_to(@nodes, key.0, child) is some(:literal(name)) and name == key.1
+  }
+  claim every id, node in @nodes {
+    if node.any_depth is some(child) { step_to(@nodes, id, child) is some(:any_depth) }
+  }
+  claim every member in @globs.members {
+    step_to(@nodes, member.set, member.target) is some(:wildcard(glob)) and glob == member.glob
+  }
+
+  // Each node has the last of the rules that end at it.
+  claim every node in @nodes { node.has_rules_from(@patterns) }
+  claim every entry in @patterns {
+    any node in @nodes { node.has_rule(entry.0, entry.1) }
+  }
 
 pub fn Index.root(self) -> NodeId { NodeId.at(@nodes, 0) }
 
+type WildcardChildren = Map<(NodeId, Glob), NodeId>
+
 // Each pattern comes with the position of its rule.
 pub fn compile(patterns: [(Int, Pattern)]) -> Index {
-  var index = Index { nodes: [], literals: NameTable(), globs: GlobSets() }
-  _ = index.add_node()
-  var wildcard_children = Map<(NodeId, Glob), NodeId>()
+  proved require are_in_order(patterns)
+  claim result.patterns == patterns
 
-  // The rules come in order, so each simply overwrites the earlier ones.
-  for (position, pattern) in patterns {
-    var id = index.root()
-    for step in pattern.steps {
-      index.nodes[id].deeper_rule = position
-      id = match step {
-        :literal(name) => index.literal_child(id, Name(name))
-        :any_depth => index.any_depth_child(id)
-        :wildcard(glob) =>
-          wildcard_children.get_or_insert_by((id, glob), () => index.add_wildcard_child(id, glob))
-      }
-    }
+  var globs = GlobSets<NodeId>(), wildcard_children = WildcardChildren()
+  _ = globs.add_set()
+  var index = Index {
+    nodes: [Node { parent: proof_only(0), steps: proof_only([]) }],
+    literals: NameTable(),
+    globs,
+    patterns: proof_only([]),
+  }
 
-    if pattern.reach is not :beneath { index.nodes[id].file_rule = position }
-    if pattern.reach is not :file { index.nodes[id].beneath_rule = position }
+  for at, (position, pattern) in patterns {
+    invariant index.patterns == patterns[..at] and index.has_children(wildcard_children)
+    invariant index.has_none_after(if at == 0 { no_rule } else { patterns[at - 1].0 })
+
+    index.add(position, pattern, edit wildcard_children)
   }
 
   index
 }
 
-fn Index.add_node(edit self) -> NodeId {
-  @nodes.push(Node {})
+// The rules come in order, so each simply overwrites the earlier ones.
+fn Index.add(edit self, position: Int, pattern: Pattern, edit wildcard_children: WildcardChildren) {
+  proved require position >= 0 and @has_none_after(position) and @has_children(wildcard_children)
+  claim @has_none_after(position) and @has_children(wildcard_children)
+  claim @patterns == old @patterns + [(position, pattern)]
+
+  var id = @root()
+  for at, step in pattern.steps {
+    invariant @patterns == old @patterns
+    invariant @has_none_after(position) and @has_children(wildcard_children)
+    invariant Int(id) < @nodes.size and @nodes[id].steps == pattern.steps[..at]
+    invariant at == 0 or @nodes[@nodes[id].parent].deeper_rule == position
+
+    id = @child(id, step, position, edit wildcard_children)
+  }
+
+  spec before = @nodes
+  if pattern.reach is not :beneath { @nodes[id].file_rule = position }
+  if pattern.reach is not :file { @nodes[id].beneath_rule = position }
+  prove @nodes[id].has_rule(position, pattern)
+  proof rules_are_kept(before, @nodes, @patterns)
+  @patterns = proof_only(@patterns + [(position, pattern)])
+  prove @patterns[@patterns.size - 1] == (position, pattern)
+}
+
+// Takes one step of the rule at `position`, and adds the child if it's new.
+fn Index.child(
+  edit self,
+  parent: NodeId,
+  step: Step,
+  position: Int,
+  edit wildcard_children: WildcardChildren,
+) -> NodeId {
+  proved require position >= 0 and @has_none_after(position) and @has_children(wildcard_children)
+  proved require Int(parent) < @nodes.size
+    and not (step is :any_depth and @nodes[parent].is_floating())
+  proved require Int(parent) == 0 or @nodes[@nodes[parent].parent].deeper_rule == position
+  claim @has_none_after(position) and @has_children(wildcard_children)
+  claim @patterns == old @patterns and step_to(@nodes, Int(parent), result) == step
+  claim @nodes[parent].deeper_rule == position and @nodes[parent].steps == old @nodes[parent].steps
+
+  @nodes[parent].deeper_rule = position
+  known = match step {
+    :literal(name) => @literals.get(Int(parent), Name(name))
+    :any_depth => copy @nodes[parent].any_depth
+    :wildcard(glob) => copy wildcard_children.get((parent, glob))
+  }
+
+  if known is some(child) {
+    proof rules_are_kept(old @nodes, @nodes, @patterns)
+    return child
+  }
+
+  child = NodeId(@nodes.size)
+  @nodes.push(Node {
+    parent: proof_only(Int(parent)),
+    steps: proof_only(@nodes[parent].steps + [step]),
+  })
+
   _ = @globs.add_set()
-  NodeId.at(@nodes, @nodes.size - 1)
-}
+  match step {
+    :literal(name) => {
+      @literals.insert(Int(parent), Name(name), child)
+      @nodes[parent].has_literals = true
+    }
+    :any_depth => @nodes[parent].any_depth = child
+    :wildcard(glob) => {
+      @globs.add(Int(parent), glob, child)
+      wildcard_children[(parent, glob)] = child
+    }
+  }
 
-fn Index.literal_child(edit self, parent: NodeId, name: Name) -> NodeId {
-  if @literals.get(Int(parent), name) is some(known) { return known }
-
-  child = @add_node()
-  @literals.insert(Int(parent), name, child)
-  @nodes[parent].has_literals = true
+  proof rules_are_kept(old @nodes, @nodes, @patterns)
   child
 }
 
-fn Index.any_depth_child(edit self, parent: NodeId) -> NodeId {
-  if @nodes[parent].any_depth is some(known) { return known }
-
-  child = @add_node()
-  @nodes[parent].any_depth = child
-  child
-}
-
-fn Index.add_wildcard_child(edit self, parent: NodeId, glob: Glob) -> NodeId {
-  child = @add_node()
-  @globs.add(Int(parent), glob, child)
-  child
-}
-
-fn Node.last_rule(self) -> Int { max(max(@file_rule, @beneath_rule), @deeper_rule) }
+pub fn Node.last_rule(self) -> Int { max(max(@file_rule, @beneath_rule), @deeper_rule) }
 
 // Adds each child that the name leads to, once. It may leave out those that have no rule later than
 // `to_beat`.
@@ -93,6 +178,15 @@ pub inline fn Index.add_children(
   to_beat: Int,
   edit found: List<NodeId>,
 ) {
+  spec start_size = old found.size
+  claim Int(parent) < @nodes.size and has_grown(found, old found)
+  claim every at in start_size..found.size { @is_child(Int(found[at]), Int(parent), name.bytes) }
+  claim every id, node in @nodes {
+    if @is_child(id, Int(parent), name.bytes) and node.last_rule() > to_beat {
+      has_id(found, start_size, found.size, id)
+    }
+  }
+
   node = @nodes[parent]
   if node.deeper_rule <= to_beat { return }
 

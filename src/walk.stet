@@ -1,6 +1,11 @@
 // Follows a path down the index, along every edge that fits at once. This handles any pattern.
-import ./index { Index, NodeId, no_rule }
+part walk_laws
+
+import ./index { Index, NodeId, has_id, no_rule }
 import ./name_table { Name }
+import ./name_tree { is_directory }
+import ./pattern { Pattern, Step, fits }
+import ./wildcards { has_grown }
 
 // What's known about one directory on the way down a path.
 type Level {
@@ -10,6 +15,7 @@ type Level {
   direct_start: Int,  // Its own nodes are this part of the walk's `direct`.
   direct_end: Int,
   floating_end: Int,  // It has this many of the walk's `floating`.
+  names: ProofOnly<List<List<u8>>>,
 }
 
 pub type Walk {
@@ -21,9 +27,12 @@ pub type Walk {
 }
 
 pub fn Walk.new(tree: Index) -> Walk {
+  claim result.is_ready(tree, [])
+
   var walk = Walk { is_floating: SideTable<NodeId, Bool>.filled(tree.nodes, false) }
   walk.direct.push(tree.root())
-  walk.push_level(tree, 0, no_rule, no_rule, 0)
+  proof only_the_root_has_no_names(tree)
+  walk.push_level(tree, 0, no_rule, no_rule, 0, proof_only([]))
   walk
 }
 
@@ -32,13 +41,34 @@ pub fn Walk.new(tree: Index) -> Walk {
 // It starts from the deepest directory that the path shares with `last_path`, which it was given
 // last. So in a sorted list most paths only cost a lookup of their file name.
 pub fn Walk.winner(edit self, tree: Index, path: [u8], last_path: [u8], to_beat: Int) -> Int? {
-  @climb_to(path.common_prefix(last_path).size, to_beat)
+  proved require @is_ready(tree, last_path) and to_beat >= no_rule
+  claim @is_ready(tree, path)
+  claim if result is some(won) {
+    won > to_beat and is_matching_rule(tree, path.parts('/'), won)
+  }
+
+  claim every entry in tree.patterns {
+    entry.0 <= (result else to_beat) or not entry.1.accepts(path)
+  }
+
+  common = path.common_prefix(last_path).size
+  @climb_to(proof_only(tree), common, to_beat)
+  prove every level in @levels {
+    level.path_size <= common and path[..level.path_size] == last_path[..level.path_size]
+  }
+
   var rest = path[@deepest().path_size..]
   while rest.cut('/') is (directory, some(below)) {
+    invariant @is_ready(tree, path) and @deepest().to_beat <= to_beat
+    invariant rest == path[@deepest().path_size..]
+
+    proof one_more_directory(@deepest(), path, directory)
     @descend(tree, Name(directory), to_beat)
     rest = below
   }
 
+  proof last_name(path[..@deepest().path_size], @deepest().names, rest)
+  prove path[..@deepest().path_size] + rest == path
   winner = @file_winner(tree, Name(rest), to_beat)
   if winner > to_beat { winner } else { none }
 }
@@ -46,35 +76,100 @@ pub fn Walk.winner(edit self, tree: Index, path: [u8], last_path: [u8], to_beat:
 fn Walk.deepest(self) -> Level { @levels[@levels.size - 1] }
 
 // Leaves each directory whose path is longer than this, or that may lack a rule that matters now.
-fn Walk.climb_to(edit self, path_size: Int, to_beat: Int) {
-  while @deepest().path_size > path_size or @deepest().to_beat > to_beat { _ = @levels.pop() }
+fn Walk.climb_to(edit self, tree: ProofOnly<Index>, path_size: Int, to_beat: Int) {
+  proved require @is_right(tree)
+  claim @is_right(tree) and @levels.is_prefix_of(old @levels)
+  claim @deepest().path_size <= path_size and @deepest().to_beat <= to_beat
+
+  while @deepest().path_size > path_size or @deepest().to_beat > to_beat {
+    invariant @levels.is_prefix_of(old @levels)
+
+    _ = @levels.pop()
+  }
+
   level = @deepest()
-  for id in @floating[level.floating_end..] { @is_floating[id] = false }
+  for at in level.floating_end..@floating.size {
+    invariant @is_floating.items.size == old @is_floating.items.size
+    invariant every id, is_set in @is_floating.items {
+      not is_set
+        or has_id(@floating, 0, level.floating_end, id)
+        or has_id(@floating, at, @floating.size, id)
+    }
+
+    @is_floating[@floating[at]] = false
+  }
+
   @floating.truncate(level.floating_end)
   @direct.truncate(level.direct_end)
+  prove every kept in @levels {
+    @direct[kept.direct_start..kept.direct_end] == (old @direct)[kept.direct_start..kept.direct_end]
+      and @floating[..kept.floating_end] == (old @floating)[..kept.floating_end]
+  }
 }
 
 fn Walk.descend(edit self, tree: Index, directory: Name, to_beat: Int) {
+  proved require @is_right(tree) and @deepest().to_beat <= to_beat
+  claim @is_right(tree) and @levels == old @levels + [@deepest()]
+  claim @deepest().names == (old self).deepest().names + [directory.bytes]
+  claim @deepest().path_size == (old self).deepest().path_size + directory.bytes.size + 1
+  claim @deepest().to_beat == to_beat
+
   level = @deepest()
   @add_children(tree, directory, max(level.winner, to_beat))
+  prove (level.names + [directory.bytes])[..level.names.size] == level.names
   @push_level(
     tree,
     level.path_size + directory.bytes.size + 1,
     level.winner,
     to_beat,
     level.direct_end,
+    proof_only(level.names + [directory.bytes]),
   )
 }
 
 // Adds the nodes that a name in the deepest directory leads to, at the end of `direct`.
 inline fn Walk.add_children(edit self, tree: Index, name: Name, to_beat: Int) {
+  spec last = (old self).deepest()
+  spec names = last.names + [name.bytes]
+  proved require @is_right(tree) and to_beat >= @deepest().floor()
+  claim identical(self, Walk { ..old self, direct: @direct }) and has_grown(@direct, old @direct)
+  claim @has_right_levels(tree)
+  claim are_reached(tree, @direct[last.direct_end..], names, false, to_beat)
+
   level = @deepest()
+  spec parents = @direct[level.direct_start..level.direct_end]
   for at in level.direct_start..level.direct_end {
+    invariant has_grown(@direct, old @direct)
+    invariant are_children(tree, @direct, level.direct_end, names)
+    invariant every done in level.direct_start..at {
+      has_children_of(tree, @direct, level.direct_end, (old @direct)[done], name.bytes, to_beat)
+    }
+
     parent = @direct[at]
+    prove parents[at - level.direct_start] == parent
+    proof children_are_reached(tree, parent, level.names, name.bytes)
     tree.add_children(parent, name, to_beat, edit @direct)
   }
 
-  for parent in @floating { tree.add_children(parent, name, to_beat, edit @direct) }
+  for at, parent in @floating {
+    invariant has_grown(@direct, old @direct)
+    invariant are_children(tree, @direct, level.direct_end, names)
+    invariant every done in parents {
+      has_children_of(tree, @direct, level.direct_end, done, name.bytes, to_beat)
+    }
+
+    invariant every done in 0..at {
+      has_children_of(tree, @direct, level.direct_end, @floating[done], name.bytes, to_beat)
+    }
+
+    proof children_are_reached(tree, parent, level.names, name.bytes)
+    tree.add_children(parent, name, to_beat, edit @direct)
+  }
+
+  proof no_child_is_missed(tree, level, parents, @floating, @direct, name.bytes, to_beat)
+  prove every kept in @levels {
+    @direct[kept.direct_start..kept.direct_end] == (old @direct)[kept.direct_start..kept.direct_end]
+  }
 }
 
 // Makes a level of the nodes in `direct` from `direct_start` on, which a directory has just led to.
@@ -85,9 +180,33 @@ fn Walk.push_level(
   winner_above: Int,
   to_beat: Int,
   direct_start: Int,
+  names: ProofOnly<List<List<u8>>>,
 ) {
+  spec floor = max(winner_above, to_beat)
+  proved require @has_right_levels(tree) and 0 <= direct_start <= @direct.size and path_size >= 0
+  proved require every level in @levels { level.path_size <= path_size }
+  proved require are_reached(tree, @direct[direct_start..], names, false, floor)
+  proved require is_beneath_rule(tree, names, winner_above) and winner_above >= no_rule
+  proved require if names.is_empty() {
+    @floating.is_empty()
+  } else {
+    are_reached(tree, @floating, names[..names.size - 1], true, floor)
+      and has_none_beneath_after(tree, names[..names.size - 1], floor)
+  }
+
+  claim @is_right(tree) and @levels == old @levels + [@deepest()]
+  claim @deepest().names == names and @deepest().path_size == path_size
+  claim @deepest().to_beat == to_beat
+
   var winner = winner_above
-  for id in @direct[direct_start..] {
+  spec reached = @direct[direct_start..]
+  for at, id in @direct[direct_start..] {
+    invariant has_grown(@floating, old @floating) and @has_right_flags()
+    invariant every star in @floating { is_reached(tree, star, names, true) }
+    invariant winner >= winner_above and is_beneath_rule(tree, names, winner)
+    invariant every done in 0..at { is_taken_in(tree, reached[done], winner, @floating) }
+
+    proof star_is_reached(tree, id, names)
     node = tree.nodes[id]
     winner = max(winner, node.beneath_rule)
 
@@ -98,6 +217,11 @@ fn Walk.push_level(
     }
   }
 
+  proof level_is_whole(tree, reached, old @floating, @floating, names, floor, max(winner, to_beat))
+  prove every kept in @levels {
+    @floating[..kept.floating_end] == (old @floating)[..kept.floating_end]
+  }
+
   @levels.push(Level {
     path_size,
     winner,
@@ -105,14 +229,34 @@ fn Walk.push_level(
     direct_start,
     direct_end: @direct.size,
     floating_end: @floating.size,
+    names,
   })
 }
 
 fn Walk.file_winner(edit self, tree: Index, file: Name, to_beat: Int) -> Int {
+  spec names = (old self).deepest().names + [file.bytes]
+  proved require @is_right(tree) and @deepest().to_beat <= to_beat and to_beat >= no_rule
+  claim identical(self, old self)
+  claim result == to_beat or (result > to_beat and is_matching_rule(tree, names, result))
+  claim every entry in tree.patterns {
+    entry.0 <= result or not fits(entry.1.steps, entry.1.reach, names, 0, 0)
+  }
+
   level = @deepest()
   var winner = max(level.winner, to_beat)
+  spec floor = winner
   @add_children(tree, file, winner)
-  for child in @direct[level.direct_end..] { winner = max(winner, tree.nodes[child].file_rule) }
+  spec children = @direct[level.direct_end..]
+  for at, child in @direct[level.direct_end..] {
+    invariant winner == floor or (winner > floor and is_file_rule(tree, names, winner))
+    invariant every done in 0..at { tree.nodes[children[done]].file_rule <= winner }
+
+    winner = max(winner, tree.nodes[child].file_rule)
+  }
+
+  prove names[..names.size - 1] == level.names
+  proof winner_matches(tree, names, winner)
+  proof no_later_rule_matches(tree, children, names, floor, winner)
   @direct.truncate(level.direct_end)
   winner
 }

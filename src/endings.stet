@@ -1,6 +1,7 @@
 // Rules such as `/a/b/**/*.go`, which match a name by its ending anywhere beneath a directory.
 // Files have many such rules but few endings, so each directory has a row with a rule for each
 // ending.
+import ./affixes { is_suffix }
 import ./ownership { Rank }
 
 // An ending's position in the list of them, plus one. A name has the number of the longest ending
@@ -15,32 +16,91 @@ pub const empty_row: RowStart = 0
 const max_endings = 63
 
 // An ending that starts with a slash is a whole name.
-pub type Endings { texts: List<List<u8>> = [] }
+pub type Endings { pub readonly texts: List<List<u8>> = [] }
 
 pub fn Endings.new() -> Endings { Endings {} }
 
-// Adds the ending if it's new. Returns none if there are too many.
-pub fn Endings.id_of(edit self, text: [u8]) -> EndingId? {
+pub fn Endings.has_room(self, text: [u8]) -> Bool {
+  @texts.size < max_endings or @texts.any(known => known == text)
+}
+
+// Adds the ending if it's new, and then there has to be room.
+pub fn Endings.id_of(edit self, text: [u8]) -> EndingId {
+  claim (old @texts).is_prefix_of(@texts) and @texts.get(result - 1) == text
+
   if @texts.find_where(known => known == text) is some(at) { return u8(at + 1) }
-  if @texts.size == max_endings { return none }
   @texts.push(text)
   u8(@texts.size)
 }
 
-pub type Rows { endings: Endings, ranks: List<Rank> }
+pub type Rows { pub readonly endings: Endings, pub readonly ranks: List<Rank> }
+  claim @ranks.size > @endings.texts.size
+  claim every id in 0..@endings.texts.size + 1 { @ranks[empty_row + id] == 0 }
+
+// A row has a rank for each id.
+pub spec fn Rows.row(self, start: RowStart) -> [Rank] {
+  end = start + @endings.texts.size + 1
+  if end <= @ranks.size { @ranks[start..end] } else { [] }
+}
+
+// The rank is the last of the one from above, and those of the rules whose endings the text has.
+pub spec fn Endings.is_last_for(
+  self,
+  text: [u8],
+  above: Rank,
+  rules: [(EndingId, Rank)],
+  rank: Rank,
+) -> Bool {
+  rank >= above
+    and (every rule in rules { rule.1 <= rank or not @is_ending_of(rule.0, text) })
+    and (rank == above or any rule in rules { rule.1 == rank and @is_ending_of(rule.0, text) })
+}
+
+pub spec fn Endings.is_ending_of(self, id: EndingId, text: [u8]) -> Bool {
+  @texts.get(id - 1) is some(ending) and is_suffix(ending, text)
+}
 
 pub fn Rows.new(take endings: Endings) -> Rows {
+  claim result.endings == endings
+
   Rows { ranks: List.filled(endings.texts.size + 1, 0), endings }
 }
 
 // Makes the row of a directory, from that of the one above it and its own rules.
 pub fn Rows.add(edit self, above: RowStart, rules: [(EndingId, Rank)]) -> RowStart {
+  spec inherited = (old self).row(above)
+  claim @endings == old @endings and (old @ranks).is_prefix_of(@ranks)
+  claim @row(result).size == inherited.size
+    and inherited.size > 0
+    and @row(result)[0] == inherited[0]
+  claim every at, text in @endings.texts {
+    @endings.is_last_for(text, inherited[at + 1], rules, @row(result)[at + 1])
+  }
+
   texts = @endings.texts
   var row = copy @ranks[above..][..texts.size + 1]
-  for (id, rank) in rules {
+  for done, (id, rank) in rules {
+    invariant row.size == inherited.size and row[0] == inherited[0]
+    invariant every at, text in texts {
+      @endings.is_last_for(text, inherited[at + 1], rules[..done], row[at + 1])
+    }
+
+    spec before = row
     for at, text in texts {
+      invariant row.size == before.size and row[0] == before[0]
+      invariant every each, own in texts {
+        row[each + 1]
+          == if each < at and @endings.is_ending_of(id, own) {
+            max(before[each + 1], rank)
+          } else {
+            before[each + 1]
+          }
+      }
+
       if text.ends_with(texts[id - 1]) { row[at + 1] = max(row[at + 1], rank) }
     }
+
+    prove rules[..done + 1] == rules[..done] + [(id, rank)]
   }
 
   @ranks.extend(row)

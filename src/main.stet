@@ -73,7 +73,7 @@ locked port Outputs = Spares
 fn who(rules: cli.File, paths: cli.File?) -> u8 {
   var compiler = matcher.Compiler(), column = report.OwnerColumn()
   each_rule(rules, (take rule) => {
-    compiler.add(rule.pattern)
+    compiler.add(rule)
     column.add(rule)
   })
 

@@ -1,16 +1,18 @@
 // The compiled matcher. It takes a batch of paths through one stage at a time, so that the
 // processor can work on several at once, and has few branches to guess.
-part compiling
+part compiling, compiling_laws, matcher_laws
+
+import ./affixes { is_prefix, is_suffix }
 
 import ./batch { Batch, Span }
 import ./endings { EndingId, Endings, RowStart, Rows }
 import ./index { Index }
-import ./name_tree { NameTree, NodeId, root }
+import ./name_tree { NameTree, NodeId, is_directory, is_directory_in, root }
 import ./ownership { Rank, Rule }
-import ./pattern { Pattern, Reach }
+import ./pattern { Pattern, Reach, rooted }
 import ./sequential
-import ./shape { Shape, Substring }
-import ./substrings { Automaton, Marks, Scan, State }
+import ./shape { Cues, Shape, Substring, Tail }
+import ./substrings { Added, Automaton, Marks, Scan, State, marks_at_end, own_marks }
 import ./walk { Walk }
 
 // Returns the position of the rule that wins each path.
@@ -20,7 +22,17 @@ pub fn compile_and_match(rules: [Rule], paths: [List<u8>]) -> List<Int?> {
   compile(rules).winners(Batch.of(paths)).map(ownership.position_of)
 }
 
-pub type Matcher { places: NameTree<Place>, automaton: Automaton, rows: Rows, general: Index }
+pub type Matcher {
+  places: NameTree<Place>,
+  automaton: Automaton,
+  rows: Rows,
+  general: Index,
+  pub readonly rules: ProofOnly<List<Rule>>,
+  cues: ProofOnly<List<Cues>>,  // Each rule's.
+}
+  claim are_cues_of(@cues, @rules) and have_places(@cues, @places.directories)
+  claim are_marked(@cues, @automaton.added, @rows.endings.texts)
+  claim are_general_rules(@general.patterns, @cues, @rules)
 
 // A batch's paths, each cut at its last slash. Paths in a row that have the same directory share
 // one entry for it, so that it's matched once.
@@ -112,7 +124,7 @@ simd fn Matcher.decide(
     }
 
     if highest.is_past_ending {
-      rescanned = @rescan(place, rest.within(bytes), parts.files[number].within(bytes))
+      rescanned = @rescan(ids[directory], rest.within(bytes), parts.files[number].within(bytes))
       winner = max(winner, rescanned)
     }
 
@@ -131,21 +143,67 @@ simd fn Matcher.decide(
 
 // A directory such as `next.js/` has an ending, which a plain scan can't account for. So this goes
 // through the directories beneath the place again, a name at a time, and then the file's name.
-fn Matcher.rescan(self, place: Place, directories: [u8], file: [u8]) -> Rank {
-  var state = place.state, winner: Rank = 0, rest = directories
+fn Matcher.rescan(self, id: NodeId, directories: [u8], file: [u8]) -> Rank {
+  spec known = @places.directories[id]
+  spec path = known + directories + file
+  proved require id < @places.nodes.size and @is_complete() and @places.is_deepest(id, path)
+  proved require is_directory(directories) and not file.has('/')
+  claim is_last(@cues, :met_in(path), result)
+
+  place = @places.nodes[id].value
+  var state = place.state, winner = place.beneath, rest = directories
+  spec var above = known
   while rest.cut('/') is (name, some(below)) {
-    (inside, matched) = @enter_directory(place.row, state, name)
-    (state, winner, rest) = (inside, max(winner, matched), below)
+    invariant path == above + rest + file and is_prefix(known, above) and is_directory(rest)
+    invariant @has_come_to(above, state, winner)
+
+    spec directory = above + name + "/".bytes
+    prove rest == name + "/".bytes + below
+    prove path == directory + below + file
+    proof none_deeper_in_a_start(@places, above + name, path, known.size)
+    (state, winner) =
+      @enter_directory(place.row, state, winner, name, proof_only(known), proof_only(above))
+    prove is_prefix(directory, path)
+    prove every cues in @cues { cues.directory != directory }
+    proof own_or_inherited(@cues, directory, 0, winner)
+    rest = below
+    spec above = directory
   }
 
+  prove path == above + file
+  proof scan_meets_cues(self, above, state, winner, file)
   max(winner, @automaton.marks[@automaton.scan(Scan { state }, file).highest].anywhere)
 }
 
-// Returns the state after the name and a slash, and the last rule that those bytes matched.
-fn Matcher.enter_directory(self, row: RowStart, state: State, name: [u8]) -> (State, Rank) {
+// Returns the state after the name and a slash, and the last rule that matches everything beneath
+// that directory, apart from its own place's. It's given the same two for the directory `above`,
+// and the row of the deepest place on the way there.
+fn Matcher.enter_directory(
+  self,
+  row: RowStart,
+  state: State,
+  beneath: Rank,
+  name: [u8],
+  place: ProofOnly<List<u8>>,
+  above: ProofOnly<List<u8>>,
+) -> (State, Rank) {
+  spec directory = above + name + "/".bytes
+  proved require not name.has('/') and @has_come_to(above, state, beneath)
+  proved require @is_row(@rows.row(row), place) and is_prefix(place, above)
+  proved require @places.has_none_deeper(above + name, place.size)
+  claim result.0 == @state_after(directory) and is_last(@cues, :inherited(directory), result.1)
+
   scan = @automaton.scan(Scan { state }, name)
   inside = @automaton.scan(Scan { state: scan.state }, "/").state
   marks = @automaton.marks
+  proof {
+    scan_meets_cues(self, above, state, beneath, name)
+    marks_meet_cues(self, directory)
+    row_meets_cues(self, row, place, above + name)
+    prove rooted(directory)[..directory.size] == rooted(above + name)
+    prove directory[..directory.size - 1] == above + name
+  }
+
   by_substring = max(marks[scan.highest].anywhere, marks[inside].anywhere)
-  (inside, max(by_substring, @rows.rule(row, marks[scan.state].ending)))
+  (inside, max(max(beneath, by_substring), @rows.rule(row, marks[scan.state].ending)))
 }

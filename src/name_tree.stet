@@ -30,7 +30,7 @@ pub type NameTree<T> {
   pub readonly directories: ProofOnly<List<List<u8>>>,  // Each node's path, with its final slash.
 }
   claim @directories.size == @nodes.size > 0 and @paths.size >= margin
-  claim @directories[root].is_empty() and @nodes[root].hash == 0
+  claim @directories[root].is_empty() and @nodes[root].hash == 0 and @nodes[root].parent == root
   claim every id, node in @nodes {
     node.path_start + node.path_size <= @paths.size - margin
       and @paths[node.path_start..node.path_start + node.path_size] == @directories[id]

@@ -17,6 +17,10 @@ import ./walk { Walk }
 
 // Returns the position of the rule that wins each path.
 pub fn compile_and_match(rules: [Rule], paths: [List<u8>]) -> List<Int?> {
+  claim result.size == paths.size
+  claim every at, path in paths { sequential.is_winner(rules, path, result[at]) }
+
+  // Beyond those, this says that it returns wherever the scan does.
   tested claim same as sequential.winners
 
   compile(rules).winners(Batch.of(paths)).map(ownership.position_of)
@@ -47,21 +51,63 @@ const part_size = 512
 
 // Returns the rule that wins each path.
 pub fn Matcher.winners(self, paths: Batch) -> List<Rank> {
-  paths.spans.chunks(part_size).list().flat_map(spans => @part_winners(paths.bytes, spans))
+  proved require @is_complete() and paths.is_valid()
+  claim result.size == paths.spans.size and @are_winners(paths.bytes, paths.spans, result)
+
+  var winners = List<Rank>()
+  winners.reserve_exact(paths.spans.size)
+  while winners.size < paths.spans.size {
+    invariant winners.size <= paths.spans.size and @are_winners(paths.bytes, paths.spans, winners)
+
+    spans = paths.spans[winners.size..].first_items(part_size)
+    winners.append(@part_winners(paths.bytes, spans))
+  }
+
+  winners
 }
 
 fn Matcher.part_winners(self, bytes: [u8], spans: [Span]) -> List<Rank> {
+  proved require @is_complete() and every span in spans { span.is_in(bytes) }
+  claim result.size == spans.size and @are_winners(bytes, spans, result)
+
   var parts = split_paths(bytes, spans)
+  spec whole = parts
   ids = @places.descend(bytes, edit parts.directories)
-  scans = @scan_rest(bytes, parts, ids)
+  prove every number, span in spans { @is_located(bytes, span, parts, ids, number) } by {
+    path_is_located(self, bytes, span, whole, parts, ids, number)
+  }
+
+  scans = @scan_rest(bytes, proof_only(spans), parts, ids)
   @decide(bytes, spans, parts, ids, scans)
 }
 
 simd fn split_paths(bytes: [u8], paths: [Span]) -> Parts {
+  proved require every path in paths { path.is_in(bytes) }
+  claim result.files.size == paths.size and result.directory_of.size == paths.size
+  claim every directory in result.directories { is_directory_in(bytes, directory) }
+  claim every number, path in paths {
+    result.directories.get(result.directory_of[number]) is some(directory)
+      and is_cut(bytes, path, directory, result.files[number])
+  }
+
   var directories = List.filled(paths.size, Span { start: 0, end: 0 })
   var files = copy paths, directory_of = List.filled(paths.size, Size(0))
   var count: Size = 0, last_start: Size = 0, last_size = -1
   for number, path in paths {
+    invariant files.size == paths.size and directory_of.size == paths.size
+    invariant count <= number
+      and directories.size == paths.size
+      and (count == 0) == (last_size == -1)
+    invariant every later in number..paths.size { files[later] == paths[later] }
+    invariant every at in 0..count { is_directory_in(bytes, directories[at]) }
+    invariant count == 0
+      or (0 <= last_size <= bytes.size - last_start
+        and directories[count - 1].text(bytes) == bytes[last_start..last_start + last_size])
+    invariant every done in 0..number {
+      directory_of[done] < count
+        and is_cut(bytes, paths[done], directories[directory_of[done]], files[done])
+    }
+
     name_start = batch.file_name_start(bytes, path)
     size = name_start - path.start
     common = batch.common_size(bytes, path.start, bytes, last_start, size)
@@ -69,6 +115,7 @@ simd fn split_paths(bytes: [u8], paths: [Span]) -> Parts {
     count += Int((size != last_size) | (common != size))
     files[number].start = name_start
     directory_of[number] = count - 1
+    prove directories[count - 1].text(bytes) == bytes[path.start..name_start]
     (last_start, last_size) = (path.start, size)
   }
 
@@ -77,15 +124,58 @@ simd fn split_paths(bytes: [u8], paths: [Span]) -> Parts {
 }
 
 // Scans what each path has beyond its place.
-fn Matcher.scan_rest(self, bytes: [u8], parts: Parts, ids: [NodeId]) -> List<Scan> {
+fn Matcher.scan_rest(
+  self,
+  bytes: [u8],
+  paths: ProofOnly<List<Span>>,
+  parts: Parts,
+  ids: [NodeId],
+) -> List<Scan> {
+  proved require @is_complete() and @are_located(bytes, paths, parts, ids)
+  claim result.size == paths.size
+  claim every number, scan in result { @has_scanned(bytes, parts, ids, number, scan) }
+
   var directory_scans = ids.map(id => Scan { state: @places.nodes[id].value.state })
   var spans = copy parts.files
+  spec starts = directory_scans
+  prove every at, id in ids { starts[at].state < @automaton.marks.size } by {
+    marks_meet_cues(self, @places.directories[id])
+  }
 
   // Where few paths share a directory, one scan for each is less work than two.
   if parts.directories.size * 3 < parts.files.size * 2 {
     @automaton.scan_all(bytes, parts.directories, edit directory_scans)
+    prove every at, scan in directory_scans { scan.state < @automaton.marks.size } by {
+      substrings.scan_stays_in_range(@automaton, starts[at], parts.directories[at].text(bytes))
+    }
+
+    prove every number, at in parts.directory_of {
+      spans[number].is_in(bytes)
+        and @has_scanned(
+          bytes,
+          parts,
+          ids,
+          number,
+          @automaton.scanned(directory_scans[at], spans[number].text(bytes)),
+        )
+    } by {
+      prove @is_located(bytes, paths[number], parts, ids, number)
+      substrings.scan_in_two_parts(
+        @automaton,
+        starts[at],
+        parts.directories[at].text(bytes),
+        spans[number].text(bytes),
+      )
+    }
   } else {
     for number, edit span in spans {
+      invariant spans.size == parts.files.size
+      invariant every later in number..spans.size { spans[later] == parts.files[later] }
+      invariant every done in 0..number {
+        spans[done].is_in(bytes) and spans[done].text(bytes) == parts.rest_of(bytes, done)
+      }
+
+      prove @is_located(bytes, paths[number], parts, ids, number)
       span.start -= parts.directories[parts.directory_of[number]].size()
     }
   }
@@ -105,29 +195,27 @@ simd fn Matcher.decide(
   ids: [NodeId],
   scans: [Scan],
 ) -> List<Rank> {
+  proved require @is_complete() and @are_located(bytes, spans, parts, ids)
+  proved require scans.size == spans.size
+  proved require every number, scan in scans { @has_scanned(bytes, parts, ids, number, scan) }
+  claim result.size == spans.size and @are_winners(bytes, spans, result)
+
   var winners = List.filled(scans.size, Rank(0))
   var walk = Walk(@general), last_walked: [u8] = []
   for number, scan in scans {
+    invariant winners.size == spans.size and @are_winners(bytes, spans, winners[..number])
+    invariant walk.is_ready(@general, last_walked)
+
     directory = parts.directory_of[number]
-    place = @places.nodes[ids[directory]].value
-    rest = parts.directories[directory]
-    is_direct = rest.start == rest.end
-    (highest, last) = (@automaton.marks[scan.highest], @automaton.marks[scan.state])
-    var winner = max(place.beneath, if is_direct { place.direct_files } else { 0 })
-    winner =
-      max(max(winner, highest.anywhere), max(last.at_end, @rows.rule(place.row, last.ending)))
+    (id, rest) = (ids[directory], parts.directories[directory])
+    spec text = spans[number].text(bytes)
+    prove @is_located(bytes, spans[number], parts, ids, number)
+    prove @has_scanned(bytes, parts, ids, number, scan)
+    var winner = @quick_winner(bytes, id, rest, parts.files[number], scan)
+    prove is_last(@cues, :met_by(text), winner)
 
-    if is_direct & (place.named_files > winner) {
-      file = parts.files[number]
-      child = @places.child(ids[directory], bytes, file.start, file.size())
-      if child != root { winner = max(winner, @places.nodes[child].value.file) }
-    }
-
-    if highest.is_past_ending {
-      rescanned = @rescan(ids[directory], rest.within(bytes), parts.files[number].within(bytes))
-      winner = max(winner, rescanned)
-    }
-
+    place = @places.nodes[id].value
+    proof winner_or_general(self, id, text, winner)
     if place.general > winner {
       path = spans[number].within(bytes)
       to_beat = ownership.position_of(place.beneath) else index.no_rule
@@ -135,10 +223,59 @@ simd fn Matcher.decide(
       last_walked = path
     }
 
+    prove sequential.is_winner(@rules, text, ownership.position_of(winner))
     winners[number] = winner
   }
 
   winners
+}
+
+// The last rule that matches, of those that aren't in the general index. The path is that of the
+// place, then the directories in `rest`, and then the file's name.
+inline fn Matcher.quick_winner(
+  self,
+  bytes: [u8],
+  id: NodeId,
+  rest: Span,
+  file: Span,
+  scan: Scan,
+) -> Rank {
+  spec known = @places.directories[id]
+  spec beyond = rest.text(bytes) + file.text(bytes)
+  spec path = known + beyond
+  proved require id < @places.nodes.size and @is_complete() and @places.is_deepest(id, path)
+  proved require is_directory_in(bytes, rest)
+    and file.is_in(bytes)
+    and not file.text(bytes).has('/')
+  proved require scan == @automaton.scanned(Scan { state: @places.nodes[id].value.state }, beyond)
+  claim is_last(@cues, :met_by(path), result)
+
+  place = @places.nodes[id].value
+  is_direct = rest.start == rest.end
+  (highest, last) = (@automaton.marks[scan.highest], @automaton.marks[scan.state])
+  proof {
+    prove @is_settled(place, known) and @is_row(@rows.row(place.row), known)
+    prove path == known + rest.text(bytes) + file.text(bytes)
+    scan_meets_cues(self, known, place.state, place.beneath, beyond)
+    marks_meet_cues(self, path)
+    row_meets_cues(self, place.row, known, path)
+  }
+
+  met = if highest.is_past_ending {
+    @rescan(id, rest.within(bytes), file.within(bytes))
+  } else {
+    max(place.beneath, highest.anywhere)
+  }
+
+  by_end = max(last.at_end, @rows.rule(place.row, last.ending))
+  var winner = max(max(met, by_end), if is_direct { place.direct_files } else { 0 })
+  proof files_have_places(self, id, rest.text(bytes), file.text(bytes))
+  if is_direct & (place.named_files > winner) {
+    child = @places.child(id, bytes, file.start, file.size())
+    if child != root { winner = max(winner, @places.nodes[child].value.file) }
+  }
+
+  winner
 }
 
 // A directory such as `next.js/` has an ending, which a plain scan can't account for. So this goes

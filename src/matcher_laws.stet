@@ -190,3 +190,226 @@ proof fn scan_meets_cues(matcher: Matcher, start: [u8], state: State, rank: Int,
     }
   }
 }
+
+// The file is the path's last name, and the directory has the same bytes as the rest of it.
+spec fn is_cut(bytes: [u8], path: Span, directory: Span, file: Span) -> Bool {
+  path.start <= file.start <= file.end
+    and file.end == path.end
+    and path.is_in(bytes)
+    and not file.text(bytes).has('/')
+    and directory.text(bytes) == bytes[path.start..file.start]
+}
+
+// What a path has beyond its place.
+spec fn Parts.rest_of(self, bytes: [u8], number: Int) -> [u8] {
+  file = @files.get(number) else return []
+  at = @directory_of.get(number) else return []
+  rest = @directories.get(at) else return []
+  rest.text(bytes) + file.text(bytes)
+}
+
+// The path is that of its deepest place, then what's left of its directory, and then its file's
+// name.
+spec fn Matcher.is_located(
+  self,
+  bytes: [u8],
+  path: Span,
+  parts: Parts,
+  ids: [NodeId],
+  number: Int,
+) -> Bool {
+  opaque
+
+  file = parts.files.get(number) else return false
+  at = parts.directory_of.get(number) else return false
+  rest = parts.directories.get(at) else return false
+  id = ids.get(at) else return false
+  @places.is_deepest(id, path.text(bytes))
+    and path.is_in(bytes)
+    and path.text(bytes) == @places.directories[id] + parts.rest_of(bytes, number)
+    and is_directory_in(bytes, rest)
+    and file.is_in(bytes)
+    and not file.text(bytes).has('/')
+    and rest.size() <= file.start
+    and bytes[file.start - rest.size()..file.end] == parts.rest_of(bytes, number)
+}
+
+spec fn Matcher.are_located(self, bytes: [u8], paths: [Span], parts: Parts, ids: [NodeId]) -> Bool {
+  parts.files.size == paths.size
+    and parts.directory_of.size == paths.size
+    and parts.directories.size == ids.size
+    and (every at in parts.directory_of { at < ids.size })
+    and (every at, id in ids {
+      id < @places.nodes.size and parts.directories[at].is_in(bytes)
+    })
+    and every number, path in paths { @is_located(bytes, path, parts, ids, number) }
+}
+
+spec fn Matcher.has_scanned(
+  self,
+  bytes: [u8],
+  parts: Parts,
+  ids: [NodeId],
+  number: Int,
+  scan: Scan,
+) -> Bool {
+  at = parts.directory_of.get(number) else return false
+  id = ids.get(at) else return false
+  node = @places.nodes.get(id) else return false
+  scan == @automaton.scanned(Scan { state: node.value.state }, parts.rest_of(bytes, number))
+}
+
+// Each rank is that of the rule which wins its path, as `sequential.is_winner` defines it.
+pub spec fn Matcher.are_winners(self, bytes: [u8], paths: [Span], ranks: [Rank]) -> Bool {
+  ranks.size <= paths.size and every at, rank in ranks {
+    sequential.is_winner(@rules, paths[at].text(bytes), ownership.position_of(rank))
+  }
+}
+
+// A file's name leads to no deeper place.
+proof fn deepest_for_the_file(tree: NameTree<Place>, id: NodeId, directory: [u8], file: [u8]) {
+  require tree.is_deepest(id, directory), not file.has('/')
+
+  claim tree.is_deepest(id, directory + file)
+
+  path = directory + file
+  prove path[directory.size..] == file
+  name_tree.no_more_names(tree, path, directory.size)
+  prove every known in tree.directories {
+    known.size > directory.size or path[..known.size] == directory[..known.size]
+  }
+}
+
+proof fn path_is_located(
+  matcher: Matcher,
+  bytes: [u8],
+  path: Span,
+  whole: Parts,
+  parts: Parts,
+  ids: [NodeId],
+  number: Int,
+) {
+  require 0 <= number < whole.files.size, number < whole.directory_of.size
+  require parts.files == whole.files, parts.directory_of == whole.directory_of
+
+  spec at = whole.directory_of[number]
+
+  require at < ids.size, at < whole.directories.size, at < parts.directories.size
+
+  spec directory = whole.directories[at]
+
+  require is_directory_in(bytes, directory), is_cut(bytes, path, directory, whole.files[number])
+  require matcher.places.is_deepest(ids[at], directory.text(bytes))
+  require parts.directories[at].start == directory.start + matcher.places.directories[ids[at]].size
+  require parts.directories[at].end == directory.end
+
+  claim matcher.is_located(bytes, path, parts, ids, number)
+
+  (known, rest, file) =
+    (matcher.places.directories[ids[at]], parts.directories[at], parts.files[number])
+  prove path.text(bytes) == directory.text(bytes) + file.text(bytes)
+  prove rest.text(bytes) == directory.text(bytes)[known.size..]
+  prove directory.text(bytes) == known + rest.text(bytes)
+  prove bytes[file.start - rest.size()..file.start] == bytes[path.start..file.start][known.size..]
+  deepest_for_the_file(matcher.places, ids[at], directory.text(bytes), file.text(bytes))
+}
+
+// A rule for a directory's own files, or for one of them by name, can only match a path that's
+// directly in its deepest place.
+proof fn files_have_places(matcher: Matcher, id: NodeId, rest: [u8], file: [u8]) {
+  require id < matcher.places.nodes.size
+
+  spec known = matcher.places.directories[id]
+  spec path = known + (rest + file)
+  spec named_files = matcher.places.nodes[id].value.named_files
+
+  require matcher.is_complete(), matcher.places.is_deepest(id, path)
+  require is_directory(rest), not file.has('/')
+
+  claim every cues in matcher.cues {
+    (is_prefix(cues.directory, path) and not path[cues.directory.size..].has('/'))
+      == (rest.is_empty() and cues.directory == known)
+  }
+
+  claim every at, cues in matcher.cues {
+    if cues.file and cues.directory == path + "/".bytes { rest.is_empty() and at < named_files }
+  }
+
+  directory = known + rest
+  prove is_directory(known) and is_directory(directory)
+  prove path == directory + file and path[directory.size..] == file
+  prove every other in matcher.places.directories {
+    (is_prefix(other, path) and not path[other.size..].has('/'))
+      == (rest.is_empty() and other == known)
+  } by {
+    if other.size < directory.size {
+      prove path[other.size..][directory.size - 1 - other.size] == '/'
+    }
+  }
+
+  prove every child, other in matcher.places.directories {
+    if other == path + "/".bytes {
+      rest.is_empty() and matcher.places.nodes[child].value.file <= named_files
+    }
+  } by {
+    name_tree.has_parent(matcher.places, child, directory, file)
+    prove is_prefix(directory, path)
+    prove matcher.places.nodes[child].parent == id
+  }
+}
+
+// The last rule whose cues a path meets does match it. Any later one that matches is in the general
+// index, and its place knows of it.
+proof fn winner_or_general(matcher: Matcher, id: NodeId, path: [u8], rank: Int) {
+  require matcher.is_complete(), matcher.places.is_deepest(id, path)
+  require is_last(matcher.cues, :met_by(path), rank)
+
+  spec place = matcher.places.nodes[id].value
+  claim rank == 0 or matcher.rules[rank - 1].pattern.accepts(path)
+  claim place.beneath <= rank
+  claim every at, rule in matcher.rules {
+    if at >= rank and rule.pattern.accepts(path) {
+      at < place.general and matcher.cues[at].is_general
+    }
+  }
+
+  known = matcher.places.directories[id]
+  prove matcher.is_settled(place, known)
+  deepest_has_them_all(matcher, known, path)
+  prove every at, cues in matcher.cues {
+    if cues.is_general {
+      not says_yes(cues, :met_by(path))
+        and (not matcher.rules[at].pattern.accepts(path) or is_prefix(cues.directory, path))
+    } else {
+      matcher.rules[at].pattern.accepts(path) == says_yes(cues, :met_by(path))
+    }
+  } by {
+    cues_are_right(cues, matcher.rules[at].pattern, path)
+  }
+
+  prove every end in 0..known.size + 1 { known[..end] == path[..end] }
+}
+
+proof fn cues_are_right(cues: Cues, pattern: Pattern, path: [u8]) {
+  require is_cued(cues, pattern)
+
+  claim if cues.is_general {
+    not says_yes(cues, :met_by(path))
+      and (not pattern.accepts(path) or is_prefix(cues.directory, path))
+  } else {
+    pattern.accepts(path) == says_yes(cues, :met_by(path))
+  }
+
+  prove every own: Shape {
+    if own.describes(pattern) and own.cues(pattern.reach) == cues {
+      if cues.is_general {
+        not says_yes(cues, :met_by(path))
+          and (not pattern.accepts(path) or is_prefix(cues.directory, path))
+      } else {
+        pattern.accepts(path) == says_yes(cues, :met_by(path))
+      }
+    }
+  } by {
+    shape.cues_match_as_the_pattern_does(own, pattern, path)
+  }
+}

@@ -17,22 +17,31 @@ pub spec fn Span.text(self, bytes: [u8]) -> [u8] {
   if @is_in(bytes) { bytes[@start..@end] } else { [] }
 }
 
-pub data Batch {
-  bytes: List<u8>,
-  spans: List<Span>,
-  needs_quotes: Bool,  // False if every path can be printed as it is.
+pub type Batch {
+  pub readonly bytes: List<u8>,
+  pub readonly spans: List<Span>,
+  pub readonly needs_quotes: Bool,  // False if every path can be printed as it is.
 }
+  claim are_paths(@bytes, @spans, @needs_quotes)
 
 pub spec fn Batch.texts(self) -> [[u8]] { @spans.map(span => span.text(@bytes)) }
 
-pub spec fn Batch.is_valid(self) -> Bool {
-  every span in @spans {
-    span.is_in(@bytes) and (@needs_quotes or path_list.is_printable(span.text(@bytes)))
+pub spec fn are_paths(bytes: [u8], spans: [Span], needs_quotes: Bool) -> Bool {
+  every span in spans {
+    span.is_in(bytes) and (needs_quotes or path_list.is_printable(span.text(bytes)))
   }
 }
 
+pub fn Batch.new(take bytes: List<u8>, take spans: List<Span>, needs_quotes: Bool) -> Batch {
+  proved require are_paths(bytes, spans, needs_quotes)
+
+  Batch { bytes, spans, needs_quotes }
+}
+
+pub fn Batch.into_buffer(take self) -> List<u8> { take @bytes }
+
 pub fn Batch.of(paths: [List<u8>]) -> Batch {
-  claim result.is_valid() and result.texts() == paths
+  claim result.texts() == paths
 
   var bytes = List.filled(margin, u8(0)), spans = List<Span>()
   for count, path in paths {

@@ -64,7 +64,7 @@ pub fn CheckedList.fold<S: Owned, R: Copy + Owned>(
     ).0
     :file(list) => list.fold(initial, (take lines) => {
       (paths, _) = lines.parse() catch _ { fail list.file.error(:changed) }
-      (work(paths), take paths.bytes)
+      (work(paths), paths.into_buffer())
     }, add)
   }
 }

@@ -3,6 +3,7 @@ import cli
 import io
 import ./comparison
 import ./input { CheckedList }
+import ./lookup { Lookup }
 import ./matcher
 import ./ownership { Rule }
 import ./path_list
@@ -31,23 +32,14 @@ InvalidLine is Shown {
   fn text(self) -> LogLine { "{@source}, line {@line_number}: {@message}" }
 }
 
-fn each_rule(file: cli.File, visit: fn(take Rule)) {
-  ownership.each_rule(
-    io.reader(file.path()).read_all(),
-    visit,
-  ) catch ownership.InvalidRule(invalid) {
+fn read_rules<T: Owned>(file: cli.File, parse: fn([u8]) -> T fails ownership.InvalidRule) -> T {
+  parse(io.reader(file.path()).read_all()) catch ownership.InvalidRule(invalid) {
     fail InvalidLine {
       source: file.text(),
       line_number: invalid.line_number,
       message: invalid.problem.message,
     }
   }
-}
-
-fn read_rules(file: cli.File) -> List<Rule> {
-  var rules = List<Rule>()
-  each_rule(file, (take rule) => rules.push(rule))
-  rules
 }
 
 fn check_paths(file: cli.File?) -> CheckedList {
@@ -70,22 +62,14 @@ fn print(bytes: [u8]) { io.with_stdout(add => add(bytes)) }
 
 locked port Outputs = Spares
 
-fn who(rules: cli.File, paths: cli.File?) -> u8 {
-  var compiler = matcher.Compiler(), column = report.OwnerColumn()
-  each_rule(rules, (take rule) => {
-    compiler.add(rule)
-    column.add(rule)
-  })
-
-  compiled = compiler.finish()
-  list = check_paths(paths)
+fn who(compiled: Lookup, take list: CheckedList) -> u8 {
   with Outputs = Spares() {
     list.fold(
       (),
-      batch => column.lines(batch, compiled.winners(batch), Outputs.borrow()),
-      (edit _, take lines) => {
-        print(lines)
-        Outputs.give_back(lines)
+      batch => compiled.answer(batch, Outputs.borrow()),
+      (edit _, take answers) => {
+        print(answers.lines)
+        Outputs.give_back(take answers.lines)
       },
     )
   }
@@ -96,13 +80,9 @@ fn who(rules: cli.File, paths: cli.File?) -> u8 {
 fn who_by_scan(rules: [Rule], take list: CheckedList) -> u8 {
   list.fold(
     (),
-    batch => {
-      paths = batch.paths()
-      report.owners(rules, paths, sequential.winners(rules, paths))
-    },
+    batch => lookup.scanned_lines(rules, batch.paths()),
     (edit _, take lines) => print(lines),
   )
-
   0
 }
 
@@ -124,9 +104,9 @@ fn print_agreement(rules: [Rule], paths: [List<u8>], scanned: [Int?], compiled: 
 fn run(command: Command) -> u8 {
   match command {
     :who(rules, paths, options) if options.scan =>
-      who_by_scan(read_rules(rules), check_paths(paths))
-    :who(rules, paths, _) => who(rules, paths)
-    :compare(rules, paths) => compare(read_rules(rules), read_paths(paths))
+      who_by_scan(read_rules(rules, ownership.parse), check_paths(paths))
+    :who(rules, paths, _) => who(read_rules(rules, Lookup.parse), check_paths(paths))
+    :compare(rules, paths) => compare(read_rules(rules, ownership.parse), read_paths(paths))
   }
 }
 

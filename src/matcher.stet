@@ -51,7 +51,7 @@ const part_size = 512
 
 // Returns the rule that wins each path.
 pub fn Matcher.winners(self, paths: Batch) -> List<Rank> {
-  proved require @is_complete() and paths.is_valid()
+  proved require @is_complete()
   claim result.size == paths.spans.size and @are_winners(paths.bytes, paths.spans, result)
 
   var winners = List<Rank>()

@@ -38,11 +38,13 @@ test "full buckets and tags that match by chance don't mislead a descent" {
   expect tree.table.ids.chunks(16).any(bucket => not bucket.has(root))
 
   paths = List.filled_by(40_000, n => copy "top/{n * 7919}/below/".bytes)
-  var batch = Batch.of(paths)
+  batch = Batch.of(paths)
   expect batch.spans[known.size..].any(span => tree.guess(batch.bytes, span).1 > "top/".size)
 
-  ids = tree.descend(batch.bytes, edit batch.spans)
-  for n, rest in batch.paths() {
+  var spans = copy batch.spans
+  ids = tree.descend(batch.bytes, edit spans)
+  for n, span in spans {
+    rest = span.within(batch.bytes)
     (id, expected) = if n < known.size { (known[n], "below/") } else { (top, "{n * 7919}/below/") }
     expect ids[n] == id and rest == expected.bytes
   }

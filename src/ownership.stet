@@ -21,22 +21,44 @@ pub data InvalidRule { line_number: Int, problem: pattern.Problem }
 
 const byte_order_mark: [u8] = [0xef, 0xbb, 0xbf]
 
+// One bad rule refuses the whole file, since skipping it would hand its paths to the wrong owners.
 pub fn parse(file: [u8]) -> List<Rule> {
+  claim if succeeds { result == rules_in(file) }
+
   var rules = List<Rule>()
-  each_rule(file, (take rule) => rules.push(rule))
+  lines = lines_of(file)
+  for index, line in lines {
+    invariant rules == rules_on(lines, index)
+
+    rules.push(parse_line(line, index + 1) else continue)
+  }
+
   rules
 }
 
-// One bad rule refuses the whole file, since skipping it would hand its paths to the wrong owners.
-pub fn each_rule(file: [u8], visit: fn(take Rule)) {
-  for index, whole_line in (file.strip_prefix(byte_order_mark) else file).lines() {
-    line = whole_line.trim_start()
-    if line.is_empty() or line.starts_with("#") { continue }
+pub fn lines_of(file: [u8]) -> List<[u8]> { (file.strip_prefix(byte_order_mark) else file).lines() }
 
-    line_number = index + 1
-    end = end_of_pattern(line)
-    parsed = pattern.parse(line[..end]) catch problem { fail InvalidRule { line_number, problem } }
-    visit(Rule { line_number, pattern: parsed, owners: parse_owners(line[end..]) })
+// Returns none for a blank line or a comment.
+pub fn parse_line(whole_line: [u8], line_number: Int) -> Rule? {
+  line = whole_line.trim_start()
+  if line.is_empty() or line.starts_with("#") { return none }
+
+  end = end_of_pattern(line)
+  parsed = pattern.parse(line[..end]) catch problem { fail InvalidRule { line_number, problem } }
+  Rule { line_number, pattern: parsed, owners: parse_owners(line[end..]) }
+}
+
+// A file's rules are what `parse_line` makes of its lines, in order.
+pub spec fn rules_in(file: [u8]) -> [Rule] { rules_on(lines_of(file), lines_of(file).size) }
+
+pub spec fn rules_on(lines: [[u8]], count: Int) -> [Rule] {
+  if not (0 < count <= lines.size <= 1 << 48) or lines[count - 1].size > 1 << 48 { return [] }
+
+  before = rules_on(lines, count - 1)
+  if (parse_line(lines[count - 1], count) catch _ { none }) is some(rule) {
+    before + [rule]
+  } else {
+    before
   }
 }
 

@@ -178,61 +178,67 @@ pub fn Piece.check(self) -> Int {
 pub fn Piece.parse(take self) -> (Batch, Int) {
   spec written = (old self).text().line_list()
   claim succeeds == path_list.are_valid(written)
-  claim if succeeds {
-    result.0.is_valid() and result.0.texts() == path_list.paths_in(written)
-  }
+  claim if succeeds { result.0.texts() == path_list.paths_in(written) }
 
   claim if succeeds { result.1 == written.size }
   claim if fails InvalidPath(invalid) { path_list.is_first_invalid(written, invalid.line) }
 
-  (lines, has_doubts) = find_lines(@bytes, @start, @end_of_lines())
+  var (lines, has_doubts) = find_lines(@bytes, @start, @end_of_lines())
   proof spans_are_the_lines(@bytes, @start, @end, @end_of_lines(), lines)
   proof if not has_doubts {
     plain_spans_are_paths(@bytes, @start, @end, @end_of_lines(), lines)
   }
 
   line_count = lines.size
-  var paths = Batch { bytes: take @bytes, spans: lines, needs_quotes: false }
-  if has_doubts { settle_doubts(edit paths, @end, proof_only(written)) }
-  (paths, line_count)
+  end = @end
+  var bytes = take @bytes
+  needs_quotes = has_doubts and settle_doubts(edit bytes, edit lines, end, proof_only(written))
+  (Batch(bytes, lines, needs_quotes), line_count)
 }
 
-// Narrows each line's span to its path, and drops the empty lines.
-simd fn settle_doubts(edit paths: Batch, end: Size, written: ProofOnly<List<List<u8>>>) {
-  proved require are_written(paths.bytes, end, paths.spans, written)
+// Narrows each line's span to its path, and drops the empty lines. Returns whether a path has to be
+// printed in quotes.
+simd fn settle_doubts(
+  edit bytes: List<u8>,
+  edit spans: List<Span>,
+  end: Size,
+  written: ProofOnly<List<List<u8>>>,
+) -> Bool {
+  proved require are_written(bytes, end, spans, written)
   claim succeeds == path_list.are_valid(written)
+  claim if succeeds { batch.are_paths(bytes, spans, result) }
   claim if succeeds {
-    paths.is_valid() and paths.texts() == path_list.paths_in(written)
+    spans.map(span => span.text(bytes)) == path_list.paths_in(written)
   }
 
   claim if fails InvalidPath(invalid) { path_list.is_first_invalid(written, invalid.line) }
 
-  spec (text, lines) = (paths.bytes, paths.spans)
-  for line, edit span in paths.spans {
-    invariant paths.spans.size == lines.size and paths.bytes.size == text.size
-    invariant every later in line..lines.size { paths.spans[later] == lines[later] }
+  var needs_quotes = false
+  spec (text, lines) = (bytes, spans)
+  for line, edit span in spans {
+    invariant spans.size == lines.size and bytes.size == text.size
+    invariant every later in line..lines.size { spans[later] == lines[later] }
     invariant if line < lines.size {
-      every at in lines[line].start..text.size { paths.bytes[at] == text[at] }
+      every at in lines[line].start..text.size { bytes[at] == text[at] }
     }
 
     invariant every done in 0..line {
-      paths.spans[done].end <= lines[done].end
-        and is_settled(paths.bytes, paths.spans[done], written[done], paths.needs_quotes)
+      spans[done].end <= lines[done].end
+        and is_settled(bytes, spans[done], written[done], needs_quotes)
     }
 
-    prove is_line(paths.bytes, span) and content(paths.bytes, span, end) == written[line]
-    spec before = paths.bytes
-    span = settled(edit paths.bytes, span, end, edit paths.needs_quotes) catch problem {
+    prove is_line(bytes, span) and content(bytes, span, end) == written[line]
+    spec before = bytes
+    span = settled(edit bytes, span, end, edit needs_quotes) catch problem {
       fail InvalidPath { line, problem }
     }
 
-    prove every done in 0..line {
-      paths.spans[done].text(paths.bytes) == paths.spans[done].text(before)
-    }
+    prove every done in 0..line { spans[done].text(bytes) == spans[done].text(before) }
   }
 
-  proof settled_spans_are_paths(paths.bytes, paths.spans, written, paths.needs_quotes)
-  paths.spans.retain(span => span.start < span.end)
+  proof settled_spans_are_paths(bytes, spans, written, needs_quotes)
+  spans.retain(span => span.start < span.end)
+  needs_quotes
 }
 
 // Returns the span of the line's path, which it may have to write over the line.

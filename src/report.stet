@@ -2,6 +2,12 @@
 import ./batch { Batch, Span, margin }
 import ./ownership { Rank, Rule }
 import ./path_list
+import ./sequential
+
+// What `who` has to print for these paths.
+pub spec fn right_listing(rules: [Rule], paths: [[u8]]) -> [u8] {
+  listing(rules, paths, sequential.right_winners(rules, paths), paths.size)
+}
 
 // A line for each path: the path, a tab, and its winning rule's owners with spaces between them.
 pub spec fn listing(rules: [Rule], paths: [[u8]], winners: [Int?], count: Int) -> [u8] {
@@ -90,7 +96,6 @@ fn OwnerColumn.span(self, winner: Rank) -> Span {
 // Returns the buffer, with a line for each path in place of what it had.
 pub fn OwnerColumn.lines(self, paths: Batch, winners: [Rank], take buffer: List<u8>) -> List<u8> {
   require winners.size == paths.spans.size
-  proved require paths.is_valid()
   claim result == listing(@rules, paths.texts(), ownership.positions_of(winners), winners.size)
 
   var out = buffer

@@ -7,7 +7,8 @@ test "lines of every size are printed as they plainly would be" (odd_path: List<
   if odd_path is some(path) { paths.insert(Sim.below(200), path) }
 
   winners = paths.map(_ => ownership.position_of(u32(Sim.below(rules.size + 1))))
-  batch = Batch { ..Batch.of(paths), needs_quotes: paths.any(path_list.needs_quotes) }
+  packed = Batch.of(paths)
+  batch = Batch(packed.bytes, packed.spans, paths.any(path_list.needs_quotes))
   var column = OwnerColumn()
   for rule in rules { column.add(rule) }
   expect column.lines(batch, winners.map(ownership.rank_of), copy "left over".bytes)

@@ -10,10 +10,16 @@ pub spec fn is_winner(rules: [Rule], path: [u8], winner: Int?) -> Bool {
     }
 }
 
-pub proof fn winner_is_unique(rules: [Rule], path: [u8], one: Int?, other: Int?) {
-  require is_winner(rules, path, one), is_winner(rules, path, other)
+pub spec fn right_winners(rules: [Rule], paths: [[u8]]) -> [Int?] {
+  paths.map(path => rules.find_last_where(rule => rule.pattern.accepts(path)))
+}
 
-  claim one == other
+// A path has only one winner, so any two matchers that keep the rule agree.
+pub proof fn winners_are_right(rules: [Rule], paths: [[u8]], winners: [Int?]) {
+  require winners.size == paths.size,
+    every at, path in paths { is_winner(rules, path, winners[at]) }
+
+  claim winners == right_winners(rules, paths)
 }
 
 // Returns the position of the rule that wins the path.
@@ -34,6 +40,9 @@ pub fn winner(rules: [Rule], path: [u8]) -> Int? {
 pub fn winners(rules: [Rule], paths: [List<u8>]) -> List<Int?> {
   claim result.size == paths.size
   claim every at, path in paths { is_winner(rules, path, result[at]) }
+  claim result == right_winners(rules, paths)
 
-  paths.map(path => winner(rules, path))
+  found = paths.map(path => winner(rules, path))
+  proof winners_are_right(rules, paths, found)
+  found
 }

@@ -1,0 +1,50 @@
+// What plain `who` answers from: the compiled matcher, and each rule's owners ready to print.
+import ./batch { Batch }
+import ./matcher { Compiler, Matcher }
+import ./ownership { Rank, Rule }
+import ./report { OwnerColumn }
+import ./sequential
+
+pub type Lookup { matcher: Matcher, column: OwnerColumn }
+  claim @matcher.is_complete() and @matcher.rules == @column.rules
+
+pub spec fn Lookup.rules(self) -> [Rule] { @matcher.rules }
+
+// Compiles each rule of an ownership file as it's read, so that they needn't all be kept.
+pub fn Lookup.parse(file: [u8]) -> Lookup {
+  claim if succeeds { result.rules() == ownership.rules_in(file) }
+
+  var compiler = Compiler(), column = OwnerColumn()
+  lines = ownership.lines_of(file)
+  for index, line in lines {
+    invariant compiler.rules == ownership.rules_on(lines, index) and column.rules == compiler.rules
+
+    rule = ownership.parse_line(line, index + 1) else continue
+    compiler.add(rule)
+    column.add(rule)
+  }
+
+  Lookup { matcher: compiler.finish(), column }
+}
+
+// The rule that wins each path of a batch, and the lines to print for them.
+pub data Answers { winners: List<Rank>, lines: List<u8> }
+
+// The lines go in the buffer, in place of what it had.
+pub fn Lookup.answer(self, paths: Batch, take buffer: List<u8>) -> Answers {
+  // Each path gets the owners of the last rule that matches it, or none if no rule does.
+  claim result.lines == report.right_listing(@rules(), paths.texts())
+  claim ownership.positions_of(result.winners) == sequential.right_winners(@rules(), paths.texts())
+
+  winners = @matcher.winners(paths)
+  proof sequential.winners_are_right(@rules(), paths.texts(), ownership.positions_of(winners))
+  lines = @column.lines(paths, winners, buffer)
+  Answers { winners, lines }
+}
+
+// The same lines as `Lookup.answer` gives, by the scan and the plain printer.
+pub fn scanned_lines(rules: [Rule], paths: [List<u8>]) -> List<u8> {
+  claim result == report.right_listing(rules, paths)
+
+  report.owners(rules, paths, sequential.winners(rules, paths))
+}

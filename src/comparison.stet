@@ -5,21 +5,59 @@ import ./matcher
 import ./ownership { Rule }
 import ./sequential
 
-// Returns the positions of the paths on which the two differ. Two rules with the same owners count
-// as different answers, since the mistake would show as soon as either rule was edited.
-pub fn differences(scanned: [Int?], compiled: [Int?]) -> List<Int> {
-  require scanned.size == compiled.size
+// What one side made of a whole list: the rule that wins each path, and the lines that `who`
+// prints.
+pub data Outcome { winners: List<Int?>, lines: List<List<u8>> }
 
-  claim every at in 0..scanned.size {
-    if scanned[at] != compiled[at] { result.has(at) }
+pub fn Outcome.new(take winners: List<Int?>, listing: [u8]) -> Outcome {
+  Outcome { winners, lines: listing.split_inclusive('\n').map(line => copy line) }
+}
+
+// Two rules with the same owners count as different answers, since the mistake would show as soon
+// as either rule was edited.
+spec fn differ_at(one: Outcome, other: Outcome, at: Int) -> Bool {
+  one.winners.get(at) != other.winners.get(at) or one.lines.get(at) != other.lines.get(at)
+}
+
+proof fn alike_everywhere(one: Outcome, other: Outcome, count: Int) {
+  require count
+    >= max(max(one.winners.size, one.lines.size), max(other.winners.size, other.lines.size))
+  require every at in 0..count { not differ_at(one, other, at) }
+
+  claim one == other
+
+  prove not differ_at(one, other, min(one.winners.size, other.winners.size))
+  prove not differ_at(one, other, min(one.lines.size, other.lines.size))
+  prove one.winners.size == other.winners.size and one.lines.size == other.lines.size
+  prove every at, winner in one.winners {
+    not differ_at(one, other, at) and other.winners[at] == winner
   }
 
-  claim every at in result { 0 <= at < scanned.size and scanned[at] != compiled[at] }
+  prove every at, line in one.lines { not differ_at(one, other, at) and other.lines[at] == line }
+}
 
+// Returns the positions of the paths on which the two differ, or that only one has.
+pub fn differences(scanned: Outcome, compiled: Outcome) -> List<Int> {
+  claim every at: Int { result.has(at) == differ_at(scanned, compiled, at) }
+  claim result.is_empty() == (scanned == compiled)
+
+  count = max(
+    max(scanned.winners.size, scanned.lines.size),
+    max(compiled.winners.size, compiled.lines.size),
+  )
   var found = List<Int>()
-  for at in 0..scanned.size {
-    if scanned[at] != compiled[at] { found.push(at) }
+  for at in 0..count {
+    invariant every done: Int {
+      found.has(done) == (done < at and differ_at(scanned, compiled, done))
+    }
+
+    is_alike = scanned.winners.get(at) == compiled.winners.get(at)
+      and scanned.lines.get(at) == compiled.lines.get(at)
+    if not is_alike { found.push(at) }
   }
+
+  prove if found.size > 0 { differ_at(scanned, compiled, found[0]) }
+  proof if found.is_empty() { alike_everywhere(scanned, compiled, count) }
 
   found
 }

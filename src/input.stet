@@ -69,6 +69,17 @@ pub fn CheckedList.fold<S: Owned, R: Copy + Owned>(
   }
 }
 
+// The whole list without its byte-order mark, for a plain reader. A file is read afresh.
+pub fn CheckedList.text(self) -> List<u8> {
+  match @source {
+    :held(pieces) => pieces.flat_map(lines => copy lines.text())
+    :file(list) => {
+      text = list.file.read_exact(0, list.size) else fail list.file.error(:busy)
+      text.strip_prefix([0xef, 0xbb, 0xbf]) else text
+    }
+  }
+}
+
 fn checked_paths(take lines: Piece) -> Batch {
   lines.parse().0 catch _ { panic("its lines were checked") }
 }
@@ -89,12 +100,27 @@ fn Verdict.add(self, edit line_count: Int) {
 }
 
 fn hold(take reader: io.Reader, piece_size: PieceSize) -> CheckedList {
+  spec is_whole = old reader.position() == 0 and old reader.end == system.no_limit
+  claim never uses files except [files.read]
+  claim every text: List<u8> {
+    if succeeds and is_whole and io.holds((old reader).name, text) {
+      result.source is :held(pieces) and are_pieces_of(pieces, path_list.without_mark(text))
+    }
+  }
+
   var pieces = List<Piece>(), line_count = 0
   while next_piece(edit reader, piece_size) is some(lines) {
-    pieces.push(lines)
-    edit latest = pieces[pieces.size - 1]
-    if line_count == 0 { latest.drop_byte_order_mark() }
+    invariant reader.name == (old reader).name and reader.end == (old reader).end
+    invariant every text: List<u8> {
+      if is_whole and io.holds(reader.name, text) { has_held(pieces, text, reader.position()) }
+    }
+
+    var latest = lines
+    if pieces.is_empty() { latest.drop_byte_order_mark() }
     Verdict.of(latest).add(edit line_count)
+    spec before = pieces
+    pieces.push(latest)
+    prove pieces[..before.size] == before
   }
 
   CheckedList { source: :held(pieces) }

@@ -24,6 +24,7 @@ test "the paths don't depend on where the pieces are cut" {
   text = "{byte_order_mark}a/b\r\n\n./c\n{long}\n{byte_order_mark}d\n\"e\\n\"\nz{ending}"
   for piece_size in 1..text.size + 2 {
     for is_file in [true, false] {
+      expect check_text(text, is_file, piece_size).text() == text.trim_prefix(byte_order_mark).bytes
       expect paths_of(check_text(text, is_file, piece_size))
         == ["a/b", "c", long, "{byte_order_mark}d", "e\n", last]
     }

@@ -66,3 +66,24 @@ pub proof fn cut_after_feed(before: [u8], after: [u8]) {
     cut_after_feed(before[end + 1..], after)
   }
 }
+
+spec fn joined(pieces: [Piece]) -> [u8] {
+  last = pieces.last() else return []
+  joined(pieces[..pieces.size - 1]) + last.text()
+}
+
+// Together the pieces are the text, and each but the last ends a line.
+spec fn are_pieces_of(pieces: [Piece], text: [u8]) -> Bool {
+  joined(pieces) == text and every at in 0..pieces.size - 1 { pieces[at].text().last() == '\n' }
+}
+
+// The pieces are a stream's text up to `end`.
+spec fn has_held(pieces: [Piece], text: [u8], end: Int) -> Bool {
+  0 <= end <= text.size
+    and are_pieces_of(pieces, path_list.without_mark(text[..end]))
+    and if pieces.last() is some(last) {
+      end > 0 and (end == text.size or (text[end - 1] == '\n' and last.text().last() == '\n'))
+    } else {
+      end == 0
+    }
+}

@@ -1,12 +1,11 @@
 // The command line: reads the two inputs, and prints what the other modules work out.
 import cli
 import io
-import ./comparison
+import ./comparison { Outcome }
 import ./input { CheckedList }
-import ./lookup { Lookup }
-import ./matcher
+import ./lookup { Answers, Lookup }
 import ./ownership { Rule }
-import ./path_list
+import ./path_list { InvalidPath }
 import ./report
 import ./sequential
 import ./spares { Spares }
@@ -42,8 +41,8 @@ fn read_rules<T: Owned>(file: cli.File, parse: fn([u8]) -> T fails ownership.Inv
   }
 }
 
-fn check_paths(file: cli.File?) -> CheckedList {
-  input.check(file?.path()) catch path_list.InvalidPath(invalid) {
+fn read_paths<T: Owned>(file: cli.File?, read: fn() -> T fails io.Error | InvalidPath) -> T {
+  read() catch InvalidPath(invalid) {
     fail InvalidLine {
       source: file?.text() else "stdin",
       line_number: invalid.line + 1,
@@ -52,28 +51,35 @@ fn check_paths(file: cli.File?) -> CheckedList {
   }
 }
 
-fn read_paths(file: cli.File?) -> List<List<u8>> {
-  check_paths(file)
-    .fold(List<List<u8>>(), paths => paths.paths(), (edit all, take more) => all.append(more))
-}
+fn check_paths(file: cli.File?) -> CheckedList { read_paths(file, () => input.check(file?.path())) }
 
 // A reader that stops early, as `head` does, ends the program quietly.
 fn print(bytes: [u8]) { io.with_stdout(add => add(bytes)) }
 
 locked port Outputs = Spares
 
-fn who(compiled: Lookup, take list: CheckedList) -> u8 {
+// Passes the answers to each piece of the list to `add`, in order. This is all of `who` but the
+// printing, so `compare` calls it too.
+fn answer_all<S: Owned>(
+  compiled: Lookup,
+  take list: CheckedList,
+  take initial: S,
+  add: concurrent fn(edit S, Answers) fails io.Error,
+) -> S {
   with Outputs = Spares() {
     list.fold(
-      (),
+      initial,
       batch => compiled.answer(batch, Outputs.borrow()),
-      (edit _, take answers) => {
-        print(answers.lines)
+      (edit total, take answers) => {
+        add(edit total, answers)
         Outputs.give_back(take answers.lines)
       },
     )
   }
+}
 
+fn who(compiled: Lookup, take list: CheckedList) -> u8 {
+  answer_all(compiled, list, (), (edit _, answers) => print(answers.lines))
   0
 }
 
@@ -86,16 +92,37 @@ fn who_by_scan(rules: [Rule], take list: CheckedList) -> u8 {
   0
 }
 
-fn compare(rules: [Rule], paths: [List<u8>]) -> u8 {
-  compiled = matcher.compile_and_match(rules, paths)
-  exit_code = print_agreement(rules, paths, sequential.winners(rules, paths), compiled)
+// The scan's side has its own reader and printer, so a slip in the quick ones shows as a
+// difference.
+fn compare(rules_file: cli.File, paths_file: cli.File?) -> u8 {
+  (rules, compiled) = read_rules(rules_file, file => (ownership.parse(file), Lookup.parse(file)))
+  list = check_paths(paths_file)
+  paths = read_paths(paths_file, () => path_list.parse(list.text()))
+  winners = sequential.winners(rules, paths)
+  listing = report.owners(rules, paths, winners)
+  exit_code =
+    print_agreement(rules, paths, Outcome(winners, listing), outcome_of_who(compiled, list))
 
   // The verdict goes out first, since timing a slow scan takes several more passes.
   if not paths.is_empty() { print("\n{comparison.timings(rules, paths)}") }
   exit_code
 }
 
-fn print_agreement(rules: [Rule], paths: [List<u8>], scanned: [Int?], compiled: [Int?]) -> u8 {
+fn outcome_of_who(compiled: Lookup, take list: CheckedList) -> Outcome {
+  all = answer_all(compiled, list, Answers { winners: [], lines: [] }, (edit total, answers) => {
+    total.winners.extend(answers.winners)
+    total.lines.extend(answers.lines)
+  })
+
+  Outcome(all.winners.map(ownership.position_of), all.lines)
+}
+
+fn print_agreement(rules: [Rule], paths: [List<u8>], scanned: Outcome, compiled: Outcome) -> u8 {
+  // If the two differ at all, the run fails.
+  claim if succeeds {
+    result == if scanned == compiled { 0 } else { exit_different }
+  }
+
   differing = comparison.differences(scanned, compiled)
   print(report.agreement(rules, paths, scanned, compiled, differing))
   if differing.is_empty() { 0 } else { exit_different }
@@ -106,7 +133,7 @@ fn run(command: Command) -> u8 {
     :who(rules, paths, options) if options.scan =>
       who_by_scan(read_rules(rules, ownership.parse), check_paths(paths))
     :who(rules, paths, _) => who(read_rules(rules, Lookup.parse), check_paths(paths))
-    :compare(rules, paths) => compare(read_rules(rules, ownership.parse), read_paths(paths))
+    :compare(rules, paths) => compare(rules, paths)
   }
 }
 

@@ -86,7 +86,13 @@ test "compare gives its verdict, and then the times" with scenarios {
 fn compare_with_wrong_answers() -> u8 {
   rules = ownership.parse("# Owners\na @ann @bo\nb\nc @ann @bo") catch _ { panic("it's valid") }
   paths = ["a", "b", "c", "d"].map(path => copy path.bytes)
-  print_agreement(rules, paths, [0, 1, 2, none], [2, none, 2, 0]) catch _ { exit_trouble }
+  scanned = outcome(rules, paths, [0, 1, 2, none])
+  compiled = outcome(rules, paths, [2, none, 2, 0])
+  print_agreement(rules, paths, scanned, compiled) catch _ { exit_trouble }
+}
+
+fn outcome(rules: [Rule], paths: [List<u8>], winners: [Int?]) -> Outcome {
+  Outcome(winners, report.owners(rules, paths, winners))
 }
 
 test "every path that differs is listed, and the run fails" with scenarios {
@@ -96,5 +102,40 @@ test "every path that differs is listed, and the run fails" with scenarios {
     + "3 rules, 4 paths, 3 differences\n"
   scenarios.run(compare_with_wrong_answers, autostart: false, () => {
     expect run_command("") == CommandResult { exit_code: 1, stdout: listing }
+  })
+}
+
+// This stands in for a run whose reader cut one path and split another, and whose printer lost an
+// owner, though the winning rule was right each time.
+fn compare_with_wrong_lines() -> u8 {
+  rules = ownership.parse("* @ann @bo") catch _ { panic("it's valid") }
+  paths = ["ab", "c", "d", "ef"].map(path => copy path.bytes)
+  compiled =
+    Outcome([0, 0, 0, 0, 0], "a\t@ann @bo\nc\t@ann\nd\t@ann @bo\ne\t@ann @bo\nf\t@ann @bo\n")
+  print_agreement(rules, paths, outcome(rules, paths, [0, 0, 0, 0]), compiled) catch _ {
+    exit_trouble
+  }
+}
+
+test "a line that who would print wrongly is a difference too" with scenarios {
+  listing = [
+    ["ab", `scan: "ab\t@ann @bo\n"`, `compiled: "a\t@ann @bo\n"`].join("\t"),
+    ["c", `scan: "c\t@ann @bo\n"`, `compiled: "c\t@ann\n"`].join("\t"),
+    ["ef", `scan: "ef\t@ann @bo\n"`, `compiled: "e\t@ann @bo\n"`].join("\t"),
+    "no path\tscan: no answer\tcompiled: @ann @bo (line 1)",
+    "1 rule, 4 paths, 4 differences\n",
+  ].join("\n")
+  scenarios.run(compare_with_wrong_lines, autostart: false, () => {
+    expect run_command("") == CommandResult { exit_code: 1, stdout: listing }
+  })
+}
+
+test "compare reads a list as who does" with scenarios {
+  with_tool(() => {
+    odd_list = "\u{feff}./docs/a\r\n\r\n\"docs/caf\\303\\251\\n\"\nb.js"
+    expect run_command("compare rules", input: odd_list).stdout
+      .starts_with("4 rules, 3 paths, 0 diff")
+    expect run_command("compare rules", input: "a\n\n/b\n")
+      == refusal(`"stdin", line 3: the path has to be relative to the repository's root`)
   })
 }

@@ -12,7 +12,7 @@ pub type Piece { bytes: List<u8>, start: Size, end: Size }
   claim @start <= @end < @bytes.size
   claim @start == @end or @bytes[@end - 1] == '\n' or @bytes[@end] == '\n'
 
-pub spec fn Piece.text(self) -> [u8] { @bytes[@start..@end] }
+pub fn Piece.text(self) -> [u8] { @bytes[@start..@end] }
 
 pub fn Piece.within(take bytes: List<u8>, start: Size, end: Size) -> Piece {
   require start <= end < bytes.size

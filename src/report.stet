@@ -1,5 +1,6 @@
 // What the commands print.
 import ./batch { Batch, Span, margin }
+import ./comparison { Outcome }
 import ./ownership { Rank, Rule }
 import ./path_list
 import ./sequential
@@ -173,23 +174,38 @@ fn add_owners(edit out: List<u8>, names: [List<u8>]) {
 pub fn agreement(
   rules: [Rule],
   paths: [List<u8>],
-  scanned: [Int?],
-  compiled: [Int?],
+  scanned: Outcome,
+  compiled: Outcome,
   differing: [Int],
 ) -> List<u8> {
   var out = List<u8>()
   for at in differing {
-    path_list.add_name(edit out, paths[at])
+    if paths.get(at) is some(path) {
+      path_list.add_name(edit out, path)
+    } else {
+      out.extend("no path")
+    }
+
+    is_same_rule = scanned.winners.get(at) == compiled.winners.get(at)
     out.extend("\tscan: ")
-    add_answer(edit out, rules, scanned[at])
+    add_outcome(edit out, rules, scanned, at, is_same_rule)
     out.extend("\tcompiled: ")
-    add_answer(edit out, rules, compiled[at])
+    add_outcome(edit out, rules, compiled, at, is_same_rule)
     out.push('\n')
   }
 
   out.extend("{rules.size.with_noun("rule", "rules")}, {paths.size.with_noun("path", "paths")}, ")
   out.extend("{differing.size.with_noun("difference", "differences")}\n")
   out
+}
+
+// If the two found the same rule, it's the lines that they'd print that differ.
+fn add_outcome(edit out: List<u8>, rules: [Rule], outcome: Outcome, at: Int, is_same_rule: Bool) {
+  if is_same_rule {
+    path_list.add_name(edit out, outcome.lines.get(at) else return out.extend("no line"))
+  } else {
+    add_answer(edit out, rules, outcome.winners.get(at) else return out.extend("no answer"))
+  }
 }
 
 fn add_answer(edit out: List<u8>, rules: [Rule], winner: Int?) {

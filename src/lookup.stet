@@ -27,19 +27,28 @@ pub fn Lookup.parse(file: [u8]) -> Lookup {
   Lookup { matcher: compiler.finish(), column }
 }
 
-// The rule that wins each path of a batch, and the lines to print for them.
-pub data Answers { winners: List<Rank>, lines: List<u8> }
+// The rule that wins each path of a batch, and the lines to print for them. No other module can
+// make or change one, and its claim holds however it's made here.
+pub type Answers {
+  pub readonly winners: List<Rank>,
+  pub readonly lines: List<u8>,
+  pub readonly rules: ProofOnly<List<Rule>>,
+  pub readonly paths: ProofOnly<List<List<u8>>>,
+}
+  // Each path gets the owners of the last rule that matches it, or none if no rule does.
+  claim @lines == report.right_listing(@rules, @paths)
+  claim ownership.positions_of(@winners) == sequential.right_winners(@rules, @paths)
+
+pub fn Answers.into_buffer(take self) -> List<u8> { take @lines }
 
 // The lines go in the buffer, in place of what it had.
 pub fn Lookup.answer(self, paths: Batch, take buffer: List<u8>) -> Answers {
-  // Each path gets the owners of the last rule that matches it, or none if no rule does.
-  claim result.lines == report.right_listing(@rules(), paths.texts())
-  claim ownership.positions_of(result.winners) == sequential.right_winners(@rules(), paths.texts())
+  claim result.rules == @rules() and result.paths == paths.texts()
 
   winners = @matcher.winners(paths)
   proof sequential.winners_are_right(@rules(), paths.texts(), ownership.positions_of(winners))
   lines = @column.lines(paths, winners, buffer)
-  Answers { winners, lines }
+  Answers { winners, lines, rules: proof_only(@rules()), paths: proof_only(paths.texts()) }
 }
 
 // The same lines as `Lookup.answer` gives, by the scan and the plain printer.

@@ -7,7 +7,7 @@ test "the lookup prints what the scan does, in place of what the buffer had" {
     + "\"docs/a\\tb.md\"\t@md\n"
     + "docs/x.js/y\t@web\n"
   answers = Lookup.parse(file).answer(Batch.of(paths), copy "left over".bytes)
-  expect answers == Answers { winners: [1, 2, 3, 4, 5], lines: copy expected.bytes }
+  expect answers.winners == [1, 2, 3, 4, 5] and answers.lines == expected.bytes
   expect scanned_lines(ownership.parse(file), paths) == expected.bytes
 }
 

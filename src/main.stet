@@ -72,15 +72,26 @@ fn answer_all<S: Owned>(
       batch => compiled.answer(batch, Outputs.borrow()),
       (edit total, take answers) => {
         add(edit total, answers)
-        Outputs.give_back(take answers.lines)
+        Outputs.give_back(answers.into_buffer())
       },
     )
   }
 }
 
 fn who(compiled: Lookup, take list: CheckedList) -> u8 {
-  answer_all(compiled, list, (), (edit _, answers) => print(answers.lines))
+  // It prints nothing but answers, whose lines are proved right.
+  claim never uses Stdout except [print_answers]
+
+  answer_all(compiled, list, (), (edit _, answers) => print_answers(answers))
   0
+}
+
+fn print_answers(answers: Answers) {
+  claim if succeeds {
+    io.printed() == report.right_listing(answers.rules, answers.paths)
+  }
+
+  print(answers.lines)
 }
 
 fn who_by_scan(rules: [Rule], take list: CheckedList) -> u8 {
@@ -109,12 +120,17 @@ fn compare(rules_file: cli.File, paths_file: cli.File?) -> u8 {
 }
 
 fn outcome_of_who(compiled: Lookup, take list: CheckedList) -> Outcome {
-  all = answer_all(compiled, list, Answers { winners: [], lines: [] }, (edit total, answers) => {
-    total.winners.extend(answers.winners)
-    total.lines.extend(answers.lines)
-  })
+  (winners, listing) = answer_all(
+    compiled,
+    list,
+    (List<Int?>(), List<u8>()),
+    (edit all, answers) => {
+      all.0.append(answers.winners.map(ownership.position_of))
+      all.1.extend(answers.lines)
+    },
+  )
 
-  Outcome(all.winners.map(ownership.position_of), all.lines)
+  Outcome(winners, listing)
 }
 
 fn print_agreement(rules: [Rule], paths: [List<u8>], scanned: Outcome, compiled: Outcome) -> u8 {

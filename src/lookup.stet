@@ -12,12 +12,14 @@ pub spec fn Lookup.rules(self) -> [Rule] { @matcher.rules }
 
 // Compiles each rule of an ownership file as it's read, so that they needn't all be kept.
 pub fn Lookup.parse(file: [u8]) -> Lookup {
+  claim succeeds == ownership.is_valid(file)
   claim if succeeds { result.rules() == ownership.rules_in(file) }
 
   var compiler = Compiler(), column = OwnerColumn()
   lines = ownership.lines_of(file)
   for index, line in lines {
     invariant compiler.rules == ownership.rules_on(lines, index) and column.rules == compiler.rules
+    invariant ownership.are_valid(lines[..index])
 
     rule = ownership.parse_line(line, index + 1) else continue
     compiler.add(rule)

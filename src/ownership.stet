@@ -1,4 +1,5 @@
 // The rules of an ownership file.
+import ./glob
 import ./pattern { Pattern }
 
 // A rule with no owners leaves the paths that it wins without any.
@@ -23,12 +24,13 @@ const byte_order_mark: [u8] = [0xef, 0xbb, 0xbf]
 
 // One bad rule refuses the whole file, since skipping it would hand its paths to the wrong owners.
 pub fn parse(file: [u8]) -> List<Rule> {
+  claim succeeds == is_valid(file)
   claim if succeeds { result == rules_in(file) }
 
   var rules = List<Rule>()
   lines = lines_of(file)
   for index, line in lines {
-    invariant rules == rules_on(lines, index)
+    invariant rules == rules_on(lines, index) and are_valid(lines[..index])
 
     rules.push(parse_line(line, index + 1) else continue)
   }
@@ -40,12 +42,53 @@ pub fn lines_of(file: [u8]) -> List<[u8]> { (file.strip_prefix(byte_order_mark) 
 
 // Returns none for a blank line or a comment.
 pub fn parse_line(whole_line: [u8], line_number: Int) -> Rule? {
+  spec text = whole_line.trim_start()
+  claim succeeds == is_valid_line(whole_line)
+  claim if succeeds { (result is none) == is_ignored(text) }
+  claim if succeeds and result is some(rule) {
+    rule.line_number == line_number
+      and rule.pattern.is_written(text[..pattern_size(text)])
+      and are_owners_in(rule.owners, text[pattern_size(text)..])
+  }
+
   line = whole_line.trim_start()
   if line.is_empty() or line.starts_with("#") { return none }
 
   end = end_of_pattern(line)
   parsed = pattern.parse(line[..end]) catch problem { fail InvalidRule { line_number, problem } }
   Rule { line_number, pattern: parsed, owners: parse_owners(line[end..]) }
+}
+
+pub spec fn is_valid(file: [u8]) -> Bool { are_valid(lines_of(file)) }
+
+pub spec fn are_valid(lines: [[u8]]) -> Bool {
+  every line in lines { is_valid_line(line) }
+}
+
+spec fn is_valid_line(line: [u8]) -> Bool {
+  text = line.trim_start()
+  is_ignored(text) or pattern.is_valid(text[..pattern_size(text)])
+}
+
+spec fn is_ignored(text: [u8]) -> Bool { text.is_empty() or text[0] == '#' }
+
+spec fn pattern_size(text: [u8]) -> Int { first_plain_space(text, 0) }
+
+spec fn first_plain_space(text: [u8], from: Int) -> Int {
+  decreases text.size - from
+  claim 0 <= result <= text.size
+
+  if not (0 <= from < text.size) { return text.size }
+  if text[from].is_space() and not glob.ends_in_escape(text, from) { return from }
+  first_plain_space(text, from + 1)
+}
+
+// The owners are the words before any comment.
+spec fn are_owners_in(owners: [[u8]], text: [u8]) -> Bool {
+  words = text.word_list()
+  owners.is_prefix_of(words)
+    and (every owner in owners { owner.first() != '#' })
+    and (owners.size == words.size or words[owners.size].first() == '#')
 }
 
 // A file's rules are what `parse_line` makes of its lines, in order.
@@ -64,8 +107,13 @@ pub spec fn rules_on(lines: [[u8]], count: Int) -> [Rule] {
 
 // A pattern runs up to the first space that isn't escaped.
 fn end_of_pattern(line: [u8]) -> Int {
+  claim result == pattern_size(line)
+
   var is_escaped = false
   for at, byte in line {
+    invariant is_escaped == glob.ends_in_escape(line, at)
+      and first_plain_space(line, at) == pattern_size(line)
+
     if byte.is_space() and not is_escaped { return at }
     is_escaped = byte == '\\' and not is_escaped
   }
@@ -74,8 +122,13 @@ fn end_of_pattern(line: [u8]) -> Int {
 }
 
 fn parse_owners(text: [u8]) -> List<List<u8>> {
+  claim are_owners_in(result, text)
+
   var owners = List<List<u8>>()
   for word in text.words() {
+    invariant owners + _rest.remaining() == text.word_list()
+    invariant every owner in owners { owner.first() != '#' }
+
     if word.starts_with("#") { break }
     owners.push(word)
   }

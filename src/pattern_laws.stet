@@ -94,9 +94,10 @@ proof fn latest_is_enough(
 
 // An anchored pattern never matches a deeper copy of its name: up to its first `**`, its segments
 // match the path's own first names.
-pub proof fn anchored_starts_at_root(pattern: Pattern, names: [[u8]], count: Int) {
-  require has_no_any_depth(pattern.steps, 0, count), pattern.matches(names)
+pub proof fn anchored_starts_at_root(pattern: Pattern, path: [u8], count: Int) {
+  require has_no_any_depth(pattern.steps, 0, count), pattern.accepts(path)
 
+  spec names = path.parts('/')
   claim count <= names.size and every at in 0..count { pattern.steps[at].accepts(names[at]) }
 
   one_name_each(pattern.steps, pattern.reach, names, 0, count, 0)
@@ -104,10 +105,11 @@ pub proof fn anchored_starts_at_root(pattern: Pattern, names: [[u8]], count: Int
 
 // A directory-only pattern matches just when its steps spell out a directory that the file is in.
 // So it matches everything beneath one, and the file's own name never counts.
-pub proof fn directory_only_matches_beneath(pattern: Pattern, names: [[u8]]) {
+pub proof fn directory_only_matches_beneath(pattern: Pattern, path: [u8]) {
   require pattern.reach is :beneath
 
-  claim pattern.matches(names)
+  spec names = path.parts('/')
+  claim pattern.accepts(path)
     == any end in 0..names.size { fits(pattern.steps, :file, names[..end], 0, 0) }
 
   beneath_some_directory(pattern.steps, names, 0, 0)

@@ -87,7 +87,7 @@ pub proof fn anchored_text_starts_at_root(text: [u8], pattern: Pattern, path: [u
     earlier < pattern.steps.size and pattern.steps[earlier].is_written(segments[earlier])
   }
 
-  one_name_each(pattern.steps, pattern.reach, names, 0, at + 1, 0)
+  anchored_starts_at_root(pattern, path, at + 1)
   tokens = glob.tokens_of(segments[at], segments[at].size)
   if pattern.steps[at] is :literal(name) { glob.literal_takes_one_name(tokens, name, names[at]) }
   if every byte in segments[at] { not glob.is_special(byte) } {

@@ -20,11 +20,15 @@ test "every key is still found after the table has grown" {
   }
 }
 
-test "keys with the same hash stay apart" {
+// A name's hash has to be its own, so these keys were found by a search.
+test "keys with the same tag stay apart" {
+  (a, b, far_group) = (Name("129555"), Name("135627"), 2_971_215_074)
+  expect tag_of(1, a.hash) == tag_of(1, b.hash) and tag_of(1, a.hash) == tag_of(far_group, a.hash)
+
   var table = NameTable<Int>()
-  table.insert(1, Name { bytes: "a", hash: 5 }, 10)
-  table.insert(1, Name { bytes: "b", hash: 5 }, 20)
-  expect table.get(1, Name { bytes: "a", hash: 5 }) == 10
-  expect table.get(1, Name { bytes: "b", hash: 5 }) == 20
-  expect table.get(2, Name { bytes: "a", hash: 4 }) is none
+  table.insert(1, a, 10)
+  table.insert(1, b, 20)
+  expect table.get(1, a) == 10
+  expect table.get(1, b) == 20
+  expect table.get(far_group, a) is none
 }

@@ -1,3 +1,7 @@
+import sim
+import ./path_list
+import ./piece { Piece }
+
 test "the lookup prints what the scan does, in place of what the buffer had" {
   file = "\u{feff}* @all\n# Docs\n/docs/ @ann \"bo\n/docs/old\n*.md @md\n/docs/**/*.js @web"
   paths = ["a", "docs/a", "docs/old/b", "docs/a\tb.md", "docs/x.js/y"].map(path => copy path.bytes)
@@ -16,4 +20,39 @@ test "a bad rule is refused with its line number" {
     line_number: 3,
     problem: :negated,
   }
+}
+
+// The proofs are about calls that return. A vector that read past a buffer's margin would panic, so
+// these names are of the sizes at which a word, a block or a margin ends.
+fn any_name() -> List<u8> {
+  size = sim.one_of([1, 1, 1, 2, 7, 8, 9, 23, 24, 25, 63, 64, 65, 127, 128, 129, 200])
+  var name = List.filled(size, sim.one_of([u8('a'), 'b']))
+  if Sim.below(3) == 0 {
+    name[Sim.below(size)] = sim.one_of([u8('c'), 0, 1, 0x80, 0xc3, 0xff])
+  }
+
+  name
+}
+
+fn any_rule(names: [List<u8>]) -> List<u8> {
+  segments = List.filled_by(1 + Sim.below(3), _ => {
+    if Sim.below(6) == 0 { return copy sim.one_of(["*", "**"]).bytes }
+    concat([sim.one_of(["", "", "", "*", "?"]), sim.one_of(names), sim.one_of(["", "", "", "*"])])
+  })
+
+  concat([sim.one_of(["", "/"]), segments.join("/"), sim.one_of(["", "/"]), " @", any_name()])
+}
+
+test "names of awkward sizes and bytes are answered, from a list's text on" (rule_count: u8) {
+  names = List.filled_by(4, _ => any_name())
+  file = List.filled_by(rule_count % 16, _ => any_rule(names)).join("\n")
+  list = List
+    .filled_by(
+      1 + Sim.below(20),
+      _ => List.filled_by(1 + Sim.below(4), _ => sim.one_of(names)).join("/"),
+    )
+    .join(sim.one_of(["\n", "\r\n"]))
+
+  expect Lookup.parse(file).answer(Piece.of(list).parse().0, []).lines
+    == scanned_lines(ownership.parse(file), path_list.parse(list))
 }

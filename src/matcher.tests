@@ -100,6 +100,12 @@ test "names and directories of every size are told apart" {
   check(patterns, model.combinations(names.map(name => name[..]), 3, "/"))
 }
 
+test "a substring is found across the blocks of a long name, beside short ones" {
+  stem = "n".repeat(each(60..70))
+  paths = ["{stem}ab", "{stem}{stem}ab{stem}", "{stem}a/b", "ab", "b", "{stem}{stem}/x.c/{stem}"]
+  check(["*ab*", "*ab", "/**/*.c", "/{stem}a/**/b"], paths)
+}
+
 test "a batch of several parts is answered in order" {
   rules = ownership.parse(List.filled_by(1020, n => "/top/{n * n * 7919}/").join("\n"))
   paths = List.filled_by(2 * part_size + 100, n => copy "top/{n * n * 7919}/file".bytes)

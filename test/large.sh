@@ -47,3 +47,9 @@ head -n 5000 sorted | "$PROGRAM" compare rules > report
 cat report
 grep -q '^2,000 rules, 5,000 paths, 0 differences$' report
 grep -q '^compiled  *[0-9]' report
+
+# With few rules the scan is quick, so `compare` can take a file of many pieces, with odd lines.
+head -n 20 rules > few_rules
+awk '{ print (NR % 7 ? $0 : "./" $0 "\r") } NR % 1000 == 0 { print "\n\"" $0 "\\t\"" }' shuffled > odd
+"$PROGRAM" compare few_rules odd > report
+grep -q '^20 rules, 50,050 paths, 0 differences$' report

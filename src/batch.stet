@@ -80,22 +80,12 @@ pub inline fn file_name_start(bytes: [u8], path: Span) -> Size {
   claim every at in result..path.end { bytes[at] != '/' }
 
   slashes = slashes_at(bytes, path.end - 64)
-  proof highest_bit(slashes)
-  prove every at in path.end - 64..path.end {
-    has_bit(slashes, at - path.end + 64) == (bytes[at] == '/')
-  }
 
   if (slashes != 0) | (path.end - path.start <= 64) {
     return max(path.end - slashes.leading_zeros(), path.start)
   }
 
   path.start + 1 + (bytes[path.start..path.end].find_last('/') else -1)
-}
-
-proof fn highest_bit(mask: u64) {
-  claim (mask == 0) == (mask.leading_zeros() == 64)
-  claim mask == 0 or has_bit(mask, 63 - mask.leading_zeros())
-  claim every k in 0..64 { k < 64 - mask.leading_zeros() or not has_bit(mask, k) }
 }
 
 // Returns how many of the `size` bytes from `a_at` and from `b_at` are alike before one differs.

@@ -44,11 +44,7 @@ pub fn compile(rules: [Rule], state_limit: Int = substrings.max_states) -> Match
   claim result.is_complete() and result.rules == rules
 
   var compiler = Compiler(state_limit)
-  for at, rule in rules {
-    invariant compiler.rules == rules[..at]
-
-    compiler.add(rule)
-  }
+  for rule in rules { compiler.add(rule) }
 
   compiler.finish()
 }
@@ -137,14 +133,6 @@ fn add_to_place(
   }
 
   id = places.add(shape.names, Place {})
-  prove (old places).directories.is_prefix_of(places.directories)
-  prove every other, node in places.nodes {
-    node.value.has_own_rules(earlier, places.directories[other])
-  } by {
-    if other >= old places.nodes.size {
-      prove every known in earlier { known.directory != places.directories[other] }
-    }
-  }
 
   var place = copy places.nodes[id].value
   match shape.tail {
@@ -158,19 +146,7 @@ fn add_to_place(
     :substring(_) | :ending(_) => {}
   }
 
-  spec before = places
   places.set(id, place)
-  prove every other, node in places.nodes {
-    node.value.has_own_rules(earlier + [cues], places.directories[other])
-  } by {
-    own_rules_with_one_more(
-      before.nodes[other].value,
-      node.value,
-      earlier,
-      cues,
-      places.directories[other],
-    )
-  }
 
   id
 }
@@ -239,10 +215,6 @@ fn Matcher.complete(edit self, id: NodeId, ending_rules: [(EndingId, Rank)]) {
       ending_rules,
       @rows.row(place.row),
     )
-  }
-
-  prove every done in 0..id {
-    @rows.row(@places.nodes[done].value.row) == (old self).rows.row(@places.nodes[done].value.row)
   }
 
   @places.set(id, place)

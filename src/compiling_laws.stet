@@ -73,26 +73,6 @@ spec fn Place.has_own_rules(self, all: [Cues], directory: [u8]) -> Bool {
     and is_last(all, :general(directory), @general)
 }
 
-proof fn own_rules_with_one_more(
-  before: Place,
-  after: Place,
-  all: [Cues],
-  cues: Cues,
-  directory: [u8],
-) {
-  spec is_own = cues.directory == directory
-  spec rank = all.size + 1
-
-  require before.has_own_rules(all, directory)
-  require after.file == if is_own and cues.file { rank } else { before.file }
-  require after.beneath == if is_own and cues.beneath { rank } else { before.beneath }
-  require after.direct_files
-    == if is_own and cues.direct_files { rank } else { before.direct_files }
-  require after.general == if is_own and cues.is_general { rank } else { before.general }
-
-  claim after.has_own_rules(all + [cues], directory)
-}
-
 // A substring has no marks but those of rules that look for it.
 spec fn are_marks_of(marks: Marks, text: [u8], all: [Cues], endings: [[u8]]) -> Bool {
   (marks.anywhere == 0 or (all.get(marks.anywhere - 1) is some(cues) and cues.anywhere == text))
@@ -139,14 +119,6 @@ proof fn one_more_is_marked(all: [Cues], cues: Cues, before: Added, added: Added
   require are_marked(all, before, endings), has_marked(added, before, cues, all.size + 1, endings)
 
   claim are_marked(all + [cues], added, endings)
-
-  prove every text, marks in added { are_marks_of(marks, text, all + [cues], endings) } by {
-    prove are_marks_of(own_marks(before, text), text, all, endings)
-  }
-
-  prove every at, earlier in all { is_marked(earlier, at + 1, added) } by {
-    prove is_marked(earlier, at + 1, before)
-  }
 }
 
 proof fn more_endings_are_harmless(all: [Cues], added: Added, endings: [[u8]], more: [[u8]]) {
@@ -232,10 +204,6 @@ proof fn ending_rules_are_kept(
   require are_distinct(more_directories)
 
   claim are_ending_rules(rules, all, more_directories, more_endings)
-
-  prove every id in directories.size..more_directories.size {
-    every cues in all { cues.directory != more_directories[id] }
-  }
 }
 
 proof fn one_more_ending_rule(
@@ -261,14 +229,6 @@ proof fn one_more_ending_rule(
   }
 
   claim are_ending_rules(rules, all + [cues], directories, endings)
-
-  prove every id: NodeId {
-    if id < directories.size {
-      are_own_endings(rules_at(rules, id), all + [cues], directories[id], endings)
-    }
-  } by {
-    ending_rules_of_a_place(before, all, directories, endings, id)
-  }
 }
 
 spec fn are_general_rules(general: [(Int, Pattern)], all: [Cues], rules: [Rule]) -> Bool {
@@ -362,16 +322,6 @@ proof fn what_is_above(matcher: Matcher, id: NodeId) {
   if id != root {
     name = name_tree.name_in(above, directory)
     name_tree.no_more_names(matcher.places, above + name, above.size)
-    prove (above + name)[above.size..] == name
-    prove every known in matcher.places.directories {
-      is_prefix(known, directory) == (known == directory or is_prefix(known, above))
-    } by {
-      if known.size < directory.size {
-        prove directory[..known.size] == (above + name)[..known.size]
-      }
-
-      if known.size <= above.size { prove directory[..known.size] == above[..known.size] }
-    }
   }
 }
 
@@ -405,9 +355,6 @@ proof fn row_is_inherited(
 proof fn one_more_byte(cues: Cues, start: [u8]) {
   claim cues.is_met_in(start)
     == (cues.is_met_at(start) or (start.size > 0 and cues.is_met_in(start[..start.size - 1])))
-
-  prove start[..start.size] == start
-  prove every end in 0..start.size { start[..start.size - 1][..end] == start[..end] }
 }
 
 proof fn own_or_inherited(all: [Cues], directory: [u8], own: Int, inherited: Int) {
@@ -415,11 +362,4 @@ proof fn own_or_inherited(all: [Cues], directory: [u8], own: Int, inherited: Int
   require is_last(all, :beneath(directory), own), is_last(all, :inherited(directory), inherited)
 
   claim is_last(all, :met_in(directory), max(own, inherited))
-
-  prove every cues in all {
-    cues.is_met_in(directory)
-      == (says_yes(cues, :beneath(directory)) or says_yes(cues, :inherited(directory)))
-  } by {
-    one_more_byte(cues, directory)
-  }
 }

@@ -80,27 +80,13 @@ pub fn Rows.add(edit self, above: RowStart, rules: [(EndingId, Rank)]) -> RowSta
   texts = @endings.texts
   var row = copy @ranks[above..][..texts.size + 1]
   for done, (id, rank) in rules {
-    invariant row.size == inherited.size and row[0] == inherited[0]
     invariant every at, text in texts {
       @endings.is_last_for(text, inherited[at + 1], rules[..done], row[at + 1])
     }
 
-    spec before = row
     for at, text in texts {
-      invariant row.size == before.size and row[0] == before[0]
-      invariant every each, own in texts {
-        row[each + 1]
-          == if each < at and @endings.is_ending_of(id, own) {
-            max(before[each + 1], rank)
-          } else {
-            before[each + 1]
-          }
-      }
-
       if text.ends_with(texts[id - 1]) { row[at + 1] = max(row[at + 1], rank) }
     }
-
-    prove rules[..done + 1] == rules[..done] + [(id, rank)]
   }
 
   @ranks.extend(row)

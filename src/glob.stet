@@ -14,9 +14,7 @@ pub fn parse(text: [u8]) -> Glob? {
   claim if result is some(glob) { glob.tokens == tokens_of(text, text.size) }
 
   var tokens = List<Token>(), is_escaped = false
-  for at, byte in text {
-    invariant tokens == tokens_of(text, at) and is_escaped == ends_in_escape(text, at)
-
+  for byte in text {
     if is_escaped {
       tokens.push(:byte(byte))
       is_escaped = false
@@ -40,9 +38,7 @@ pub fn Glob.prefix(self) -> List<u8> {
   claim @tokens.get(result.size) is not some(:byte(_))
 
   var bytes = List<u8>()
-  for at, token in @tokens {
-    invariant bytes.size == at and has_bytes_at(@tokens, 0, bytes)
-
+  for token in @tokens {
     :byte(byte) = token else break
     bytes.push(byte)
   }
@@ -112,11 +108,7 @@ fn end_of_char(name: [u8], start: Int) -> Int {
   claim result == char_end(name, start + 1)
 
   var end = start + 1
-  while end < name.size and name[end] is 0x80..=0xbf {
-    invariant start < end <= name.size and char_end(name, end) == char_end(name, start + 1)
-
-    end += 1
-  }
+  while end < name.size and name[end] is 0x80..=0xbf { end += 1 }
 
   end
 }

@@ -54,21 +54,7 @@ proof fn one_token_later(tokens: [Token], name: [u8], token_at: Int, at: Int) {
     spells_later(tokens, name, token_at + 1, char_end(name, at + 1))
   }
 
-  if at <= name.size {
-    one_token_later(tokens, name, token_at, at + 1)
-    if spells_later(tokens, name, token_at + 1, char_end(name, at + 2)) {
-      later_still(tokens, name, token_at + 1, char_end(name, at + 1), char_end(name, at + 2))
-    }
-  }
-}
-
-proof fn later_still(tokens: [Token], name: [u8], token_at: Int, early: Int, late: Int) {
-  require early <= late, spells_later(tokens, name, token_at, late)
-  decreases late - early
-
-  claim spells_later(tokens, name, token_at, early)
-
-  if early < late { later_still(tokens, name, token_at, early + 1, late) }
+  if at <= name.size { one_token_later(tokens, name, token_at, at + 1) }
 }
 
 proof fn only_stars_are_empty(tokens: [Token], name: [u8], token_at: Int) {

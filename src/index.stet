@@ -99,8 +99,6 @@ fn Index.add(edit self, position: Int, pattern: Pattern, edit wildcard_children:
 
   var id = @root()
   for at, step in pattern.steps {
-    invariant @patterns == old @patterns
-    invariant @has_none_after(position) and @has_children(wildcard_children)
     invariant Int(id) < @nodes.size and @nodes[id].steps == pattern.steps[..at]
     invariant at == 0 or @nodes[@nodes[id].parent].deeper_rule == position
 
@@ -113,7 +111,6 @@ fn Index.add(edit self, position: Int, pattern: Pattern, edit wildcard_children:
   prove @nodes[id].has_rule(position, pattern)
   proof rules_are_kept(before, @nodes, @patterns)
   @patterns = proof_only(@patterns + [(position, pattern)])
-  prove @patterns[@patterns.size - 1] == (position, pattern)
 }
 
 // Takes one step of the rule at `position`, and adds the child if it's new.

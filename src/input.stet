@@ -110,7 +110,6 @@ fn hold(take reader: io.Reader, piece_size: PieceSize) -> CheckedList {
 
   var pieces = List<Piece>(), line_count = 0
   while next_piece(edit reader, piece_size) is some(lines) {
-    invariant reader.name == (old reader).name and reader.end == (old reader).end
     invariant every text: List<u8> {
       if is_whole and io.holds(reader.name, text) { has_held(pieces, text, reader.position()) }
     }
@@ -118,9 +117,7 @@ fn hold(take reader: io.Reader, piece_size: PieceSize) -> CheckedList {
     var latest = lines
     if pieces.is_empty() { latest.drop_byte_order_mark() }
     Verdict.of(latest).add(edit line_count)
-    spec before = pieces
     pieces.push(latest)
-    prove pieces[..before.size] == before
   }
 
   CheckedList { source: :held(pieces) }

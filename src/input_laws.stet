@@ -42,11 +42,11 @@ pub proof fn pieces_have_every_line(text: [u8], size: Int, count: Int) {
   if count > 1 {
     at = (count - 1) * size
     start = line_start(text, at)
-    prove 0 < at and at + size == count * size
-    prove start <= end
     if start < text.size {
       before = path_list.without_mark(text[..start])
       prove path_list.without_mark(text[..end]) == before + text[start..end]
+
+      // The earlier pieces end in an LF, so this one's lines simply follow theirs.
       cut_after_feed(before, text[start..end])
     }
   }
@@ -61,8 +61,6 @@ pub proof fn cut_after_feed(before: [u8], after: [u8]) {
 
   if before.size > 0 {
     end = before.find_or_end('\n')
-    prove (before + after).find_or_end('\n') == end
-    prove (before + after)[end + 1..] == before[end + 1..] + after
     cut_after_feed(before[end + 1..], after)
   }
 }

@@ -42,9 +42,6 @@ pub simd fn Automaton.scan_all(self, bytes: [u8], spans: [Span], edit scans: [Sc
     invariant every at, span in spans { span.start < span.end or scans[at] == given[at] }
 
     @scan_group(edit blocks, bytes, spans, order[first..first + lanes], edit scans)
-    prove every at, number in order {
-      order[first..first + lanes].has(number) == (first <= at < first + lanes)
-    }
   }
 }
 
@@ -76,15 +73,6 @@ inline fn Automaton.scan_group(
     }
 
     has_more = @scan_blocks(edit blocks, bytes, spans, group, done, edit scans)
-    prove every at, span in spans {
-      if group.has(at) {
-        scans[at] == @scanned(given[at], part_of(span, bytes, 0, done + block_size))
-      }
-    } by {
-      (start, block) = (part_of(span, bytes, 0, done), part_of(span, bytes, done, block_size))
-      scan_in_two_parts(self, given[at], start, block)
-      prove start + block == part_of(span, bytes, 0, done + block_size)
-    }
 
     if not has_more { return }
     done += block_size
@@ -118,7 +106,6 @@ inline fn Automaton.scan_blocks(
 
   var sizes = [u16(0); lanes], states = [initial; lanes], steps: u16 = 0
   for lane in 0..lanes {
-    invariant steps <= block_size
     invariant every ready in 0..lane {
       sizes[ready] <= steps
         and states[ready] == scans[group[ready]].state
@@ -139,13 +126,11 @@ inline fn Automaton.scan_blocks(
   highest = highest_states(blocks.trail, sizes, steps)
   spec targets = spans.map(span => part_of(span, bytes, done, block_size))
   for lane in 0..lanes {
-    invariant scans.size == given.size
     invariant every at in 0..spans.size {
       scans[at] == if group[..lane].has(at) { @scanned(given[at], targets[at]) } else { given[at] }
     }
 
     proof trail_is_a_scan(self, blocks, states, steps, lane, given[group[lane]], sizes[lane])
-    prove blocks.texts[lane][..sizes[lane]] == targets[group[lane]]
     if sizes[lane] == 0 { continue }
     edit scan = scans[group[lane]]
     scan.state = blocks.trail[sizes[lane] - 1][lane]
@@ -161,15 +146,9 @@ fn Automaton.fill_trail(self, edit blocks: Blocks, from: [State; lanes], steps: 
 
   var states = from
   for at in 0..steps {
-    invariant blocks.texts == old blocks.texts and @has_filled(blocks, from, at)
     invariant every lane in 0..lanes { states[lane] == state_before(blocks.trail, from, at, lane) }
 
     for lane in 0..lanes {
-      invariant blocks.texts == old blocks.texts and @has_filled(blocks, from, at)
-      invariant every later in lane..lanes {
-        states[later] == state_before(blocks.trail, from, at, later)
-      }
-
       invariant every ready in 0..lane {
         states[ready] == blocks.trail[at][ready] and @is_filled(blocks, from, at, ready)
       }
@@ -191,16 +170,7 @@ inline fn highest_states(
 
   var highest = [initial; lanes]
   for at in 0..steps {
-    invariant every lane in 0..lanes {
-      highest[lane] == highest_in(trail, lane, min(sizes[lane], at))
-    }
-
     for lane in 0..lanes {
-      invariant every each in 0..lanes {
-        highest[each]
-          == highest_in(trail, each, min(sizes[each], if each < lane { at + 1 } else { at }))
-      }
-
       highest[lane] = max(highest[lane], if at < sizes[lane] { trail[at][lane] } else { initial })
     }
   }
@@ -227,18 +197,9 @@ fn by_size(spans: [Span]) -> List<Size> {
   }
 
   var (order, empty_count) = sorted_by_class(spans)
-  spec sorted = order
   order.remove_range(0, empty_count)
-  prove every number, span in spans {
-    span.start == span.end or order.get(place_of(spans, number) - empty_count) == number
-  }
 
   if order.last() is some(last) { order.grow_to(order.size.round_up(lanes), last) }
-  prove every at, number in order {
-    number < spans.size
-      and place_of(spans, number) == min(at + empty_count, sorted.size - 1)
-      and place_of(spans, number) >= empty_count
-  }
 
   order
 }
@@ -254,11 +215,7 @@ inline fn sorted_by_class(spans: [Span]) -> (List<Size>, Int) {
   }
 
   var places = [0; size_classes]
-  for done, span in spans {
-    invariant every class in 0..size_classes { places[class] == count_in(spans, class, done) }
-
-    places[size_class(span)] += 1
-  }
+  for span in spans { places[size_class(span)] += 1 }
 
   empty_count = places[0]
   var total = 0
@@ -275,7 +232,6 @@ inline fn sorted_by_class(spans: [Span]) -> (List<Size>, Int) {
   proof places_are_apart(spans)
   var order = List.filled(spans.size, Size(0))
   for number, span in spans {
-    invariant order.size == spans.size
     invariant every class in 0..size_classes {
       places[class] == class_start(spans, class) + count_in(spans, class, number)
     }
@@ -283,7 +239,6 @@ inline fn sorted_by_class(spans: [Span]) -> (List<Size>, Int) {
     invariant every done in 0..number { order[place_of(spans, done)] == done }
 
     edit place = places[size_class(span)]
-    prove place == place_of(spans, number)
     order[place] = number
     place += 1
   }

@@ -8,7 +8,6 @@ pub proof fn scan_in_two_parts(automaton: Automaton, from: Scan, first: [u8], re
     == automaton.scanned(from, first + rest)
 
   if rest.size > 0 {
-    prove (first + rest)[..first.size + rest.size - 1] == first + rest[..rest.size - 1]
     scan_in_two_parts(automaton, from, first, rest[..rest.size - 1])
   }
 }
@@ -21,16 +20,7 @@ pub proof fn scan_stays_in_range(automaton: Automaton, from: Scan, text: [u8]) {
   claim scan.state < automaton.marks.size
   claim scan.highest == from.highest or from.highest < scan.highest < automaton.marks.size
 
-  if text.last() is some(last) {
-    scan_stays_in_range(automaton, from, text[..text.size - 1])
-    prove is_column(
-      automaton.next,
-      automaton.columns[last],
-      last,
-      automaton.texts,
-      automaton.states,
-    )
-  }
+  if text.last() is some(last) { scan_stays_in_range(automaton, from, text[..text.size - 1]) }
 }
 
 spec fn is_group(group: [Size], bytes: [u8], spans: [Span]) -> Bool {
@@ -95,8 +85,6 @@ proof fn trail_is_a_scan(
 
   if size > 0 {
     trail_is_a_scan(automaton, blocks, states, steps, lane, from, size - 1)
-    prove automaton.is_filled(blocks, states, size - 1, lane)
-    prove blocks.texts[lane][..size][..size - 1] == blocks.texts[lane][..size - 1]
   }
 }
 
@@ -137,41 +125,15 @@ proof fn one_more_span(spans: [Span], class: Int, end: Int) {
   if class > 0 { one_more_span(spans, class - 1, end) }
 }
 
-proof fn no_spans(spans: [Span], class: Int) {
-  claim count_below(spans, class, 0) == 0
-
-  if class > 0 { no_spans(spans, class - 1) }
-}
-
 proof fn every_span_has_a_class(spans: [Span], end: Int) {
   require 0 <= end <= spans.size, every span in spans { span.start <= span.end }
 
   claim count_below(spans, size_classes, end) == end
 
-  if end == 0 {
-    no_spans(spans, size_classes)
-  } else {
+  if end > 0 {
     every_span_has_a_class(spans, end - 1)
     one_more_span(spans, size_classes, end - 1)
   }
-}
-
-proof fn counts_grow(spans: [Span], class: Int, early: Int, late: Int) {
-  require 0 <= early <= late <= spans.size
-  decreases late
-
-  claim count_in(spans, class, early) <= count_in(spans, class, late)
-
-  if early < late { counts_grow(spans, class, early, late - 1) }
-}
-
-proof fn starts_grow(spans: [Span], low: Int, high: Int) {
-  require 0 <= low <= high
-  decreases high
-
-  claim class_start(spans, low) <= class_start(spans, high)
-
-  if low < high { starts_grow(spans, low, high - 1) }
 }
 
 proof fn place_is_in_its_class(spans: [Span], number: Int) {
@@ -179,23 +141,12 @@ proof fn place_is_in_its_class(spans: [Span], number: Int) {
 
   spec class = size_class(spans[number])
   claim class_start(spans, class) <= place_of(spans, number) < class_start(spans, class + 1)
-
-  counts_grow(spans, class, number + 1, spans.size)
 }
 
 proof fn two_places_differ(spans: [Span], early: Int, late: Int) {
   require 0 <= early < late < spans.size, every span in spans { span.start <= span.end }
 
   claim place_of(spans, early) != place_of(spans, late)
-
-  (one, other) = (size_class(spans[early]), size_class(spans[late]))
-  place_is_in_its_class(spans, early)
-  place_is_in_its_class(spans, late)
-  if one == other {
-    counts_grow(spans, one, early + 1, late)
-  } else {
-    starts_grow(spans, min(one, other) + 1, max(one, other))
-  }
 }
 
 proof fn places_are_apart(spans: [Span]) {
@@ -208,8 +159,6 @@ proof fn places_are_apart(spans: [Span]) {
       and (place_of(spans, number) < empty_count) == (span.start == span.end)
   } by {
     place_is_in_its_class(spans, number)
-    starts_grow(spans, size_class(span) + 1, size_classes)
-    if size_class(span) > 0 { starts_grow(spans, 1, size_class(span)) }
   }
 
   claim every late in 0..spans.size {
@@ -219,8 +168,6 @@ proof fn places_are_apart(spans: [Span]) {
   }
 
   every_span_has_a_class(spans, spans.size)
-  starts_grow(spans, 1, size_classes)
-  prove class_start(spans, 1) == empty_count
 }
 
 proof fn taken_in_its_class(spans: [Span], class: Int, end: Int, place: Int) {
@@ -232,8 +179,6 @@ proof fn taken_in_its_class(spans: [Span], class: Int, end: Int, place: Int) {
 
   if place - class_start(spans, class) < count_in(spans, class, end - 1) {
     taken_in_its_class(spans, class, end - 1, place)
-  } else {
-    prove place_of(spans, end - 1) == place
   }
 }
 

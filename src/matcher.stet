@@ -57,8 +57,6 @@ pub fn Matcher.winners(self, paths: Batch) -> List<Rank> {
   var winners = List<Rank>()
   winners.reserve_exact(paths.spans.size)
   while winners.size < paths.spans.size {
-    invariant winners.size <= paths.spans.size and @are_winners(paths.bytes, paths.spans, winners)
-
     spans = paths.spans[winners.size..].first_items(part_size)
     winners.append(@part_winners(paths.bytes, spans))
   }
@@ -159,7 +157,6 @@ fn Matcher.scan_rest(
           @automaton.scanned(directory_scans[at], spans[number].text(bytes)),
         )
     } by {
-      prove @is_located(bytes, paths[number], parts, ids, number)
       substrings.scan_in_two_parts(
         @automaton,
         starts[at],
@@ -169,8 +166,6 @@ fn Matcher.scan_rest(
     }
   } else {
     for number, edit span in spans {
-      invariant spans.size == parts.files.size
-      invariant every later in number..spans.size { spans[later] == parts.files[later] }
       invariant every done in 0..number {
         spans[done].is_in(bytes) and spans[done].text(bytes) == parts.rest_of(bytes, done)
       }
@@ -203,16 +198,14 @@ simd fn Matcher.decide(
   var winners = List.filled(scans.size, Rank(0))
   var walk = Walk(@general), last_walked: [u8] = []
   for number, scan in scans {
-    invariant winners.size == spans.size and @are_winners(bytes, spans, winners[..number])
+    // The walk is kept from one path to the next, and is right for the last that it was given.
     invariant walk.is_ready(@general, last_walked)
 
     directory = parts.directory_of[number]
     (id, rest) = (ids[directory], parts.directories[directory])
     spec text = spans[number].text(bytes)
     prove @is_located(bytes, spans[number], parts, ids, number)
-    prove @has_scanned(bytes, parts, ids, number, scan)
     var winner = @quick_winner(bytes, id, rest, parts.files[number], scan)
-    prove is_last(@cues, :met_by(text), winner)
 
     place = @places.nodes[id].value
     proof winner_or_general(self, id, text, winner)
@@ -291,17 +284,11 @@ fn Matcher.rescan(self, id: NodeId, directories: [u8], file: [u8]) -> Rank {
   var state = place.state, winner = place.beneath, rest = directories
   spec var above = known
   while rest.cut('/') is (name, some(below)) {
-    invariant path == above + rest + file and is_prefix(known, above) and is_directory(rest)
-    invariant @has_come_to(above, state, winner)
-
     spec directory = above + name + "/".bytes
-    prove rest == name + "/".bytes + below
     prove path == directory + below + file
     proof none_deeper_in_a_start(@places, above + name, path, known.size)
     (state, winner) =
       @enter_directory(place.row, state, winner, name, proof_only(known), proof_only(above))
-    prove is_prefix(directory, path)
-    prove every cues in @cues { cues.directory != directory }
     proof own_or_inherited(@cues, directory, 0, winner)
     rest = below
     spec above = directory
@@ -337,8 +324,6 @@ fn Matcher.enter_directory(
     scan_meets_cues(self, above, state, beneath, name)
     marks_meet_cues(self, directory)
     row_meets_cues(self, row, place, above + name)
-    prove rooted(directory)[..directory.size] == rooted(above + name)
-    prove directory[..directory.size - 1] == above + name
   }
 
   by_substring = max(marks[scan.highest].anywhere, marks[inside].anywhere)

@@ -1,17 +1,6 @@
 // Why the matcher's stages, together, find the last rule that matches. None of this is compiled.
 part of matcher
 
-proof fn one_byte_shorter(wanted: [u8], text: [u8]) {
-  claim is_suffix(wanted, text)
-    == (wanted == text or (text.size > 0 and is_suffix(wanted, text[1..])))
-}
-
-proof fn suffixes_nest(one: [u8], other: [u8], text: [u8]) {
-  require is_suffix(other, text)
-
-  claim is_suffix(one, other) == (is_suffix(one, text) and one.size <= other.size)
-}
-
 // The marks at a text's end have the last rules of those whose substrings it ends with, and the
 // longest of its endings.
 proof fn marks_have_the_last(all: [Cues], added: Added, endings: [[u8]], text: [u8]) {
@@ -33,29 +22,7 @@ proof fn marks_have_the_last(all: [Cues], added: Added, endings: [[u8]], text: [
     if cues.ending is some(wanted) and is_suffix(wanted + "/".bytes, text) { marks.is_past_ending }
   }
 
-  prove are_marks_of(own_marks(added, text), text, all, endings)
-  prove every at, cues in all { is_marked(cues, at + 1, added) }
-  if text.size > 0 {
-    marks_have_the_last(all, added, endings, text[1..])
-    prove every cues in all {
-      (if cues.anywhere is some(wanted) {
-        is_suffix(wanted, text) == (wanted == text or is_suffix(wanted, text[1..]))
-      })
-        and (if cues.at_end is some(wanted) {
-          is_suffix(wanted, text) == (wanted == text or is_suffix(wanted, text[1..]))
-        })
-        and if cues.ending is some(wanted) {
-          is_suffix(wanted, text) == (wanted == text or is_suffix(wanted, text[1..]))
-            and is_suffix(wanted + "/".bytes, text)
-              == (wanted + "/".bytes == text or is_suffix(wanted + "/".bytes, text[1..]))
-        }
-    } by {
-      one_byte_shorter(cues.anywhere else [], text)
-      one_byte_shorter(cues.at_end else [], text)
-      one_byte_shorter(cues.ending else [], text)
-      one_byte_shorter((cues.ending else []) + "/".bytes, text)
-    }
-  }
+  if text.size > 0 { marks_have_the_last(all, added, endings, text[1..]) }
 }
 
 proof fn marks_meet_cues(matcher: Matcher, start: [u8]) {
@@ -79,15 +46,6 @@ proof fn marks_meet_cues(matcher: Matcher, start: [u8]) {
     matcher.rows.endings.texts,
     rooted(start),
   )
-  if start.last() == '/' {
-    before = rooted(start[..start.size - 1])
-    prove rooted(start) == before + "/".bytes
-    prove every cues in matcher.cues {
-      if cues.ending is some(wanted) and is_suffix(wanted, before) {
-        is_suffix(wanted + "/".bytes, rooted(start))
-      }
-    }
-  }
 }
 
 // The rules whose places are on the way down a text are those on the way to its deepest place.
@@ -97,24 +55,12 @@ proof fn deepest_has_them_all(matcher: Matcher, place: [u8], text: [u8]) {
   claim every cues in matcher.cues {
     is_prefix(cues.directory, text) == is_prefix(cues.directory, place)
   }
-
-  prove every known in matcher.places.directories {
-    is_prefix(known, text) == is_prefix(known, place)
-  } by {
-    if known.size <= place.size { prove text[..known.size] == place[..known.size] }
-  }
 }
 
 proof fn none_deeper_in_a_start(tree: NameTree<Place>, start: [u8], text: [u8], size: Int) {
   require is_prefix(start, text), tree.has_none_deeper(text, size)
 
   claim tree.has_none_deeper(start, size)
-
-  prove every known in tree.directories {
-    if is_prefix(known, start) { is_prefix(known, text) }
-  } by {
-    prove text[..known.size] == start[..known.size]
-  }
 }
 
 // The deepest place's row has the last rule for the ending that the automaton has found.
@@ -130,17 +76,6 @@ proof fn row_meets_cues(matcher: Matcher, row: RowStart, place: [u8], start: [u8
   substrings.state_has_the_marks(matcher.automaton, text)
   marks_have_the_last(matcher.cues, matcher.automaton.added, endings, text)
   deepest_has_them_all(matcher, place, start)
-  id = marks_at_end(matcher.automaton.added, text).ending
-  prove matcher.rows.ranks.get(row + id) == matcher.rows.row(row)[id]
-  if id != 0 {
-    prove every cues in matcher.cues {
-      cues.has_ending(start, text) == cues.has_ending(place, endings[id - 1])
-    } by {
-      suffixes_nest(cues.ending else [], endings[id - 1], text)
-    }
-
-    prove is_last(matcher.cues, :ending(place, endings[id - 1]), matcher.rows.row(row)[id])
-  }
 }
 
 // Beyond the deepest place, the highest state of a scan has the last rule that it met. That is,
@@ -163,30 +98,14 @@ proof fn scan_meets_cues(matcher: Matcher, start: [u8], state: State, rank: Int,
   marks_meet_cues(matcher, whole)
   if rest.size > 0 {
     shorter = rest[..rest.size - 1]
-    prove whole[..whole.size - 1] == start + shorter
-    prove rooted(whole)[..whole.size] == rooted(start + shorter)
-    none_deeper_in_a_start(matcher.places, start + shorter, whole, start.size)
     scan_meets_cues(matcher, start, state, rank, shorter)
-    prove scan.state == matcher.state_after(whole)
     if not marks[scan.highest].is_past_ending {
-      earlier = matcher.automaton.scanned(Scan { state }, shorter).highest
-      prove not marks[earlier].is_past_ending and not marks[scan.state].is_past_ending
-      prove marks[scan.highest].anywhere == max(marks[earlier].anywhere, marks[scan.state].anywhere)
-      prove every cues in matcher.cues { cues.directory != whole } by {
-        prove is_prefix(whole, whole)
-      }
-
       prove every cues in matcher.cues {
         cues.is_met_in(whole)
           == (cues.is_met_in(start + shorter) or says_yes(cues, :anywhere(rooted(whole))))
       } by {
         one_more_byte(cues, whole)
       }
-    }
-  } else {
-    prove whole == start
-    prove marks[substrings.initial] == Marks {} by {
-      substrings.state_has_the_marks(matcher.automaton, [])
     }
   }
 }
@@ -273,11 +192,7 @@ proof fn deepest_for_the_file(tree: NameTree<Place>, id: NodeId, directory: [u8]
   claim tree.is_deepest(id, directory + file)
 
   path = directory + file
-  prove path[directory.size..] == file
   name_tree.no_more_names(tree, path, directory.size)
-  prove every known in tree.directories {
-    known.size > directory.size or path[..known.size] == directory[..known.size]
-  }
 }
 
 proof fn path_is_located(
@@ -307,10 +222,6 @@ proof fn path_is_located(
 
   (known, rest, file) =
     (matcher.places.directories[ids[at]], parts.directories[at], parts.files[number])
-  prove path.text(bytes) == directory.text(bytes) + file.text(bytes)
-  prove rest.text(bytes) == directory.text(bytes)[known.size..]
-  prove directory.text(bytes) == known + rest.text(bytes)
-  prove bytes[file.start - rest.size()..file.start] == bytes[path.start..file.start][known.size..]
   deepest_for_the_file(matcher.places, ids[at], directory.text(bytes), file.text(bytes))
 }
 
@@ -386,8 +297,6 @@ proof fn winner_or_general(matcher: Matcher, id: NodeId, path: [u8], rank: Int) 
   } by {
     cues_are_right(cues, matcher.rules[at].pattern, path)
   }
-
-  prove every end in 0..known.size + 1 { known[..end] == path[..end] }
 }
 
 proof fn cues_are_right(cues: Cues, pattern: Pattern, path: [u8]) {

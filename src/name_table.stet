@@ -99,7 +99,6 @@ inline fn NameTable.position<V>(self, group: Int, name: Name) -> Int? {
   var at = Int(tag) & mask
   spec first = at
   loop {
-    invariant 0 <= at < @slots.size
     invariant every passed, slot in @slots {
       if comes_before(first, passed, at) and slot.tag == tag {
         @entries.get(slot.entry_number - 1) is not some(_)
@@ -147,10 +146,7 @@ fn doubled(slots: [Slot]) -> List<Slot> {
   claim every slot in slots { slot.entry_number == 0 or result.has(slot) }
 
   var larger = List.filled(slots.size * 2, Slot {})
-  for at, slot in slots {
-    invariant are_probed_in_turn(larger)
-    invariant every done in 0..at { slots[done].entry_number == 0 or larger.has(slots[done]) }
-
+  for slot in slots {
     if slot.entry_number != 0 { place(edit larger, slot) }
   }
 
@@ -166,6 +162,7 @@ fn place(edit slots: [Slot], slot: Slot) {
   var at = Int(slot.tag) & mask
   spec first = at
   while slots[at].entry_number != 0 {
+    // A later search will pass these same slots, since none of them is empty.
     invariant 0 <= at < slots.size and are_taken_before(slots, first, at)
 
     proof next_slot(slots.size, at)

@@ -134,7 +134,6 @@ pub inline fn NameTree.child(self, parent: NodeId, bytes: [u8], at: Size, size: 
     if directory == @directories[parent] + name + "/".bytes { found is not none }
   } by {
     has_parent(self, id, @directories[parent], name)
-    prove @table.ids[@table.slots[id - 1]] == id
   }
 
   if found is some(slot) { @table.ids[slot] } else { root }
@@ -156,8 +155,6 @@ pub simd fn NameTree.descend<T>(self, bytes: [u8], edit directories: [Span]) -> 
   guesses = directories.map(directory => @guess(bytes, directory))
   var ids = List.filled(guesses.size, root)
   for number, (slot, guessed_size) in guesses {
-    invariant ids.size == given.size == directories.size
-    invariant every later in number..given.size { directories[later] == given[later] }
     invariant every done in 0..number {
       @is_deepest(ids[done], given[done].text(bytes))
         and directories[done].start == given[done].start + @directories[ids[done]].size
@@ -169,7 +166,6 @@ pub simd fn NameTree.descend<T>(self, bytes: [u8], edit directories: [Span]) -> 
     node = @nodes[id]
     common = batch.common_size(bytes, directory.start, @paths, node.path_start, node.path_size)
     if node.path_size != size or common != size { (id, size) = @deepest_by_names(bytes, directory) }
-    prove @is_deepest(id, directory.text(bytes)) and size == @directories[id].size
     directory.start += size
     ids[number] = id
   }
@@ -222,14 +218,11 @@ fn NameTree.deepest_by_names(self, bytes: [u8], directory: Span) -> (NodeId, Siz
 
     child = @child(id, bytes, at, size)
     spec done = at - directory.start
-    prove text[done..done + size] == bytes[at..at + size]
-    prove text[..done + size + 1] == @directories[id] + bytes[at..at + size] + "/".bytes
     proof next_name(self, text, done, done + size, @nodes[id].hash)
     if child == root { break }
     (id, at) = (child, at + size + 1)
   }
 
-  prove text[at - directory.start..] == bytes[at..directory.end]
   proof no_more_names(self, text, at - directory.start)
   (id, at - directory.start)
 }
@@ -300,12 +293,7 @@ fn NameTree.push<T>(edit self, take node: Node<T>) -> NodeId {
   @directories = proof_only(@directories + [directory])
   if not @table.has_room_for(@nodes.size) {
     @table = @table.doubled()
-    for earlier in 1..id {
-      invariant @table.hashes.size == earlier - 1
-      invariant every done in 1..earlier { @table.hashes[done - 1] == @nodes[done].hash }
-
-      @table.add(@nodes[earlier].hash, earlier)
-    }
+    for earlier in 1..id { @table.add(@nodes[earlier].hash, earlier) }
   }
 
   @table.add(@nodes[id].hash, id)

@@ -74,9 +74,9 @@ spec fn byte_in_word(name: [u8], at: Int, k: Int) -> u64 {
 proof fn masked_words(words: [u8], size: Int, name: [u8]) {
   require words.size == short_size, 0 <= size <= short_size, name == words[..size]
 
-  claim (words.load_le64(0) & word_masks[size][0]) == word_of(name, 0) by { cases size }
-  claim (words.load_le64(8) & word_masks[size][1]) == word_of(name, 8) by { cases size }
-  claim (words.load_le64(16) & word_masks[size][2]) == word_of(name, 16) by { cases size }
+  claim (words.load_le64(0) & word_masks[size][0]) == word_of(name, 0)
+  claim (words.load_le64(8) & word_masks[size][1]) == word_of(name, 8)
+  claim (words.load_le64(16) & word_masks[size][2]) == word_of(name, 16)
 }
 
 // The mask has the slashes from `at` on that are in the block, and there are none before it.
@@ -95,10 +95,6 @@ proof fn next_slash(slashes: u64, bytes: [u8], at: Int, block_start: Int) {
   spec end = block_start + masks.first_set_bit(slashes)
   claim at <= end and every before in at..end { bytes[before] != '/' }
   claim slashes == 0 or bytes[end] == '/'
-
-  prove every before in max(at, block_start)..end {
-    not has_bit(slashes, before - block_start) and bytes[before] != '/'
-  }
 }
 
 // A path can be cut into a directory and a last name in only one way.
@@ -110,16 +106,10 @@ pub proof fn has_parent<T>(tree: NameTree<T>, id: Int, parent: [u8], name: [u8])
   claim name_in(parent, tree.directories[id]) == name
 
   (own, above) = (tree.directories[id], tree.directories[tree.nodes[id].parent])
-  if above.size < parent.size {
-    prove own[parent.size - 1] == name_in(above, own)[parent.size - 1 - above.size]
-  }
 
   if above.size > parent.size {
     prove own[above.size - 1] == name[above.size - 1 - parent.size]
   }
-
-  prove above.size == parent.size
-  prove above == own[..above.size]
 }
 
 // Each directory in a node's path has a node of its own.
@@ -131,13 +121,7 @@ pub proof fn has_ancestors<T>(tree: NameTree<T>, id: Int, slash: Int) {
 
   (own, parent) = (tree.directories[id], tree.nodes[id].parent)
   above = tree.directories[parent]
-  if slash < above.size {
-    has_ancestors(tree, parent, slash)
-    prove above[..slash + 1] == own[..slash + 1]
-  } else {
-    if slash < own.size - 1 { prove own[slash] == name_in(above, own)[slash - above.size] }
-    prove own[..slash + 1] == own
-  }
+  if slash < above.size { has_ancestors(tree, parent, slash) }
 }
 
 // One step of a descent, through the name from `at` to the slash at `end`.
@@ -150,21 +134,13 @@ proof fn next_name<T>(tree: NameTree<T>, text: [u8], at: Int, end: Int, hash: u6
     or any id in 1..tree.nodes.size { tree.directories[id] == text[..end + 1] }
 
   prove text[..end + 1] == text[..at] + text[at..end] + "/".bytes
-  prove every id, known in tree.directories {
-    if known == text[..end + 1] { tree.nodes[id].hash == hash_of(hash, text[at..end]) }
-  } by {
-    has_parent(tree, id, text[..at], text[at..end])
-  }
 
   prove every id, known in tree.directories {
     if known.size > at and is_prefix(known, text) {
       any above in 1..tree.nodes.size { tree.directories[above] == text[..end + 1] }
     }
   } by {
-    prove text[known.size - 1] == '/'
-    if known.size <= end { prove text[at..end][known.size - 1 - at] == '/' }
     has_ancestors(tree, id, end)
-    prove known[..end + 1] == text[..end + 1]
   }
 }
 

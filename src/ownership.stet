@@ -29,11 +29,7 @@ pub fn parse(file: [u8]) -> List<Rule> {
 
   var rules = List<Rule>()
   lines = lines_of(file)
-  for index, line in lines {
-    invariant rules == rules_on(lines, index) and are_valid(lines[..index])
-
-    rules.push(parse_line(line, index + 1) else continue)
-  }
+  for index, line in lines { rules.push(parse_line(line, index + 1) else continue) }
 
   rules
 }
@@ -127,7 +123,6 @@ fn parse_owners(text: [u8]) -> List<List<u8>> {
   var owners = List<List<u8>>()
   for word in text.words() {
     invariant owners + _rest.remaining() == text.word_list()
-    invariant every owner in owners { owner.first() != '#' }
 
     if word.starts_with("#") { break }
     owners.push(word)

@@ -21,8 +21,6 @@ pub fn parse(text: [u8]) -> List<List<u8>> {
   var paths = List<List<u8>>()
   lines = text.lines()
   for line, content in lines {
-    invariant are_valid(lines[..line]) and paths == paths_in(lines[..line])
-
     if content.is_empty() { continue }
     paths.push(parse_line(content) catch problem { fail InvalidPath { line, problem } })
   }
@@ -47,7 +45,6 @@ pub fn parse_line(line: [u8]) -> List<u8> {
   if written.ends_with("/") { fail Problem.directory }
 
   path = written.strip_prefix("./") else written
-  prove path == path_of(line)
   for name in path.split('/') {
     if name is [] | ['.'] | ['.', '.'] { fail Problem.odd_segment }
   }

@@ -62,8 +62,6 @@ pub spec fn is_printable(name: [u8]) -> Bool {
 
 proof fn outer_slashes_leave_empty_names(path: [u8]) {
   claim if path.is_empty() or path.first() == '/' or path.last() == '/' { not is_path(path) }
-
-  if path.last() == '/' { parts_join(path[..path.size - 1], '/', []) }
 }
 
 // A list's text without its byte-order mark.

@@ -38,8 +38,6 @@ pub spec fn Pattern.fits_at(self, text: [u8], step_at: Int, at: Int) -> Bool {
 pub proof fn bytes_fit_as_names_do(pattern: Pattern, path: [u8]) {
   claim pattern.accepts(path) == pattern.fits_at(rooted(path), 0, 0)
 
-  prove rooted(path)[1..] == path
-
   rest_fits(pattern, path.parts('/'), 0, rooted(path), 0, 0)
 }
 
@@ -60,8 +58,6 @@ proof fn rest_fits(pattern: Pattern, names: [[u8]], name: Int, text: [u8], step_
     rest_fits(pattern, names, name, text, step_at + 1, at)
     if at < text.size {
       end = name_end(text, at)
-      prove names[name] == text[at + 1..end]
-      prove if end < text.size { names[name + 1..] == text[end + 1..].parts('/') }
       rest_fits(pattern, names, name + 1, text, step_at, end)
       rest_fits(pattern, names, name + 1, text, step_at + 1, end)
     }

@@ -13,12 +13,7 @@ pub proof fn anchored_name_is_only_at_the_root(name: [u8], pattern: Pattern, pat
   spec names = path.parts('/')
   claim pattern.accepts(path) == (names[0] == name)
 
-  text = "/".bytes + name
-  plain_name_is_one_segment(name)
-  prove body_of(text) == text and text[1..] == name and starts_at_root(text)
-  prove merged(true, segments_of(text), 1) == [name]
   plain_step(pattern.steps[0], name, names[0])
-  prove fits(pattern.steps, pattern.reach, names, 1, 1)
 }
 
 // `name/` matches everything beneath a directory of that name, and never a plain file of that name.
@@ -28,13 +23,6 @@ pub proof fn directory_name_is_never_a_file(name: [u8], pattern: Pattern, path: 
   spec names = path.parts('/')
   claim pattern.accepts(path) == any at in 0..names.size - 1 { names[at] == name }
 
-  text = name + "/".bytes
-  plain_name_is_one_segment(name)
-  prove body_of(text) == name and not starts_at_root(text)
-  prove merged(false, segments_of(text), 1) == ["**".bytes, name]
-  prove pattern.steps.size == 2
-    and pattern.steps[0].is_written("**")
-    and pattern.steps[1].is_written(name)
   prove every other in names { pattern.steps[1].accepts(other) == (other == name) } by {
     plain_step(pattern.steps[1], name, other)
   }
@@ -48,7 +36,6 @@ proof fn plain_name_is_one_segment(name: [u8]) {
   claim name.parts('/') == [name] and name != "**"
   claim glob.is_literal(glob.tokens_of(name, name.size), name)
 
-  parts_one(name, '/')
   glob.ordinary_bytes_stand_for_themselves(name, name.size)
 }
 
@@ -60,7 +47,6 @@ proof fn plain_step(step: Step, name: [u8], other: [u8]) {
   plain_name_is_one_segment(name)
   tokens = glob.tokens_of(name, name.size)
   glob.literal_takes_one_name(tokens, name, other)
-  if step is :literal(literal) { glob.literal_takes_one_name(tokens, literal, other) }
 }
 
 proof fn some_directory_fits(steps: [Step], names: [[u8]], from: Int) {
@@ -70,8 +56,6 @@ proof fn some_directory_fits(steps: [Step], names: [[u8]], from: Int) {
 
   claim fits(steps, :beneath, names, 0, from)
     == any at in from..names.size - 1 { steps[1].accepts(names[at]) }
-
-  prove fits(steps, :beneath, names, 2, from + 1) == (from + 1 < names.size)
 
   if from < names.size { some_directory_fits(steps, names, from + 1) }
 }

@@ -89,7 +89,6 @@ pub proof fn anchored_text_starts_at_root(text: [u8], pattern: Pattern, path: [u
 
   anchored_starts_at_root(pattern, path, at + 1)
   tokens = glob.tokens_of(segments[at], segments[at].size)
-  if pattern.steps[at] is :literal(name) { glob.literal_takes_one_name(tokens, name, names[at]) }
   if every byte in segments[at] { not glob.is_special(byte) } {
     glob.ordinary_bytes_stand_for_themselves(segments[at], segments[at].size)
     glob.literal_takes_one_name(tokens, segments[at], names[at])

@@ -74,11 +74,7 @@ inline fn Scanner.scan(edit self, bytes: [u8], start: ProofOnly<Int>, at: Size, 
   (@separators, @first_dots) = (separators, first_dots)
 
   in_range = if end - at >= 64 { u64.max_value() } else { (u64(1) << (end - at)) - 1 }
-  prove every k in 0..64 { has_bit(in_range, k) == (at + k < end) }
   prove every k in 0..64 { has_bit(separators, k) == is_separator(bytes, start, at + k) }
-  prove every k in 0..64 {
-    has_bit(name_starts, k) == is_separator(bytes, start, at + k - 1)
-  }
 
   prove every k in 0..64 { has_bit(first_dots, k) == is_first_dot(bytes, start, at + k) }
   doubts = (odd_names | quotes | (controls & ~feeds)) & in_range
@@ -112,8 +108,6 @@ simd fn count_plain_lines(bytes: [u8], start: Size, end: Size) -> Int? {
   var scanner = Scanner {}, count = 0
   spec var read = Int(start)
   for at in start..end by 64 {
-    invariant read == at and scanner.has_read(bytes, start, read, end)
-
     count += scanner.scan(bytes, proof_only(start), at, end).count_ones()
     spec read += 64
   }
@@ -131,7 +125,6 @@ simd fn find_lines(bytes: [u8], start: Size, end: Size) -> (List<Span>, Bool) {
   for at in start..end by 64 {
     invariant scanner.has_read(bytes, start, at, end)
     invariant are_lines(bytes, start, lines, count, line_start) and line_start <= min(at, end)
-    invariant has_no_feed(bytes, line_start, min(at, end))
 
     if lines.size < count + 64 { lines.grow_by(1024, Span { start: 0, end: 0 }) }
 
@@ -146,7 +139,6 @@ simd fn find_lines(bytes: [u8], start: Size, end: Size) -> (List<Span>, Bool) {
         invariant are_lines(bytes, start, lines, count, line_start)
         invariant are_feeds_left(feeds, bytes, line_start, at, end)
 
-        proof next_feed(feeds, bytes, line_start, at, end)
         line_end = at + masks.first_set_bit(feeds)
         lines[count] = Span { start: line_start, end: line_end }
         line_start = if feeds != 0 { line_end + 1 } else { line_start }
@@ -154,7 +146,6 @@ simd fn find_lines(bytes: [u8], start: Size, end: Size) -> (List<Span>, Bool) {
         feeds = masks.clear_first_set_bit(feeds)
       }
 
-      proof next_feed(feeds, bytes, line_start, at, end)
       if feeds == 0 { break }
     }
   }
@@ -216,8 +207,6 @@ simd fn settle_doubts(
   var needs_quotes = false
   spec (text, lines) = (bytes, spans)
   for line, edit span in spans {
-    invariant spans.size == lines.size and bytes.size == text.size
-    invariant every later in line..lines.size { spans[later] == lines[later] }
     invariant if line < lines.size {
       every at in lines[line].start..text.size { bytes[at] == text[at] }
     }
@@ -228,12 +217,9 @@ simd fn settle_doubts(
     }
 
     prove is_line(bytes, span) and content(bytes, span, end) == written[line]
-    spec before = bytes
     span = settled(edit bytes, span, end, edit needs_quotes) catch problem {
       fail InvalidPath { line, problem }
     }
-
-    prove every done in 0..line { spans[done].text(bytes) == spans[done].text(before) }
   }
 
   proof settled_spans_are_paths(bytes, spans, written, needs_quotes)
@@ -260,7 +246,6 @@ inline fn settled(edit bytes: [u8], line: Span, end: Size, edit needs_quotes: Bo
     bytes[span.end] = '\n'
   }
 
-  prove is_line(bytes, span) and span.text(bytes) == written
   if span.start == span.end { return span }
 
   start = if bytes[span.start..].starts_with("./") { span.start + 2 } else { span.start }

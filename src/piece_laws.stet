@@ -58,18 +58,6 @@ spec fn are_feeds_left(feeds: u64, bytes: [u8], line_start: Int, at: Int, end: I
   }
 }
 
-proof fn next_feed(feeds: u64, bytes: [u8], line_start: Int, at: Int, end: Int) {
-  require are_feeds_left(feeds, bytes, line_start, at, end)
-
-  spec line_end = at + masks.first_set_bit(feeds)
-  claim has_no_feed(bytes, line_start, min(line_end, end))
-  claim if feeds != 0 { line_start <= line_end < end and is_feed(bytes, line_end) }
-
-  prove every k in max(at, line_start)..min(line_end, end) {
-    not has_bit(feeds, k - at) and not is_feed(bytes, k)
-  }
-}
-
 // A line without its CR, if that comes before an LF in a list that ends at `end`.
 spec fn content(bytes: [u8], line: Span, end: Int) -> [u8] {
   text = line.text(bytes)
@@ -132,9 +120,7 @@ proof fn lines_from(bytes: [u8], start: Int, end: Int, limit: Int, spans: [Span]
   if line < spans.size {
     lines_from(bytes, start, end, limit, spans, line + 1)
     span = spans[line]
-    prove span.start < end and span.end <= end
     prove bytes[span.start..end].find_or_end('\n') == span.end - span.start
-    prove rest == [content(bytes, span, end)] + bytes[min(span.end + 1, end)..end].line_list()
   }
 }
 
@@ -149,17 +135,8 @@ proof fn plain_line(bytes: [u8], start: Int, from: Int, end: Int, limit: Int) {
   claim path.size > 0 and path_list.is_path(path) and path_list.is_printable(path)
   claim path_list.path_of(path) == path
 
-  prove not is_doubt(bytes, start, from)
-  prove not is_doubt(bytes, start, from + 1)
-  prove every at in 0..path.size {
-    not is_doubt(bytes, start, from + at) and path[at] >= ' ' and path[at] != 0x7f
-  }
-
   size = path.find_or_end('/')
-  if size < path.size {
-    plain_line(bytes, start, from + size + 1, end, limit)
-    prove path.parts('/') == [path[..size]] + bytes[from + size + 1..end].parts('/')
-  }
+  if size < path.size { plain_line(bytes, start, from + size + 1, end, limit) }
 }
 
 proof fn plain_lines_are_valid(bytes: [u8], start: Int, from: Int, end: Int, limit: Int) {
@@ -171,15 +148,10 @@ proof fn plain_lines_are_valid(bytes: [u8], start: Int, from: Int, end: Int, lim
 
   if from < end {
     line_end = from + bytes[from..end].find_or_end('\n')
-    prove every at in from..line_end {
-      bytes[from..end][at - from] != '\n' and not is_feed(bytes, at)
-    }
 
     plain_line(bytes, start, from, line_end, limit)
     if line_end < end {
       plain_lines_are_valid(bytes, start, line_end + 1, end, limit)
-      prove bytes[from..end].line_list()
-        == [bytes[from..line_end]] + bytes[line_end + 1..end].line_list()
     }
   }
 }
@@ -227,5 +199,4 @@ proof fn plain_spans_are_paths(bytes: [u8], start: Int, end: Int, limit: Int, sp
   }
 
   settled_spans_are_paths(bytes, spans, lines, false)
-  prove spans.filter(span => span.start < span.end) == spans
 }

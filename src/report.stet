@@ -77,11 +77,9 @@ pub fn OwnerColumn.add(edit self, rule: Rule) {
   claim @rules == old @rules + [rule]
 
   @bytes.truncate(@bytes.size - margin)
-  spec earlier = @bytes
   @bytes.push('\t')
   add_owners(edit @bytes, rule.owners)
   @bytes.push('\n')
-  prove @bytes == earlier + tabbed(rule.owners)
   @starts.push(@bytes.size)
   @bytes.grow_by(margin, 0)
   @rules = proof_only(@rules + [rule])
@@ -106,8 +104,6 @@ pub fn OwnerColumn.lines(self, paths: Batch, winners: [Rank], take buffer: List<
   }
 
   for number, path in paths.spans {
-    invariant out == listing(@rules, paths.texts(), ownership.positions_of(winners), number)
-
     path_list.add_name(edit out, path.within(paths.bytes))
     out.extend(@span(winners[number]).within(@bytes))
   }
@@ -163,8 +159,6 @@ fn add_owners(edit out: List<u8>, names: [List<u8>]) {
   claim out == old out + spaced(names)
 
   for at, name in names {
-    invariant out == old out + spaced(names[..at])
-
     if at > 0 { out.push(' ') }
     path_list.add_name(edit out, name)
   }

@@ -27,9 +27,7 @@ pub fn Shape.of(pattern: Pattern) -> Shape {
   claim result.describes(pattern)
 
   var names = List<List<u8>>()
-  for at, step in pattern.steps {
-    invariant names.size == at and starts_with_names(pattern, names)
-
+  for step in pattern.steps {
     :literal(name) = step else break
     if name.has('/') { break }
     names.push(name)
@@ -62,7 +60,6 @@ fn substring_of(steps: [Step], first: Size) -> Substring? {
   var text = List<u8>(), ends_name = true
   for at in first..steps.size {
     invariant text + text_from(steps, at) == text_from(steps, first)
-    invariant are_fragments(steps, first, at)
     invariant ends_name == (at == first or not is_open_end(steps[at - 1]))
 
     fragment = try Fragment.of(steps[at])

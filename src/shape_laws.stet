@@ -88,18 +88,8 @@ pub proof fn cues_match_as_the_pattern_does(shape: Shape, pattern: Pattern, path
   (text, count, at) = (rooted(path), shape.names.size, cues.directory.size)
   bytes_fit_as_names_do(pattern, path)
   names_fit(pattern, shape.names, count, path)
-  prove if is_prefix(cues.directory, path + "/".bytes) {
-    if at <= path.size {
-      is_prefix(cues.directory, path) and text[at] == '/'
-    } else {
-      cues.directory == path + "/".bytes
-    }
-  }
 
   prove if is_prefix(cues.directory, path) { is_prefix(cues.directory, path + "/".bytes) }
-  prove if cues.beneath { cues.is_met_in(path) == is_prefix(cues.directory, path) } by {
-    if is_prefix(cues.directory, path) { prove cues.is_met_at(path[..at]) }
-  }
 
   if shape.tail is :direct_files and at <= path.size {
     star_takes_a_name(pattern.steps[count], text[at + 1..name_end(text, at)])
@@ -116,17 +106,8 @@ pub proof fn cues_match_as_the_pattern_does(shape: Shape, pattern: Pattern, path
     found = Substring { text: ending, ends_name: true }
     if is_prefix(cues.directory, path) {
       substring_fits(pattern, found, count, text, at)
-      prove ending == fragment_text(pattern.steps[count + 1])
       ending_cues(cues.directory, found, path)
-    } else {
-      prove not pattern.fits_at(text, count + 1, text.size)
-      prove every end in 0..path.size + 1 { not is_prefix(cues.directory, path[..end]) }
-      prove every end in 0..path.size + 1 { not cues.is_met_at(path[..end]) }
     }
-  }
-
-  if shape.tail is :general and at == text.size and pattern.steps[count] is :any_depth {
-    prove not pattern.fits_at(text, count + 1, at)
   }
 }
 
@@ -144,25 +125,7 @@ proof fn names_fit(pattern: Pattern, names: [[u8]], count: Int, path: [u8]) {
     == (is_prefix(directory, path + "/".bytes)
       and pattern.fits_at(rooted(path), count, directory.size))
 
-  if count > 0 {
-    names_fit(pattern, names, count - 1, path)
-    (above, name) = (directory_of(names, count - 1), names[count - 1])
-    (text, whole) = (rooted(path), path + "/".bytes)
-    if above.size <= path.size {
-      end = name_end(text, above.size)
-      prove text[above.size + 1..end] == whole[above.size..end - 1] and whole[end - 1] == '/'
-      prove if is_prefix(directory, whole) {
-        is_prefix(above, whole)
-          and whole[above.size..directory.size - 1] == name
-          and whole[directory.size - 1] == '/'
-      }
-
-      prove if is_prefix(directory, whole) { end == directory.size }
-      prove if is_prefix(above, whole) and text[above.size + 1..end] == name {
-        is_prefix(directory, whole)
-      }
-    }
-  }
+  if count > 0 { names_fit(pattern, names, count - 1, path) }
 }
 
 spec fn is_star(step: Step) -> Bool { step is :wildcard(glob) and glob.tokens is [:any_run] }
@@ -254,19 +217,6 @@ spec fn is_found_at(wanted: [u8], ends_name: Bool, reach: Reach, text: [u8], at:
   appears_at(text, wanted, at) and may_end(ends_name, reach, text, at + wanted.size)
 }
 
-proof fn found_in_two_parts(first: [u8], rest: [u8], text: [u8], at: Int) {
-  claim appears_at(text, first + rest, at)
-    == (appears_at(text, first, at) and appears_at(text, rest, at + first.size))
-
-  if appears_at(text, first + rest, at) {
-    prove every k in 0..rest.size {
-      (first + rest)[first.size + k] == rest[k] and text[at + first.size + k] == rest[k]
-    }
-
-    prove every k in 0..first.size { (first + rest)[k] == first[k] and text[at + k] == first[k] }
-  }
-}
-
 // Whether a fragment's text is at `start`, in the name from the slash at `at` to `end`.
 spec fn is_fragment_at(step: Step, text: [u8], at: Int, start: Int, end: Int) -> Bool {
   appears_at(text, fragment_text(step), start)
@@ -289,32 +239,11 @@ proof fn fragment_takes(step: Step, text: [u8], at: Int) {
   (core, name, wanted) = (core_of(step), text[at + 1..end], fragment_text(step))
   (opens, closes) = (is_open_start(step), is_open_end(step))
   if step is :wildcard(stars) { glob.stars_around_bytes(stars, core, opens, closes, name) }
-  if step is :literal(_) {
-    prove (name == core) == (appears_at(name, core, 0) and name.size == core.size)
-  }
-
-  prove step.accepts(name) == glob.has_core(name, core, opens, closes)
-  prove every k in 1..wanted.size { wanted[k] != '/' }
-  prove (wanted[0] == '/') != opens
-  prove every start in at..end {
-    if appears_at(text, wanted, start) { start + wanted.size <= end and (start > at) == opens }
-  } by {
-    prove text[start] == wanted[0]
-    if start + wanted.size > end { prove text[end] == wanted[end - start] }
-  }
 
   shift = if opens { at + 1 } else { at }
   prove every k in 0..name.size + 1 {
     (appears_at(name, core, k) and (opens or k == 0) and (closes or k + core.size == name.size))
       == is_fragment_at(step, text, at, k + shift, end)
-  } by {
-    found_in_two_parts("/", core, text, k + shift)
-  }
-
-  prove every start in at..end {
-    if is_fragment_at(step, text, at, start, end) { step.accepts(name) }
-  } by {
-    prove appears_at(name, core, start - shift)
   }
 }
 
@@ -337,21 +266,10 @@ proof fn fragments_fit(pattern: Pattern, first: Int, ends_name: Bool, text: [u8]
   }
 
   (step, end, rest) = (steps[first], name_end(text, at), text_from(steps, first + 1))
-  own = fragment_text(step)
   fragment_takes(step, text, at)
   if first + 1 < steps.size {
     prove rest.size > 0 and rest[0] == '/'
     if end < text.size { fragments_fit(pattern, first + 1, ends_name, text, end) }
-  }
-
-  prove every start in at..end {
-    is_found_at(wanted, ends_name, pattern.reach, text, start)
-      == (is_fragment_at(step, text, at, start, end) and pattern.fits_at(text, first + 1, end))
-  } by {
-    found_in_two_parts(own, rest, text, start)
-    if first + 1 < steps.size and appears_at(text, rest, start + own.size) {
-      prove text[start + own.size] == rest[0]
-    }
   }
 }
 
@@ -371,8 +289,6 @@ proof fn substring_fits(pattern: Pattern, found: Substring, star: Int, text: [u8
   if at < text.size {
     fragments_fit(pattern, star + 1, found.ends_name, text, at)
     substring_fits(pattern, found, star, text, name_end(text, at))
-  } else {
-    prove not pattern.fits_at(text, star + 1, at)
   }
 }
 
@@ -393,17 +309,6 @@ proof fn substring_cues(shape: Shape, found: Substring, reach: Reach, path: [u8]
   text = rooted(path)
   size = found.text.size + if found.ends_name { 1 } else { 0 }
   suffix_of_a_start(found.text, path, path.size)
-  prove path[..path.size] == path
-  prove cues.is_met_by_file(path)
-    == (found.ends_name and is_found_at(found.text, true, reach, text, text.size - found.text.size))
-  prove every end in 0..path.size + 1 {
-    cues.is_met_at(path[..end])
-      == is_found_at(found.text, found.ends_name, reach, text, end + 1 - size)
-  } by {
-    suffix_of_a_start(found.text, path, end)
-    suffix_of_a_start(found.text + "/".bytes, path, end)
-    found_in_two_parts(found.text, "/", text, end + 1 - size)
-  }
 
   prove every start in 0..text.size {
     if is_found_at(found.text, found.ends_name, reach, text, start) {
@@ -428,31 +333,5 @@ proof fn ending_cues(directory: [u8], found: Substring, path: [u8]) {
   prove every end in 0..path.size + 1 {
     cues.has_ending(path[..end], rooted(path[..end]))
       == (end + 1 - size >= directory.size and appears_at(text, found.text, end + 1 - size))
-  } by {
-    suffix_of_a_start(found.text, path, end)
-    start = end + 1 - size
-    if start < directory.size <= end and appears_at(text, found.text, start) {
-      prove text[directory.size] == found.text[directory.size - start]
-    }
-  }
-
-  prove path[..path.size] == path
-  prove cues.is_met_by_file(path)
-    == (text.size - size >= directory.size
-      and is_found_at(found.text, true, :file_or_beneath, text, text.size - size))
-  prove every end in 0..path.size + 1 {
-    cues.is_met_at(path[..end])
-      == (end - size >= directory.size
-        and is_found_at(found.text, true, :file_or_beneath, text, end - size))
-  } by {
-    if end > 0 { prove path[..end][..end - 1] == path[..end - 1] }
-  }
-
-  prove every start in directory.size..text.size {
-    if is_found_at(found.text, true, :file_or_beneath, text, start) {
-      cues.is_met_in(path) or cues.is_met_by_file(path)
-    }
-  } by {
-    if start + size < text.size { prove cues.is_met_at(path[..start + size]) }
   }
 }

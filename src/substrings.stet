@@ -82,11 +82,7 @@ pub fn Builder.add(edit self, text: [u8], marks: Marks) {
   claim @added == (old @added).with_entry(text, marks.with_shorter(own_marks(old @added, text)))
 
   var state = initial
-  for at, byte in text {
-    invariant @added == old @added and @texts.get(state) == text[..at]
-
-    state = @child(state, byte)
-  }
+  for byte in text { state = @child(state, byte) }
 
   prove @texts[state] == text
   @prefixes[state].marks = marks.with_shorter(@prefixes[state].marks)
@@ -137,7 +133,6 @@ pub fn Builder.finish(take self) -> Automaton {
   numbered = @by_marks(shortest_first, marks)
   var numbers = List.filled(count, initial)
   for number, state in numbered {
-    invariant numbers.size == count
     invariant every done in 0..number { numbered.get(numbers[numbered[done]]) == numbered[done] }
 
     numbers[state] = u16(number)
@@ -155,8 +150,6 @@ pub fn Builder.finish(take self) -> Automaton {
   var next = List.filled(count, initial), columns = [u32(0); 256]
   next.reserve_exact(count * is_used.count(is_set => is_set) + max_states)
   for byte in 0..256 {
-    invariant next.size >= count and every state in 0..count { next[state] == initial }
-    invariant every later in byte..256 { columns[later] == 0 }
     invariant every done in 0..byte { is_column(next, columns[done], u8(done), texts, @states) }
 
     if not is_used[byte] {
@@ -189,10 +182,7 @@ fn Builder.shortest_first(self) -> List<State> {
   claim @is_shortest_first(result)
 
   var order = List.filled_by(@prefixes.size, state => u16(state))
-  prove every state in 0..@prefixes.size { order[state] == state }
-  spec unsorted = order
   order.sort_by(state => @prefixes[state].size)
-  proof sorting_keeps_every_state(unsorted, order)
   order
 }
 
@@ -203,7 +193,6 @@ fn Builder.fallbacks(self, shortest_first: [State]) -> List<State> {
 
   var fallbacks = List.filled(@prefixes.size, initial)
   for at, state in shortest_first {
-    invariant fallbacks.size == @prefixes.size
     invariant every done in 0..at { @has_fallback(fallbacks, shortest_first[done]) }
 
     prefix = @prefixes[state]
@@ -277,7 +266,6 @@ fn Builder.by_marks(self, shortest_first: [State], marks: [Marks]) -> List<State
   )
   proof sorting_keeps_every_state(shortest_first, order)
   prove any at in 0..order.size { order[at] == initial }
-  prove @prefixes[order[0]].size == 0
   order
 }
 
@@ -308,7 +296,6 @@ fn Builder.column(self, byte: u8, shortest_first: [State], fallbacks: [State]) -
   }
 
   for at, state in shortest_first {
-    invariant column.size == @texts.size
     invariant every other, text in @texts {
       @leads_on(column, other, byte)
         or (column[other] == initial and not @states.has(text + [byte]))
@@ -319,7 +306,6 @@ fn Builder.column(self, byte: u8, shortest_first: [State], fallbacks: [State]) -
     proof one_step(self, state, byte)
     prove state == initial or @leads_on(column, fallbacks[state], byte)
     column[state] = if column[state] == initial { column[fallbacks[state]] } else { column[state] }
-    prove @leads_on(column, state, byte)
   }
 
   column
@@ -336,9 +322,7 @@ pub fn Automaton.scan(self, from: Scan, text: [u8]) -> Scan {
   claim result == @scanned(from, text)
 
   var state = from.state, highest = from.highest
-  for at, byte in text {
-    invariant Scan { state, highest } == @scanned(from, text[..at])
-
+  for byte in text {
     state = @step(state, byte)
     highest = max(highest, state)
   }

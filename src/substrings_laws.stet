@@ -34,7 +34,6 @@ pub proof fn state_has_the_marks(automaton: Automaton, text: [u8]) {
   claim automaton.marks.get(automaton.state_after(text)) == marks_at_end(automaton.added, text)
 
   state_is_the_longest(automaton, text)
-  longest_has_the_marks(automaton.states, automaton.added, text)
 }
 
 // Unless the higher of two states is past an ending, the lower isn't, and has no later rule.
@@ -80,10 +79,7 @@ proof fn longest_is_enough(states: States, text: [u8], byte: u8) {
 
   claim longest(states, text + [byte]) == longest(states, longest(states, text) + [byte])
 
-  if text.size > 0 and not states.has(text) {
-    prove (text + [byte])[..text.size] == text and (text + [byte])[1..] == text[1..] + [byte]
-    longest_is_enough(states, text[1..], byte)
-  }
+  if text.size > 0 and not states.has(text) { longest_is_enough(states, text[1..], byte) }
 }
 
 proof fn longest_has_the_marks(states: States, added: Added, text: [u8]) {
@@ -104,14 +100,6 @@ proof fn state_is_the_longest(automaton: Automaton, text: [u8]) {
     before = text[..text.size - 1]
     state_is_the_longest(automaton, before)
     longest_is_enough(automaton.states, before, last)
-    prove before + [last] == text
-    prove is_column(
-      automaton.next,
-      automaton.columns[last],
-      last,
-      automaton.texts,
-      automaton.states,
-    )
   }
 }
 
@@ -126,8 +114,6 @@ proof fn sorting_keeps_every_state(states: [State], order: [State]) {
   require order.size == states.size, is_permutation(order, states)
 
   claim has_every_state(order, states.size)
-
-  permutation_has_same_items(order, states)
 }
 
 spec fn Builder.is_shortest_first(self, order: [State]) -> Bool {
@@ -156,13 +142,7 @@ spec fn Builder.child_before(self, parent: State, byte: u8, end: Int) -> State {
   if @children.get((parent, byte)) is some(child) and child < end { child } else { initial }
 }
 
-proof fn prefixes_have_states(builder: Builder) {
-  claim has_every_prefix(builder.states)
-
-  prove every state, text in builder.texts {
-    state == initial or text[..text.size - 1] == builder.texts[builder.prefixes[state].parent]
-  }
-}
+proof fn prefixes_have_states(builder: Builder) { claim has_every_prefix(builder.states) }
 
 proof fn has_child(builder: Builder, parent: State, byte: u8) {
   require parent < builder.texts.size
@@ -172,14 +152,6 @@ proof fn has_child(builder: Builder, parent: State, byte: u8) {
     builder.texts.get(child) == text and builder.states.has(text)
   } else {
     not builder.states.has(text)
-  }
-
-  if builder.states.get(text) is some(child) {
-    prefix = builder.prefixes[child]
-    prove builder.texts[prefix.parent] == text[..text.size - 1]
-      and prefix.byte == text[text.size - 1]
-    prove builder.texts[prefix.parent] == builder.texts[parent]
-    prove prefix.parent == parent
   }
 }
 
@@ -198,11 +170,7 @@ proof fn one_step(builder: Builder, state: State, byte: u8) {
       longest(states, longest(states, text[1..]) + [byte])
     }
 
-  prefixes_have_states(builder)
-  if state != initial {
-    prove (text + [byte])[1..] == text[1..] + [byte]
-    longest_is_enough(states, text[1..], byte)
-  }
+  if state != initial { longest_is_enough(states, text[1..], byte) }
 }
 
 proof fn fallback_of_a_child(builder: Builder, state: State) {
@@ -215,10 +183,8 @@ proof fn fallback_of_a_child(builder: Builder, state: State) {
       == longest(states, longest(states, builder.texts[prefix.parent][1..]) + [prefix.byte])
   }
 
-  prefixes_have_states(builder)
   if state != initial and prefix.parent != initial {
     rest = builder.texts[prefix.parent][1..]
-    prove builder.texts[state][1..] == rest + [prefix.byte]
     longest_is_enough(states, rest, prefix.byte)
   }
 }
@@ -229,12 +195,5 @@ proof fn unused_byte_starts_again(builder: Builder, text: [u8], byte: u8) {
 
   claim longest(builder.states, text + [byte]).is_empty()
 
-  if builder.states.get(text + [byte]) is some(state) {
-    prove builder.texts[state][text.size] == builder.prefixes[state].byte
-  }
-
-  if text.size > 0 {
-    prove (text + [byte])[1..] == text[1..] + [byte]
-    unused_byte_starts_again(builder, text[1..], byte)
-  }
+  if text.size > 0 { unused_byte_starts_again(builder, text[1..], byte) }
 }

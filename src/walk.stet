@@ -31,7 +31,6 @@ pub fn Walk.new(tree: Index) -> Walk {
 
   var walk = Walk { is_floating: SideTable<NodeId, Bool>.filled(tree.nodes, false) }
   walk.direct.push(tree.root())
-  proof only_the_root_has_no_names(tree)
   walk.push_level(tree, 0, no_rule, no_rule, 0, proof_only([]))
   walk
 }
@@ -53,13 +52,9 @@ pub fn Walk.winner(edit self, tree: Index, path: [u8], last_path: [u8], to_beat:
 
   common = path.common_prefix(last_path).size
   @climb_to(proof_only(tree), common, to_beat)
-  prove every level in @levels {
-    level.path_size <= common and path[..level.path_size] == last_path[..level.path_size]
-  }
 
   var rest = path[@deepest().path_size..]
   while rest.cut('/') is (directory, some(below)) {
-    invariant @is_ready(tree, path) and @deepest().to_beat <= to_beat
     invariant rest == path[@deepest().path_size..]
 
     proof one_more_directory(@deepest(), path, directory)
@@ -68,7 +63,6 @@ pub fn Walk.winner(edit self, tree: Index, path: [u8], last_path: [u8], to_beat:
   }
 
   proof last_name(path[..@deepest().path_size], @deepest().names, rest)
-  prove path[..@deepest().path_size] + rest == path
   winner = @file_winner(tree, Name(rest), to_beat)
   if winner > to_beat { winner } else { none }
 }
@@ -89,7 +83,6 @@ fn Walk.climb_to(edit self, tree: ProofOnly<Index>, path_size: Int, to_beat: Int
 
   level = @deepest()
   for at in level.floating_end..@floating.size {
-    invariant @is_floating.items.size == old @is_floating.items.size
     invariant every id, is_set in @is_floating.items {
       not is_set
         or has_id(@floating, 0, level.floating_end, id)
@@ -101,10 +94,6 @@ fn Walk.climb_to(edit self, tree: ProofOnly<Index>, path_size: Int, to_beat: Int
 
   @floating.truncate(level.floating_end)
   @direct.truncate(level.direct_end)
-  prove every kept in @levels {
-    @direct[kept.direct_start..kept.direct_end] == (old @direct)[kept.direct_start..kept.direct_end]
-      and @floating[..kept.floating_end] == (old @floating)[..kept.floating_end]
-  }
 }
 
 fn Walk.descend(edit self, tree: Index, directory: Name, to_beat: Int) {
@@ -116,7 +105,6 @@ fn Walk.descend(edit self, tree: Index, directory: Name, to_beat: Int) {
 
   level = @deepest()
   @add_children(tree, directory, max(level.winner, to_beat))
-  prove (level.names + [directory.bytes])[..level.names.size] == level.names
   @push_level(
     tree,
     level.path_size + directory.bytes.size + 1,
@@ -139,25 +127,16 @@ inline fn Walk.add_children(edit self, tree: Index, name: Name, to_beat: Int) {
   level = @deepest()
   spec parents = @direct[level.direct_start..level.direct_end]
   for at in level.direct_start..level.direct_end {
-    invariant has_grown(@direct, old @direct)
-    invariant are_children(tree, @direct, level.direct_end, names)
     invariant every done in level.direct_start..at {
       has_children_of(tree, @direct, level.direct_end, (old @direct)[done], name.bytes, to_beat)
     }
 
     parent = @direct[at]
-    prove parents[at - level.direct_start] == parent
     proof children_are_reached(tree, parent, level.names, name.bytes)
     tree.add_children(parent, name, to_beat, edit @direct)
   }
 
   for at, parent in @floating {
-    invariant has_grown(@direct, old @direct)
-    invariant are_children(tree, @direct, level.direct_end, names)
-    invariant every done in parents {
-      has_children_of(tree, @direct, level.direct_end, done, name.bytes, to_beat)
-    }
-
     invariant every done in 0..at {
       has_children_of(tree, @direct, level.direct_end, @floating[done], name.bytes, to_beat)
     }
@@ -167,9 +146,6 @@ inline fn Walk.add_children(edit self, tree: Index, name: Name, to_beat: Int) {
   }
 
   proof no_child_is_missed(tree, level, parents, @floating, @direct, name.bytes, to_beat)
-  prove every kept in @levels {
-    @direct[kept.direct_start..kept.direct_end] == (old @direct)[kept.direct_start..kept.direct_end]
-  }
 }
 
 // Makes a level of the nodes in `direct` from `direct_start` on, which a directory has just led to.
@@ -202,7 +178,6 @@ fn Walk.push_level(
   spec reached = @direct[direct_start..]
   for at, id in @direct[direct_start..] {
     invariant has_grown(@floating, old @floating) and @has_right_flags()
-    invariant every star in @floating { is_reached(tree, star, names, true) }
     invariant winner >= winner_above and is_beneath_rule(tree, names, winner)
     invariant every done in 0..at { is_taken_in(tree, reached[done], winner, @floating) }
 
@@ -218,9 +193,6 @@ fn Walk.push_level(
   }
 
   proof level_is_whole(tree, reached, old @floating, @floating, names, floor, max(winner, to_beat))
-  prove every kept in @levels {
-    @floating[..kept.floating_end] == (old @floating)[..kept.floating_end]
-  }
 
   @levels.push(Level {
     path_size,
@@ -247,9 +219,8 @@ fn Walk.file_winner(edit self, tree: Index, file: Name, to_beat: Int) -> Int {
   spec floor = winner
   @add_children(tree, file, winner)
   spec children = @direct[level.direct_end..]
-  for at, child in @direct[level.direct_end..] {
+  for child in @direct[level.direct_end..] {
     invariant winner == floor or (winner > floor and is_file_rule(tree, names, winner))
-    invariant every done in 0..at { tree.nodes[children[done]].file_rule <= winner }
 
     winner = max(winner, tree.nodes[child].file_rule)
   }

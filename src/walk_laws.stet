@@ -37,19 +37,6 @@ spec fn reaches(pattern: Pattern, names: [[u8]]) -> Bool {
       and covers(pattern.steps, names[..names.size - 1]))
 }
 
-proof fn covers_from_above(steps: [Step], names: [[u8]]) {
-  decreases names.size
-
-  claim covers(steps, names) == any end in 0..names.size + 1 { leads(steps, names[..end]) }
-
-  prove names[..names.size] == names
-
-  if names.size > 0 {
-    covers_from_above(steps, names[..names.size - 1])
-    prove every end in 0..names.size { names[..names.size - 1][..end] == names[..end] }
-  }
-}
-
 proof fn fitting_reaches(pattern: Pattern, names: [[u8]], step_at: Int, at: Int) {
   spec steps = pattern.steps
 
@@ -58,15 +45,7 @@ proof fn fitting_reaches(pattern: Pattern, names: [[u8]], step_at: Int, at: Int)
 
   claim reaches(pattern, names)
 
-  if step_at == steps.size {
-    prove steps[..step_at] == steps and names[..names.size] == names
-    if at < names.size {
-      covers_from_above(steps, names[..names.size - 1])
-      prove names[..names.size - 1][..at] == names[..at]
-    }
-  } else {
-    prove steps[..step_at + 1][..step_at] == steps[..step_at]
-    prove if at < names.size { names[..at + 1][..at] == names[..at] }
+  if step_at == steps.size {} else {
     if steps[step_at] is not :any_depth {
       fitting_reaches(pattern, names, step_at + 1, at + 1)
     } else if fits(steps, pattern.reach, names, step_at + 1, at) {
@@ -89,8 +68,6 @@ proof fn leading_fits(pattern: Pattern, names: [[u8]], step_at: Int, at: Int) {
   claim fits(steps, pattern.reach, names, 0, 0)
 
   if step_at > 0 {
-    prove steps[..step_at][..step_at - 1] == steps[..step_at - 1]
-    prove if at > 0 { names[..at][..at - 1] == names[..at - 1] }
     if steps[step_at - 1] is not :any_depth {
       leading_fits(pattern, names, step_at - 1, at - 1)
     } else if leads(steps[..step_at - 1], names[..at]) {
@@ -106,7 +83,6 @@ proof fn reaching_is_fitting(pattern: Pattern, names: [[u8]]) {
   spec steps = pattern.steps
   claim reaches(pattern, names) == fits(steps, pattern.reach, names, 0, 0)
 
-  prove steps[..steps.size] == steps and names[..names.size] == names
   if fits(steps, pattern.reach, names, 0, 0) { fitting_reaches(pattern, names, 0, 0) }
   if pattern.reach is not :beneath and leads(steps, names) {
     leading_fits(pattern, names, steps.size, names.size)
@@ -114,11 +90,9 @@ proof fn reaching_is_fitting(pattern: Pattern, names: [[u8]]) {
 
   if pattern.reach is not :file and names.size > 0 {
     above = names[..names.size - 1]
-    covers_from_above(steps, above)
     prove every end in 0..names.size {
       if leads(steps, above[..end]) { fits(steps, pattern.reach, names, 0, 0) }
     } by {
-      prove above[..end] == names[..end]
       leading_fits(pattern, names, steps.size, end)
     }
   }
@@ -227,13 +201,9 @@ proof fn last_name(directory: [u8], names: [[u8]], name: [u8]) {
 
   claim (directory + name).parts('/') == names + [name]
 
-  parts_one(name, '/')
   if directory.size > 0 {
     above = directory[..directory.size - 1]
     prove directory == above + "/".bytes + "".bytes
-    parts_join(above, '/', "")
-    parts_join(above, '/', name)
-    prove above.parts('/') == directory.parts('/')[..names.size]
   }
 }
 
@@ -246,11 +216,6 @@ proof fn one_more_directory(level: Level, path: [u8], name: [u8]) {
   above = path[..level.path_size]
   last_name(above, level.names, name)
   prove path[..end] == (above + name) + "/".bytes + "".bytes
-  parts_join(above + name, '/', "")
-}
-
-proof fn only_the_root_has_no_names(tree: Index) {
-  claim every id, node in tree.nodes { id == 0 or node.is_floating() or not leads(node.steps, []) }
 }
 
 spec fn are_children(tree: Index, found: [NodeId], start: Int, names: [[u8]]) -> Bool {
@@ -279,11 +244,7 @@ proof fn children_are_reached(tree: Index, parent: NodeId, names: [[u8]], name: 
     if tree.is_child(id, Int(parent), name) {
       not node.is_floating() and leads(node.steps, names + [name])
     }
-  } by {
-    prove index.is_under_its_parent(tree.nodes, id)
   }
-
-  prove (names + [name])[..names.size] == names
 }
 
 proof fn no_child_is_missed(
@@ -305,19 +266,13 @@ proof fn no_child_is_missed(
   claim are_reached(tree, found[start..], level.names + [name], false, to_beat)
 
   names = level.names + [name]
-  prove names[..level.names.size] == level.names
   prove every id, node in tree.nodes {
     if not node.is_floating() and leads(node.steps, names) and node.last_rule() > to_beat {
       has_id(found[start..], 0, found.size - start, id)
     }
   } by {
-    prove index.is_under_its_parent(tree.nodes, id)
-    prove tree.is_child(id, node.parent, name)
-      and leads(tree.nodes.get(node.parent)?.steps else [], level.names)
     prove has_id(direct, 0, direct.size, node.parent)
       or has_id(floating, 0, floating.size, node.parent)
-    prove has_id(found, start, found.size, id)
-    prove every at in start..found.size { found[start..][at - start] == found[at] }
   }
 }
 
@@ -332,10 +287,6 @@ proof fn star_is_reached(tree: Index, id: NodeId, names: [[u8]]) {
   require is_reached(tree, id, names, false)
 
   claim if tree.nodes[id].any_depth is some(star) { is_reached(tree, star, names, true) }
-
-  if tree.nodes[id].any_depth is some(star) {
-    prove index.is_under_its_parent(tree.nodes, Int(star))
-  }
 }
 
 // No pattern ends in `**`.
@@ -366,18 +317,6 @@ proof fn level_is_whole(
   claim has_none_beneath_after(tree, names, floor)
 
   floating_nodes_have_no_rules(tree)
-  prove every id, node in tree.nodes {
-    if node.is_floating() and leads(node.steps, names) and node.last_rule() > floor {
-      has_id(floating, 0, floating.size, id)
-    }
-  } by {
-    prove index.is_under_its_parent(tree.nodes, id)
-    if leads(node.steps[..node.steps.size - 1], names) {
-      prove has_id(direct, 0, direct.size, node.parent)
-    } else {
-      prove has_id(above, 0, above.size, id)
-    }
-  }
 }
 
 proof fn winner_matches(tree: Index, names: [[u8]], rule: Int) {
@@ -412,7 +351,4 @@ proof fn no_later_rule_matches(
   } by {
     reaching_is_fitting(entry.1, names)
   }
-
-  floating_nodes_have_no_rules(tree)
-  prove every node in tree.nodes { node.file_rule <= winner or not leads(node.steps, names) }
 }

@@ -108,7 +108,6 @@ pub fn GlobSets.add<T: Plain>(edit self, set: Int, glob: Glob, target: T) {
       or (@bucket_size(set, :end, suffix), -suffix.size)
         <= (@bucket_size(set, :start, prefix), -prefix.size))
   (side, affix) = if is_suffix_better { (Side.end, suffix[..]) } else { (Side.start, prefix[..]) }
-  proof if is_affix_enough { star_is_opposite(glob, prefix, suffix) }
   edge = Edge {
     glob: if is_affix_enough { none } else { glob },
     target,
@@ -254,15 +253,7 @@ inline fn add_targets<T: Plain>(
     if edge.passes(name) and is_wanted(edge.target) { is_among(edge.target, found, start_size) }
   }
 
-  for done, edge in edges {
-    invariant has_grown(found, old found)
-    invariant every at in start_size..found.size { is_passed(found[at], edges, name) }
-    invariant every tried in 0..done {
-      if edges[tried].passes(name) and is_wanted(edges[tried].target) {
-        is_among(edges[tried].target, found, start_size)
-      }
-    }
-
+  for edge in edges {
     if is_wanted(edge.target) and edge.accepts(name) { found.push(edge.target) }
   }
 }

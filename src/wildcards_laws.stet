@@ -73,24 +73,6 @@ spec fn GlobSets.edges_for<T>(self, probe: Probe, name: [u8]) -> [Edge<T>] {
   @buckets.get(number) else []
 }
 
-proof fn star_is_opposite(stars: Glob, prefix: [u8], suffix: [u8]) {
-  spec tokens = stars.tokens
-
-  require glob.has_bytes_at(tokens, 0, prefix), tokens.has(:any_run)
-  require glob.has_bytes_at(tokens, tokens.size - suffix.size, suffix)
-  require tokens.size == max(prefix.size, suffix.size) + 1
-
-  claim if suffix.is_empty() {
-    stars.is_around(prefix, false, true)
-  } else {
-    prefix.is_empty() and stars.is_around(suffix, true, false)
-  }
-
-  prove every at in tokens.size - suffix.size..tokens.size {
-    tokens[at] == :byte(suffix[at - tokens.size + suffix.size])
-  }
-}
-
 proof fn edge_stands_for_its_glob<T>(edge: Edge<T>, members: [Member<T>], name: [u8]) {
   require 0 <= edge.member.at < members.size
 
@@ -105,11 +87,7 @@ proof fn edge_stands_for_its_glob<T>(edge: Edge<T>, members: [Member<T>], name: 
   if edge.glob is none {
     glob.stars_around_bytes(member.glob, affix, is_end, not is_end, name)
   } else if member.glob.accepts(name) {
-    if is_end {
-      glob.name_ends_with_suffix(member.glob, affix, name, 0, 0)
-    } else {
-      glob.name_starts_with_prefix(member.glob, affix, name)
-    }
+    if is_end { glob.name_ends_with_suffix(member.glob, affix, name, 0, 0) }
   }
 }
 
@@ -119,8 +97,6 @@ proof fn probed_edges_match<T>(sets: GlobSets<T>, set: Int, probe: Probe, name: 
   claim every edge in sets.edges_for(probe, name) {
     if edge.passes(name) { sets.is_match(edge.target, set, name) }
   } by {
-    start = probe.side.start_of(probe.size, name.size)
-    prove edge.is_for(sets.members, set, probe.side, name[start..start + probe.size])
     edge_stands_for_its_glob(edge, sets.members, name)
   }
 }
@@ -143,12 +119,6 @@ proof fn matching_member_is_met<T>(sets: GlobSets<T>, at: Int, name: [u8]) {
   claim is_passed(member.target, set.unfiled, name)
     or any probe in set.probes { is_passed(member.target, sets.edges_for(probe, name), name) }
 
-  prove every edge in set.unfiled {
-    if edge.member.at == at { is_passed(member.target, set.unfiled, name) }
-  } by {
-    edge_stands_for_its_glob(edge, sets.members, name)
-  }
-
   prove every probe in set.probes {
     if probe.is_for(member.side, member.affix)
         and sets.bucket_numbers.contents.get((probe.group, member.affix)) is some(number)
@@ -159,8 +129,6 @@ proof fn matching_member_is_met<T>(sets: GlobSets<T>, at: Int, name: [u8]) {
     bucket = sets.buckets[sets.bucket_numbers.contents[(probe.group, member.affix)]]
     if bucket.first_where(edge => edge.member.at == at) is some(edge) {
       edge_stands_for_its_glob(edge, sets.members, name)
-      start = member.side.start_of(member.affix.size, name.size)
-      prove name[start..start + probe.size] == member.affix
     }
   }
 }

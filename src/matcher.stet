@@ -284,6 +284,9 @@ fn Matcher.rescan(self, id: NodeId, directories: [u8], file: [u8]) -> Rank {
   var state = place.state, winner = place.beneath, rest = directories
   spec var above = known
   while rest.cut('/') is (name, some(below)) {
+    // `above` is the part of the path that's done, and the state and the winner are its own.
+    invariant path == above + rest + file and @has_come_to(above, state, winner)
+
     spec directory = above + name + "/".bytes
     prove path == directory + below + file
     proof none_deeper_in_a_start(@places, above + name, path, known.size)

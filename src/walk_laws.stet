@@ -45,7 +45,7 @@ proof fn fitting_reaches(pattern: Pattern, names: [[u8]], step_at: Int, at: Int)
 
   claim reaches(pattern, names)
 
-  if step_at == steps.size {} else {
+  if step_at < steps.size {
     if steps[step_at] is not :any_depth {
       fitting_reaches(pattern, names, step_at + 1, at + 1)
     } else if fits(steps, pattern.reach, names, step_at + 1, at) {

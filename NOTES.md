@@ -35,4 +35,6 @@ change who owns a path:
 - A path that starts with `"` is read as git quotes it. A path or an owner is printed that way if it
   has an ASCII control character or starts with `"`.
 - `compare` counts a difference whenever the winning rules differ, even if their owners are the same.
-  With no paths, it times nothing.
+  It also counts one if the rules are the same but `who` would print another line, and then shows
+  both lines, in quotes. Paths are compared by position, so after one that's lost or added, the rest
+  differ too. With no paths, it times nothing.

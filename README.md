@@ -15,8 +15,9 @@ rule as the reference.
     src/build/out/app.js	@release
     docs/old/a.md
 
-`compare` runs both, lists every path on which they differ, and times them. Either command reads the
-paths from standard input if no list is named.
+`compare` runs all that `who` does, beside the scan with a plain reader and printer of its own. It
+lists every path on which they differ, and times the two matchers. Either command reads the paths
+from standard input if no list is named.
 
     git ls-files | tmp/owners compare example/CODEOWNERS
 
@@ -53,10 +54,10 @@ and a number after that repeats the lists. These times are from four cores of a 
 
 | List | To /dev/null | To a file | Memory |
 |-|-|-|-|
-| sorted | 0.04 s | 0.05 s | 8 MB |
-| shuffled | 0.06 s | 0.07 s | 7 MB |
-| sorted, 50 times over | 1.5 s | 2.7 s | 12 MB |
-| shuffled, 50 times over | 2.6 s | 3.7 s | 9 MB |
+| sorted | 0.04 s | 0.05 s | 10 MB |
+| shuffled | 0.06 s | 0.07 s | 8 MB |
+| sorted, 50 times over | 1.5 s | 2.7 s | 14 MB |
+| shuffled, 50 times over | 2.6 s | 3.7 s | 10 MB |
 
 The list is answered in pieces, on all cores (src/input.stet). A file is read twice, first to check
 it, so it's never held in memory. A list from a pipe is held, and takes about twice as long. Vectors
@@ -77,18 +78,47 @@ The general tree is much slower, and is only walked for a path that one of its r
 win. It also takes any rules beyond the automaton's 65,536 states or the table's 63 endings.
 
 ## What's proved, and what's only tested
-These are proved of the **scan**, for every call that returns:
-- The rule that it picks matches the path, and no later rule does. It picks none just when no rule
-  matches, and then the path has no owners.
-- A pattern that starts with `/`, but not `/**`, is anchored. Up to its first `**`, an anchored
-  pattern's segments have to match the path's own first names, so it never matches a deeper copy.
-- A pattern that ends in `/` is directory-only. That matches just when it spells out a directory that
-  the file is in, so it matches everything beneath, and a file's own name never counts.
+The proofs are about every call that returns. To see what they mean by a match, read
+`Pattern.accepts` (src/pattern_laws.stet), `Glob.accepts` (src/glob_laws.stet) and
+`Pattern.is_written` (src/pattern_syntax.stet). Neither matcher runs those.
 
-It's also proved that `compare` finds exactly the paths on which the two lists of answers differ.
+**Proved of the answers**
+- For any rules and any batch of paths, plain `who` makes a line for each path, in order, with the
+  owners of the last rule that matches it, or none if no rule does (src/lookup.stet). That covers
+  every stage of the compiled matcher, whatever its hashes are, and the quick printer. It prints
+  nothing but such lines.
+- The scan and the plain printer make those same lines, so the two matchers agree.
+- A path or an owner is never printed with a raw tab or LF in it.
 
-**That the compiled matcher agrees with the scan is only tested:** against the scan and a separate
-model, on every pair from a set of short patterns and on generated files, and against the scan on
-2,000 rules and 50,000 paths, and on 20,000 of the monorepo's paths. What each kind of pattern
-matches is also tested against git. `*` and `?` within a name, the rest of the parsing, the reading
-of a list in pieces, the printing and the exit codes are only tested.
+**Proved of the rules**
+- A line's first word is its pattern, and its owners are the words after that, up to any comment. The
+  file is refused just when one of its patterns is invalid.
+- A pattern's steps are its own segments, and `*`, `?` and `**` match as the definitions say.
+- A pattern with a slash at its start or in its middle is anchored. Up to its first `**` segment, its
+  segments have to match the path's own first names. For a plain name, `/name` matches just the paths
+  whose first name that is.
+- A pattern that ends in `/` matches just when it spells out a directory that the file is in. For a
+  plain name, `name/` matches just the paths that have a directory of that name.
+
+**Proved of the path list**
+- The vectors find just the paths that a plain reader finds in a piece of the list, line by line.
+  They refuse the piece just when one of its lines is invalid. No path that's let through has an
+  empty, `.` or `..` segment.
+- A file or a pipe is cut into pieces between its lines, and the pieces have each line once. That
+  supposes that the file doesn't change while it's read.
+
+**Proved of `compare`:** it finds just the positions at which the two sides' winning rules or lines
+differ, or which only one side has, and its verdict is 0 just when there are none.
+
+**Only tested**
+- That every piece is taken up, passed between the cores and printed once, in order, and that the
+  commands hand their files to the proved functions. `compare` checks that on each list that it's
+  given, up to the last write.
+- That nothing panics or hangs. A vector that read past its buffer would stop the run, and not give a
+  wrong answer. The matcher is tried on generated rules, on names of awkward sizes and bytes, and on
+  5,000 rules and 1,000,000 paths.
+- That the definitions are the right ones. Both matchers are tested against a separate model, and
+  each kind of pattern against git. The table of git's escapes, and the splitting of the ownership
+  file into lines, are shared by the code and its claims, so only examples check them.
+- The messages and their line numbers, what happens to a file that changes between its two reads, the
+  text of `compare`'s report, the timing and the other exit codes.

@@ -57,9 +57,16 @@ test "a file that grows ends where it did" {
 test "a file that shrinks or turns invalid after its check is refused" {
   shrunk = check_text("a\nb\nc\n", true, 2)
   io.open_to_write("list").resize(4)
-  expect paths_of(shrunk) fails io.Error { reason: :busy, .. }
+  expect shrunk.text() fails io.Error { reason: :changed, .. }
+  expect paths_of(shrunk) fails io.Error { reason: :changed, .. }
 
   spoiled = check_text("a\nb\nc\n", true, 2)
   io.open_to_write("list").write_at(4, "/")
   expect paths_of(spoiled) fails io.Error { reason: :changed, .. }
+}
+
+test "a file that's rewritten with other valid paths after its check is refused" {
+  list = check_text("a\nb\nc\n", true, 2)
+  io.open_to_write("list").write_at(0, "src/main.c\n")
+  expect paths_of(list) fails io.Error { reason: :changed, .. }
 }

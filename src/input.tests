@@ -70,3 +70,47 @@ test "a file that's rewritten with other valid paths after its check is refused"
   io.open_to_write("list").write_at(0, "src/main.c\n")
   expect paths_of(list) fails io.Error { reason: :changed, .. }
 }
+
+type Change = overwrite(at: u8, bytes: List<u8>) | rewrite(names: List<u8>) | resize(u8)
+
+fn list_of(names: [u8]) -> List<Text> {
+  names.map(name => "{"d/".repeat(name % 3)}f{name / 3 % 12}")
+}
+
+fn Change.apply(self, size: Int) {
+  file = io.open_to_write("list")
+  match self {
+    :overwrite(at, bytes) => file.write_at(at % size, bytes)
+    :rewrite(names) => {
+      file.resize(0)
+      file.add(list_of(names).join("\n"))
+    }
+    :resize(new_size) => file.resize(new_size % (2 * size))
+  }
+}
+
+test "whatever happens to a file, only the paths that were checked are answered" (
+  names: List<u8>,
+  changes: List<Change>,
+  cut: u8,
+) {
+  paths = list_of([0] + names)
+  text = paths.join("\n")
+  list = check_text(text, true, 1 + cut % min(text.size - 1, 16))
+  for change in changes { change.apply(text.size) }
+  is_intact = Fs.files["list"].starts_with(text)
+
+  answered = list.fold(
+    0,
+    batch => batch.paths().map(path => path.utf8_lossy()),
+    (edit count, take more) => {
+      expect paths[count..].starts_with(more)
+      count += more.size
+    },
+  ) catch e {
+    expect not is_intact and e.reason is :changed
+    return
+  }
+
+  expect is_intact and answered == paths.size
+}

@@ -29,8 +29,8 @@ change who owns a path:
   `..` segment, is refused with its line number. Then no path is answered.
 - Paths are answered in the list's order, repeats included. Empty lines are skipped.
 - A path list that's a large file is read twice, and ends at the size that it had when it was
-  opened. If it shrinks or gains an invalid line in between, the run fails, though earlier paths may
-  have been printed by then.
+  opened. If it shrinks or any of those bytes change in between, the run fails, though earlier paths
+  may have been printed by then. They're the start of the list as it was first read.
 - Either file may have CR LF line ends and a byte-order mark.
 - A path that starts with `"` is read as git quotes it. A path or an owner is printed that way if it
   has an ASCII control character or starts with `"`.

@@ -60,8 +60,9 @@ and a number after that repeats the lists. These times are from four cores of a 
 | shuffled, 50 times over | 2.6 s | 3.7 s | 10 MB |
 
 The list is answered in pieces, on all cores (src/input.stet). A file is read twice, first to check
-it, so it's never held in memory. A list from a pipe is held, and takes about twice as long. Vectors
-split and check the lines (src/piece.stet).
+it, so it's never held in memory, and a checksum of each piece shows whether it changed in between.
+A list from a pipe is held, and takes about twice as long. Vectors split and check the lines
+(src/piece.stet).
 
 Each rule is filed by its shape (src/shape.stet, src/compiling.stet), and paths go through the
 matcher's stages in batches (src/matcher.stet). Paths in a row that have the same directory share

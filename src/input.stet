@@ -3,6 +3,7 @@
 part input_laws
 
 import cores
+import crc
 import io
 import system
 import ./batch { Batch, margin }
@@ -18,7 +19,10 @@ type PieceSize = Size where it > 0
 // A path list whose lines are all valid.
 pub type CheckedList { source: Source }
 
-type Source = file(ListFile) | held(List<Piece>)
+// A file may change before it's answered, so it has the checksum of each piece as it was checked.
+type Source = file(ListFile, checksums: List<u32>) | held(List<Piece>)
+
+fn checksum(lines: Piece) -> u32 { crc.crc32c(0, lines.text()) }
 
 // Reads standard input if there's no path. An invalid line is counted from the start of the list.
 pub fn check(path: Path?, piece_size: PieceSize = usual_piece_size) -> CheckedList {
@@ -32,13 +36,20 @@ pub fn check(path: Path?, piece_size: PieceSize = usual_piece_size) -> CheckedLi
   }
 
   list = ListFile { file, size: stat.size, piece_size }
-  _ = list.fold(
-    0,
-    (take lines) => (Verdict.of(lines), lines.into_buffer()),
-    (edit count, take verdict) => verdict.add(edit count),
+  tally = list.fold(
+    Tally {},
+    (_, take lines) => ((Verdict.of(lines), checksum(lines)), lines.into_buffer()),
+    (edit so_far, take checked) => {
+      (verdict, sum) = checked
+      verdict.add(edit so_far.line_count)
+      so_far.checksums.push(sum)
+    },
   )
-  CheckedList { source: :file(list) }
+
+  CheckedList { source: :file(list, tally.checksums) }
 }
+
+type Tally { line_count: Int = 0, checksums: List<u32> = [] }
 
 // Calls `work` with each batch of paths, on any core, and passes the results to `add` in order.
 pub fn CheckedList.fold<S: Owned, R: Copy + Owned>(
@@ -62,19 +73,21 @@ pub fn CheckedList.fold<S: Owned, R: Copy + Owned>(
       (take lines) => work(checked_paths(lines)),
       add,
     ).0
-    :file(list) => list.fold(initial, (take lines) => {
+    :file(list, checksums) => list.fold(initial, (number, take lines) => {
+      if checksum(lines) != checksums[number] { fail list.file.error(:changed) }
       (paths, _) = lines.parse() catch _ { fail list.file.error(:changed) }
       (work(paths), paths.into_buffer())
     }, add)
   }
 }
 
-// The whole list without its byte-order mark, for a plain reader. A file is read afresh.
+// The whole list without its byte-order mark, for a plain reader. A file is read afresh, so if it
+// has changed, it takes a later `fold` to find that out.
 pub fn CheckedList.text(self) -> List<u8> {
   match @source {
     :held(pieces) => pieces.flat_map(lines => copy lines.text())
-    :file(list) => {
-      text = list.file.read_exact(0, list.size) else fail list.file.error(:busy)
+    :file(list, _) => {
+      text = list.file.read_exact(0, list.size) else fail list.file.error(:changed)
       text.strip_prefix([0xef, 0xbb, 0xbf]) else text
     }
   }
@@ -156,11 +169,11 @@ type ListFile { file: io.File, size: Int, piece_size: PieceSize }
 
 locked port Inputs = Spares
 
-// `work` returns its result, and the piece's buffer.
+// `work` is given each piece with its number, and returns its result and the piece's buffer.
 fn ListFile.fold<S: Owned, R: Copy + Owned, E: Copy>(
   self,
   take initial: S,
-  work: concurrent fn(take Piece) -> (R, List<u8>) fails E | io.Error,
+  work: concurrent fn(Int, take Piece) -> (R, List<u8>) fails E | io.Error,
   add: concurrent fn(edit S, take R) fails E | io.Error,
 ) -> S {
   with Inputs = Spares() {
@@ -170,7 +183,7 @@ fn ListFile.fold<S: Owned, R: Copy + Owned, E: Copy>(
       :in_order,
       initial,
       at => {
-        (result, buffer) = work(@piece_at(at, Inputs.borrow()))
+        (result, buffer) = work(at / @piece_size, @piece_at(at, Inputs.borrow()))
         Inputs.give_back(buffer)
         result
       },
@@ -200,7 +213,7 @@ fn ListFile.piece_at(self, at: Int, take buffer: List<u8>) -> Piece {
     bytes.grow_to(size + 2 * margin, 0)
     bytes[margin + size] = '\n'
     edit text = bytes[margin..margin + size]
-    if @file.read_at(first, edit text) < size { fail @file.error(:busy) }
+    if @file.read_at(first, edit text) < size { fail @file.error(:changed) }
 
     prove every whole: List<u8> {
       if io.holds(@file.name, whole) and whole.size == @size { text == whole[first..first + size] }

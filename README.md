@@ -109,7 +109,9 @@ The proofs are about every call that returns. To see what they mean by a match, 
   supposes that the file doesn't change while it's read.
 
 **Proved of `compare`:** it finds just the positions at which the two sides' winning rules or lines
-differ, or which only one side has, and its verdict is 0 just when there are none.
+differ, or which only one side has, and its verdict is 0 just when there are none. One side is the
+right answers and the other is what was gathered from `who`'s code. Unless a write fails, the verdict
+is the exit code.
 
 **Only tested**
 - That every piece is taken up, passed between the cores and printed once, in order, and that the

@@ -10,6 +10,8 @@ import ./sequential
 pub data Outcome { winners: List<Int?>, lines: List<List<u8>> }
 
 pub fn Outcome.new(take winners: List<Int?>, listing: [u8]) -> Outcome {
+  claim result.winners == winners and result.lines == listing.split_inclusive('\n')
+
   Outcome { winners, lines: listing.split_inclusive('\n').map(line => copy line) }
 }
 

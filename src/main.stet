@@ -106,6 +106,16 @@ fn who_by_scan(rules: [Rule], take list: CheckedList) -> u8 {
 // The scan's side has its own reader and printer, so a slip in the quick ones shows as a
 // difference.
 fn compare(rules_file: cli.File, paths_file: cli.File?) -> u8 {
+  // No input makes the two differ, so no test would notice if a side were compared with itself, or
+  // if the verdict were dropped.
+  claim before print_agreement(all_rules, all_paths, reference, quick) {
+    reference.winners == sequential.right_winners(all_rules, all_paths)
+      and reference.lines == report.right_listing(all_rules, all_paths).split_inclusive('\n')
+      and outcome_of_who returned quick
+  }
+
+  claim if succeeds { print_agreement returned result }
+
   (rules, compiled) = read_rules(rules_file, file => (ownership.parse(file), Lookup.parse(file)))
   list = check_paths(paths_file)
   paths = read_paths(paths_file, () => path_list.parse(list.text()))
@@ -154,6 +164,9 @@ fn run(command: Command) -> u8 {
 }
 
 fn main() -> u8 {
+  // The exit code is `compare`'s verdict, whenever it gives one.
+  claim every compare returned verdict { result == verdict }
+
   command = cli.read<Command>("owners") catch e { return cli.report(e) }
   run(command) catch e { io.report(exit_trouble, "owners: {e}") }
 }

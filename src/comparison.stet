@@ -60,12 +60,12 @@ pub fn differences(scanned: Outcome, compiled: Outcome) -> List<Int> {
 // One call of either is a pass over the whole list, and starts with nothing from the last pass.
 pub fn timings(rules: [Rule], paths: [List<u8>]) -> Text {
   compiled = matcher.compile(rules)
-  packed = Batch.of(paths)
   path_lists = timing.inputs_with_size([paths], "paths", list => list.size)
+  batches = timing.inputs_with_size([Batch.of(paths)], "paths", batch => batch.spans.size)
   rule_lists = timing.inputs_with_size([rules], "rules", list => list.size)
   matching = timing.run(timing.Options { rounds: 20 }, (edit bench) => {
     bench.time("scan", path_lists, list => sequential.winners(rules, list))
-    bench.time("compiled", path_lists, _ => compiled.winners(packed))
+    bench.time("compiled", batches, batch => compiled.winners(batch))
   })
 
   // A matcher can't be compared, as a timed result has to be, so each is asked about one path.

@@ -30,5 +30,22 @@ cmp expected out
 expect_exit 2 "$PROGRAM" who missing paths
 expect_text err 'no such file or folder'
 
+# A failed read isn't an empty list.
+expect_exit 2 "$PROGRAM" who rules < .
+expect_text err "it's a folder"
+
+# Nor does lost output pass for success or for a difference. The long list has several pieces.
+to_full_disk() { "$PROGRAM" "$@" > /dev/full; }
+
+if [ -c /dev/full ]; then
+  awk 'BEGIN { for (n = 0; n < 50000; n++) print "docs/" n }' > long
+  for command in who 'who --scan' compare; do
+    for list in paths long; do
+      expect_exit 2 to_full_disk $command rules $list
+      expect_text err 'the disk is full'
+    done
+  done
+fi
+
 expect_exit 0 "$PROGRAM" --help
 expect_text out usage

@@ -7,6 +7,19 @@ change who owns a path:
 - Is `docs/api`, with a slash only in the middle, anchored at the root? It is here, as in git.
 - Are brackets special? Here they're ordinary characters, so `/app/[id]/` names that directory.
   There are no character classes, and none of GitLab's `[Section]` headings.
+- Is a segment of three or more stars a `**`? Here it's a `*`, so `a/***/b` doesn't match `a/x/y/b`.
+  In git it does.
+- What's one character, in a name that isn't UTF-8? Here `?` takes a byte and any bytes from 0x80 to
+  0xbf after it, so `?.txt` matches the Latin-1 name `a©.txt`. In git it always takes one byte.
+
+These inputs get an answer and exit code 0, though it's unlikely to be the one that was wanted.
+Should they be refused?
+- A file in UTF-16, as Windows PowerShell's `>` writes it. It's read as bytes, so such rules match
+  nothing, and such paths have NULs in them.
+- A list from `git ls-files -z`, which is read as one long path.
+- A file whose lines end in a lone CR, which is read as one line.
+- A list that's still being written. It ends where it did when it was opened, so its last path may
+  be cut short.
 
 ## Rules that must always hold
 1. The compiled matcher and the sequential scan give every path the same owners.

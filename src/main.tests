@@ -139,3 +139,87 @@ test "compare reads a list as who does" with scenarios {
       == refusal(`"stdin", line 3: the path has to be relative to the repository's root`)
   })
 }
+
+const plain_rules = "* @all\n*.js @web\n/docs/ @writers\n"
+const plain_list = "a.js\ndocs/x.md\nb.c\n"
+
+const nul_in_rules = "the line has a NUL byte, so the file may be in UTF-16"
+const nul_in_list = "the line has a NUL byte, so the list may be in UTF-16, or made with -z"
+const lone_cr = "the line has a CR that isn't followed by an LF"
+
+// Tries each command, with the list in a file and in a pipe. `source` is "rules" or "list".
+fn expect_refused(rules: [u8], list: [u8], source: Str, line_number: Int, message: Str) {
+  scenarios.write_file("rules", rules)
+  scenarios.write_file("list", list)
+  piped_source = if source == "list" { "stdin" } else { source }
+  for command in ["who", "who --scan", "compare"] {
+    expect run_command("{command} rules list")
+      == refusal("\"{source}\", line {line_number}: {message}")
+    expect run_command("{command} rules", input: list)
+      == refusal("\"{piped_source}\", line {line_number}: {message}")
+  }
+}
+
+// ASCII text in UTF-16, with the line ends of Windows.
+fn utf16(text: Str) -> List<u8> { text.replace("\n", "\r\n").bytes.flat_map(byte => [byte, 0]) }
+
+test "a file in UTF-16 is refused" with scenarios {
+  with_tool(
+    () => for mark in [List<u8>(), [0xff, 0xfe]] {
+      expect_refused(mark + utf16(plain_rules), plain_list, "rules", 1, nul_in_rules)
+      expect_refused(plain_rules, mark + utf16(plain_list), "list", 1, nul_in_list)
+    }
+  )
+}
+
+test "a list from git ls-files -z is refused" with scenarios {
+  with_tool(() => expect_refused(plain_rules, "a.js\0docs/x.md\0b.c\0", "list", 1, nul_in_list))
+}
+
+test "a line that ends in a lone CR is refused, even the last" with scenarios {
+  with_tool(() => {
+    expect_refused("* @all\r*.js @web\r/docs/ @writers\r", plain_list, "rules", 1, lone_cr)
+    expect_refused("# Who reviews what\r* @all\r*.js @web\r", plain_list, "rules", 1, lone_cr)
+    expect_refused("* @all\r\n\r", plain_list, "rules", 2, lone_cr)
+    expect_refused(plain_rules, "a.js\rdocs/x.md\rb.c\r", "list", 1, lone_cr)
+    expect_refused(plain_rules, "b.c\r\n\r\na.js\r", "list", 3, lone_cr)
+  })
+}
+
+test "a comment, quotes or a backslash don't hide a NUL or a CR" with scenarios {
+  with_tool(() => {
+    for line in ["# a\0", "a\\\0b @x"] { expect_refused(line, "a", "rules", 1, nul_in_rules) }
+    for line in ["a @x # a\rb", "a\\\rb @x"] { expect_refused(line, "a", "rules", 1, lone_cr) }
+    for line in ["\"a\0b\"", "\"a\\\0\""] { expect_refused("", line, "list", 1, nul_in_list) }
+    for line in ["\"a\rb\"", "\"a\\\r\""] { expect_refused("", line, "list", 1, lone_cr) }
+  })
+}
+
+test "the first invalid line is reported, and in it a NUL, then a CR" with scenarios {
+  with_tool(() => {
+    expect_refused("* @all\n*.js @web # old\0\n!vendor @x\n", "/a.js\n", "rules", 2, nul_in_rules)
+    expect_refused("!a\r @x\0", plain_list, "rules", 1, nul_in_rules)
+    expect_refused("!a\r @x\n\0", plain_list, "rules", 1, lone_cr)
+    expect_refused("!a @x\n\0", "\0", "rules", 1, "a pattern can't be negated with !")
+    expect_refused(plain_rules, "a.js\n/b\rc\0\n", "list", 2, nul_in_list)
+    expect_refused(plain_rules, "/b\rc\n\0", "list", 1, lone_cr)
+    expect_refused(
+      plain_rules,
+      "b//c\n\0",
+      "list",
+      1,
+      "the path has a segment that's empty, . or ..",
+    )
+  })
+}
+
+test "CR LF line ends, and the escapes for a CR and a NUL, are still read" with scenarios {
+  with_tool(() => {
+    scenarios.write_file("rules", "* @all\r\n*.js @web\r\n")
+    list = "a.js\r\n\"b\\rc.js\"\n\"d\\000e\"\r\nf.c"
+    stdout = "a.js\t@web\n\"b\\rc.js\"\t@web\n\"d\\000e\"\t@all\nf.c\t@all\n"
+    expect run_command("who rules", input: list) == CommandResult { stdout }
+    expect run_command("who --scan rules", input: list) == CommandResult { stdout }
+    expect run_command("compare rules", input: list).stdout.starts_with("2 rules, 4 paths, 0 diff")
+  })
+}

@@ -39,6 +39,30 @@ test "the first invalid line is counted from the start of the list" {
   }
 }
 
+table Stray | byte: u8 {
+  nul       | 0
+  cr        | '\r'
+}
+
+test "a list is refused at its first NUL or lone CR, wherever that is and the pieces are cut" (
+  names: List<u8>,
+  strays: List<(u8, Stray)>,
+  cut: u8,
+  is_file: Bool,
+) {
+  var text = list_of([0] + names).join(sim.one_of(["\n", "\r\n"])).into_bytes()
+  for (place, stray) in strays.first_items(3) { text.insert(place % (text.size + 1), stray.byte) }
+
+  first_fault =
+    text.replace("\r\n", "\n").split('\n').list().find_where(line => line.has(0) or line.has('\r'))
+  _ = check_text(text, is_file, 1 + cut % 16) catch InvalidPath(invalid) {
+    expect invalid.line == first_fault
+    return
+  }
+
+  expect first_fault is none
+}
+
 test "pieces are added in order, whichever core finishes first" {
   paths = List.filled_by(40, n => "path{n}")
   is_file = each(true, false)

@@ -2,6 +2,7 @@
 import ./batch { Batch }
 import ./matcher { Compiler, Matcher }
 import ./ownership { Rank, Rule }
+import ./raw_text
 import ./report { OwnerColumn }
 import ./sequential
 
@@ -14,6 +15,7 @@ pub spec fn Lookup.rules(self) -> [Rule] { @matcher.rules }
 pub fn Lookup.parse(file: [u8]) -> Lookup {
   claim succeeds == ownership.is_valid(file)
   claim if succeeds { result.rules() == ownership.rules_in(file) }
+  claim if succeeds { raw_text.is_text(file) }
 
   var compiler = Compiler(), column = OwnerColumn()
   lines = ownership.lines_of(file)

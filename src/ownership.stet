@@ -1,6 +1,7 @@
 // The rules of an ownership file.
 import ./glob
 import ./pattern { Pattern }
+import ./raw_text
 
 // A rule with no owners leaves the paths that it wins without any.
 pub data Rule { line_number: Int, pattern: Pattern, owners: List<List<u8>> }
@@ -26,6 +27,7 @@ const byte_order_mark: [u8] = [0xef, 0xbb, 0xbf]
 pub fn parse(file: [u8]) -> List<Rule> {
   claim succeeds == is_valid(file)
   claim if succeeds { result == rules_in(file) }
+  claim if succeeds { raw_text.is_text(file) }
 
   var rules = List<Rule>()
   lines = lines_of(file)

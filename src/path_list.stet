@@ -2,6 +2,8 @@
 
 part path_list_laws
 
+import ./raw_text
+
 pub table Problem | message: LogLine {
   bad_quoting     | "the path isn't quoted as git would quote it"
   absolute        | "the path has to be relative to the repository's root"
@@ -16,6 +18,7 @@ pub data InvalidPath { line: Int, problem: Problem }
 pub fn parse(text: [u8]) -> List<List<u8>> {
   claim succeeds == are_valid(text.line_list())
   claim if succeeds { result == paths_in(text.line_list()) }
+  claim if succeeds { raw_text.is_text(text) }
   claim if fails InvalidPath(invalid) { is_first_invalid(text.line_list(), invalid.line) }
 
   var paths = List<List<u8>>()

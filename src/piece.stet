@@ -5,6 +5,7 @@ part piece_laws
 import masks
 import ./batch { Batch, Span, margin }
 import ./path_list { InvalidPath }
+import ./raw_text
 
 // The lines are `bytes[start..end]`, with a margin on each side. If the last has no LF of its own,
 // the margin starts with one.
@@ -157,6 +158,7 @@ simd fn find_lines(bytes: [u8], start: Size, end: Size) -> (List<Span>, Bool) {
 // Checks every line, and returns their number.
 pub fn Piece.check(self) -> Int {
   claim succeeds == path_list.are_valid(@text().line_list())
+  claim if succeeds { raw_text.is_text(@text()) }
 
   proof if has_no_doubts(@bytes, @start, @end_of_lines()) {
     plain_lines_are_valid(@bytes, @start, @start, @end, @end_of_lines())

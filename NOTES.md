@@ -12,14 +12,8 @@ change who owns a path:
 - What's one character, in a name that isn't UTF-8? Here `?` takes a byte and any bytes from 0x80 to
   0xbf after it, so `?.txt` matches the Latin-1 name `a©.txt`. In git it always takes one byte.
 
-These inputs get an answer and exit code 0, though it's unlikely to be the one that was wanted.
-Should they be refused?
-- A file in UTF-16, as Windows PowerShell's `>` writes it. It's read as bytes, so such rules match
-  nothing, and such paths have NULs in them.
-- A list from `git ls-files -z`, which is read as one long path.
-- A file whose lines end in a lone CR, which is read as one line.
-- A list that's still being written. It ends where it did when it was opened, so its last path may
-  be cut short.
+Should a list that's still being written be refused? It ends where it did when it was opened, so its
+last path may be cut short.
 
 ## Rules that must always hold
 1. The compiled matcher and the sequential scan give every path the same owners.
@@ -29,8 +23,16 @@ Should they be refused?
    the directory.
 5. A path that no rule matches has no owners.
 6. If the two ever differ, I'm told of every path where they do, and the run fails.
+7. If either input has a NUL byte, or a CR with no LF just after it, no path is answered and the run
+   fails, wherever in the input it is.
 
 ## Other rules
+- Rule 7 is about raw bytes. It covers comments, quoted paths, a byte after a backslash and the end
+  of the file, but not the escapes `\000` and `\r` in a quoted path. The message has the word `NUL` or
+  `CR`. For a NUL it names the likely causes: UTF-16, and for a list, `-z`.
+- The ownership file is checked before the list, and the first invalid line is the one reported, by
+  its file and its number, counted by LFs. Of several faults in that line, a NUL is named first, then
+  a CR, then any other.
 - A rule is refused, with its line number, if its pattern starts with `!`, has an empty, `.` or `..`
   segment, or has a backslash that escapes nothing. Then no path is answered.
 - The pattern `/` is the root directory, so it matches every path.

@@ -35,6 +35,9 @@ list, on one core. Timing takes at least seven passes of the scan.
 
 The exit code is 1 if the two differ, and 2 for bad input or a failed read or write.
 
+Both inputs have to be lines of text, ended by LF or CR LF. One with a NUL byte or any other CR is
+refused, so save it as UTF-8 and not UTF-16, and list paths without git's `-z`.
+
 ## Rules
 A line has a pattern and then its owners, if any. A word that starts with `#` begins a comment.
 
@@ -93,7 +96,8 @@ The proofs are about every call that returns. To see what they mean by a match, 
 
 **Proved of the rules**
 - A line's first word is its pattern, and its owners are the words after that, up to any comment. The
-  file is refused just when one of its patterns is invalid.
+  file is refused just when one of its patterns is invalid, or one of its lines has a NUL or a lone
+  CR. A file that's accepted has neither among its raw bytes (src/raw_text.stet).
 - A pattern's steps are its own segments, and `*`, `?` and `**` match as the definitions say.
 - A pattern with a slash at its start or in its middle is anchored. Up to its first `**` segment, its
   segments have to match the path's own first names. For a plain name, `/name` matches just the paths
@@ -104,7 +108,7 @@ The proofs are about every call that returns. To see what they mean by a match, 
 **Proved of the path list**
 - The vectors find just the paths that a plain reader finds in a piece of the list, line by line.
   They refuse the piece just when one of its lines is invalid. No path that's let through has an
-  empty, `.` or `..` segment.
+  empty, `.` or `..` segment, and no piece that passes its check has a NUL or a lone CR.
 - A file or a pipe is cut into pieces between its lines, and the pieces have each line once. That
   supposes that the file doesn't change while it's read.
 
@@ -117,6 +121,7 @@ is the exit code.
 - That every piece is taken up, passed between the cores and printed once, in order, and that the
   commands hand their files to the proved functions. `compare` checks that on each list that it's
   given, up to the last write.
+- That every piece is checked before any is answered, so that a refusal leaves all paths unanswered.
 - That nothing panics or hangs. A vector that read past its buffer would stop the run, and not give a
   wrong answer. The matcher is tried on generated rules, on names of awkward sizes and bytes, and on
   5,000 rules and 1,000,000 paths.

@@ -20,13 +20,13 @@ const byte_order_mark = "\u{feff}"
 
 test "the paths don't depend on where the pieces are cut" {
   long = "long/".repeat(8) + "name"
-  (ending, last) = each(("", "z"), ("\n", "z"), ("\r\n\n", "z"), ("\r", "z\r"))
+  ending = each("", "\n", "\r\n", "\r\n\n")
   text = "{byte_order_mark}a/b\r\n\n./c\n{long}\n{byte_order_mark}d\n\"e\\n\"\nz{ending}"
   for piece_size in 1..text.size + 2 {
     for is_file in [true, false] {
       expect check_text(text, is_file, piece_size).text() == text.trim_prefix(byte_order_mark).bytes
       expect paths_of(check_text(text, is_file, piece_size))
-        == ["a/b", "c", long, "{byte_order_mark}d", "e\n", last]
+        == ["a/b", "c", long, "{byte_order_mark}d", "e\n", "z"]
     }
   }
 }
@@ -36,6 +36,14 @@ test "the first invalid line is counted from the start of the list" {
   expect check_text(text, each(true, false), each(1..60)) fails InvalidPath {
     line: 15,
     problem: :odd_segment,
+  }
+}
+
+test "a final CR is refused, though a piece's margin puts an LF after it" {
+  (last, is_file) = (each("z\r", "\r"), each(true, false))
+  expect check_text("a/b\r\n\n{last}", is_file, each(1..10)) fails InvalidPath {
+    line: 2,
+    problem: :lone_cr,
   }
 }
 

@@ -17,6 +17,7 @@ pub fn Lookup.parse(file: [u8]) -> Lookup {
   claim if succeeds { result.rules() == ownership.rules_in(file) }
   claim if succeeds { raw_text.is_text(file) }
 
+  proof ownership.valid_file_is_text(file)
   var compiler = Compiler(), column = OwnerColumn()
   lines = ownership.lines_of(file)
   for index, line in lines {

@@ -18,7 +18,7 @@ test "the lookup prints what the scan does, in place of what the buffer had" {
 test "a bad rule is refused with its line number" {
   expect Lookup.parse("a @x\n\n!b") fails ownership.InvalidRule {
     line_number: 3,
-    problem: :negated,
+    problem: :bad_pattern(:negated),
   }
 }
 
@@ -43,15 +43,16 @@ fn any_rule(names: [List<u8>]) -> List<u8> {
   concat([sim.one_of(["", "/"]), segments.join("/"), sim.one_of(["", "/"]), " @", any_name()])
 }
 
+// A NUL can only get into a path as an escape, and only a wildcard can match it.
+fn any_line(names: [List<u8>]) -> List<u8> {
+  path = List.filled_by(1 + Sim.below(4), _ => sim.one_of(names)).join("/")
+  if path.has(0) { concat(["\"", path.replace([0], `\000`), "\""]) } else { path }
+}
+
 test "names of awkward sizes and bytes are answered, from a list's text on" (rule_count: u8) {
   names = List.filled_by(4, _ => any_name())
-  file = List.filled_by(rule_count % 16, _ => any_rule(names)).join("\n")
-  list = List
-    .filled_by(
-      1 + Sim.below(20),
-      _ => List.filled_by(1 + Sim.below(4), _ => sim.one_of(names)).join("/"),
-    )
-    .join(sim.one_of(["\n", "\r\n"]))
+  file = List.filled_by(rule_count % 16, _ => any_rule(names)).join("\n").replace([0], "?")
+  list = List.filled_by(1 + Sim.below(20), _ => any_line(names)).join(sim.one_of(["\n", "\r\n"]))
 
   expect Lookup.parse(file).answer(Piece.of(list).parse().0, []).lines
     == scanned_lines(ownership.parse(file), path_list.parse(list))

@@ -36,7 +36,7 @@ fn read_rules<T: Owned>(file: cli.File, parse: fn([u8]) -> T fails ownership.Inv
     fail InvalidLine {
       source: file.text(),
       line_number: invalid.line_number,
-      message: invalid.problem.message,
+      message: invalid.problem.message(),
     }
   }
 }

@@ -19,7 +19,17 @@ pub fn position_of(rank: Rank) -> Int? {
 
 pub spec fn positions_of(ranks: [Rank]) -> [Int?] { ranks.map(rank => position_of(rank)) }
 
-pub data InvalidRule { line_number: Int, problem: pattern.Problem }
+pub type Problem = not_text(raw_text.Fault) | bad_pattern(pattern.Problem)
+
+pub fn Problem.message(self) -> LogLine {
+  match self {
+    :not_text(:nul) => "the line has a NUL byte, so the file may be in UTF-16"
+    :not_text(:lone_cr) => "the line has a CR that isn't followed by an LF"
+    :bad_pattern(problem) => problem.message
+  }
+}
+
+pub data InvalidRule { line_number: Int, problem: Problem }
 
 const byte_order_mark: [u8] = [0xef, 0xbb, 0xbf]
 
@@ -29,6 +39,7 @@ pub fn parse(file: [u8]) -> List<Rule> {
   claim if succeeds { result == rules_in(file) }
   claim if succeeds { raw_text.is_text(file) }
 
+  proof valid_file_is_text(file)
   var rules = List<Rule>()
   lines = lines_of(file)
   for index, line in lines { rules.push(parse_line(line, index + 1) else continue) }
@@ -49,11 +60,18 @@ pub fn parse_line(whole_line: [u8], line_number: Int) -> Rule? {
       and are_owners_in(rule.owners, text[pattern_size(text)..])
   }
 
+  if raw_text.fault_in(whole_line) is some(fault) {
+    fail InvalidRule { line_number, problem: :not_text(fault) }
+  }
+
   line = whole_line.trim_start()
   if line.is_empty() or line.starts_with("#") { return none }
 
   end = end_of_pattern(line)
-  parsed = pattern.parse(line[..end]) catch problem { fail InvalidRule { line_number, problem } }
+  parsed = pattern.parse(line[..end]) catch problem {
+    fail InvalidRule { line_number, problem: :bad_pattern(problem) }
+  }
+
   Rule { line_number, pattern: parsed, owners: parse_owners(line[end..]) }
 }
 
@@ -65,7 +83,13 @@ pub spec fn are_valid(lines: [[u8]]) -> Bool {
 
 spec fn is_valid_line(line: [u8]) -> Bool {
   text = line.trim_start()
-  is_ignored(text) or pattern.is_valid(text[..pattern_size(text)])
+  raw_text.is_text_line(line) and (is_ignored(text) or pattern.is_valid(text[..pattern_size(text)]))
+}
+
+pub proof fn valid_file_is_text(file: [u8]) {
+  claim if is_valid(file) { raw_text.is_text(file) }
+
+  raw_text.text_is_its_lines(file.strip_prefix(byte_order_mark) else file)
 }
 
 spec fn is_ignored(text: [u8]) -> Bool { text.is_empty() or text[0] == '#' }

@@ -15,7 +15,10 @@ test "a pattern can hold an escaped space or hash" {
 }
 
 test "a bad rule is refused with its line number" {
-  expect parse("a @x\n\n!b @y\n") fails InvalidRule { line_number: 3, problem: :negated }
+  expect parse("a @x\n\n!b @y\n") fails InvalidRule {
+    line_number: 3,
+    problem: :bad_pattern(:negated),
+  }
 }
 
 test "any bytes are either parsed or refused" (file: List<u8>) {

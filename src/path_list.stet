@@ -5,6 +5,8 @@ part path_list_laws
 import ./raw_text
 
 pub table Problem | message: LogLine {
+  nul             | "the line has a NUL byte, so the list may be in UTF-16, or made with -z"
+  lone_cr         | "the line has a CR that isn't followed by an LF"
   bad_quoting     | "the path isn't quoted as git would quote it"
   absolute        | "the path has to be relative to the repository's root"
   directory       | "the path has to name a file, so it can't end in a slash"
@@ -21,6 +23,7 @@ pub fn parse(text: [u8]) -> List<List<u8>> {
   claim if succeeds { raw_text.is_text(text) }
   claim if fails InvalidPath(invalid) { is_first_invalid(text.line_list(), invalid.line) }
 
+  proof raw_text.text_is_its_lines(text)
   var paths = List<List<u8>>()
   lines = text.lines()
   for line, content in lines {
@@ -36,6 +39,12 @@ pub fn parse(text: [u8]) -> List<List<u8>> {
 pub fn parse_line(line: [u8]) -> List<u8> {
   claim succeeds == is_valid_line(line)
   claim if succeeds { result == path_of(line) and result.size <= line.size }
+
+  match raw_text.fault_in(line) {
+    some(:nul) => fail Problem.nul
+    some(:lone_cr) => fail Problem.lone_cr
+    none => {}
+  }
 
   written = if line.starts_with("\"") {
     unquoted(line) else fail Problem.bad_quoting
@@ -63,6 +72,7 @@ fn unquoted(line: [u8]) -> List<u8>? {
   claim result == between_quotes(line)
 
   var rest = try (try line.strip_prefix("\"")).strip_suffix("\""), path = List<u8>()
+  path.reserve(rest.size)
   while rest is [byte, ..] {
     invariant between_quotes(line) == prefixed(path, unescaped(rest))
 

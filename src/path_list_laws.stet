@@ -23,7 +23,9 @@ pub spec fn path_of(line: [u8]) -> [u8] {
   if appears_at(written, "./", 0) { written[2..] } else { written }
 }
 
-pub spec fn is_valid_line(line: [u8]) -> Bool { is_path(path_of(line)) }
+pub spec fn is_valid_line(line: [u8]) -> Bool {
+  raw_text.is_text_line(line) and is_path(path_of(line))
+}
 
 pub spec fn is_path(path: [u8]) -> Bool {
   every name in path.parts('/') { name != "" and name != "." and name != ".." }

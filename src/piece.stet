@@ -160,6 +160,7 @@ pub fn Piece.check(self) -> Int {
   claim succeeds == path_list.are_valid(@text().line_list())
   claim if succeeds { raw_text.is_text(@text()) }
 
+  proof raw_text.text_is_its_lines(@text())
   proof if has_no_doubts(@bytes, @start, @end_of_lines()) {
     plain_lines_are_valid(@bytes, @start, @start, @end, @end_of_lines())
   }

@@ -36,11 +36,25 @@ test "every short list is read as it would be line by line" {
 }
 
 test "a doubtful line is found wherever it falls in a block" {
-  oddity = each("/../", "/./", "//", "/\n", "\n/", "\n\n", "\n./", "/.\n", "\r\n", "\t", "/..a/.b")
+  oddity = each(
+    "/../",
+    "/./",
+    "//",
+    "/\n",
+    "\n/",
+    "\n\n",
+    "\n./",
+    "/.\n",
+    "\r\n",
+    "\t",
+    "/..a/.b",
+    "\0",
+    "\r",
+  )
   for size in 1..140 { check("a".repeat(size) + oddity + "b") }
 }
 
-test "every byte is either plain or quoted" {
+test "every byte is plain, quoted or refused" {
   for byte in 0..256 { check(['a', u8(byte), 'b']) }
 }
 

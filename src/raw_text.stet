@@ -5,3 +5,29 @@
 pub spec fn is_text(bytes: [u8]) -> Bool {
   every at, byte in bytes { byte != 0 and (byte != '\r' or bytes.get(at + 1) == '\n') }
 }
+
+// A line comes without its LF or CR LF, so any CR that's left in it is a lone one.
+pub spec fn is_text_line(line: [u8]) -> Bool { not line.has(0) and not line.has('\r') }
+
+pub type Fault = nul | lone_cr
+
+const stray_bytes = ascii_set("\0\r")
+
+// A NUL is named first, since UTF-16 also puts one between a CR and its LF.
+pub inline fn fault_in(line: [u8]) -> Fault? {
+  claim (result is none) == is_text_line(line)
+  claim (result == :nul) == line.has(0)
+
+  if line.find_in_or_end(stray_bytes) == line.size { return none }
+  if line.has(0) { :nul } else { :lone_cr }
+}
+
+// Checking each line is the same as checking the whole file.
+pub proof fn text_is_its_lines(bytes: [u8]) {
+  decreases bytes.size
+
+  claim is_text(bytes) == every line in bytes.line_list() { is_text_line(line) }
+
+  end = bytes.find_or_end('\n')
+  if end < bytes.size { text_is_its_lines(bytes[end + 1..]) }
+}

@@ -22,13 +22,29 @@ awk '{ print "./" $0 "\r" }' shuffled | "$PROGRAM" who rules | cmp - shuffled.ow
 
 # Even on the last line, an invalid path leaves all the others unanswered.
 expect_refusal() {
+  message=$1
+  shift
   code=0
   "$PROGRAM" who rules "$@" > out 2> err || code=$?
   test $code = 2
   test ! -s out
-  grep -q 'line 1000001: the path has a segment' err
+  grep -q "$message" err
 }
 
-echo a/../b >> sorted
-expect_refusal sorted
-cat sorted | expect_refusal
+expect_list_refused() {
+  expect_refusal "$1" list
+  cat list | expect_refusal "$1"
+}
+
+{ cat sorted; echo a/../b; } > list
+expect_list_refused 'line 1000001: the path has a segment'
+{ cat sorted; printf 'a\000b\n'; } > list
+expect_list_refused 'line 1000001: the line has a NUL'
+{ cat sorted; printf 'a.js\r'; } > list
+expect_list_refused 'line 1000001: the line has a CR'
+
+# Each of these is one line, of many pieces' size.
+tr '\n' '\000' < sorted > list
+expect_list_refused 'line 1: the line has a NUL'
+tr '\n' '\r' < sorted > list
+expect_list_refused 'line 1: the line has a CR'

@@ -30,6 +30,16 @@ cmp expected out
 expect_exit 2 "$PROGRAM" who missing paths
 expect_text err 'no such file or folder'
 
+# The ownership file can be a pipe too.
+for command in who 'who --scan' compare; do
+  printf '* @all\n# a\000\n' | expect_exit 2 "$PROGRAM" $command /dev/stdin paths
+  expect_text err 'line 2: the line has a NUL'
+  test ! -s out
+  printf '* @all\r\n/docs/ @writers\r' | expect_exit 2 "$PROGRAM" $command /dev/stdin paths
+  expect_text err 'line 2: the line has a CR'
+  test ! -s out
+done
+
 # A failed read isn't an empty list.
 expect_exit 2 "$PROGRAM" who rules < .
 expect_text err "it's a folder"

@@ -55,6 +55,11 @@ if [ -c /dev/full ]; then
       expect_text err 'the disk is full'
     done
   done
+
+  for request in --help -h help 'who --help' 'help who' 'compare --help' 'help compare'; do
+    expect_exit 2 to_full_disk $request
+    expect_text err 'the disk is full'
+  done
 fi
 
 expect_exit 0 "$PROGRAM" --help

@@ -154,7 +154,14 @@ fn print_agreement(rules: [Rule], paths: [List<u8>], scanned: Outcome, compiled:
   if differing.is_empty() { 0 } else { exit_different }
 }
 
-fn run(command: Command) -> u8 {
+fn run() -> u8 {
+  // If `cli` printed the help itself, a failed write would exit with 101.
+  command = cli.read<Command>("owners", prints_help: false) catch e {
+    if e.reason is not :help { return cli.report(e) }
+    print(e.help.map(line => "{line}\n").join(""))
+    return 0
+  }
+
   match command {
     :who(rules, paths, options) if options.scan =>
       who_by_scan(read_rules(rules, ownership.parse), check_paths(paths))
@@ -167,6 +174,5 @@ fn main() -> u8 {
   // The exit code is `compare`'s verdict, whenever it gives one.
   claim every compare returned verdict { result == verdict }
 
-  command = cli.read<Command>("owners") catch e { return cli.report(e) }
-  run(command) catch e { io.report(exit_trouble, "owners: {e}") }
+  run() catch e { io.report(exit_trouble, "owners: {e}") }
 }

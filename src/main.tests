@@ -60,6 +60,21 @@ test "bad input is refused with its place, and nothing is printed" with scenario
   })
 }
 
+test "each command's help is printed whole" with scenarios {
+  with_tool(
+    () => for (request, usage) in [
+      ("--help", "COMMAND"),
+      ("who --help", "who [options] RULES [PATHS]"),
+      ("help compare", "compare RULES [PATHS]"),
+    ] {
+      result = run_command(request)
+      expect result.exit_code == 0 and result.stderr == ""
+      expect result.stdout.starts_with("usage: owners {usage}\n")
+      expect result.stdout.ends_with("\n  -h, --help\n")
+    }
+  )
+}
+
 test "a reader that goes away ends the tool with 141" with scenarios {
   with_tool(() => {
     process = start_command("who rules paths")

@@ -1,19 +1,7 @@
 # Notes
 
 ## Open questions
-SPEC.md doesn't give the ownership file's format, so it follows GitHub's CODEOWNERS. These choices
-change who owns a path:
-- Should `docs/*` reach `docs/api/index.md`? It doesn't here, as on GitHub. In a .gitignore it does.
-- Is `docs/api`, with a slash only in the middle, anchored at the root? It is here, as in git.
-- Are brackets special? Here they're ordinary characters, so `/app/[id]/` names that directory.
-  There are no character classes, and none of GitLab's `[Section]` headings.
-- Is a segment of three or more stars a `**`? Here it's a `*`, so `a/***/b` doesn't match `a/x/y/b`.
-  In git it does.
-- What's one character, in a name that isn't UTF-8? Here `?` takes a byte and any bytes from 0x80 to
-  0xbf after it, so `?.txt` matches the Latin-1 name `a©.txt`. In git it always takes one byte.
-
-Should a list that's still being written be refused? It ends where it did when it was opened, so its
-last path may be cut short.
+None.
 
 ## Rules that must always hold
 1. The compiled matcher and the sequential scan give every path the same owners.
@@ -35,6 +23,13 @@ last path may be cut short.
   a CR, then any other.
 - A rule is refused, with its line number, if its pattern starts with `!`, has an empty, `.` or `..`
   segment, or has a backslash that escapes nothing. Then no path is answered.
+- `docs/*` stops at the files directly in docs, as on GitHub, so it doesn't reach `docs/api/index.md`.
+- A slash in the middle of a pattern, as in `docs/api`, anchors it at the root.
+- Brackets are ordinary characters, so `/app/[id]/` names that directory. There are no character
+  classes, and none of GitLab's `[Section]` headings.
+- Three or more stars are a `*`, so `a/***/b` matches `a/x/b`, and not `a/b` or `a/x/y/b`.
+- `?` takes a byte and any bytes from 0x80 to 0xbf after it, even in a name that isn't UTF-8. So
+  `?.txt` matches the Latin-1 name `a©.txt`.
 - The pattern `/` is the root directory, so it matches every path.
 - An owner is any word. Owners are printed as the winning rule lists them, repeats included.
 - Names are compared byte for byte, so case matters, and they needn't be UTF-8.
@@ -43,9 +38,10 @@ last path may be cut short.
 - A leading `./` is dropped. A path that starts or ends with a slash, or has another empty, `.` or
   `..` segment, is refused with its line number. Then no path is answered.
 - Paths are answered in the list's order, repeats included. Empty lines are skipped.
-- A path list that's a large file is read twice, and ends at the size that it had when it was
-  opened. If it shrinks or any of those bytes change in between, the run fails, though earlier paths
-  may have been printed by then. They're the start of the list as it was first read.
+- A list in a file that's still being written ends where it did when it was opened.
+- A path list that's a large file is read twice. If it shrinks or any of its bytes change in between,
+  the run fails, though earlier paths may have been printed by then. They're the start of the list as
+  it was first read.
 - Either file may have CR LF line ends and a byte-order mark.
 - A path that starts with `"` is read as git quotes it. A path or an owner is printed that way if it
   has an ASCII control character or starts with `"`.

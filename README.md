@@ -51,6 +51,14 @@ A line has a pattern and then its owners, if any. A word that starts with `#` be
 | `a/**/z`, `docs/**` | `**` is any number of directories, or at the end, everything beneath |
 | `my\ file`, `\#1` | a backslash makes the next character ordinary |
 
+## Limits
+- A list in a file that's still being written ends where it did when it was opened, so its last path
+  may be cut short. A pipe is read until it's closed.
+- Memory grows with the length of a rule's owner list, since each path's line has all of them. 2,000
+  owners on one rule can take over a gigabyte.
+- Tens of thousands of rules such as `*word*` don't fit in the automaton (below), and can be nearly
+  as slow as the scan.
+
 ## How it's fast
 `slow/time.sh tmp/owners` times `who` on a generated monorepo of 5,000 rules and 1,000,000 paths,
 and a number after that repeats the lists. These times are from four cores of a noisy machine.

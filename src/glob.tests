@@ -11,6 +11,11 @@ test "? takes one whole character" {
   expect not glob(each("??", "*??", "?*?")).matches(each("", "a", "é", "€", "😀"))
 }
 
+test "? takes a byte and its continuation bytes, in a name that isn't UTF-8" {
+  expect glob("?.txt").matches(['a', 0xa9] + ".txt".bytes)
+  expect not glob("?.txt").matches(['a', 0xe9] + ".txt".bytes)
+}
+
 test "a backslash makes the next character ordinary" {
   expect glob(`a\*\?\\`).literal() == copy `a*?\`.bytes
   expect glob(`\**`).matches("*a") and not glob(`\**`).matches("a*")

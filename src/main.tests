@@ -42,6 +42,26 @@ test "who prints each path's owners, in the list's order" with scenarios {
   })
 }
 
+test "a final star, a middle slash, three stars and brackets keep their meanings" with scenarios {
+  with_tool(() => {
+    scenarios.write_file("rules", "docs/* @writers\na/***/b @stars\n/app/[id]/ @routes\n")
+    answers = [
+      ("docs/a.md", "@writers"),
+      ("docs/api/index.md", ""),
+      ("src/docs/a.md", ""),
+      ("a/b", ""),
+      ("a/x/b", "@stars"),
+      ("a/x/y/b", ""),
+      ("app/[id]/page.js", "@routes"),
+      ("app/i/page.js", ""),
+    ]
+    list = answers.map(((path, _)) => "{path}\n").join("")
+    stdout = answers.map(((path, owners)) => "{path}\t{owners}\n").join("")
+    expect run_command("who rules", input: list) == CommandResult { stdout }
+    expect run_command("who --scan rules", input: list) == CommandResult { stdout }
+  })
+}
+
 test "who reads lists from git, find and Windows" with scenarios {
   with_tool(() => {
     expect run_command("who rules", input: "./docs/a\r\n\r\n\"docs/caf\\303\\251\\n\"\n").stdout

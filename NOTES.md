@@ -13,6 +13,11 @@ None.
 6. If the two ever differ, I'm told of every path where they do, and the run fails.
 7. If either input has a NUL byte, or a CR with no LF just after it, no path is answered and the run
    fails, wherever in the input it is.
+8. `audit` reports every rule that wins no listed path, unless it's kept. Deleting all the shadowed
+   and unmatched rules at once changes no listed path's owners.
+9. Each path that no rule matches is counted in exactly one `uncovered` line, and no other path is in
+   any.
+10. An audit's report is the same with and without `--scan`, whatever the list's order.
 
 ## Other rules
 - Rule 7 is about raw bytes. It covers comments, quoted paths, a byte after a backslash and the end
@@ -49,3 +54,13 @@ None.
   It also counts one if the rules are the same but `who` would print another line, and then shows
   both lines, in quotes. Paths are compared by position, so after one that's lost or added, the rest
   differ too. With no paths, it times nothing.
+- `audit` reads and refuses its inputs as `who` does. It prints nothing until it has read the whole
+  list, so a list that changes between its two reads gets no report.
+- `#audit:keep` only counts as the first word of the comment on the rule's own line. `# audit:keep`
+  and `#audit:keep,` don't, and `@x#audit:keep` is an owner. A marked rule that wins a path is `live`.
+- A rule is shadowed even if its takers have the same owners. A path that's won by a rule with no
+  owners is covered.
+- An audit's pattern is printed as it's written, backslashes included, and quoted just when an owner
+  would be. Its uncovered names are sorted by their bytes, with a directory's final slash and before
+  any quoting. A file `a` isn't beneath a directory `a/`.
+- If the output's reader stops early, as `head` does, every command ends quietly with 141, and not 2.

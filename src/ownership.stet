@@ -157,6 +157,28 @@ fn parse_owners(text: [u8]) -> List<List<u8>> {
   owners
 }
 
+// What an audit needs of a rule's line. It's apart from the rule, so that `who` doesn't pay for it.
+pub data Label {
+  pattern: List<u8>,  // As it's written.
+  has_keep_mark: Bool,
+}
+
+const keep_mark: [u8] = "#audit:keep"
+
+// Returns a file's rules, and the label of each.
+pub fn parse_with_labels(file: [u8]) -> (List<Rule>, List<Label>) {
+  rules = parse(file)
+  lines = lines_of(file)
+  labels = rules.map(rule => Label.of(lines[rule.line_number - 1].trim_start()))
+  (rules, labels)
+}
+
+fn Label.of(line: [u8]) -> Label {
+  end = end_of_pattern(line)
+  comment_start = line[end..].words().first_where(word => word.starts_with("#"))
+  Label { pattern: line[..end], has_keep_mark: comment_start == keep_mark }
+}
+
 // The owners of a path, given the position of the rule that won it.
 pub fn owners_of(rules: [Rule], winner: Int?) -> [List<u8>] {
   // A path that no rule matches has no owners.

@@ -1,5 +1,5 @@
-import sim
 import ./model
+import ./samples
 
 // The plain version of the matcher, which leaves every rule to the general index.
 fn walked_winners(rules: [Rule], paths: [List<u8>]) -> List<Int?> {
@@ -113,34 +113,9 @@ test "a batch of several parts is answered in order" {
     == List.filled_by(paths.size, n => if n < rules.size { some(n) } else { none })
 }
 
-// There are few letters, so that rules overlap and paths share directories.
-fn any_name() -> Text {
-  sim.one_of(["a", "b", "ab", "ba", "aa", "a.b", "é", "aéb", "a_longer_name", "a_longer_name.b"])
-}
-
-fn any_segment() -> Text {
-  match Sim.below(8) {
-    0 => "**"
-    1 => "*"
-    2 | 3 => sim.one_of(["", "a", "b", "ab", "?", "*a", "a_longer_"])
-      + sim.one_of(["*", "*", "?"])
-      + sim.one_of(["", "a", "b", ".b", "é", "b*", "longer_name"])
-    else => any_name()
-  }
-}
-
-fn any_pattern() -> Text {
-  if Sim.below(4) == 0 {
-    return "/{any_name()}/**/{sim.one_of(["", "*"])}{any_name()}"
-  }
-
-  body = List.filled_by(1 + Sim.below(4), _ => any_segment()).join("/")
-  sim.one_of(model.with_slashes(body))
-}
-
 test "generated files and lists agree with the model" (rule_count: u8, is_sorted: Bool) {
-  patterns = List.filled_by(rule_count % 32, _ => any_pattern())
-  var paths = List.filled_by(60, _ => List.filled_by(1 + Sim.below(5), _ => any_name()).join("/"))
+  patterns = List.filled_by(rule_count % 32, _ => samples.any_pattern())
+  var paths = List.filled_by(60, _ => samples.any_path())
   if is_sorted { paths.sort() }
   check(patterns, paths)
 }

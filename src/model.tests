@@ -24,6 +24,8 @@ fn spells(segments: [Str], names: [Str]) -> Bool {
 
 // A pattern matches a file if it names that file, or one of the directories that the file is in.
 pub fn path_matches(pattern: Str, path: Str) -> Bool {
+  if pattern == "/" { return true }
+
   body = pattern.trim_suffix("/")
   segments = body.trim_prefix("/").split('/').list()
   names = path.split('/').list()

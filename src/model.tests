@@ -54,3 +54,18 @@ pub fn combinations(parts: [Str], max_parts: Int, separator: Str = "") -> List<T
 
   all + longest
 }
+
+// An audit's uncovered names, each with its number of paths.
+pub fn gaps(covered: [Text], uncovered: [Text]) -> List<(Text, Int)> {
+  names = uncovered.map(path => {
+    for at, byte in path.bytes {
+      if byte == '/' and not covered.any(other => other.starts_with(path[..at + 1])) {
+        return "{path[..at + 1]}"
+      }
+    }
+
+    path
+  })
+
+  Set.of(names).keys().sorted().map(name => (name, names.count(other => other == name)))
+}

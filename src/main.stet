@@ -1,7 +1,9 @@
 // The command line: reads the two inputs, and prints what the other modules work out.
 import cli
 import io
+import ./audit { Tally }
 import ./comparison { Outcome }
+import ./halving
 import ./input { CheckedList }
 import ./lookup { Answers, Lookup }
 import ./ownership { Rule }
@@ -9,20 +11,29 @@ import ./path_list { InvalidPath }
 import ./report
 import ./sequential
 import ./spares { Spares }
+import ./usage
 
 // Finds who owns each path. PATHS has one on each line, and is standard input if it's left out.
 type Command =
   | who(rules: cli.File, paths: cli.File?, Who)  // print the owners of each path
   // check the compiled matcher against the scan, and time both
   | compare(rules: cli.File, paths: cli.File?)
+  // report the rules that win no path, and the paths that no rule matches
+  | audit(rules: cli.File, paths: cli.File?, AuditOptions)
 
 data Who {
   scan: Bool,  // use the sequential scan, and not the compiled matcher
 }
 
+data AuditOptions {
+  all: Bool,   // print every rule, and not just the shadowed and unmatched ones
+  scan: Bool,  // try every rule on every path
+}
+
 Command is cli.Cli
 
 const exit_different: u8 = 1
+const exit_findings: u8 = 1
 const exit_trouble: u8 = 2  // An input is invalid, or a read or a write failed.
 
 type InvalidLine { source: Text, line_number: Int, message: LogLine }
@@ -154,6 +165,22 @@ fn print_agreement(rules: [Rule], paths: [List<u8>], scanned: Outcome, compiled:
   if differing.is_empty() { 0 } else { exit_different }
 }
 
+fn run_audit(rules_file: cli.File, paths_file: cli.File?, options: AuditOptions) -> u8 {
+  (rules, labels) = read_rules(rules_file, ownership.parse_with_labels)
+  found = tally(rules, check_paths(paths_file), options.scan).finish(labels)
+  print(report.findings(rules, labels, found, options.all))
+  if found.finding_count() == 0 { 0 } else { exit_findings }
+}
+
+fn tally(rules: [Rule], take list: CheckedList, scans: Bool) -> Tally {
+  compiled = if scans { none } else { some(halving.compile(rules)) }
+  list.fold(
+    Tally(rules.size),
+    batch => Tally.of(batch, compiled?.matches(batch) else usage.scan(rules, batch.paths())),
+    (edit total, take piece) => total.add(piece),
+  )
+}
+
 fn run() -> u8 {
   // If `cli` printed the help itself, a failed write would exit with 101.
   command = cli.read<Command>("owners", prints_help: false) catch e {
@@ -167,6 +194,7 @@ fn run() -> u8 {
       who_by_scan(read_rules(rules, ownership.parse), check_paths(paths))
     :who(rules, paths, _) => who(read_rules(rules, Lookup.parse), check_paths(paths))
     :compare(rules, paths) => compare(rules, paths)
+    :audit(rules, paths, options) => run_audit(rules, paths, options)
   }
 }
 

@@ -86,6 +86,7 @@ test "each command's help is printed whole" with scenarios {
       ("--help", "COMMAND"),
       ("who --help", "who [options] RULES [PATHS]"),
       ("help compare", "compare RULES [PATHS]"),
+      ("audit --help", "audit [options] RULES [PATHS]"),
     ] {
       result = run_command(request)
       expect result.exit_code == 0 and result.stderr == ""
@@ -97,7 +98,7 @@ test "each command's help is printed whole" with scenarios {
 
 test "a reader that goes away ends the tool with 141" with scenarios {
   with_tool(() => {
-    process = start_command("who rules paths")
+    process = start_command(each("who rules paths", "audit rules paths"))
     process.close_output()
     expect process.wait_for_exit(1m) == 141
   })
@@ -187,7 +188,7 @@ fn expect_refused(rules: [u8], list: [u8], source: Str, line_number: Int, messag
   scenarios.write_file("rules", rules)
   scenarios.write_file("list", list)
   piped_source = if source == "list" { "stdin" } else { source }
-  for command in ["who", "who --scan", "compare"] {
+  for command in ["who", "who --scan", "compare", "audit", "audit --all --scan"] {
     expect run_command("{command} rules list")
       == refusal("\"{source}\", line {line_number}: {message}")
     expect run_command("{command} rules", input: list)
@@ -256,5 +257,150 @@ test "CR LF line ends, and the escapes for a CR and a NUL, are still read" with 
     expect run_command("who rules", input: list) == CommandResult { stdout }
     expect run_command("who --scan rules", input: list) == CommandResult { stdout }
     expect run_command("compare rules", input: list).stdout.starts_with("2 rules, 4 paths, 0 diff")
+  })
+}
+
+// Tries both ways to match, with the list in a file, and backward in a pipe.
+fn expect_audit(options: Str, rules: Str, paths: [Str], exit_code: u8, lines: [Str]) {
+  scenarios.write_file("rules", rules)
+  scenarios.write_file("list", paths.join("\n"))
+  expected = CommandResult { exit_code, stdout: lines.map(line => "{line}\n").join("") }
+  for command in ["audit {options}", "audit {options} --scan"] {
+    expect run_command("{command} rules list") == expected
+    expect run_command("{command} rules", input: paths.reversed().join("\n")) == expected
+  }
+}
+
+const rotten_rules = """
+  # Owners
+  /payments/ @pay
+  /payments/api/*.go @api
+  /legacy/ @old
+
+  build/ @release
+  *.go @gophers
+  /docs/ @writers
+  /docs/generated/
+  """
+
+const rotten_paths: [Str] = [
+  "payments/api/charge.go", "payments/api/refund.go", "payments/ledger.go", "payments/README.md",
+  "build", "docs/index.md", "docs/generated/api.md", "search/index/a.py", "search/b.py",
+  "tools/gen.go", "tools/run.sh", "tools/ci/lint.sh",
+]
+
+test "an audit lists the rules that win nothing, and the uncovered paths" with scenarios {
+  lines = [
+    "shadowed\t3\t/payments/api/*.go\t0\t2\t7:2",
+    "unmatched\t4\t/legacy/\t0\t0\t",
+    "unmatched\t6\tbuild/\t0\t0\t",
+    "uncovered\tbuild\t1",
+    "uncovered\tsearch/\t2",
+    "uncovered\ttools/ci/\t1",
+    "uncovered\ttools/run.sh\t1",
+    "7 rules, 12 paths, 7 findings",
+  ]
+  with_tool(() => expect_audit("", rotten_rules, rotten_paths, 1, lines))
+}
+
+test "with --all, an audit lists every rule, and has the same findings" with scenarios {
+  lines = [
+    "live\t2\t/payments/\t1\t4\t7:3",
+    "shadowed\t3\t/payments/api/*.go\t0\t2\t7:2",
+    "unmatched\t4\t/legacy/\t0\t0\t",
+    "unmatched\t6\tbuild/\t0\t0\t",
+    "live\t7\t*.go\t4\t4\t",
+    "live\t8\t/docs/\t1\t2\t9:1",
+    "live\t9\t/docs/generated/\t1\t1\t",
+    "uncovered\tbuild\t1",
+    "uncovered\tsearch/\t2",
+    "uncovered\ttools/ci/\t1",
+    "uncovered\ttools/run.sh\t1",
+    "7 rules, 12 paths, 7 findings",
+  ]
+  with_tool(() => expect_audit("--all", rotten_rules, rotten_paths, 1, lines))
+}
+
+test "an audit counts a path once for a rule, and gives three takers" with scenarios {
+  rules = "* @all\nlib/ @x\nlib/ @x\n*.a @a\n*.b @b\n*.c @c\n*.d @d\n**/lib/**/*.d @deep\n"
+  paths = ["lib/lib/x.a", "lib/x.b", "x.c", "y.c", "./x.c", "src/lib/lib/x.d", "x.d", "lib/y.b"]
+  lines = [
+    "shadowed\t1\t*\t0\t8\t6:3 5:2 4:1",
+    "shadowed\t2\tlib/\t0\t4\t5:2 4:1 8:1",
+    "shadowed\t3\tlib/\t0\t4\t5:2 4:1 8:1",
+    "8 rules, 8 paths, 3 findings",
+  ]
+  with_tool(() => expect_audit("", rules, paths, 1, lines))
+}
+
+test "a kept rule isn't a finding" with scenarios {
+  rules = "* @all #audit:keep for new files\r\n/soon/\t#audit:keep\r\n/src/ @dev #audit:keep\r\n"
+  lines = [
+    "kept\t1\t*\t0\t1\t3:1",
+    "kept\t2\t/soon/\t0\t0\t",
+    "live\t3\t/src/\t1\t1\t",
+    "3 rules, 1 path, 0 findings",
+  ]
+  with_tool(() => expect_audit("--all", rules, ["src/a.c"], 0, lines))
+}
+
+test "only the exact mark keeps a rule, and a pattern is printed as it's written" with scenarios {
+  rules = "#audit:keep\n/a @x # audit:keep\n/b @x #audit:keeps\n/c @x #later #audit:keep\n/d @x#audit:keep\nmy\\ file @x\nx\\\ty @x\n/e @x #audit:keep\n"
+  lines = [
+    "unmatched\t2\t/a\t0\t0\t",
+    "unmatched\t3\t/b\t0\t0\t",
+    "unmatched\t4\t/c\t0\t0\t",
+    "unmatched\t5\t/d\t0\t0\t",
+    "unmatched\t6\tmy\\ file\t0\t0\t",
+    "unmatched\t7\t\"x\\\\\\ty\"\t0\t0\t",
+    "7 rules, 0 paths, 6 findings",
+  ]
+  with_tool(() => expect_audit("", rules, [], 1, lines))
+}
+
+test "uncovered names are sorted by their bytes, before they're quoted" with scenarios {
+  rules = "docs/* @writers\n"
+  paths = [
+    "a0", "a/x/y", "docs/api/v1/b.md", "\"z\\tz/f\"", "a", "docs/a.md", "a.txt", "a/z", "./a",
+    "B/c", "\"\\303\\251/f\"",
+  ]
+  lines = [
+    "uncovered\tB/\t1",
+    "uncovered\ta\t2",
+    "uncovered\ta.txt\t1",
+    "uncovered\ta/\t2",
+    "uncovered\ta0\t1",
+    "uncovered\tdocs/api/\t1",
+    "uncovered\t\"z\\tz/\"\t1",
+    "uncovered\té/\t1",
+    "1 rule, 11 paths, 8 findings",
+  ]
+  with_tool(() => expect_audit("", rules, paths, 1, lines))
+}
+
+test "only an audit's last line has commas" with scenarios {
+  with_tool(() => {
+    paths = List.filled(1000, "s/a"[..])
+    expect_audit("", "# No rules yet\n", paths, 1, [
+      "uncovered\ts/\t1000",
+      "0 rules, 1,000 paths, 1 finding",
+    ])
+    lines = [
+      "shadowed\t1000\t*\t0\t1000\t1001:1000",
+      "live\t1001\ts\t1000\t1000\t",
+      "2 rules, 1,000 paths, 1 finding",
+    ]
+    expect_audit("--all", "\n".repeat(999) + "*\ns", paths, 1, lines)
+  })
+}
+
+test "an audit of nothing has no findings" with scenarios {
+  with_tool(() => expect_audit("--all", "", [], 0, ["0 rules, 0 paths, 0 findings"]))
+}
+
+test "an audit of bad input prints no report" with scenarios {
+  with_tool(() => {
+    expect_refused("/legacy/ @old\n", "a.c\nb\0.c\n", "list", 2, nul_in_list)
+    expect run_command("audit rules missing") == refusal(`"missing": no such file or folder`)
   })
 }

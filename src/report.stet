@@ -1,7 +1,8 @@
 // What the commands print.
+import ./audit { Audit, Standing }
 import ./batch { Batch, Span, margin }
 import ./comparison { Outcome }
-import ./ownership { Rank, Rule }
+import ./ownership { Label, Rank, Rule }
 import ./path_list
 import ./sequential
 
@@ -188,9 +189,12 @@ pub fn agreement(
     out.push('\n')
   }
 
-  out.extend("{rules.size.with_noun("rule", "rules")}, {paths.size.with_noun("path", "paths")}, ")
-  out.extend("{differing.size.with_noun("difference", "differences")}\n")
+  out.extend(totals(rules.size, paths.size, differing.size.with_noun("difference", "differences")))
   out
+}
+
+fn totals(rule_count: Int, path_count: Int, verdict: Str) -> Text {
+  "{rule_count.with_noun("rule", "rules")}, {path_count.with_noun("path", "paths")}, {verdict}\n"
 }
 
 // If the two found the same rule, it's the lines that they'd print that differ.
@@ -206,4 +210,28 @@ fn add_answer(edit out: List<u8>, rules: [Rule], winner: Int?) {
   rule = rules[winner else return out.extend("no rule")]
   if rule.owners.is_empty() { out.extend("no owners") } else { add_owners(edit out, rule.owners) }
   out.extend(" (line {rule.line_number})")
+}
+
+// Lists the rules that are findings, or all of them, then the uncovered paths, and gives a count.
+pub fn findings(rules: [Rule], labels: [Label], found: Audit, shows_all: Bool) -> List<u8> {
+  var out = List<u8>()
+  for at, standing in found.standings {
+    if shows_all or standing.kind.is_finding { add_rule(edit out, rules, at, labels[at], standing) }
+  }
+
+  for gap in found.gaps {
+    out.extend("uncovered\t")
+    path_list.add_name(edit out, gap.name)
+    out.extend("\t{gap.path_count}\n")
+  }
+
+  out.extend(totals(rules.size, found.path_count, found.finding_count().with_noun("finding")))
+  out
+}
+
+fn add_rule(edit out: List<u8>, rules: [Rule], position: Int, label: Label, standing: Standing) {
+  takers = standing.takers.map(taker => "{rules[taker.position].line_number}:{taker.path_count}")
+  out.extend("{standing.kind.name}\t{rules[position].line_number}\t")
+  path_list.add_name(edit out, label.pattern)
+  out.extend("\t{standing.won}\t{standing.matched}\t{takers.join(" ")}\n")
 }

@@ -1,8 +1,10 @@
 // Works out which rules have stopped working, and which paths have no rule.
 import ./batch { Batch }
 import ./coverage { Coverage, Gap }
-import ./ownership { Label }
-import ./usage { Matches, Usage }
+import ./ownership { Label, Rule }
+import ./sequential
+import ./sieve { Sieve }
+import ./usage { Usage }
 
 // What's known of a part of the list. The parts are tallied on all cores, and then added up.
 pub type Tally { path_count: Int, usages: List<Usage>, coverage: Coverage }
@@ -11,12 +13,23 @@ pub fn Tally.new(rule_count: Int) -> Tally {
   Tally { path_count: 0, usages: List.filled(rule_count, Usage {}), coverage: Coverage() }
 }
 
-pub fn Tally.of(paths: Batch, take matches: Matches) -> Tally {
-  Tally {
-    path_count: paths.spans.size,
-    coverage: Coverage.of(paths, matches.is_covered),
-    usages: take matches.usages,
+// Without a sieve, it tries every rule on every path.
+pub fn Tally.of(rules: [Rule], paths: Batch, compiled: Sieve?) -> Tally {
+  var tally = Tally(rules.size)
+  for span in paths.spans {
+    path = span.within(paths.bytes)
+    tally.add_path(path, compiled?.matching(path) else sequential.matching(rules, path))
   }
+
+  tally
+}
+
+// It's given the positions of the rules that match the path, in order.
+fn Tally.add_path(edit self, path: [u8], matching: [Int]) {
+  @path_count += 1
+  @coverage.add_path(path, not matching.is_empty())
+  winner = matching.last() else return
+  for at in matching { @usages[at].add_path(winner) }
 }
 
 pub fn Tally.add(edit self, take other: Tally) {

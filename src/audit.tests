@@ -3,8 +3,7 @@ fn audit_of(file: Str, paths: [Str]) -> Audit {
   (rules, labels) = ownership.parse_with_labels(file)
   var tally = Tally(rules.size)
   for path in paths {
-    one = Batch.of([copy path.bytes])
-    tally.add(Tally.of(one, usage.scan(rules, one.paths())))
+    tally.add(Tally.of(rules, Batch.of([copy path.bytes]), compiled: none))
   }
 
   tally.finish(labels)

@@ -1,5 +1,4 @@
 // Gathers the paths that no rule matches under the highest directories that have nothing else.
-import ./batch { Batch }
 
 pub type Coverage {
   uncovered: List<List<u8>> = [],
@@ -10,16 +9,7 @@ pub type Coverage {
 
 pub fn Coverage.new() -> Coverage { Coverage {} }
 
-pub fn Coverage.of(paths: Batch, is_covered: [Bool]) -> Coverage {
-  require is_covered.size == paths.spans.size
-
-  var coverage = Coverage()
-  for at, span in paths.spans { coverage.add_path(span.within(paths.bytes), is_covered[at]) }
-
-  coverage
-}
-
-fn Coverage.add_path(edit self, path: [u8], is_covered: Bool) {
+pub fn Coverage.add_path(edit self, path: [u8], is_covered: Bool) {
   if not is_covered { return @uncovered.push(path) }
   if path.find_last('/') is some(slash) { @covered_directories.add(path[..slash + 1]) }
 }

@@ -2,7 +2,10 @@ import ./model
 import ./samples
 
 fn coverage_of(paths: [Text], is_covered: Bool) -> Coverage {
-  Coverage.of(Batch.of(paths.map(path => copy path.bytes)), paths.map(_ => is_covered))
+  var coverage = Coverage()
+  for path in paths { coverage.add_path(path, is_covered) }
+
+  coverage
 }
 
 // The covered paths come in a later part of the list, so they have to undo what the first suggests.

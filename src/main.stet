@@ -3,15 +3,14 @@ import cli
 import io
 import ./audit { Tally }
 import ./comparison { Outcome }
-import ./halving
 import ./input { CheckedList }
 import ./lookup { Answers, Lookup }
 import ./ownership { Rule }
 import ./path_list { InvalidPath }
 import ./report
 import ./sequential
+import ./sieve
 import ./spares { Spares }
-import ./usage
 
 // Finds who owns each path. PATHS has one on each line, and is standard input if it's left out.
 type Command =
@@ -173,10 +172,10 @@ fn run_audit(rules_file: cli.File, paths_file: cli.File?, options: AuditOptions)
 }
 
 fn tally(rules: [Rule], take list: CheckedList, scans: Bool) -> Tally {
-  compiled = if scans { none } else { some(halving.compile(rules)) }
+  compiled = if scans { none } else { some(sieve.compile(rules)) }
   list.fold(
     Tally(rules.size),
-    batch => Tally.of(batch, compiled?.matches(batch) else usage.scan(rules, batch.paths())),
+    batch => Tally.of(rules, batch, compiled),
     (edit total, take piece) => total.add(piece),
   )
 }

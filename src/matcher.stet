@@ -54,18 +54,11 @@ pub fn Matcher.winners(self, paths: Batch) -> List<Rank> {
   proved require @is_complete()
   claim result.size == paths.spans.size and @are_winners(paths.bytes, paths.spans, result)
 
-  @winners_among(paths.bytes, paths.spans)
-}
-
-// The same, for any of a batch's paths.
-pub fn Matcher.winners_among(self, bytes: [u8], paths: [Span]) -> List<Rank> {
-  proved require @is_complete() and every path in paths { path.is_in(bytes) }
-  claim result.size == paths.size and @are_winners(bytes, paths, result)
-
   var winners = List<Rank>()
-  winners.reserve_exact(paths.size)
-  while winners.size < paths.size {
-    winners.append(@part_winners(bytes, paths[winners.size..].first_items(part_size)))
+  winners.reserve_exact(paths.spans.size)
+  while winners.size < paths.spans.size {
+    spans = paths.spans[winners.size..].first_items(part_size)
+    winners.append(@part_winners(paths.bytes, spans))
   }
 
   winners

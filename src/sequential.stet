@@ -43,3 +43,14 @@ pub fn winners(rules: [Rule], paths: [List<u8>]) -> List<Int?> {
   found = paths.map(path => winner(rules, path))
   found
 }
+
+// Returns the positions of all the rules that match the path, in order.
+pub fn matching(rules: [Rule], path: [u8]) -> List<Int> {
+  names = path.split('/').list()
+  var found = List<Int>()
+  for at, rule in rules {
+    if rule.pattern.matches(names) { found.push(at) }
+  }
+
+  found
+}

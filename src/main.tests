@@ -1,5 +1,8 @@
 // These tests run the real main on a simulated machine.
+import sim
 import server/scenarios { CommandResult, run_command, start_command }
+import ./model
+import ./samples
 
 const rules_file = """
   # The last match wins.
@@ -403,4 +406,31 @@ test "an audit of bad input prints no report" with scenarios {
     expect_refused("/legacy/ @old\n", "a.c\nb\0.c\n", "list", 2, nul_in_list)
     expect run_command("audit rules missing") == refusal(`"missing": no such file or folder`)
   })
+}
+
+test "audits of generated files and lists agree with the model" (rule_count: u8) with scenarios {
+  rules = List.filled_by(rule_count % 16, _ => model.RuleLine {
+    pattern: samples.any_pattern(),
+    is_marked: Sim.below(4) == 0,
+  })
+
+  file = rules
+    .map(rule => "{rule.pattern} @x{if rule.is_marked { " #audit:keep" } else { "" }}\n")
+    .join("")
+  paths = List.filled_by(25, _ => samples.any_path())
+
+  all = model.audit_lines(rules, paths)
+  findings = all.filter(line => not line.starts_with("live") and not line.starts_with("kept"))
+  last = "{rules.size.with_noun("rule")}, 25 paths, {findings.size.with_noun("finding")}"
+  with_tool(
+    () => for (options, lines) in [("--all", all), ("", findings)] {
+      expect_audit(
+        options,
+        file,
+        paths.map(path => path[..]),
+        u8(not findings.is_empty()),
+        (lines + [last]).map(line => line[..]),
+      )
+    }
+  )
 }

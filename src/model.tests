@@ -69,3 +69,47 @@ pub fn gaps(covered: [Text], uncovered: [Text]) -> List<(Text, Int)> {
 
   Set.of(names).keys().sorted().map(name => (name, names.count(other => other == name)))
 }
+
+pub data RuleLine { pattern: Text, is_marked: Bool }
+
+// The lines of `audit --all` but the last, for a file with a rule on each line and no odd names.
+pub fn audit_lines(rules: [RuleLine], paths: [Text]) -> List<Text> {
+  fits = paths.map(path => rules.map(rule => path_matches(rule.pattern, path)))
+  winners = fits.map(row => row.find_last_where(fit => fit))
+  var lines = List<Text>(), covered = List<Text>(), uncovered = List<Text>()
+  for at, rule in rules {
+    var shares = List.filled(rules.size, 0)
+    for number, winner in winners {
+      if fits[number][at] and winner is some(won) { shares[won] += 1 }
+    }
+
+    (wins, matches) = (copy shares[at], shares.sum())
+    kind = if wins > 0 {
+      "live"
+    } else if rule.is_marked {
+      "kept"
+    } else if matches > 0 {
+      "shadowed"
+    } else {
+      "unmatched"
+    }
+
+    shares[at] = 0
+    var takers = List<Text>()
+    while takers.size < 3
+        and shares.max() is some(most)
+        and most > 0
+        and shares.find(most) is some(taker) {
+      takers.push("{taker + 1}:{most}")
+      shares[taker] = 0
+    }
+
+    lines.push("{kind}\t{at + 1}\t{rule.pattern}\t{wins}\t{matches}\t{takers.join(" ")}")
+  }
+
+  for number, path in paths {
+    if winners[number] is none { uncovered.push(path) } else { covered.push(path) }
+  }
+
+  lines + gaps(covered, uncovered).map(((name, count)) => "uncovered\t{name}\t{count}")
+}

@@ -31,7 +31,7 @@ expect_exit 2 "$PROGRAM" who missing paths
 expect_text err 'no such file or folder'
 
 # The ownership file can be a pipe too.
-for command in who 'who --scan' compare; do
+for command in who 'who --scan' compare audit; do
   printf '* @all\n# a\000\n' | expect_exit 2 "$PROGRAM" $command /dev/stdin paths
   expect_text err 'line 2: the line has a NUL'
   test ! -s out
@@ -49,14 +49,14 @@ to_full_disk() { "$PROGRAM" "$@" > /dev/full; }
 
 if [ -c /dev/full ]; then
   awk 'BEGIN { for (n = 0; n < 50000; n++) print "docs/" n }' > long
-  for command in who 'who --scan' compare; do
+  for command in who 'who --scan' compare audit; do
     for list in paths long; do
       expect_exit 2 to_full_disk $command rules $list
       expect_text err 'the disk is full'
     done
   done
 
-  for request in --help -h help 'who --help' 'help who' 'compare --help' 'help compare'; do
+  for request in --help -h help 'who --help' 'help who' 'compare --help' 'help compare' 'audit --help'; do
     expect_exit 2 to_full_disk $request
     expect_text err 'the disk is full'
   done

@@ -211,3 +211,23 @@ pub proof fn name_ends_with_suffix(glob: Glob, suffix: [u8], name: [u8], token_a
     name_ends_with_suffix(glob, suffix, name, next_token, next)
   }
 }
+
+// A glob that matches a name gets to each of its tokens somewhere in it. Returns where.
+pub spec fn place_of(tokens: [Token], name: [u8], token_at: Int, at: Int, wanted: Int) -> Int {
+  decreases tokens.size - token_at + name.size - at
+  claim if spells(tokens, name, token_at, at) and token_at <= wanted <= tokens.size {
+    spells(tokens, name, wanted, result)
+  }
+
+  if not (0 <= token_at < min(wanted, tokens.size) and 0 <= at <= name.size) { return at }
+  if tokens[token_at] is :any_run and spells(tokens, name, token_at + 1, at) {
+    return place_of(tokens, name, token_at + 1, at, wanted)
+  }
+
+  if at == name.size { return at }
+  match tokens[token_at] {
+    :byte(_) => place_of(tokens, name, token_at + 1, at + 1, wanted)
+    :any_char => place_of(tokens, name, token_at + 1, char_end(name, at + 1), wanted)
+    :any_run => place_of(tokens, name, token_at, at + 1, wanted)
+  }
+}

@@ -44,11 +44,29 @@ pub fn winners(rules: [Rule], paths: [List<u8>]) -> List<Int?> {
   found
 }
 
-// Returns the positions of all the rules that match the path, in order.
+pub spec fn is_match(rules: [Rule], at: Int, path: [u8]) -> Bool {
+  0 <= at < rules.size and rules[at].pattern.accepts(path)
+}
+
+// The positions are those of all the rules that match the path, each once and in order.
+pub spec fn are_matching(rules: [Rule], path: [u8], positions: [Int]) -> Bool {
+  are_ascending(positions) and every at: Int { positions.has(at) == is_match(rules, at, path) }
+}
+
+pub spec fn are_ascending(positions: [Int]) -> Bool {
+  every later in 0..positions.size {
+    every earlier in 0..later { positions[earlier] < positions[later] }
+  }
+}
+
 pub fn matching(rules: [Rule], path: [u8]) -> List<Int> {
+  claim are_matching(rules, path, result)
+
   names = path.split('/').list()
   var found = List<Int>()
   for at, rule in rules {
+    invariant are_matching(rules[..at], path, found)
+
     if rule.pattern.matches(names) { found.push(at) }
   }
 

@@ -1,22 +1,37 @@
 // Works out which rules have stopped working, and which paths have no rule.
+part audit_laws
+
 import ./batch { Batch }
 import ./coverage { Coverage, Gap }
 import ./ownership { Label, Rule }
-import ./sequential
+import ./sequential { is_match, is_winner }
 import ./sieve { Sieve }
-import ./usage { Usage }
+import ./usage { Usage, match_count, share }
 
 // What's known of a part of the list. The parts are tallied on all cores, and then added up.
-pub type Tally { path_count: Int, usages: List<Usage>, coverage: Coverage }
+pub type Tally {
+  path_count: Int = 0,
+  usages: List<Usage>,
+  coverage: Coverage = Coverage(),
+  pub readonly rules: ProofOnly<List<Rule>>,
+  pub readonly paths: ProofOnly<List<List<u8>>> = proof_only([]),
+}
 
-pub fn Tally.new(rule_count: Int) -> Tally {
-  Tally { path_count: 0, usages: List.filled(rule_count, Usage {}), coverage: Coverage() }
+pub fn Tally.new(rules: [Rule]) -> Tally {
+  claim result.is_right() and result.rules == rules and result.paths.is_empty()
+
+  Tally { usages: List.filled(rules.size, Usage {}), rules: proof_only(rules) }
 }
 
 // Without a sieve, it tries every rule on every path.
 pub fn Tally.of(rules: [Rule], paths: Batch, compiled: Sieve?) -> Tally {
-  var tally = Tally(rules.size)
-  for span in paths.spans {
+  proved require if compiled is some(own) { own.rules == rules }
+  claim result.is_right() and result.rules == rules and result.paths == paths.texts()
+
+  var tally = Tally(rules)
+  for done, span in paths.spans {
+    invariant tally.is_right() and tally.rules == rules and tally.paths == paths.texts()[..done]
+
     path = span.within(paths.bytes)
     tally.add_path(path, compiled?.matching(path) else sequential.matching(rules, path))
   }
@@ -26,17 +41,55 @@ pub fn Tally.of(rules: [Rule], paths: Batch, compiled: Sieve?) -> Tally {
 
 // It's given the positions of the rules that match the path, in order.
 fn Tally.add_path(edit self, path: [u8], matching: [Int]) {
+  proved require @is_right() and sequential.are_matching(@rules, path, matching)
+  claim @is_right() and @rules == old @rules and @paths == old @paths + [path]
+
   @path_count += 1
   @coverage.add_path(path, not matching.is_empty())
-  winner = matching.last() else return
-  for at in matching { @usages[at].add_path(winner) }
+  for done, at in matching {
+    invariant @usages.size == @rules.size
+    invariant every rule, own in @usages {
+      own.is_of(@rules, rule, if matching[..done].has(rule) { @paths + [path] } else { @paths })
+    }
+
+    prove not matching[..done].has(at) and is_match(@rules, at, path)
+    proof last_match_wins(@rules, path, matching)
+    @usages[at].add_path(matching[matching.size - 1])
+    prove @usages[at].is_of(@rules, at, @paths + [path])
+  }
+
+  prove every rule, own in @usages { own.is_of(@rules, rule, @paths + [path]) }
+  prove is_covered(@rules, path) == not matching.is_empty() by {
+    if not matching.is_empty() { prove is_match(@rules, matching[0], path) }
+  }
+
+  @paths = proof_only(@paths + [path])
 }
 
 pub fn Tally.add(edit self, take other: Tally) {
   require other.usages.size == @usages.size
+  claim @rules == old @rules and @paths == old @paths + (old other).paths
+  claim if (old self).is_right() and (old other).is_right() and (old other).rules == @rules {
+    @is_right()
+  }
 
   @path_count += other.path_count
-  for at, edit own in @usages { own.add(other.usages[at]) }
+  for at, edit own in @usages {
+    invariant @usages.size == other.usages.size
+    invariant every done in 0..at {
+      @usages[done].is_sum_of((old @usages)[done], other.usages[done])
+    }
+
+    invariant every later in at..@usages.size { identical(@usages[later], (old @usages)[later]) }
+
+    own.add(other.usages[at])
+  }
+
+  prove if (old self).is_right() and other.is_right() and other.rules == @rules {
+    every at, own in @usages { own.is_of(@rules, at, @paths + other.paths) }
+  }
+
+  @paths = proof_only(@paths + other.paths)
   @coverage.add(take other.coverage)
 }
 

@@ -1,7 +1,7 @@
 // Each path is a part of its own, so all the counts come from adding parts up.
 fn audit_of(file: Str, paths: [Str]) -> Audit {
   (rules, labels) = ownership.parse_with_labels(file)
-  var tally = Tally(rules.size)
+  var tally = Tally(rules)
   for path in paths {
     tally.add(Tally.of(rules, Batch.of([copy path.bytes]), compiled: none))
   }

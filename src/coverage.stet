@@ -1,21 +1,30 @@
 // Gathers the paths that no rule matches under the highest directories that have nothing else.
 
 pub type Coverage {
-  uncovered: List<List<u8>> = [],
+  pub readonly uncovered: List<List<u8>> = [],
   // The directory of each covered path, with its final slash. Those above it are left out, since
   // for a deep path they'd take far more room than the list.
   covered_directories: Set<List<u8>> = Set(),
+  pub readonly covered: ProofOnly<List<List<u8>>> = proof_only([]),
 }
 
 pub fn Coverage.new() -> Coverage { Coverage {} }
 
 pub fn Coverage.add_path(edit self, path: [u8], is_covered: Bool) {
+  claim @covered == old @covered + if is_covered { [path] } else { [] }
+  claim @uncovered == old @uncovered + if is_covered { [] } else { [path] }
+
   if not is_covered { return @uncovered.push(path) }
   if path.find_last('/') is some(slash) { @covered_directories.add(path[..slash + 1]) }
+  @covered = proof_only(@covered + [path])
 }
 
 // Adds another part of the list.
 pub fn Coverage.add(edit self, take other: Coverage) {
+  claim @covered == old @covered + (old other).covered
+  claim @uncovered == old @uncovered + (old other).uncovered
+
+  @covered = proof_only(@covered + other.covered)
   @covered_directories.add_all(other.covered_directories)
   @uncovered.append(take other.uncovered)
 }

@@ -174,7 +174,7 @@ fn run_audit(rules_file: cli.File, paths_file: cli.File?, options: AuditOptions)
 fn tally(rules: [Rule], take list: CheckedList, scans: Bool) -> Tally {
   compiled = if scans { none } else { some(sieve.compile(rules)) }
   list.fold(
-    Tally(rules.size),
+    Tally(rules),
     batch => Tally.of(rules, batch, compiled),
     (edit total, take piece) => total.add(piece),
   )

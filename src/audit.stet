@@ -116,15 +116,24 @@ pub data Audit {
 
 pub fn Tally.finish(self, labels: [Label]) -> Audit {
   require labels.size == @usages.size
+  claim if @is_right() { result.is_right(@rules, labels, @paths) }
 
   standings = List.filled_by(labels.size, at => Standing.of(at, labels[at], @usages[at]))
+  prove if @is_right() {
+    every at, standing in standings { standing.is_right(@rules, at, labels[at], @paths) }
+  }
+
   Audit { path_count: @path_count, standings, gaps: @coverage.gaps() }
 }
 
-fn Standing.of(position: Int, label: Label, paths: Usage) -> Standing {
-  (won, matched) = (paths.won_by(position), paths.matched)
+fn Standing.of(position: Int, label: Label, counts: Usage) -> Standing {
+  claim every rules: List<Rule>, paths: List<List<u8>> {
+    if counts.is_of(rules, position, paths) { result.is_right(rules, position, label, paths) }
+  }
+
+  (won, matched) = (counts.won_by(position), counts.matched)
   kind = kind_of(won > 0, label.has_keep_mark, matched > 0)
-  Standing { kind, won, matched, takers: top_takers(position, paths) }
+  Standing { kind, won, matched, takers: top_takers(position, counts) }
 }
 
 table kind_of(wins_any: Bool, has_keep_mark: Bool, matches_any: Bool) -> Kind {
@@ -134,10 +143,28 @@ table kind_of(wins_any: Bool, has_keep_mark: Bool, matches_any: Bool) -> Kind {
   false | false | false => :unmatched
 }
 
-fn top_takers(own: Int, paths: Usage) -> List<Taker> {
-  var takers = paths.by_winner.map((position, path_count) => Taker { position, path_count })
+fn top_takers(own: Int, counts: Usage) -> List<Taker> {
+  claim result.size <= 3 and are_ranked(result)
+  claim every taker in result {
+    taker.position != own and counts.by_winner.get(taker.position) == taker.path_count
+  }
+
+  claim every position, path_count in counts.by_winner {
+    position == own or is_listed_or_outranked(result, position, path_count)
+  }
+
+  var takers = counts.by_winner.map((position, path_count) => Taker { position, path_count })
   takers.retain(taker => taker.position != own)
   takers.sort_by(taker => (-taker.path_count, taker.position))
+  prove are_ranked(takers)
+  prove every taker in takers {
+    taker.position != own and counts.by_winner.get(taker.position) == taker.path_count
+  }
+
+  prove every position, path_count in counts.by_winner {
+    position == own or takers.has(Taker { position, path_count })
+  }
+
   takers.truncate(max_takers)
   takers
 }

@@ -32,3 +32,125 @@ proof fn last_match_wins(rules: [Rule], path: [u8], matching: [Int]) {
     if is_match(rules, at, path) { matching.has(at) and at <= last }
   }
 }
+
+pub spec fn Audit.is_right(self, rules: [Rule], labels: [Label], paths: [[u8]]) -> Bool {
+  @path_count == paths.size
+    and @standings.size == rules.size
+    and labels.size == rules.size
+    and every at, standing in @standings { standing.is_right(rules, at, labels[at], paths) }
+}
+
+spec fn Standing.is_right(self, rules: [Rule], own: Int, label: Label, paths: [[u8]]) -> Bool {
+  @won == share(rules, own, own, paths)
+    and @matched == match_count(rules, own, paths)
+    and are_top_takers(@takers, rules, own, paths)
+    and match @kind {
+      :live => @won > 0
+      :kept => @won == 0 and label.has_keep_mark
+      :shadowed => @won == 0 and not label.has_keep_mark and @matched > 0
+      :unmatched => @won == 0 and not label.has_keep_mark and @matched == 0
+    }
+}
+
+spec fn are_top_takers(takers: [Taker], rules: [Rule], own: Int, paths: [[u8]]) -> Bool {
+  takers.size <= 3
+    and are_ranked(takers)
+    and (every taker in takers {
+      taker.position != own
+        and 0 < taker.path_count
+        and taker.path_count == share(rules, own, taker.position, paths)
+    })
+    and every other: Int {
+      other == own
+        or share(rules, own, other, paths) == 0
+        or is_listed_or_outranked(takers, other, share(rules, own, other, paths))
+    }
+}
+
+spec fn Taker.outranks(self, position: Int, path_count: Int) -> Bool {
+  @path_count > path_count or (@path_count == path_count and @position < position)
+}
+
+spec fn are_ranked(takers: [Taker]) -> Bool {
+  every later, taker in takers {
+    every at in 0..later { takers[at].outranks(taker.position, taker.path_count) }
+  }
+}
+
+spec fn is_listed_or_outranked(takers: [Taker], position: Int, path_count: Int) -> Bool {
+  (any taker in takers { taker.position == position })
+    or (takers.size == 3 and takers[2].outranks(position, path_count))
+}
+
+// A rule is a finding just when it wins no listed path and isn't marked.
+pub proof fn idle_rules_are_reported(
+  found: Audit,
+  rules: [Rule],
+  labels: [Label],
+  paths: [[u8]],
+  at: Int,
+) {
+  require found.is_right(rules, labels, paths), 0 <= at < rules.size
+
+  claim found.standings[at].kind.is_finding
+    == (not labels[at].has_keep_mark and every path in paths { not is_winner(rules, path, at) })
+
+  prove found.standings[at].is_right(rules, at, labels[at], paths)
+
+  count_range(paths, path => is_match(rules, at, path) and is_winner(rules, path, at))
+}
+
+// What's left of the first `count` rules once the findings are deleted.
+spec fn survivors(rules: [Rule], standings: [Standing], count: Int) -> [Rule] {
+  if not (0 < count <= min(rules.size, standings.size)) { return [] }
+
+  before = survivors(rules, standings, count - 1)
+  if standings[count - 1].kind.is_finding { before } else { before + [rules[count - 1]] }
+}
+
+spec fn winning_rule(rules: [Rule], path: [u8]) -> Rule? {
+  if rules.find_last_where(rule => rule.pattern.accepts(path)) is some(at) {
+    rules[at]
+  } else {
+    none
+  }
+}
+
+// Deleting all the shadowed and unmatched rules at once leaves each listed path with the same rule,
+// and so with the same owners.
+pub proof fn findings_can_be_deleted(
+  found: Audit,
+  rules: [Rule],
+  labels: [Label],
+  paths: [[u8]],
+  path: [u8],
+) {
+  require found.is_right(rules, labels, paths), paths.has(path)
+
+  claim winning_rule(survivors(rules, found.standings, rules.size), path)
+    == winning_rule(rules, path)
+
+  winner = rules.find_last_where(rule => rule.pattern.accepts(path))
+  prove is_winner(rules, path, winner)
+  if winner is some(at) { idle_rules_are_reported(found, rules, labels, paths, at) }
+  winner_survives(rules, found.standings, rules.size, path, winner)
+}
+
+proof fn winner_survives(
+  rules: [Rule],
+  standings: [Standing],
+  count: Int,
+  path: [u8],
+  winner: Int?,
+) {
+  require 0 <= count <= rules.size, standings.size == rules.size, is_winner(rules, path, winner)
+  require if winner is some(at) { at < count and not standings[at].kind.is_finding }
+  decreases count
+
+  claim winning_rule(survivors(rules, standings, count), path)
+    == if winner is some(at) { some(rules[at]) } else { none }
+
+  if count > 0 and winner != count - 1 {
+    winner_survives(rules, standings, count - 1, path, winner)
+  }
+}

@@ -37,6 +37,7 @@ pub spec fn Audit.is_right(self, rules: [Rule], labels: [Label], paths: [[u8]]) 
   @path_count == paths.size
     and @standings.size == rules.size
     and labels.size == rules.size
+    and coverage.are_gaps(@gaps, covered_among(rules, paths), uncovered_among(rules, paths))
     and every at, standing in @standings { standing.is_right(rules, at, labels[at], paths) }
 }
 
@@ -152,5 +153,49 @@ proof fn winner_survives(
 
   if count > 0 and winner != count - 1 {
     winner_survives(rules, standings, count - 1, path, winner)
+  }
+}
+
+// A path that no rule matches is in exactly one gap, and no other path is in any.
+pub proof fn gaps_hold_the_uncovered(
+  found: Audit,
+  rules: [Rule],
+  labels: [Label],
+  paths: [[u8]],
+  path: [u8],
+) {
+  require found.is_right(rules, labels, paths), paths.has(path), coverage.are_files(paths)
+
+  claim found.gaps.count(gap => coverage.stands_for(gap.name, path))
+    == if is_covered(rules, path) { 0 } else { 1 }
+
+  coverage.one_gap_or_none(
+    found.gaps,
+    covered_among(rules, paths),
+    uncovered_among(rules, paths),
+    path,
+    is_covered(rules, path),
+  )
+}
+
+// A gap's number is that of all the listed paths that its name stands for.
+pub proof fn gaps_count_their_paths(
+  found: Audit,
+  rules: [Rule],
+  labels: [Label],
+  paths: [[u8]],
+  gap: Gap,
+) {
+  require found.is_right(rules, labels, paths), found.gaps.has(gap), coverage.are_files(paths)
+
+  claim gap.path_count == paths.count(path => coverage.stands_for(gap.name, path))
+
+  (covered, uncovered) = (covered_among(rules, paths), uncovered_among(rules, paths))
+  coverage.gap_has_just_its_paths(gap.name, covered, uncovered)
+  prove every path in paths {
+    coverage.stands_for(gap.name, path)
+      == (not is_covered(rules, path) and coverage.gap_of(path, covered) == gap.name)
+  } by {
+    prove if is_covered(rules, path) { covered.has(path) } else { uncovered.has(path) }
   }
 }

@@ -199,3 +199,81 @@ pub proof fn gaps_count_their_paths(
     prove if is_covered(rules, path) { covered.has(path) } else { uncovered.has(path) }
   }
 }
+
+// A list has only one right audit, whatever its order and however the matches were found.
+pub proof fn audits_agree(
+  one: Audit,
+  other: Audit,
+  rules: [Rule],
+  labels: [Label],
+  paths: [[u8]],
+  reordered: [[u8]],
+) {
+  require is_permutation(paths, reordered)
+  require one.is_right(rules, labels, paths), other.is_right(rules, labels, reordered)
+
+  claim one == other
+
+  prove every at in 0..rules.size { one.standings[at] == other.standings[at] } by {
+    standings_agree(one.standings[at], other.standings[at], rules, at, labels[at], paths, reordered)
+  }
+
+  coverage.gaps_ignore_order(
+    one.gaps,
+    other.gaps,
+    covered_among(rules, paths),
+    uncovered_among(rules, paths),
+    covered_among(rules, reordered),
+    uncovered_among(rules, reordered),
+  )
+}
+
+proof fn standings_agree(
+  one: Standing,
+  other: Standing,
+  rules: [Rule],
+  own: Int,
+  label: Label,
+  paths: [[u8]],
+  reordered: [[u8]],
+) {
+  require is_permutation(paths, reordered)
+  require one.is_right(rules, own, label, paths), other.is_right(rules, own, label, reordered)
+
+  claim one == other
+
+  prove every winner: Int {
+    share(rules, own, winner, paths) == share(rules, own, winner, reordered)
+  }
+
+  prove are_top_takers(other.takers, rules, own, paths)
+
+  takers_agree(one.takers, other.takers, rules, own, paths, 3)
+}
+
+proof fn takers_agree(
+  one: [Taker],
+  other: [Taker],
+  rules: [Rule],
+  own: Int,
+  paths: [[u8]],
+  count: Int,
+) {
+  require are_top_takers(one, rules, own, paths),
+    are_top_takers(other, rules, own, paths),
+    count >= 0
+  decreases count
+
+  claim every at in 0..count { one.get(at) == other.get(at) }
+
+  if count > 0 {
+    takers_agree(one, other, rules, own, paths, count - 1)
+    if one.get(count - 1) is some(taker) {
+      prove is_listed_or_outranked(other, taker.position, taker.path_count)
+    }
+
+    if other.get(count - 1) is some(taker) {
+      prove is_listed_or_outranked(one, taker.position, taker.path_count)
+    }
+  }
+}

@@ -166,3 +166,48 @@ pub proof fn one_gap_or_none(
     count_differs_at(gaps, at, gap => stands_for(gap.name, path), _ => false)
   }
 }
+
+// The gaps don't depend on the order of either kind of path.
+pub proof fn gaps_ignore_order(
+  one: [Gap],
+  other: [Gap],
+  covered: [[u8]],
+  uncovered: [[u8]],
+  other_covered: [[u8]],
+  other_uncovered: [[u8]],
+) {
+  require are_gaps(one, covered, uncovered), are_gaps(other, other_covered, other_uncovered)
+  require is_permutation(covered, other_covered), is_permutation(uncovered, other_uncovered)
+
+  claim one == other
+
+  prove have_same_directories(covered, other_covered)
+  prove every path in uncovered { gap_of(path, covered) == gap_of(path, other_covered) }
+  prove every name: List<u8> {
+    count_in_gap(name, covered, uncovered) == count_in_gap(name, other_covered, other_uncovered)
+  } by {
+    count_same(
+      uncovered,
+      path => gap_of(path, covered) == name,
+      path => gap_of(path, other_covered) == name,
+    )
+  }
+
+  prove every gap in one { other.has(gap) } by {
+    gap_is_listed(gap, other, other_covered, other_uncovered)
+  }
+
+  prove every gap in other { one.has(gap) } by { gap_is_listed(gap, one, covered, uncovered) }
+
+  same_members_sorted(one, other, (a, b) => a.name < b.name)
+}
+
+proof fn gap_is_listed(gap: Gap, gaps: [Gap], covered: [[u8]], uncovered: [[u8]]) {
+  require are_gaps(gaps, covered, uncovered),
+    0 < gap.path_count,
+    gap.path_count == count_in_gap(gap.name, covered, uncovered)
+
+  claim gaps.has(gap)
+
+  count_range(uncovered, path => gap_of(path, covered) == gap.name)
+}

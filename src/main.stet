@@ -172,6 +172,8 @@ fn run_audit(rules_file: cli.File, paths_file: cli.File?, options: AuditOptions)
 }
 
 fn tally(rules: [Rule], take list: CheckedList, scans: Bool) -> Tally {
+  claim if succeeds { result.is_right() and result.rules == rules }
+
   compiled = if scans { none } else { some(sieve.compile(rules)) }
   list.fold(
     Tally(rules),

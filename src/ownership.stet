@@ -167,6 +167,11 @@ const keep_mark: [u8] = "#audit:keep"
 
 // Returns a file's rules, and the label of each.
 pub fn parse_with_labels(file: [u8]) -> (List<Rule>, List<Label>) {
+  claim succeeds == is_valid(file)
+  claim if succeeds {
+    result.0 == rules_in(file) and result.1.size == result.0.size
+  }
+
   rules = parse(file)
   lines = lines_of(file)
   labels = rules.map(rule => Label.of(lines[rule.line_number - 1].trim_start()))

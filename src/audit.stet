@@ -157,14 +157,6 @@ fn top_takers(own: Int, counts: Usage) -> List<Taker> {
   takers.retain(taker => taker.position != own)
   takers.sort_by(taker => (-taker.path_count, taker.position))
   prove are_ranked(takers)
-  prove every taker in takers {
-    taker.position != own and counts.by_winner.get(taker.position) == taker.path_count
-  }
-
-  prove every position, path_count in counts.by_winner {
-    position == own or takers.has(Taker { position, path_count })
-  }
-
   takers.truncate(max_takers)
   takers
 }

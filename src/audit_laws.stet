@@ -26,11 +26,6 @@ proof fn last_match_wins(rules: [Rule], path: [u8], matching: [Int]) {
 
   spec last = matching[matching.size - 1]
   claim every winner: Int { is_winner(rules, path, winner) == (winner == last) }
-
-  prove is_match(rules, last, path)
-  prove every at in 0..rules.size {
-    if is_match(rules, at, path) { matching.has(at) and at <= last }
-  }
 }
 
 pub spec fn Audit.is_right(self, rules: [Rule], labels: [Label], paths: [[u8]]) -> Bool {
@@ -95,10 +90,6 @@ pub proof fn idle_rules_are_reported(
 
   claim found.standings[at].kind.is_finding
     == (not labels[at].has_keep_mark and every path in paths { not is_winner(rules, path, at) })
-
-  prove found.standings[at].is_right(rules, at, labels[at], paths)
-
-  count_range(paths, path => is_match(rules, at, path) and is_winner(rules, path, at))
 }
 
 // What's left of the first `count` rules once the findings are deleted.
@@ -132,7 +123,8 @@ pub proof fn findings_can_be_deleted(
     == winning_rule(rules, path)
 
   winner = rules.find_last_where(rule => rule.pattern.accepts(path))
-  prove is_winner(rules, path, winner)
+
+  // The path's winner wins a listed path, so it isn't a finding.
   if winner is some(at) { idle_rules_are_reported(found, rules, labels, paths, at) }
   winner_survives(rules, found.standings, rules.size, path, winner)
 }
@@ -195,8 +187,6 @@ pub proof fn gaps_count_their_paths(
   prove every path in paths {
     coverage.stands_for(gap.name, path)
       == (not is_covered(rules, path) and coverage.gap_of(path, covered) == gap.name)
-  } by {
-    prove if is_covered(rules, path) { covered.has(path) } else { uncovered.has(path) }
   }
 }
 
@@ -242,12 +232,6 @@ proof fn standings_agree(
 
   claim one == other
 
-  prove every winner: Int {
-    share(rules, own, winner, paths) == share(rules, own, winner, reordered)
-  }
-
-  prove are_top_takers(other.takers, rules, own, paths)
-
   takers_agree(one.takers, other.takers, rules, own, paths, 3)
 }
 
@@ -266,14 +250,5 @@ proof fn takers_agree(
 
   claim every at in 0..count { one.get(at) == other.get(at) }
 
-  if count > 0 {
-    takers_agree(one, other, rules, own, paths, count - 1)
-    if one.get(count - 1) is some(taker) {
-      prove is_listed_or_outranked(other, taker.position, taker.path_count)
-    }
-
-    if other.get(count - 1) is some(taker) {
-      prove is_listed_or_outranked(one, taker.position, taker.path_count)
-    }
-  }
+  if count > 0 { takers_agree(one, other, rules, own, paths, count - 1) }
 }

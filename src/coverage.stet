@@ -24,14 +24,6 @@ pub fn Coverage.add_path(edit self, path: [u8], is_covered: Bool) {
   claim @uncovered == old @uncovered + if is_covered { [] } else { [path] }
 
   if not is_covered { return @uncovered.push(path) }
-  prove every directory: List<u8> {
-    if directory.last() == '/' and is_prefix(directory, path) {
-      path[directory.size - 1] == '/'
-        and path.find_last('/') is some(slash)
-        and is_prefix(directory, path[..slash + 1])
-    }
-  }
-
   if path.find_last('/') is some(slash) { @covered_directories.add(path[..slash + 1]) }
   @covered = proof_only(@covered + [path])
 }
@@ -83,7 +75,6 @@ fn gap_name(path: [u8], directories: [List<u8>]) -> [u8] {
   claim result == gap_of(path, directories)
 
   shared = longest_shared_start(path, directories)
-  prove every at in 0..path.size { has_beneath(directories, path[..at + 1]) == (at < shared) }
   slash = path[shared..].find('/') else return path
   path[..shared + slash + 1]
 }
@@ -97,13 +88,5 @@ fn longest_shared_start(path: [u8], sorted: [List<u8>]) -> Int {
   at = sorted.partition_point(text => text[..] < path)
   before = if at > 0 { path.common_prefix(sorted[at - 1]).size } else { 0 }
   after = if at < sorted.size { path.common_prefix(sorted[at]).size } else { 0 }
-  prove every size in 1..path.size + 1 {
-    if has_beneath(sorted, path[..size]) { size <= max(before, after) }
-  } by {
-    neighbor_starts_alike(path[..size], path, sorted, at)
-  }
-
-  prove every size in 1..before + 1 { is_prefix(path[..size], sorted[at - 1]) }
-  prove every size in 1..after + 1 { is_prefix(path[..size], sorted[at]) }
   max(before, after)
 }

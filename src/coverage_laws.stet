@@ -47,39 +47,6 @@ spec fn are_sorted(texts: [[u8]]) -> Bool {
   }
 }
 
-proof fn between_starts_alike(start: [u8], low: [u8], middle: [u8], high: [u8]) {
-  require is_prefix(start, low), is_prefix(start, high), low <= middle, middle <= high
-  decreases start.size
-
-  claim is_prefix(start, middle)
-
-  if start.size > 0 {
-    at = start.size - 1
-    between_starts_alike(start[..at], low, middle, high)
-    less_past(middle, low, at)
-    less_past(high, middle, at)
-  }
-}
-
-proof fn neighbor_starts_alike(start: [u8], path: [u8], sorted: [[u8]], at: Int) {
-  require are_sorted(sorted),
-    is_prefix(start, path),
-    has_beneath(sorted, start),
-    0 <= at <= sorted.size
-  require at == 0 or sorted[at - 1] < path, at == sorted.size or path <= sorted[at]
-
-  claim (at > 0 and is_prefix(start, sorted[at - 1]))
-    or (at < sorted.size and is_prefix(start, sorted[at]))
-
-  if sorted.find_where(text => is_prefix(start, text)) is some(alike) {
-    if alike < at {
-      between_starts_alike(start, sorted[alike], sorted[at - 1], path)
-    } else {
-      between_starts_alike(start, path, sorted[at], sorted[alike])
-    }
-  }
-}
-
 spec fn have_same_directories(one: [[u8]], other: [[u8]]) -> Bool {
   every directory: List<u8> {
     if directory.last() == '/' { has_beneath(one, directory) == has_beneath(other, directory) }
@@ -93,10 +60,7 @@ proof fn same_directories_same_gap(path: [u8], one: [[u8]], other: [[u8]], from:
   about have_same_directories(one, other), gap_end(path, one, from)
   claim gap_end(path, one, from) == gap_end(path, other, from)
 
-  if from < path.size {
-    prove ends_bare_directory(path, one, from) == ends_bare_directory(path, other, from)
-    same_directories_same_gap(path, one, other, from + 1)
-  }
+  if from < path.size { same_directories_same_gap(path, one, other, from + 1) }
 }
 
 // How a reader of the report takes a name.
@@ -108,24 +72,6 @@ pub spec fn are_files(paths: [[u8]]) -> Bool {
   every path in paths { path.last() != '/' }
 }
 
-proof fn shares_the_gap(one: [u8], other: [u8], covered: [[u8]]) {
-  spec name = gap_of(one, covered)
-
-  require one.last() != '/', other.last() != '/', stands_for(name, other)
-
-  claim gap_of(other, covered) == name
-
-  if name != other {
-    prove every at in 0..name.size {
-      ends_bare_directory(one, covered, at) == ends_bare_directory(other, covered, at)
-    } by {
-      prove one[..at + 1] == other[..at + 1]
-    }
-
-    prove ends_bare_directory(other, covered, name.size - 1)
-  }
-}
-
 pub proof fn gap_has_just_its_paths(name: [u8], covered: [[u8]], uncovered: [[u8]]) {
   require count_in_gap(name, covered, uncovered) > 0, are_files(uncovered)
   require every path in uncovered { not covered.has(path) }
@@ -134,13 +80,6 @@ pub proof fn gap_has_just_its_paths(name: [u8], covered: [[u8]], uncovered: [[u8
   claim every path in uncovered { stands_for(name, path) == (gap_of(path, covered) == name) }
 
   count_range(uncovered, path => gap_of(path, covered) == name)
-  if uncovered.first_where(path => gap_of(path, covered) == name) is some(first) {
-    prove every path in uncovered {
-      if stands_for(name, path) { gap_of(path, covered) == name }
-    } by {
-      shares_the_gap(first, path, covered)
-    }
-  }
 }
 
 pub proof fn one_gap_or_none(
@@ -160,10 +99,6 @@ pub proof fn one_gap_or_none(
     stands_for(gap.name, path) == (not is_covered and gap.name == gap_of(path, covered))
   } by {
     gap_has_just_its_paths(gap.name, covered, uncovered)
-  }
-
-  if not is_covered and gaps.find_where(gap => gap.name == gap_of(path, covered)) is some(at) {
-    count_differs_at(gaps, at, gap => stands_for(gap.name, path), _ => false)
   }
 }
 
@@ -197,8 +132,6 @@ pub proof fn gaps_ignore_order(
     gap_is_listed(gap, other, other_covered, other_uncovered)
   }
 
-  prove every gap in other { one.has(gap) } by { gap_is_listed(gap, one, covered, uncovered) }
-
   same_members_sorted(one, other, (a, b) => a.name < b.name)
 }
 
@@ -208,6 +141,4 @@ proof fn gap_is_listed(gap: Gap, gaps: [Gap], covered: [[u8]], uncovered: [[u8]]
     gap.path_count == count_in_gap(gap.name, covered, uncovered)
 
   claim gaps.has(gap)
-
-  count_range(uncovered, path => gap_of(path, covered) == gap.name)
 }

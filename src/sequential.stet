@@ -65,8 +65,6 @@ pub fn matching(rules: [Rule], path: [u8]) -> List<Int> {
   names = path.split('/').list()
   var found = List<Int>()
   for at, rule in rules {
-    invariant are_matching(rules[..at], path, found)
-
     if rule.pattern.matches(names) { found.push(at) }
   }
 

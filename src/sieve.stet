@@ -50,7 +50,6 @@ fn Sieve.add(edit self, rule: Rule) {
   claim @rules == old @rules + [rule]
 
   choice = choices(rule.pattern).min_by(each => @cost(each)) else Choice { clue: blank }
-  prove choice.is_for(rule.pattern)
   @filed.get_or_insert(choice.clue, []).push(@rules.size)
   if choice.fragment_size > 0 { @filter[choice.clue >> 48] = true }
   @rules.push(rule)
@@ -76,8 +75,6 @@ fn choices(pattern: Pattern) -> List<Choice> {
 
   var found = List<Choice>(), start = blank, depth = 0
   while pattern.steps.get(depth) is some(:literal(name)) {
-    invariant 0 <= depth <= pattern.steps.size
-    invariant every at in 0..depth { pattern.steps[at] is :literal(_) }
     invariant start == clue_of_steps(pattern.steps, depth)
 
     start = extended(start, Name(name).hash)
@@ -91,8 +88,6 @@ fn choices(pattern: Pattern) -> List<Choice> {
 
     tokens = tokens_in(pattern.steps[step_at])
     for at in 0..tokens.size {
-      invariant every choice in found { choice.is_for(pattern) }
-
       choice = fragment_at(tokens, at) else continue
       proof fragment_is_a_clue(pattern, step_at, tokens, at, choice)
       found.push(choice)
@@ -118,9 +113,6 @@ fn fragment_at(tokens: [Token], at: Size) -> Choice? {
 
   var clue = blank, size = 0
   while size < max_fragment_size and tokens.get(at + size) is some(:byte(byte)) {
-    invariant 0 <= size <= max_fragment_size and clue == clue_of_tokens(tokens, at, size)
-    invariant every done in at..at + size { tokens.get(done) is some(:byte(_)) }
-
     clue = extended(clue, byte)
     size += 1
   }
@@ -136,7 +128,6 @@ pub fn Sieve.matching(self, path: [u8]) -> List<Int> {
   candidates = @candidates(names)
   var found = List<Int>()
   for done, at in candidates {
-    invariant sequential.are_ascending(found)
     invariant every rule: Int {
       found.has(rule) == (candidates[..done].has(rule) and sequential.is_match(@rules, rule, path))
     }
@@ -178,7 +169,6 @@ inline fn Sieve.add_by_fragments(self, name: [u8], edit found: List<Int>) {
   }
 
   for from in 0..name.size {
-    invariant every at: Int { found.has(at) or not (old found).has(at) }
     invariant every at, choice in @chosen {
       if choice.is_in_name(name, from) { found.has(at) }
     }

@@ -95,7 +95,6 @@ proof fn first_names_are_a_clue(anchored: Pattern, depth: Int) {
   } by {
     pattern.anchored_starts_at_root(anchored, path, depth)
     same_names_same_clue(anchored.steps, path.parts('/'), depth)
-    prove depth == 0 or choice.clue == clue_of_names(path.parts('/'), (depth - 1) + 1)
   }
 }
 
@@ -116,10 +115,8 @@ proof fn fragment_is_in_name(step: Step, tokens: [Token], from: Int, choice: Cho
   claim choice.is_in_name(name, name.size)
 
   if step is :literal(literal) { glob.literal_takes_one_name(tokens, literal, name) }
-  prove tokens.get(from) is some(:byte(_))
   at = glob.place_of(tokens, name, 0, 0, from)
   same_bytes_same_clue(tokens, from, choice.fragment_size, name, at)
-  prove choice.is_at(name, at)
 }
 
 proof fn step_takes_a_name(whole: Pattern, names: [[u8]], step_at: Int, at: Int, wanted: Int) {
@@ -151,7 +148,6 @@ proof fn fragment_is_a_clue(
   claim choice.is_for(whole)
 
   step = whole.steps[step_at]
-  prove tokens.get(from) is some(:byte(_))
   prove every path: List<u8> {
     if whole.accepts(path) { choice.is_in(path.parts('/'), path.parts('/').size) }
   } by {

@@ -16,7 +16,7 @@ rule as the reference.
     docs/old/a.md
 
 `compare` runs all that `who` does, beside the scan with a plain reader and printer of its own. It
-lists every path on which they differ, and times the two matchers. Either command reads the paths
+lists every path on which they differ, and times the two matchers. Each command reads the paths
 from standard input if no list is named.
 
     git ls-files | tmp/owners compare example/CODEOWNERS
@@ -38,6 +38,43 @@ The exit code is 1 if the two differ, and 2 for bad input or a failed read or wr
 Both inputs have to be lines of text, ended by LF or CR LF. One with a NUL byte or any other CR is
 refused, so save it as UTF-8 and not UTF-16, and list paths without git's `-z`.
 
+## Auditing
+`audit` finds the rules that have stopped working, and the paths that have no rule. Run it in CI on
+the repository's whole list, as in `git ls-files | owners audit CODEOWNERS`. The exit code is 0 with
+no findings, 1 with any, and 2 for bad input or a failed read or write.
+
+    $ tmp/owners audit --all example/stale/CODEOWNERS example/stale/paths
+    live	1	/payments/	1	4	5:3
+    shadowed	2	/payments/api/*.go	0	2	5:2
+    unmatched	3	/legacy/	0	0	
+    kept	4	/mobile/	0	0	
+    live	5	*.go	4	4	
+    uncovered	search/	2
+    uncovered	tools/run.sh	1
+    5 rules, 8 paths, 4 findings
+
+The rules come first, in the file's order. Without `--all`, only the shadowed and unmatched ones are
+printed. They can all be deleted at once, and no listed path's owners will change.
+
+| Kind | The rule |
+|-|-|
+| `live` | wins a listed path, even if it has no owners |
+| `kept` | wins none, and its comment's first word is `#audit:keep`, as for a fallback or files to come |
+| `shadowed` | wins none and isn't kept, but matches some |
+| `unmatched` | matches none, and isn't kept |
+
+A rule's line has six fields, with tabs between them: its kind, its line number, its pattern as it's
+written, how many paths it wins, how many it matches, and its takers. Those are the other rules that
+win paths which it matches, as `LINE:COUNT`. So line 2 above matches two paths, and loses both to
+line 5. At most three takers are given, largest count first, and on a tie, lowest line first.
+
+An `uncovered` line has a name, and how many listed paths it stands for. No rule matches them. A name
+that ends in `/` is the highest directory, short of the root, beneath which every listed path is
+uncovered. Any other is a single path. A repeated path counts each time, here as for the rules.
+
+The findings that the last line counts are the shadowed, unmatched and uncovered lines. With `--scan`
+the same report comes from trying every rule on every path.
+
 ## Rules
 A line has a pattern and then its owners, if any. A word that starts with `#` begins a comment.
 
@@ -58,10 +95,13 @@ A line has a pattern and then its owners, if any. A word that starts with `#` be
   owners on one rule can take over a gigabyte.
 - Tens of thousands of rules such as `*word*` don't fit in the automaton (below), and can be nearly
   as slow as the scan.
+- `audit` holds each uncovered path in memory, and the directory of each other path. Its time grows
+  with the number of rules that match each path, since it counts them all.
 
 ## How it's fast
-`slow/time.sh tmp/owners` times `who` on a generated monorepo of 5,000 rules and 1,000,000 paths,
-and a number after that repeats the lists. These times are from four cores of a noisy machine.
+`slow/time.sh tmp/owners` times `who` and `audit` on a generated monorepo of 5,000 rules and
+1,000,000 paths, and a number after that repeats the lists. These times are `who`'s, from four cores
+of a noisy machine.
 
 | List | To /dev/null | To a file | Memory |
 |-|-|-|-|
@@ -88,6 +128,11 @@ its work.
 
 The general tree is much slower, and is only walked for a path that one of its rules could still
 win. It also takes any rules beyond the automaton's 65,536 states or the table's 63 endings.
+
+`audit --all` takes 0.8 s on the sorted list and 1.4 s on the shuffled one, in 40 MB, and about a
+minute with `--scan`. It needs every rule that matches a path, and not just the last, so it has an
+index of its own (src/sieve.stet). Each rule is filed under its first names, or under a few bytes
+that one of a path's names has to contain, and a path only tries the rules that its names lead to.
 
 ## What's proved, and what's only tested
 The proofs are about every call that returns. To see what they mean by a match, read
@@ -125,10 +170,24 @@ differ, or which only one side has, and its verdict is 0 just when there are non
 right answers and the other is what was gathered from `who`'s code. Unless a write fails, the verdict
 is the exit code.
 
+**Proved of `audit`,** of the kinds, numbers and names that it works out before it prints them
+(src/audit_laws.stet)
+- The index and the scan both find just the rules that match a path, whatever the hashes are.
+- For the paths that were tallied, each rule's kind, wins, matches and takers are as defined above,
+  given whether it has the mark. So it's a finding just when it wins no path and has no mark.
+- Without the shadowed and unmatched rules, each of those paths is still won by the same rule, or
+  still by none.
+- Each path that no rule matches is under exactly one uncovered name, and no other path is under any.
+  Each name is the highest that it can be and has the right count, and they're in order.
+- All of that comes out the same with and without `--scan`, and in any order of the paths.
+
 **Only tested**
 - That every piece is taken up, passed between the cores and printed once, in order, and that the
   commands hand their files to the proved functions. `compare` checks that on each list that it's
   given, up to the last write.
+- That an audit tallies every piece once, the reading of `#audit:keep` and of a pattern as it's
+  written, and the report's text, with its choice of lines and its count of findings. Whole reports
+  are tested against a separate model, and the monorepo's against what `who` answers.
 - That every piece is checked before any is answered, so that a refusal leaves all paths unanswered.
 - That nothing panics or hangs. A vector that read past its buffer would stop the run, and not give a
   wrong answer. The matcher is tried on generated rules, on names of awkward sizes and bytes, and on

@@ -1,5 +1,5 @@
 #!/bin/sh
-# Times `who` on a large monorepo: 5,000 rules and 1,000,000 paths, sorted and shuffled.
+# Times `who` and `audit` on a large monorepo: 5,000 rules and 1,000,000 paths, sorted and shuffled.
 # Usage: slow/time.sh PROGRAM [REPEATS], where each list is repeated that many times.
 set -eu
 
@@ -19,4 +19,8 @@ for order in sorted shuffled; do
     rm -f owners
     /usr/bin/time -f "$order > $output: %e s, %M KB" "$program" who rules list > $output
   done
+
+  # The monorepo has findings, so its audit exits with 1.
+  /usr/bin/time -q -f "$order, audit: %e s, %M KB" "$program" audit --all rules list > /dev/null ||
+    test $? = 1
 done

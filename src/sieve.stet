@@ -26,7 +26,7 @@ inline fn extended(clue: Clue, next: u64) -> Clue {
 pub type Sieve {
   pub readonly rules: List<Rule>,
   filed: Map<Clue, List<Int>> = Map(),  // The positions of the rules under each clue.
-  // Set for the top bits of each filed fragment, which spares most of a path's the lookup.
+  // Set for the top bits of each filed fragment, so that most other fragments need no lookup.
   filter: List<Bool> = List.filled(1 << 16, false),
   chosen: ProofOnly<List<Choice>> = proof_only([]),  // Each rule's clue.
 }

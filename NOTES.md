@@ -1,7 +1,9 @@
 # Notes
 
 ## Open questions
-None.
+- Should `--skip-bad` also skip a line that has a NUL or a lone CR? Its ticket skips any line that
+  "can't be read as a rule", but doesn't name rule 7, so rule 7 stands and the file is refused. Such
+  a file's lines can't be told apart: with CR line ends, skipping one "line" would drop every rule.
 
 ## Rules that must always hold
 1. The compiled matcher and the sequential scan give every path the same owners.
@@ -12,12 +14,15 @@ None.
 5. A path that no rule matches has no owners.
 6. If the two ever differ, I'm told of every path where they do, and the run fails.
 7. If either input has a NUL byte, or a CR with no LF just after it, no path is answered and the run
-   fails, wherever in the input it is.
+   fails, wherever in the input it is, and even with `--skip-bad`.
 8. `audit` reports every rule that wins no listed path, unless it's kept. Deleting all the shadowed
    and unmatched rules at once changes no listed path's owners.
 9. Each path that no rule matches is counted in exactly one `uncovered` line, and no other path is in
    any.
 10. An audit's report is the same with and without `--scan`, whatever the list's order.
+11. When `--skip-bad` skips lines, the answers and the exit code are those for the same file with
+    those lines left blank.
+12. No line is skipped without its warning, and no valid rule is ever skipped.
 
 ## Other rules
 - Rule 7 is about raw bytes. It covers comments, quoted paths, a byte after a backslash and the end
@@ -27,7 +32,12 @@ None.
   its file and its number, counted by LFs. Of several faults in that line, a NUL is named first, then
   a CR, then any other.
 - A rule is refused, with its line number, if its pattern starts with `!`, has an empty, `.` or `..`
-  segment, or has a backslash that escapes nothing. Then no path is answered.
+  segment, or has a backslash that escapes nothing. Then no path is answered. With `--skip-bad`,
+  just those lines are skipped instead.
+- With `--skip-bad`, an ownership file that breaks rule 7 is refused at its first line with a NUL or
+  a lone CR. Nothing is skipped then, so there are no warnings.
+- A warning that can't be written is a failed write, by rule 12. The run ends with 2, or with 141 if
+  the warnings' reader has gone, and no path is answered.
 - `docs/*` stops at the files directly in docs, as on GitHub, so it doesn't reach `docs/api/index.md`.
 - A slash in the middle of a pattern, as in `docs/api`, anchors it at the root.
 - Brackets are ordinary characters, so `/app/[id]/` names that directory. There are no character

@@ -75,6 +75,31 @@ pub fn parse_line(whole_line: [u8], line_number: Int) -> Rule? {
   Rule { line_number, pattern: parsed, owners: parse_owners(line[end..]) }
 }
 
+// Returns the file with each line that has a bad pattern left blank, and those lines in order. A
+// file that isn't text is still refused, since one of its "lines" could hold any number of good
+// rules.
+pub fn blank_bad_lines(file: [u8]) -> (List<u8>, List<InvalidRule>) {
+  // Readers drop one mark, so this one protects a first line that starts with another.
+  var blanked = copy byte_order_mark, skipped = List<InvalidRule>()
+  for index, line in lines_of(file) {
+    if fault_of(line, index + 1) is some(invalid) {
+      if invalid.problem is :not_text(_) { fail invalid }
+      skipped.push(invalid)
+    } else {
+      blanked.extend(line)
+    }
+
+    blanked.push('\n')
+  }
+
+  (blanked, skipped)
+}
+
+fn fault_of(line: [u8], line_number: Int) -> InvalidRule? {
+  _ = parse_line(line, line_number) catch invalid { return invalid }
+  none
+}
+
 pub spec fn is_valid(file: [u8]) -> Bool { are_valid(lines_of(file)) }
 
 pub spec fn are_valid(lines: [[u8]]) -> Bool {

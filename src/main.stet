@@ -1,11 +1,13 @@
 // The command line: reads the two inputs, and prints what the other modules work out.
 import cli
 import io
+import system
+import unix { Stderr }
 import ./audit { Tally }
 import ./comparison { Outcome }
 import ./input { CheckedList }
 import ./lookup { Answers, Lookup }
-import ./ownership { Rule }
+import ./ownership { InvalidRule, Rule }
 import ./path_list { InvalidPath }
 import ./report
 import ./sequential
@@ -16,24 +18,31 @@ import ./spares { Spares }
 type Command =
   | who(rules: cli.File, paths: cli.File?, Who)  // print the owners of each path
   // check the compiled matcher against the scan, and time both
-  | compare(rules: cli.File, paths: cli.File?)
+  | compare(rules: cli.File, paths: cli.File?, CompareOptions)
   // report the rules that win no path, and the paths that no rule matches
   | audit(rules: cli.File, paths: cli.File?, AuditOptions)
 
 data Who {
-  scan: Bool,  // use the sequential scan, and not the compiled matcher
+  scan: Bool,      // use the sequential scan, and not the compiled matcher
+  skip_bad: Bool,  // skip each line that has a bad pattern, with a warning
+}
+
+data CompareOptions {
+  skip_bad: Bool,  // skip each line that has a bad pattern, with a warning
 }
 
 data AuditOptions {
-  all: Bool,   // print every rule, and not just the shadowed and unmatched ones
-  scan: Bool,  // try every rule on every path
+  all: Bool,       // print every rule, and not just the shadowed and unmatched ones
+  scan: Bool,      // try every rule on every path
+  skip_bad: Bool,  // skip each line that has a bad pattern, with a warning
 }
 
 Command is cli.Cli
 
 const exit_different: u8 = 1
 const exit_findings: u8 = 1
-const exit_trouble: u8 = 2  // An input is invalid, or a read or a write failed.
+const exit_trouble: u8 = 2        // An input is invalid, or a read or a write failed.
+const exit_reader_gone: u8 = 141  // As when standard output's reader stops early.
 
 type InvalidLine { source: Text, line_number: Int, message: LogLine }
 
@@ -41,14 +50,41 @@ InvalidLine is Shown {
   fn text(self) -> LogLine { "{@source}, line {@line_number}: {@message}" }
 }
 
-fn read_rules<T: Owned>(file: cli.File, parse: fn([u8]) -> T fails ownership.InvalidRule) -> T {
-  parse(io.reader(file.path()).read_all()) catch ownership.InvalidRule(invalid) {
+type LostWarning { reason: system.FsError }
+
+fn read_rules<T: Owned>(
+  file: cli.File,
+  skips_bad: Bool,
+  parse: fn([u8]) -> T fails InvalidRule,
+) -> T {
+  text = io.reader(file.path()).read_all()
+  parse(
+    if skips_bad { skip_bad_lines(file.text(), text) } else { text }
+  ) catch InvalidRule(invalid) {
     fail InvalidLine {
       source: file.text(),
       line_number: invalid.line_number,
       message: invalid.problem.message(),
     }
   }
+}
+
+fn skip_bad_lines(source: Str, text: [u8]) -> List<u8> {
+  (blanked, skipped) = ownership.blank_bad_lines(text)
+  for invalid in skipped { warn_of_skip(source, invalid) }
+
+  blanked
+}
+
+// `Log.line` would ignore a failed write, and the line would be skipped without its warning.
+fn warn_of_skip(source: Str, invalid: InvalidRule) {
+  line = InvalidLine {
+    source,
+    line_number: invalid.line_number,
+    message: "skipped: {invalid.problem.message()}",
+  }
+
+  if Stderr.write("owners: {line}\n") is :failed(reason) { fail LostWarning { reason } }
 }
 
 fn read_paths<T: Owned>(file: cli.File?, read: fn() -> T fails io.Error | InvalidPath) -> T {
@@ -115,7 +151,7 @@ fn who_by_scan(rules: [Rule], take list: CheckedList) -> u8 {
 
 // The scan's side has its own reader and printer, so a slip in the quick ones shows as a
 // difference.
-fn compare(rules_file: cli.File, paths_file: cli.File?) -> u8 {
+fn compare(rules_file: cli.File, paths_file: cli.File?, options: CompareOptions) -> u8 {
   // No input makes the two differ, so no test would notice if a side were compared with itself, or
   // if the verdict were dropped.
   claim before print_agreement(all_rules, all_paths, reference, quick) {
@@ -126,7 +162,8 @@ fn compare(rules_file: cli.File, paths_file: cli.File?) -> u8 {
 
   claim if succeeds { print_agreement returned result }
 
-  (rules, compiled) = read_rules(rules_file, file => (ownership.parse(file), Lookup.parse(file)))
+  (rules, compiled) =
+    read_rules(rules_file, options.skip_bad, file => (ownership.parse(file), Lookup.parse(file)))
   list = check_paths(paths_file)
   paths = read_paths(paths_file, () => path_list.parse(list.text()))
   winners = sequential.winners(rules, paths)
@@ -165,7 +202,7 @@ fn print_agreement(rules: [Rule], paths: [List<u8>], scanned: Outcome, compiled:
 }
 
 fn run_audit(rules_file: cli.File, paths_file: cli.File?, options: AuditOptions) -> u8 {
-  (rules, labels) = read_rules(rules_file, ownership.parse_with_labels)
+  (rules, labels) = read_rules(rules_file, options.skip_bad, ownership.parse_with_labels)
   found = tally(rules, check_paths(paths_file), options.scan).finish(labels)
   print(report.findings(rules, labels, found, options.all))
   if found.finding_count() == 0 { 0 } else { exit_findings }
@@ -192,9 +229,10 @@ fn run() -> u8 {
 
   match command {
     :who(rules, paths, options) if options.scan =>
-      who_by_scan(read_rules(rules, ownership.parse), check_paths(paths))
-    :who(rules, paths, _) => who(read_rules(rules, Lookup.parse), check_paths(paths))
-    :compare(rules, paths) => compare(rules, paths)
+      who_by_scan(read_rules(rules, options.skip_bad, ownership.parse), check_paths(paths))
+    :who(rules, paths, options) =>
+      who(read_rules(rules, options.skip_bad, Lookup.parse), check_paths(paths))
+    :compare(rules, paths, options) => compare(rules, paths, options)
     :audit(rules, paths, options) => run_audit(rules, paths, options)
   }
 }
@@ -203,5 +241,12 @@ fn main() -> u8 {
   // The exit code is `compare`'s verdict, whenever it gives one.
   claim every compare returned verdict { result == verdict }
 
-  run() catch e { io.report(exit_trouble, "owners: {e}") }
+  run() catch e {
+    match e {
+      // There's nowhere left to say why.
+      LostWarning(lost) => if lost.reason is :closed { exit_reader_gone } else { exit_trouble }
+      InvalidLine(invalid) => io.report(exit_trouble, "owners: {invalid}")
+      io.Error(error) => io.report(exit_trouble, "owners: {error}")
+    }
+  }
 }

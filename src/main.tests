@@ -88,7 +88,7 @@ test "each command's help is printed whole" with scenarios {
     () => for (request, usage) in [
       ("--help", "COMMAND"),
       ("who --help", "who [options] RULES [PATHS]"),
-      ("help compare", "compare RULES [PATHS]"),
+      ("help compare", "compare [options] RULES [PATHS]"),
       ("audit --help", "audit [options] RULES [PATHS]"),
     ] {
       result = run_command(request)
@@ -433,4 +433,149 @@ test "audits of generated files and lists agree with the model" (rule_count: u8)
       )
     }
   )
+}
+
+const commands: [Str] = ["who", "who --scan", "compare", "audit", "audit --all --scan"]
+
+const negated = "a pattern can't be negated with !"
+const empty_segment = "the pattern has two slashes in a row"
+const dot_segment = "a pattern can't have . or .. as a segment"
+const dangling_escape = "a backslash in the pattern escapes nothing"
+
+fn warnings(skipped: [(Int, Str)]) -> Text {
+  skipped.map(((line, reason)) => "owners: \"rules\", line {line}: skipped: {reason}\n").join("")
+}
+
+fn run_on(command: Str, rules: Str, list: Str) -> CommandResult {
+  scenarios.write_file("rules", rules)
+  run_command("{command} rules", input: list)
+}
+
+test "a skipped line's paths go to the last remaining rule" with scenarios {
+  rules = "* @all\n!vendor/ @none\n/docs/ @writers\n./docs/api/ @api\n*.go @go\n"
+  list = "vendor/x.c\ndocs/api/a.md\ndocs/api/b.go\n"
+  with_tool(() => {
+    expect run_on("who --skip-bad", rules, list) == CommandResult {
+      stdout: "vendor/x.c\t@all\ndocs/api/a.md\t@writers\ndocs/api/b.go\t@go\n",
+      stderr: warnings([(2, negated), (4, dot_segment)]),
+    }
+
+    expect run_on("who", rules, list) == refusal("\"rules\", line 2: {negated}")
+  })
+}
+
+test "valid rules aren't skipped" with scenarios {
+  rules = "!a @x\n\\!a @bang\nb\\\nb/../c @y\n/c @z\n"
+  with_tool(() => {
+    for command in ["who --scan --skip-bad", "who --skip-bad --scan"] {
+      expect run_on(command, rules, "!a\na\nb\nc\n") == CommandResult {
+        stdout: "!a\t@bang\na\t\nb\t\nc\t@z\n",
+        stderr: warnings([(1, negated), (3, dangling_escape), (4, dot_segment)]),
+      }
+    }
+
+    expect run_on("who --skip-bad", "* @all\n/docs/ @writers\n", "a\ndocs/b\n")
+      == CommandResult { stdout: "a\t@all\ndocs/b\t@writers\n" }
+  })
+}
+
+test "a skipped line isn't a rule, and the others keep their numbers" with scenarios {
+  rules = "/src/ @core\nsrc//gen/ @gen #audit:keep\n/src/api/ @api\n../tools/ @tools\n*.go @go\n"
+  list = "src/a.c\nsrc/gen/b.c\nsrc/api/c.go\ntools/run.sh\n"
+  stdout = "live\t1\t/src/\t2\t3\t5:1\n"
+    + "shadowed\t3\t/src/api/\t0\t1\t5:1\n"
+    + "live\t5\t*.go\t1\t1\t\n"
+    + "uncovered\ttools/\t1\n"
+    + "3 rules, 4 paths, 2 findings\n"
+  stderr = warnings([(2, empty_segment), (4, dot_segment)])
+  with_tool(() => {
+    expect run_on("audit --skip-bad --all", rules, list)
+      == CommandResult { exit_code: 1, stdout, stderr }
+  })
+}
+
+test "warnings don't change the exit code, even if every line is skipped" with scenarios {
+  with_tool(() => {
+    expect run_on("audit --scan --skip-bad", "// web team\n*.js @web\n", "a.js\n")
+      == CommandResult {
+        stdout: "1 rule, 1 path, 0 findings\n",
+        stderr: warnings([(1, empty_segment)]),
+      }
+
+    expect run_on("compare --skip-bad", "!a @x\n./b @y\n", "") == CommandResult {
+      stdout: "0 rules, 0 paths, 0 differences\n",
+      stderr: warnings([(1, negated), (2, dot_segment)]),
+    }
+  })
+}
+
+test "the warnings come before the list is read, and a bad list is still refused" with scenarios {
+  with_tool(
+    () => for command in commands {
+      expect run_on("{command} --skip-bad", "!a @x\n* @all\n", "a\nb//c\n") == CommandResult {
+        exit_code: 2,
+        stderr: warnings([(1, negated)])
+          + "owners: \"stdin\", line 2: the path has a segment that's empty, . or ..\n",
+      }
+    }
+  )
+}
+
+test "a NUL or a lone CR is never skipped" with scenarios {
+  with_tool(
+    () => for command in commands {
+      for (rules, line_number, reason) in [
+        ("!a @x\n* @all\n# b\0\n", 3, nul_in_rules),
+        ("* @all\n!a\0 @x\n", 2, nul_in_rules),
+        ("!a @x\r* @all\r", 1, lone_cr),
+        ("* @all\r\r\n", 1, lone_cr),
+      ] {
+        expect run_on("{command} --skip-bad", rules, plain_list)
+          == refusal("\"rules\", line {line_number}: {reason}")
+      }
+    }
+  )
+}
+
+test "each command's help gives --skip-bad" with scenarios {
+  with_tool(
+    () => for command in ["who", "compare", "audit"] {
+      expect run_command("{command} --help").stdout.contains("\n  --skip-bad  skip ")
+    }
+  )
+}
+
+// The times that `compare` prints after a blank line differ from run to run.
+fn without_times(result: CommandResult) -> CommandResult {
+  CommandResult { ..result, stdout: result.stdout.cut_text("\n\n").0 }
+}
+
+test "skipping gives the answers for a file with those lines blank" (line_count: u8)
+    with scenarios {
+  var rules = "", blanked = "", skipped = List<(Int, Str)>()
+  for number in 1..=Int(line_count % 12) {
+    pattern = samples.any_pattern()
+    rest = " @{number}" + sim.one_of(["\n", "\r\n", " #audit:keep\n"])
+    (line, reason) = match Sim.below(10) {
+      0 => ("!{pattern}{rest}", some(negated))
+      1 => ("a//{pattern}{rest}", some(empty_segment))
+      2 => (" ../{pattern}{rest}", some(dot_segment))
+      3 => ("{pattern}\\\n", some(dangling_escape))
+      4 => ("# !{pattern}{rest}", none)
+      else => ("{pattern}{rest}", none)
+    }
+
+    rules += line
+    blanked += if reason is none { line } else { "\n" }
+    if reason is some(why) { skipped.push((number, why)) }
+  }
+
+  list = List.filled_by(10, _ => samples.any_path()).join("\n")
+  command = commands[Sim.below(commands.size)]
+  with_tool(() => {
+    expected = without_times(run_on(command, blanked, list))
+    expect expected.stderr == ""
+    expect without_times(run_on("{command} --skip-bad", rules, list))
+      == CommandResult { ..expected, stderr: warnings(skipped) }
+  })
 }

@@ -62,5 +62,28 @@ if [ -c /dev/full ]; then
   done
 fi
 
+# Each of a great many bad lines gets its warning, in order.
+awk 'BEGIN { for (n = 1; n <= 100000; n++) print "!docs/" n, "@none" }' | cat - rules > bad_rules
+expect_exit 0 "$PROGRAM" who --skip-bad bad_rules paths
+cmp expected out
+awk -v reason="a pattern can't be negated with !" 'BEGIN {
+  for (n = 1; n <= 100000; n++) print "owners: \"bad_rules\", line " n ": skipped: " reason
+}' | cmp - err
+
+# If a warning is lost, no path is answered.
+warn_to_full_disk() { "$PROGRAM" "$@" 2> /dev/full; }
+
+for command in who 'who --scan' compare audit; do
+  if [ -c /dev/full ]; then
+    expect_exit 2 warn_to_full_disk $command --skip-bad bad_rules paths
+    test ! -s out
+  fi
+
+  { "$PROGRAM" $command --skip-bad bad_rules paths 2>&1 > out || echo $? > code; } | head -n 1 > err
+  test "$(cat code)" = 141
+  test ! -s out
+  rm code
+done
+
 expect_exit 0 "$PROGRAM" --help
 expect_text out usage

@@ -9,6 +9,7 @@ import ./input { CheckedList }
 import ./lookup { Answers, Lookup }
 import ./ownership { InvalidRule, Rule }
 import ./path_list { InvalidPath }
+import ./raw_text
 import ./report
 import ./sequential
 import ./sieve
@@ -70,6 +71,20 @@ fn read_rules<T: Owned>(
 }
 
 fn skip_bad_lines(source: Str, text: [u8]) -> List<u8> {
+  spec lines = ownership.lines_of(text)
+  claim if succeeds { raw_text.is_text(text) }
+  claim if succeeds { ownership.are_blanked(ownership.lines_of(result), lines) }
+
+  // Each line that's blanked has had one warning, in order, and no other line has.
+  spec numbers = ownership.bad_numbers(lines, lines.size)
+  claim before warn_of_skip(_, invalid) {
+    numbers.get(warn_of_skip.calls.size) == invalid.line_number
+  }
+
+  claim if succeeds {
+    warn_of_skip.calls.size == numbers.size and warn_of_skip never failed _
+  }
+
   (blanked, skipped) = ownership.blank_bad_lines(text)
   for invalid in skipped { warn_of_skip(source, invalid) }
 
@@ -78,6 +93,8 @@ fn skip_bad_lines(source: Str, text: [u8]) -> List<u8> {
 
 // `Log.line` would ignore a failed write, and the line would be skipped without its warning.
 fn warn_of_skip(source: Str, invalid: InvalidRule) {
+  claim if succeeds { Stderr.write returned :done }
+
   line = InvalidLine {
     source,
     line_number: invalid.line_number,

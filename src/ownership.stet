@@ -33,7 +33,8 @@ pub data InvalidRule { line_number: Int, problem: Problem }
 
 const byte_order_mark: [u8] = [0xef, 0xbb, 0xbf]
 
-// One bad rule refuses the whole file, since skipping it would hand its paths to the wrong owners.
+// One bad rule refuses the whole file, since skipping it unasked would hand its paths to the wrong
+// owners.
 pub fn parse(file: [u8]) -> List<Rule> {
   claim succeeds == is_valid(file)
   claim if succeeds { result == rules_in(file) }
@@ -79,9 +80,23 @@ pub fn parse_line(whole_line: [u8], line_number: Int) -> Rule? {
 // file that isn't text is still refused, since one of its "lines" could hold any number of good
 // rules.
 pub fn blank_bad_lines(file: [u8]) -> (List<u8>, List<InvalidRule>) {
+  spec lines = lines_of(file)
+  claim succeeds == every line in lines { raw_text.is_text_line(line) }
+  claim if succeeds { raw_text.is_text(file) and is_valid(result.0) }
+  claim if succeeds { are_blanked(lines_of(result.0), lines) }
+  claim if succeeds {
+    result.1.map(invalid => invalid.line_number) == bad_numbers(lines, lines.size)
+  }
+
+  proof raw_text.text_is_its_lines(file.strip_prefix(byte_order_mark) else file)
+
   // Readers drop one mark, so this one protects a first line that starts with another.
   var blanked = copy byte_order_mark, skipped = List<InvalidRule>()
   for index, line in lines_of(file) {
+    invariant every earlier in 0..index { raw_text.is_text_line(lines[earlier]) }
+    invariant blanked == byte_order_mark + blanked_text(lines, index)
+    invariant skipped.map(invalid => invalid.line_number) == bad_numbers(lines, index)
+
     if fault_of(line, index + 1) is some(invalid) {
       if invalid.problem is :not_text(_) { fail invalid }
       skipped.push(invalid)
@@ -92,12 +107,53 @@ pub fn blank_bad_lines(file: [u8]) -> (List<u8>, List<InvalidRule>) {
     blanked.push('\n')
   }
 
+  proof blanked_text_has_its_lines(lines, lines.size)
+  prove blanked.strip_prefix(byte_order_mark) == blanked_text(lines, lines.size)
   (blanked, skipped)
 }
 
 fn fault_of(line: [u8], line_number: Int) -> InvalidRule? {
+  claim (result is none) == is_valid_line(line)
+  claim if result is some(invalid) {
+    invalid.line_number == line_number
+      and (invalid.problem is :bad_pattern(_)) == raw_text.is_text_line(line)
+  }
+
   _ = parse_line(line, line_number) catch invalid { return invalid }
   none
+}
+
+// Each valid line is as it was, and in its place. The others are empty.
+pub spec fn are_blanked(blanked: [[u8]], lines: [[u8]]) -> Bool {
+  blanked.size == lines.size and every at, line in lines {
+    if is_valid_line(line) { blanked[at] == line } else { blanked[at].is_empty() }
+  }
+}
+
+// The numbers of the invalid lines among the first `count`.
+pub spec fn bad_numbers(lines: [[u8]], count: Int) -> [Int] {
+  if not (0 < count <= lines.size) { return [] }
+  bad_numbers(lines, count - 1) + if is_valid_line(lines[count - 1]) { [] } else { [count] }
+}
+
+spec fn blanked_text(lines: [[u8]], count: Int) -> [u8] {
+  claim result.is_empty() or result.last() == '\n'
+
+  if not (0 < count <= lines.size) { return [] }
+  line = lines[count - 1]
+  blanked_text(lines, count - 1) + (if is_valid_line(line) { line } else { [] }) + ['\n']
+}
+
+proof fn blanked_text_has_its_lines(lines: [[u8]], count: Int) {
+  require 0 <= count <= lines.size, every line in lines { not line.has('\n') }
+
+  claim are_blanked(blanked_text(lines, count).line_list(), lines[..count])
+
+  if count > 0 {
+    blanked_text_has_its_lines(lines, count - 1)
+    kept = if is_valid_line(lines[count - 1]) { lines[count - 1] } else { [] }
+    prove (kept + ['\n']).line_list() == [kept]
+  }
 }
 
 pub spec fn is_valid(file: [u8]) -> Bool { are_valid(lines_of(file)) }

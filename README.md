@@ -38,6 +38,20 @@ The exit code is 1 if the two differ, and 2 for bad input or a failed read or wr
 Both inputs have to be lines of text, ended by LF or CR LF. One with a NUL byte or any other CR is
 refused, so save it as UTF-8 and not UTF-16, and list paths without git's `-z`.
 
+## Skipping bad lines
+One bad pattern in the ownership file stops the run. With `--skip-bad`, `who`, `compare` and `audit`
+carry on as if its line were blank, so its paths go to the last remaining rule that matches, and the
+other lines keep their numbers. Each skipped line gets a warning on standard error, before the list
+is read.
+
+    $ printf '* @all\n!vendor/ @none\n' > CODEOWNERS
+    $ echo vendor/x.c | tmp/owners who --skip-bad CODEOWNERS
+    owners: "CODEOWNERS", line 2: skipped: a pattern can't be negated with !
+    vendor/x.c	@all
+
+Warnings don't change the exit code, though one that can't be written is a failed write. A file with
+a NUL or a lone CR is still refused, and so is a bad path list.
+
 ## Auditing
 `audit` finds the rules that have stopped working, and the paths that have no rule. Run it in CI on
 the repository's whole list, as in `git ls-files | owners audit CODEOWNERS`. The exit code is 0 with
@@ -148,9 +162,13 @@ The proofs are about every call that returns. To see what they mean by a match, 
 - A path or an owner is never printed with a raw tab or LF in it.
 
 **Proved of the rules**
-- A line's first word is its pattern, and its owners are the words after that, up to any comment. The
-  file is refused just when one of its patterns is invalid, or one of its lines has a NUL or a lone
-  CR. A file that's accepted has neither among its raw bytes (src/raw_text.stet).
+- A line's first word is its pattern, and its owners are the words after that, up to any comment.
+  Without `--skip-bad`, the file is refused just when one of its patterns is invalid, or one of its
+  lines has a NUL or a lone CR. A file that's accepted has neither among its raw bytes, with or
+  without the option (src/raw_text.stet).
+- `--skip-bad` makes a valid file in which each line with a bad pattern is blank, and every other is
+  as it was and where it was. Only a NUL or a lone CR keeps it from making one. Before that file is
+  used, a warning is written for each blanked line, once and in order, and for no other.
 - A pattern's steps are its own segments, and `*`, `?` and `**` match as the definitions say.
 - A pattern with a slash at its start or in its middle is anchored. Up to its first `**` segment, its
   segments have to match the path's own first names. For a plain name, `/name` matches just the paths
@@ -188,6 +206,9 @@ is the exit code.
 - That an audit tallies every piece once, the reading of `#audit:keep` and of a pattern as it's
   written, and the report's text, with its choice of lines and its count of findings. Whole reports
   are tested against a separate model, and the monorepo's against what `who` answers.
+- That each command reads its rules from the blanked file just when `--skip-bad` is given, the text of
+  the warnings, and that they come before the list is read. Whole runs are tested against runs on the
+  same file with its bad lines left blank.
 - That every piece is checked before any is answered, so that a refusal leaves all paths unanswered.
 - That nothing panics or hangs. A vector that read past its buffer would stop the run, and not give a
   wrong answer. The matcher is tried on generated rules, on names of awkward sizes and bytes, and on

@@ -149,72 +149,74 @@ index of its own (src/sieve.stet). Each rule is filed under its first names, or 
 that one of a path's names has to contain, and a path only tries the rules that its names lead to.
 
 ## What's proved, and what's only tested
-The proofs are about every call that returns. To see what they mean by a match, read
-`Pattern.accepts` (src/pattern_laws.stet), `Glob.accepts` (src/glob_laws.stet) and
-`Pattern.is_written` (src/pattern_syntax.stet). Neither matcher runs those.
+The proofs cover the steps below, one by one, whenever a step finishes. That the commands join those
+steps up rightly, and never crash or hang, is only tested.
 
-**Proved of the answers**
-- For any rules and any batch of paths, plain `who` makes a line for each path, in order, with the
-  owners of the last rule that matches it, or none if no rule does (src/lookup.stet). That covers
-  every stage of the compiled matcher, whatever its hashes are, and the quick printer. It prints
-  nothing but such lines.
-- The scan and the plain printer make those same lines, so the two matchers agree.
-- A path or an owner is never printed with a raw tab or LF in it.
+"Matches" has the meaning that's written out in `Pattern.accepts` (src/pattern_laws.stet),
+`Glob.accepts` (src/glob_laws.stet) and `Pattern.is_written` (src/pattern_syntax.stet). Neither
+matcher runs those definitions.
 
-**Proved of the rules**
+**Proved of `who`'s answers** (src/lookup.stet)
+- For any rules and paths, the compiled matcher gives each path one line, in order, with the owners of
+  the last rule that matches it, or none if no rule does. Without `--scan`, `who` prints nothing but
+  such lines.
+- The scan gives those same lines, so the two matchers agree.
+- In those lines, no path or owner has a raw tab or LF.
+
+**Proved of the ownership file**
 - A line's first word is its pattern, and its owners are the words after that, up to any comment.
-  Without `--skip-bad`, the file is refused just when one of its patterns is invalid, or one of its
-  lines has a NUL or a lone CR. A file that's accepted has neither among its raw bytes, with or
-  without the option (src/raw_text.stet).
-- `--skip-bad` makes a valid file in which each line with a bad pattern is blank, and every other is
-  as it was and where it was. Only a NUL or a lone CR keeps it from making one. Before that file is
-  used, a warning is written for each blanked line, once and in order, and for no other.
-- A pattern's steps are its own segments, and `*`, `?` and `**` match as the definitions say.
-- A pattern with a slash at its start or in its middle is anchored. Up to its first `**` segment, its
-  segments have to match the path's own first names. For a plain name, `/name` matches just the paths
-  whose first name that is.
-- A pattern that ends in `/` matches just when it spells out a directory that the file is in. For a
-  plain name, `name/` matches just the paths that have a directory of that name.
+- The file is refused if it has a NUL or a lone CR, or, without `--skip-bad`, a bad pattern. Nothing
+  else in it gets it refused.
+- `--skip-bad` blanks just the lines that have bad patterns. Every other line stays as it was and
+  where it was. Each blanked line gets one warning, in order, before any rule is used, and no other
+  line gets one.
+- Both matchers give `*`, `?` and `**` the meaning in the definitions.
+- A pattern with a slash at its start or in its middle is anchored: up to its first `**` segment, it
+  has to match the path from the root. So `/name` matches just the paths whose first segment is `name`.
+- A pattern that ends in `/` matches just the files beneath a directory that it names. So `name/`
+  matches just the paths that have a directory called `name`.
 
-**Proved of the path list**
-- The vectors find just the paths that a plain reader finds in a piece of the list, line by line.
-  They refuse the piece just when one of its lines is invalid. No path that's let through has an
-  empty, `.` or `..` segment, and no piece that passes its check has a NUL or a lone CR.
-- A file or a pipe is cut into pieces between its lines, and the pieces have each line once. That
-  supposes that the file doesn't change while it's read.
+**Proved of the path list,** which is read in pieces
+- Pieces are cut between lines, and between them have each line once, provided that a file doesn't
+  change while it's read.
+- The fast reader finds the same paths in a piece as a plain line-by-line reader does.
+- A piece is refused just when one of its lines is invalid. So no NUL or lone CR gets through, and
+  no path with an empty, `.` or `..` segment.
 
-**Proved of `compare`:** it finds just the positions at which the two sides' winning rules or lines
-differ, or which only one side has, and its verdict is 0 just when there are none. One side is the
-right answers and the other is what was gathered from `who`'s code. Unless a write fails, the verdict
-is the exit code.
+**Proved of `compare`**
+- The answers that it checks `who` against are the right ones for the rules and paths that it read.
+- It finds just the paths whose winning rule or line differs, or that only one side has.
+- It exits with 0 if there are none, and with 1 if there are any, unless an input is refused or a
+  read or a write fails.
 
-**Proved of `audit`,** of the kinds, numbers and names that it works out before it prints them
-(src/audit_laws.stet)
-- The index and the scan both find just the rules that match a path, whatever the hashes are.
-- For the paths that were tallied, each rule's kind, wins, matches and takers are as defined above,
-  given whether it has the mark. So it's a finding just when it wins no path and has no mark.
-- Without the shadowed and unmatched rules, each of those paths is still won by the same rule, or
-  still by none.
+**Proved of `audit`,** for the results that it works out before it prints them (src/audit_laws.stet)
+- It finds just the rules that match each path.
+- Each rule's kind, wins, matches and takers are as defined above. So a rule is a finding just when it
+  wins no path and isn't marked to keep.
+- Without the shadowed and unmatched rules, each listed path is still won by the same rule, or still
+  by none.
 - Each path that no rule matches is under exactly one uncovered name, and no other path is under any.
   Each name is the highest that it can be and has the right count, and they're in order.
 - All of that comes out the same with and without `--scan`, and in any order of the paths.
 
 **Only tested**
-- That every piece is taken up, passed between the cores and printed once, in order, and that the
-  commands hand their files to the proved functions. `compare` checks that on each list that it's
-  given, up to the last write.
-- That an audit tallies every piece once, the reading of `#audit:keep` and of a pattern as it's
-  written, and the report's text, with its choice of lines and its count of findings. Whole reports
-  are tested against a separate model, and the monorepo's against what `who` answers.
-- That each command reads its rules from the blanked file just when `--skip-bad` is given, the text of
-  the warnings, and that they come before the list is read. Whole runs are tested against runs on the
-  same file with its bad lines left blank.
-- That every piece is checked before any is answered, so that a refusal leaves all paths unanswered.
-- That nothing panics or hangs. A vector that read past its buffer would stop the run, and not give a
-  wrong answer. The matcher is tried on generated rules, on names of awkward sizes and bytes, and on
-  5,000 rules and 1,000,000 paths.
-- That the definitions are the right ones. Both matchers are tested against a separate model, and
-  each kind of pattern against git. The table of git's escapes, and the splitting of the ownership
-  file into lines, are shared by the code and its claims, so only examples check them.
-- The messages and their line numbers, what happens to a file that changes between its two reads, the
-  text of `compare`'s report, the timing and the other exit codes.
+- That each command gives its own files and options to the proved steps. For one, that it uses the
+  blanked file just when `--skip-bad` is given. Such runs are tested against runs on the same file
+  with its bad lines left blank.
+- That every piece of the list is checked before any is answered, so that a refusal leaves all paths
+  unanswered, and that each is then answered or counted once, in order. `compare` would show a piece
+  that `who` lost, repeated or moved before printing it. It wouldn't show a misread rule, since both
+  its sides read a rule with the same code, and it checks nothing of `audit`.
+- The audit's report and exit code: which lines it prints, their text and the count of findings. So
+  is reading `#audit:keep`. Whole reports are tested against a separate model, and the monorepo's
+  against what `who` answers.
+- The wording and line numbers of warnings and errors, and that warnings come before the list is read.
+- That `compare` prints each difference that it finds, its timings, the other exit codes, and what
+  happens to a list that changes while it's read.
+- That nothing crashes or hangs. The matcher is tried on generated rules, on names of awkward sizes and
+  bytes, and on 5,000 rules and 1,000,000 paths. A read past a buffer's end would stop the run, and
+  not give a wrong answer.
+- That the definitions are the right ones. Both matchers are tested against a separate model.
+  Patterns are also tested against git, except those with a backslash, and those that end in `/*`,
+  which are meant to differ. Only examples check git's escapes in quoted paths, and how the ownership
+  file is split into lines, since the code and the proofs share those.

@@ -40,3 +40,49 @@ Each was seen. The spec and the notes allow them, but they could hurt a user.
    tens of thousands of rules.
 7. **The other limits in README.md are real.** 2,000 owners on one rule took 1 GB, and an audit of
    2,000 rules that each match all 1,000,000 paths was stopped after 40 s.
+
+## 2027-01-07, of cc0a6f3
+**One bug found.** It's rare, and needs a rule of about 200 bytes or more.
+
+### 1. `who` and `compare` panic on a valid path, when a long rule starts as it does
+    p=services/payments-gateway/src/main/java/com/examplecorp/payments
+    d=infrastructure/persistence/reconciliation/settlement/international/providers
+    d=$d/clearinghouse/notifications/serialization/deserializers/generated
+    printf '* @all\n/%s/%s/ @gen\n' $p $d > CODEOWNERS
+    echo $p/api513/A.java > list
+    tmp/main who CODEOWNERS list
+
+**The right answer** is the path, a tab and `@all`, with exit code 0. Both inputs are valid, only line
+1 matches, and `who --scan` prints just that. SPEC.md says that the two agree for every path.
+
+**The program** prints no answer, says `stopped: Range at src/batch.stet:100`, and exits with 101. So
+does `compare`. `audit` works.
+
+Put the 50,000 lines of `seq -f 'docs/page%g.md' 50000` before that path, and:
+- `cat list | tmp/main who CODEOWNERS` prints only some of the answers, and then panics.
+- `compare CODEOWNERS list` prints `0 differences`, and then panics in place of its timings.
+- `who CODEOWNERS list` works.
+
+The exact names and sizes matter. It works with `api512`, with `Ab.java`, or with another such path
+after this one. I worked out `api513` from the code, but it also happens by chance. With 50 such rules
+(the names in `$d`, shuffled), and 60,000 random names in place of `api513`, 2 runs panicked.
+
+### What else was tried
+- The command line: help, misplaced and repeated options, `-`, `--`, folders, and odd file names.
+- 80 files around the automaton's last state, 62 to 300 endings, and rules with every allowed byte.
+  Also 700 generated files with deep paths and names of up to 255 bytes. `who` agreed with `--scan`
+  from a file and from a pipe, and so did the audits that were run.
+- Each byte inside a pattern and an owner, malformed quoting, and a real git list with odd names.
+- Sockets and non-blocking pipes on all three streams, with 20,000 warnings. Low limits on open
+  files, stack and file size. Each run had the right answers, or exited with 2.
+- `compare` with no rules, on one core, and on 1,000,000 paths. Its times fit `who`'s on one core.
+- `audit` of 1,000,000 paths with no rules, 300,000 rules for single files, and 20,000 unanchored
+  names or directories. Each took under 5 s.
+
+### For the owner to decide
+The last review's seven points stand. These two are more cases of its points 2 and 3.
+
+1. **A merge conflict's markers are valid rules.** With both sides left in the file, `who` gives
+   `/docs/` the second side's owners, with no warning. `audit` does report the markers as `unmatched`.
+2. **Rules on standard input leave the list empty.** `cat CODEOWNERS | owners audit /dev/stdin`, with
+   the list forgotten, calls every rule `unmatched`. `who` prints nothing, and exits with 0.

@@ -579,3 +579,20 @@ test "skipping gives the answers for a file with those lines blank" (line_count:
       == CommandResult { ..expected, stderr: warnings(skipped) }
   })
 }
+
+// The hash of `api513` happens to give the path's directory the same tag as the rule's.
+test "a path is answered though a much longer rule starts as it does" with scenarios {
+  start = "services/payments-gateway/src/main/java/com/examplecorp/payments"
+  rest = "infrastructure/persistence/reconciliation/settlement/international/providers/"
+    + "clearinghouse/notifications/serialization/deserializers/generated"
+  rules = "* @all\n/{start}/{rest}/ @gen\n"
+  path = "{start}/api513/A.java"
+  with_tool(() => {
+    for command in ["who", "who --scan"] {
+      expect run_on(command, rules, "{path}\n") == CommandResult { stdout: "{path}\t@all\n" }
+    }
+
+    expect without_times(run_on("compare", rules, "{path}\n"))
+      == CommandResult { stdout: "2 rules, 1 path, 0 differences" }
+  })
+}

@@ -13,6 +13,14 @@ pub fn Span.within(self, bytes: [u8]) -> [u8] { bytes[@start..@end] }
 
 pub spec fn Span.is_in(self, bytes: [u8]) -> Bool { @start <= @end <= bytes.size }
 
+// Whether the span is in the buffer, and a margin follows it.
+pub spec fn Span.has_margin(self, bytes: [u8]) -> Bool { @start <= @end <= bytes.size - margin }
+
+// Whether each span has a margin on both sides.
+pub spec fn have_margins(bytes: [u8], spans: [Span]) -> Bool {
+  every span in spans { span.start >= margin and span.has_margin(bytes) }
+}
+
 pub spec fn Span.text(self, bytes: [u8]) -> [u8] {
   if @is_in(bytes) { bytes[@start..@end] } else { [] }
 }
@@ -22,7 +30,7 @@ pub type Batch {
   pub readonly spans: List<Span>,
   pub readonly needs_quotes: Bool,  // False if every path can be printed as it is.
 }
-  claim are_paths(@bytes, @spans, @needs_quotes)
+  claim are_paths(@bytes, @spans, @needs_quotes) and have_margins(@bytes, @spans)
 
 pub spec fn Batch.texts(self) -> [[u8]] { @spans.map(span => span.text(@bytes)) }
 
@@ -33,7 +41,7 @@ pub spec fn are_paths(bytes: [u8], spans: [Span], needs_quotes: Bool) -> Bool {
 }
 
 pub fn Batch.new(take bytes: List<u8>, take spans: List<Span>, needs_quotes: Bool) -> Batch {
-  proved require are_paths(bytes, spans, needs_quotes)
+  proved require are_paths(bytes, spans, needs_quotes) and have_margins(bytes, spans)
 
   Batch { bytes, spans, needs_quotes }
 }
@@ -45,7 +53,8 @@ pub fn Batch.of(paths: [List<u8>]) -> Batch {
 
   var bytes = List.filled(margin, u8(0)), spans = List<Span>()
   for count, path in paths {
-    invariant spans.size == count
+    invariant spans.size == count and bytes.size >= margin
+    invariant every span in spans { span.start >= margin }
     invariant every at, span in spans { span.is_in(bytes) and span.text(bytes) == paths[at] }
 
     spans.push(Span { start: bytes.size, end: bytes.size + path.size })
@@ -66,7 +75,7 @@ pub fn Batch.paths(self) -> List<List<u8>> {
 
 // Has a bit for each of the 64 bytes from `at` that's a slash.
 pub inline fn slashes_at(bytes: [u8], at: Size) -> u64 {
-  claim at + 64 <= bytes.size
+  proved require at + 64 <= bytes.size
   claim every k in 0..64 { has_bit(result, k) == (bytes[at + k] == '/') }
 
   block = bytes[at..at + 64]
@@ -75,7 +84,7 @@ pub inline fn slashes_at(bytes: [u8], at: Size) -> u64 {
 
 // Returns where the path's last name starts.
 pub inline fn file_name_start(bytes: [u8], path: Span) -> Size {
-  proved require path.is_in(bytes)
+  proved require path.start >= margin and path.is_in(bytes)
   claim path.start <= result <= path.end and (result == path.start or bytes[result - 1] == '/')
   claim every at in result..path.end { bytes[at] != '/' }
 
@@ -90,7 +99,8 @@ pub inline fn file_name_start(bytes: [u8], path: Span) -> Size {
 
 // Returns how many of the `size` bytes from `a_at` and from `b_at` are alike before one differs.
 pub inline fn common_size(a: [u8], a_at: Size, b: [u8], b_at: Size, size: Size) -> Size {
-  claim result <= size and a_at + result <= a.size and b_at + result <= b.size
+  proved require a_at + max(size, 64) <= a.size and b_at + max(size, 64) <= b.size
+  claim result <= size
   claim a[a_at..a_at + result] == b[b_at..b_at + result]
 
   (a_block, b_block) = (a[a_at..a_at + 64], b[b_at..b_at + 64])

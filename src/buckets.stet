@@ -16,6 +16,7 @@ pub type Buckets {
 }
   claim @tags.size > 0 and @ids.size == @tags.size * bucket_size and @slots.size == @hashes.size
   claim every bucket in @tags { is_filled_from_start(bucket) }
+  claim every id in @ids { id <= @hashes.size }
   claim every slot in 0..@ids.size { tag_at(@tags, slot) == no_tag or @ids[slot] > 0 }
   claim every at, slot in @slots {
     @ids.get(slot) == at + 1 and is_on_the_way(@tags, @hashes[at], slot)

@@ -14,8 +14,9 @@ type Blocks {
 // last one's lookup, so spans of about the same size are scanned side by side.
 pub simd fn Automaton.scan_all(self, bytes: [u8], spans: [Span], edit scans: [Scan]) {
   spec given = old scans
-  proved require scans.size == spans.size and every span in spans { span.is_in(bytes) }
+  proved require scans.size == spans.size and every span in spans { span.has_margin(bytes) }
   proved require every scan in scans { scan.state < @marks.size }
+  claim never panics
   claim scans.size == given.size
   claim every at, span in spans { scans[at] == @scanned(given[at], span.text(bytes)) }
 

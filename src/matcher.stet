@@ -65,7 +65,7 @@ pub fn Matcher.winners(self, paths: Batch) -> List<Rank> {
 }
 
 fn Matcher.part_winners(self, bytes: [u8], spans: [Span]) -> List<Rank> {
-  proved require @is_complete() and every span in spans { span.is_in(bytes) }
+  proved require @is_complete() and batch.have_margins(bytes, spans)
   claim result.size == spans.size and @are_winners(bytes, spans, result)
 
   var parts = split_paths(bytes, spans)
@@ -80,7 +80,8 @@ fn Matcher.part_winners(self, bytes: [u8], spans: [Span]) -> List<Rank> {
 }
 
 simd fn split_paths(bytes: [u8], paths: [Span]) -> Parts {
-  proved require every path in paths { path.is_in(bytes) }
+  proved require batch.have_margins(bytes, paths)
+  claim never panics
   claim result.files.size == paths.size and result.directory_of.size == paths.size
   claim every directory in result.directories { is_directory_in(bytes, directory) }
   claim every number, path in paths {
@@ -130,6 +131,7 @@ fn Matcher.scan_rest(
   ids: [NodeId],
 ) -> List<Scan> {
   proved require @is_complete() and @are_located(bytes, paths, parts, ids)
+  claim never panics
   claim result.size == paths.size
   claim every number, scan in result { @has_scanned(bytes, parts, ids, number, scan) }
 
@@ -148,7 +150,7 @@ fn Matcher.scan_rest(
     }
 
     prove every number, at in parts.directory_of {
-      spans[number].is_in(bytes)
+      spans[number].has_margin(bytes)
         and @has_scanned(
           bytes,
           parts,
@@ -167,7 +169,7 @@ fn Matcher.scan_rest(
   } else {
     for number, edit span in spans {
       invariant every done in 0..number {
-        spans[done].is_in(bytes) and spans[done].text(bytes) == parts.rest_of(bytes, done)
+        spans[done].has_margin(bytes) and spans[done].text(bytes) == parts.rest_of(bytes, done)
       }
 
       prove @is_located(bytes, paths[number], parts, ids, number)
@@ -238,14 +240,14 @@ inline fn Matcher.quick_winner(
   spec path = known + beyond
   proved require id < @places.nodes.size and @is_complete() and @places.is_deepest(id, path)
   proved require is_directory_in(bytes, rest)
-    and file.is_in(bytes)
+    and file.has_margin(bytes)
     and not file.text(bytes).has('/')
   proved require scan == @automaton.scanned(Scan { state: @places.nodes[id].value.state }, beyond)
+  claim never panics
   claim is_last(@cues, :met_by(path), result)
 
   place = @places.nodes[id].value
   is_direct = rest.start == rest.end
-  (highest, last) = (@automaton.marks[scan.highest], @automaton.marks[scan.state])
   proof {
     prove @is_settled(place, known) and @is_row(@rows.row(place.row), known)
     prove path == known + rest.text(bytes) + file.text(bytes)
@@ -254,6 +256,7 @@ inline fn Matcher.quick_winner(
     row_meets_cues(self, place.row, known, path)
   }
 
+  (highest, last) = (@automaton.marks[scan.highest], @automaton.marks[scan.state])
   met = if highest.is_past_ending {
     @rescan(id, rest.within(bytes), file.within(bytes))
   } else {
@@ -278,6 +281,7 @@ fn Matcher.rescan(self, id: NodeId, directories: [u8], file: [u8]) -> Rank {
   spec path = known + directories + file
   proved require id < @places.nodes.size and @is_complete() and @places.is_deepest(id, path)
   proved require is_directory(directories) and not file.has('/')
+  claim never panics
   claim is_last(@cues, :met_in(path), result)
 
   place = @places.nodes[id].value

@@ -114,7 +114,7 @@ proof fn scan_meets_cues(matcher: Matcher, start: [u8], state: State, rank: Int,
 spec fn is_cut(bytes: [u8], path: Span, directory: Span, file: Span) -> Bool {
   path.start <= file.start <= file.end
     and file.end == path.end
-    and path.is_in(bytes)
+    and path.has_margin(bytes)
     and not file.text(bytes).has('/')
     and directory.text(bytes) == bytes[path.start..file.start]
 }
@@ -147,7 +147,7 @@ spec fn Matcher.is_located(
     and path.is_in(bytes)
     and path.text(bytes) == @places.directories[id] + parts.rest_of(bytes, number)
     and is_directory_in(bytes, rest)
-    and file.is_in(bytes)
+    and file.has_margin(bytes)
     and not file.text(bytes).has('/')
     and rest.size() <= file.start
     and bytes[file.start - rest.size()..file.end] == parts.rest_of(bytes, number)
@@ -159,7 +159,7 @@ spec fn Matcher.are_located(self, bytes: [u8], paths: [Span], parts: Parts, ids:
     and parts.directories.size == ids.size
     and (every at in parts.directory_of { at < ids.size })
     and (every at, id in ids {
-      id < @places.nodes.size and parts.directories[at].is_in(bytes)
+      id < @places.nodes.size and parts.directories[at].has_margin(bytes)
     })
     and every number, path in paths { @is_located(bytes, path, parts, ids, number) }
 }

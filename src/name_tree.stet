@@ -101,7 +101,8 @@ fn low_bytes(count: Int) -> u64 {
 
 // The name is the `size` bytes from `at`, which a margin has to follow.
 inline fn child_hash(parent_hash: u64, bytes: [u8], at: Size, size: Size) -> u64 {
-  claim at + size <= bytes.size and result == hash_of(parent_hash, bytes[at..at + size])
+  proved require at + size <= bytes.size - margin
+  claim result == hash_of(parent_hash, bytes[at..at + size])
 
   seed = parent_hash.rotate_left(29) +% 1
   if size > short_size {
@@ -118,8 +119,9 @@ inline fn child_hash(parent_hash: u64, bytes: [u8], at: Size, size: Size) -> u64
 // Returns the child whose name is the `size` bytes from `at`, which a margin has to follow.
 pub inline fn NameTree.child(self, parent: NodeId, bytes: [u8], at: Size, size: Size) -> NodeId {
   spec name = bytes[at..at + size]
-  proved require at + size <= bytes.size and not name.has('/')
-  claim parent < @nodes.size and result < @nodes.size
+  proved require parent < @nodes.size and at + size <= bytes.size - margin and not name.has('/')
+  claim never panics
+  claim result < @nodes.size
   claim every id, directory in @directories {
     (directory == @directories[parent] + name + "/".bytes) == (id == result and id != root)
   }
@@ -144,6 +146,7 @@ pub inline fn NameTree.child(self, parent: NodeId, bytes: [u8], at: Size, size: 
 pub simd fn NameTree.descend<T>(self, bytes: [u8], edit directories: [Span]) -> List<NodeId> {
   spec given = old directories
   proved require every directory in given { is_directory_in(bytes, directory) }
+  claim never panics
   claim result.size == given.size == directories.size
   claim every number, id in result {
     @is_deepest(id, given[number].text(bytes))
@@ -177,6 +180,8 @@ pub simd fn NameTree.descend<T>(self, bytes: [u8], edit directories: [Span]) -> 
 inline fn NameTree.guess(self, bytes: [u8], directory: Span) -> (Size, Size) {
   spec text = directory.text(bytes)
   proved require is_directory_in(bytes, directory)
+  claim never panics
+  claim result.0 < @table.ids.size
   claim result.1 <= text.size and @has_none_deeper(text, result.1)
 
   var slot: Size = 0, hash: u64 = 0, at = directory.start
@@ -209,6 +214,8 @@ inline fn NameTree.guess(self, bytes: [u8], directory: Span) -> (Size, Size) {
 
 fn NameTree.deepest_by_names(self, bytes: [u8], directory: Span) -> (NodeId, Size) {
   spec text = directory.text(bytes)
+  proved require directory.has_margin(bytes)
+  claim never panics
   claim @is_deepest(result.0, text) and result.1 == @directories[result.0].size
 
   var id = root, at = directory.start

@@ -4,7 +4,7 @@ part of name_tree
 pub spec fn is_directory(text: [u8]) -> Bool { text.is_empty() or text.last() == '/' }
 
 pub spec fn is_directory_in(bytes: [u8], span: Span) -> Bool {
-  span.is_in(bytes) and is_directory(span.text(bytes))
+  span.has_margin(bytes) and is_directory(span.text(bytes))
 }
 
 pub spec fn name_in(parent: [u8], child: [u8]) -> [u8] {

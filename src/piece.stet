@@ -10,13 +10,14 @@ import ./raw_text
 // The lines are `bytes[start..end]`, with a margin on each side. If the last has no LF of its own,
 // the margin starts with one.
 pub type Piece { bytes: List<u8>, start: Size, end: Size }
-  claim @start <= @end < @bytes.size
+  claim margin <= @start <= @end <= @bytes.size - margin
   claim @start == @end or @bytes[@end - 1] == '\n' or @bytes[@end] == '\n'
 
 pub fn Piece.text(self) -> [u8] { @bytes[@start..@end] }
 
 pub fn Piece.within(take bytes: List<u8>, start: Size, end: Size) -> Piece {
   require start <= end < bytes.size
+  proved require margin <= start and end <= bytes.size - margin
   require start == end or bytes[end - 1] == '\n' or bytes[end] == '\n'
   claim result.text() == bytes[start..end]
 
@@ -56,6 +57,7 @@ type Scanner {
 // Reads the next block, as far as `end`, and returns the mask of its LFs.
 inline fn Scanner.scan(edit self, bytes: [u8], start: ProofOnly<Int>, at: Size, end: Size) -> u64 {
   proved require 0 <= start <= at < end and @has_read(bytes, start, at, end)
+  proved require at + 64 <= bytes.size
   claim @has_read(bytes, start, at + 64, end)
   claim every k in 0..64 {
     has_bit(result, k) == (at + k < end and is_feed(bytes, at + k))
@@ -104,6 +106,7 @@ fn following(mask: u64, last_mask: u64) -> u64 {
 
 // Returns the number of lines, or none if any of them is in doubt.
 simd fn count_plain_lines(bytes: [u8], start: Size, end: Size) -> Int? {
+  proved require end + 64 <= bytes.size
   claim if result is not none { has_no_doubts(bytes, start, end) }
 
   var scanner = Scanner {}, count = 0
@@ -118,7 +121,7 @@ simd fn count_plain_lines(bytes: [u8], start: Size, end: Size) -> Int? {
 
 // Returns each line without its LF, and whether any of them is in doubt.
 simd fn find_lines(bytes: [u8], start: Size, end: Size) -> (List<Span>, Bool) {
-  proved require start <= end <= bytes.size and (start == end or bytes[end - 1] == '\n')
+  proved require start <= end <= bytes.size - 64 and (start == end or bytes[end - 1] == '\n')
   claim are_lines(bytes, start, result.0, result.0.size, end)
   claim result.1 or has_no_doubts(bytes, start, end)
 
@@ -198,9 +201,12 @@ simd fn settle_doubts(
   end: Size,
   written: ProofOnly<List<List<u8>>>,
 ) -> Bool {
-  proved require are_written(bytes, end, spans, written)
+  proved require are_written(bytes, end, spans, written) and batch.have_margins(bytes, spans)
   claim succeeds == path_list.are_valid(written)
-  claim if succeeds { batch.are_paths(bytes, spans, result) }
+  claim if succeeds {
+    batch.are_paths(bytes, spans, result) and batch.have_margins(bytes, spans)
+  }
+
   claim if succeeds {
     spans.map(span => span.text(bytes)) == path_list.paths_in(written)
   }
@@ -215,7 +221,8 @@ simd fn settle_doubts(
     }
 
     invariant every done in 0..line {
-      spans[done].end <= lines[done].end
+      lines[done].start <= spans[done].start
+        and spans[done].end <= lines[done].end
         and is_settled(bytes, spans[done], written[done], needs_quotes)
     }
 
@@ -233,10 +240,12 @@ simd fn settle_doubts(
 // Returns the span of the line's path, which it may have to write over the line.
 inline fn settled(edit bytes: [u8], line: Span, end: Size, edit needs_quotes: Bool) -> Span {
   spec written = content(old bytes, line, end)
-  proved require is_line(bytes, line)
+  proved require is_line(bytes, line) and line.has_margin(bytes)
   claim succeeds == (written.is_empty() or path_list.is_valid_line(written))
   claim if succeeds {
-    result.end <= line.end and is_settled(bytes, result, written, needs_quotes)
+    line.start <= result.start
+      and result.end <= line.end
+      and is_settled(bytes, result, written, needs_quotes)
   }
 
   claim bytes.size == old bytes.size and (needs_quotes or not old needs_quotes)

@@ -102,6 +102,7 @@ proof fn spans_are_the_lines(bytes: [u8], start: Int, end: Int, limit: Int, span
   require is_list(bytes, start, end, limit), are_lines(bytes, start, spans, spans.size, limit)
 
   claim are_written(bytes, end, spans, bytes[start..end].line_list())
+  claim every span in spans { start <= span.start and span.end <= end }
 
   spans_are_in_order(bytes, start, spans, spans.size, limit)
   lines_from(bytes, start, end, limit, spans, 0)

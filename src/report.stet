@@ -87,7 +87,7 @@ pub fn OwnerColumn.add(edit self, rule: Rule) {
 }
 
 fn OwnerColumn.span(self, winner: Rank) -> Span {
-  claim result.is_in(@bytes)
+  claim result.has_margin(@bytes)
   claim result.text(@bytes) == rest_of_line(@rules, ownership.position_of(winner))
 
   Span { start: @starts[winner], end: @starts[Int(winner) + 1] }
@@ -125,7 +125,7 @@ simd fn OwnerColumn.unquoted_lines(
   spec positions = ownership.positions_of(winners)
   proved require empty.is_empty()
   proved require every path in paths {
-    path.is_in(bytes) and path_list.is_printable(path.text(bytes))
+    path.has_margin(bytes) and path_list.is_printable(path.text(bytes))
   }
 
   claim result == listing(@rules, texts, positions, paths.size)
@@ -146,7 +146,7 @@ simd fn OwnerColumn.unquoted_lines(
 
 // Copying a fixed number of bytes and dropping the excess takes no branch that depends on the size.
 inline fn put<usual_size>(edit out: List<u8>, from: [u8], span: Span) {
-  proved require span.is_in(from)
+  proved require span.is_in(from) and span.start + usual_size <= from.size
   claim out == old out + span.text(from)
 
   if span.size() > usual_size { return out.extend(span.within(from)) }

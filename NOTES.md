@@ -6,7 +6,8 @@
   a file's lines can't be told apart: with CR line ends, skipping one "line" would drop every rule.
 
 ## Rules that must always hold
-1. The compiled matcher and the sequential scan give every path the same owners.
+1. The compiled matcher and the sequential scan give every path the same owners, without a crash,
+   whatever the length or order of the rules and paths.
 2. The last rule that matches a path wins, however specific the earlier ones are.
 3. A pattern that's anchored at the root never matches a deeper copy of its name.
 4. A directory-only pattern never matches a plain file of that name, and matches everything beneath

@@ -150,7 +150,7 @@ that one of a path's names has to contain, and a path only tries the rules that 
 
 ## What's proved, and what's only tested
 The proofs cover the steps below, one by one, whenever a step finishes. That the commands join those
-steps up rightly, and never crash or hang, is only tested.
+steps up rightly, and as a whole never crash or hang, is only tested.
 
 "Matches" has the meaning that's written out in `Pattern.accepts` (src/pattern_laws.stet),
 `Glob.accepts` (src/glob_laws.stet) and `Pattern.is_written` (src/pattern_syntax.stet). Neither
@@ -162,6 +162,9 @@ matcher runs those definitions.
   such lines.
 - The scan gives those same lines, so the two matchers agree.
 - In those lines, no path or owner has a raw tab or LF.
+- No path makes the matcher crash while it cuts off the file's name, or uses the tree of names, the
+  automaton or the table of endings. The vectors that read the list and copy the answers stay inside
+  their buffers too.
 
 **Proved of the ownership file**
 - A line's first word is its pattern, and its owners are the words after that, up to any comment.
@@ -213,9 +216,9 @@ matcher runs those definitions.
 - The wording and line numbers of warnings and errors, and that warnings come before the list is read.
 - That `compare` prints each difference that it finds, its timings, the other exit codes, and what
   happens to a list that changes while it's read.
-- That nothing crashes or hangs. The matcher is tried on generated rules, on names of awkward sizes and
-  bytes, and on 5,000 rules and 1,000,000 paths. A read past a buffer's end would stop the run, and
-  not give a wrong answer.
+- That nothing hangs, and that nothing else crashes, such as compiling the rules or walking the general
+  tree. The matcher is tried on generated rules, on names of awkward sizes and bytes, and on 5,000
+  rules and 1,000,000 paths.
 - That the definitions are the right ones. Both matchers are tested against a separate model.
   Patterns are also tested against git, except those with a backslash, and those that end in `/*`,
   which are meant to differ. Only examples check git's escapes in quoted paths, and how the ownership

@@ -97,15 +97,14 @@ pub inline fn file_name_start(bytes: [u8], path: Span) -> Size {
   path.start + 1 + (bytes[path.start..path.end].find_last('/') else -1)
 }
 
-// Returns how many of the `size` bytes from `a_at` and from `b_at` are alike before one differs.
-pub inline fn common_size(a: [u8], a_at: Size, b: [u8], b_at: Size, size: Size) -> Size {
-  proved require a_at + max(size, 64) <= a.size and b_at + max(size, 64) <= b.size
-  claim result <= size
-  claim a[a_at..a_at + result] == b[b_at..b_at + result]
+// Whether two spans have the same bytes.
+pub inline fn are_alike(a_bytes: [u8], a: Span, b_bytes: [u8], b: Span) -> Bool {
+  proved require a.has_margin(a_bytes) and b.has_margin(b_bytes)
+  claim result == (a.text(a_bytes) == b.text(b_bytes))
 
-  (a_block, b_block) = (a[a_at..a_at + 64], b[b_at..b_at + 64])
+  (a_block, b_block) = (a_bytes[a.start..a.start + 64], b_bytes[b.start..b.start + 64])
   common = masks.first_set_bit(~masks.bitmask_x64(k => a_block[k] == b_block[k]))
-  if min(common + 1, size) <= 64 { return min(common, size) }
+  if min(common + 1, a.size()) <= 64 { return (a.size() == b.size()) & (common >= a.size()) }
 
-  a[a_at..a_at + size].common_prefix(b[b_at..b_at + size]).size
+  a.within(a_bytes) == b.within(b_bytes)
 }

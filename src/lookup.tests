@@ -22,8 +22,7 @@ test "a bad rule is refused with its line number" {
   }
 }
 
-// The proofs are about calls that return. A vector that read past a buffer's margin would panic, so
-// these names are of the sizes at which a word, a block or a margin ends.
+// These names are of the sizes at which a word, a block or a margin ends.
 fn any_name() -> List<u8> {
   size = sim.one_of([1, 1, 1, 2, 7, 8, 9, 23, 24, 25, 63, 64, 65, 127, 128, 129, 200])
   var name = List.filled(size, sim.one_of([u8('a'), 'b']))

@@ -91,31 +91,28 @@ simd fn split_paths(bytes: [u8], paths: [Span]) -> Parts {
 
   var directories = List.filled(paths.size, Span { start: 0, end: 0 })
   var files = copy paths, directory_of = List.filled(paths.size, Size(0))
-  var count: Size = 0, last_start: Size = 0, last_size = -1
+  var count: Size = 0, last = Span { start: 0, end: 0 }
   for number, path in paths {
     invariant files.size == paths.size and directory_of.size == paths.size
-    invariant count <= number
-      and directories.size == paths.size
-      and (count == 0) == (last_size == -1)
+    invariant count <= number and directories.size == paths.size
+    invariant paths.is_empty() or last.has_margin(bytes)
     invariant every later in number..paths.size { files[later] == paths[later] }
     invariant every at in 0..count { is_directory_in(bytes, directories[at]) }
-    invariant count == 0
-      or (0 <= last_size <= bytes.size - last_start
-        and directories[count - 1].text(bytes) == bytes[last_start..last_start + last_size])
+    invariant count == 0 or directories[count - 1].text(bytes) == last.text(bytes)
     invariant every done in 0..number {
       directory_of[done] < count
         and is_cut(bytes, paths[done], directories[directory_of[done]], files[done])
     }
 
     name_start = batch.file_name_start(bytes, path)
-    size = name_start - path.start
-    common = batch.common_size(bytes, path.start, bytes, last_start, size)
-    directories[count] = Span { start: path.start, end: name_start }
-    count += Int((size != last_size) | (common != size))
+    directory = Span { start: path.start, end: name_start }
+    is_same = batch.are_alike(bytes, directory, bytes, last)
+    directories[count] = directory
+    count += Int((count == 0) | (not is_same))
     files[number].start = name_start
     directory_of[number] = count - 1
     prove directories[count - 1].text(bytes) == bytes[path.start..name_start]
-    (last_start, last_size) = (path.start, size)
+    last = directory
   }
 
   directories.truncate(count)

@@ -167,8 +167,12 @@ pub simd fn NameTree.descend<T>(self, bytes: [u8], edit directories: [Span]) -> 
     edit directory = directories[number]
     var id = if guessed_size == 0 { root } else { @table.ids[slot] }, size = guessed_size
     node = @nodes[id]
-    common = batch.common_size(bytes, directory.start, @paths, node.path_start, node.path_size)
-    if node.path_size != size or common != size { (id, size) = @deepest_by_names(bytes, directory) }
+    guessed = Span { start: directory.start, end: directory.start + size }
+    own = Span { start: node.path_start, end: Int(node.path_start) + node.path_size }
+    if not batch.are_alike(bytes, guessed, @paths, own) {
+      (id, size) = @deepest_by_names(bytes, directory)
+    }
+
     directory.start += size
     ids[number] = id
   }

@@ -596,3 +596,47 @@ test "a path is answered though a much longer rule starts as it does" with scena
       == CommandResult { stdout: "2 rules, 1 path, 0 differences" }
   })
 }
+
+const mark_in_rules = "the line starts with a byte-order mark, so two files may have been joined"
+const mark_in_list = "the line starts with a byte-order mark, so two lists may have been joined"
+
+test "joined files that each have a byte-order mark are refused" with scenarios {
+  rules = "* @all\n/payments/ @pay\n"
+  with_tool(() => {
+    joined = "\u{feff}* @all\n\u{feff}/payments/ @pay\n"
+    expect_refused(joined, "payments/x.go\n", "rules", 2, mark_in_rules)
+    expect_refused(rules, "\u{feff}a.txt\n\u{feff}payments/x.go\n", "list", 2, mark_in_list)
+  })
+}
+
+test "only one byte-order mark is dropped, and only at the very start" with scenarios {
+  with_tool(() => {
+    for rules in ["\u{feff}\u{feff}* @all", " \u{feff}* @all", "\u{feff}\t\u{feff}# a"] {
+      expect_refused(rules, plain_list, "rules", 1, mark_in_rules)
+    }
+
+    expect_refused(plain_rules, "\u{feff}\u{feff}a", "list", 1, mark_in_list)
+    for list in ["\n\u{feff}a", "a\n\u{feff}", "a\r\n\u{feff}\r\n", "a\n\u{feff}b//c"] {
+      expect_refused(plain_rules, list, "list", 2, mark_in_list)
+    }
+
+    expect_refused("\n\u{feff}a\0", plain_list, "rules", 2, nul_in_rules)
+    expect_refused(plain_rules, "\n\u{feff}a\r", "list", 2, lone_cr)
+  })
+}
+
+test "a rule's stray byte-order mark is skipped, and any other mark is ordinary" with scenarios {
+  rules = "\u{feff}* @all\n\u{feff}# payments\n\u{feff}\n \u{feff}/payments/ @pay\n"
+    + "\\\u{feff}odd @odd\n/\u{feff}dir/ @dir\n"
+  list = "\u{feff}payments/x.go\n./\u{feff}odd\n\"\\357\\273\\277dir/a\"\nsrc/\u{feff}odd\n"
+  stdout = "live\t1\t*\t1\t4\t5:2 6:1\n"
+    + "live\t5\t\\\u{feff}odd\t2\t2\t\n"
+    + "live\t6\t/\u{feff}dir/\t1\t1\t\n"
+    + "3 rules, 4 paths, 0 findings\n"
+  stderr = warnings([(2, mark_in_rules), (3, mark_in_rules), (4, mark_in_rules)])
+  with_tool(() => {
+    expect run_on("audit --all --skip-bad", rules, list) == CommandResult { stdout, stderr }
+    expect run_on("who", "* \u{feff}@a #\u{feff}\n", "a\n \u{feff}b\n\"\u{feff}c\"\n").stdout
+      == "a\t\u{feff}@a\n \u{feff}b\t\u{feff}@a\n\u{feff}c\t\u{feff}@a\n"
+  })
+}

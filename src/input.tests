@@ -47,6 +47,11 @@ test "a final CR is refused, though a piece's margin puts an LF after it" {
   }
 }
 
+test "a line that starts with a stray mark is refused, wherever the pieces are cut" {
+  text = "{byte_order_mark}a/b\r\n\n{byte_order_mark}{each("c", "")}\nd"
+  expect check_text(text, each(true, false), each(1..20)) fails InvalidPath { line: 2, .. }
+}
+
 table Stray | byte: u8 {
   nul       | 0
   cr        | '\r'

@@ -1,7 +1,7 @@
 // The rules of an ownership file.
 import ./glob
 import ./pattern { Pattern }
-import ./raw_text
+import ./raw_text { byte_order_mark }
 
 // A rule with no owners leaves the paths that it wins without any.
 pub data Rule { line_number: Int, pattern: Pattern, owners: List<List<u8>> }
@@ -30,8 +30,6 @@ pub fn Problem.message(self) -> LogLine {
 }
 
 pub data InvalidRule { line_number: Int, problem: Problem }
-
-const byte_order_mark: [u8] = [0xef, 0xbb, 0xbf]
 
 // One bad rule refuses the whole file, since skipping it unasked would hand its paths to the wrong
 // owners.
@@ -164,7 +162,9 @@ pub spec fn are_valid(lines: [[u8]]) -> Bool {
 
 spec fn is_valid_line(line: [u8]) -> Bool {
   text = line.trim_start()
-  raw_text.is_text_line(line) and (is_ignored(text) or pattern.is_valid(text[..pattern_size(text)]))
+  raw_text.is_text_line(line)
+    and not raw_text.starts_with_mark(text)
+    and (is_ignored(text) or pattern.is_valid(text[..pattern_size(text)]))
 }
 
 pub proof fn valid_file_is_text(file: [u8]) {

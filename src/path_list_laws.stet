@@ -24,7 +24,7 @@ pub spec fn path_of(line: [u8]) -> [u8] {
 }
 
 pub spec fn is_valid_line(line: [u8]) -> Bool {
-  raw_text.is_text_line(line) and is_path(path_of(line))
+  raw_text.is_text_line(line) and not raw_text.starts_with_mark(line) and is_path(path_of(line))
 }
 
 pub spec fn is_path(path: [u8]) -> Bool {
@@ -68,7 +68,7 @@ proof fn outer_slashes_leave_empty_names(path: [u8]) {
 
 // A list's text without its byte-order mark.
 pub spec fn without_mark(text: [u8]) -> [u8] {
-  if appears_at(text, [0xef, 0xbb, 0xbf], 0) { text[3..] } else { text }
+  if raw_text.starts_with_mark(text) { text[3..] } else { text }
 }
 
 pub spec fn printed(name: [u8]) -> [u8] {

@@ -50,6 +50,10 @@ test "a doubtful line is found wherever it falls in a block" {
     "/..a/.b",
     "\0",
     "\r",
+    "\n\u{feff}",
+    "/\u{feff}",
+    "\n./\u{feff}",
+    "\n\u{fefc}",
   )
   for size in 1..140 { check("a".repeat(size) + oddity + "b") }
 }

@@ -9,6 +9,12 @@ pub spec fn is_text(bytes: [u8]) -> Bool {
 // A line comes without its LF or CR LF, so any CR that's left in it is a lone one.
 pub spec fn is_text_line(line: [u8]) -> Bool { not line.has(0) and not line.has('\r') }
 
+pub const byte_order_mark: [u8] = [0xef, 0xbb, 0xbf]
+
+// A reader drops one mark from a file's very start. One that starts a line after that is left over
+// from joining two files, and can't be seen.
+pub spec fn starts_with_mark(text: [u8]) -> Bool { appears_at(text, [0xef, 0xbb, 0xbf], 0) }
+
 pub type Fault = nul | lone_cr
 
 const stray_bytes = ascii_set("\0\r")

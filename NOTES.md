@@ -1,9 +1,7 @@
 # Notes
 
 ## Open questions
-- Should `--skip-bad` also skip a line that has a NUL or a lone CR? Its ticket skips any line that
-  "can't be read as a rule", but doesn't name rule 7, so rule 7 stands and the file is refused. Such
-  a file's lines can't be told apart: with CR line ends, skipping one "line" would drop every rule.
+None.
 
 ## Rules that must always hold
 1. The compiled matcher and the sequential scan give every path the same owners, without a crash,
@@ -24,6 +22,7 @@
 11. When `--skip-bad` skips lines, the answers and the exit code are those for the same file with
     those lines left blank.
 12. No line is skipped without its warning, and no valid rule is ever skipped.
+13. No line that starts with a stray byte-order mark is ever taken as a rule.
 
 ## Other rules
 - Rule 7 is about raw bytes. It covers comments, quoted paths, a byte after a backslash and the end
@@ -32,9 +31,10 @@
 - The ownership file is checked before the list, and the first invalid line is the one reported, by
   its file and its number, counted by LFs. Of several faults in that line, a NUL is named first, then
   a CR, then any other.
-- A rule is refused, with its line number, if its pattern starts with `!`, has an empty, `.` or `..`
-  segment, or has a backslash that escapes nothing. Then no path is answered. With `--skip-bad`,
-  just those lines are skipped instead.
+- A line of the ownership file is bad if its pattern starts with `!`, has an empty, `.` or `..`
+  segment, or has a backslash that escapes nothing. So is one whose first word starts with a
+  byte-order mark, even if `#` or nothing follows that. A bad line is refused with its number, and no
+  path is answered. With `--skip-bad`, just those lines are skipped instead.
 - With `--skip-bad`, an ownership file that breaks rule 7 is refused at its first line with a NUL or
   a lone CR. Nothing is skipped then, so there are no warnings.
 - A warning that can't be written is a failed write, by rule 12. The run ends with 2, or with 141 if
@@ -58,7 +58,10 @@
 - A path list that's a large file is read twice. If it shrinks or any of its bytes change in between,
   the run fails, though earlier paths may have been printed by then. They're the start of the list as
   it was first read.
-- Either file may have CR LF line ends and a byte-order mark.
+- Either file may have CR LF line ends, and one byte-order mark at its very start. Beyond that, a
+  line of the list that starts with a mark is refused with its number, even if it has nothing else.
+  Both inputs' messages say `byte-order mark`. Anywhere else a mark is ordinary, as after `\` or `/` in
+  a pattern, or after `./`, a quote or a space in a list.
 - A path that starts with `"` is read as git quotes it. A path or an owner is printed that way if it
   has an ASCII control character or starts with `"`.
 - `compare` counts a difference whenever the winning rules differ, even if their owners are the same.

@@ -36,13 +36,17 @@ list, on one core. Timing takes at least seven passes of the scan.
 The exit code is 1 if the two differ, and 2 for bad input or a failed read or write.
 
 Both inputs have to be lines of text, ended by LF or CR LF. One with a NUL byte or any other CR is
-refused, so save it as UTF-8 and not UTF-16, and list paths without git's `-z`.
+refused, so save it as UTF-8 and not UTF-16, and list paths without git's `-z`. Either may start
+with a byte-order mark, but a later line that starts with one, as when two such files are joined, is
+refused.
 
 ## Skipping bad lines
-One bad pattern in the ownership file stops the run. With `--skip-bad`, `who`, `compare` and `audit`
-carry on as if its line were blank, so its paths go to the last remaining rule that matches, and the
-other lines keep their numbers. Each skipped line gets a warning on standard error, before the list
-is read.
+One bad line in the ownership file stops the run. A line is bad if it has a bad pattern, or its first
+word starts with a stray byte-order mark.
+
+With `--skip-bad`, `who`, `compare` and `audit` carry on as if the line were blank, so its paths go to
+the last remaining rule that matches, and the other lines keep their numbers. Each skipped line gets a
+warning on standard error, before the list is read.
 
     $ printf '* @all\n!vendor/ @none\n' > CODEOWNERS
     $ echo vendor/x.c | tmp/owners who --skip-bad CODEOWNERS
@@ -168,11 +172,11 @@ matcher runs those definitions.
 
 **Proved of the ownership file**
 - A line's first word is its pattern, and its owners are the words after that, up to any comment.
-- The file is refused if it has a NUL or a lone CR, or, without `--skip-bad`, a bad pattern. Nothing
+- The file is refused if it has a NUL or a lone CR, or, without `--skip-bad`, a bad line. Nothing
   else in it gets it refused.
-- `--skip-bad` blanks just the lines that have bad patterns. Every other line stays as it was and
-  where it was. Each blanked line gets one warning, in order, before any rule is used, and no other
-  line gets one.
+- No line that starts with a stray byte-order mark is read as a rule.
+- `--skip-bad` blanks just the bad lines. Every other line stays as it was and where it was. Each
+  blanked line gets one warning, in order, before any rule is used, and no other line gets one.
 - Both matchers give `*`, `?` and `**` the meaning in the definitions.
 - A pattern with a slash at its start or in its middle is anchored: up to its first `**` segment, it
   has to match the path from the root. So `/name` matches just the paths whose first segment is `name`.
@@ -183,8 +187,8 @@ matcher runs those definitions.
 - Pieces are cut between lines, and between them have each line once, provided that a file doesn't
   change while it's read.
 - The fast reader finds the same paths in a piece as a plain line-by-line reader does.
-- A piece is refused just when one of its lines is invalid. So no NUL or lone CR gets through, and
-  no path with an empty, `.` or `..` segment.
+- A piece is refused just when one of its lines is invalid. So no NUL or lone CR gets through, no
+  line that starts with a stray byte-order mark, and no path with an empty, `.` or `..` segment.
 
 **Proved of `compare`**
 - The answers that it checks `who` against are the right ones for the rules and paths that it read.

@@ -9,6 +9,7 @@ import system
 import ./batch { Batch, margin }
 import ./path_list { InvalidPath }
 import ./piece { Piece }
+import ./raw_text
 import ./spares { Spares }
 
 // A piece of this size, and the answers to it, stay in a core's own cache.
@@ -88,7 +89,7 @@ pub fn CheckedList.text(self) -> List<u8> {
     :held(pieces) => pieces.flat_map(lines => copy lines.text())
     :file(list, _) => {
       text = list.file.read_exact(0, list.size) else fail list.file.error(:changed)
-      text.strip_prefix([0xef, 0xbb, 0xbf]) else text
+      text.strip_prefix(raw_text.byte_order_mark) else text
     }
   }
 }

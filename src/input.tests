@@ -21,7 +21,7 @@ const byte_order_mark = "\u{feff}"
 test "the paths don't depend on where the pieces are cut" {
   long = "long/".repeat(8) + "name"
   ending = each("", "\n", "\r\n", "\r\n\n")
-  text = "{byte_order_mark}a/b\r\n\n./c\n{long}\n{byte_order_mark}d\n\"e\\n\"\nz{ending}"
+  text = "{byte_order_mark}a/b\r\n\n./c\n{long}\n./{byte_order_mark}d\n\"e\\n\"\nz{ending}"
   for piece_size in 1..text.size + 2 {
     for is_file in [true, false] {
       expect check_text(text, is_file, piece_size).text() == text.trim_prefix(byte_order_mark).bytes

@@ -25,17 +25,17 @@ type Command =
 
 data Who {
   scan: Bool,      // use the sequential scan, and not the compiled matcher
-  skip_bad: Bool,  // skip each line that has a bad pattern, with a warning
+  skip_bad: Bool,  // skip each bad line of RULES, with a warning
 }
 
 data CompareOptions {
-  skip_bad: Bool,  // skip each line that has a bad pattern, with a warning
+  skip_bad: Bool,  // skip each bad line of RULES, with a warning
 }
 
 data AuditOptions {
   all: Bool,       // print every rule, and not just the shadowed and unmatched ones
   scan: Bool,      // try every rule on every path
-  skip_bad: Bool,  // skip each line that has a bad pattern, with a warning
+  skip_bad: Bool,  // skip each bad line of RULES, with a warning
 }
 
 Command is cli.Cli

@@ -19,12 +19,13 @@ pub fn position_of(rank: Rank) -> Int? {
 
 pub spec fn positions_of(ranks: [Rank]) -> [Int?] { ranks.map(rank => position_of(rank)) }
 
-pub type Problem = not_text(raw_text.Fault) | bad_pattern(pattern.Problem)
+pub type Problem = not_text(raw_text.Fault) | stray_mark | bad_pattern(pattern.Problem)
 
 pub fn Problem.message(self) -> LogLine {
   match self {
     :not_text(:nul) => "the line has a NUL byte, so the file may be in UTF-16"
     :not_text(:lone_cr) => "the line has a CR that isn't followed by an LF"
+    :stray_mark => "the line starts with a byte-order mark, so two files may have been joined"
     :bad_pattern(problem) => problem.message
   }
 }
@@ -65,6 +66,7 @@ pub fn parse_line(whole_line: [u8], line_number: Int) -> Rule? {
 
   line = whole_line.trim_start()
   if line.is_empty() or line.starts_with("#") { return none }
+  if line.starts_with(byte_order_mark) { fail InvalidRule { line_number, problem: :stray_mark } }
 
   end = end_of_pattern(line)
   parsed = pattern.parse(line[..end]) catch problem {
@@ -74,9 +76,8 @@ pub fn parse_line(whole_line: [u8], line_number: Int) -> Rule? {
   Rule { line_number, pattern: parsed, owners: parse_owners(line[end..]) }
 }
 
-// Returns the file with each line that has a bad pattern left blank, and those lines in order. A
-// file that isn't text is still refused, since one of its "lines" could hold any number of good
-// rules.
+// Returns the file with each bad line left blank, and those lines in order. A file that isn't text
+// is still refused, since one of its "lines" could hold any number of good rules.
 pub fn blank_bad_lines(file: [u8]) -> (List<u8>, List<InvalidRule>) {
   spec lines = lines_of(file)
   claim succeeds == every line in lines { raw_text.is_text_line(line) }
@@ -88,11 +89,10 @@ pub fn blank_bad_lines(file: [u8]) -> (List<u8>, List<InvalidRule>) {
 
   proof raw_text.text_is_its_lines(file.strip_prefix(byte_order_mark) else file)
 
-  // Readers drop one mark, so this one protects a first line that starts with another.
-  var blanked = copy byte_order_mark, skipped = List<InvalidRule>()
+  var blanked = List<u8>(), skipped = List<InvalidRule>()
   for index, line in lines_of(file) {
     invariant every earlier in 0..index { raw_text.is_text_line(lines[earlier]) }
-    invariant blanked == byte_order_mark + blanked_text(lines, index)
+    invariant blanked == blanked_text(lines, index)
     invariant skipped.map(invalid => invalid.line_number) == bad_numbers(lines, index)
 
     if fault_of(line, index + 1) is some(invalid) {
@@ -106,7 +106,7 @@ pub fn blank_bad_lines(file: [u8]) -> (List<u8>, List<InvalidRule>) {
   }
 
   proof blanked_text_has_its_lines(lines, lines.size)
-  prove blanked.strip_prefix(byte_order_mark) == blanked_text(lines, lines.size)
+  prove blanked.strip_prefix(byte_order_mark) is none
   (blanked, skipped)
 }
 
@@ -114,7 +114,7 @@ fn fault_of(line: [u8], line_number: Int) -> InvalidRule? {
   claim (result is none) == is_valid_line(line)
   claim if result is some(invalid) {
     invalid.line_number == line_number
-      and (invalid.problem is :bad_pattern(_)) == raw_text.is_text_line(line)
+      and (invalid.problem is not :not_text(_)) == raw_text.is_text_line(line)
   }
 
   _ = parse_line(line, line_number) catch invalid { return invalid }
@@ -146,6 +146,7 @@ proof fn blanked_text_has_its_lines(lines: [[u8]], count: Int) {
   require 0 <= count <= lines.size, every line in lines { not line.has('\n') }
 
   claim are_blanked(blanked_text(lines, count).line_list(), lines[..count])
+  claim not raw_text.starts_with_mark(blanked_text(lines, count))
 
   if count > 0 {
     blanked_text_has_its_lines(lines, count - 1)

@@ -61,8 +61,10 @@ test "each line with a bad pattern is left blank, and listed" {
 }
 
 test "blanking drops a byte-order mark only where a reader would" {
-  expect lines_of(blank_bad_lines("\u{feff}!a\n\u{feff}!b").0) == ["".bytes, "\u{feff}!b".bytes]
-  expect lines_of(blank_bad_lines("\u{feff}\u{feff}!a").0) == ["\u{feff}!a".bytes]
+  stray = InvalidRule { line_number: 1, problem: :stray_mark }
+  expect blank_bad_lines("\u{feff}a\n\u{feff}b")
+    == (copy "a\n\n".bytes, [InvalidRule { ..stray, line_number: 2 }])
+  expect blank_bad_lines("\u{feff}\u{feff}a") == (copy "\n".bytes, [stray])
 }
 
 test "blanking refuses a NUL or a lone CR, even on a line with a bad pattern" {

@@ -7,6 +7,7 @@ import ./raw_text
 pub table Problem | message: LogLine {
   nul             | "the line has a NUL byte, so the list may be in UTF-16, or made with -z"
   lone_cr         | "the line has a CR that isn't followed by an LF"
+  stray_mark      | "the line starts with a byte-order mark, so two lists may have been joined"
   bad_quoting     | "the path isn't quoted as git would quote it"
   absolute        | "the path has to be relative to the repository's root"
   directory       | "the path has to name a file, so it can't end in a slash"
@@ -45,6 +46,8 @@ pub fn parse_line(line: [u8]) -> List<u8> {
     some(:lone_cr) => fail Problem.lone_cr
     none => {}
   }
+
+  if line.starts_with(raw_text.byte_order_mark) { fail Problem.stray_mark }
 
   written = if line.starts_with("\"") {
     unquoted(line) else fail Problem.bad_quoting

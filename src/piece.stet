@@ -37,7 +37,7 @@ pub fn Piece.of(lines: [u8]) -> Piece {
 pub fn Piece.drop_byte_order_mark(edit self) {
   claim @text() == path_list.without_mark(old @text())
 
-  if @bytes[@start..@end].starts_with([0xef, 0xbb, 0xbf]) { @start += 3 }
+  if @bytes[@start..@end].starts_with(raw_text.byte_order_mark) { @start += 3 }
 }
 
 // Where the LF of the last line ends, even if that's in the margin.
@@ -49,26 +49,28 @@ fn Piece.end_of_lines(self) -> Size {
 type Scanner {
   separators: u64 = 1 << 63,  // Slashes and LFs. The first line starts as if after one.
   first_dots: u64 = 0,        // Dots that start a name.
-  // Not 0 once it has met a quote, a control character, or a name that's empty, is `.` or starts
-  // with `..`.
+  // Not 0 once it has met a quote, a control character, a byte-order mark, or a name that's empty,
+  // is `.` or starts with `..`.
   doubts: u64 = 0,
 }
 
 // Reads the next block, as far as `end`, and returns the mask of its LFs.
 inline fn Scanner.scan(edit self, bytes: [u8], start: ProofOnly<Int>, at: Size, end: Size) -> u64 {
   proved require 0 <= start <= at < end and @has_read(bytes, start, at, end)
-  proved require at + 64 <= bytes.size
+  proved require at + 66 <= bytes.size
   claim @has_read(bytes, start, at + 64, end)
   claim every k in 0..64 {
     has_bit(result, k) == (at + k < end and is_feed(bytes, at + k))
   }
 
-  block = bytes[at..at + 64]
+  block = bytes[at..at + 66]  // A mark may end just after the block.
   feeds = masks.bitmask_x64(k => block[k] == '\n')
   separators = feeds | masks.bitmask_x64(k => block[k] == '/')
   dots = masks.bitmask_x64(k => block[k] == '.')
-  controls = masks.bitmask_x64(k => block[k] < ' ') | masks.bitmask_x64(k => block[k] == 0x7f)
-  quotes = masks.bitmask_x64(k => block[k] == '"')
+  odd_bytes = masks.bitmask_x64(k => {
+    is_mark = (block[k] == 0xef) & (block[k + 1] == 0xbb) & (block[k + 2] == 0xbf)
+    (block[k] < ' ') | (block[k] == 0x7f) | (block[k] == '"') | is_mark
+  })
 
   name_starts = following(separators, @separators)
   first_dots = name_starts & dots
@@ -80,7 +82,7 @@ inline fn Scanner.scan(edit self, bytes: [u8], start: ProofOnly<Int>, at: Size, 
   prove every k in 0..64 { has_bit(separators, k) == is_separator(bytes, start, at + k) }
 
   prove every k in 0..64 { has_bit(first_dots, k) == is_first_dot(bytes, start, at + k) }
-  doubts = (odd_names | quotes | (controls & ~feeds)) & in_range
+  doubts = (odd_names | (odd_bytes & ~feeds)) & in_range
   prove every k in 0..64 {
     has_bit(doubts, k) == (at + k < end and is_doubt(bytes, start, at + k))
   }
@@ -106,7 +108,7 @@ fn following(mask: u64, last_mask: u64) -> u64 {
 
 // Returns the number of lines, or none if any of them is in doubt.
 simd fn count_plain_lines(bytes: [u8], start: Size, end: Size) -> Int? {
-  proved require end + 64 <= bytes.size
+  proved require end + 66 <= bytes.size
   claim if result is not none { has_no_doubts(bytes, start, end) }
 
   var scanner = Scanner {}, count = 0
@@ -121,7 +123,7 @@ simd fn count_plain_lines(bytes: [u8], start: Size, end: Size) -> Int? {
 
 // Returns each line without its LF, and whether any of them is in doubt.
 simd fn find_lines(bytes: [u8], start: Size, end: Size) -> (List<Span>, Bool) {
-  proved require start <= end <= bytes.size - 64 and (start == end or bytes[end - 1] == '\n')
+  proved require start <= end <= bytes.size - 66 and (start == end or bytes[end - 1] == '\n')
   claim are_lines(bytes, start, result.0, result.0.size, end)
   claim result.1 or has_no_doubts(bytes, start, end)
 

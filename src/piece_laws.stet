@@ -24,6 +24,7 @@ spec fn is_doubt(bytes: [u8], start: Int, at: Int) -> Bool {
     or byte == '"'
     or byte == 0x7f
     or (byte < ' ' and byte != '\n')
+    or (byte == 0xef and byte_at(bytes, at + 1) == 0xbb and byte_at(bytes, at + 2) == 0xbf)
 }
 
 spec fn has_no_doubts(bytes: [u8], start: Int, end: Int) -> Bool {
@@ -134,7 +135,7 @@ proof fn plain_line(bytes: [u8], start: Int, from: Int, end: Int, limit: Int) {
 
   spec path = bytes[from..end]
   claim path.size > 0 and path_list.is_path(path) and path_list.is_printable(path)
-  claim path_list.path_of(path) == path
+  claim path_list.path_of(path) == path and not raw_text.starts_with_mark(path)
 
   size = path.find_or_end('/')
   if size < path.size { plain_line(bytes, start, from + size + 1, end, limit) }

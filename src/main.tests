@@ -640,3 +640,42 @@ test "a rule's stray byte-order mark is skipped, and any other mark is ordinary"
       == "a\t\u{feff}@a\n \u{feff}b\t\u{feff}@a\n\u{feff}c\t\u{feff}@a\n"
   })
 }
+
+const conflict = "the line is a merge conflict's marker"
+
+const conflicted_rules = """
+  * @all
+  <<<<<<< HEAD
+  /docs/ @a
+  ||||||| base
+  /docs/ @old
+  =======
+  /docs/ @b
+  >>>>>>> topic
+
+  """
+
+test "a file with a merge conflict is refused" with scenarios {
+  with_tool(() => {
+    expect_refused(conflicted_rules, "docs/a.md\n", "rules", 2, conflict)
+    for rules in ["\u{feff}<<<<<<< HEAD", " \t|||||||", "=======\r\n", ">>>>>>>\t# topic"] {
+      expect_refused(rules, plain_list, "rules", 1, conflict)
+    }
+  })
+}
+
+test "only a conflict's markers are skipped, and not the lines between them" with scenarios {
+  rules = conflicted_rules + "\\======= @seven\n======== @eight\n"
+  stdout = "shadowed\t1\t*\t0\t3\t7:1 9:1 10:1\n"
+    + "shadowed\t3\t/docs/\t0\t1\t7:1\n"
+    + "shadowed\t5\t/docs/\t0\t1\t7:1\n"
+    + "live\t7\t/docs/\t1\t1\t\n"
+    + "live\t9\t\\=======\t1\t1\t\n"
+    + "live\t10\t========\t1\t1\t\n"
+    + "6 rules, 3 paths, 3 findings\n"
+  stderr = warnings([(2, conflict), (4, conflict), (6, conflict), (8, conflict)])
+  with_tool(() => {
+    expect run_on("audit --all --skip-bad", rules, "docs/a.md\n=======\n========\n")
+      == CommandResult { exit_code: 1, stdout, stderr }
+  })
+}

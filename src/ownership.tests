@@ -84,3 +84,8 @@ test "any bytes are either blanked into a valid file or refused" (file: List<u8>
   rules = parse(blanked)
   if skipped.is_empty() { expect rules == parse(file) }
 }
+
+test "a word that only looks like a conflict's marker is a pattern or an owner" {
+  file = each("======", "<<<<<<<<", ">>>>>>>a", "/=======", "=======/", `=======\ a`, "a =======")
+  expect parse(file).size == 1
+}

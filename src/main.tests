@@ -556,12 +556,14 @@ test "skipping gives the answers for a file with those lines blank" (line_count:
   for number in 1..=Int(line_count % 12) {
     pattern = samples.any_pattern()
     rest = " @{number}" + sim.one_of(["\n", "\r\n", " #audit:keep\n"])
-    (line, reason) = match Sim.below(10) {
+    (line, reason) = match Sim.below(12) {
       0 => ("!{pattern}{rest}", some(negated))
       1 => ("a//{pattern}{rest}", some(empty_segment))
       2 => (" ../{pattern}{rest}", some(dot_segment))
       3 => ("{pattern}\\\n", some(dangling_escape))
-      4 => ("# !{pattern}{rest}", none)
+      4 => (sim.one_of(["<", "|", "=", ">"]).repeat(7) + rest, some(conflict))
+      5 => (" \u{feff}{pattern}{rest}", some(mark_in_rules))
+      6 => ("# !{pattern}{rest}", none)
       else => ("{pattern}{rest}", none)
     }
 

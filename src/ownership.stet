@@ -165,7 +165,12 @@ spec fn is_valid_line(line: [u8]) -> Bool {
   text = line.trim_start()
   raw_text.is_text_line(line)
     and not raw_text.starts_with_mark(text)
+    and not is_conflict_marker(text[..pattern_size(text)])
     and (is_ignored(text) or pattern.is_valid(text[..pattern_size(text)]))
+}
+
+spec fn is_conflict_marker(word: [u8]) -> Bool {
+  word.size == 7 and word[0] is '<' | '|' | '=' | '>' and every byte in word { byte == word[0] }
 }
 
 pub proof fn valid_file_is_text(file: [u8]) {

@@ -22,7 +22,7 @@ None.
 11. When `--skip-bad` skips lines, the answers and the exit code are those for the same file with
     those lines left blank.
 12. No line is skipped without its warning, and no valid rule is ever skipped.
-13. No line that starts with a stray byte-order mark is ever taken as a rule.
+13. No conflict marker, and no line that starts with a stray byte-order mark, is ever taken as a rule.
 
 ## Other rules
 - Rule 7 is about raw bytes. It covers comments, quoted paths, a byte after a backslash and the end
@@ -33,8 +33,11 @@ None.
   a CR, then any other.
 - A line of the ownership file is bad if its pattern starts with `!`, has an empty, `.` or `..`
   segment, or has a backslash that escapes nothing. So is one whose first word starts with a
-  byte-order mark, even if `#` or nothing follows that. A bad line is refused with its number, and no
-  path is answered. With `--skip-bad`, just those lines are skipped instead.
+  byte-order mark, even if `#` or nothing follows that, or is exactly `<<<<<<<`, `|||||||`, `=======`
+  or `>>>>>>>`. A bad line is refused with its number, and no path is answered. With `--skip-bad`,
+  just those lines are skipped instead.
+- A conflict marker's message says `conflict`. The lines between markers are read as usual, and
+  `\=======` and `========` are patterns.
 - With `--skip-bad`, an ownership file that breaks rule 7 is refused at its first line with a NUL or
   a lone CR. Nothing is skipped then, so there are no warnings.
 - A warning that can't be written is a failed write, by rule 12. The run ends with 2, or with 141 if

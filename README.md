@@ -42,7 +42,8 @@ refused.
 
 ## Skipping bad lines
 One bad line in the ownership file stops the run. A line is bad if it has a bad pattern, or its first
-word starts with a stray byte-order mark.
+word starts with a stray byte-order mark, or is one of a merge conflict's markers: `<<<<<<<`,
+`|||||||`, `=======` or `>>>>>>>`.
 
 With `--skip-bad`, `who`, `compare` and `audit` carry on as if the line were blank, so its paths go to
 the last remaining rule that matches, and the other lines keep their numbers. Each skipped line gets a
@@ -54,7 +55,8 @@ warning on standard error, before the list is read.
     vendor/x.c	@all
 
 Warnings don't change the exit code, though one that can't be written is a failed write. A file with
-a NUL or a lone CR is still refused, and so is a bad path list.
+a NUL or a lone CR is still refused, and so is a bad path list. Skipping a conflict's markers leaves
+the rules of both its sides, so the second side wins.
 
 ## Auditing
 `audit` finds the rules that have stopped working, and the paths that have no rule. Run it in CI on
@@ -107,6 +109,11 @@ A line has a pattern and then its owners, if any. A word that starts with `#` be
 | `my\ file`, `\#1` | a backslash makes the next character ordinary |
 
 ## Limits
+- Some slips are valid, so they get no refusal and no warning:
+  - There are no character classes, so `*.[ch]` misses `a.c`.
+  - A no-break space doesn't end a pattern, so the owner after one is part of the pattern.
+  - An unescaped space does end it, so `my file.txt @me` gives `my` the owners `file.txt` and `@me`.
+  - A backslash in a listed path doesn't separate names, so `docs\a.md` misses `/docs/`.
 - A list in a file that's still being written ends where it did when it was opened, so its last path
   may be cut short. A pipe is read until it's closed.
 - Memory grows with the length of a rule's owner list, since each path's line has all of them. 2,000
@@ -174,7 +181,7 @@ matcher runs those definitions.
 - A line's first word is its pattern, and its owners are the words after that, up to any comment.
 - The file is refused if it has a NUL or a lone CR, or, without `--skip-bad`, a bad line. Nothing
   else in it gets it refused.
-- No line that starts with a stray byte-order mark is read as a rule.
+- No conflict marker, and no line that starts with a stray byte-order mark, is read as a rule.
 - `--skip-bad` blanks just the bad lines. Every other line stays as it was and where it was. Each
   blanked line gets one warning, in order, before any rule is used, and no other line gets one.
 - Both matchers give `*`, `?` and `**` the meaning in the definitions.

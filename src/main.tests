@@ -681,3 +681,11 @@ test "only a conflict's markers are skipped, and not the lines between them" wit
       == CommandResult { exit_code: 1, stdout, stderr }
   })
 }
+
+test "the slips that README.md lists stay valid" with scenarios {
+  rules = "* @all\n*.[ch] @c\n/pay/\u{a0}@pay\nmy file.txt @me\n/docs/ @writers\n"
+  stdout = "a.c\t@all\npay/x\t@all\nmy\tfile.txt @me\ndocs\\a.md\t@all\n"
+  with_tool(() => {
+    expect run_on("who", rules, "a.c\npay/x\nmy\ndocs\\a.md\n") == CommandResult { stdout }
+  })
+}

@@ -19,13 +19,18 @@ pub fn position_of(rank: Rank) -> Int? {
 
 pub spec fn positions_of(ranks: [Rank]) -> [Int?] { ranks.map(rank => position_of(rank)) }
 
-pub type Problem = not_text(raw_text.Fault) | stray_mark | bad_pattern(pattern.Problem)
+pub type Problem =
+  | not_text(raw_text.Fault)
+  | stray_mark
+  | conflict_marker
+  | bad_pattern(pattern.Problem)
 
 pub fn Problem.message(self) -> LogLine {
   match self {
     :not_text(:nul) => "the line has a NUL byte, so the file may be in UTF-16"
     :not_text(:lone_cr) => "the line has a CR that isn't followed by an LF"
     :stray_mark => "the line starts with a byte-order mark, so two files may have been joined"
+    :conflict_marker => "the line is a merge conflict's marker"
     :bad_pattern(problem) => problem.message
   }
 }
@@ -69,6 +74,10 @@ pub fn parse_line(whole_line: [u8], line_number: Int) -> Rule? {
   if line.starts_with(byte_order_mark) { fail InvalidRule { line_number, problem: :stray_mark } }
 
   end = end_of_pattern(line)
+  if line[..end] is "<<<<<<<" | "|||||||" | "=======" | ">>>>>>>" {
+    fail InvalidRule { line_number, problem: :conflict_marker }
+  }
+
   parsed = pattern.parse(line[..end]) catch problem {
     fail InvalidRule { line_number, problem: :bad_pattern(problem) }
   }

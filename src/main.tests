@@ -356,9 +356,10 @@ test "only the exact mark keeps a rule, and a pattern is printed as it's written
     "unmatched\t5\t/d\t0\t0\t",
     "unmatched\t6\tmy\\ file\t0\t0\t",
     "unmatched\t7\t\"x\\\\\\ty\"\t0\t0\t",
-    "7 rules, 0 paths, 6 findings",
+    "uncovered\tz\t1",
+    "7 rules, 1 path, 7 findings",
   ]
-  with_tool(() => expect_audit("", rules, [], 1, lines))
+  with_tool(() => expect_audit("", rules, ["z"], 1, lines))
 }
 
 test "uncovered names are sorted by their bytes, before they're quoted" with scenarios {
@@ -397,8 +398,30 @@ test "only an audit's last line has commas" with scenarios {
   })
 }
 
-test "an audit of nothing has no findings" with scenarios {
-  with_tool(() => expect_audit("--all", "", [], 0, ["0 rules, 0 paths, 0 findings"]))
+const no_paths = "the list has no paths, so there's nothing to audit"
+
+test "only an audit refuses a list with no paths" with scenarios {
+  (rules, list) = (each("", "* @all\n/payments/ @pay\n"), each("", "\n", "\u{feff}\n\r\n"))
+  with_tool(() => {
+    scenarios.write_file("list", list)
+    for command in ["audit", "audit --all --scan"] {
+      expect run_on(command, rules, list) == refusal("\"stdin\": {no_paths}")
+      expect run_command("{command} rules list") == refusal("\"list\": {no_paths}")
+    }
+
+    expect run_on("who", rules, list) == CommandResult {}
+    expect run_on("compare", rules, list).exit_code == 0
+  })
+}
+
+test "the ownership file's errors and warnings come before a list with no paths" with scenarios {
+  with_tool(() => {
+    expect run_on("audit", "!a @x\n", "") == refusal("\"rules\", line 1: {negated}")
+    expect run_on("audit --skip-bad", "!a @x\n* @all\n", "") == CommandResult {
+      exit_code: 2,
+      stderr: warnings([(1, negated)]) + "owners: \"stdin\": {no_paths}\n",
+    }
+  })
 }
 
 test "an audit of bad input prints no report" with scenarios {

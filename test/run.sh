@@ -40,6 +40,15 @@ for command in who 'who --scan' compare audit; do
   test ! -s out
 done
 
+# Rules that are piped in leave no list, and nor do many pieces of empty lines.
+cat rules | expect_exit 2 "$PROGRAM" audit /dev/stdin
+expect_text err 'no paths'
+test ! -s out
+awk 'BEGIN { for (n = 0; n < 500000; n++) print "" }' > blank
+expect_exit 2 "$PROGRAM" audit rules blank
+expect_text err 'no paths'
+test ! -s out
+
 # A failed read isn't an empty list.
 expect_exit 2 "$PROGRAM" who rules < .
 expect_text err "it's a folder"

@@ -214,6 +214,9 @@ fn add_answer(edit out: List<u8>, rules: [Rule], winner: Int?) {
 
 // Lists the rules that are findings, or all of them, then the uncovered paths, and gives a count.
 pub fn findings(rules: [Rule], labels: [Label], found: Audit, shows_all: Bool) -> List<u8> {
+  // With no paths, every rule would look safe to delete.
+  proved require found.path_count > 0
+
   var out = List<u8>()
   for at, standing in found.standings {
     if shows_all or standing.kind.is_finding { add_rule(edit out, rules, at, labels[at], standing) }

@@ -14,8 +14,9 @@ None.
 6. If the two ever differ, I'm told of every path where they do, and the run fails.
 7. If either input has a NUL byte, or a CR with no LF just after it, no path is answered and the run
    fails, wherever in the input it is, and even with `--skip-bad`.
-8. `audit` reports every rule that wins no listed path, unless it's kept. Deleting all the shadowed
-   and unmatched rules at once changes no listed path's owners.
+8. `audit` never reports on a list with no paths. On any other, it reports every rule that wins no
+   listed path, unless it's kept. Deleting all the shadowed and unmatched rules at once changes no
+   listed path's owners.
 9. Each path that no rule matches is counted in exactly one `uncovered` line, and no other path is in
    any.
 10. An audit's report is the same with and without `--scan`, whatever the list's order.
@@ -73,6 +74,8 @@ None.
   differ too. With no paths, it times nothing.
 - `audit` reads and refuses its inputs as `who` does. It prints nothing until it has read the whole
   list, so a list that changes between its two reads gets no report.
+- Only `audit` refuses a list with no paths, even if there are no rules either. It exits with 2, and
+  its message says `no paths`. The ownership file's errors and warnings come first.
 - `#audit:keep` only counts as the first word of the comment on the rule's own line. `# audit:keep`
   and `#audit:keep,` don't, and `@x#audit:keep` is an owner. A marked rule that wins a path is `live`.
 - A rule is shadowed even if its takers have the same owners. A path that's won by a rule with no

@@ -76,6 +76,10 @@ no findings, 1 with any, and 2 for bad input or a failed read or write.
 The rules come first, in the file's order. Without `--all`, only the shadowed and unmatched ones are
 printed. They can all be deleted at once, and no listed path's owners will change.
 
+**Before you delete any, be sure that the list was whole.** One with no paths is refused, but one that
+was cut short, as when `git ls-files` fails partway, can't be recognized. The rules for its missing
+paths then look safe to delete.
+
 | Kind | The rule |
 |-|-|
 | `live` | wins a listed path, even if it has no owners |
@@ -212,6 +216,7 @@ matcher runs those definitions.
 - Each path that no rule matches is under exactly one uncovered name, and no other path is under any.
   Each name is the highest that it can be and has the right count, and they're in order.
 - All of that comes out the same with and without `--scan`, and in any order of the paths.
+- No report is made on a list with no paths.
 
 **Only tested**
 - That each command gives its own files and options to the proved steps. For one, that it uses the

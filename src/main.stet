@@ -51,6 +51,14 @@ InvalidLine is Shown {
   fn text(self) -> LogLine { "{@source}, line {@line_number}: {@message}" }
 }
 
+type EmptyList { source: Text }
+
+EmptyList is Shown {
+  fn text(self) -> LogLine {
+    "{@source}: the list has no paths, so there's nothing to audit"
+  }
+}
+
 type LostWarning { reason: system.FsError }
 
 fn read_rules<T: Owned>(
@@ -104,10 +112,12 @@ fn warn_of_skip(source: Str, invalid: InvalidRule) {
   if Stderr.write("owners: {line}\n") is :failed(reason) { fail LostWarning { reason } }
 }
 
+fn list_name(file: cli.File?) -> Text { file?.text() else "stdin" }
+
 fn read_paths<T: Owned>(file: cli.File?, read: fn() -> T fails io.Error | InvalidPath) -> T {
   read() catch InvalidPath(invalid) {
     fail InvalidLine {
-      source: file?.text() else "stdin",
+      source: list_name(file),
       line_number: invalid.line + 1,
       message: invalid.problem.message,
     }
@@ -221,6 +231,8 @@ fn print_agreement(rules: [Rule], paths: [List<u8>], scanned: Outcome, compiled:
 fn run_audit(rules_file: cli.File, paths_file: cli.File?, options: AuditOptions) -> u8 {
   (rules, labels) = read_rules(rules_file, options.skip_bad, ownership.parse_with_labels)
   found = tally(rules, check_paths(paths_file), options.scan).finish(labels)
+  if found.path_count == 0 { fail EmptyList { source: list_name(paths_file) } }
+
   print(report.findings(rules, labels, found, options.all))
   if found.finding_count() == 0 { 0 } else { exit_findings }
 }
@@ -263,6 +275,7 @@ fn main() -> u8 {
       // There's nowhere left to say why.
       LostWarning(lost) => if lost.reason is :closed { exit_reader_gone } else { exit_trouble }
       InvalidLine(invalid) => io.report(exit_trouble, "owners: {invalid}")
+      EmptyList(empty) => io.report(exit_trouble, "owners: {empty}")
       io.Error(error) => io.report(exit_trouble, "owners: {error}")
     }
   }

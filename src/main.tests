@@ -712,3 +712,24 @@ test "the slips that README.md lists stay valid" with scenarios {
     expect run_on("who", rules, "a.c\npay/x\nmy\ndocs\\a.md\n") == CommandResult { stdout }
   })
 }
+
+test "a word between stars and before a slash is only found in a directory's name" with scenarios {
+  rules = "* @all\n*test*/ @qa\n**/*gen*/** @gen\n*.md @docs\n"
+  answers = [
+    ("src/a_test.go", "@all"),
+    ("src/unittests/a.go", "@qa"),
+    ("test/gen.go", "@qa"),
+    ("tests/codegen/x/a.go", "@gen"),
+    ("agent/tests/a.go", "@gen"),
+    ("test/a.md", "@docs"),
+    ("te/st/a.go", "@all"),
+    ("tests/a_test.go", "@qa"),
+    ("latest", "@all"),
+  ]
+  list = answers.map(((path, _)) => "{path}\n").join("")
+  stdout = answers.map(((path, owners)) => "{path}\t{owners}\n").join("")
+  with_tool(() => {
+    expect run_on("who", rules, list) == CommandResult { stdout }
+    expect run_on("who --scan", rules, list) == CommandResult { stdout }
+  })
+}

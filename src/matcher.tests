@@ -80,6 +80,18 @@ test "unanchored patterns agree with the model, wherever their text falls" {
   }
 }
 
+test "no way to end an unanchored text leaves it to the slow general index" {
+  text = each("", "*") + each("ab", "a/b", "a/b/c") + each("", "*")
+  start = if text.has('/') { "**/" } else { each("", "**/", "/**/") }
+  ends: List<Text> = if start == "" { ["", "/"] } else { ["", "/", "/**"] }
+  paths = model.combinations(["a", "b", "ab", "cabc"], 4, "/")
+  for end in ends {
+    pattern = start + text + end
+    expect (pattern, compile(ownership.parse(pattern)).general.nodes.size) == (pattern, 1)
+    check([pattern], paths)
+  }
+}
+
 test "an ending counts in any name beneath its directory, and nowhere else" {
   patterns = ["/a/**/*b", "/a/**/*.b", "/a/**/b", "/a.b/**/*.b", "/a/b/**/*b", "/a/a.b/a", "*a*"]
   paths = model.combinations(["a", "b", "a.b", "c"], 4, "/")

@@ -1,4 +1,4 @@
-// Words for how one run of bytes starts or ends another, which the matcher's proofs share.
+// Words for how one run of bytes starts, ends or is in another, which the matcher's proofs share.
 
 pub spec fn is_prefix(start: [u8], text: [u8]) -> Bool {
   start.size <= text.size and text[..start.size] == start
@@ -6,6 +6,12 @@ pub spec fn is_prefix(start: [u8], text: [u8]) -> Bool {
 
 pub spec fn is_suffix(end: [u8], text: [u8]) -> Bool {
   end.size <= text.size and text[text.size - end.size..] == end
+}
+
+pub spec fn has_substring(text: [u8], wanted: [u8]) -> Bool {
+  decreases text.size
+
+  is_suffix(wanted, text) or (text.size > 0 and has_substring(text[..text.size - 1], wanted))
 }
 
 // The first `count` names, each followed by a slash.

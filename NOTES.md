@@ -50,6 +50,8 @@ None.
 - Three or more stars are a `*`, so `a/***/b` matches `a/x/b`, and not `a/b` or `a/x/y/b`.
 - `?` takes a byte and any bytes from 0x80 to 0xbf after it, even in a name that isn't UTF-8. So
   `?.txt` matches the Latin-1 name `a©.txt`.
+- On a large repository, rules such as `*word*/` or `**/*word*/**` leave `who` no slower than `audit`,
+  even if there are 5,000 of them.
 - The pattern `/` is the root directory, so it matches every path.
 - An owner is any word. Owners are printed as the winning rule lists them, repeats included.
 - Names are compared byte for byte, so case matters, and they needn't be UTF-8.

@@ -122,8 +122,14 @@ A line has a pattern and then its owners, if any. A word that starts with `#` be
   may be cut short. A pipe is read until it's closed.
 - Memory grows with the length of a rule's owner list, since each path's line has all of them. 2,000
   owners on one rule can take over a gigabyte.
-- Tens of thousands of rules such as `*word*` don't fit in the automaton (below), and can be nearly
-  as slow as the scan.
+- A few forms of rule are slow for `who`, and one is enough to notice. The worst have a name with a
+  wildcard at both ends, and more to match than one plain text: `*a*b*`, `*a?b*`, `**/*word*/*.go` or
+  `/*/**/*word*`. Each is tried on every name of every path that it could still win. With 5,000 other
+  rules and 1,000,000 shuffled paths, `who` takes 0.07 s with none of them, 0.2 s with one, 0.8 s with
+  ten and 7 s with 137. Others that need the general tree (below), such as `a*b`, take 0.2 s for one
+  too, but only 0.3 s for 137. `*word*`, `*word*/` and `**/*word*/**` are all quick.
+- Tens of thousands of rules such as `*word*` or `*word*/`, or fewer with long words, don't fit in
+  their automaton (below), and can be nearly as slow as the scan.
 - `audit` holds each uncovered path in memory, and the directory of each other path. Its time grows
   with the number of rules that match each path, since it counts them all.
 
@@ -152,11 +158,12 @@ its work.
 |-|-|
 | `/a/b/`, `/a/b/c.go`, `/a/b/*` | a tree with an edge for each segment (src/name_tree.stet) |
 | `name/`, `*_name.ts`, `**/src/name*`, `*name*` | one automaton for them all, which goes on from where the tree ends (src/substrings.stet) |
+| `*name*/`, `name*/`, `**/*name*/**` | a second automaton, which only reads a path's directory (src/directory_rules.stet) |
 | `/a/b/**/*.go` | a table of the tree's directories by the names' endings (src/endings.stet) |
 | any other, such as `/a/*/b` or `a?c` | a general tree of segments and wildcards (src/index.stet, src/walk.stet) |
 
 The general tree is much slower, and is only walked for a path that one of its rules could still
-win. It also takes any rules beyond the automaton's 65,536 states or the table's 63 endings.
+win. It also takes any rules beyond an automaton's 65,536 states or the table's 63 endings.
 
 `audit --all` takes 0.8 s on the sorted list and 1.4 s on the shuffled one, in 40 MB, and about a
 minute with `--scan`. It needs every rule that matches a path, and not just the last, so it has an
@@ -178,7 +185,7 @@ matcher runs those definitions.
 - The scan gives those same lines, so the two matchers agree.
 - In those lines, no path or owner has a raw tab or LF.
 - No path makes the matcher crash while it cuts off the file's name, or uses the tree of names, the
-  automaton or the table of endings. The vectors that read the list and copy the answers stay inside
+  automata or the table of endings. The vectors that read the list and copy the answers stay inside
   their buffers too.
 
 **Proved of the ownership file**
@@ -235,6 +242,7 @@ matcher runs those definitions.
 - That nothing hangs, and that nothing else crashes, such as compiling the rules or walking the general
   tree. The matcher is tried on generated rules, on names of awkward sizes and bytes, and on 5,000
   rules and 1,000,000 paths.
+- That rules such as `*word*/` stay out of the general tree, and leave `who` no slower than `audit`.
 - That the definitions are the right ones. Both matchers are tested against a separate model.
   Patterns are also tested against git, except those with a backslash, and those that end in `/*`,
   which are meant to differ. Only examples check git's escapes in quoted paths, and how the ownership

@@ -14,6 +14,16 @@ pub spec fn has_substring(text: [u8], wanted: [u8]) -> Bool {
   is_suffix(wanted, text) or (text.size > 0 and has_substring(text[..text.size - 1], wanted))
 }
 
+pub proof fn substring_appears(text: [u8], wanted: [u8]) {
+  decreases text.size
+
+  claim has_substring(text, wanted) == any at in 0..text.size + 1 { appears_at(text, wanted, at) }
+
+  prove is_suffix(wanted, text) == appears_at(text, wanted, text.size - wanted.size)
+
+  if text.size > 0 { substring_appears(text[..text.size - 1], wanted) }
+}
+
 // The first `count` names, each followed by a slash.
 pub spec fn directory_of(names: [[u8]], count: Int) -> [u8] {
   claim result.is_empty() or result.last() == '/'

@@ -1,4 +1,4 @@
-// Files each rule by its shape, in the matcher's tree of names, its automaton or its general index.
+// Files each rule by its shape, in the matcher's tree of names, its automata or its general index.
 part of matcher
 
 // What the rules say of one path that an anchored pattern spells out. Each rank is that of the last
@@ -18,6 +18,7 @@ pub type Compiler {
   rule_count: Int = 0,
   places: NameTree<Place> = NameTree(Place {}),
   builder: substrings.Builder,
+  directory_rules: directory_rules.Builder,
   endings: Endings = Endings(),
   ending_rules: EndingRules = Map(),
   general: List<(Int, Pattern)> = [],
@@ -28,16 +29,20 @@ pub type Compiler {
   claim are_cues_of(@cues, @rules) and have_places(@cues, @places.directories)
   claim every id, node in @places.nodes { node.value.has_own_rules(@cues, @places.directories[id]) }
   claim are_marked(@cues, @builder.added, @endings.texts)
+  claim are_directory_texts(@directory_rules.texts, @cues)
   claim are_ending_rules(@ending_rules, @cues, @places.directories, @endings.texts)
   claim are_general_rules(@general, @cues, @rules) and index.are_in_order(@general)
 
 type EndingRules = Map<NodeId, List<(EndingId, Rank)>>
 
-// Rules that would take the automaton past its limit are left to the general index.
+// Rules that would take an automaton past its limit are left to the general index.
 pub fn Compiler.new(state_limit: Int = substrings.max_states) -> Compiler {
   claim result.rules.is_empty()
 
-  Compiler { builder: substrings.Builder(state_limit) }
+  Compiler {
+    builder: substrings.Builder(state_limit),
+    directory_rules: directory_rules.Builder(state_limit),
+  }
 }
 
 pub fn compile(rules: [Rule], state_limit: Int = substrings.max_states) -> Matcher {
@@ -56,7 +61,7 @@ pub fn Compiler.add(edit self, rule: Rule) {
   (pattern, position) = (rule.pattern, @rule_count)
   rank = ownership.rank_of(position)
   var shape = Shape.of(pattern)
-  if not has_room(@builder, @endings, shape.tail) { shape.tail = :general }
+  if not @has_room(shape.tail) { shape.tail = :general }
 
   spec cues = shape.cues(pattern.reach)
   proof shape_gives_cues(shape, pattern)
@@ -66,6 +71,7 @@ pub fn Compiler.add(edit self, rule: Rule) {
   match shape.tail {
     :nothing | :direct_files | :all_files => {}
     :substring(substring) => add_substring(edit @builder, substring, pattern.reach, rank)
+    :in_directory(text) => @directory_rules.add(text, rank)
     :ending(text) => {
       ending = @endings.id_of(text)
       @builder.add(text, Marks { ending })
@@ -94,6 +100,7 @@ pub fn Compiler.add(edit self, rule: Rule) {
     )
   }
 
+  proof one_more_directory_text((old @directory_rules).texts, @directory_rules.texts, @cues, cues)
   proof one_more_rule(@cues, @rules, old @general, cues, rule, @general)
   @rule_count += 1
   @rules = proof_only(@rules + [rule])
@@ -101,12 +108,13 @@ pub fn Compiler.add(edit self, rule: Rule) {
 }
 
 // Whether the quick way to match a tail can take one more.
-fn has_room(builder: substrings.Builder, endings: Endings, tail: Tail) -> Bool {
-  claim result or tail is :substring(_) | :ending(_)
+fn Compiler.has_room(self, tail: Tail) -> Bool {
+  claim result or tail is :substring(_) | :in_directory(_) | :ending(_)
 
   match tail {
-    :substring(substring) => builder.has_room(substring.text.size + 1)
-    :ending(text) => builder.has_room(text.size + 1) and endings.has_room(text)
+    :substring(substring) => @builder.has_room(substring.text.size + 1)
+    :in_directory(text) => @directory_rules.has_room(text)
+    :ending(text) => @builder.has_room(text.size + 1) and @endings.has_room(text)
     :nothing | :direct_files | :all_files | :general => true
   }
 }
@@ -143,7 +151,7 @@ fn add_to_place(
     :direct_files => place.direct_files = rank
     :all_files => place.beneath = rank
     :general => place.general = rank
-    :substring(_) | :ending(_) => {}
+    :substring(_) | :in_directory(_) | :ending(_) => {}
   }
 
   places.set(id, place)
@@ -178,6 +186,7 @@ pub fn Compiler.finish(take self) -> Matcher {
   var matcher = Matcher {
     places: take @places,
     automaton: (take @builder).finish(),
+    directory_rules: (take @directory_rules).finish(),
     rows: Rows(take @endings),
     general: index.compile(@general),
     rules: @rules,

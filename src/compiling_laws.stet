@@ -231,6 +231,25 @@ proof fn one_more_ending_rule(
   claim are_ending_rules(rules, all + [cues], directories, endings)
 }
 
+// The texts are just those that the rules look for in a path's directory.
+spec fn are_directory_texts(texts: directory_rules.Texts, all: [Cues]) -> Bool {
+  (every rank, _ in texts { 0 < rank <= all.size })
+    and every at, cues in all { texts.get(at + 1) == cues.in_directory }
+}
+
+proof fn one_more_directory_text(
+  before: directory_rules.Texts,
+  texts: directory_rules.Texts,
+  all: [Cues],
+  cues: Cues,
+) {
+  require are_directory_texts(before, all)
+  require texts
+    == if cues.in_directory is some(text) { before.with_entry(all.size + 1, text) } else { before }
+
+  claim are_directory_texts(texts, all + [cues])
+}
+
 spec fn are_general_rules(general: [(Int, Pattern)], all: [Cues], rules: [Rule]) -> Bool {
   (every entry in general { rules.get(entry.0) is some(rule) and rule.pattern == entry.1 })
     and every at, cues in all {

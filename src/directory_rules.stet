@@ -47,14 +47,41 @@ pub fn Builder.finish(take self) -> DirectoryRules {
   DirectoryRules { automaton, last: @last, texts: @texts }
 }
 
+// The scan after each byte of a directory's path, from the slash in front on.
+pub type Trail = List<Scan>
+
 // Returns the last rule whose text is in the directory's path, once that has a slash in front.
-pub fn DirectoryRules.winner(self, directory: [u8]) -> Rank {
+//
+// It goes on from where the directory parts from `last_directory`, whose trail it's given, and
+// leaves its own. So in a sorted list, most bytes needn't be scanned. The first trail is empty.
+pub fn DirectoryRules.winner(
+  self,
+  directory: [u8],
+  last_directory: [u8],
+  edit trail: Trail,
+) -> Rank {
+  proved require @is_trail(trail, last_directory)
   claim never panics
-  claim is_last_in(@texts, rooted(directory), result)
+  claim @is_trail(trail, directory) and is_last_in(@texts, rooted(directory), result)
 
   automaton = @automaton else return 0
-  start = automaton.scan(Scan { state: substrings.initial }, "/")
-  proof substrings.scan_in_two_parts(automaton, Scan { state: substrings.initial }, "/", directory)
+  trail.truncate(directory.common_prefix(last_directory).size + 1)
+  if trail.is_empty() {
+    trail.push(automaton.scan(Scan { state: substrings.initial }, "/"))
+  }
+
+  done = trail.size - 1
+  var scan = trail[done]
+  trail.grow_to(directory.size + 1, scan)
+  for at in done..directory.size {
+    invariant trail.size == directory.size + 1 and scan == trail[at]
+    invariant every end in 0..at + 1 { trail[end] == scan_of(automaton, directory[..end]) }
+
+    proof one_more_byte(automaton, directory, at)
+    scan = automaton.scan(scan, directory[at..at + 1])
+    trail[at + 1] = scan
+  }
+
   proof highest_has_the_last(automaton, @texts, @last, rooted(directory))
-  automaton.marks[automaton.scan(start, directory).highest].anywhere
+  automaton.marks[scan.highest].anywhere
 }

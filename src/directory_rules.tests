@@ -5,16 +5,18 @@ fn any_text(min_size: Int, max_size: Int) -> List<u8> {
   List.filled_by(size, _ => sim.one_of([u8('a'), 'a', 'b', '/', 0xff]))
 }
 
-test "a directory is won by the last rule whose text it has" (count: u8) {
+test "a directory is won by the last rule whose text it has, whichever came before" (count: u8) {
   texts = List.filled_by(count % 8, _ => any_text(1, 5))
   var builder = Builder(substrings.max_states)
   for at, text in texts { builder.add(text, ownership.rank_of(at)) }
 
   rules = builder.finish()
   expect rules.last == texts.size
+  var trail: Trail = [], last = List<u8>()
   for _ in 0..20 {
-    directory = any_text(0, 20)
-    expect rules.winner(directory)
+    directory = last[..Sim.below(last.size + 1)] + any_text(0, 10)
+    expect rules.winner(directory, last, edit trail)
       == ownership.rank_of(texts.find_last_where(text => concat(["/", directory]).contains(text)))
+    last = directory
   }
 }

@@ -2,7 +2,7 @@
 part of directory_rules
 
 // Each rule's text, by its rank.
-pub type Texts = SpecMap<Rank, List<u8>>
+pub type Texts = SpecMap<Int, List<u8>>
 
 pub spec fn is_last_in(texts: Texts, within: [u8], winner: Rank) -> Bool {
   (winner == 0 or (texts.get(winner) is some(text) and has_substring(within, text)))
@@ -17,6 +17,27 @@ spec fn are_marked(texts: Texts, added: Added, last: Rank) -> Bool {
     and every rank, text in texts {
       0 < rank <= last and text.size > 0 and own_marks(added, text).anywhere >= rank
     }
+}
+
+spec fn scan_of(automaton: Automaton, start: [u8]) -> Scan {
+  automaton.scanned(Scan { state: substrings.initial }, rooted(start))
+}
+
+pub spec fn DirectoryRules.is_trail(self, trail: [Scan], directory: [u8]) -> Bool {
+  automaton = @automaton else return true
+  trail.size <= directory.size + 1
+    and every end, scan in trail { scan == scan_of(automaton, directory[..end]) }
+}
+
+proof fn one_more_byte(automaton: Automaton, directory: [u8], at: Int) {
+  require 0 <= at < directory.size
+
+  claim automaton.scanned(scan_of(automaton, directory[..at]), directory[at..at + 1])
+    == scan_of(automaton, directory[..at + 1])
+
+  start = Scan { state: substrings.initial }
+  substrings.scan_in_two_parts(automaton, start, rooted(directory[..at]), directory[at..at + 1])
+  prove rooted(directory[..at]) + directory[at..at + 1] == rooted(directory[..at + 1])
 }
 
 proof fn marks_have_the_last(texts: Texts, added: Added, last: Rank, within: [u8]) {

@@ -5,13 +5,14 @@ part compiling, compiling_laws, matcher_laws
 import ./affixes { is_prefix, is_suffix }
 
 import ./batch { Batch, Span }
+import ./directory_rules { DirectoryRules, Trail }
 import ./endings { EndingId, Endings, RowStart, Rows }
 import ./index { Index }
 import ./name_tree { NameTree, NodeId, is_directory, is_directory_in, root }
 import ./ownership { Rank, Rule }
 import ./pattern { Pattern, Reach, rooted }
 import ./sequential
-import ./shape { Cues, Shape, Substring, Tail }
+import ./shape { Cues, Shape, Substring, Tail, is_directory_of }
 import ./substrings { Added, Automaton, Marks, Scan, State, marks_at_end, own_marks }
 import ./walk { Walk }
 
@@ -29,6 +30,7 @@ pub fn compile_and_match(rules: [Rule], paths: [List<u8>]) -> List<Int?> {
 pub type Matcher {
   places: NameTree<Place>,
   automaton: Automaton,
+  directory_rules: DirectoryRules,
   rows: Rows,
   general: Index,
   pub readonly rules: ProofOnly<List<Rule>>,
@@ -36,6 +38,7 @@ pub type Matcher {
 }
   claim are_cues_of(@cues, @rules) and have_places(@cues, @places.directories)
   claim are_marked(@cues, @automaton.added, @rows.endings.texts)
+  claim are_directory_texts(@directory_rules.texts, @cues)
   claim are_general_rules(@general.patterns, @cues, @rules)
 
 // A batch's paths, each cut at its last slash. Paths in a row that have the same directory share
@@ -196,9 +199,11 @@ simd fn Matcher.decide(
 
   var winners = List.filled(scans.size, Rank(0))
   var walk = Walk(@general), last_walked: [u8] = []
+  var trail: Trail = [], last_scanned: [u8] = []
   for number, scan in scans {
-    // The walk is kept from one path to the next, and is right for the last that it was given.
+    // The walk and the trail are kept from one path to the next, and each is right for its last.
     invariant walk.is_ready(@general, last_walked)
+      and @directory_rules.is_trail(trail, last_scanned)
 
     directory = parts.directory_of[number]
     (id, rest) = (ids[directory], parts.directories[directory])
@@ -207,10 +212,25 @@ simd fn Matcher.decide(
     var winner = @quick_winner(bytes, id, rest, parts.files[number], scan)
 
     place = @places.nodes[id].value
-    proof winner_or_general(self, id, text, winner)
+    proof winner_or_later(
+      self,
+      id,
+      text,
+      bytes[spans[number].start..parts.files[number].start],
+      winner,
+    )
+
+    // A directory rule may win, or else spare the walk the rules before it.
+    var beneath = place.beneath
+    if @directory_rules.last > beneath and max(@directory_rules.last, place.general) > winner {
+      whole_directory = bytes[spans[number].start..parts.files[number].start]
+      beneath = max(beneath, @directory_rules.winner(whole_directory, last_scanned, edit trail))
+      (winner, last_scanned) = (max(winner, beneath), whole_directory)
+    }
+
     if place.general > winner {
       path = spans[number].within(bytes)
-      to_beat = ownership.position_of(place.beneath) else index.no_rule
+      to_beat = ownership.position_of(beneath) else index.no_rule
       winner = max(winner, ownership.rank_of(walk.winner(@general, path, last_walked, to_beat)))
       last_walked = path
     }
@@ -222,8 +242,8 @@ simd fn Matcher.decide(
   winners
 }
 
-// The last rule that matches, of those that aren't in the general index. The path is that of the
-// place, then the directories in `rest`, and then the file's name.
+// The last rule that matches, of those that aren't directory rules or in the general index. The
+// path is that of the place, then the directories in `rest`, and then the file's name.
 inline fn Matcher.quick_winner(
   self,
   bytes: [u8],

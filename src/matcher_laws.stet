@@ -150,6 +150,8 @@ spec fn Matcher.is_located(
     and file.has_margin(bytes)
     and not file.text(bytes).has('/')
     and rest.size() <= file.start
+    and path.start <= file.start <= path.end
+    and is_directory_of(bytes[path.start..file.start], path.text(bytes))
     and bytes[file.start - rest.size()..file.end] == parts.rest_of(bytes, number)
 }
 
@@ -269,18 +271,23 @@ proof fn files_have_places(matcher: Matcher, id: NodeId, rest: [u8], file: [u8])
   }
 }
 
-// The last rule whose cues a path meets does match it. Any later one that matches is in the general
-// index, and its place knows of it.
-proof fn winner_or_general(matcher: Matcher, id: NodeId, path: [u8], rank: Int) {
+// The last rule whose cues a path meets does match it. Any later one that matches is a directory
+// rule whose text is in the path's directory, or is in the general index, and its place knows of
+// it.
+proof fn winner_or_later(matcher: Matcher, id: NodeId, path: [u8], directory: [u8], rank: Int) {
   require matcher.is_complete(), matcher.places.is_deepest(id, path)
-  require is_last(matcher.cues, :met_by(path), rank)
+  require is_directory_of(directory, path), is_last(matcher.cues, :met_by(path), rank)
 
   spec place = matcher.places.nodes[id].value
   claim rank == 0 or matcher.rules[rank - 1].pattern.accepts(path)
   claim place.beneath <= rank
   claim every at, rule in matcher.rules {
-    if at >= rank and rule.pattern.accepts(path) {
+    if matcher.cues[at].is_met_by_directory(directory) {
+      rule.pattern.accepts(path)
+    } else if at >= rank and rule.pattern.accepts(path) {
       at < place.general and matcher.cues[at].is_general
+    } else {
+      true
     }
   }
 
@@ -288,37 +295,31 @@ proof fn winner_or_general(matcher: Matcher, id: NodeId, path: [u8], rank: Int) 
   prove matcher.is_settled(place, known)
   deepest_has_them_all(matcher, known, path)
   prove every at, cues in matcher.cues {
-    if cues.is_general {
-      not says_yes(cues, :met_by(path))
-        and (not matcher.rules[at].pattern.accepts(path) or is_prefix(cues.directory, path))
-    } else {
-      matcher.rules[at].pattern.accepts(path) == says_yes(cues, :met_by(path))
-    }
+    are_right_for(cues, matcher.rules[at].pattern, path, directory)
   } by {
-    cues_are_right(cues, matcher.rules[at].pattern, path)
+    cues_are_right(cues, matcher.rules[at].pattern, path, directory)
   }
 }
 
-proof fn cues_are_right(cues: Cues, pattern: Pattern, path: [u8]) {
-  require is_cued(cues, pattern)
-
-  claim if cues.is_general {
-    not says_yes(cues, :met_by(path))
-      and (not pattern.accepts(path) or is_prefix(cues.directory, path))
+spec fn are_right_for(cues: Cues, pattern: Pattern, path: [u8], directory: [u8]) -> Bool {
+  is_met = says_yes(cues, :met_by(path)) or cues.is_met_by_directory(directory)
+  if cues.is_general {
+    not is_met and (not pattern.accepts(path) or is_prefix(cues.directory, path))
   } else {
-    pattern.accepts(path) == says_yes(cues, :met_by(path))
+    pattern.accepts(path) == is_met
   }
+}
+
+proof fn cues_are_right(cues: Cues, pattern: Pattern, path: [u8], directory: [u8]) {
+  require is_cued(cues, pattern), is_directory_of(directory, path)
+
+  claim are_right_for(cues, pattern, path, directory)
 
   prove every own: Shape {
     if own.describes(pattern) and own.cues(pattern.reach) == cues {
-      if cues.is_general {
-        not says_yes(cues, :met_by(path))
-          and (not pattern.accepts(path) or is_prefix(cues.directory, path))
-      } else {
-        pattern.accepts(path) == says_yes(cues, :met_by(path))
-      }
+      are_right_for(cues, pattern, path, directory)
     }
   } by {
-    shape.cues_match_as_the_pattern_does(own, pattern, path)
+    shape.cues_match_as_the_pattern_does(own, pattern, path, directory)
   }
 }

@@ -2,17 +2,18 @@
 // match than the general index.
 part shape_laws
 
-import ./affixes { directory_of, is_prefix, is_suffix }
+import ./affixes { directory_of, has_substring, is_prefix, is_suffix }
 import ./glob { Glob }
 import ./pattern { Pattern, Reach, Step, bytes_fit_as_names_do, name_end, rooted }
 
 // What a pattern asks for, once the plain names at its start have led somewhere.
 pub type Tail =
-  | nothing               // `/a/b`, `/a/b/`
-  | direct_files          // `/a/b/*`
-  | all_files             // `/a/b/**/*`, `*`
-  | substring(Substring)  // `name/`, `*_test.go`, `**/src/name*`, `*name*`
-  | ending(List<u8>)      // `/a/b/**/*.go`, `/a/b/**/BUILD`
+  | nothing                 // `/a/b`, `/a/b/`
+  | direct_files            // `/a/b/*`
+  | all_files               // `/a/b/**/*`, `*`
+  | substring(Substring)    // `name/`, `*_test.go`, `**/src/name*`, `*name*`
+  | in_directory(List<u8>)  // `*name*/`, `name*/`, `**/src/name*/**`
+  | ending(List<u8>)        // `/a/b/**/*.go`, `/a/b/**/BUILD`
   | general
 
 // The text that an unanchored pattern looks for in a path that's written with a slash in front.
@@ -41,6 +42,11 @@ pub fn Shape.of(pattern: Pattern) -> Shape {
       if names.is_empty()
         and substring_of(pattern.steps, 1) is some(found)
         and (found.ends_name or pattern.reach is :file_or_beneath) => :substring(found)
+    [:any_depth, ..]
+      if names.is_empty()
+        and pattern.reach is :beneath
+        and substring_of(pattern.steps, 1) is some(found)
+        and not found.ends_name => :in_directory(found.text)
     [:any_depth, _]
       if pattern.reach is :file_or_beneath
         and substring_of(pattern.steps, names.size + 1) is some(found)

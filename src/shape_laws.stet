@@ -9,6 +9,7 @@ pub spec data Cues {
   direct_files: Bool = false,
   anywhere: List<u8>? = none,
   at_end: List<u8>? = none,
+  in_directory: List<u8>? = none,
   ending: List<u8>? = none,
   is_general: Bool = false,
 }
@@ -25,6 +26,7 @@ pub spec fn Shape.cues(self, reach: Reach) -> Cues {
       anywhere: if reach is :file { none } else { some(found.text + "/".bytes) },
       at_end: if reach is :beneath { none } else { some(found.text) },
     }
+    :in_directory(text) => Cues { directory, in_directory: text }
     :ending(text) => Cues { directory, ending: text }
     :general => Cues { directory, is_general: true }
   }
@@ -53,6 +55,18 @@ pub spec fn Cues.is_met_by_file(self, path: [u8]) -> Bool {
     or @has_ending(path, rooted(path))
 }
 
+// It's given all of a path but the file's name.
+pub spec fn Cues.is_met_by_directory(self, directory: [u8]) -> Bool {
+  @in_directory is some(text) and has_substring(rooted(directory), text)
+}
+
+// The directory is all of the path but the file's name.
+pub spec fn is_directory_of(directory: [u8], path: [u8]) -> Bool {
+  is_prefix(directory, path)
+    and rooted(directory).last() == '/'
+    and not path[directory.size..].has('/')
+}
+
 pub spec fn Shape.describes(self, pattern: Pattern) -> Bool {
   (steps, reach, count) = (pattern.steps, pattern.reach, @names.size)
   has_any_depth = steps.get(count) is some(:any_depth)
@@ -65,6 +79,10 @@ pub spec fn Shape.describes(self, pattern: Pattern) -> Bool {
       and has_any_depth
       and found.is_spelled(steps, 1)
       and (found.ends_name or reach is :file_or_beneath)
+    :in_directory(text) => count == 0
+      and has_any_depth
+      and Substring { text, ends_name: false }.is_spelled(steps, 1)
+      and reach is :beneath
     :ending(text) => steps.size == count + 2
       and has_any_depth
       and Substring { text, ends_name: true }.is_spelled(steps, count + 1)
@@ -75,14 +93,20 @@ pub spec fn Shape.describes(self, pattern: Pattern) -> Bool {
 
 // A pattern matches a path just when its cues are met. A general one has only its directory to go
 // by.
-pub proof fn cues_match_as_the_pattern_does(shape: Shape, pattern: Pattern, path: [u8]) {
-  require shape.describes(pattern)
+pub proof fn cues_match_as_the_pattern_does(
+  shape: Shape,
+  pattern: Pattern,
+  path: [u8],
+  directory: [u8],
+) {
+  require shape.describes(pattern), is_directory_of(directory, path)
 
   spec cues = shape.cues(pattern.reach)
   claim if cues.is_general {
     not pattern.accepts(path) or is_prefix(cues.directory, path)
   } else {
-    pattern.accepts(path) == (cues.is_met_in(path) or cues.is_met_by_file(path))
+    pattern.accepts(path)
+      == (cues.is_met_in(path) or cues.is_met_by_file(path) or cues.is_met_by_directory(directory))
   }
 
   (text, count, at) = (rooted(path), shape.names.size, cues.directory.size)
@@ -100,6 +124,13 @@ pub proof fn cues_match_as_the_pattern_does(shape: Shape, pattern: Pattern, path
   if shape.tail is :substring(found) {
     substring_fits(pattern, found, 0, text, 0)
     substring_cues(shape, found, pattern.reach, path)
+  }
+
+  if shape.tail is :in_directory(wanted) {
+    found = Substring { text: wanted, ends_name: false }
+    substring_fits(pattern, found, 0, text, 0)
+    text_ends_in_a_name(pattern.steps, 1)
+    directory_cues(found, path, directory)
   }
 
   if shape.tail is :ending(ending) {
@@ -208,9 +239,11 @@ pub spec fn Substring.is_spelled(self, steps: [Step], first: Int) -> Bool {
 
 // Whether what follows a substring that ends at `end` is what the pattern needs.
 spec fn may_end(ends_name: Bool, reach: Reach, text: [u8], end: Int) -> Bool {
-  not ends_name
-    or (end == text.size and reach is not :beneath)
-    or (text.get(end) == '/' and reach is not :file)
+  if not ends_name {
+    return reach is not :beneath or any at in end..text.size { text.get(at) == '/' }
+  }
+
+  (end == text.size and reach is not :beneath) or (text.get(end) == '/' and reach is not :file)
 }
 
 spec fn is_found_at(wanted: [u8], ends_name: Bool, reach: Reach, text: [u8], at: Int) -> Bool {
@@ -253,7 +286,7 @@ proof fn fragments_fit(pattern: Pattern, first: Int, ends_name: Bool, text: [u8]
 
   require first < steps.size, are_fragments(steps, first, steps.size), text.get(at) == '/'
   require ends_name == not is_open_end(steps[steps.size - 1])
-  require ends_name or pattern.reach is :file_or_beneath
+  require ends_name or pattern.reach is not :file
   decreases steps.size - first
 
   spec wanted = text_from(steps, first)
@@ -280,7 +313,7 @@ spec fn Substring.is_found(self, reach: Reach, text: [u8], from: Int) -> Bool {
 // A `**` and then fragments fit from a slash just when their text is found from there on.
 proof fn substring_fits(pattern: Pattern, found: Substring, star: Int, text: [u8], at: Int) {
   require pattern.steps.get(star) is some(:any_depth), found.is_spelled(pattern.steps, star + 1)
-  require found.ends_name or pattern.reach is :file_or_beneath
+  require found.ends_name or pattern.reach is not :file
   require at == text.size or text.get(at) == '/'
   decreases text.size - at
 
@@ -301,6 +334,7 @@ proof fn suffix_of_a_start(wanted: [u8], path: [u8], end: Int) {
 
 proof fn substring_cues(shape: Shape, found: Substring, reach: Reach, path: [u8]) {
   require shape.tail == :substring(found), found.text.size > 0
+  require found.ends_name or reach is :file_or_beneath
 
   spec cues = shape.cues(reach)
   claim found.is_found(reach, rooted(path), 0)
@@ -316,6 +350,34 @@ proof fn substring_cues(shape: Shape, found: Substring, reach: Reach, path: [u8]
     }
   } by {
     if start + size <= text.size { prove cues.is_met_at(path[..start + size - 1]) }
+  }
+}
+
+proof fn text_ends_in_a_name(steps: [Step], first: Int) {
+  require 0 <= first < steps.size, is_fragment(steps[steps.size - 1])
+  decreases steps.size - first
+
+  claim text_from(steps, first).last() is some(last) and last != '/'
+
+  if first + 1 < steps.size { text_ends_in_a_name(steps, first + 1) }
+}
+
+// A text that has a slash somewhere after it is in the path's directory.
+proof fn directory_cues(found: Substring, path: [u8], directory: [u8]) {
+  require not found.ends_name, found.text.last() is some(last) and last != '/'
+  require is_directory_of(directory, path)
+
+  claim found.is_found(:beneath, rooted(path), 0) == has_substring(rooted(directory), found.text)
+
+  (text, start) = (rooted(path), rooted(directory))
+  affixes.substring_appears(start, found.text)
+  prove text[directory.size] == '/'
+  prove every at in start.size..text.size {
+    text[at] == path[directory.size..][at - start.size] and text[at] != '/'
+  }
+
+  prove every at in 0..text.size {
+    is_found_at(found.text, false, :beneath, text, at) == appears_at(start, found.text, at)
   }
 }
 

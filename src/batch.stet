@@ -54,7 +54,6 @@ pub fn Batch.of(paths: [List<u8>]) -> Batch {
   var bytes = List.filled(margin, u8(0)), spans = List<Span>()
   for count, path in paths {
     invariant spans.size == count and bytes.size >= margin
-    invariant every span in spans { span.start >= margin }
     invariant every at, span in spans { span.is_in(bytes) and span.text(bytes) == paths[at] }
 
     spans.push(Span { start: bytes.size, end: bytes.size + path.size })

@@ -77,7 +77,6 @@ pub fn DirectoryRules.winner(
     invariant trail.size == directory.size + 1 and scan == trail[at]
     invariant every end in 0..at + 1 { trail[end] == scan_of(automaton, directory[..end]) }
 
-    proof one_more_byte(automaton, directory, at)
     scan = automaton.scan(scan, directory[at..at + 1])
     trail[at + 1] = scan
   }

@@ -29,17 +29,6 @@ pub spec fn DirectoryRules.is_trail(self, trail: [Scan], directory: [u8]) -> Boo
     and every end, scan in trail { scan == scan_of(automaton, directory[..end]) }
 }
 
-proof fn one_more_byte(automaton: Automaton, directory: [u8], at: Int) {
-  require 0 <= at < directory.size
-
-  claim automaton.scanned(scan_of(automaton, directory[..at]), directory[at..at + 1])
-    == scan_of(automaton, directory[..at + 1])
-
-  start = Scan { state: substrings.initial }
-  substrings.scan_in_two_parts(automaton, start, rooted(directory[..at]), directory[at..at + 1])
-  prove rooted(directory[..at]) + directory[at..at + 1] == rooted(directory[..at + 1])
-}
-
 proof fn marks_have_the_last(texts: Texts, added: Added, last: Rank, within: [u8]) {
   require are_marked(texts, added, last)
   decreases within.size

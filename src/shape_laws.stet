@@ -369,16 +369,7 @@ proof fn directory_cues(found: Substring, path: [u8], directory: [u8]) {
 
   claim found.is_found(:beneath, rooted(path), 0) == has_substring(rooted(directory), found.text)
 
-  (text, start) = (rooted(path), rooted(directory))
-  affixes.substring_appears(start, found.text)
-  prove text[directory.size] == '/'
-  prove every at in start.size..text.size {
-    text[at] == path[directory.size..][at - start.size] and text[at] != '/'
-  }
-
-  prove every at in 0..text.size {
-    is_found_at(found.text, false, :beneath, text, at) == appears_at(start, found.text, at)
-  }
+  affixes.substring_appears(rooted(directory), found.text)
 }
 
 proof fn ending_cues(directory: [u8], found: Substring, path: [u8]) {

@@ -239,9 +239,9 @@ matcher runs those definitions.
 - The wording and line numbers of warnings and errors, and that warnings come before the list is read.
 - That `compare` prints each difference that it finds, its timings, the other exit codes, and what
   happens to a list that changes while it's read.
-- That nothing hangs, and that nothing else crashes, such as compiling the rules or walking the general
-  tree. The matcher is tried on generated rules, on names of awkward sizes and bytes, and on 5,000
-  rules and 1,000,000 paths.
+- That nothing hangs, and that nothing else crashes, such as compiling the rules, passing paths from
+  one stage to the next or walking the general tree. The matcher is tried on generated rules, on names
+  of awkward sizes and bytes, and on 5,000 rules and 1,000,000 paths.
 - That rules such as `*word*/` stay out of the general tree, and leave `who` no slower than `audit`.
 - That the definitions are the right ones. Both matchers are tested against a separate model.
   Patterns are also tested against git, except those with a backslash, and those that end in `/*`,

@@ -58,6 +58,7 @@ type Scanner {
 inline fn Scanner.scan(edit self, bytes: [u8], start: ProofOnly<Int>, at: Size, end: Size) -> u64 {
   proved require 0 <= start <= at < end and @has_read(bytes, start, at, end)
   proved require at + 66 <= bytes.size
+  claim never panics
   claim @has_read(bytes, start, at + 64, end)
   claim every k in 0..64 {
     has_bit(result, k) == (at + k < end and is_feed(bytes, at + k))

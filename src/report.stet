@@ -147,6 +147,7 @@ simd fn OwnerColumn.unquoted_lines(
 // Copying a fixed number of bytes and dropping the excess takes no branch that depends on the size.
 inline fn put<usual_size>(edit out: List<u8>, from: [u8], span: Span) {
   proved require span.is_in(from) and span.start + usual_size <= from.size
+  claim never panics
   claim out == old out + span.text(from)
 
   if span.size() > usual_size { return out.extend(span.within(from)) }

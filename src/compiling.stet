@@ -59,7 +59,7 @@ pub fn Compiler.add(edit self, rule: Rule) {
   claim @rules == old @rules + [rule]
 
   (pattern, position) = (rule.pattern, @rule_count)
-  rank = ownership.rank_of(position)
+  rank = ranking.rank_of(position)
   var shape = Shape.of(pattern)
   if not @has_room(shape.tail) { shape.tail = :general }
 

@@ -3,8 +3,8 @@
 part directory_rules_laws
 
 import ./affixes { has_substring, is_suffix }
-import ./ownership { Rank }
 import ./pattern { rooted }
+import ./ranking { Rank }
 import ./substrings { Added, Automaton, Marks, Scan, marks_at_end, own_marks }
 
 pub type Builder {

@@ -8,7 +8,7 @@ fn any_text(min_size: Int, max_size: Int) -> List<u8> {
 test "a directory is won by the last rule whose text it has, whichever came before" (count: u8) {
   texts = List.filled_by(count % 8, _ => any_text(1, 5))
   var builder = Builder(substrings.max_states)
-  for at, text in texts { builder.add(text, ownership.rank_of(at)) }
+  for at, text in texts { builder.add(text, ranking.rank_of(at)) }
 
   rules = builder.finish()
   expect rules.last == texts.size
@@ -16,7 +16,7 @@ test "a directory is won by the last rule whose text it has, whichever came befo
   for _ in 0..20 {
     directory = last[..Sim.below(last.size + 1)] + any_text(0, 10)
     expect rules.winner(directory, last, edit trail)
-      == ownership.rank_of(texts.find_last_where(text => concat(["/", directory]).contains(text)))
+      == ranking.rank_of(texts.find_last_where(text => concat(["/", directory]).contains(text)))
     last = directory
   }
 }

@@ -2,7 +2,7 @@
 // Files have many such rules but few endings, so each directory has a row with a rule for each
 // ending.
 import ./affixes { is_suffix }
-import ./ownership { Rank }
+import ./ranking { Rank }
 
 // An ending's position in the list of them, plus one. A name has the number of the longest ending
 // that it has, or 0 if it has none.

@@ -1,7 +1,8 @@
 // What plain `who` answers from: the compiled matcher, and each rule's owners ready to print.
 import ./batch { Batch }
 import ./matcher { Compiler, Matcher }
-import ./ownership { Rank, Rule }
+import ./ownership { Rule }
+import ./ranking { Rank }
 import ./raw_text
 import ./report { OwnerColumn }
 import ./sequential
@@ -42,7 +43,7 @@ pub type Answers {
 }
   // Each path gets the owners of the last rule that matches it, or none if no rule does.
   claim @lines == report.right_listing(@rules, @paths)
-  claim ownership.positions_of(@winners) == sequential.right_winners(@rules, @paths)
+  claim ranking.positions_of(@winners) == sequential.right_winners(@rules, @paths)
 
 pub fn Answers.into_buffer(take self) -> List<u8> { take @lines }
 
@@ -51,7 +52,7 @@ pub fn Lookup.answer(self, paths: Batch, take buffer: List<u8>) -> Answers {
   claim result.rules == @rules() and result.paths == paths.texts()
 
   winners = @matcher.winners(paths)
-  proof sequential.winners_are_right(@rules(), paths.texts(), ownership.positions_of(winners))
+  proof sequential.winners_are_right(@rules(), paths.texts(), ranking.positions_of(winners))
   lines = @column.lines(paths, winners, buffer)
   Answers { winners, lines, rules: proof_only(@rules()), paths: proof_only(paths.texts()) }
 }

@@ -9,6 +9,7 @@ import ./input { CheckedList }
 import ./lookup { Answers, Lookup }
 import ./ownership { InvalidRule, Rule }
 import ./path_list { InvalidPath }
+import ./ranking
 import ./raw_text
 import ./report
 import ./sequential
@@ -209,7 +210,7 @@ fn outcome_of_who(compiled: Lookup, take list: CheckedList) -> Outcome {
     list,
     (List<Int?>(), List<u8>()),
     (edit all, answers) => {
-      all.0.append(answers.winners.map(ownership.position_of))
+      all.0.append(answers.winners.map(ranking.position_of))
       all.1.extend(answers.lines)
     },
   )

@@ -9,8 +9,9 @@ import ./directory_rules { DirectoryRules, Trail }
 import ./endings { EndingId, Endings, RowStart, Rows }
 import ./index { Index }
 import ./name_tree { NameTree, NodeId, is_directory, is_directory_in, root }
-import ./ownership { Rank, Rule }
+import ./ownership { Rule }
 import ./pattern { Pattern, Reach, rooted }
+import ./ranking { Rank }
 import ./sequential
 import ./shape { Cues, Shape, Substring, Tail, is_directory_of }
 import ./substrings { Added, Automaton, Marks, Scan, State, marks_at_end, own_marks }
@@ -24,7 +25,7 @@ pub fn compile_and_match(rules: [Rule], paths: [List<u8>]) -> List<Int?> {
   // Beyond those, this says that it returns wherever the scan does.
   tested claim same as sequential.winners
 
-  compile(rules).winners(Batch.of(paths)).map(ownership.position_of)
+  compile(rules).winners(Batch.of(paths)).map(ranking.position_of)
 }
 
 pub type Matcher {
@@ -230,12 +231,12 @@ simd fn Matcher.decide(
 
     if place.general > winner {
       path = spans[number].within(bytes)
-      to_beat = ownership.position_of(beneath) else index.no_rule
-      winner = max(winner, ownership.rank_of(walk.winner(@general, path, last_walked, to_beat)))
+      to_beat = ranking.position_of(beneath) else index.no_rule
+      winner = max(winner, ranking.rank_of(walk.winner(@general, path, last_walked, to_beat)))
       last_walked = path
     }
 
-    prove sequential.is_winner(@rules, text, ownership.position_of(winner))
+    prove sequential.is_winner(@rules, text, ranking.position_of(winner))
     winners[number] = winner
   }
 

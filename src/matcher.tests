@@ -21,7 +21,7 @@ fn check(patterns: [Text], paths: [Text]) {
 
   // Here only the first few substrings fit in the automaton.
   crowded = compile(rules, state_limit: 8).winners(Batch.of(path_bytes))
-  expect (patterns, crowded.map(ownership.position_of)) == (patterns, scanned)
+  expect (patterns, crowded.map(ranking.position_of)) == (patterns, scanned)
   for at, path in paths {
     expected = patterns.find_last_where(pattern => model.path_matches(pattern, path))
     expect (patterns, path, compiled[at], scanned[at]) == (patterns, path, expected, expected)

@@ -183,7 +183,7 @@ spec fn Matcher.has_scanned(
 // Each rank is that of the rule which wins its path, as `sequential.is_winner` defines it.
 pub spec fn Matcher.are_winners(self, bytes: [u8], paths: [Span], ranks: [Rank]) -> Bool {
   ranks.size <= paths.size and every at, rank in ranks {
-    sequential.is_winner(@rules, paths[at].text(bytes), ownership.position_of(rank))
+    sequential.is_winner(@rules, paths[at].text(bytes), ranking.position_of(rank))
   }
 }
 

@@ -6,19 +6,6 @@ import ./raw_text { byte_order_mark }
 // A rule with no owners leaves the paths that it wins without any.
 pub data Rule { line_number: Int, pattern: Pattern, owners: List<List<u8>> }
 
-// A rule's position plus one, or 0 for no rule. So the last of several rules is their maximum.
-pub type Rank = u32
-
-pub fn rank_of(position: Int?) -> Rank {
-  if position is some(at) { u32(at + 1) } else { 0 }
-}
-
-pub fn position_of(rank: Rank) -> Int? {
-  if rank == 0 { none } else { Int(rank) - 1 }
-}
-
-pub spec fn positions_of(ranks: [Rank]) -> [Int?] { ranks.map(rank => position_of(rank)) }
-
 pub type Problem =
   | not_text(raw_text.Fault)
   | stray_mark

@@ -2,8 +2,9 @@
 import ./audit { Audit, Standing }
 import ./batch { Batch, Span, margin }
 import ./comparison { Outcome }
-import ./ownership { Label, Rank, Rule }
+import ./ownership { Label, Rule }
 import ./path_list
+import ./ranking { Rank }
 import ./sequential
 
 // What `who` has to print for these paths.
@@ -88,7 +89,7 @@ pub fn OwnerColumn.add(edit self, rule: Rule) {
 
 fn OwnerColumn.span(self, winner: Rank) -> Span {
   claim result.has_margin(@bytes)
-  claim result.text(@bytes) == rest_of_line(@rules, ownership.position_of(winner))
+  claim result.text(@bytes) == rest_of_line(@rules, ranking.position_of(winner))
 
   Span { start: @starts[winner], end: @starts[Int(winner) + 1] }
 }
@@ -96,7 +97,7 @@ fn OwnerColumn.span(self, winner: Rank) -> Span {
 // Returns the buffer, with a line for each path in place of what it had.
 pub fn OwnerColumn.lines(self, paths: Batch, winners: [Rank], take buffer: List<u8>) -> List<u8> {
   require winners.size == paths.spans.size
-  claim result == listing(@rules, paths.texts(), ownership.positions_of(winners), winners.size)
+  claim result == listing(@rules, paths.texts(), ranking.positions_of(winners), winners.size)
 
   var out = buffer
   out.clear()
@@ -122,7 +123,7 @@ simd fn OwnerColumn.unquoted_lines(
   require winners.size == paths.size
 
   spec texts = paths.map(path => path.text(bytes))
-  spec positions = ownership.positions_of(winners)
+  spec positions = ranking.positions_of(winners)
   proved require empty.is_empty()
   proved require every path in paths {
     path.has_margin(bytes) and path_list.is_printable(path.text(bytes))

@@ -6,11 +6,11 @@ test "lines of every size are printed as they plainly would be" (odd_path: List<
   var paths = List.filled_by(200, n => copy "p".repeat(n + 1).bytes)
   if odd_path is some(path) { paths.insert(Sim.below(200), path) }
 
-  winners = paths.map(_ => ownership.position_of(u32(Sim.below(rules.size + 1))))
+  winners = paths.map(_ => ranking.position_of(u32(Sim.below(rules.size + 1))))
   packed = Batch.of(paths)
   batch = Batch(packed.bytes, packed.spans, paths.any(path_list.needs_quotes))
   var column = OwnerColumn()
   for rule in rules { column.add(rule) }
-  expect column.lines(batch, winners.map(ownership.rank_of), copy "left over".bytes)
+  expect column.lines(batch, winners.map(ranking.rank_of), copy "left over".bytes)
     == owners(rules, paths, winners)
 }

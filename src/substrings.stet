@@ -4,7 +4,7 @@ part lanes, lanes_laws, substrings_laws
 
 import ./batch { Span }
 import ./endings { EndingId }
-import ./ownership { Rank }
+import ./ranking { Rank }
 
 pub type State = u16
 

@@ -9,7 +9,7 @@ test "scans find the last substring that a text has, and the last that it ends w
   needles = List.filled_by(count % 16, _ => any_text(4) + any_text(1) + "a".bytes)
   var builder = Builder(max_states)
   for at, needle in needles {
-    rank = ownership.rank_of(at)
+    rank = ranking.rank_of(at)
     builder.add(needle, Marks { anywhere: rank, at_end: rank })
   }
 
@@ -20,9 +20,9 @@ test "scans find the last substring that a text has, and the last that it ends w
   automaton.scan_all(batch.bytes, batch.spans, edit scans)
   for at, text in texts {
     expect automaton.marks[scans[at].highest].anywhere
-      == ownership.rank_of(needles.find_last_where(needle => text.contains(needle)))
+      == ranking.rank_of(needles.find_last_where(needle => text.contains(needle)))
     expect automaton.marks[scans[at].state].at_end
-      == ownership.rank_of(needles.find_last_where(needle => text.ends_with(needle)))
+      == ranking.rank_of(needles.find_last_where(needle => text.ends_with(needle)))
   }
 }
 

@@ -21,7 +21,7 @@ pub type Compiler {
   directory_rules: directory_rules.Builder,
   endings: Endings = Endings(),
   ending_rules: EndingRules = Map(),
-  general: List<(Int, Pattern)> = [],
+  general: List<(Rank, Pattern)> = [],
   pub readonly rules: ProofOnly<List<Rule>> = proof_only([]),
   cues: ProofOnly<List<Cues>> = proof_only([]),  // Each rule's.
 }
@@ -58,8 +58,7 @@ pub fn compile(rules: [Rule], state_limit: Int = substrings.max_states) -> Match
 pub fn Compiler.add(edit self, rule: Rule) {
   claim @rules == old @rules + [rule]
 
-  (pattern, position) = (rule.pattern, @rule_count)
-  rank = ranking.rank_of(position)
+  (pattern, rank) = (rule.pattern, ranking.rank_of(@rule_count))
   var shape = Shape.of(pattern)
   if not @has_room(shape.tail) { shape.tail = :general }
 
@@ -78,7 +77,7 @@ pub fn Compiler.add(edit self, rule: Rule) {
       @builder.add(text + "/".bytes, Marks { is_past_ending: true })
       add_ending_rule(edit @ending_rules, id, ending, rank)
     }
-    :general => @general.push((position, pattern))
+    :general => @general.push((rank, pattern))
   }
 
   proof more_endings_are_harmless(@cues, added, (old @endings).texts, @endings.texts)

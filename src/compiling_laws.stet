@@ -250,27 +250,29 @@ proof fn one_more_directory_text(
   claim are_directory_texts(texts, all + [cues])
 }
 
-spec fn are_general_rules(general: [(Int, Pattern)], all: [Cues], rules: [Rule]) -> Bool {
-  (every entry in general { rules.get(entry.0) is some(rule) and rule.pattern == entry.1 })
+spec fn are_general_rules(general: [(Rank, Pattern)], all: [Cues], rules: [Rule]) -> Bool {
+  (every entry in general {
+    rules.get(entry.0 - 1) is some(rule) and rule.pattern == entry.1
+  })
     and every at, cues in all {
-      not cues.is_general or any entry in general { entry.0 == at }
+      not cues.is_general or any entry in general { entry.0 == at + 1 }
     }
 }
 
 proof fn one_more_rule(
   all: [Cues],
   rules: [Rule],
-  before: [(Int, Pattern)],
+  before: [(Rank, Pattern)],
   cues: Cues,
   rule: Rule,
-  general: [(Int, Pattern)],
+  general: [(Rank, Pattern)],
 ) {
   require are_cues_of(all, rules), is_cued(cues, rule.pattern)
   require are_general_rules(before, all, rules), index.are_in_order(before)
   require if cues.is_general {
     general.size == before.size + 1
       and general[..before.size] == before
-      and general[before.size].0 == all.size
+      and general[before.size].0 == all.size + 1
       and general[before.size].1 == rule.pattern
   } else {
     general == before

@@ -5,19 +5,16 @@ part index_laws
 import ./glob { Glob }
 import ./name_table { Name, NameTable }
 import ./pattern { Pattern, Step }
+import ./ranking { Rank }
 import ./wildcards { GlobSets, has_grown }
-
-// A rule is known by its position in the file, so the last of several is their maximum.
-pub const no_rule = -1
 
 pub type NodeId = index of Index.nodes
 
 pub type Node {
-  pub readonly file_rule: Int = no_rule,  // The last rule for a file that leads here.
-  // The last for all beneath a directory that leads here.
-  pub readonly beneath_rule: Int = no_rule,
-  pub readonly deeper_rule: Int = no_rule,  // The last whose pattern goes on from here.
-  pub readonly any_depth: NodeId? = none,   // Where `**` leads.
+  pub readonly file_rule: Rank = 0,        // The last rule for a file that leads here.
+  pub readonly beneath_rule: Rank = 0,     // The last for all beneath a directory that leads here.
+  pub readonly deeper_rule: Rank = 0,      // The last whose pattern goes on from here.
+  pub readonly any_depth: NodeId? = none,  // Where `**` leads.
   has_literals: Bool = false,
   pub readonly parent: ProofOnly<Size>,
   pub readonly steps: ProofOnly<List<Step>>,  // The steps that lead here from the root.
@@ -27,7 +24,7 @@ pub type Index {
   pub readonly nodes: List<Node>,
   literals: NameTable<NodeId>,  // Grouped by the parent node.
   globs: GlobSets<NodeId>,      // A set for each node.
-  pub readonly patterns: ProofOnly<List<(Int, Pattern)>>,
+  pub readonly patterns: ProofOnly<List<(Rank, Pattern)>>,
 }
   claim @nodes.size > 0 and @nodes[0].steps.is_empty()
   claim every id in 1..@nodes.size { is_under_its_parent(@nodes, id) }
@@ -67,8 +64,8 @@ pub fn Index.root(self) -> NodeId { NodeId.at(@nodes, 0) }
 
 type WildcardChildren = Map<(NodeId, Glob), NodeId>
 
-// Each pattern comes with the position of its rule.
-pub fn compile(patterns: [(Int, Pattern)]) -> Index {
+// Each pattern comes with the rank of its rule.
+pub fn compile(patterns: [(Rank, Pattern)]) -> Index {
   proved require are_in_order(patterns)
   claim result.patterns == patterns
 
@@ -81,55 +78,55 @@ pub fn compile(patterns: [(Int, Pattern)]) -> Index {
     patterns: proof_only([]),
   }
 
-  for at, (position, pattern) in patterns {
+  for at, (rank, pattern) in patterns {
     invariant index.patterns == patterns[..at] and index.has_children(wildcard_children)
-    invariant index.has_none_after(if at == 0 { no_rule } else { patterns[at - 1].0 })
+    invariant index.has_none_after(if at == 0 { 0 } else { patterns[at - 1].0 })
 
-    index.add(position, pattern, edit wildcard_children)
+    index.add(rank, pattern, edit wildcard_children)
   }
 
   index
 }
 
 // The rules come in order, so each simply overwrites the earlier ones.
-fn Index.add(edit self, position: Int, pattern: Pattern, edit wildcard_children: WildcardChildren) {
-  proved require position >= 0 and @has_none_after(position) and @has_children(wildcard_children)
-  claim @has_none_after(position) and @has_children(wildcard_children)
-  claim @patterns == old @patterns + [(position, pattern)]
+fn Index.add(edit self, rank: Rank, pattern: Pattern, edit wildcard_children: WildcardChildren) {
+  proved require rank > 0 and @has_none_after(rank) and @has_children(wildcard_children)
+  claim @has_none_after(rank) and @has_children(wildcard_children)
+  claim @patterns == old @patterns + [(rank, pattern)]
 
   var id = @root()
   for at, step in pattern.steps {
     invariant Int(id) < @nodes.size and @nodes[id].steps == pattern.steps[..at]
-    invariant at == 0 or @nodes[@nodes[id].parent].deeper_rule == position
+    invariant at == 0 or @nodes[@nodes[id].parent].deeper_rule == rank
 
-    id = @child(id, step, position, edit wildcard_children)
+    id = @child(id, step, rank, edit wildcard_children)
   }
 
   spec before = @nodes
-  if pattern.reach is not :beneath { @nodes[id].file_rule = position }
-  if pattern.reach is not :file { @nodes[id].beneath_rule = position }
-  prove @nodes[id].has_rule(position, pattern)
+  if pattern.reach is not :beneath { @nodes[id].file_rule = rank }
+  if pattern.reach is not :file { @nodes[id].beneath_rule = rank }
+  prove @nodes[id].has_rule(rank, pattern)
   proof rules_are_kept(before, @nodes, @patterns)
-  @patterns = proof_only(@patterns + [(position, pattern)])
+  @patterns = proof_only(@patterns + [(rank, pattern)])
 }
 
-// Takes one step of the rule at `position`, and adds the child if it's new.
+// Takes one step of the rule with this rank, and adds the child if it's new.
 fn Index.child(
   edit self,
   parent: NodeId,
   step: Step,
-  position: Int,
+  rank: Rank,
   edit wildcard_children: WildcardChildren,
 ) -> NodeId {
-  proved require position >= 0 and @has_none_after(position) and @has_children(wildcard_children)
+  proved require rank > 0 and @has_none_after(rank) and @has_children(wildcard_children)
   proved require Int(parent) < @nodes.size
     and not (step is :any_depth and @nodes[parent].is_floating())
-  proved require Int(parent) == 0 or @nodes[@nodes[parent].parent].deeper_rule == position
-  claim @has_none_after(position) and @has_children(wildcard_children)
+  proved require Int(parent) == 0 or @nodes[@nodes[parent].parent].deeper_rule == rank
+  claim @has_none_after(rank) and @has_children(wildcard_children)
   claim @patterns == old @patterns and step_to(@nodes, Int(parent), result) == step
-  claim @nodes[parent].deeper_rule == position and @nodes[parent].steps == old @nodes[parent].steps
+  claim @nodes[parent].deeper_rule == rank and @nodes[parent].steps == old @nodes[parent].steps
 
-  @nodes[parent].deeper_rule = position
+  @nodes[parent].deeper_rule = rank
   known = match step {
     :literal(name) => @literals.get(Int(parent), Name(name))
     :any_depth => copy @nodes[parent].any_depth
@@ -164,7 +161,7 @@ fn Index.child(
   child
 }
 
-pub fn Node.last_rule(self) -> Int { max(max(@file_rule, @beneath_rule), @deeper_rule) }
+pub fn Node.last_rule(self) -> Rank { max(max(@file_rule, @beneath_rule), @deeper_rule) }
 
 // Adds each child that the name leads to, once. It may leave out those that have no rule later than
 // `to_beat`.
@@ -172,7 +169,7 @@ pub inline fn Index.add_children(
   self,
   parent: NodeId,
   name: Name,
-  to_beat: Int,
+  to_beat: Rank,
   edit found: List<NodeId>,
 ) {
   spec start_size = old found.size

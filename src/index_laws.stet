@@ -1,9 +1,9 @@
 // What the index's nodes stand for. None of this is compiled.
 part of index
 
-pub spec fn are_in_order(patterns: [(Int, Pattern)]) -> Bool {
+pub spec fn are_in_order(patterns: [(Rank, Pattern)]) -> Bool {
   every at, entry in patterns {
-    entry.0 >= if at == 0 { 0 } else { patterns[at - 1].0 }
+    entry.0 >= if at == 0 { 1 } else { patterns[at - 1].0 }
   }
 }
 
@@ -41,31 +41,30 @@ pub spec fn step_to(nodes: [Node], parent: Int, child: NodeId) -> Step? {
 }
 
 // The node has the rule, or a later one in its place.
-pub spec fn Node.has_rule(self, position: Int, pattern: Pattern) -> Bool {
+pub spec fn Node.has_rule(self, rank: Rank, pattern: Pattern) -> Bool {
   @steps == pattern.steps
-    and (pattern.reach is :beneath or @file_rule >= position)
-    and (pattern.reach is :file or @beneath_rule >= position)
+    and (pattern.reach is :beneath or @file_rule >= rank)
+    and (pattern.reach is :file or @beneath_rule >= rank)
 }
 
-pub spec fn Node.has_rules_from(self, patterns: [(Int, Pattern)]) -> Bool {
-  @deeper_rule >= no_rule
-    and (@file_rule == no_rule or any entry in patterns {
-      entry.0 == @file_rule and entry.1.steps == @steps and entry.1.reach is not :beneath
-    })
-    and (@beneath_rule == no_rule or any entry in patterns {
+pub spec fn Node.has_rules_from(self, patterns: [(Rank, Pattern)]) -> Bool {
+  (@file_rule == 0 or any entry in patterns {
+    entry.0 == @file_rule and entry.1.steps == @steps and entry.1.reach is not :beneath
+  })
+    and (@beneath_rule == 0 or any entry in patterns {
       entry.0 == @beneath_rule and entry.1.steps == @steps and entry.1.reach is not :file
     })
 }
 
-spec fn Index.has_none_after(self, position: Int) -> Bool {
-  every node in @nodes { node.last_rule() <= position }
+spec fn Index.has_none_after(self, rank: Rank) -> Bool {
+  every node in @nodes { node.last_rule() <= rank }
 }
 
 spec fn Index.has_children(self, children: WildcardChildren) -> Bool {
   every key, child in children { step_to(@nodes, Int(key.0), child) == :wildcard(key.1) }
 }
 
-proof fn rules_are_kept(before: [Node], after: [Node], patterns: [(Int, Pattern)]) {
+proof fn rules_are_kept(before: [Node], after: [Node], patterns: [(Rank, Pattern)]) {
   require before.size <= after.size
   require every id, node in before {
     after[id].steps == node.steps

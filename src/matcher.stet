@@ -231,8 +231,7 @@ simd fn Matcher.decide(
 
     if place.general > winner {
       path = spans[number].within(bytes)
-      to_beat = ranking.position_of(beneath) else index.no_rule
-      winner = max(winner, ranking.rank_of(walk.winner(@general, path, last_walked, to_beat)))
+      winner = max(winner, walk.winner(@general, path, last_walked, beneath))
       last_walked = path
     }
 

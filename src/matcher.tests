@@ -3,11 +3,11 @@ import ./samples
 
 // The plain version of the matcher, which leaves every rule to the general index.
 fn walked_winners(rules: [Rule], paths: [List<u8>]) -> List<Int?> {
-  tree = index.compile(List.filled_by(rules.size, at => (at, rules[at].pattern)))
+  tree = index.compile(List.filled_by(rules.size, at => (ranking.rank_of(at), rules[at].pattern)))
   var walk = Walk(tree)
   List.filled_by(
     paths.size,
-    at => walk.winner(tree, paths[at], paths[max(at - 1, 0)], index.no_rule),
+    at => ranking.position_of(walk.winner(tree, paths[at], paths[max(at - 1, 0)], 0)),
   )
 }
 

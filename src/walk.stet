@@ -1,17 +1,18 @@
 // Follows a path down the index, along every edge that fits at once. This handles any pattern.
 part walk_laws
 
-import ./index { Index, NodeId, has_id, no_rule }
+import ./index { Index, NodeId, has_id }
 import ./name_table { Name }
 import ./name_tree { is_directory }
 import ./pattern { Pattern, Step, fits }
+import ./ranking { Rank }
 import ./wildcards { has_grown }
 
 // What's known about one directory on the way down a path.
 type Level {
   path_size: Int,     // The size of its path, with the final slash.
-  winner: Int,        // The last rule that matches everything beneath it.
-  to_beat: Int,       // Rules up to this one may have been left out of it.
+  winner: Rank,       // The last rule that matches everything beneath it.
+  to_beat: Rank,      // Rules up to this one may have been left out of it.
   direct_start: Int,  // Its own nodes are this part of the walk's `direct`.
   direct_end: Int,
   floating_end: Int,  // It has this many of the walk's `floating`.
@@ -31,24 +32,19 @@ pub fn Walk.new(tree: Index) -> Walk {
 
   var walk = Walk { is_floating: SideTable<NodeId, Bool>.filled(tree.nodes, false) }
   walk.direct.push(tree.root())
-  walk.push_level(tree, 0, no_rule, no_rule, 0, proof_only([]))
+  walk.push_level(tree, 0, 0, 0, 0, proof_only([]))
   walk
 }
 
-// Returns the last rule that matches the path, if that's later than `to_beat`.
+// Returns the last rule that matches the path, or `to_beat` if none is later than that.
 //
 // It starts from the deepest directory that the path shares with `last_path`, which it was given
 // last. So in a sorted list most paths only cost a lookup of their file name.
-pub fn Walk.winner(edit self, tree: Index, path: [u8], last_path: [u8], to_beat: Int) -> Int? {
-  proved require @is_ready(tree, last_path) and to_beat >= no_rule
+pub fn Walk.winner(edit self, tree: Index, path: [u8], last_path: [u8], to_beat: Rank) -> Rank {
+  proved require @is_ready(tree, last_path)
   claim @is_ready(tree, path)
-  claim if result is some(won) {
-    won > to_beat and is_matching_rule(tree, path.parts('/'), won)
-  }
-
-  claim every entry in tree.patterns {
-    entry.0 <= (result else to_beat) or not entry.1.accepts(path)
-  }
+  claim result == to_beat or (result > to_beat and is_matching_rule(tree, path.parts('/'), result))
+  claim every entry in tree.patterns { entry.0 <= result or not entry.1.accepts(path) }
 
   common = path.common_prefix(last_path).size
   @climb_to(proof_only(tree), common, to_beat)
@@ -63,14 +59,13 @@ pub fn Walk.winner(edit self, tree: Index, path: [u8], last_path: [u8], to_beat:
   }
 
   proof last_name(path[..@deepest().path_size], @deepest().names, rest)
-  winner = @file_winner(tree, Name(rest), to_beat)
-  if winner > to_beat { winner } else { none }
+  @file_winner(tree, Name(rest), to_beat)
 }
 
 fn Walk.deepest(self) -> Level { @levels[@levels.size - 1] }
 
 // Leaves each directory whose path is longer than this, or that may lack a rule that matters now.
-fn Walk.climb_to(edit self, tree: ProofOnly<Index>, path_size: Int, to_beat: Int) {
+fn Walk.climb_to(edit self, tree: ProofOnly<Index>, path_size: Int, to_beat: Rank) {
   proved require @is_right(tree)
   claim @is_right(tree) and @levels.is_prefix_of(old @levels)
   claim @deepest().path_size <= path_size and @deepest().to_beat <= to_beat
@@ -96,7 +91,7 @@ fn Walk.climb_to(edit self, tree: ProofOnly<Index>, path_size: Int, to_beat: Int
   @direct.truncate(level.direct_end)
 }
 
-fn Walk.descend(edit self, tree: Index, directory: Name, to_beat: Int) {
+fn Walk.descend(edit self, tree: Index, directory: Name, to_beat: Rank) {
   proved require @is_right(tree) and @deepest().to_beat <= to_beat
   claim @is_right(tree) and @levels == old @levels + [@deepest()]
   claim @deepest().names == (old self).deepest().names + [directory.bytes]
@@ -116,7 +111,7 @@ fn Walk.descend(edit self, tree: Index, directory: Name, to_beat: Int) {
 }
 
 // Adds the nodes that a name in the deepest directory leads to, at the end of `direct`.
-inline fn Walk.add_children(edit self, tree: Index, name: Name, to_beat: Int) {
+inline fn Walk.add_children(edit self, tree: Index, name: Name, to_beat: Rank) {
   spec last = (old self).deepest()
   spec names = last.names + [name.bytes]
   proved require @is_right(tree) and to_beat >= @deepest().floor()
@@ -153,8 +148,8 @@ fn Walk.push_level(
   edit self,
   tree: Index,
   path_size: Int,
-  winner_above: Int,
-  to_beat: Int,
+  winner_above: Rank,
+  to_beat: Rank,
   direct_start: Int,
   names: ProofOnly<List<List<u8>>>,
 ) {
@@ -162,7 +157,7 @@ fn Walk.push_level(
   proved require @has_right_levels(tree) and 0 <= direct_start <= @direct.size and path_size >= 0
   proved require every level in @levels { level.path_size <= path_size }
   proved require are_reached(tree, @direct[direct_start..], names, false, floor)
-  proved require is_beneath_rule(tree, names, winner_above) and winner_above >= no_rule
+  proved require is_beneath_rule(tree, names, winner_above)
   proved require if names.is_empty() {
     @floating.is_empty()
   } else {
@@ -205,9 +200,9 @@ fn Walk.push_level(
   })
 }
 
-fn Walk.file_winner(edit self, tree: Index, file: Name, to_beat: Int) -> Int {
+fn Walk.file_winner(edit self, tree: Index, file: Name, to_beat: Rank) -> Rank {
   spec names = (old self).deepest().names + [file.bytes]
-  proved require @is_right(tree) and @deepest().to_beat <= to_beat and to_beat >= no_rule
+  proved require @is_right(tree) and @deepest().to_beat <= to_beat
   claim identical(self, old self)
   claim result == to_beat or (result > to_beat and is_matching_rule(tree, names, result))
   claim every entry in tree.patterns {

@@ -111,7 +111,7 @@ spec fn are_reached(
   ids: [NodeId],
   names: [[u8]],
   is_floating: Bool,
-  floor: Int,
+  floor: Rank,
 ) -> Bool {
   (every id in ids { is_reached(tree, id, names, is_floating) }) and every id, node in tree.nodes {
     if node.is_floating() == is_floating and leads(node.steps, names) and node.last_rule() > floor {
@@ -120,26 +120,25 @@ spec fn are_reached(
   }
 }
 
-spec fn is_beneath_rule(tree: Index, names: [[u8]], rule: Int) -> Bool {
-  rule == no_rule
-    or any node in tree.nodes { node.beneath_rule == rule and covers(node.steps, names) }
+spec fn is_beneath_rule(tree: Index, names: [[u8]], rule: Rank) -> Bool {
+  rule == 0 or any node in tree.nodes { node.beneath_rule == rule and covers(node.steps, names) }
 }
 
-spec fn is_file_rule(tree: Index, names: [[u8]], rule: Int) -> Bool {
+spec fn is_file_rule(tree: Index, names: [[u8]], rule: Rank) -> Bool {
   any node in tree.nodes { node.file_rule == rule and leads(node.steps, names) }
 }
 
-spec fn has_none_beneath_after(tree: Index, names: [[u8]], floor: Int) -> Bool {
+spec fn has_none_beneath_after(tree: Index, names: [[u8]], floor: Rank) -> Bool {
   every node in tree.nodes { node.beneath_rule <= floor or not covers(node.steps, names) }
 }
 
-pub spec fn is_matching_rule(tree: Index, names: [[u8]], rule: Int) -> Bool {
+pub spec fn is_matching_rule(tree: Index, names: [[u8]], rule: Rank) -> Bool {
   any entry in tree.patterns {
     entry.0 == rule and fits(entry.1.steps, entry.1.reach, names, 0, 0)
   }
 }
 
-spec fn Level.floor(self) -> Int { max(@winner, @to_beat) }
+spec fn Level.floor(self) -> Rank { max(@winner, @to_beat) }
 
 spec fn Level.is_right(self, tree: Index, direct: [NodeId], floating: [NodeId]) -> Bool {
   opaque
@@ -147,7 +146,6 @@ spec fn Level.is_right(self, tree: Index, direct: [NodeId], floating: [NodeId]) 
   are_reached(tree, direct, @names, false, @floor())
     and are_reached(tree, floating, @names, true, @floor())
     and is_beneath_rule(tree, @names, @winner)
-    and @winner >= no_rule
     and has_none_beneath_after(tree, @names, @floor())
 }
 
@@ -228,7 +226,7 @@ spec fn has_children_of(
   start: Int,
   parent: NodeId,
   name: [u8],
-  to_beat: Int,
+  to_beat: Rank,
 ) -> Bool {
   every id, node in tree.nodes {
     if tree.is_child(id, Int(parent), name) and node.last_rule() > to_beat {
@@ -254,7 +252,7 @@ proof fn no_child_is_missed(
   floating: [NodeId],
   found: [NodeId],
   name: [u8],
-  to_beat: Int,
+  to_beat: Rank,
 ) {
   spec start = level.direct_end
 
@@ -277,7 +275,7 @@ proof fn no_child_is_missed(
 }
 
 // A level has the node's rule for what's beneath it, and the node after its `**`.
-spec fn is_taken_in(tree: Index, id: NodeId, winner: Int, floating: [NodeId]) -> Bool {
+spec fn is_taken_in(tree: Index, id: NodeId, winner: Rank, floating: [NodeId]) -> Bool {
   tree.nodes.get(Int(id)) is some(node)
     and node.beneath_rule <= winner
     and if node.any_depth is some(star) { has_id(floating, 0, floating.size, Int(star)) }
@@ -292,7 +290,7 @@ proof fn star_is_reached(tree: Index, id: NodeId, names: [[u8]]) {
 // No pattern ends in `**`.
 proof fn floating_nodes_have_no_rules(tree: Index) {
   claim every node in tree.nodes {
-    if node.is_floating() { node.file_rule == no_rule and node.beneath_rule == no_rule }
+    if node.is_floating() { node.file_rule == 0 and node.beneath_rule == 0 }
   }
 }
 
@@ -302,10 +300,10 @@ proof fn level_is_whole(
   above: [NodeId],
   floating: [NodeId],
   names: [[u8]],
-  floor_above: Int,
-  floor: Int,
+  floor_above: Rank,
+  floor: Rank,
 ) {
-  require are_reached(tree, direct, names, false, floor_above), no_rule <= floor_above <= floor
+  require are_reached(tree, direct, names, false, floor_above), floor_above <= floor
   require names.is_empty()
     or (are_reached(tree, above, names[..names.size - 1], true, floor_above)
       and has_none_beneath_after(tree, names[..names.size - 1], floor_above))
@@ -319,10 +317,10 @@ proof fn level_is_whole(
   floating_nodes_have_no_rules(tree)
 }
 
-proof fn winner_matches(tree: Index, names: [[u8]], rule: Int) {
+proof fn winner_matches(tree: Index, names: [[u8]], rule: Rank) {
   require names.size > 0
 
-  claim if rule != no_rule
+  claim if rule != 0
       and (is_file_rule(tree, names, rule)
         or is_beneath_rule(tree, names[..names.size - 1], rule)) {
     is_matching_rule(tree, names, rule)
@@ -339,10 +337,10 @@ proof fn no_later_rule_matches(
   tree: Index,
   files: [NodeId],
   names: [[u8]],
-  floor: Int,
-  winner: Int,
+  floor: Rank,
+  winner: Rank,
 ) {
-  require names.size > 0, no_rule <= floor <= winner, are_reached(tree, files, names, false, floor)
+  require names.size > 0, floor <= winner, are_reached(tree, files, names, false, floor)
   require has_none_beneath_after(tree, names[..names.size - 1], floor)
   require every id in files { tree.nodes[id].file_rule <= winner }
 

@@ -158,7 +158,7 @@ its work.
 |-|-|
 | `/a/b/`, `/a/b/c.go`, `/a/b/*` | a tree with an edge for each segment (src/name_tree.stet) |
 | `name/`, `*_name.ts`, `**/src/name*`, `*name*` | one automaton for them all, which goes on from where the tree ends (src/substrings.stet) |
-| `*name*/`, `name*/`, `**/*name*/**` | a second automaton, which only reads a path's directory (src/directory_rules.stet) |
+| `*name*/`, `name*/`, `**/*name*/**` | a second automaton, which only reads a path's directory (src/directory_automaton.stet) |
 | `/a/b/**/*.go` | a table of the tree's directories by the names' endings (src/endings.stet) |
 | any other, such as `/a/*/b` or `a?c` | a general tree of segments and wildcards (src/index.stet, src/walk.stet) |
 

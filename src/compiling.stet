@@ -10,15 +10,15 @@ type Place {
   named_files: Rank = 0,   // It's the `file` of a child.
   general: Rank = 0,       // It's in the general index, and may match something beneath.
   row: RowStart = endings.empty_row,
-  state: State = substrings.initial,  // The automaton's, after this path and a slash.
+  state: State = substrings.initial,  // The path automaton's, after this path and a slash.
 }
 
 // Takes the rules one at a time, so that they needn't all be kept.
 pub type Compiler {
   rule_count: Int = 0,
   places: NameTree<Place> = NameTree(Place {}),
-  builder: substrings.Builder,
-  directory_rules: directory_rules.Builder,
+  path_builder: substrings.Builder,
+  directory_builder: directory_automaton.Builder,
   endings: Endings = Endings(),
   ending_rules: EndingRules = Map(),
   general: List<(Rank, Pattern)> = [],
@@ -28,8 +28,8 @@ pub type Compiler {
   claim @rule_count == @rules.size
   claim are_cues_of(@cues, @rules) and have_places(@cues, @places.directories)
   claim every id, node in @places.nodes { node.value.has_own_rules(@cues, @places.directories[id]) }
-  claim are_marked(@cues, @builder.added, @endings.texts)
-  claim are_directory_texts(@directory_rules.texts, @cues)
+  claim are_marked(@cues, @path_builder.added, @endings.texts)
+  claim are_directory_texts(@directory_builder.texts, @cues)
   claim are_ending_rules(@ending_rules, @cues, @places.directories, @endings.texts)
   claim are_general_rules(@general, @cues, @rules) and index.are_in_order(@general)
 
@@ -40,8 +40,8 @@ pub fn Compiler.new(state_limit: Int = substrings.max_states) -> Compiler {
   claim result.rules.is_empty()
 
   Compiler {
-    builder: substrings.Builder(state_limit),
-    directory_rules: directory_rules.Builder(state_limit),
+    path_builder: substrings.Builder(state_limit),
+    directory_builder: directory_automaton.Builder(state_limit),
   }
 }
 
@@ -65,16 +65,16 @@ pub fn Compiler.add(edit self, rule: Rule) {
   spec cues = shape.cues(pattern.reach)
   proof shape_gives_cues(shape, pattern)
   id = add_to_place(edit @places, shape, pattern.reach, rank, @cues)
-  spec added = @builder.added
+  spec added = @path_builder.added
   spec listed = @ending_rules
   match shape.tail {
     :nothing | :direct_files | :all_files => {}
-    :substring(substring) => add_substring(edit @builder, substring, pattern.reach, rank)
-    :in_directory(text) => @directory_rules.add(text, rank)
+    :substring(substring) => add_substring(edit @path_builder, substring, pattern.reach, rank)
+    :in_directory(text) => @directory_builder.add(text, rank)
     :ending(text) => {
       ending = @endings.id_of(text)
-      @builder.add(text, Marks { ending })
-      @builder.add(text + "/".bytes, Marks { is_past_ending: true })
+      @path_builder.add(text, Marks { ending })
+      @path_builder.add(text + "/".bytes, Marks { is_past_ending: true })
       add_ending_rule(edit @ending_rules, id, ending, rank)
     }
     :general => @general.push((rank, pattern))
@@ -89,8 +89,8 @@ pub fn Compiler.add(edit self, rule: Rule) {
     @places.directories,
     @endings.texts,
   )
-  prove are_marked(@cues + [cues], @builder.added, @endings.texts) by {
-    one_more_is_marked(@cues, cues, added, @builder.added, @endings.texts)
+  prove are_marked(@cues + [cues], @path_builder.added, @endings.texts) by {
+    one_more_is_marked(@cues, cues, added, @path_builder.added, @endings.texts)
   }
 
   prove are_ending_rules(@ending_rules, @cues + [cues], @places.directories, @endings.texts) by {
@@ -99,7 +99,12 @@ pub fn Compiler.add(edit self, rule: Rule) {
     )
   }
 
-  proof one_more_directory_text((old @directory_rules).texts, @directory_rules.texts, @cues, cues)
+  proof one_more_directory_text(
+    (old @directory_builder).texts,
+    @directory_builder.texts,
+    @cues,
+    cues,
+  )
   proof one_more_rule(@cues, @rules, old @general, cues, rule, @general)
   @rule_count += 1
   @rules = proof_only(@rules + [rule])
@@ -111,9 +116,9 @@ fn Compiler.has_room(self, tail: Tail) -> Bool {
   claim result or tail is :substring(_) | :in_directory(_) | :ending(_)
 
   match tail {
-    :substring(substring) => @builder.has_room(substring.text.size + 1)
-    :in_directory(text) => @directory_rules.has_room(text)
-    :ending(text) => @builder.has_room(text.size + 1) and @endings.has_room(text)
+    :substring(substring) => @path_builder.has_room(substring.text.size + 1)
+    :in_directory(text) => @directory_builder.has_room(text)
+    :ending(text) => @path_builder.has_room(text.size + 1) and @endings.has_room(text)
     :nothing | :direct_files | :all_files | :general => true
   }
 }
@@ -184,8 +189,8 @@ pub fn Compiler.finish(take self) -> Matcher {
   ending_rules = take @ending_rules
   var matcher = Matcher {
     places: take @places,
-    automaton: (take @builder).finish(),
-    directory_rules: (take @directory_rules).finish(),
+    path_automaton: (take @path_builder).finish(),
+    directory_automaton: (take @directory_builder).finish(),
     rows: Rows(take @endings),
     general: index.compile(@general),
     rules: @rules,
@@ -243,9 +248,9 @@ fn Matcher.inherited(self, id: NodeId, parent: Place) -> Place {
   spec above = @places.directories[node.parent]
   proof what_is_above(self, id)
   (state, beneath) = if id == root {
-    inside = @automaton.scan(Scan { state: substrings.initial }, "/").state
+    inside = @path_automaton.scan(Scan { state: substrings.initial }, "/").state
     proof marks_meet_cues(self, [])
-    (inside, @automaton.marks[inside].anywhere)
+    (inside, @path_automaton.marks[inside].anywhere)
   } else {
     @enter_directory(
       parent.row,

@@ -232,14 +232,14 @@ proof fn one_more_ending_rule(
 }
 
 // The texts are just those that the rules look for in a path's directory.
-spec fn are_directory_texts(texts: directory_rules.Texts, all: [Cues]) -> Bool {
+spec fn are_directory_texts(texts: directory_automaton.Texts, all: [Cues]) -> Bool {
   (every rank, _ in texts { 0 < rank <= all.size })
     and every at, cues in all { texts.get(at + 1) == cues.in_directory }
 }
 
 proof fn one_more_directory_text(
-  before: directory_rules.Texts,
-  texts: directory_rules.Texts,
+  before: directory_automaton.Texts,
+  texts: directory_automaton.Texts,
   all: [Cues],
   cues: Cues,
 ) {
@@ -282,7 +282,9 @@ proof fn one_more_rule(
   claim are_general_rules(general, all + [cues], rules + [rule]) and index.are_in_order(general)
 }
 
-spec fn Matcher.state_after(self, start: [u8]) -> State { @automaton.state_after(rooted(start)) }
+spec fn Matcher.state_after(self, start: [u8]) -> State {
+  @path_automaton.state_after(rooted(start))
+}
 
 // The state and the rank are those that the matcher has after this start of a path.
 spec fn Matcher.has_come_to(self, start: [u8], state: State, rank: Int) -> Bool {

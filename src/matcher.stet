@@ -5,7 +5,7 @@ part compiling, compiling_laws, matcher_laws
 import ./affixes { is_prefix, is_suffix }
 
 import ./batch { Batch, Span }
-import ./directory_rules { DirectoryRules, Trail }
+import ./directory_automaton { DirectoryAutomaton, Trail }
 import ./endings { EndingId, Endings, RowStart, Rows }
 import ./index { Index }
 import ./name_tree { NameTree, NodeId, is_directory, is_directory_in, root }
@@ -30,16 +30,16 @@ pub fn compile_and_match(rules: [Rule], paths: [List<u8>]) -> List<Int?> {
 
 pub type Matcher {
   places: NameTree<Place>,
-  automaton: Automaton,
-  directory_rules: DirectoryRules,
+  path_automaton: Automaton,
+  directory_automaton: DirectoryAutomaton,
   rows: Rows,
   general: Index,
   pub readonly rules: ProofOnly<List<Rule>>,
   cues: ProofOnly<List<Cues>>,  // Each rule's.
 }
   claim are_cues_of(@cues, @rules) and have_places(@cues, @places.directories)
-  claim are_marked(@cues, @automaton.added, @rows.endings.texts)
-  claim are_directory_texts(@directory_rules.texts, @cues)
+  claim are_marked(@cues, @path_automaton.added, @rows.endings.texts)
+  claim are_directory_texts(@directory_automaton.texts, @cues)
   claim are_general_rules(@general.patterns, @cues, @rules)
 
 // A batch's paths, each cut at its last slash. Paths in a row that have the same directory share
@@ -139,15 +139,15 @@ fn Matcher.scan_rest(
   var directory_scans = ids.map(id => Scan { state: @places.nodes[id].value.state })
   var spans = copy parts.files
   spec starts = directory_scans
-  prove every at, id in ids { starts[at].state < @automaton.marks.size } by {
+  prove every at, id in ids { starts[at].state < @path_automaton.marks.size } by {
     marks_meet_cues(self, @places.directories[id])
   }
 
   // Where few paths share a directory, one scan for each is less work than two.
   if parts.directories.size * 3 < parts.files.size * 2 {
-    @automaton.scan_all(bytes, parts.directories, edit directory_scans)
-    prove every at, scan in directory_scans { scan.state < @automaton.marks.size } by {
-      substrings.scan_stays_in_range(@automaton, starts[at], parts.directories[at].text(bytes))
+    @path_automaton.scan_all(bytes, parts.directories, edit directory_scans)
+    prove every at, scan in directory_scans { scan.state < @path_automaton.marks.size } by {
+      substrings.scan_stays_in_range(@path_automaton, starts[at], parts.directories[at].text(bytes))
     }
 
     prove every number, at in parts.directory_of {
@@ -157,11 +157,11 @@ fn Matcher.scan_rest(
           parts,
           ids,
           number,
-          @automaton.scanned(directory_scans[at], spans[number].text(bytes)),
+          @path_automaton.scanned(directory_scans[at], spans[number].text(bytes)),
         )
     } by {
       substrings.scan_in_two_parts(
-        @automaton,
+        @path_automaton,
         starts[at],
         parts.directories[at].text(bytes),
         spans[number].text(bytes),
@@ -179,7 +179,7 @@ fn Matcher.scan_rest(
   }
 
   var scans = parts.directory_of.map(number => directory_scans[number])
-  @automaton.scan_all(bytes, spans, edit scans)
+  @path_automaton.scan_all(bytes, spans, edit scans)
   scans
 }
 
@@ -204,7 +204,7 @@ simd fn Matcher.decide(
   for number, scan in scans {
     // The walk and the trail are kept from one path to the next, and each is right for its last.
     invariant walk.is_ready(@general, last_walked)
-      and @directory_rules.is_trail(trail, last_scanned)
+      and @directory_automaton.is_trail(trail, last_scanned)
 
     directory = parts.directory_of[number]
     (id, rest) = (ids[directory], parts.directories[directory])
@@ -223,9 +223,10 @@ simd fn Matcher.decide(
 
     // A directory rule may win, or else spare the walk the rules before it.
     var beneath = place.beneath
-    if @directory_rules.last > beneath and max(@directory_rules.last, place.general) > winner {
+    if @directory_automaton.last_rule > beneath
+        and max(@directory_automaton.last_rule, place.general) > winner {
       whole_directory = bytes[spans[number].start..parts.files[number].start]
-      beneath = max(beneath, @directory_rules.winner(whole_directory, last_scanned, edit trail))
+      beneath = max(beneath, @directory_automaton.winner(whole_directory, last_scanned, edit trail))
       (winner, last_scanned) = (max(winner, beneath), whole_directory)
     }
 
@@ -242,8 +243,8 @@ simd fn Matcher.decide(
   winners
 }
 
-// The last rule that matches, of those that aren't directory rules or in the general index. The
-// path is that of the place, then the directories in `rest`, and then the file's name.
+// The last rule that matches, of those that aren't in the directory automaton or the general index.
+// The path is that of the place, then the directories in `rest`, and then the file's name.
 inline fn Matcher.quick_winner(
   self,
   bytes: [u8],
@@ -259,7 +260,8 @@ inline fn Matcher.quick_winner(
   proved require is_directory_in(bytes, rest)
     and file.has_margin(bytes)
     and not file.text(bytes).has('/')
-  proved require scan == @automaton.scanned(Scan { state: @places.nodes[id].value.state }, beyond)
+  proved require scan
+    == @path_automaton.scanned(Scan { state: @places.nodes[id].value.state }, beyond)
   claim never panics
   claim is_last(@cues, :met_by(path), result)
 
@@ -273,7 +275,7 @@ inline fn Matcher.quick_winner(
     row_meets_cues(self, place.row, known, path)
   }
 
-  (highest, last) = (@automaton.marks[scan.highest], @automaton.marks[scan.state])
+  (highest, last) = (@path_automaton.marks[scan.highest], @path_automaton.marks[scan.state])
   met = if highest.is_past_ending {
     @rescan(id, rest.within(bytes), file.within(bytes))
   } else {
@@ -320,7 +322,7 @@ fn Matcher.rescan(self, id: NodeId, directories: [u8], file: [u8]) -> Rank {
 
   prove path == above + file
   proof scan_meets_cues(self, above, state, winner, file)
-  max(winner, @automaton.marks[@automaton.scan(Scan { state }, file).highest].anywhere)
+  max(winner, @path_automaton.marks[@path_automaton.scan(Scan { state }, file).highest].anywhere)
 }
 
 // Returns the state after the name and a slash, and the last rule that matches everything beneath
@@ -341,9 +343,9 @@ fn Matcher.enter_directory(
   proved require @places.has_none_deeper(above + name, place.size)
   claim result.0 == @state_after(directory) and is_last(@cues, :inherited(directory), result.1)
 
-  scan = @automaton.scan(Scan { state }, name)
-  inside = @automaton.scan(Scan { state: scan.state }, "/").state
-  marks = @automaton.marks
+  scan = @path_automaton.scan(Scan { state }, name)
+  inside = @path_automaton.scan(Scan { state: scan.state }, "/").state
+  marks = @path_automaton.marks
   proof {
     scan_meets_cues(self, above, state, beneath, name)
     marks_meet_cues(self, directory)

@@ -27,10 +27,14 @@ proof fn marks_have_the_last(all: [Cues], added: Added, endings: [[u8]], text: [
 
 proof fn marks_meet_cues(matcher: Matcher, start: [u8]) {
   spec state = matcher.state_after(start)
-  claim state < matcher.automaton.marks.size
-  claim is_last(matcher.cues, :anywhere(rooted(start)), matcher.automaton.marks[state].anywhere)
-  claim is_last(matcher.cues, :at_end(rooted(start)), matcher.automaton.marks[state].at_end)
-  claim if matcher.automaton.marks[state].is_past_ending {
+  claim state < matcher.path_automaton.marks.size
+  claim is_last(
+    matcher.cues,
+    :anywhere(rooted(start)),
+    matcher.path_automaton.marks[state].anywhere,
+  )
+  claim is_last(matcher.cues, :at_end(rooted(start)), matcher.path_automaton.marks[state].at_end)
+  claim if matcher.path_automaton.marks[state].is_past_ending {
     is_directory(start)
   } else {
     every cues in matcher.cues {
@@ -39,10 +43,10 @@ proof fn marks_meet_cues(matcher: Matcher, start: [u8]) {
     }
   }
 
-  substrings.state_has_the_marks(matcher.automaton, rooted(start))
+  substrings.state_has_the_marks(matcher.path_automaton, rooted(start))
   marks_have_the_last(
     matcher.cues,
-    matcher.automaton.added,
+    matcher.path_automaton.added,
     matcher.rows.endings.texts,
     rooted(start),
   )
@@ -63,18 +67,18 @@ proof fn none_deeper_in_a_start(tree: NameTree<Place>, start: [u8], text: [u8], 
   claim tree.has_none_deeper(start, size)
 }
 
-// The deepest place's row has the last rule for the ending that the automaton has found.
+// The deepest place's row has the last rule for the ending that the path automaton has found.
 proof fn row_meets_cues(matcher: Matcher, row: RowStart, place: [u8], start: [u8]) {
   require matcher.is_row(matcher.rows.row(row), place)
   require is_prefix(place, start), matcher.places.has_none_deeper(start, place.size)
 
-  claim matcher.automaton.marks.get(matcher.state_after(start)) is some(marks)
+  claim matcher.path_automaton.marks.get(matcher.state_after(start)) is some(marks)
     and matcher.rows.ranks.get(row + marks.ending) is some(rank)
     and is_last(matcher.cues, :ending(start, rooted(start)), rank)
 
   (text, endings) = (rooted(start), matcher.rows.endings.texts)
-  substrings.state_has_the_marks(matcher.automaton, text)
-  marks_have_the_last(matcher.cues, matcher.automaton.added, endings, text)
+  substrings.state_has_the_marks(matcher.path_automaton, text)
+  marks_have_the_last(matcher.cues, matcher.path_automaton.added, endings, text)
   deepest_has_them_all(matcher, place, start)
 }
 
@@ -85,8 +89,8 @@ proof fn scan_meets_cues(matcher: Matcher, start: [u8], state: State, rank: Int,
   require matcher.places.has_none_deeper(start + rest, start.size)
   decreases rest.size
 
-  spec marks = matcher.automaton.marks
-  spec scan = matcher.automaton.scanned(Scan { state }, rest)
+  spec marks = matcher.path_automaton.marks
+  spec scan = matcher.path_automaton.scanned(Scan { state }, rest)
   claim scan.state == matcher.state_after(start + rest) and scan.highest < marks.size
   claim if marks[scan.highest].is_past_ending {
     rest.has('/')
@@ -177,7 +181,7 @@ spec fn Matcher.has_scanned(
   at = parts.directory_of.get(number) else return false
   id = ids.get(at) else return false
   node = @places.nodes.get(id) else return false
-  scan == @automaton.scanned(Scan { state: node.value.state }, parts.rest_of(bytes, number))
+  scan == @path_automaton.scanned(Scan { state: node.value.state }, parts.rest_of(bytes, number))
 }
 
 // Each rank is that of the rule which wins its path, as `sequential.is_winner` defines it.
@@ -271,9 +275,8 @@ proof fn files_have_places(matcher: Matcher, id: NodeId, rest: [u8], file: [u8])
   }
 }
 
-// The last rule whose cues a path meets does match it. Any later one that matches is a directory
-// rule whose text is in the path's directory, or is in the general index, and its place knows of
-// it.
+// The last rule whose cues a path meets does match it. Any later one that matches is in the
+// directory automaton, or else is in the general index and its place knows of it.
 proof fn winner_or_later(matcher: Matcher, id: NodeId, path: [u8], directory: [u8], rank: Int) {
   require matcher.is_complete(), matcher.places.is_deepest(id, path)
   require is_directory_of(directory, path), is_last(matcher.cues, :met_by(path), rank)

@@ -10,12 +10,12 @@ test "a directory is won by the last rule whose text it has, whichever came befo
   var builder = Builder(substrings.max_states)
   for at, text in texts { builder.add(text, ranking.rank_of(at)) }
 
-  rules = builder.finish()
-  expect rules.last == texts.size
+  automaton = builder.finish()
+  expect automaton.last_rule == texts.size
   var trail: Trail = [], last = List<u8>()
   for _ in 0..20 {
     directory = last[..Sim.below(last.size + 1)] + any_text(0, 10)
-    expect rules.winner(directory, last, edit trail)
+    expect automaton.winner(directory, last, edit trail)
       == ranking.rank_of(texts.find_last_where(text => concat(["/", directory]).contains(text)))
     last = directory
   }

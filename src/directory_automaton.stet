@@ -1,6 +1,6 @@
-// Rules such as `*test*/`, which match a path if their text is anywhere in its directory. They have
-// an automaton of their own, since a scan of the whole path couldn't tell where it met one.
-part directory_rules_laws
+// The automaton that only reads a path's directory. It's for rules such as `*test*/`, whose text
+// may be anywhere but in the file's name. A scan of the whole path couldn't tell where it met one.
+part directory_automaton_laws
 
 import ./affixes { has_substring, is_suffix }
 import ./pattern { rooted }
@@ -9,10 +9,10 @@ import ./substrings { Added, Automaton, Marks, Scan, marks_at_end, own_marks }
 
 pub type Builder {
   substrings: substrings.Builder,
-  last: Rank = 0,
+  last_rule: Rank = 0,
   pub readonly texts: ProofOnly<Texts> = proof_only(Texts()),
 }
-  claim are_marked(@texts, @substrings.added, @last)
+  claim are_marked(@texts, @substrings.added, @last_rule)
 
 pub fn Builder.new(state_limit: Int) -> Builder {
   claim result.texts == Texts()
@@ -28,23 +28,27 @@ pub fn Builder.add(edit self, text: [u8], rank: Rank) {
   claim @texts == (old @texts).with_entry(rank, text)
 
   @substrings.add(text, Marks { anywhere: rank })
-  @last = max(@last, rank)
+  @last_rule = max(@last_rule, rank)
   @texts = proof_only(@texts.with_entry(rank, text))
 }
 
-pub type DirectoryRules {
+pub type DirectoryAutomaton {
   automaton: Automaton?,  // Most files have no such rules, and needn't pay for its table.
-  pub readonly last: Rank,
+  pub readonly last_rule: Rank,
   pub readonly texts: ProofOnly<Texts>,
 }
-  claim every rank, _ in @texts { 0 < rank <= @last }
-  claim if @automaton is some(own) { are_marked(@texts, own.added, @last) } else { @last == 0 }
+  claim every rank, _ in @texts { 0 < rank <= @last_rule }
+  claim if @automaton is some(own) {
+    are_marked(@texts, own.added, @last_rule)
+  } else {
+    @last_rule == 0
+  }
 
-pub fn Builder.finish(take self) -> DirectoryRules {
+pub fn Builder.finish(take self) -> DirectoryAutomaton {
   claim result.texts == @texts
 
-  automaton = if @last == 0 { none } else { some((take @substrings).finish()) }
-  DirectoryRules { automaton, last: @last, texts: @texts }
+  automaton = if @last_rule == 0 { none } else { some((take @substrings).finish()) }
+  DirectoryAutomaton { automaton, last_rule: @last_rule, texts: @texts }
 }
 
 // The scan after each byte of a directory's path, from the slash in front on.
@@ -54,7 +58,7 @@ pub type Trail = List<Scan>
 //
 // It goes on from where the directory parts from `last_directory`, whose trail it's given, and
 // leaves its own. So in a sorted list, most bytes needn't be scanned. The first trail is empty.
-pub fn DirectoryRules.winner(
+pub fn DirectoryAutomaton.winner(
   self,
   directory: [u8],
   last_directory: [u8],
@@ -81,6 +85,6 @@ pub fn DirectoryRules.winner(
     trail[at + 1] = scan
   }
 
-  proof highest_has_the_last(automaton, @texts, @last, rooted(directory))
+  proof highest_has_the_last(automaton, @texts, @last_rule, rooted(directory))
   automaton.marks[scan.highest].anywhere
 }

@@ -1,5 +1,5 @@
 // Why a scan of a directory finds the last rule whose text it has. None of this is compiled.
-part of directory_rules
+part of directory_automaton
 
 // Each rule's text, by its rank.
 pub type Texts = SpecMap<Int, List<u8>>
@@ -23,7 +23,7 @@ spec fn scan_of(automaton: Automaton, start: [u8]) -> Scan {
   automaton.scanned(Scan { state: substrings.initial }, rooted(start))
 }
 
-pub spec fn DirectoryRules.is_trail(self, trail: [Scan], directory: [u8]) -> Bool {
+pub spec fn DirectoryAutomaton.is_trail(self, trail: [Scan], directory: [u8]) -> Bool {
   automaton = @automaton else return true
   trail.size <= directory.size + 1
     and every end, scan in trail { scan == scan_of(automaton, directory[..end]) }

@@ -3,12 +3,11 @@
 part compiling, compiling_laws, matcher_laws
 
 import ./affixes { is_prefix, is_suffix }
-
 import ./batch { Batch, Span }
 import ./directory_automaton { DirectoryAutomaton, Trail }
 import ./endings { EndingId, Endings, RowStart, Rows }
 import ./index { Index }
-import ./name_tree { NameTree, NodeId, is_directory, is_directory_in, root }
+import ./name_tree { Descent, NameTree, NodeId, is_directory, is_directory_in, root }
 import ./ownership { Rule }
 import ./pattern { Pattern, Reach, rooted }
 import ./ranking { Rank }
@@ -72,15 +71,14 @@ fn Matcher.part_winners(self, bytes: [u8], spans: [Span]) -> List<Rank> {
   proved require @is_complete() and batch.have_margins(bytes, spans)
   claim result.size == spans.size and @are_winners(bytes, spans, result)
 
-  var parts = split_paths(bytes, spans)
-  spec whole = parts
-  ids = @places.descend(bytes, edit parts.directories)
-  prove every number, span in spans { @is_located(bytes, span, parts, ids, number) } by {
-    path_is_located(self, bytes, span, whole, parts, ids, number)
+  parts = split_paths(bytes, spans)
+  descent = @places.descend(bytes, parts.directories)
+  prove every number, span in spans { @is_located(bytes, span, parts, descent, number) } by {
+    path_is_located(self, bytes, span, parts, descent, number)
   }
 
-  scans = @scan_rest(bytes, proof_only(spans), parts, ids)
-  @decide(bytes, spans, parts, ids, scans)
+  scans = @scan_rest(bytes, proof_only(spans), parts, descent)
+  @decide(bytes, spans, parts, descent, scans)
 }
 
 simd fn split_paths(bytes: [u8], paths: [Span]) -> Parts {
@@ -129,25 +127,25 @@ fn Matcher.scan_rest(
   bytes: [u8],
   paths: ProofOnly<List<Span>>,
   parts: Parts,
-  ids: [NodeId],
+  descent: Descent,
 ) -> List<Scan> {
-  proved require @is_complete() and @are_located(bytes, paths, parts, ids)
+  proved require @is_complete() and @are_located(bytes, paths, parts, descent)
   claim never panics
   claim result.size == paths.size
-  claim every number, scan in result { @has_scanned(bytes, parts, ids, number, scan) }
+  claim every number, scan in result { @has_scanned(bytes, parts, descent, number, scan) }
 
-  var directory_scans = ids.map(id => Scan { state: @places.nodes[id].value.state })
+  var directory_scans = descent.ids.map(id => Scan { state: @places.nodes[id].value.state })
   var spans = copy parts.files
   spec starts = directory_scans
-  prove every at, id in ids { starts[at].state < @path_automaton.marks.size } by {
+  prove every at, id in descent.ids { starts[at].state < @path_automaton.marks.size } by {
     marks_meet_cues(self, @places.directories[id])
   }
 
   // Where few paths share a directory, one scan for each is less work than two.
   if parts.directories.size * 3 < parts.files.size * 2 {
-    @path_automaton.scan_all(bytes, parts.directories, edit directory_scans)
+    @path_automaton.scan_all(bytes, descent.rests, edit directory_scans)
     prove every at, scan in directory_scans { scan.state < @path_automaton.marks.size } by {
-      substrings.scan_stays_in_range(@path_automaton, starts[at], parts.directories[at].text(bytes))
+      substrings.scan_stays_in_range(@path_automaton, starts[at], descent.rests[at].text(bytes))
     }
 
     prove every number, at in parts.directory_of {
@@ -155,7 +153,7 @@ fn Matcher.scan_rest(
         and @has_scanned(
           bytes,
           parts,
-          ids,
+          descent,
           number,
           @path_automaton.scanned(directory_scans[at], spans[number].text(bytes)),
         )
@@ -163,18 +161,19 @@ fn Matcher.scan_rest(
       substrings.scan_in_two_parts(
         @path_automaton,
         starts[at],
-        parts.directories[at].text(bytes),
+        descent.rests[at].text(bytes),
         spans[number].text(bytes),
       )
     }
   } else {
     for number, edit span in spans {
       invariant every done in 0..number {
-        spans[done].has_margin(bytes) and spans[done].text(bytes) == parts.rest_of(bytes, done)
+        spans[done].has_margin(bytes)
+          and spans[done].text(bytes) == parts.rest_of(bytes, descent, done)
       }
 
-      prove @is_located(bytes, paths[number], parts, ids, number)
-      span.start -= parts.directories[parts.directory_of[number]].size()
+      prove @is_located(bytes, paths[number], parts, descent, number)
+      span.start -= descent.rests[parts.directory_of[number]].size()
     }
   }
 
@@ -190,12 +189,12 @@ simd fn Matcher.decide(
   bytes: [u8],
   spans: [Span],
   parts: Parts,
-  ids: [NodeId],
+  descent: Descent,
   scans: [Scan],
 ) -> List<Rank> {
-  proved require @is_complete() and @are_located(bytes, spans, parts, ids)
+  proved require @is_complete() and @are_located(bytes, spans, parts, descent)
   proved require scans.size == spans.size
-  proved require every number, scan in scans { @has_scanned(bytes, parts, ids, number, scan) }
+  proved require every number, scan in scans { @has_scanned(bytes, parts, descent, number, scan) }
   claim result.size == spans.size and @are_winners(bytes, spans, result)
 
   var winners = List.filled(scans.size, Rank(0))
@@ -206,28 +205,22 @@ simd fn Matcher.decide(
     invariant walk.is_ready(@general, last_walked)
       and @directory_automaton.is_trail(trail, last_scanned)
 
-    directory = parts.directory_of[number]
-    (id, rest) = (ids[directory], parts.directories[directory])
+    at = parts.directory_of[number]
+    (id, rest) = (descent.ids[at], descent.rests[at])
     spec text = spans[number].text(bytes)
-    prove @is_located(bytes, spans[number], parts, ids, number)
+    prove @is_located(bytes, spans[number], parts, descent, number)
     var winner = @quick_winner(bytes, id, rest, parts.files[number], scan)
 
     place = @places.nodes[id].value
-    proof winner_or_later(
-      self,
-      id,
-      text,
-      bytes[spans[number].start..parts.files[number].start],
-      winner,
-    )
+    proof winner_or_later(self, id, text, parts.directories[at].text(bytes), winner)
 
     // A directory rule may win, or else spare the walk the rules before it.
     var beneath = place.beneath
     if @directory_automaton.last_rule > beneath
         and max(@directory_automaton.last_rule, place.general) > winner {
-      whole_directory = bytes[spans[number].start..parts.files[number].start]
-      beneath = max(beneath, @directory_automaton.winner(whole_directory, last_scanned, edit trail))
-      (winner, last_scanned) = (max(winner, beneath), whole_directory)
+      directory = parts.directories[at].within(bytes)
+      beneath = max(beneath, @directory_automaton.winner(directory, last_scanned, edit trail))
+      (winner, last_scanned) = (max(winner, beneath), directory)
     }
 
     if place.general > winner {

@@ -124,10 +124,10 @@ spec fn is_cut(bytes: [u8], path: Span, directory: Span, file: Span) -> Bool {
 }
 
 // What a path has beyond its place.
-spec fn Parts.rest_of(self, bytes: [u8], number: Int) -> [u8] {
+spec fn Parts.rest_of(self, bytes: [u8], descent: Descent, number: Int) -> [u8] {
   file = @files.get(number) else return []
   at = @directory_of.get(number) else return []
-  rest = @directories.get(at) else return []
+  rest = descent.rests.get(at) else return []
   rest.text(bytes) + file.text(bytes)
 }
 
@@ -138,50 +138,60 @@ spec fn Matcher.is_located(
   bytes: [u8],
   path: Span,
   parts: Parts,
-  ids: [NodeId],
+  descent: Descent,
   number: Int,
 ) -> Bool {
   opaque
 
   file = parts.files.get(number) else return false
   at = parts.directory_of.get(number) else return false
-  rest = parts.directories.get(at) else return false
-  id = ids.get(at) else return false
+  directory = parts.directories.get(at) else return false
+  rest = descent.rests.get(at) else return false
+  id = descent.ids.get(at) else return false
   @places.is_deepest(id, path.text(bytes))
     and path.is_in(bytes)
-    and path.text(bytes) == @places.directories[id] + parts.rest_of(bytes, number)
+    and path.text(bytes) == @places.directories[id] + parts.rest_of(bytes, descent, number)
     and is_directory_in(bytes, rest)
     and file.has_margin(bytes)
     and not file.text(bytes).has('/')
     and rest.size() <= file.start
-    and path.start <= file.start <= path.end
-    and is_directory_of(bytes[path.start..file.start], path.text(bytes))
-    and bytes[file.start - rest.size()..file.end] == parts.rest_of(bytes, number)
+    and directory.is_in(bytes)
+    and is_directory_of(directory.text(bytes), path.text(bytes))
+    and bytes[file.start - rest.size()..file.end] == parts.rest_of(bytes, descent, number)
 }
 
-spec fn Matcher.are_located(self, bytes: [u8], paths: [Span], parts: Parts, ids: [NodeId]) -> Bool {
+spec fn Matcher.are_located(
+  self,
+  bytes: [u8],
+  paths: [Span],
+  parts: Parts,
+  descent: Descent,
+) -> Bool {
   parts.files.size == paths.size
     and parts.directory_of.size == paths.size
-    and parts.directories.size == ids.size
-    and (every at in parts.directory_of { at < ids.size })
-    and (every at, id in ids {
-      id < @places.nodes.size and parts.directories[at].has_margin(bytes)
+    and parts.directories.size == descent.ids.size == descent.rests.size
+    and (every at in parts.directory_of { at < descent.ids.size })
+    and (every at, id in descent.ids {
+      id < @places.nodes.size and descent.rests[at].has_margin(bytes)
     })
-    and every number, path in paths { @is_located(bytes, path, parts, ids, number) }
+    and every number, path in paths { @is_located(bytes, path, parts, descent, number) }
 }
 
 spec fn Matcher.has_scanned(
   self,
   bytes: [u8],
   parts: Parts,
-  ids: [NodeId],
+  descent: Descent,
   number: Int,
   scan: Scan,
 ) -> Bool {
   at = parts.directory_of.get(number) else return false
-  id = ids.get(at) else return false
+  id = descent.ids.get(at) else return false
   node = @places.nodes.get(id) else return false
-  scan == @path_automaton.scanned(Scan { state: node.value.state }, parts.rest_of(bytes, number))
+  scan == @path_automaton.scanned(
+    Scan { state: node.value.state },
+    parts.rest_of(bytes, descent, number),
+  )
 }
 
 // Each rank is that of the rule which wins its path, as `sequential.is_winner` defines it.
@@ -205,30 +215,28 @@ proof fn path_is_located(
   matcher: Matcher,
   bytes: [u8],
   path: Span,
-  whole: Parts,
   parts: Parts,
-  ids: [NodeId],
+  descent: Descent,
   number: Int,
 ) {
-  require 0 <= number < whole.files.size, number < whole.directory_of.size
-  require parts.files == whole.files, parts.directory_of == whole.directory_of
+  require 0 <= number < parts.files.size, number < parts.directory_of.size
 
-  spec at = whole.directory_of[number]
+  spec at = parts.directory_of[number]
 
-  require at < ids.size, at < whole.directories.size, at < parts.directories.size
+  require at < parts.directories.size, at < descent.ids.size, at < descent.rests.size
 
-  spec directory = whole.directories[at]
+  spec directory = parts.directories[at]
 
-  require is_directory_in(bytes, directory), is_cut(bytes, path, directory, whole.files[number])
-  require matcher.places.is_deepest(ids[at], directory.text(bytes))
-  require parts.directories[at].start == directory.start + matcher.places.directories[ids[at]].size
-  require parts.directories[at].end == directory.end
+  require is_directory_in(bytes, directory), is_cut(bytes, path, directory, parts.files[number])
+  require matcher.places.is_deepest(descent.ids[at], directory.text(bytes))
+  require descent.rests[at].start
+    == directory.start + matcher.places.directories[descent.ids[at]].size
+  require descent.rests[at].end == directory.end
 
-  claim matcher.is_located(bytes, path, parts, ids, number)
+  claim matcher.is_located(bytes, path, parts, descent, number)
 
-  (known, rest, file) =
-    (matcher.places.directories[ids[at]], parts.directories[at], parts.files[number])
-  deepest_for_the_file(matcher.places, ids[at], directory.text(bytes), file.text(bytes))
+  file = parts.files[number]
+  deepest_for_the_file(matcher.places, descent.ids[at], directory.text(bytes), file.text(bytes))
 }
 
 // A rule for a directory's own files, or for one of them by name, can only match a path that's

@@ -141,43 +141,47 @@ pub inline fn NameTree.child(self, parent: NodeId, bytes: [u8], at: Size, size: 
   if found is some(slot) { @table.ids[slot] } else { root }
 }
 
-// Returns the deepest node that each directory's names lead to, and drops those names from its
-// span. A directory's path ends in a slash, unless it's empty.
-pub simd fn NameTree.descend<T>(self, bytes: [u8], edit directories: [Span]) -> List<NodeId> {
-  spec given = old directories
-  proved require every directory in given { is_directory_in(bytes, directory) }
+// How far down the tree each of several directories goes.
+pub data Descent {
+  ids: List<NodeId>,  // The deepest node that its names lead to.
+  rests: List<Span>,  // The names that it has beyond that node.
+}
+
+// A directory's path ends in a slash, unless it's empty.
+pub simd fn NameTree.descend<T>(self, bytes: [u8], directories: [Span]) -> Descent {
+  proved require every directory in directories { is_directory_in(bytes, directory) }
   claim never panics
-  claim result.size == given.size == directories.size
-  claim every number, id in result {
-    @is_deepest(id, given[number].text(bytes))
-      and directories[number].start == given[number].start + @directories[id].size
-      and directories[number].end == given[number].end
+  claim result.ids.size == result.rests.size == directories.size
+  claim every number, id in result.ids {
+    @is_deepest(id, directories[number].text(bytes))
+      and result.rests[number].start == directories[number].start + @directories[id].size
+      and result.rests[number].end == directories[number].end
   }
 
   // The first loop trusts the tags, and the second checks each whole path at once.
   guesses = directories.map(directory => @guess(bytes, directory))
-  var ids = List.filled(guesses.size, root)
+  var ids = List.filled(guesses.size, root), rests = copy directories
   for number, (slot, guessed_size) in guesses {
     invariant every done in 0..number {
-      @is_deepest(ids[done], given[done].text(bytes))
-        and directories[done].start == given[done].start + @directories[ids[done]].size
-        and directories[done].end == given[done].end
+      @is_deepest(ids[done], directories[done].text(bytes))
+        and rests[done].start == directories[done].start + @directories[ids[done]].size
+        and rests[done].end == directories[done].end
     }
 
-    edit directory = directories[number]
+    edit rest = rests[number]
     var id = if guessed_size == 0 { root } else { @table.ids[slot] }, size = guessed_size
     node = @nodes[id]
-    guessed = Span { start: directory.start, end: directory.start + size }
+    guessed = Span { start: rest.start, end: rest.start + size }
     own = Span { start: node.path_start, end: Int(node.path_start) + node.path_size }
     if not batch.are_alike(bytes, guessed, @paths, own) {
-      (id, size) = @deepest_by_names(bytes, directory)
+      (id, size) = @deepest_by_names(bytes, rest)
     }
 
-    directory.start += size
+    rest.start += size
     ids[number] = id
   }
 
-  ids
+  Descent { ids, rests }
 }
 
 // Returns the slot of the deepest node that the tags lead to, and the size of the names on the way.

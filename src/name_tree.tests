@@ -41,11 +41,10 @@ test "full buckets and tags that match by chance don't mislead a descent" {
   batch = Batch.of(paths)
   expect batch.spans[known.size..].any(span => tree.guess(batch.bytes, span).1 > "top/".size)
 
-  var spans = copy batch.spans
-  ids = tree.descend(batch.bytes, edit spans)
-  for n, span in spans {
+  descent = tree.descend(batch.bytes, batch.spans)
+  for n, span in descent.rests {
     rest = span.within(batch.bytes)
     (id, expected) = if n < known.size { (known[n], "below/") } else { (top, "{n * 7919}/below/") }
-    expect ids[n] == id and rest == expected.bytes
+    expect descent.ids[n] == id and rest == expected.bytes
   }
 }

@@ -51,38 +51,38 @@ pub fn Builder.finish(take self) -> DirectoryAutomaton {
   DirectoryAutomaton { automaton, last_rule: @last_rule, texts: @texts }
 }
 
-// The scan after each byte of a directory's path, from the slash in front on.
-pub type Trail = List<Scan>
+// The directory that was scanned last, with the scan after each byte of its path, from the slash in
+// front on. Any further scans are left over from a longer one.
+pub type Trail { directory: [u8] = [], scans: List<Scan> = [] }
+
+pub fn Trail.new() -> Trail { Trail {} }
 
 // Returns the last rule whose text is in the directory's path, once that has a slash in front.
 //
-// It goes on from where the directory parts from `last_directory`, whose trail it's given, and
-// leaves its own. So in a sorted list, most bytes needn't be scanned. The first trail is empty.
-pub fn DirectoryAutomaton.winner(
-  self,
-  directory: [u8],
-  last_directory: [u8],
-  edit trail: Trail,
-) -> Rank {
-  proved require @is_trail(trail, last_directory)
+// It goes on from where the directory parts from the trail's, and leaves its own trail. So in a
+// sorted list, most bytes needn't be scanned.
+pub fn DirectoryAutomaton.winner(self, directory: [u8], edit trail: Trail) -> Rank {
+  from directory
+
+  proved require @is_trail(trail)
   claim never panics
-  claim @is_trail(trail, directory) and is_last_in(@texts, rooted(directory), result)
+  claim @is_trail(trail) and is_last_in(@texts, rooted(directory), result)
 
   automaton = @automaton else return 0
-  trail.truncate(directory.common_prefix(last_directory).size + 1)
-  if trail.is_empty() {
-    trail.push(automaton.scan(Scan { state: substrings.initial }, "/"))
+  if trail.scans.is_empty() {
+    trail.scans.push(automaton.scan(Scan { state: substrings.initial }, "/"))
   }
 
-  done = trail.size - 1
-  var scan = trail[done]
-  trail.grow_to(directory.size + 1, scan)
+  done = directory.common_prefix(trail.directory).size
+  trail.directory = directory
+  var scan = trail.scans[done]
+  trail.scans.grow_to(directory.size + 1, scan)
   for at in done..directory.size {
-    invariant trail.size == directory.size + 1 and scan == trail[at]
-    invariant every end in 0..at + 1 { trail[end] == scan_of(automaton, directory[..end]) }
+    invariant trail.scans.size > directory.size and scan == trail.scans[at]
+    invariant every end in 0..at + 1 { trail.scans[end] == scan_of(automaton, directory[..end]) }
 
     scan = automaton.scan(scan, directory[at..at + 1])
-    trail[at + 1] = scan
+    trail.scans[at + 1] = scan
   }
 
   proof highest_has_the_last(automaton, @texts, @last_rule, rooted(directory))

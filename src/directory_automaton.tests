@@ -12,11 +12,15 @@ test "a directory is won by the last rule whose text it has, whichever came befo
 
   automaton = builder.finish()
   expect automaton.last_rule == texts.size
-  var trail: Trail = [], last = List<u8>()
+  var directories = List<List<u8>>()
   for _ in 0..20 {
-    directory = last[..Sim.below(last.size + 1)] + any_text(0, 10)
-    expect automaton.winner(directory, last, edit trail)
+    last = directories.last() else []
+    directories.push(last[..Sim.below(last.size + 1)] + any_text(0, 10))
+  }
+
+  var trail = Trail()
+  for directory in directories {
+    expect automaton.winner(directory, edit trail)
       == ranking.rank_of(texts.find_last_where(text => concat(["/", directory]).contains(text)))
-    last = directory
   }
 }

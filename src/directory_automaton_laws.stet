@@ -23,10 +23,12 @@ spec fn scan_of(automaton: Automaton, start: [u8]) -> Scan {
   automaton.scanned(Scan { state: substrings.initial }, rooted(start))
 }
 
-pub spec fn DirectoryAutomaton.is_trail(self, trail: [Scan], directory: [u8]) -> Bool {
+pub spec fn DirectoryAutomaton.is_trail(self, trail: Trail) -> Bool {
   automaton = @automaton else return true
-  trail.size <= directory.size + 1
-    and every end, scan in trail { scan == scan_of(automaton, directory[..end]) }
+  if trail.scans.is_empty() { return trail.directory.is_empty() }
+  trail.scans.size > trail.directory.size and every end in 0..trail.directory.size + 1 {
+    trail.scans[end] == scan_of(automaton, trail.directory[..end])
+  }
 }
 
 proof fn marks_have_the_last(texts: Texts, added: Added, last: Rank, within: [u8]) {

@@ -183,7 +183,7 @@ fn Matcher.scan_rest(
 }
 
 // Takes the last of the rules that each path's place and its scan have found, and looks further
-// only where a later one is possible.
+// only where a later one is possible. The trail and the walk carry work from one path to the next.
 simd fn Matcher.decide(
   self,
   bytes: [u8],
@@ -198,35 +198,25 @@ simd fn Matcher.decide(
   claim result.size == spans.size and @are_winners(bytes, spans, result)
 
   var winners = List.filled(scans.size, Rank(0))
-  var walk = Walk(@general), last_walked: [u8] = []
-  var trail: Trail = [], last_scanned: [u8] = []
+  var trail = Trail(), walk = Walk(@general)
   for number, scan in scans {
-    // The walk and the trail are kept from one path to the next, and each is right for its last.
-    invariant walk.is_ready(@general, last_walked)
-      and @directory_automaton.is_trail(trail, last_scanned)
+    invariant @directory_automaton.is_trail(trail) and walk.is_ready(@general)
 
     at = parts.directory_of[number]
-    (id, rest) = (descent.ids[at], descent.rests[at])
+    id = descent.ids[at]
     spec text = spans[number].text(bytes)
     prove @is_located(bytes, spans[number], parts, descent, number)
-    var winner = @quick_winner(bytes, id, rest, parts.files[number], scan)
-
-    place = @places.nodes[id].value
+    var winner = @quick_winner(bytes, id, descent.rests[at], parts.files[number], scan)
     proof winner_or_later(self, id, text, parts.directories[at].text(bytes), winner)
 
-    // A directory rule may win, or else spare the walk the rules before it.
-    var beneath = place.beneath
-    if @directory_automaton.last_rule > beneath
-        and max(@directory_automaton.last_rule, place.general) > winner {
-      directory = parts.directories[at].within(bytes)
-      beneath = max(beneath, @directory_automaton.winner(directory, last_scanned, edit trail))
-      (winner, last_scanned) = (max(winner, beneath), directory)
-    }
-
-    if place.general > winner {
-      path = spans[number].within(bytes)
-      winner = max(winner, walk.winner(@general, path, last_walked, beneath))
-      last_walked = path
+    // Only a rule in the directory automaton or the general index can beat that.
+    place = @places.nodes[id].value
+    if max(@directory_automaton.last_rule, place.general) > winner {
+      beneath = @directory_winner(place, parts.directories[at].within(bytes), edit trail)
+      winner = max(winner, beneath)
+      if place.general > winner {
+        winner = max(winner, walk.winner(@general, spans[number].within(bytes), to_beat: beneath))
+      }
     }
 
     prove sequential.is_winner(@rules, text, ranking.position_of(winner))
@@ -234,6 +224,21 @@ simd fn Matcher.decide(
   }
 
   winners
+}
+
+// The last rule for everything in a directory, of its place's and the directory automaton's. Even
+// if that doesn't win, it spares a walk the rules before it.
+inline fn Matcher.directory_winner(self, place: Place, directory: [u8], edit trail: Trail) -> Rank {
+  from directory
+
+  proved require @directory_automaton.is_trail(trail)
+  claim @directory_automaton.is_trail(trail)
+  claim result == place.beneath
+    or (@cues.get(result - 1) is some(cues) and cues.is_met_by_directory(directory))
+  claim every at, cues in @cues { at < result or not cues.is_met_by_directory(directory) }
+
+  if @directory_automaton.last_rule <= place.beneath { return place.beneath }
+  max(place.beneath, @directory_automaton.winner(directory, edit trail))
 }
 
 // The last rule that matches, of those that aren't in the directory automaton or the general index.

@@ -5,10 +5,12 @@ import ./samples
 fn walked_winners(rules: [Rule], paths: [List<u8>]) -> List<Int?> {
   tree = index.compile(List.filled_by(rules.size, at => (ranking.rank_of(at), rules[at].pattern)))
   var walk = Walk(tree)
-  List.filled_by(
-    paths.size,
-    at => ranking.position_of(walk.winner(tree, paths[at], paths[max(at - 1, 0)], 0)),
-  )
+  var winners = List<Int?>()
+  for path in paths {
+    winners.push(ranking.position_of(walk.winner(tree, path, to_beat: 0)))
+  }
+
+  winners
 }
 
 // Checks the matcher and the scan against the model, which knows nothing of either.

@@ -20,7 +20,8 @@ type Level {
 }
 
 pub type Walk {
-  levels: List<Level> = [],   // The root comes first.
+  last_path: [u8] = [],
+  levels: List<Level> = [],   // Its directories. The root comes first.
   direct: List<NodeId> = [],  // Nodes whose edges apply to the next name alone.
   // Nodes after a `**`, whose edges apply at every depth from then on.
   floating: List<NodeId> = [],
@@ -28,7 +29,7 @@ pub type Walk {
 }
 
 pub fn Walk.new(tree: Index) -> Walk {
-  claim result.is_ready(tree, [])
+  claim result.is_ready(tree)
 
   var walk = Walk { is_floating: SideTable<NodeId, Bool>.filled(tree.nodes, false) }
   walk.direct.push(tree.root())
@@ -38,15 +39,17 @@ pub fn Walk.new(tree: Index) -> Walk {
 
 // Returns the last rule that matches the path, or `to_beat` if none is later than that.
 //
-// It starts from the deepest directory that the path shares with `last_path`, which it was given
-// last. So in a sorted list most paths only cost a lookup of their file name.
-pub fn Walk.winner(edit self, tree: Index, path: [u8], last_path: [u8], to_beat: Rank) -> Rank {
-  proved require @is_ready(tree, last_path)
-  claim @is_ready(tree, path)
+// It starts from the deepest directory that the path shares with the last one. So in a sorted list
+// most paths only cost a lookup of their file name.
+pub fn Walk.winner(edit self, tree: Index, path: [u8], to_beat: Rank) -> Rank {
+  from path
+
+  proved require @is_ready(tree)
+  claim @is_ready(tree)
   claim result == to_beat or (result > to_beat and is_matching_rule(tree, path.parts('/'), result))
   claim every entry in tree.patterns { entry.0 <= result or not entry.1.accepts(path) }
 
-  common = path.common_prefix(last_path).size
+  common = path.common_prefix(@last_path).size
   @climb_to(proof_only(tree), common, to_beat)
 
   var rest = path[@deepest().path_size..]
@@ -59,6 +62,7 @@ pub fn Walk.winner(edit self, tree: Index, path: [u8], last_path: [u8], to_beat:
   }
 
   proof last_name(path[..@deepest().path_size], @deepest().names, rest)
+  @last_path = path
   @file_winner(tree, Name(rest), to_beat)
 }
 

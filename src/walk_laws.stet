@@ -190,8 +190,8 @@ spec fn Level.is_in(self, path: [u8]) -> Bool {
 }
 
 // The walk's levels are right, and are directories of the path that it was given last.
-pub spec fn Walk.is_ready(self, tree: Index, last_path: [u8]) -> Bool {
-  @is_right(tree) and every level in @levels { level.is_in(last_path) }
+pub spec fn Walk.is_ready(self, tree: Index) -> Bool {
+  @is_right(tree) and every level in @levels { level.is_in(@last_path) }
 }
 
 proof fn last_name(directory: [u8], names: [[u8]], name: [u8]) {

@@ -14,6 +14,7 @@ import ./raw_text
 import ./report
 import ./sequential
 import ./sieve
+import ./skipping
 import ./spares { Spares }
 
 // Finds who owns each path. PATHS has one on each line, and is standard input if it's left out.
@@ -82,10 +83,10 @@ fn read_rules<T: Owned>(
 fn skip_bad_lines(source: Str, text: [u8]) -> List<u8> {
   spec lines = ownership.lines_of(text)
   claim if succeeds { raw_text.is_text(text) }
-  claim if succeeds { ownership.are_blanked(ownership.lines_of(result), lines) }
+  claim if succeeds { skipping.are_blanked(ownership.lines_of(result), lines) }
 
   // Each line that's blanked has had one warning, in order, and no other line has.
-  spec numbers = ownership.bad_numbers(lines, lines.size)
+  spec numbers = skipping.bad_numbers(lines, lines.size)
   claim before warn_of_skip(_, invalid) {
     numbers.get(warn_of_skip.calls.size) == invalid.line_number
   }
@@ -94,7 +95,7 @@ fn skip_bad_lines(source: Str, text: [u8]) -> List<u8> {
     warn_of_skip.calls.size == numbers.size and warn_of_skip never failed _
   }
 
-  (blanked, skipped) = ownership.blank_bad_lines(text)
+  (blanked, skipped) = skipping.blank_bad_lines(text)
   for invalid in skipped { warn_of_skip(source, invalid) }
 
   blanked

@@ -1,4 +1,6 @@
-// The rules of an ownership file.
+// Reads the rules of an ownership file.
+part ownership_laws
+
 import ./glob
 import ./pattern { Pattern }
 import ./raw_text { byte_order_mark }
@@ -70,144 +72,6 @@ pub fn parse_line(whole_line: [u8], line_number: Int) -> Rule? {
   }
 
   Rule { line_number, pattern: parsed, owners: parse_owners(line[end..]) }
-}
-
-// Returns the file with each bad line left blank, and those lines in order. A file that isn't text
-// is still refused, since one of its "lines" could hold any number of good rules.
-pub fn blank_bad_lines(file: [u8]) -> (List<u8>, List<InvalidRule>) {
-  spec lines = lines_of(file)
-  claim succeeds == every line in lines { raw_text.is_text_line(line) }
-  claim if succeeds { raw_text.is_text(file) and is_valid(result.0) }
-  claim if succeeds { are_blanked(lines_of(result.0), lines) }
-  claim if succeeds {
-    result.1.map(invalid => invalid.line_number) == bad_numbers(lines, lines.size)
-  }
-
-  proof raw_text.text_is_its_lines(file.strip_prefix(byte_order_mark) else file)
-
-  var blanked = List<u8>(), skipped = List<InvalidRule>()
-  for index, line in lines_of(file) {
-    invariant every earlier in 0..index { raw_text.is_text_line(lines[earlier]) }
-    invariant blanked == blanked_text(lines, index)
-    invariant skipped.map(invalid => invalid.line_number) == bad_numbers(lines, index)
-
-    if fault_of(line, index + 1) is some(invalid) {
-      if invalid.problem is :not_text(_) { fail invalid }
-      skipped.push(invalid)
-    } else {
-      blanked.extend(line)
-    }
-
-    blanked.push('\n')
-  }
-
-  proof blanked_text_has_its_lines(lines, lines.size)
-  prove blanked.strip_prefix(byte_order_mark) is none
-  (blanked, skipped)
-}
-
-fn fault_of(line: [u8], line_number: Int) -> InvalidRule? {
-  claim (result is none) == is_valid_line(line)
-  claim if result is some(invalid) {
-    invalid.line_number == line_number
-      and (invalid.problem is not :not_text(_)) == raw_text.is_text_line(line)
-  }
-
-  _ = parse_line(line, line_number) catch invalid { return invalid }
-  none
-}
-
-// Each valid line is as it was, and in its place. The others are empty.
-pub spec fn are_blanked(blanked: [[u8]], lines: [[u8]]) -> Bool {
-  blanked.size == lines.size and every at, line in lines {
-    if is_valid_line(line) { blanked[at] == line } else { blanked[at].is_empty() }
-  }
-}
-
-// The numbers of the invalid lines among the first `count`.
-pub spec fn bad_numbers(lines: [[u8]], count: Int) -> [Int] {
-  if not (0 < count <= lines.size) { return [] }
-  bad_numbers(lines, count - 1) + if is_valid_line(lines[count - 1]) { [] } else { [count] }
-}
-
-spec fn blanked_text(lines: [[u8]], count: Int) -> [u8] {
-  claim result.is_empty() or result.last() == '\n'
-
-  if not (0 < count <= lines.size) { return [] }
-  line = lines[count - 1]
-  blanked_text(lines, count - 1) + (if is_valid_line(line) { line } else { [] }) + ['\n']
-}
-
-proof fn blanked_text_has_its_lines(lines: [[u8]], count: Int) {
-  require 0 <= count <= lines.size, every line in lines { not line.has('\n') }
-
-  claim are_blanked(blanked_text(lines, count).line_list(), lines[..count])
-  claim not raw_text.starts_with_mark(blanked_text(lines, count))
-
-  if count > 0 {
-    blanked_text_has_its_lines(lines, count - 1)
-    kept = if is_valid_line(lines[count - 1]) { lines[count - 1] } else { [] }
-    prove (kept + ['\n']).line_list() == [kept]
-  }
-}
-
-pub spec fn is_valid(file: [u8]) -> Bool { are_valid(lines_of(file)) }
-
-pub spec fn are_valid(lines: [[u8]]) -> Bool {
-  every line in lines { is_valid_line(line) }
-}
-
-spec fn is_valid_line(line: [u8]) -> Bool {
-  text = line.trim_start()
-  raw_text.is_text_line(line)
-    and not raw_text.starts_with_mark(text)
-    and not is_conflict_marker(text[..pattern_size(text)])
-    and (is_ignored(text) or pattern.is_valid(text[..pattern_size(text)]))
-}
-
-spec fn is_conflict_marker(word: [u8]) -> Bool {
-  word.size == 7 and word[0] is '<' | '|' | '=' | '>' and every byte in word { byte == word[0] }
-}
-
-pub proof fn valid_file_is_text(file: [u8]) {
-  claim if is_valid(file) { raw_text.is_text(file) }
-
-  raw_text.text_is_its_lines(file.strip_prefix(byte_order_mark) else file)
-}
-
-spec fn is_ignored(text: [u8]) -> Bool { text.is_empty() or text[0] == '#' }
-
-spec fn pattern_size(text: [u8]) -> Int { first_plain_space(text, 0) }
-
-spec fn first_plain_space(text: [u8], from: Int) -> Int {
-  decreases text.size - from
-  claim 0 <= result <= text.size
-
-  if not (0 <= from < text.size) { return text.size }
-  if text[from].is_space() and not glob.ends_in_escape(text, from) { return from }
-  first_plain_space(text, from + 1)
-}
-
-// The owners are the words before any comment.
-spec fn are_owners_in(owners: [[u8]], text: [u8]) -> Bool {
-  words = text.word_list()
-  owners.is_prefix_of(words)
-    and (every owner in owners { owner.first() != '#' })
-    and (owners.size == words.size or words[owners.size].first() == '#')
-}
-
-// A file's rules are what `parse_line` makes of its lines, in order.
-pub spec fn rules_in(file: [u8]) -> [Rule] { rules_on(lines_of(file), lines_of(file).size) }
-
-pub spec fn rules_on(lines: [[u8]], count: Int) -> [Rule] {
-  if not (0 < count <= lines.size <= 1 << 48) or lines[count - 1].size > 1 << 48 { return [] }
-
-  before = rules_on(lines, count - 1)
-  if (parse_line(lines[count - 1], count) catch _ { none }) is some(rule) {
-    before + [rule]
-  } else {
-    before
-  }
 }
 
 // A pattern runs up to the first space that isn't escaped.

@@ -3,7 +3,8 @@ part audit_laws
 
 import ./batch { Batch }
 import ./coverage { Coverage, Gap }
-import ./ownership { Label, Rule }
+import ./ownership { Rule }
+import ./rule_labels { Label }
 import ./sequential { is_match, is_winner }
 import ./sieve { Sieve }
 import ./usage { Usage, match_count, share }

@@ -1,6 +1,6 @@
 // Each path is a part of its own, so all the counts come from adding parts up.
 fn audit_of(file: Str, paths: [Str]) -> Audit {
-  (rules, labels) = ownership.parse_with_labels(file)
+  (rules, labels) = rule_labels.parse(file)
   var tally = Tally(rules)
   for path in paths {
     tally.add(Tally.of(rules, Batch.of([copy path.bytes]), compiled: none))

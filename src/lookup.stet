@@ -25,9 +25,9 @@ pub fn Lookup.parse(file: [u8]) -> Lookup {
     invariant compiler.rules == ownership.rules_on(lines, index) and column.rules == compiler.rules
     invariant ownership.are_valid(lines[..index])
 
-    rule = ownership.parse_line(line, index + 1) else continue
-    compiler.add(rule)
-    column.add(rule)
+    parsed = ownership.parse_line(line, index + 1) else continue
+    compiler.add(parsed.rule)
+    column.add(parsed.rule)
   }
 
   Lookup { matcher: compiler.finish(), column }

@@ -12,6 +12,7 @@ import ./path_list { InvalidPath }
 import ./ranking
 import ./raw_text
 import ./report
+import ./rule_labels
 import ./sequential
 import ./sieve
 import ./skipping
@@ -231,7 +232,7 @@ fn print_agreement(rules: [Rule], paths: [List<u8>], scanned: Outcome, compiled:
 }
 
 fn run_audit(rules_file: cli.File, paths_file: cli.File?, options: AuditOptions) -> u8 {
-  (rules, labels) = read_rules(rules_file, options.skip_bad, ownership.parse_with_labels)
+  (rules, labels) = read_rules(rules_file, options.skip_bad, rule_labels.parse)
   found = tally(rules, check_paths(paths_file), options.scan).finish(labels)
   if found.path_count == 0 { fail EmptyList { source: list_name(paths_file) } }
 

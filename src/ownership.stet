@@ -36,19 +36,25 @@ pub fn parse(file: [u8]) -> List<Rule> {
   proof valid_file_is_text(file)
   var rules = List<Rule>()
   lines = lines_of(file)
-  for index, line in lines { rules.push(parse_line(line, index + 1) else continue) }
+  for index, line in lines {
+    parsed = parse_line(line, index + 1) else continue
+    rules.push(parsed.rule)
+  }
 
   rules
 }
 
 pub fn lines_of(file: [u8]) -> List<[u8]> { (file.strip_prefix(byte_order_mark) else file).lines() }
 
+// A line's rule, and two of its words as they're written.
+pub data ParsedLine { rule: Rule, pattern_text: [u8], comment_start: [u8]? }
+
 // Returns none for a blank line or a comment.
-pub fn parse_line(whole_line: [u8], line_number: Int) -> Rule? {
+pub fn parse_line(whole_line: [u8], line_number: Int) -> ParsedLine? {
   spec text = whole_line.trim_start()
   claim succeeds == is_valid_line(whole_line)
   claim if succeeds { (result is none) == is_ignored(text) }
-  claim if succeeds and result is some(rule) {
+  claim if succeeds and result is some(ParsedLine { rule, .. }) {
     rule.line_number == line_number
       and rule.pattern.is_written(text[..pattern_size(text)])
       and are_owners_in(rule.owners, text[pattern_size(text)..])
@@ -71,7 +77,9 @@ pub fn parse_line(whole_line: [u8], line_number: Int) -> Rule? {
     fail InvalidRule { line_number, problem: :bad_pattern(problem) }
   }
 
-  Rule { line_number, pattern: parsed, owners: parse_owners(line[end..]) }
+  (owners, comment_start) = parse_owners(line[end..])
+  rule = Rule { line_number, pattern: parsed, owners }
+  ParsedLine { rule, pattern_text: line[..end], comment_start }
 }
 
 // A pattern runs up to the first space that isn't escaped.
@@ -90,45 +98,19 @@ fn end_of_pattern(line: [u8]) -> Int {
   line.size
 }
 
-fn parse_owners(text: [u8]) -> List<List<u8>> {
-  claim are_owners_in(result, text)
+// Returns the owners, and the first word of any comment after them.
+fn parse_owners(text: [u8]) -> (List<List<u8>>, [u8]?) {
+  claim are_owners_in(result.0, text)
 
   var owners = List<List<u8>>()
   for word in text.words() {
     invariant owners + _rest.remaining() == text.word_list()
 
-    if word.starts_with("#") { break }
+    if word.starts_with("#") { return (owners, word) }
     owners.push(word)
   }
 
-  owners
-}
-
-// What an audit needs of a rule's line. It's apart from the rule, so that `who` doesn't pay for it.
-pub data Label {
-  pattern: List<u8>,  // As it's written.
-  has_keep_mark: Bool,
-}
-
-const keep_mark: [u8] = "#audit:keep"
-
-// Returns a file's rules, and the label of each.
-pub fn parse_with_labels(file: [u8]) -> (List<Rule>, List<Label>) {
-  claim succeeds == is_valid(file)
-  claim if succeeds {
-    result.0 == rules_in(file) and result.1.size == result.0.size
-  }
-
-  rules = parse(file)
-  lines = lines_of(file)
-  labels = rules.map(rule => Label.of(lines[rule.line_number - 1].trim_start()))
-  (rules, labels)
-}
-
-fn Label.of(line: [u8]) -> Label {
-  end = end_of_pattern(line)
-  comment_start = line[end..].words().first_where(word => word.starts_with("#"))
-  Label { pattern: line[..end], has_keep_mark: comment_start == keep_mark }
+  (owners, none)
 }
 
 // The owners of a path, given the position of the rule that won it.

@@ -53,8 +53,8 @@ pub spec fn rules_on(lines: [[u8]], count: Int) -> [Rule] {
   if not (0 < count <= lines.size <= 1 << 48) or lines[count - 1].size > 1 << 48 { return [] }
 
   before = rules_on(lines, count - 1)
-  if (parse_line(lines[count - 1], count) catch _ { none }) is some(rule) {
-    before + [rule]
+  if (parse_line(lines[count - 1], count) catch _ { none }) is some(parsed) {
+    before + [parsed.rule]
   } else {
     before
   }

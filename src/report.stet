@@ -2,9 +2,10 @@
 import ./audit { Audit, Standing }
 import ./batch { Batch, Span, margin }
 import ./comparison { Outcome }
-import ./ownership { Label, Rule }
+import ./ownership { Rule }
 import ./path_list
 import ./ranking { Rank }
+import ./rule_labels { Label }
 import ./sequential
 
 // What `who` has to print for these paths.

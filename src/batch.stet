@@ -1,6 +1,6 @@
 // Many paths in one buffer, so that none of them needs an allocation.
 import masks
-import ./path_list
+import ./quoting
 
 // A buffer has this many spare bytes at each end, so that a whole vector can be read near any path.
 pub const margin = 128
@@ -36,7 +36,7 @@ pub spec fn Batch.texts(self) -> [[u8]] { @spans.map(span => span.text(@bytes)) 
 
 pub spec fn are_paths(bytes: [u8], spans: [Span], needs_quotes: Bool) -> Bool {
   every span in spans {
-    span.is_in(bytes) and (needs_quotes or path_list.is_printable(span.text(bytes)))
+    span.is_in(bytes) and (needs_quotes or quoting.is_printable(span.text(bytes)))
   }
 }
 

@@ -14,13 +14,6 @@ test "broken quoting is refused" {
   ) fails Problem.bad_quoting
 }
 
-test "a printed name is one field of one line, and reads back the same" (name: List<u8>) {
-  var printed = List<u8>()
-  add_name(edit printed, name)
-  expect printed.all(byte => byte >= ' ')
-  expect (if printed.starts_with("\"") { unquoted(printed) } else { printed }) == name
-}
-
 test "any bytes are either parsed or refused" (line: List<u8>) {
   path = parse_line(line) catch _ { return }
   expect not path.is_empty()
@@ -30,10 +23,4 @@ test "a list is read line by line, up to its first invalid one" {
   expect parse("./a\r\n\n\"b\\t\"\n\"c\\r\"") == ["a", "b\t", "c\r"].map(path => copy path.bytes)
   expect parse("./a\r\n\n\"b\\t\"\nc\r") fails InvalidPath { line: 3, problem: :lone_cr }
   expect parse("a\n\n/b\nc/") fails InvalidPath { line: 2, problem: :absolute }
-}
-
-test "a control character is printed as git prints it" {
-  var out = List<u8>()
-  add_name(edit out, [1, '\t', 0x1b, 0x7f, 'a'])
-  expect out == `"\001\t\033\177a"`.bytes
 }

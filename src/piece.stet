@@ -5,6 +5,7 @@ part piece_laws
 import masks
 import ./batch { Batch, Span, margin }
 import ./path_list { InvalidPath }
+import ./quoting
 import ./raw_text
 
 // The lines are `bytes[start..end]`, with a margin on each side. If the last has no LF of its own,
@@ -273,6 +274,6 @@ inline fn settled(edit bytes: [u8], line: Span, end: Size, edit needs_quotes: Bo
   path = path_list.parse_line(bytes[span.start..span.end])
   span.end = span.start + path.size
   bytes[span.start..span.end].copy_from(path)
-  if path_list.needs_quotes(path) { needs_quotes = true }
+  if quoting.needs_quotes(path) { needs_quotes = true }
   span
 }

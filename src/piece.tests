@@ -28,7 +28,7 @@ fn check(text: [u8]) {
 
   expect (text, Outcome.paths(paths.paths(), line_count)) == (text, expected)
   expect Piece.of(text).check() == line_count
-  expect paths.needs_quotes == paths.paths().any(path_list.needs_quotes)
+  expect paths.needs_quotes == paths.paths().any(quoting.needs_quotes)
 }
 
 test "every short list is read as it would be line by line" {

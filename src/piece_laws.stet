@@ -134,7 +134,7 @@ proof fn plain_line(bytes: [u8], start: Int, from: Int, end: Int, limit: Int) {
   decreases end - from
 
   spec path = bytes[from..end]
-  claim path.size > 0 and path_list.is_path(path) and path_list.is_printable(path)
+  claim path.size > 0 and path_list.is_path(path) and quoting.is_printable(path)
   claim path_list.path_of(path) == path and not raw_text.starts_with_mark(path)
 
   size = path.find_or_end('/')
@@ -165,7 +165,7 @@ spec fn is_settled(bytes: [u8], span: Span, line: [u8], needs_quotes: Bool) -> B
     and (line.is_empty()
       or (path_list.is_valid_line(line)
         and span.text(bytes) == path_list.path_of(line)
-        and (needs_quotes or path_list.is_printable(span.text(bytes)))))
+        and (needs_quotes or quoting.is_printable(span.text(bytes)))))
 }
 
 proof fn settled_spans_are_paths(bytes: [u8], spans: [Span], lines: [[u8]], needs_quotes: Bool) {
@@ -188,9 +188,7 @@ proof fn plain_spans_are_paths(bytes: [u8], start: Int, end: Int, limit: Int, sp
   spec lines = bytes[start..end].line_list()
   claim path_list.are_valid(lines)
   claim spans.map(span => span.text(bytes)) == path_list.paths_in(lines)
-  claim every span in spans {
-    span.is_in(bytes) and path_list.is_printable(span.text(bytes))
-  }
+  claim every span in spans { span.is_in(bytes) and quoting.is_printable(span.text(bytes)) }
 
   spans_are_the_lines(bytes, start, end, limit, spans)
   spans_are_in_order(bytes, start, spans, spans.size, limit)

@@ -3,7 +3,7 @@ import ./audit { Audit, Standing }
 import ./batch { Batch, Span, margin }
 import ./comparison { Outcome }
 import ./ownership { Rule }
-import ./path_list
+import ./quoting
 import ./ranking { Rank }
 import ./rule_labels { Label }
 import ./sequential
@@ -18,7 +18,7 @@ pub spec fn listing(rules: [Rule], paths: [[u8]], winners: [Int?], count: Int) -
   if not (0 < count <= min(paths.size, winners.size)) { return [] }
 
   listing(rules, paths, winners, count - 1)
-    + path_list.printed(paths[count - 1])
+    + quoting.printed(paths[count - 1])
     + rest_of_line(rules, winners[count - 1])
 }
 
@@ -32,8 +32,8 @@ spec fn tabbed(names: [[u8]]) -> [u8] { "\t".bytes + spaced(names) + "\n".bytes 
 
 spec fn spaced(names: [[u8]]) -> [u8] {
   last = names.last() else return []
-  if names.size == 1 { return path_list.printed(last) }
-  spaced(names[..names.size - 1]) + " ".bytes + path_list.printed(last)
+  if names.size == 1 { return quoting.printed(last) }
+  spaced(names[..names.size - 1]) + " ".bytes + quoting.printed(last)
 }
 
 pub fn owners(rules: [Rule], paths: [List<u8>], winners: [Int?]) -> List<u8> {
@@ -44,7 +44,7 @@ pub fn owners(rules: [Rule], paths: [List<u8>], winners: [Int?]) -> List<u8> {
   for at, path in paths {
     invariant out == listing(rules, paths, winners, at)
 
-    path_list.add_name(edit out, path)
+    quoting.add_printed(edit out, path)
     out.push('\t')
     add_owners(edit out, ownership.owners_of(rules, winners[at]))
     out.push('\n')
@@ -107,7 +107,7 @@ pub fn OwnerColumn.lines(self, paths: Batch, winners: [Rank], take buffer: List<
   }
 
   for number, path in paths.spans {
-    path_list.add_name(edit out, path.within(paths.bytes))
+    quoting.add_printed(edit out, path.within(paths.bytes))
     out.extend(@span(winners[number]).within(@bytes))
   }
 
@@ -127,7 +127,7 @@ simd fn OwnerColumn.unquoted_lines(
   spec positions = ranking.positions_of(winners)
   proved require empty.is_empty()
   proved require every path in paths {
-    path.has_margin(bytes) and path_list.is_printable(path.text(bytes))
+    path.has_margin(bytes) and quoting.is_printable(path.text(bytes))
   }
 
   claim result == listing(@rules, texts, positions, paths.size)
@@ -164,7 +164,7 @@ fn add_owners(edit out: List<u8>, names: [List<u8>]) {
 
   for at, name in names {
     if at > 0 { out.push(' ') }
-    path_list.add_name(edit out, name)
+    quoting.add_printed(edit out, name)
   }
 }
 
@@ -179,7 +179,7 @@ pub fn agreement(
   var out = List<u8>()
   for at in differing {
     if paths.get(at) is some(path) {
-      path_list.add_name(edit out, path)
+      quoting.add_printed(edit out, path)
     } else {
       out.extend("no path")
     }
@@ -203,7 +203,7 @@ fn totals(rule_count: Int, path_count: Int, verdict: Str) -> Text {
 // If the two found the same rule, it's the lines that they'd print that differ.
 fn add_outcome(edit out: List<u8>, rules: [Rule], outcome: Outcome, at: Int, is_same_rule: Bool) {
   if is_same_rule {
-    path_list.add_name(edit out, outcome.lines.get(at) else return out.extend("no line"))
+    quoting.add_printed(edit out, outcome.lines.get(at) else return out.extend("no line"))
   } else {
     add_answer(edit out, rules, outcome.winners.get(at) else return out.extend("no answer"))
   }
@@ -227,7 +227,7 @@ pub fn findings(rules: [Rule], labels: [Label], found: Audit, shows_all: Bool) -
 
   for gap in found.gaps {
     out.extend("uncovered\t")
-    path_list.add_name(edit out, gap.name)
+    quoting.add_printed(edit out, gap.name)
     out.extend("\t{gap.path_count}\n")
   }
 
@@ -238,6 +238,6 @@ pub fn findings(rules: [Rule], labels: [Label], found: Audit, shows_all: Bool) -
 fn add_rule(edit out: List<u8>, rules: [Rule], position: Int, label: Label, standing: Standing) {
   takers = standing.takers.map(taker => "{rules[taker.position].line_number}:{taker.path_count}")
   out.extend("{standing.kind.name}\t{rules[position].line_number}\t")
-  path_list.add_name(edit out, label.pattern)
+  quoting.add_printed(edit out, label.pattern)
   out.extend("\t{standing.won}\t{standing.matched}\t{takers.join(" ")}\n")
 }

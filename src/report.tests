@@ -8,7 +8,7 @@ test "lines of every size are printed as they plainly would be" (odd_path: List<
 
   winners = paths.map(_ => ranking.position_of(u32(Sim.below(rules.size + 1))))
   packed = Batch.of(paths)
-  batch = Batch(packed.bytes, packed.spans, paths.any(path_list.needs_quotes))
+  batch = Batch(packed.bytes, packed.spans, paths.any(quoting.needs_quotes))
   var column = OwnerColumn()
   for rule in rules { column.add(rule) }
   expect column.lines(batch, winners.map(ranking.rank_of), copy "left over".bytes)

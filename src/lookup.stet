@@ -1,11 +1,12 @@
 // What plain `who` answers from: the compiled matcher, and each rule's owners ready to print.
 import ./batch { Batch }
 import ./matcher { Compiler, Matcher }
+import ./owner_column { OwnerColumn }
 import ./ownership { Rule }
 import ./ranking { Rank }
 import ./raw_text
-import ./report { OwnerColumn }
 import ./sequential
+import ./who_report
 
 pub type Lookup { matcher: Matcher, column: OwnerColumn }
   claim @matcher.is_complete() and @matcher.rules == @column.rules
@@ -42,7 +43,7 @@ pub type Answers {
   pub readonly paths: ProofOnly<List<List<u8>>>,
 }
   // Each path gets the owners of the last rule that matches it, or none if no rule does.
-  claim @lines == report.right_listing(@rules, @paths)
+  claim @lines == who_report.right_listing(@rules, @paths)
   claim ranking.positions_of(@winners) == sequential.right_winners(@rules, @paths)
 
 pub fn Answers.into_buffer(take self) -> List<u8> { take @lines }
@@ -59,7 +60,7 @@ pub fn Lookup.answer(self, paths: Batch, take buffer: List<u8>) -> Answers {
 
 // The same lines as `Lookup.answer` gives, by the scan and the plain printer.
 pub fn scanned_lines(rules: [Rule], paths: [List<u8>]) -> List<u8> {
-  claim result == report.right_listing(rules, paths)
+  claim result == who_report.right_listing(rules, paths)
 
-  report.owners(rules, paths, sequential.winners(rules, paths))
+  who_report.lines(rules, paths, sequential.winners(rules, paths))
 }

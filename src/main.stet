@@ -4,6 +4,8 @@ import io
 import system
 import unix { Stderr }
 import ./audit { Tally }
+import ./audit_report
+import ./compare_report
 import ./comparison { Outcome }
 import ./input { CheckedList }
 import ./lookup { Answers, Lookup }
@@ -11,12 +13,12 @@ import ./ownership { InvalidRule, Rule }
 import ./path_list { InvalidPath }
 import ./ranking
 import ./raw_text
-import ./report
 import ./rule_labels
 import ./sequential
 import ./sieve
 import ./skipping
 import ./spares { Spares }
+import ./who_report
 
 // Finds who owns each path. PATHS has one on each line, and is standard input if it's left out.
 type Command =
@@ -164,7 +166,7 @@ fn who(compiled: Lookup, take list: CheckedList) -> u8 {
 
 fn print_answers(answers: Answers) {
   claim if succeeds {
-    io.printed() == report.right_listing(answers.rules, answers.paths)
+    io.printed() == who_report.right_listing(answers.rules, answers.paths)
   }
 
   print(answers.lines)
@@ -186,7 +188,7 @@ fn compare(rules_file: cli.File, paths_file: cli.File?, options: CompareOptions)
   // if the verdict were dropped.
   claim before print_agreement(all_rules, all_paths, reference, quick) {
     reference.winners == sequential.right_winners(all_rules, all_paths)
-      and reference.lines == report.right_listing(all_rules, all_paths).split_inclusive('\n')
+      and reference.lines == who_report.right_listing(all_rules, all_paths).split_inclusive('\n')
       and outcome_of_who returned quick
   }
 
@@ -197,7 +199,7 @@ fn compare(rules_file: cli.File, paths_file: cli.File?, options: CompareOptions)
   list = check_paths(paths_file)
   paths = read_paths(paths_file, () => path_list.parse(list.text()))
   winners = sequential.winners(rules, paths)
-  listing = report.owners(rules, paths, winners)
+  listing = who_report.lines(rules, paths, winners)
   exit_code =
     print_agreement(rules, paths, Outcome(winners, listing), outcome_of_who(compiled, list))
 
@@ -227,7 +229,7 @@ fn print_agreement(rules: [Rule], paths: [List<u8>], scanned: Outcome, compiled:
   }
 
   differing = comparison.differences(scanned, compiled)
-  print(report.agreement(rules, paths, scanned, compiled, differing))
+  print(compare_report.lines(rules, paths, scanned, compiled, differing))
   if differing.is_empty() { 0 } else { exit_different }
 }
 
@@ -236,7 +238,7 @@ fn run_audit(rules_file: cli.File, paths_file: cli.File?, options: AuditOptions)
   found = tally(rules, check_paths(paths_file), options.scan).finish(labels)
   if found.path_count == 0 { fail EmptyList { source: list_name(paths_file) } }
 
-  print(report.findings(rules, labels, found, options.all))
+  print(audit_report.lines(rules, labels, found, options.all))
   if found.finding_count() == 0 { 0 } else { exit_findings }
 }
 

@@ -131,7 +131,7 @@ fn compare_with_wrong_answers() -> u8 {
 }
 
 fn outcome(rules: [Rule], paths: [List<u8>], winners: [Int?]) -> Outcome {
-  Outcome(winners, report.owners(rules, paths, winners))
+  Outcome(winners, who_report.lines(rules, paths, winners))
 }
 
 test "every path that differs is listed, and the run fails" with scenarios {

@@ -12,5 +12,5 @@ test "lines of every size are printed as they plainly would be" (odd_path: List<
   var column = OwnerColumn()
   for rule in rules { column.add(rule) }
   expect column.lines(batch, winners.map(ranking.rank_of), copy "left over".bytes)
-    == owners(rules, paths, winners)
+    == who_report.lines(rules, paths, winners)
 }

@@ -109,7 +109,10 @@ fn Verdict.of(lines: Piece) -> Verdict {
 fn Verdict.add(self, edit line_count: Int) {
   match self {
     :valid(count) => line_count += count
-    :invalid(invalid) => fail InvalidPath { ..invalid, line: line_count + invalid.line }
+    :invalid(invalid) => fail InvalidPath {
+      ..invalid,
+      line_number: line_count + invalid.line_number,
+    }
   }
 }
 

@@ -34,7 +34,7 @@ test "the paths don't depend on where the pieces are cut" {
 test "the first invalid line is counted from the start of the list" {
   text = "a\n\nb/c\r\n".repeat(5) + "d//e\nf\n/g\n"
   expect check_text(text, each(true, false), each(1..60)) fails InvalidPath {
-    line: 15,
+    line_number: 16,
     problem: :odd_segment,
   }
 }
@@ -42,14 +42,14 @@ test "the first invalid line is counted from the start of the list" {
 test "a final CR is refused, though a piece's margin puts an LF after it" {
   (last, is_file) = (each("z\r", "\r"), each(true, false))
   expect check_text("a/b\r\n\n{last}", is_file, each(1..10)) fails InvalidPath {
-    line: 2,
+    line_number: 3,
     problem: :lone_cr,
   }
 }
 
 test "a line that starts with a stray mark is refused, wherever the pieces are cut" {
   text = "{byte_order_mark}a/b\r\n\n{byte_order_mark}{each("c", "")}\nd"
-  expect check_text(text, each(true, false), each(1..20)) fails InvalidPath { line: 2, .. }
+  expect check_text(text, each(true, false), each(1..20)) fails InvalidPath { line_number: 3, .. }
 }
 
 table Stray | byte: u8 {
@@ -69,7 +69,7 @@ test "a list is refused at its first NUL or lone CR, wherever that is and the pi
   first_fault =
     text.replace("\r\n", "\n").split('\n').list().find_where(line => line.has(0) or line.has('\r'))
   _ = check_text(text, is_file, 1 + cut % 16) catch InvalidPath(invalid) {
-    expect invalid.line == first_fault
+    expect invalid.line_number - 1 == first_fault
     return
   }
 

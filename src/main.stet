@@ -123,7 +123,7 @@ fn read_paths<T: Owned>(file: cli.File?, read: fn() -> T fails io.Error | Invali
   read() catch InvalidPath(invalid) {
     fail InvalidLine {
       source: list_name(file),
-      line_number: invalid.line + 1,
+      line_number: invalid.line_number,
       message: invalid.problem.message,
     }
   }

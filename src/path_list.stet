@@ -14,22 +14,23 @@ pub table Problem | message: LogLine {
   odd_segment     | "the path has a segment that's empty, . or .."
 }
 
-// The line is counted from 0.
-pub data InvalidPath { line: Int, problem: Problem }
+pub data InvalidPath { line_number: Int, problem: Problem }
 
 // The plain way to read a list, which parses every line.
 pub fn parse(text: [u8]) -> List<List<u8>> {
   claim succeeds == are_valid(text.line_list())
   claim if succeeds { result == paths_in(text.line_list()) }
   claim if succeeds { raw_text.is_text(text) }
-  claim if fails InvalidPath(invalid) { is_first_invalid(text.line_list(), invalid.line) }
+  claim if fails InvalidPath(invalid) { is_first_invalid(text.line_list(), invalid.line_number) }
 
   proof raw_text.text_is_its_lines(text)
   var paths = List<List<u8>>()
   lines = text.lines()
-  for line, content in lines {
-    if content.is_empty() { continue }
-    paths.push(parse_line(content) catch problem { fail InvalidPath { line, problem } })
+  for index, line in lines {
+    if line.is_empty() { continue }
+    paths.push(parse_line(line) catch problem {
+      fail InvalidPath { line_number: index + 1, problem }
+    })
   }
 
   paths

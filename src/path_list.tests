@@ -21,6 +21,6 @@ test "any bytes are either parsed or refused" (line: List<u8>) {
 
 test "a list is read line by line, up to its first invalid one" {
   expect parse("./a\r\n\n\"b\\t\"\n\"c\\r\"") == ["a", "b\t", "c\r"].map(path => copy path.bytes)
-  expect parse("./a\r\n\n\"b\\t\"\nc\r") fails InvalidPath { line: 3, problem: :lone_cr }
-  expect parse("a\n\n/b\nc/") fails InvalidPath { line: 2, problem: :absolute }
+  expect parse("./a\r\n\n\"b\\t\"\nc\r") fails InvalidPath { line_number: 4, problem: :lone_cr }
+  expect parse("a\n\n/b\nc/") fails InvalidPath { line_number: 3, problem: :absolute }
 }

@@ -10,11 +10,9 @@ pub spec fn are_valid(lines: [[u8]]) -> Bool {
   every line in lines { line.is_empty() or is_valid_line(line) }
 }
 
-pub spec fn is_first_invalid(lines: [[u8]], line: Int) -> Bool {
-  0 <= line < lines.size
-    and are_valid(lines[..line])
-    and not lines[line].is_empty()
-    and not is_valid_line(lines[line])
+pub spec fn is_first_invalid(lines: [[u8]], line_number: Int) -> Bool {
+  line = lines.get(line_number - 1) else return false
+  are_valid(lines[..line_number - 1]) and not line.is_empty() and not is_valid_line(line)
 }
 
 // A line that's badly quoted has an empty path, which isn't valid.

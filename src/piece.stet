@@ -182,7 +182,7 @@ pub fn Piece.parse(take self) -> (Batch, Int) {
   claim if succeeds { result.0.texts() == path_list.paths_in(written) }
 
   claim if succeeds { result.1 == written.size }
-  claim if fails InvalidPath(invalid) { path_list.is_first_invalid(written, invalid.line) }
+  claim if fails InvalidPath(invalid) { path_list.is_first_invalid(written, invalid.line_number) }
 
   var (lines, has_doubts) = find_lines(@bytes, @start, @end_of_lines())
   proof spans_are_the_lines(@bytes, @start, @end, @end_of_lines(), lines)
@@ -215,7 +215,7 @@ simd fn settle_doubts(
     spans.map(span => span.text(bytes)) == path_list.paths_in(written)
   }
 
-  claim if fails InvalidPath(invalid) { path_list.is_first_invalid(written, invalid.line) }
+  claim if fails InvalidPath(invalid) { path_list.is_first_invalid(written, invalid.line_number) }
 
   var needs_quotes = false
   spec (text, lines) = (bytes, spans)
@@ -232,7 +232,7 @@ simd fn settle_doubts(
 
     prove is_line(bytes, span) and content(bytes, span, end) == written[line]
     span = settled(edit bytes, span, end, edit needs_quotes) catch problem {
-      fail InvalidPath { line, problem }
+      fail InvalidPath { line_number: line + 1, problem }
     }
   }
 

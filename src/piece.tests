@@ -7,11 +7,11 @@ type Outcome = paths(List<List<u8>>, Int) | refused(InvalidPath)
 fn plain_outcome(text: [u8]) -> Outcome {
   var paths = List<List<u8>>()
   lines = text.split_inclusive('\n')
-  for line, whole in lines {
+  for index, whole in lines {
     content = whole.strip_suffix("\r\n") else whole.strip_suffix("\n") else whole
     if content.is_empty() { continue }
     paths.push(path_list.parse_line(content) catch problem {
-      return :refused(InvalidPath { line, problem })
+      return :refused(InvalidPath { line_number: index + 1, problem })
     })
   }
 

@@ -126,7 +126,7 @@ A line has a pattern and then its owners, if any. A word that starts with `#` be
   wildcard at both ends, and more to match than one plain text: `*a*b*`, `*a?b*`, `**/*word*/*.go` or
   `/*/**/*word*`. Each is tried on every name of every path that it could still win. With 5,000 other
   rules and 1,000,000 shuffled paths, `who` takes 0.07 s with none of them, 0.2 s with one, 0.8 s with
-  ten and 7 s with 137. Others that need the general tree (below), such as `a*b`, take 0.2 s for one
+  ten and 7 s with 137. Others that need the general index (below), such as `a*b`, take 0.2 s for one
   too, but only 0.3 s for 137. `*word*`, `*word*/` and `**/*word*/**` are all quick.
 - Tens of thousands of rules such as `*word*` or `*word*/`, or fewer with long words, don't fit in
   their automaton (below), and can be nearly as slow as the scan.
@@ -160,9 +160,9 @@ its work.
 | `name/`, `*_name.ts`, `**/src/name*`, `*name*` | one automaton for them all, which goes on from where the tree ends (src/substrings.stet) |
 | `*name*/`, `name*/`, `**/*name*/**` | a second automaton, which only reads a path's directory (src/directory_automaton.stet) |
 | `/a/b/**/*.go` | a table of the tree's directories by the names' endings (src/endings.stet) |
-| any other, such as `/a/*/b` or `a?c` | a general tree of segments and wildcards (src/index.stet, src/walk.stet) |
+| any other, such as `/a/*/b` or `a?c` | a general index of segments and wildcards (src/index.stet, src/walk.stet) |
 
-The general tree is much slower, and is only walked for a path that one of its rules could still
+The general index is much slower, and is only walked for a path that one of its rules could still
 win. It also takes any rules beyond an automaton's 65,536 states or the table's 63 endings.
 
 `audit --all` takes 0.8 s on the sorted list and 1.4 s on the shuffled one, in 40 MB, and about a
@@ -240,9 +240,9 @@ matcher runs those definitions.
 - That `compare` prints each difference that it finds, its timings, the other exit codes, and what
   happens to a list that changes while it's read.
 - That nothing hangs, and that nothing else crashes, such as compiling the rules, passing paths from
-  one stage to the next or walking the general tree. The matcher is tried on generated rules, on names
+  one stage to the next or walking the general index. The matcher is tried on generated rules, on names
   of awkward sizes and bytes, and on 5,000 rules and 1,000,000 paths.
-- That rules such as `*word*/` stay out of the general tree, and leave `who` no slower than `audit`.
+- That rules such as `*word*/` stay out of the general index, and leave `who` no slower than `audit`.
 - That the definitions are the right ones. Both matchers are tested against a separate model.
   Patterns are also tested against git, except those with a backslash, and those that end in `/*`,
   which are meant to differ. Only examples check git's escapes in quoted paths, and how the ownership

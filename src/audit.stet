@@ -3,16 +3,16 @@ part audit_laws
 
 import ./batch { Batch }
 import ./coverage { Coverage, Gap }
+import ./match_counts { MatchCounts, match_count, share }
 import ./ownership { Rule }
 import ./rule_labels { Label }
 import ./sequential { is_match, is_winner }
 import ./sieve { Sieve }
-import ./usage { Usage, match_count, share }
 
 // What's known of a part of the list. The parts are tallied on all cores, and then added up.
 pub type Tally {
   path_count: Int = 0,
-  usages: List<Usage>,
+  by_rule: List<MatchCounts>,
   coverage: Coverage = Coverage(),
   pub readonly rules: ProofOnly<List<Rule>>,
   pub readonly paths: ProofOnly<List<List<u8>>> = proof_only([]),
@@ -21,7 +21,7 @@ pub type Tally {
 pub fn Tally.new(rules: [Rule]) -> Tally {
   claim result.is_right() and result.rules == rules and result.paths.is_empty()
 
-  Tally { usages: List.filled(rules.size, Usage {}), rules: proof_only(rules) }
+  Tally { by_rule: List.filled(rules.size, MatchCounts {}), rules: proof_only(rules) }
 }
 
 // Without a sieve, it tries every rule on every path.
@@ -48,18 +48,18 @@ fn Tally.add_path(edit self, path: [u8], matching: [Int]) {
   @path_count += 1
   @coverage.add_path(path, not matching.is_empty())
   for done, at in matching {
-    invariant @usages.size == @rules.size
-    invariant every rule, own in @usages {
+    invariant @by_rule.size == @rules.size
+    invariant every rule, own in @by_rule {
       own.is_of(@rules, rule, if matching[..done].has(rule) { @paths + [path] } else { @paths })
     }
 
     prove not matching[..done].has(at) and is_match(@rules, at, path)
     proof last_match_wins(@rules, path, matching)
-    @usages[at].add_path(matching[matching.size - 1])
-    prove @usages[at].is_of(@rules, at, @paths + [path])
+    @by_rule[at].add_path(matching[matching.size - 1])
+    prove @by_rule[at].is_of(@rules, at, @paths + [path])
   }
 
-  prove every rule, own in @usages { own.is_of(@rules, rule, @paths + [path]) }
+  prove every rule, own in @by_rule { own.is_of(@rules, rule, @paths + [path]) }
   prove is_covered(@rules, path) == not matching.is_empty() by {
     if not matching.is_empty() { prove is_match(@rules, matching[0], path) }
   }
@@ -68,26 +68,26 @@ fn Tally.add_path(edit self, path: [u8], matching: [Int]) {
 }
 
 pub fn Tally.add(edit self, take other: Tally) {
-  require other.usages.size == @usages.size
+  require other.by_rule.size == @by_rule.size
   claim @rules == old @rules and @paths == old @paths + (old other).paths
   claim if (old self).is_right() and (old other).is_right() and (old other).rules == @rules {
     @is_right()
   }
 
   @path_count += other.path_count
-  for at, edit own in @usages {
-    invariant @usages.size == other.usages.size
+  for at, edit own in @by_rule {
+    invariant @by_rule.size == other.by_rule.size
     invariant every done in 0..at {
-      @usages[done].is_sum_of((old @usages)[done], other.usages[done])
+      @by_rule[done].is_sum_of((old @by_rule)[done], other.by_rule[done])
     }
 
-    invariant every later in at..@usages.size { identical(@usages[later], (old @usages)[later]) }
+    invariant every later in at..@by_rule.size { identical(@by_rule[later], (old @by_rule)[later]) }
 
-    own.add(other.usages[at])
+    own.add(other.by_rule[at])
   }
 
   prove if (old self).is_right() and other.is_right() and other.rules == @rules {
-    every at, own in @usages { own.is_of(@rules, at, @paths + other.paths) }
+    every at, own in @by_rule { own.is_of(@rules, at, @paths + other.paths) }
   }
 
   @paths = proof_only(@paths + other.paths)
@@ -116,10 +116,10 @@ pub data Audit {
 }
 
 pub fn Tally.finish(self, labels: [Label]) -> Audit {
-  require labels.size == @usages.size
+  require labels.size == @by_rule.size
   claim if @is_right() { result.is_right(@rules, labels, @paths) }
 
-  standings = List.filled_by(labels.size, at => Standing.of(at, labels[at], @usages[at]))
+  standings = List.filled_by(labels.size, at => Standing.of(at, labels[at], @by_rule[at]))
   prove if @is_right() {
     every at, standing in standings { standing.is_right(@rules, at, labels[at], @paths) }
   }
@@ -127,7 +127,7 @@ pub fn Tally.finish(self, labels: [Label]) -> Audit {
   Audit { path_count: @path_count, standings, gaps: @coverage.gaps() }
 }
 
-fn Standing.of(position: Int, label: Label, counts: Usage) -> Standing {
+fn Standing.of(position: Int, label: Label, counts: MatchCounts) -> Standing {
   claim every rules: List<Rule>, paths: List<List<u8>> {
     if counts.is_of(rules, position, paths) { result.is_right(rules, position, label, paths) }
   }
@@ -144,7 +144,7 @@ table kind_of(wins_any: Bool, has_keep_mark: Bool, matches_any: Bool) -> Kind {
   false | false | false => :unmatched
 }
 
-fn top_takers(own: Int, counts: Usage) -> List<Taker> {
+fn top_takers(own: Int, counts: MatchCounts) -> List<Taker> {
   claim result.size <= 3 and are_ranked(result)
   claim every taker in result {
     taker.position != own and counts.by_winner.get(taker.position) == taker.path_count

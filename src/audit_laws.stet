@@ -7,8 +7,8 @@ pub spec fn is_covered(rules: [Rule], path: [u8]) -> Bool {
 
 pub spec fn Tally.is_right(self) -> Bool {
   @path_count == @paths.size
-    and @usages.size == @rules.size
-    and (every at, own in @usages { own.is_of(@rules, at, @paths) })
+    and @by_rule.size == @rules.size
+    and (every at, own in @by_rule { own.is_of(@rules, at, @paths) })
     and @coverage.covered == covered_among(@rules, @paths)
     and @coverage.uncovered == uncovered_among(@rules, @paths)
 }

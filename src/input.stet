@@ -37,8 +37,8 @@ pub fn check(path: Path?, piece_size: PieceSize = usual_piece_size) -> CheckedLi
   }
 
   list = ListFile { file, size: stat.size, piece_size }
-  tally = list.fold(
-    Tally {},
+  progress = list.fold(
+    Progress {},
     (_, take lines) => ((Verdict.of(lines), checksum(lines)), lines.into_buffer()),
     (edit so_far, take checked) => {
       (verdict, sum) = checked
@@ -47,10 +47,11 @@ pub fn check(path: Path?, piece_size: PieceSize = usual_piece_size) -> CheckedLi
     },
   )
 
-  CheckedList { source: :file(list, tally.checksums) }
+  CheckedList { source: :file(list, progress.checksums) }
 }
 
-type Tally { line_count: Int = 0, checksums: List<u32> = [] }
+// What the check of a file has found in its pieces so far.
+type Progress { line_count: Int = 0, checksums: List<u32> = [] }
 
 // Calls `work` with each batch of paths, on any core, and passes the results to `add` in order.
 pub fn CheckedList.fold<S: Owned, R: Copy + Owned>(
@@ -209,7 +210,11 @@ fn ListFile.piece_at(self, at: Int, take buffer: List<u8>) -> Piece {
   // A line starts there if the LF before it is in the bytes from `first` to `last`.
   first = max(at - 1, 0)
   last = min(at + @piece_size, @size) - 1
-  var bytes = buffer, wanted = last - first + 1 + @piece_size / 64
+
+  // The last line usually ends just beyond those, so reading a little more saves a second read. For
+  // the usual piece that's 2 KiB, which few paths exceed. Any amount would give the same lines.
+  overrun = @piece_size / 64
+  var bytes = buffer, wanted = last - first + 1 + overrun
   loop {
     invariant wanted > last - first
 

@@ -22,13 +22,13 @@ import ./who_report
 
 // Finds who owns each path. PATHS has one on each line, and is standard input if it's left out.
 type Command =
-  | who(rules: cli.File, paths: cli.File?, Who)  // print the owners of each path
+  | who(rules: cli.File, paths: cli.File?, WhoOptions)  // print the owners of each path
   // check the compiled matcher against the scan, and time both
   | compare(rules: cli.File, paths: cli.File?, CompareOptions)
   // report the rules that win no path, and the paths that no rule matches
   | audit(rules: cli.File, paths: cli.File?, AuditOptions)
 
-data Who {
+data WhoOptions {
   scan: Bool,      // use the sequential scan, and not the compiled matcher
   skip_bad: Bool,  // skip each bad line of RULES, with a warning
 }

@@ -16,7 +16,8 @@ import ./shape { Cues, Shape, Substring, Tail, is_directory_of }
 import ./substrings { Added, Automaton, Marks, Scan, State, marks_at_end, own_marks }
 import ./walk { Walk }
 
-// Returns the position of the rule that wins each path.
+// Returns the position of the rule that wins each path. Only tests call this, and no command does.
+// It has the same signature as the scan, so that its claims can set the two side by side.
 pub fn compile_and_match(rules: [Rule], paths: [List<u8>]) -> List<Int?> {
   claim result.size == paths.size
   claim every at, path in paths { sequential.is_winner(rules, path, result[at]) }

@@ -1,5 +1,5 @@
 // The pattern of one rule, and the plain way to try it on one path.
-part pattern_bytes, pattern_harms, pattern_laws, pattern_syntax
+part pattern_bytes, pattern_laws, pattern_plain_names, pattern_syntax
 
 import ./glob { Glob }
 

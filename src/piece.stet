@@ -46,6 +46,10 @@ fn Piece.end_of_lines(self) -> Size {
   if @start == @end or @bytes[@end - 1] == '\n' { @end } else { @end + 1 }
 }
 
+// A scanner reads this far from a block's start: the block's 64 bytes, and the other two of a
+// byte-order mark that starts at its last.
+const block_reach = 64 + 2
+
 // Reads lines 64 bytes at a time. Each mask has a bit for each byte of the latest block.
 type Scanner {
   separators: u64 = 1 << 63,  // Slashes and LFs. The first line starts as if after one.
@@ -58,14 +62,14 @@ type Scanner {
 // Reads the next block, as far as `end`, and returns the mask of its LFs.
 inline fn Scanner.scan(edit self, bytes: [u8], start: ProofOnly<Int>, at: Size, end: Size) -> u64 {
   proved require 0 <= start <= at < end and @has_read(bytes, start, at, end)
-  proved require at + 66 <= bytes.size
+  proved require at + block_reach <= bytes.size
   claim never panics
   claim @has_read(bytes, start, at + 64, end)
   claim every k in 0..64 {
     has_bit(result, k) == (at + k < end and is_feed(bytes, at + k))
   }
 
-  block = bytes[at..at + 66]  // A mark may end just after the block.
+  block = bytes[at..at + block_reach]
   feeds = masks.bitmask_x64(k => block[k] == '\n')
   separators = feeds | masks.bitmask_x64(k => block[k] == '/')
   dots = masks.bitmask_x64(k => block[k] == '.')
@@ -110,7 +114,7 @@ fn following(mask: u64, last_mask: u64) -> u64 {
 
 // Returns the number of lines, or none if any of them is in doubt.
 simd fn count_plain_lines(bytes: [u8], start: Size, end: Size) -> Int? {
-  proved require end + 66 <= bytes.size
+  proved require end + block_reach <= bytes.size
   claim if result is not none { has_no_doubts(bytes, start, end) }
 
   var scanner = Scanner {}, count = 0
@@ -125,7 +129,8 @@ simd fn count_plain_lines(bytes: [u8], start: Size, end: Size) -> Int? {
 
 // Returns each line without its LF, and whether any of them is in doubt.
 simd fn find_lines(bytes: [u8], start: Size, end: Size) -> (List<Span>, Bool) {
-  proved require start <= end <= bytes.size - 66 and (start == end or bytes[end - 1] == '\n')
+  proved require start <= end <= bytes.size - block_reach
+    and (start == end or bytes[end - 1] == '\n')
   claim are_lines(bytes, start, result.0, result.0.size, end)
   claim result.1 or has_no_doubts(bytes, start, end)
 

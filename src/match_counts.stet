@@ -2,7 +2,7 @@
 import ./ownership { Rule }
 import ./sequential { is_match, is_winner }
 
-pub data Usage {
+pub data MatchCounts {
   matched: Int = 0,
   by_winner: Map<Int, Int> = Map(),  // How many of them each rule wins, by its position.
 }
@@ -16,19 +16,19 @@ pub spec fn share(rules: [Rule], position: Int, winner: Int, paths: [[u8]]) -> I
   paths.count(path => is_match(rules, position, path) and is_winner(rules, path, winner))
 }
 
-pub spec fn Usage.is_of(self, rules: [Rule], position: Int, paths: [[u8]]) -> Bool {
+pub spec fn MatchCounts.is_of(self, rules: [Rule], position: Int, paths: [[u8]]) -> Bool {
   @matched == match_count(rules, position, paths) and @has_no_zeros() and every winner: Int {
     (@by_winner.get(winner) else 0) == share(rules, position, winner, paths)
   }
 }
 
-pub spec fn Usage.has_no_zeros(self) -> Bool {
+pub spec fn MatchCounts.has_no_zeros(self) -> Bool {
   every _, count in @by_winner { count > 0 }
 }
 
-pub fn Usage.won_by(self, winner: Int) -> Int { @by_winner.get(winner) else 0 }
+pub fn MatchCounts.won_by(self, winner: Int) -> Int { @by_winner.get(winner) else 0 }
 
-pub fn Usage.add_path(edit self, winner: Int) {
+pub fn MatchCounts.add_path(edit self, winner: Int) {
   claim @matched == old @matched + 1 and (@has_no_zeros() or not (old self).has_no_zeros())
   claim every any_rule: Int {
     (@by_winner.get(any_rule) else 0)
@@ -39,8 +39,8 @@ pub fn Usage.add_path(edit self, winner: Int) {
   @by_winner.get_or_insert(winner, 0) += 1
 }
 
-// Adds the same rule's usage in another part of the list.
-pub fn Usage.add(edit self, other: Usage) {
+// Adds the same rule's counts in another part of the list.
+pub fn MatchCounts.add(edit self, other: MatchCounts) {
   claim @is_sum_of(old self, other)
 
   @matched += other.matched
@@ -56,7 +56,7 @@ pub fn Usage.add(edit self, other: Usage) {
   }
 }
 
-pub spec fn Usage.is_sum_of(self, one: Usage, other: Usage) -> Bool {
+pub spec fn MatchCounts.is_sum_of(self, one: MatchCounts, other: MatchCounts) -> Bool {
   @matched == one.matched + other.matched
     and (@has_no_zeros() or not one.has_no_zeros() or not other.has_no_zeros())
     and every winner: Int {

@@ -26,58 +26,126 @@ const expected_owners = "docs/app.js\t@writers @ann\n"
   + "src/build/out/app.js\t@release\n"
   + "docs/old/a.md\t\n"
 
+const plain_rules = "* @all\n*.js @web\n/docs/ @writers\n"
+const plain_list = "a.js\ndocs/x.md\nb.c\n"
+
+// Each way to run a command that reads both inputs.
+const commands: [Str] = ["who", "who --scan", "compare", "audit", "audit --all --scan"]
+
+// The messages about either input.
+const lone_cr = "the line has a CR that isn't followed by an LF"
+
+// Those about the ownership file.
+const nul_in_rules = "the line has a NUL byte, so the file may be in UTF-16"
+const mark_in_rules = "the line starts with a byte-order mark, so two files may have been joined"
+const conflict = "the line is a merge conflict's marker"
+const negated = "a pattern can't be negated with !"
+const empty_segment = "the pattern has two slashes in a row"
+const dot_segment = "a pattern can't have . or .. as a segment"
+const dangling_escape = "a backslash in the pattern escapes nothing"
+
+// Those about the list.
+const nul_in_list = "the line has a NUL byte, so the list may be in UTF-16, or made with -z"
+const mark_in_list = "the line starts with a byte-order mark, so two lists may have been joined"
+const odd_segment = "the path has a segment that's empty, . or .."
+const no_paths = "the list has no paths, so there's nothing to audit"
+
 fn with_tool(scene: fn()) {
-  files = [("rules", rules_file), ("paths", paths_file), ("bad", "a @x\n!b @y\n"), ("empty", "")]
+  files = [("rules", rules_file), ("paths", paths_file), ("bad", "a @x\n!b @y\n")]
   scenarios.run(main, autostart: false, files: files.map(x => (x.0, x.1.bytes)), scene)
+}
+
+// Runs a command with the rules in the file `rules`, and the list in a pipe.
+fn run_on(command: Str, rules: [u8], list: [u8]) -> CommandResult {
+  scenarios.write_file("rules", rules)
+  run_command("{command} rules", input: list)
+}
+
+// The same, with the list in the file `list`.
+fn run_on_file(command: Str, rules: [u8], list: [u8]) -> CommandResult {
+  scenarios.write_file("rules", rules)
+  scenarios.write_file("list", list)
+  run_command("{command} rules list")
 }
 
 fn refusal(message: Str) -> CommandResult {
   CommandResult { exit_code: 2, stderr: "owners: {message}\n" }
 }
 
+fn warnings(skipped: [(Int, Str)]) -> Text {
+  skipped.map(((line, reason)) => "owners: \"rules\", line {line}: skipped: {reason}\n").join("")
+}
+
+// The times that `compare` prints after a blank line differ from run to run.
+fn without_times(result: CommandResult) -> CommandResult {
+  CommandResult { ..result, stdout: result.stdout.cut_text("\n\n").0 }
+}
+
+// Tries `who` with both matchers. Each answer is a path and its owners.
+fn expect_answers(rules: Str, answers: [(Str, Str)]) {
+  list = answers.map(((path, _)) => "{path}\n").join("")
+  stdout = answers.map(((path, owners)) => "{path}\t{owners}\n").join("")
+  for command in ["who", "who --scan"] {
+    expect run_on(command, rules, list) == CommandResult { stdout }
+  }
+}
+
+// Tries each command, with the list in a file and in a pipe. `source` is "rules" or "list".
+fn expect_refused(rules: [u8], list: [u8], source: Str, line_number: Int, message: Str) {
+  piped_source = if source == "list" { "stdin" } else { source }
+  for command in commands {
+    expect run_on_file(command, rules, list)
+      == refusal("\"{source}\", line {line_number}: {message}")
+    expect run_on(command, rules, list)
+      == refusal("\"{piped_source}\", line {line_number}: {message}")
+  }
+}
+
+// Tries both ways to match, with the list in a file, and backward in a pipe.
+fn expect_audit(options: Str, rules: Str, paths: [Str], exit_code: u8, lines: [Str]) {
+  expected = CommandResult { exit_code, stdout: lines.map(line => "{line}\n").join("") }
+  for command in ["audit {options}", "audit {options} --scan"] {
+    expect run_on_file(command, rules, paths.join("\n")) == expected
+    expect run_on(command, rules, paths.reversed().join("\n")) == expected
+  }
+}
+
 test "who prints each path's owners, in the list's order" with scenarios {
   with_tool(() => {
     expect run_command("who rules paths") == CommandResult { stdout: expected_owners }
-    expect run_command("who rules", input: paths_file) == CommandResult { stdout: expected_owners }
+    expect run_on("who", rules_file, paths_file) == CommandResult { stdout: expected_owners }
     expect run_command("who --scan rules paths") == CommandResult { stdout: expected_owners }
-    expect run_command("who rules empty") == CommandResult {}
-    expect run_command("who empty", input: "a") == CommandResult { stdout: "a\t\n" }
+    expect run_on_file("who", rules_file, "") == CommandResult {}
+    expect run_on("who", "", "a") == CommandResult { stdout: "a\t\n" }
   })
 }
 
 test "a final star, a middle slash, three stars and brackets keep their meanings" with scenarios {
-  with_tool(() => {
-    scenarios.write_file("rules", "docs/* @writers\na/***/b @stars\n/app/[id]/ @routes\n")
-    answers = [
-      ("docs/a.md", "@writers"),
-      ("docs/api/index.md", ""),
-      ("src/docs/a.md", ""),
-      ("a/b", ""),
-      ("a/x/b", "@stars"),
-      ("a/x/y/b", ""),
-      ("app/[id]/page.js", "@routes"),
-      ("app/i/page.js", ""),
-    ]
-    list = answers.map(((path, _)) => "{path}\n").join("")
-    stdout = answers.map(((path, owners)) => "{path}\t{owners}\n").join("")
-    expect run_command("who rules", input: list) == CommandResult { stdout }
-    expect run_command("who --scan rules", input: list) == CommandResult { stdout }
-  })
+  rules = "docs/* @writers\na/***/b @stars\n/app/[id]/ @routes\n"
+  answers = [
+    ("docs/a.md", "@writers"),
+    ("docs/api/index.md", ""),
+    ("src/docs/a.md", ""),
+    ("a/b", ""),
+    ("a/x/b", "@stars"),
+    ("a/x/y/b", ""),
+    ("app/[id]/page.js", "@routes"),
+    ("app/i/page.js", ""),
+  ]
+  with_tool(() => expect_answers(rules, answers))
 }
 
 test "who reads lists from git, find and Windows" with scenarios {
   with_tool(() => {
-    expect run_command("who rules", input: "./docs/a\r\n\r\n\"docs/caf\\303\\251\\n\"\n").stdout
+    expect run_on("who", rules_file, "./docs/a\r\n\r\n\"docs/caf\\303\\251\\n\"\n").stdout
       == "docs/a\t@writers @ann\n\"docs/café\\n\"\t@writers @ann\n"
   })
 }
 
 test "bad input is refused with its place, and nothing is printed" with scenarios {
   with_tool(() => {
-    expect run_command("who bad paths")
-      == refusal(`"bad", line 2: a pattern can't be negated with !`)
-    expect run_command("who rules", input: "a\n\na/../b\n")
-      == refusal(`"stdin", line 3: the path has a segment that's empty, . or ..`)
+    expect run_command("who bad paths") == refusal("\"bad\", line 2: {negated}")
+    expect run_on("who", rules_file, "a\n\na/../b\n") == refusal("\"stdin\", line 3: {odd_segment}")
     expect run_command("who rules missing") == refusal(`"missing": no such file or folder`)
     expect run_command("who").exit_code == 2
   })
@@ -114,8 +182,8 @@ test "compare gives its verdict, and then the times" with scenarios {
     expect result.stdout.starts_with("4 rules, 5 paths, 0 differences\n\n")
     for name in ["scan", "compiled", "compiling"] { expect result.stdout.contains("\n{name} ") }
 
-    expect run_command("compare empty", input: "a").stdout.starts_with("0 rules, 1 path, 0 diff")
-    expect run_command("compare rules empty")
+    expect run_on("compare", "", "a").stdout.starts_with("0 rules, 1 path, 0 diff")
+    expect run_on_file("compare", rules_file, "")
       == CommandResult { stdout: "4 rules, 0 paths, 0 differences\n" }
     expect run_command("compare bad paths").exit_code == 2
   })
@@ -172,31 +240,10 @@ test "a line that who would print wrongly is a difference too" with scenarios {
 test "compare reads a list as who does" with scenarios {
   with_tool(() => {
     odd_list = "\u{feff}./docs/a\r\n\r\n\"docs/caf\\303\\251\\n\"\nb.js"
-    expect run_command("compare rules", input: odd_list).stdout
-      .starts_with("4 rules, 3 paths, 0 diff")
-    expect run_command("compare rules", input: "a\n\n/b\n")
+    expect run_on("compare", rules_file, odd_list).stdout.starts_with("4 rules, 3 paths, 0 diff")
+    expect run_on("compare", rules_file, "a\n\n/b\n")
       == refusal(`"stdin", line 3: the path has to be relative to the repository's root`)
   })
-}
-
-const plain_rules = "* @all\n*.js @web\n/docs/ @writers\n"
-const plain_list = "a.js\ndocs/x.md\nb.c\n"
-
-const nul_in_rules = "the line has a NUL byte, so the file may be in UTF-16"
-const nul_in_list = "the line has a NUL byte, so the list may be in UTF-16, or made with -z"
-const lone_cr = "the line has a CR that isn't followed by an LF"
-
-// Tries each command, with the list in a file and in a pipe. `source` is "rules" or "list".
-fn expect_refused(rules: [u8], list: [u8], source: Str, line_number: Int, message: Str) {
-  scenarios.write_file("rules", rules)
-  scenarios.write_file("list", list)
-  piped_source = if source == "list" { "stdin" } else { source }
-  for command in ["who", "who --scan", "compare", "audit", "audit --all --scan"] {
-    expect run_command("{command} rules list")
-      == refusal("\"{source}\", line {line_number}: {message}")
-    expect run_command("{command} rules", input: list)
-      == refusal("\"{piped_source}\", line {line_number}: {message}")
-  }
 }
 
 // ASCII text in UTF-16, with the line ends of Windows.
@@ -239,39 +286,22 @@ test "the first invalid line is reported, and in it a NUL, then a CR" with scena
     expect_refused("* @all\n*.js @web # old\0\n!vendor @x\n", "/a.js\n", "rules", 2, nul_in_rules)
     expect_refused("!a\r @x\0", plain_list, "rules", 1, nul_in_rules)
     expect_refused("!a\r @x\n\0", plain_list, "rules", 1, lone_cr)
-    expect_refused("!a @x\n\0", "\0", "rules", 1, "a pattern can't be negated with !")
+    expect_refused("!a @x\n\0", "\0", "rules", 1, negated)
     expect_refused(plain_rules, "a.js\n/b\rc\0\n", "list", 2, nul_in_list)
     expect_refused(plain_rules, "/b\rc\n\0", "list", 1, lone_cr)
-    expect_refused(
-      plain_rules,
-      "b//c\n\0",
-      "list",
-      1,
-      "the path has a segment that's empty, . or ..",
-    )
+    expect_refused(plain_rules, "b//c\n\0", "list", 1, odd_segment)
   })
 }
 
 test "CR LF line ends, and the escapes for a CR and a NUL, are still read" with scenarios {
   with_tool(() => {
-    scenarios.write_file("rules", "* @all\r\n*.js @web\r\n")
+    rules = "* @all\r\n*.js @web\r\n"
     list = "a.js\r\n\"b\\rc.js\"\n\"d\\000e\"\r\nf.c"
     stdout = "a.js\t@web\n\"b\\rc.js\"\t@web\n\"d\\000e\"\t@all\nf.c\t@all\n"
-    expect run_command("who rules", input: list) == CommandResult { stdout }
-    expect run_command("who --scan rules", input: list) == CommandResult { stdout }
-    expect run_command("compare rules", input: list).stdout.starts_with("2 rules, 4 paths, 0 diff")
+    expect run_on("who", rules, list) == CommandResult { stdout }
+    expect run_on("who --scan", rules, list) == CommandResult { stdout }
+    expect run_on("compare", rules, list).stdout.starts_with("2 rules, 4 paths, 0 diff")
   })
-}
-
-// Tries both ways to match, with the list in a file, and backward in a pipe.
-fn expect_audit(options: Str, rules: Str, paths: [Str], exit_code: u8, lines: [Str]) {
-  scenarios.write_file("rules", rules)
-  scenarios.write_file("list", paths.join("\n"))
-  expected = CommandResult { exit_code, stdout: lines.map(line => "{line}\n").join("") }
-  for command in ["audit {options}", "audit {options} --scan"] {
-    expect run_command("{command} rules list") == expected
-    expect run_command("{command} rules", input: paths.reversed().join("\n")) == expected
-  }
 }
 
 const rotten_rules = """
@@ -398,15 +428,12 @@ test "only an audit's last line has commas" with scenarios {
   })
 }
 
-const no_paths = "the list has no paths, so there's nothing to audit"
-
 test "only an audit refuses a list with no paths" with scenarios {
   (rules, list) = (each("", "* @all\n/payments/ @pay\n"), each("", "\n", "\u{feff}\n\r\n"))
   with_tool(() => {
-    scenarios.write_file("list", list)
     for command in ["audit", "audit --all --scan"] {
       expect run_on(command, rules, list) == refusal("\"stdin\": {no_paths}")
-      expect run_command("{command} rules list") == refusal("\"list\": {no_paths}")
+      expect run_on_file(command, rules, list) == refusal("\"list\": {no_paths}")
     }
 
     expect run_on("who", rules, list) == CommandResult {}
@@ -456,22 +483,6 @@ test "audits of generated files and lists agree with the model" (rule_count: u8)
       )
     }
   )
-}
-
-const commands: [Str] = ["who", "who --scan", "compare", "audit", "audit --all --scan"]
-
-const negated = "a pattern can't be negated with !"
-const empty_segment = "the pattern has two slashes in a row"
-const dot_segment = "a pattern can't have . or .. as a segment"
-const dangling_escape = "a backslash in the pattern escapes nothing"
-
-fn warnings(skipped: [(Int, Str)]) -> Text {
-  skipped.map(((line, reason)) => "owners: \"rules\", line {line}: skipped: {reason}\n").join("")
-}
-
-fn run_on(command: Str, rules: Str, list: Str) -> CommandResult {
-  scenarios.write_file("rules", rules)
-  run_command("{command} rules", input: list)
 }
 
 test "a skipped line's paths go to the last remaining rule" with scenarios {
@@ -537,8 +548,7 @@ test "the warnings come before the list is read, and a bad list is still refused
     () => for command in commands {
       expect run_on("{command} --skip-bad", "!a @x\n* @all\n", "a\nb//c\n") == CommandResult {
         exit_code: 2,
-        stderr: warnings([(1, negated)])
-          + "owners: \"stdin\", line 2: the path has a segment that's empty, . or ..\n",
+        stderr: warnings([(1, negated)]) + "owners: \"stdin\", line 2: {odd_segment}\n",
       }
     }
   )
@@ -566,11 +576,6 @@ test "each command's help gives --skip-bad" with scenarios {
       expect run_command("{command} --help").stdout.contains("\n  --skip-bad  skip ")
     }
   )
-}
-
-// The times that `compare` prints after a blank line differ from run to run.
-fn without_times(result: CommandResult) -> CommandResult {
-  CommandResult { ..result, stdout: result.stdout.cut_text("\n\n").0 }
 }
 
 test "skipping gives the answers for a file with those lines blank" (line_count: u8)
@@ -613,17 +618,11 @@ test "a path is answered though a much longer rule starts as it does" with scena
   rules = "* @all\n/{start}/{rest}/ @gen\n"
   path = "{start}/api513/A.java"
   with_tool(() => {
-    for command in ["who", "who --scan"] {
-      expect run_on(command, rules, "{path}\n") == CommandResult { stdout: "{path}\t@all\n" }
-    }
-
+    expect_answers(rules, [(path[..], "@all")])
     expect without_times(run_on("compare", rules, "{path}\n"))
       == CommandResult { stdout: "2 rules, 1 path, 0 differences" }
   })
 }
-
-const mark_in_rules = "the line starts with a byte-order mark, so two files may have been joined"
-const mark_in_list = "the line starts with a byte-order mark, so two lists may have been joined"
 
 test "joined files that each have a byte-order mark are refused" with scenarios {
   rules = "* @all\n/payments/ @pay\n"
@@ -666,8 +665,6 @@ test "a rule's stray byte-order mark is skipped, and any other mark is ordinary"
   })
 }
 
-const conflict = "the line is a merge conflict's marker"
-
 const conflicted_rules = """
   * @all
   <<<<<<< HEAD
@@ -707,10 +704,8 @@ test "only a conflict's markers are skipped, and not the lines between them" wit
 
 test "the slips that README.md lists stay valid" with scenarios {
   rules = "* @all\n*.[ch] @c\n/pay/\u{a0}@pay\nmy file.txt @me\n/docs/ @writers\n"
-  stdout = "a.c\t@all\npay/x\t@all\nmy\tfile.txt @me\ndocs\\a.md\t@all\n"
-  with_tool(() => {
-    expect run_on("who", rules, "a.c\npay/x\nmy\ndocs\\a.md\n") == CommandResult { stdout }
-  })
+  answers = [("a.c", "@all"), ("pay/x", "@all"), ("my", "file.txt @me"), (`docs\a.md`, "@all")]
+  with_tool(() => expect_answers(rules, answers))
 }
 
 test "a word between stars and before a slash is only found in a directory's name" with scenarios {
@@ -726,10 +721,5 @@ test "a word between stars and before a slash is only found in a directory's nam
     ("tests/a_test.go", "@qa"),
     ("latest", "@all"),
   ]
-  list = answers.map(((path, _)) => "{path}\n").join("")
-  stdout = answers.map(((path, owners)) => "{path}\t{owners}\n").join("")
-  with_tool(() => {
-    expect run_on("who", rules, list) == CommandResult { stdout }
-    expect run_on("who --scan", rules, list) == CommandResult { stdout }
-  })
+  with_tool(() => expect_answers(rules, answers))
 }

@@ -55,6 +55,8 @@ pub const dangling_escape = "a backslash in the pattern escapes nothing"
 pub const nul_in_list = "the line has a NUL byte, so the list may be in UTF-16, or made with -z"
 pub const mark_in_list = "the line starts with a byte-order mark, so two lists may have been joined"
 pub const odd_segment = "the path has a segment that's empty, . or .."
+pub const not_a_file = "the path has to name a file, so it can't end in a slash"
+pub const bad_quoting = "the path isn't quoted as git would quote it"
 pub const no_paths = "the list has no paths, so there's nothing to audit"
 
 pub fn with_tool(scene: fn()) {

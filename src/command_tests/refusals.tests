@@ -1,9 +1,9 @@
 // The inputs that every command refuses, and what it says of them.
 import server/scenarios { run_command }
 import /src/main {
-  conflict, conflicted_rules, expect_refused, lone_cr, mark_in_list, mark_in_rules, negated,
-  nul_in_list, nul_in_rules, odd_segment, plain_list, plain_rules, refusal, rules_file, run_on,
-  with_tool,
+  bad_quoting, commands, conflict, conflicted_rules, expect_refused, lone_cr, mark_in_list,
+  mark_in_rules, negated, not_a_file, nul_in_list, nul_in_rules, odd_segment, plain_list,
+  plain_rules, refusal, rules_file, run_on, with_tool,
 }
 
 test "bad input is refused with its place, and nothing is printed" with scenarios {
@@ -13,6 +13,22 @@ test "bad input is refused with its place, and nothing is printed" with scenario
     expect run_command("who rules missing") == refusal(`"missing": no such file or folder`)
     expect run_command("who").exit_code == 2
   })
+}
+
+test "a list's lines are counted from 1, empty ones included" with scenarios {
+  with_tool(() => {
+    expect_refused("* @all\n", "docs/\na\n", "list", 1, not_a_file)
+    expect_refused("* @all\n", "a\r\n\r\n\"b\\q\"\n/c\n", "list", 3, bad_quoting)
+  })
+}
+
+test "a list that's named but missing isn't read from standard input instead" with scenarios {
+  with_tool(
+    () => for command in commands {
+      expect run_command("{command} rules missing", input: "a\n")
+        == refusal(`"missing": no such file or folder`)
+    }
+  )
 }
 
 test "the first invalid line is reported, and in it a NUL, then a CR" with scenarios {

@@ -51,6 +51,22 @@ test "a skipped line isn't a rule, and the others keep their numbers" with scena
   })
 }
 
+test "the rules around a skipped line keep their own patterns and marks" with scenarios {
+  rules = "  /a/** @x #audit:keep\n!b @x #audit:keep\n\tmy\\ file @x # audit:keep\n\n"
+    + "/c @x#audit:keep\nx\\\ty #audit:keep\nd\\ #audit:keep\n/e/ @x #audit:keep\n"
+  stdout = "kept\t1\t/a/**\t0\t0\t\n"
+    + "unmatched\t3\tmy\\ file\t0\t0\t\n"
+    + "unmatched\t5\t/c\t0\t0\t\n"
+    + "kept\t6\t\"x\\\\\\ty\"\t0\t0\t\n"
+    + "unmatched\t7\td\\ #audit:keep\t0\t0\t\n"
+    + "live\t8\t/e/\t1\t1\t\n"
+    + "6 rules, 1 path, 3 findings\n"
+  with_tool(() => {
+    expect run_on("audit --all --skip-bad", rules, "e/f\n")
+      == CommandResult { exit_code: 1, stdout, stderr: warnings([(2, negated)]) }
+  })
+}
+
 test "a rule's stray byte-order mark is skipped, and any other mark is ordinary" with scenarios {
   rules = "\u{feff}* @all\n\u{feff}# payments\n\u{feff}\n \u{feff}/payments/ @pay\n"
     + "\\\u{feff}odd @odd\n/\u{feff}dir/ @dir\n"

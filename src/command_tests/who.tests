@@ -20,6 +20,69 @@ test "who prints each path's owners, in the list's order" with scenarios {
   })
 }
 
+test "anchored and directory-only rules for one name stay apart" with scenarios {
+  rules = "build @any\nbuild/ @dir\n/build @root\n/out/ @out\n"
+  answers = [
+    ("src/build", "@any"),
+    ("src/build/a.o", "@dir"),
+    ("build", "@root"),
+    ("build/x/build", "@root"),
+    ("out", ""),
+    ("out/a/b", "@out"),
+    ("src/out/a", ""),
+    ("Build", ""),
+  ]
+  with_tool(() => expect_answers(rules, answers))
+}
+
+test "the last rule wins, whether or not it needs the general index" with scenarios {
+  rules = "/svc/*/api @first\n/svc/pay/ @pay\nv?.md @version\n/svc/pay/old/ @old\n"
+  answers = [
+    ("svc/cart/api/a.go", "@first"),
+    ("svc/pay/api/a.go", "@pay"),
+    ("svc/pay/api/v1.md", "@version"),
+    ("svc/pay/old/v1.md", "@old"),
+    ("svc/pay/vé.md", "@version"),
+    ("svc/pay/v10.md", "@pay"),
+    ("svc/cart/api", "@first"),
+    ("svc/api/a.go", ""),
+  ]
+  with_tool(() => expect_answers(rules, answers))
+}
+
+test "the last rule wins among both automata and the general index" with scenarios {
+  rules = "*gen*/ @gen\n*a*z* @az\ntest*/ @qa\n/lib/**/*.c @c\n"
+  answers = [
+    ("codegen/x.c", "@gen"),
+    ("codegen/abz.c", "@az"),
+    ("codegen/tests/abz.c", "@qa"),
+    ("codegen/attest/abz.c", "@az"),
+    ("codegen/attest/x.c", "@gen"),
+    ("lib/tests/x.c", "@c"),
+    ("lib/tests/x.h", "@qa"),
+    ("lib/x.c/tests/y.h", "@c"),
+    ("lib/test.h", ""),
+  ]
+  with_tool(() => expect_answers(rules, answers))
+}
+
+test "the root, escapes, double stars and odd owners are read as they're written" with scenarios {
+  rules = "/ @all @all\n/vendor/\n  my\\ file\t@me  x#y # @nobody\n\\#1 \"odd\n"
+    + "docs/** @docs\na/**/z @z\n"
+  answers = [
+    ("README", "@all @all"),
+    ("vendor/x.c", ""),
+    ("src/my file", "@me x#y"),
+    ("#1", `"\"odd"`),
+    ("docs", "@all @all"),
+    ("docs/a/b", "@docs"),
+    ("a/z", "@z"),
+    ("a/b/c/z/d", "@z"),
+    ("b/a/z", "@all @all"),
+  ]
+  with_tool(() => expect_answers(rules, answers))
+}
+
 test "a final star, a middle slash, three stars and brackets keep their meanings" with scenarios {
   rules = "docs/* @writers\na/***/b @stars\n/app/[id]/ @routes\n"
   answers = [

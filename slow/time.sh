@@ -2,16 +2,14 @@
 # Times `who` and `audit` on a large monorepo: 5,000 rules and 1,000,000 paths, sorted and shuffled.
 # Usage: slow/time.sh PROGRAM [REPEATS], where each list is repeated that many times.
 set -eu
+. "$(dirname "$0")/../test/helpers.sh"
 
 program=$(realpath "$1")
-generator=$(realpath "$(dirname "$0")/../test/monorepo.awk")
 folder=$(mktemp -d)
 trap 'rm -r "$folder"' EXIT
 cd "$folder"
 
-awk -v rule_count=5000 -v path_count=1000000 -f "$generator"
-LC_ALL=C sort grouped > sorted
-shuf grouped > shuffled
+make_monorepo
 
 for order in sorted shuffled; do
   for _ in $(seq "${2:-1}"); do cat $order; done > list
@@ -21,6 +19,6 @@ for order in sorted shuffled; do
   done
 
   # The monorepo has findings, so its audit exits with 1.
-  /usr/bin/time -q -f "$order, audit: %e s, %M KB" "$program" audit --all rules list > /dev/null ||
-    test $? = 1
+  expect_exit 1 /usr/bin/time -q -f "$order, audit: %e s, %M KB" "$program" audit --all rules list
+  cat err >&2
 done

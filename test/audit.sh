@@ -1,20 +1,17 @@
 #!/bin/sh
 # Audits a large monorepo, of 5,000 rules and 1,000,000 paths, and holds the report against `who`.
 set -eu
-export LC_ALL=C
+. "$(dirname "$0")/helpers.sh"
 
 # Saves the report in the file that's named first. Each of these inputs has findings.
 audit_to() {
   report=$1
   shift
-  code=0
-  "$PROGRAM" audit "$@" > "$report" || code=$?
-  test $code = 1
+  expect_exit 1 "$PROGRAM" audit "$@"
+  mv out "$report"
 }
 
-awk -v rule_count=5000 -v path_count=1000000 -f "$(dirname "$0")/monorepo.awk"
-sort grouped > sorted
-awk '{ print rand() "\t" $0 }' grouped | sort | cut -f 2 > shuffled
+make_monorepo
 
 # Without its first rule, `*`, many paths are uncovered. Each rule's owner is its line number.
 awk 'NR > 1 { print $1, NR - 1 }' rules > numbered

@@ -1,17 +1,18 @@
 #!/bin/sh
 # With rules such as `*word*/`, `who` has to be right, and take no longer than `audit`.
 set -eu
-export LC_ALL=C
+. "$(dirname "$0")/helpers.sh"
 
-awk -v rule_count=5000 -v path_count=1000000 -f "$(dirname "$0")/monorepo.awk"
-awk '{ print rand() "\t" $0 }' grouped | sort | cut -f 2 > shuffled
+make_monorepo
 head -n 50000 shuffled > short
 head -n 2000 shuffled > sample
 
-# Runs the program, and prints how many milliseconds it took. An audit with findings exits with 1.
+without_output() { "$PROGRAM" "$@" > /dev/null; }
+
+# Runs a command as `expect_exit` does, and prints how many milliseconds it took.
 time_of() {
   start=$(date +%s%N)
-  "$PROGRAM" "$@" > /dev/null || test "$1 $?" = 'audit 1' || exit 1
+  expect_exit "$@"
   echo $((($(date +%s%N) - start) / 1000000))
 }
 
@@ -21,8 +22,8 @@ check() {
 
   # A busy machine can hold up any one run, so there are several tries.
   for _ in 1 2 3 4 5; do
-    who=$(time_of who "$1" "$2")
-    audit=$(time_of audit "$1" "$2")
+    who=$(time_of 0 without_output who "$1" "$2")
+    audit=$(time_of 1 without_output audit "$1" "$2")
     echo "$1: who took $who ms, and audit $audit ms"
     if [ "$who" -le "$audit" ]; then return; fi
   done

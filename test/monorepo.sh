@@ -1,11 +1,9 @@
 #!/bin/sh
 # Runs `who` on a large monorepo: 5,000 rules and 1,000,000 paths, from files and from a pipe.
 set -eu
-export LC_ALL=C
+. "$(dirname "$0")/helpers.sh"
 
-awk -v rule_count=5000 -v path_count=1000000 -f "$(dirname "$0")/monorepo.awk"
-sort grouped > sorted
-awk '{ print rand() "\t" $0 }' grouped | sort | cut -f 2 > shuffled
+make_monorepo
 
 for list in sorted shuffled; do "$PROGRAM" who rules $list > $list.owners; done
 cut -f 1 sorted.owners | cmp - sorted
@@ -21,19 +19,9 @@ test "$(cut -f 2 sample.owners | sort -u | wc -l)" -gt 500
 awk '{ print "./" $0 "\r" }' shuffled | "$PROGRAM" who rules | cmp - shuffled.owners
 
 # Even on the last line, an invalid path leaves all the others unanswered.
-expect_refusal() {
-  message=$1
-  shift
-  code=0
-  "$PROGRAM" who rules "$@" > out 2> err || code=$?
-  test $code = 2
-  test ! -s out
-  grep -q "$message" err
-}
-
 expect_list_refused() {
-  expect_refusal "$1" list
-  cat list | expect_refusal "$1"
+  expect_refusal "$1" "$PROGRAM" who rules list
+  cat list | expect_refusal "$1" "$PROGRAM" who rules
 }
 
 { cat sorted; echo a/../b; } > list

@@ -1,22 +1,7 @@
 #!/bin/sh
 # Tests the output and exit codes of the built program, $PROGRAM. It runs in an empty folder.
 set -eu
-
-# Runs a command, saves what it prints in the files out and err, and checks its exit code.
-expect_exit() {
-  expected_code=$1
-  shift
-  code=0
-  "$@" > out 2> err || code=$?
-  if [ "$code" != "$expected_code" ]; then
-    echo "$*: expected exit code $expected_code, but got $code: $(cat err)"
-    exit 1
-  fi
-}
-
-expect_text() {
-  grep -qF -- "$2" "$1" || { echo "expected '$2' in $1, but got: $(cat "$1")"; exit 1; }
-}
+. "$(dirname "$0")/helpers.sh"
 
 printf '* @all\n/docs/ @writers\n' > rules
 printf 'docs/a.md\ndocs/\377\nsrc/docs\n' > paths
@@ -27,31 +12,23 @@ cmp expected out
 cat paths | expect_exit 0 "$PROGRAM" who rules
 cmp expected out
 
-expect_exit 2 "$PROGRAM" who missing paths
-expect_text err 'no such file or folder'
+expect_refusal 'no such file or folder' "$PROGRAM" who missing paths
 
 # The ownership file can be a pipe too.
 for command in who 'who --scan' compare audit; do
-  printf '* @all\n# a\000\n' | expect_exit 2 "$PROGRAM" $command /dev/stdin paths
-  expect_text err 'line 2: the line has a NUL'
-  test ! -s out
-  printf '* @all\r\n/docs/ @writers\r' | expect_exit 2 "$PROGRAM" $command /dev/stdin paths
-  expect_text err 'line 2: the line has a CR'
-  test ! -s out
+  printf '* @all\n# a\000\n' |
+    expect_refusal 'line 2: the line has a NUL' "$PROGRAM" $command /dev/stdin paths
+  printf '* @all\r\n/docs/ @writers\r' |
+    expect_refusal 'line 2: the line has a CR' "$PROGRAM" $command /dev/stdin paths
 done
 
 # Rules that are piped in leave no list, and nor do many pieces of empty lines.
-cat rules | expect_exit 2 "$PROGRAM" audit /dev/stdin
-expect_text err 'no paths'
-test ! -s out
+cat rules | expect_refusal 'no paths' "$PROGRAM" audit /dev/stdin
 awk 'BEGIN { for (n = 0; n < 500000; n++) print "" }' > blank
-expect_exit 2 "$PROGRAM" audit rules blank
-expect_text err 'no paths'
-test ! -s out
+expect_refusal 'no paths' "$PROGRAM" audit rules blank
 
 # A failed read isn't an empty list.
-expect_exit 2 "$PROGRAM" who rules < .
-expect_text err "it's a folder"
+expect_refusal "it's a folder" "$PROGRAM" who rules < .
 
 # Nor does lost output pass for success or for a difference. The long list has several pieces.
 to_full_disk() { "$PROGRAM" "$@" > /dev/full; }

@@ -1,28 +1,74 @@
 # owners
 
-Finds who owns each path in a repository, by a CODEOWNERS file in which the last matching rule wins.
-It compiles the rules into a matcher that's indexed by path segment, and keeps a plain scan of every
-rule as the reference.
+`owners` tells you who should review each file in a repository. It reads a CODEOWNERS file, whose
+rules give owners to patterns of paths, and a list of paths. The last rule that matches a path wins.
+
+It's made for large repositories, so it compiles the rules into a fast matcher. It also keeps a plain
+scan, which tries every rule in order, as the reference. There are three commands:
+
+- `who` prints the owners of each path.
+- `compare` checks the compiled matcher against the scan, and times them both.
+- `audit` finds the rules that have stopped working, and the paths that have no rule.
+
+## Finding owners
+Build the program in this folder, and run the examples from here too.
 
     stet build -o tmp/owners
 
-`who` prints each path, a tab and its owners. With `--scan` it uses the reference.
+`who` takes an ownership file and a list of paths. It prints each path, a tab and the path's owners.
 
+    $ cat example/CODEOWNERS
+    # The last rule that matches a path wins.
+    *.js      @web
+    /docs/    @writers @ann
+    build/    @release
+    /docs/old
     $ tmp/owners who example/CODEOWNERS example/paths
     docs/app.js	@writers @ann
     src/docs/app.js	@web
-    src/build
+    src/build	
     src/build/out/app.js	@release
-    docs/old/a.md
+    docs/old/a.md	
 
-`compare` runs all that `who` does, beside the scan with a plain reader and printer of its own. It
-lists every path on which they differ, and times the two matchers. Each command reads the paths
-from standard input if no list is named.
+The file `src/build` has no owners because no rule matches it, and `docs/old/a.md` has none because
+the rule that wins it names none. With `--scan`, `who` gets the same answers from the reference.
 
-    git ls-files | tmp/owners compare example/CODEOWNERS
+Each command reads the paths from standard input if no list is named.
 
-Here's its report for 20,000 paths of a generated monorepo. A "call" is one pass over the whole
-list, on one core. Timing takes at least seven passes of the scan.
+    git ls-files | tmp/owners who example/CODEOWNERS
+
+The exit code is 0 if all is well, and 2 for bad input or a failed read or write. It's 1 if `compare`
+finds a difference, or if `audit` has a finding.
+
+## Rules and paths
+Each line of the ownership file has a pattern and then its owners, if any. A word that starts with
+`#` begins a comment.
+
+| Pattern | Matches |
+|-|-|
+| `build` | a file of that name, or everything beneath a directory of that name, at any depth |
+| `/build`, `src/build` | the same, but only from the root, since there's a slash at the start or in the middle |
+| `build/` | everything beneath such a directory, and never a plain file of that name |
+| `*.js`, `v?.md` | `*` is any part of one name, and `?` is one character |
+| `docs/*` | the files directly in docs, and none deeper |
+| `a/**/z`, `docs/**` | `**` is any number of directories, or at the end, everything beneath |
+| `my\ file`, `\#1` | a backslash makes the next character ordinary |
+
+Each line of the list is a file's path from the repository's root, as `git ls-files` prints it.
+
+Both inputs have to be lines of text, ended by LF or CR LF. One with a NUL byte or any other CR is
+refused, so save it as UTF-8 and not UTF-16, and list paths without git's `-z`. Either may start
+with a byte-order mark, but a later line that starts with one, as when two such files are joined, is
+refused. [NOTES.md](NOTES.md) has the finer points of both inputs.
+
+## Comparing the two matchers
+`compare` does all that `who` does, and does it again with the scan, which has a plain reader and
+printer of its own. It lists every path on which they differ, and then times the two matchers.
+
+    tmp/owners compare example/CODEOWNERS example/paths
+
+Here's its report on a larger input, 20,000 paths of a generated monorepo. A "call" is one pass over
+the whole list, on one core. Timing takes at least seven passes of the scan.
 
     5,000 rules, 20,000 paths, 0 differences
 
@@ -33,35 +79,13 @@ list, on one core. Timing takes at least seven passes of the scan.
                 a call     best  spread  rounds           rate
     compiling  2.44 ms  2.35 ms    2.0%      20  2.05 Mrules/s
 
-The exit code is 1 if the two differ, and 2 for bad input or a failed read or write.
-
-Both inputs have to be lines of text, ended by LF or CR LF. One with a NUL byte or any other CR is
-refused, so save it as UTF-8 and not UTF-16, and list paths without git's `-z`. Either may start
-with a byte-order mark, but a later line that starts with one, as when two such files are joined, is
-refused.
-
-## Skipping bad lines
-One bad line in the ownership file stops the run. A line is bad if it has a bad pattern, or its first
-word starts with a stray byte-order mark, or is one of a merge conflict's markers: `<<<<<<<`,
-`|||||||`, `=======` or `>>>>>>>`.
-
-With `--skip-bad`, `who`, `compare` and `audit` carry on as if the line were blank, so its paths go to
-the last remaining rule that matches, and the other lines keep their numbers. Each skipped line gets a
-warning on standard error, before the list is read.
-
-    $ printf '* @all\n!vendor/ @none\n' > CODEOWNERS
-    $ echo vendor/x.c | tmp/owners who --skip-bad CODEOWNERS
-    owners: "CODEOWNERS", line 2: skipped: a pattern can't be negated with !
-    vendor/x.c	@all
-
-Warnings don't change the exit code, though one that can't be written is a failed write. A file with
-a NUL or a lone CR is still refused, and so is a bad path list. Skipping a conflict's markers leaves
-the rules of both its sides, so the second side wins.
-
 ## Auditing
-`audit` finds the rules that have stopped working, and the paths that have no rule. Run it in CI on
-the repository's whole list, as in `git ls-files | owners audit CODEOWNERS`. The exit code is 0 with
-no findings, 1 with any, and 2 for bad input or a failed read or write.
+`audit` reports each rule that wins no path, and each path that no rule matches. Give it the
+repository's whole list. In CI, run this line with your own ownership file in place of the example.
+
+    git ls-files | tmp/owners audit example/CODEOWNERS
+
+Here's a report on a file that has gone stale.
 
     $ tmp/owners audit --all example/stale/CODEOWNERS example/stale/paths
     live	1	/payments/	1	4	5:3
@@ -99,22 +123,30 @@ uncovered. Any other is a single path. A repeated path counts each time, here as
 The findings that the last line counts are the shadowed, unmatched and uncovered lines. With `--scan`
 the same report comes from trying every rule on every path.
 
-## Rules
-A line has a pattern and then its owners, if any. A word that starts with `#` begins a comment.
+## Skipping bad lines
+One bad line in the ownership file stops the run. A line is bad if it has a bad pattern, such as
+`!vendor/` or `./docs`. It's also bad if its first word starts with a stray byte-order mark, or is one
+of a merge conflict's markers: `<<<<<<<`, `|||||||`, `=======` or `>>>>>>>`.
 
-| Pattern | Matches |
-|-|-|
-| `build` | a file of that name, or everything beneath a directory of that name, at any depth |
-| `/build`, `src/build` | the same, but only from the root |
-| `build/` | everything beneath such a directory, and never a plain file of that name |
-| `*.js`, `v?.md` | `*` is any part of one name, and `?` is one character |
-| `docs/*` | the files directly in docs |
-| `a/**/z`, `docs/**` | `**` is any number of directories, or at the end, everything beneath |
-| `my\ file`, `\#1` | a backslash makes the next character ordinary |
+With `--skip-bad`, `who`, `compare` and `audit` carry on as if the line were blank, so its paths go to
+the last remaining rule that matches, and the other lines keep their numbers. Each skipped line gets a
+warning on standard error, before the list is read.
+
+    $ cat example/bad/CODEOWNERS
+    *         @all
+    !vendor/  @none
+    $ echo vendor/x.c | tmp/owners who --skip-bad example/bad/CODEOWNERS
+    owners: "example/bad/CODEOWNERS", line 2: skipped: a pattern can't be negated with !
+    vendor/x.c	@all
+
+Warnings don't change the exit code, though one that can't be written is a failed write. A file with
+a NUL or a lone CR is still refused, and so is a bad path list. Skipping a conflict's markers leaves
+the rules of both its sides, so the second side wins.
 
 ## Limits
 - Some slips are valid, so they get no refusal and no warning:
-  - There are no character classes, so `*.[ch]` misses `a.c`.
+  - Brackets are ordinary characters. There are no character classes, so `*.[ch]` misses `a.c`, and
+    there are none of GitLab's `[Section]` headings.
   - A no-break space doesn't end a pattern, so the owner after one is part of the pattern.
   - An unescaped space does end it, so `my file.txt @me` gives `my` the owners `file.txt` and `@me`.
   - A backslash in a listed path doesn't separate names, so `docs\a.md` misses `/docs/`.
@@ -126,8 +158,8 @@ A line has a pattern and then its owners, if any. A word that starts with `#` be
   wildcard at both ends, and more to match than one plain text: `*a*b*`, `*a?b*`, `**/*word*/*.go` or
   `/*/**/*word*`. Each is tried on every name of every path that it could still win. With 5,000 other
   rules and 1,000,000 shuffled paths, `who` takes 0.07 s with none of them, 0.2 s with one, 0.8 s with
-  ten and 7 s with 137. Others that need the general index (below), such as `a*b`, take 0.2 s for one
-  too, but only 0.3 s for 137. `*word*`, `*word*/` and `**/*word*/**` are all quick.
+  ten and 7 s with 137. Others that need the general index (below), such as `a*b`, take 0.2 s for
+  one too, but only 0.3 s for 137. The forms `*word*`, `*word*/` and `**/*word*/**` are all quick.
 - Tens of thousands of rules such as `*word*` or `*word*/`, or fewer with long words, don't fit in
   their automaton (below), and can be nearly as slow as the scan.
 - `audit` holds each uncovered path in memory, and the directory of each other path. Its time grows
@@ -135,8 +167,8 @@ A line has a pattern and then its owners, if any. A word that starts with `#` be
 
 ## How it's fast
 `slow/time.sh tmp/owners` times `who` and `audit` on a generated monorepo of 5,000 rules and
-1,000,000 paths, and a number after that repeats the lists. These times are `who`'s, from four cores
-of a noisy machine.
+1,000,000 paths. To repeat each list, add the number of times to that command. Here are `who`'s times
+on four cores of a noisy machine.
 
 | List | To /dev/null | To a file | Memory |
 |-|-|-|-|
@@ -145,30 +177,38 @@ of a noisy machine.
 | sorted, 50 times over | 1.5 s | 2.7 s | 14 MB |
 | shuffled, 50 times over | 2.6 s | 3.7 s | 10 MB |
 
-The list is answered in pieces, on all cores (src/input.stet). A file is read twice, first to check
-it, so it's never held in memory, and a checksum of each piece shows whether it changed in between.
-A list from a pipe is held, and takes about twice as long. Vectors split and check the lines
-(src/piece.stet).
+**The list is cut into pieces, which all cores work on** (src/input.stet). No path may be answered
+until every line has been checked. So a large file is read twice, once to check it and once to answer
+it, and is never held in memory. A checksum of each piece shows whether it changed in between. A pipe
+can't be read twice, so its list is held in memory, and takes about twice as long. The lines are split
+and checked 64 bytes at a time, with the processor's vector instructions (src/piece.stet).
 
-Each rule is filed by its shape (src/shape.stet, src/compiling.stet), and paths go through the
-matcher's stages in batches (src/matcher.stet). Paths in a row that have the same directory share
-its work.
+**No path is tried against every rule.** Compiling sorts the rules by the form of their patterns
+(src/shape.stet), and puts each in a structure that finds rules of that form quickly
+(src/compiling.stet). Two of those are automata, which look for many texts at once in a single pass
+over a path's bytes.
 
 | Patterns such as | Are found by |
 |-|-|
-| `/a/b/`, `/a/b/c.go`, `/a/b/*` | a tree with an edge for each segment (src/name_tree.stet) |
-| `name/`, `*_name.ts`, `**/src/name*`, `*name*` | one automaton for them all, which goes on from where the tree ends (src/substrings.stet) |
-| `*name*/`, `name*/`, `**/*name*/**` | a second automaton, which only reads a path's directory (src/directory_automaton.stet) |
-| `/a/b/**/*.go` | a table of the tree's directories by the names' endings (src/endings.stet) |
-| any other, such as `/a/*/b` or `a?c` | a general index of segments and wildcards (src/index.stet, src/walk.stet) |
+| `/a/b/`, `/a/b/c.go`, `/a/b/*` | the tree of names, which a path follows down from the root, a name at a time (src/name_tree.stet) |
+| `name/`, `*_name.ts`, `**/src/name*`, `*name*` | the path automaton, which reads the part of the path that the tree didn't (src/substrings.stet) |
+| `*name*/`, `name*/`, `**/*name*/**` | the directory automaton, which reads all of the path but the file's name (src/directory_automaton.stet) |
+| `/a/b/**/*.go` | the table of endings, which gives each directory in the tree its last rule for each ending, such as `.go` (src/endings.stet) |
+| any other, such as `/a/*/b` or `a?c` | the general index, a second tree whose steps may have wildcards (src/index.stet, src/walk.stet) |
 
-The general index is much slower, and is only walked for a path that one of its rules could still
-win. It also takes any rules beyond an automaton's 65,536 states or the table's 63 endings.
+The matcher takes the last of the rules that these find (src/matcher.stet). It passes a batch of
+paths through one stage at a time, and when paths in a row have the same directory, it looks that
+directory up once.
 
-`audit --all` takes 0.8 s on the sorted list and 1.4 s on the shuffled one, in 40 MB, and about a
-minute with `--scan`. It needs every rule that matches a path, and not just the last, so it has an
-index of its own (src/sieve.stet). Each rule is filed under its first names, or under a few bytes
-that one of a path's names has to contain, and a path only tries the rules that its names lead to.
+The general index is much slower than the rest, so it's only searched for a path that one of its
+rules could still win. An automaton has room for 65,536 states and the table for 63 endings, and any
+rules that don't fit go to the general index too.
+
+**`audit` has an index of its own** (src/sieve.stet), because it needs every rule that matches a path,
+and not just the last. Each rule is filed under the names that its pattern starts with, or under a few
+bytes that every path it matches must contain. A path is only tried against the rules that are filed
+under its own names or bytes. On the monorepo, `audit --all` takes 0.8 s for the sorted list and 1.4 s
+for the shuffled one, in 40 MB. With `--scan` it takes about a minute.
 
 ## What's proved, and what's only tested
 The proofs cover the steps below, one by one, whenever a step finishes. That the commands join those

@@ -78,8 +78,6 @@ pub proof fn gap_has_just_its_paths(name: [u8], covered: [[u8]], uncovered: [[u8
 
   claim every path in covered { not stands_for(name, path) }
   claim every path in uncovered { stands_for(name, path) == (gap_of(path, covered) == name) }
-
-  count_range(uncovered, path => gap_of(path, covered) == name)
 }
 
 pub proof fn one_gap_or_none(

@@ -216,8 +216,6 @@ fn ListFile.piece_at(self, at: Int, take buffer: List<u8>) -> Piece {
   overrun = @piece_size / 64
   var bytes = buffer, wanted = last - first + 1 + overrun
   loop {
-    invariant wanted > last - first
-
     size = min(wanted, @size - first)
     bytes.grow_to(size + 2 * margin, 0)
     bytes[margin + size] = '\n'

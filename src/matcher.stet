@@ -96,6 +96,8 @@ simd fn split_paths(bytes: [u8], paths: [Span]) -> Parts {
   var files = copy paths, directory_of = List.filled(paths.size, Size(0))
   var count: Size = 0, last = Span { start: 0, end: 0 }
   for number, path in paths {
+    // The lists are made at full size, so that adding to them takes no branch. The first `count`
+    // directories are those of the paths that are done, and the last of them has `last`'s text.
     invariant files.size == paths.size and directory_of.size == paths.size
     invariant count <= number and directories.size == paths.size
     invariant paths.is_empty() or last.has_margin(bytes)

@@ -104,12 +104,6 @@ pub proof fn has_parent<T>(tree: NameTree<T>, id: Int, parent: [u8], name: [u8])
 
   claim id != root and tree.directories[tree.nodes[id].parent] == parent
   claim name_in(parent, tree.directories[id]) == name
-
-  (own, above) = (tree.directories[id], tree.directories[tree.nodes[id].parent])
-
-  if above.size > parent.size {
-    prove own[above.size - 1] == name[above.size - 1 - parent.size]
-  }
 }
 
 // Each directory in a node's path has a node of its own.
@@ -132,8 +126,6 @@ proof fn next_name<T>(tree: NameTree<T>, text: [u8], at: Int, end: Int, hash: u6
   claim tree.has_hash(text[..end + 1], hash_of(hash, text[at..end]))
   claim tree.has_none_deeper(text, at)
     or any id in 1..tree.nodes.size { tree.directories[id] == text[..end + 1] }
-
-  prove text[..end + 1] == text[..at] + text[at..end] + "/".bytes
 
   prove every id, known in tree.directories {
     if known.size > at and is_prefix(known, text) {

@@ -89,9 +89,6 @@ inline fn Scanner.scan(edit self, bytes: [u8], start: ProofOnly<Int>, at: Size, 
 
   prove every k in 0..64 { has_bit(first_dots, k) == is_first_dot(bytes, start, at + k) }
   doubts = (odd_names | (odd_bytes & ~feeds)) & in_range
-  prove every k in 0..64 {
-    has_bit(doubts, k) == (at + k < end and is_doubt(bytes, start, at + k))
-  }
 
   prove if doubts == 0 {
     every k in at..min(at + 64, end) {
@@ -136,7 +133,6 @@ simd fn find_lines(bytes: [u8], start: Size, end: Size) -> (List<Span>, Bool) {
 
   var scanner = Scanner {}, lines = List<Span>(), count: Size = 0, line_start = start
   for at in start..end by 64 {
-    invariant scanner.has_read(bytes, start, at, end)
     invariant are_lines(bytes, start, lines, count, line_start) and line_start <= min(at, end)
 
     if lines.size < count + 64 { lines.grow_by(1024, Span { start: 0, end: 0 }) }

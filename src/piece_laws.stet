@@ -191,7 +191,6 @@ proof fn plain_spans_are_paths(bytes: [u8], start: Int, end: Int, limit: Int, sp
   claim every span in spans { span.is_in(bytes) and quoting.is_printable(span.text(bytes)) }
 
   spans_are_the_lines(bytes, start, end, limit, spans)
-  spans_are_in_order(bytes, start, spans, spans.size, limit)
   prove every at, span in spans {
     span.start < span.end and is_settled(bytes, span, lines[at], false)
   } by {

@@ -340,17 +340,7 @@ proof fn substring_cues(shape: Shape, found: Substring, reach: Reach, path: [u8]
   claim found.is_found(reach, rooted(path), 0)
     == (cues.is_met_in(path) or cues.is_met_by_file(path))
 
-  text = rooted(path)
-  size = found.text.size + if found.ends_name { 1 } else { 0 }
   suffix_of_a_start(found.text, path, path.size)
-
-  prove every start in 0..text.size {
-    if is_found_at(found.text, found.ends_name, reach, text, start) {
-      cues.is_met_in(path) or cues.is_met_by_file(path)
-    }
-  } by {
-    if start + size <= text.size { prove cues.is_met_at(path[..start + size - 1]) }
-  }
 }
 
 proof fn text_ends_in_a_name(steps: [Step], first: Int) {

@@ -169,15 +169,9 @@ inline fn Sieve.add_by_fragments(self, name: [u8], edit found: List<Int>) {
   }
 
   for from in 0..name.size {
-    invariant every at, choice in @chosen {
-      if choice.is_in_name(name, from) { found.has(at) }
-    }
-
-    spec before = found
     var clue = blank
     for size, byte in name[from..].first_items(max_fragment_size) {
       invariant clue == clue_of_bytes(name, from, size)
-      invariant every at: Int { found.has(at) or not before.has(at) }
       invariant every at, choice in @chosen {
         if choice.is_at(name, from) and choice.fragment_size <= size { found.has(at) }
       }

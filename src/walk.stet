@@ -180,6 +180,7 @@ fn Walk.push_level(
     invariant winner >= winner_above and is_beneath_rule(tree, names, winner)
     invariant every done in 0..at { is_taken_in(tree, reached[done], winner, @floating) }
 
+    // A `**` may take no names, so the node after it is reached as soon as this one is.
     proof star_is_reached(tree, id, names)
     node = tree.nodes[id]
     winner = max(winner, node.beneath_rule)
@@ -224,7 +225,6 @@ fn Walk.file_winner(edit self, tree: Index, file: Name, to_beat: Rank) -> Rank {
     winner = max(winner, tree.nodes[child].file_rule)
   }
 
-  prove names[..names.size - 1] == level.names
   proof winner_matches(tree, names, winner)
   proof no_later_rule_matches(tree, children, names, floor, winner)
   @direct.truncate(level.direct_end)

@@ -314,6 +314,7 @@ proof fn level_is_whole(
   claim are_reached(tree, floating, names, true, floor)
   claim has_none_beneath_after(tree, names, floor)
 
+  // So only the direct nodes can have a rule for what's beneath this level.
   floating_nodes_have_no_rules(tree)
 }
 
